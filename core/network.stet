@@ -1,0 +1,89 @@
+// The network of loops, which grows a row at a time. This module decides nothing: it's told what to
+// do with the loops on the needle, and keeps track of which loop went where.
+
+import ./stitch { Stitch }
+
+// A position in `Fabric.loops`. Loops are numbered from 0 in the order that they're made.
+pub type LoopId = Size
+
+// `row` is 0 for a loop that was cast on. A loop has no parents if it was cast on, or made from
+// nothing, like a yarn over.
+pub data Loop { row: Size, parents: List<LoopId> }
+
+// Why a stitch is where it is: it's part of the motif, it stands in for the motif, or it changes
+// the width.
+pub type Role = motif | plain | shaping
+
+// What's done with the next loops on the needle. Holding and finishing each take one loop.
+pub type Action = work(Frozen<Stitch>, Role) | hold | finish
+
+// An action, the loops that it took from the needle, and those that it left there.
+pub data Step { action: Action, takes: List<LoopId>, leaves: List<LoopId> }
+
+// `loops` is all that the row leaves on the needle. `width` only counts those that it made, and
+// not those that it held.
+pub data Row { steps: List<Step>, loops: List<LoopId>, width: Size }
+
+pub type Fabric {
+  pub readonly cast_on: List<LoopId>,
+  pub readonly rows: List<Row>,
+  pub readonly loops: List<Loop>,
+}
+
+Fabric is Equal
+
+internal fn Action.consumes(self) -> Size {
+  if self is :work(stitch, _) { stitch.consumes } else { 1 }
+}
+
+internal fn Action.produces(self) -> Size {
+  if self is :work(stitch, _) { stitch.produces } else { 0 }
+}
+
+pub fn cast_on(count: Size) -> Fabric {
+  Fabric {
+    cast_on: List.filled_by(count, id => id),
+    rows: [],
+    loops: List.filled(count, Loop { row: 0, parents: [] }),
+  }
+}
+
+// Returns the loops that are still on the needle, including any that are held.
+pub fn Fabric.live_loops(self) -> [LoopId] {
+  if @rows.is_empty() { @cast_on } else { @rows[@rows.size - 1].loops }
+}
+
+// Adds a row, whose actions have to account for every live loop and make `width` new ones.
+pub fn add_row(edit fabric: Fabric, actions: [Action], width: Size) {
+  require actions.sum(action => action.consumes()) == fabric.live_loops().size
+  require actions.sum(action => action.produces()) == width
+
+  live = copy fabric.live_loops()
+  number = fabric.rows.size + 1
+  var row = Row { steps: [], loops: [], width }, used = 0
+  for action in actions {
+    takes = copy live[used..used + action.consumes()]
+    used += action.consumes()
+    leaves = match action {
+      :work(stitch, _) => make_loops(edit fabric.loops, stitch.value, takes, number)
+      :hold => takes
+      :finish => List<LoopId>()
+    }
+
+    row.loops.extend(leaves)
+    row.steps.push(Step { action, takes, leaves })
+  }
+
+  fabric.rows.push(row)
+}
+
+// Adds the loops that a stitch makes from `takes`, and returns their ids.
+fn make_loops(edit loops: List<Loop>, stitch: Stitch, takes: [LoopId], row: Size) -> List<LoopId> {
+  var made = List<LoopId>()
+  for at in 0..stitch.produces {
+    made.push(loops.size)
+    loops.push(Loop { row, parents: stitch.sources(at).map(source => takes[source]) })
+  }
+
+  made
+}
