@@ -7,3 +7,5 @@ pub const p = Stitch("p", '-', consumes: 1, produces: 1)
 pub const yo = Stitch("yo", 'o', consumes: 0, produces: 1)
 pub const k2tog = Stitch("k2tog", '/', consumes: 2, produces: 1)
 pub const c4 = Stitch.cable("c4", 'X', [2, 3, 0, 1])
+pub const ssk = Stitch("ssk", '\\', consumes: 2, produces: 1)
+pub const sk2p = Stitch("sk2p", 'A', consumes: 3, produces: 1)
