@@ -2,8 +2,43 @@
 
 pub module
 
+import ./core/motif
+import ./core/network
+import ./core/pattern as patterns
+import ./core/planner
 import ./core/stitch
 
+// What goes in.
 pub type Stitch = stitch.Stitch
+pub type Pattern = patterns.Pattern
+pub type Alignment = patterns.Alignment
+pub type RowPlan = patterns.RowPlan
+
+// What comes out.
+pub type Fabric = network.Fabric
+pub type Row = network.Row
+pub type Step = network.Step
+pub type Action = network.Action
+pub type Role = network.Role
+pub type Loop = network.Loop
+pub type LoopId = network.LoopId
+
+// What can go wrong.
 pub type BadStitch = stitch.BadStitch
 pub type StitchFault = stitch.StitchFault
+pub type Refusal = patterns.Refusal
+pub type Unreachable = patterns.Unreachable
+pub type BadMotif = motif.BadMotif
+pub type Mismatch = motif.Mismatch
+
+// Plans a row for each width.
+pub fn widths(list: [Size]) -> List<RowPlan> { list.map(width => RowPlan { width }) }
+
+// Works out every stitch of a pattern, and the loops that they make.
+pub fn expand(pattern: Pattern) -> Fabric fails Refusal {
+  rows = planner.plan_rows(pattern)
+  var fabric = network.cast_on(pattern.cast_on)
+  for at, plan in pattern.rows { network.add_row(edit fabric, rows[at], plan.width) }
+
+  fabric
+}

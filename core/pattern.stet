@@ -1,0 +1,40 @@
+// What a caller asks for, and the ways that it can be refused.
+
+import ./motif { BadMotif }
+import ./stitch { Stitch }
+
+pub data Pattern {
+  // The motif's rows, from the bottom up. Each is read from the right, as on a chart.
+  motif: List<List<Stitch>>,
+  // Stands in for the motif wherever it's cut off. It has to consume one loop and produce one.
+  plain: Stitch,
+  cast_on: Size,
+  rows: List<RowPlan>,
+  alignment: Alignment = :start,
+}
+
+// Whether the first repeat begins at the first loop, or the whole repeats sit in the middle with a
+// part of one on each side.
+pub type Alignment = start | center
+
+// `width` is how many loops the row should produce.
+pub data RowPlan { width: Size }
+
+// Rows are numbered from 1.
+pub type Refusal = bad_motif(BadMotif) | not_plain(Text) | unreachable(Unreachable)
+
+// `available` is how many loops the row had to work.
+pub data Unreachable { row: Size, available: Size, width: Size }
+
+Refusal is Shown {
+  fn text(self) -> Text {
+    match self {
+      :bad_motif(fault) => "{fault}"
+      :not_plain(name) => "the plain stitch {name} has to consume one loop and produce one"
+      :unreachable(at) =>
+        "row {at.row}: the stitches can't turn {loops(at.available)} into {at.width}"
+    }
+  }
+}
+
+fn loops(count: Size) -> Text { count.with_noun("loop", "loops") }
