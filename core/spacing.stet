@@ -1,0 +1,239 @@
+// Decides which shaping stitches a row gets, and where they go.
+//
+// A row is a path from no loops consumed and none produced, to all of them consumed and the width
+// produced. Each move along it is one loop, one block of the motif or one shaping stitch, and we
+// look for the cheapest path, much as a typesetter breaks a paragraph into lines. Even shaping
+// follows a straight line, so the search starts in a narrow band around that line. The band is only
+// widened when it has no path, until it's wide enough to show that there's none at all.
+
+import ./stitch { Stitch }
+
+// What the search needs to know about one of the loops that the row works.
+pub data Site {
+  // The most loops that a stitch which starts here may consume.
+  room: Size,
+  // The lace or cable that starts here in this row.
+  block: Counts? = none,
+  is_in_block: Bool = false,
+  // Whether lace or a cable needs this loop, in this row or another.
+  is_needed: Bool = false,
+  // Whether it also needs the next loop to stay right beside this one.
+  is_tied_to_next: Bool = false,
+}
+
+pub data Counts { consumes: Size, produces: Size }
+
+// `single` works one loop into one. `shaping` holds a position in the list of shaping stitches.
+pub type Choice = single | block | shaping(Size)
+
+// An increase that consumes no loop needs a stitch to stand beside, so it's the `then` of a move.
+// That also stops a row from growing without limit out of nothing.
+data Move { first: Choice, then: Choice? = none, counts: Counts, cost: Cost }
+
+// Costs are compared a field at a time, so the first matters most.
+data Cost {
+  // Loops of lace and cables that are disturbed.
+  damage: Int = 0,
+  // Loops that shaping adds or removes, so that increases and decreases aren't mixed for nothing.
+  shaped: Int = 0,
+  // Rises as stitches from later in the list are used.
+  reluctance: Int = 0,
+  // The squares of the distances from where perfectly even shaping would be.
+  unevenness: i128 = 0,
+}
+
+Cost is Ordered
+
+fn Cost.plus(self, other: Cost) -> Cost {
+  Cost {
+    damage: @damage + other.damage,
+    shaped: @shaped + other.shaped,
+    reluctance: @reluctance + other.reluctance,
+    unevenness: @unevenness + other.unevenness,
+  }
+}
+
+type Search { sites: [Site], stitches: [Frozen<Stitch>], width: Size }
+
+// The best way on from each count of loops produced, starting at `low`, for one count consumed.
+type Layer { low: Int = 0, costs: List<Cost?> = [], best_moves: List<u32> = [] }
+
+// Returns choices that consume every site and produce `width` loops, or none if there aren't any.
+// To spare the motif, a shaping stitch may stray about `leeway` loops outside its share of the row.
+pub fn space_out(
+  sites: [Site],
+  stitches: [Frozen<Stitch>],
+  width: Size,
+  leeway: Size,
+) -> List<Choice>? {
+  search = Search { sites, stitches, width }
+  if not search.is_plausible() { return none }
+  if sites.is_empty() { return [] }
+
+  // A solution with no shaping that cancels out goes the wrong way by less than `largest` squared,
+  // so if there's any path, then there's one inside the widest band.
+  largest = search.largest_change()
+  change = search.change().abs()
+  widest = (2 * change + largest * largest) * sites.size
+  var band = largest * sites.size + change * leeway
+  loop {
+    if search.cheapest_path(band) is some(choices) { return choices }
+    if band >= widest { return none }
+    band *= 2
+  }
+}
+
+// Returns how many loops the shaping has to add.
+fn Search.change(self) -> Int { @width - @sites.size }
+
+fn Search.can_fit(self, stitch: Stitch) -> Bool {
+  stitch.consumes <= @sites.size and stitch.produces <= @width
+}
+
+fn Search.largest_change(self) -> Int {
+  var largest = 1
+  for stitch in @stitches {
+    if @can_fit(stitch.value) { largest = max(largest, stitch.change().abs()) }
+  }
+
+  largest
+}
+
+// Rules out most hopeless widths, which are the ones that would take longest to search.
+fn Search.is_plausible(self) -> Bool {
+  change = @change()
+  if change == 0 { return true }
+  var divisor = 0, is_strong_enough = false
+  for stitch in @stitches {
+    if not @can_fit(stitch.value) { continue }
+    divisor = divisor.gcd(stitch.change())
+    most: i128 = stitch.change() * change.sign() * @sites.size
+    if most >= i128(change.abs()) * max(stitch.consumes, 1) { is_strong_enough = true }
+  }
+
+  is_strong_enough and change % divisor == 0
+}
+
+// Works back from the end of the row, finding the cheapest way to finish from each point.
+fn Search.cheapest_path(self, band: Int) -> List<Choice>? {
+  count = @sites.size
+  var layers = List.filled(count + 1, Layer {})
+  layers[count] = Layer { low: @width, costs: [Cost {}] }
+  longest = @longest_move()
+  for at in reverse 0..count {
+    layers[at] = @layer_at(at, band, layers)
+
+    // No later move reaches this far, and the costs are most of the memory.
+    if at + longest <= count { layers[at + longest].costs = [] }
+  }
+
+  if layers[0].cost_from(0) is none { return none }
+  var choices = List<Choice>(), consumed = 0, produced = 0
+  while consumed < count {
+    layer = layers[consumed]
+    moves = @moves_at(consumed)
+    move = moves[layer.best_moves[produced - layer.low]]
+    choices.push(move.first)
+    if move.then is some(choice) { choices.push(choice) }
+    consumed += move.counts.consumes
+    produced += move.counts.produces
+  }
+
+  choices
+}
+
+fn Search.longest_move(self) -> Size {
+  var longest: Size = 1
+  for stitch in @stitches { longest = max(longest, stitch.consumes) }
+  for site in @sites {
+    if site.block is some(block) { longest = max(longest, block.consumes) }
+  }
+
+  longest
+}
+
+// `band` is how far a path may be from the line, in loops produced times the number of sites.
+fn Search.layer_at(self, at: Size, band: Int, layers: [Layer]) -> Layer {
+  line = @change() * at
+  low = max(at + (line - band).ceil_div(@sites.size), 0)
+  high = min(at + (line + band).floor_div(@sites.size), @width)
+  moves = @moves_at(at)
+  var layer = Layer { low }
+  for produced in low..=high {
+    var best: Cost? = none, best_move = 0
+    for index, move in moves {
+      next = layers[at + move.counts.consumes]
+      rest = next.cost_from(produced + move.counts.produces) else continue
+      var cost = rest.plus(move.cost)
+      cost.unevenness += @unevenness(at, produced, move)
+      if best is some(other) and other <= cost { continue }
+      best = cost
+      best_move = index
+    }
+
+    layer.costs.push(best)
+    layer.best_moves.push(u32(best_move))
+  }
+
+  layer
+}
+
+fn Layer.cost_from(self, produced: Int) -> Cost? { try @costs.get(produced - @low) }
+
+// Measures how far the middle of a move's shaping is from the line. Everything is doubled, since
+// that may be halfway across a loop.
+fn Search.unevenness(self, at: Size, produced: Int, move: Move) -> i128 {
+  end = at + move.counts.consumes
+  before = produced - at
+  after = produced + move.counts.produces - end
+  if before == after { return 0 }
+  middle = if move.then is none { at + end } else { 2 * end }
+  distance = i128((before + after) * @sites.size - @change() * middle)
+  distance * distance * (after - before).abs()
+}
+
+fn Search.moves_at(self, at: Size) -> List<Move> {
+  site = @sites[at]
+  var moves = List<Move>()
+  if site.block is some(counts) { moves.push(Move { first: :block, counts, cost: Cost {} }) }
+  moves.push(Move {
+    first: :single,
+    counts: Counts { consumes: 1, produces: 1 },
+    cost: Cost { damage: Int(site.is_in_block) },
+  })
+
+  unshaped = moves.size
+  for index, stitch in @stitches {
+    if stitch.consumes > site.room or not @can_fit(stitch.value) { continue }
+    if stitch.consumes > 0 {
+      counts = Counts { consumes: stitch.consumes, produces: stitch.produces }
+      moves.push(Move {
+        first: :shaping(index),
+        counts,
+        cost: @shaping_cost(index, at + stitch.consumes),
+      })
+
+      continue
+    }
+
+    for before in 0..unshaped {
+      var move = moves[before]
+      move.then = :shaping(index)
+      move.counts.produces += stitch.produces
+      move.cost = move.cost.plus(@shaping_cost(index, at + move.counts.consumes))
+      moves.push(move)
+    }
+  }
+
+  moves
+}
+
+// Returns the cost of a shaping stitch that ends just before the site `end`.
+fn Search.shaping_cost(self, index: Size, end: Size) -> Cost {
+  stitch = @stitches[index]
+  taken = @sites[end - stitch.consumes..end]
+  disturbed = taken.count(site => site.is_in_block) + taken.count(site => site.is_needed)
+  splits = stitch.change() > 0 and @sites[end - 1].is_tied_to_next
+  shaped = stitch.change().abs()
+  Cost { damage: disturbed + Int(splits), shaped, reluctance: index * shaped }
+}
