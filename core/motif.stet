@@ -12,10 +12,15 @@ pub type Column = Size
 // `width` is how many loops the block takes, and how many it gives back.
 pub data Block { width: Size, stitches: List<Frozen<Stitch>> }
 
+// Lace or a cable: any block but a lone stitch that works one loop into one.
+pub fn Block.is_figure(self) -> Bool { @width > 1 or @stitches.size > 1 }
+
 pub type Motif {
   pub readonly width: Int where it >= 1,
   // For each row, the block that starts in each column.
   blocks: List<List<Block?>>,
+  // For each column, the widths of the figures that start there in any row, in order.
+  figure_widths: List<List<Size>>,
 } where blocks.size >= 1
 
 // Rows are numbered from 1.
@@ -48,7 +53,18 @@ pub fn Motif.new(rows: [List<Stitch>]) -> Motif fails BadMotif {
     }
   }
 
-  Motif { width, blocks: rows.map(row => cut_into_blocks(row, width)) }
+  blocks = rows.map(row => cut_into_blocks(row, width))
+  figure_widths = List.filled_by(width, column => figure_widths_at(blocks, column))
+  Motif { width, blocks, figure_widths }
+}
+
+fn figure_widths_at(blocks: [List<Block?>], column: Column) -> List<Size> {
+  var widths = List<Size>()
+  for row in blocks {
+    if row[column] is some(block) and block.is_figure() { widths.push_unique(block.width) }
+  }
+
+  widths.sorted()
 }
 
 fn consumed_by(stitches: [Stitch]) -> Size { stitches.sum(stitch => stitch.consumes) }
@@ -73,4 +89,9 @@ fn cut_into_blocks(row: [Stitch], width: Size) -> List<Block?> {
 // Returns the block that starts in a column, for a row of the fabric that's counted from 0.
 pub fn Motif.block_at(self, row: Size, column: Column) -> read Block? {
   try @blocks[row % @blocks.size][column]
+}
+
+// Returns the width of the widest figure, from any row, that starts in a column and fits in `room`.
+pub fn Motif.widest_figure(self, column: Column, room: Size) -> Size? {
+  try @figure_widths[column].last_where(width => width <= room)
 }

@@ -8,6 +8,8 @@ pub data Pattern {
   motif: List<List<Stitch>>,
   // Stands in for the motif wherever it's cut off. It has to consume one loop and produce one.
   plain: Stitch,
+  // The increases and decreases that may be used to reach each width, with the favorites first.
+  shaping: List<Stitch> = [],
   cast_on: Size,
   rows: List<RowPlan>,
   alignment: Alignment = :start,
@@ -21,7 +23,11 @@ pub type Alignment = start | center
 pub data RowPlan { width: Size }
 
 // Rows are numbered from 1.
-pub type Refusal = bad_motif(BadMotif) | not_plain(Text) | unreachable(Unreachable)
+pub type Refusal =
+  | bad_motif(BadMotif)
+  | not_plain(Text)
+  | not_shaping(Text)
+  | unreachable(Unreachable)
 
 // `available` is how many loops the row had to work.
 pub data Unreachable { row: Size, available: Size, width: Size }
@@ -31,6 +37,7 @@ Refusal is Shown {
     match self {
       :bad_motif(fault) => "{fault}"
       :not_plain(name) => "the plain stitch {name} has to consume one loop and produce one"
+      :not_shaping(name) => "the shaping stitch {name} neither increases nor decreases"
       :unreachable(at) =>
         "row {at.row}: the stitches can't turn {loops(at.available)} into {at.width}"
     }

@@ -3,49 +3,96 @@
 import ./motif { Motif }
 import ./needle { Slot }
 import ./network { Action }
-import ./pattern { Pattern, Refusal, Unreachable }
+import ./pattern { Pattern, Refusal, RowPlan, Unreachable }
+import ./spacing { Choice, Site }
 import ./stitch { Stitch }
 
 // A pattern's stitches, once they've been checked.
-type Planner { motif: Motif, plain: Frozen<Stitch> }
+type Planner { motif: Motif, plain: Frozen<Stitch>, shaping: List<Frozen<Stitch>> }
+
+// A row's actions, and the slots for the loops that they leave on the needle.
+type PlannedRow { actions: List<Action> = [], slots: List<Slot> = [] }
 
 fn Planner.new(pattern: Pattern) -> Planner {
   motif = Motif(pattern.motif) catch fault { fail Refusal.bad_motif(fault) }
   if not pattern.plain.is_one_for_one() { fail Refusal.not_plain(pattern.plain.name) }
-  Planner { motif, plain: Frozen.of(pattern.plain) }
+  if pattern.shaping.first_where(stitch => stitch.change() == 0) is some(stitch) {
+    fail Refusal.not_shaping(stitch.name)
+  }
+
+  shaping = pattern.shaping.map(stitch => Frozen.of(stitch))
+  Planner { motif, plain: Frozen.of(pattern.plain), shaping }
 }
 
 // Returns the actions for each of a pattern's rows.
 pub fn plan_rows(pattern: Pattern) -> List<List<Action>> {
   planner = Planner(pattern)
-  slots = needle.cast_on(planner.motif, pattern.cast_on, pattern.alignment)
+  var slots = needle.cast_on(planner.motif, pattern.cast_on, pattern.alignment)
   var rows = List<List<Action>>()
   for row, plan in pattern.rows {
-    if plan.width != slots.size {
-      fail Refusal.unreachable(Unreachable {
-        row: row + 1,
-        available: slots.size,
-        width: plan.width,
-      })
-    }
-
-    rows.push(planner.plan_row(row, slots))
+    planned = planner.plan_row(row, plan, slots)
+    rows.push(take planned.actions)
+    slots = take planned.slots
   }
 
   rows
 }
 
-fn Planner.plan_row(self, row: Size, slots: [Slot]) -> List<Action> {
-  var actions = List<Action>(), at = 0
-  while at < slots.size {
-    if needle.whole_block(@motif, row, slots[at..]) is some(block) {
-      for stitch in block.stitches { actions.push(:work(stitch, :motif)) }
-      at += block.width
-    } else {
-      actions.push(:work(@plain, :plain))
-      at += 1
-    }
+fn Planner.plan_row(self, row: Size, plan: RowPlan, slots: [Slot]) -> PlannedRow {
+  sites = needle.sites_for(@motif, row, slots)
+  choices = spacing.space_out(sites, @shaping, plan.width, leeway: @motif.width)
+    else fail Refusal.unreachable(Unreachable {
+      row: row + 1,
+      available: sites.size,
+      width: plan.width,
+    })
+
+  var planned = PlannedRow {}, at = 0
+  for choice in choices {
+    at += @work(edit planned, row, choice, slots[at..], sites[at..])
   }
 
-  actions
+  planned
+}
+
+// Works a choice on the first of these loops, and returns how many it consumed.
+fn Planner.work(
+  self,
+  edit planned: PlannedRow,
+  row: Size,
+  choice: Choice,
+  slots: [Slot],
+  sites: [Site],
+) -> Size {
+  match choice {
+    :single => {
+      planned.actions.push(@single_stitch(row, slots[0]))
+      planned.slots.push(slots[0])
+      1
+    }
+    :block => {
+      column = slots[0].column else panic("a block's loops have columns")
+      block = @motif.block_at(row, column) else panic("a block is only offered where one starts")
+      for stitch in block.stitches { planned.actions.push(:work(stitch, :motif)) }
+      planned.slots.extend(slots[..block.width])
+      block.width
+    }
+    :shaping(index) => {
+      stitch = @shaping[index]
+      planned.actions.push(:work(stitch, :shaping))
+      planned.slots.append(needle.after_shaping(stitch.value, slots[..stitch.consumes], sites))
+      stitch.consumes
+    }
+  }
+}
+
+// Returns the motif's stitch for a loop if it stands alone, and otherwise the plain stitch.
+fn Planner.single_stitch(self, row: Size, slot: Slot) -> Action {
+  if slot.column is some(column)
+      and @motif.block_at(row, column) is some(block)
+      and not block.is_figure() {
+    return :work(block.stitches[0], :motif)
+  }
+
+  :work(@plain, :plain)
 }

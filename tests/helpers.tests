@@ -1,9 +1,14 @@
 import fabric { Fabric, Pattern, Stitch }
-import /core/samples { k }
+import /core/samples { k, k2tog, m1 }
 
 // A pattern whose plain stitch is knit.
 pub fn pattern_of(take motif: List<List<Stitch>>, cast_on: Size, widths: [Size]) -> Pattern {
   Pattern { motif, plain: k, cast_on, rows: fabric.widths(widths) }
+}
+
+// The same, with a decrease and an increase for shaping.
+pub fn shaped(take motif: List<List<Stitch>>, cast_on: Size, widths: [Size]) -> Pattern {
+  Pattern { ..pattern_of(motif, cast_on, widths), shaping: [k2tog, m1] }
 }
 
 // Writes out each row as its stitches' names, in the order that they're worked.

@@ -1,0 +1,69 @@
+import fabric { Pattern, Refusal, Unreachable, expand }
+import /core/samples { c4, k, k2tog, kfb, m1, p, ssk, yo }
+import ./helpers { shaped, written }
+
+test "increases and decreases are spread across the row" {
+  expect written(expand(shaped([[k]], 8, [10, 8])))
+    == ["k k m1 k k k k m1 k k", "k k k2tog k k k k2tog k"]
+}
+
+// Covers every change that one kind of stitch can make to a row of up to 40 loops.
+test "the gaps between shaping stitches differ by at most one, and each edge has half a gap" {
+  stitch = each(k2tog, m1, kfb)
+  for loops in 1..=40 {
+    for count in 1..=loops / max(stitch.consumes, 1) {
+      width = loops + count * stitch.change()
+      knitted = expand(Pattern { ..shaped([[k]], loops, [width]), shaping: [stitch] })
+      gaps = written(knitted)[0].split_text(stitch.name).map(gap => gap.count("k"))
+      inner = gaps[1..gaps.size - 1]
+      expect gaps.size == count + 1
+      expect inner.all(a => inner.all(b => a - b <= 1))
+      expect (gaps[0] - gaps[count]).abs() <= 1
+      expect inner.all(gap => (gaps[0] + gaps[count] - gap).abs() <= 1)
+    }
+  }
+}
+
+test "ribs stay stacked while the row narrows" {
+  knitted = expand(shaped([[k, k, p, p]], 16, [14, 14]))
+  expect written(knitted)[1] == "k k p p k p p k k p p k p p"
+}
+
+test "decreases go between the cables, even on a row where they don't cross" {
+  motif: List<List<fabric.Stitch>> = [[p, p, k, k, k, k, p], [p, p, c4, p]]
+  expect written(expand(shaped(motif, 21, [19, 19])))
+    == ["p p k k k k k2tog p k k k k p k2tog k k k k p", "p p c4 p p c4 p p c4 p"]
+}
+
+test "a decrease that merges a spare loop into a cable leaves the cable whole" {
+  expect written(expand(shaped([[p, k, k, k, k], [p, c4]], 10, [9, 9])))[1] == "p c4 c4"
+}
+
+test "increases go between pairs when the row is all lace" {
+  knitted = expand(shaped([[yo, k, ssk]], 12, [14]))
+  expect written(knitted) == ["yo k ssk m1 yo k ssk yo k ssk m1 yo k ssk"]
+}
+
+test "a pair that's in the way of a decrease is dropped whole, and the others stay" {
+  knitted = expand(shaped([[yo, p, p, ssk]], 12, [11, 11]))
+  expect written(knitted) == ["yo p p ssk k k2tog k yo p p ssk", "yo p p ssk k k k yo p p ssk"]
+}
+
+test "a row can halve or double, but no more" {
+  expect expand(shaped([[c4]], 8, [16, 8, 4, 2, 1])).live_loops().size == 1
+  expect expand(shaped([[c4]], 8, [8, 17])) fails Refusal.unreachable(Unreachable {
+    row: 2,
+    available: 8,
+    width: 17,
+  })
+
+  expect expand(shaped([[c4]], 8, [7, 7, 3])) fails Refusal.unreachable(Unreachable {
+    row: 3,
+    available: 7,
+    width: 3,
+  })
+}
+
+test "a shaping stitch has to change the width" {
+  expect expand(Pattern { ..shaped([[k]], 4, [4]), shaping: [c4] }) fails Refusal.not_shaping("c4")
+}
