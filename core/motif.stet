@@ -21,6 +21,7 @@ pub type Motif {
   blocks: List<List<Block?>>,
   // For each column, the widths of the figures that start there in any row, in order.
   figure_widths: List<List<Size>>,
+  seams: List<Bool>,
 } where blocks.size >= 1
 
 // Rows are numbered from 1.
@@ -55,7 +56,17 @@ pub fn Motif.new(rows: [List<Stitch>]) -> Motif fails BadMotif {
 
   blocks = rows.map(row => cut_into_blocks(row, width))
   figure_widths = List.filled_by(width, column => figure_widths_at(blocks, column))
-  Motif { width, blocks, figure_widths }
+  Motif { width, blocks, figure_widths, seams: find_seams(figure_widths) }
+}
+
+fn find_seams(figure_widths: [List<Size>]) -> List<Bool> {
+  var seams = List<Bool>(), covered_to = 0
+  for column, widths in figure_widths {
+    seams.push(column >= covered_to)
+    for width in widths { covered_to = max(covered_to, column + width) }
+  }
+
+  seams
 }
 
 fn figure_widths_at(blocks: [List<Block?>], column: Column) -> List<Size> {
@@ -95,3 +106,6 @@ pub fn Motif.block_at(self, row: Size, column: Column) -> read Block? {
 pub fn Motif.widest_figure(self, column: Column, room: Size) -> Size? {
   try @figure_widths[column].last_where(width => width <= room)
 }
+
+// Returns true if no figure, in any row, lies across the line just before a column.
+pub fn Motif.is_seam(self, column: Column) -> Bool { @seams[column] }

@@ -6,7 +6,7 @@ import ./pattern { Alignment }
 import ./spacing { Counts, Site }
 import ./stitch { Stitch }
 
-// A live loop. One that shaping added has no column, and is worked plain.
+// A live loop. A spare one, which shaping added, has no column and is worked plain.
 pub data Slot { column: Column? }
 
 pub fn cast_on(motif: Motif, count: Size, alignment: Alignment) -> List<Slot> {
@@ -15,7 +15,47 @@ pub fn cast_on(motif: Motif, count: Size, alignment: Alignment) -> List<Slot> {
     :center => count % motif.width / 2
   }
 
-  List.filled_by(count, at => Slot { column: (at - margin).floor_mod(motif.width) })
+  var slots = List.filled(count, Slot { column: none })
+  number_from(motif, edit slots, -margin)
+  slots
+}
+
+// Gives loops the columns that follow each other from `first`, which may be in any repeat.
+fn number_from(motif: Motif, edit slots: [Slot], first: Int) {
+  for at, edit slot in slots { slot.column = (first + at).floor_mod(motif.width) }
+}
+
+// Takes spare loops into the motif wherever it can carry on unbroken, so that a fabric gains
+// repeats as it widens. Loops that already have a column keep it.
+pub fn extend_motif(motif: Motif, edit slots: [Slot]) {
+  var start = 0  // Where the run of spare loops that we're in began.
+  var before: Column? = none
+  for at in 0..slots.size {
+    after = slots[at].column else continue
+    if before is some(column) {
+      fill_gap(motif, edit slots[start..at], column, after)
+    } else {
+      number_from(motif, edit slots[..at], after - at)
+    }
+
+    start = at + 1
+    before = after
+  }
+
+  number_from(motif, edit slots[start..], if before is some(column) { column + 1 } else { 0 })
+}
+
+// Fills a gap between two columns, if there's room for those that are missing, and adds as many
+// more repeats as fit. What's left over stays spare, in a place where it splits no figure.
+fn fill_gap(motif: Motif, edit gap: [Slot], before: Column, after: Column) {
+  missing = (after - before - 1).floor_mod(motif.width)
+  if gap.size < missing { return }
+  left_over = (gap.size - missing) % motif.width
+  filled = gap.size - left_over
+  var seam = 0
+  while seam < filled and not motif.is_seam((before + 1 + seam) % motif.width) { seam += 1 }
+  number_from(motif, edit gap[..seam], before + 1)
+  number_from(motif, edit gap[seam + left_over..], before + 1 + seam)
 }
 
 // Describes loops that lie side by side: which figures have all their loops there, and so can be

@@ -30,6 +30,7 @@ pub fn plan_rows(pattern: Pattern) -> List<List<Action>> {
   var slots = needle.cast_on(planner.motif, pattern.cast_on, pattern.alignment)
   var rows = List<List<Action>>()
   for row, plan in pattern.rows {
+    needle.extend_motif(planner.motif, edit slots)
     planned = planner.plan_row(row, plan, slots)
     rows.push(take planned.actions)
     slots = take planned.slots

@@ -67,3 +67,18 @@ test "a row can halve or double, but no more" {
 test "a shaping stitch has to change the width" {
   expect expand(Pattern { ..shaped([[k]], 4, [4]), shaping: [c4] }) fails Refusal.not_shaping("c4")
 }
+
+test "new loops are plain until there's room for another repeat" {
+  rows = written(expand(shaped([[yo, ssk, p]], 6, [7, 8, 9, 9])))
+  expect rows[1] == "yo ssk p k m1 yo ssk p"
+  expect rows[3] == "yo ssk p yo ssk p yo ssk p"
+}
+
+test "a motif that's one loop wide takes in each new loop at once" {
+  expect written(expand(shaped([[p]], 2, [4, 4]))) == ["p m1 p m1", "p p p p"]
+}
+
+test "a cable that lost a loop comes back when the loop does" {
+  rows = written(expand(shaped([[c4]], 12, [11, 11, 12, 12])))
+  expect rows[1] == "c4 k k k c4" and rows[3] == "c4 c4 c4"
+}
