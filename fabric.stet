@@ -13,6 +13,8 @@ pub type Stitch = stitch.Stitch
 pub type Pattern = patterns.Pattern
 pub type Alignment = patterns.Alignment
 pub type RowPlan = patterns.RowPlan
+pub type Hold = patterns.Hold
+pub type Span = patterns.Span
 
 // What comes out.
 pub type Fabric = network.Fabric
@@ -28,6 +30,7 @@ pub type BadStitch = stitch.BadStitch
 pub type StitchFault = stitch.StitchFault
 pub type Refusal = patterns.Refusal
 pub type Unreachable = patterns.Unreachable
+pub type Position = patterns.Position
 pub type BadMotif = motif.BadMotif
 pub type Mismatch = motif.Mismatch
 

@@ -7,7 +7,11 @@ import ./spacing { Counts, Site }
 import ./stitch { Stitch }
 
 // A live loop. A spare one, which shaping added, has no column and is worked plain.
-pub data Slot { column: Column? }
+pub data Slot {
+  column: Column?,
+  // The row, counted from 0, in which the loop is next worked, or none if it's held to the end.
+  resumes_at: Int? = 0,
+}
 
 pub fn cast_on(motif: Motif, count: Size, alignment: Alignment) -> List<Slot> {
   margin = match alignment {

@@ -19,8 +19,15 @@ pub data Pattern {
 // part of one on each side.
 pub type Alignment = start | center
 
-// `width` is how many loops the row should produce.
-pub data RowPlan { width: Size }
+// `width` is how many loops the row should produce, which doesn't count the ones that are held.
+pub data RowPlan { width: Size, hold: List<Hold> = [], finish: List<Span> = [] }
+
+// Some of the loops that the row before left on the needle. Positions start at 0 on the right, and
+// count held loops too.
+pub data Span { from: Size, count: Size }
+
+// Leaves loops unworked for a number of rows, starting with this one, or else to the end.
+pub data Hold { from: Size, count: Size, rows: Size? = none }
 
 // Rows are numbered from 1.
 pub type Refusal =
@@ -28,6 +35,11 @@ pub type Refusal =
   | not_plain(Text)
   | not_shaping(Text)
   | unreachable(Unreachable)
+  | no_such_loop(Position)
+  | set_aside_twice(Position)
+
+// A place on the needle at the start of a row.
+pub data Position { row: Size, at: Size }
 
 // `available` is how many loops the row had to work.
 pub data Unreachable { row: Size, available: Size, width: Size }
@@ -40,6 +52,9 @@ Refusal is Shown {
       :not_shaping(name) => "the shaping stitch {name} neither increases nor decreases"
       :unreachable(at) =>
         "row {at.row}: the stitches can't turn {loops(at.available)} into {at.width}"
+      :no_such_loop(place) => "row {place.row}: there's no loop at position {place.at}"
+      :set_aside_twice(place) =>
+        "row {place.row}: the loop at position {place.at} is already held or finished"
     }
   }
 }

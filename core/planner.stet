@@ -4,6 +4,7 @@ import ./motif { Motif }
 import ./needle { Slot }
 import ./network { Action }
 import ./pattern { Pattern, Refusal, RowPlan, Unreachable }
+import ./set_aside { Fate, set_aside }
 import ./spacing { Choice, Site }
 import ./stitch { Stitch }
 
@@ -31,7 +32,7 @@ pub fn plan_rows(pattern: Pattern) -> List<List<Action>> {
   var rows = List<List<Action>>()
   for row, plan in pattern.rows {
     needle.extend_motif(planner.motif, edit slots)
-    planned = planner.plan_row(row, plan, slots)
+    planned = planner.plan_row(row, plan, edit slots)
     rows.push(take planned.actions)
     slots = take planned.slots
   }
@@ -39,8 +40,20 @@ pub fn plan_rows(pattern: Pattern) -> List<List<Action>> {
   rows
 }
 
-fn Planner.plan_row(self, row: Size, plan: RowPlan, slots: [Slot]) -> PlannedRow {
-  sites = needle.sites_for(@motif, row, slots)
+fn Planner.plan_row(self, row: Size, plan: RowPlan, edit slots: [Slot]) -> PlannedRow {
+  fates = set_aside(row, plan, edit slots)
+
+  // Each stretch of worked loops is described by itself, so that no stitch reaches across a gap.
+  var sites = List<Site>(), start = 0
+  for stretch in fates.chunks_by(fate => fate) {
+    end = start + stretch.size
+    if stretch[0] is :work {
+      sites.append(needle.sites_for(@motif, row, slots[start..end]))
+    }
+
+    start = end
+  }
+
   choices = spacing.space_out(sites, @shaping, plan.width, leeway: @motif.width)
     else fail Refusal.unreachable(Unreachable {
       row: row + 1,
@@ -48,12 +61,34 @@ fn Planner.plan_row(self, row: Size, plan: RowPlan, slots: [Slot]) -> PlannedRow
       width: plan.width,
     })
 
-  var planned = PlannedRow {}, at = 0
+  var planned = PlannedRow {}, at = 0, worked = 0
   for choice in choices {
-    at += @work(edit planned, row, choice, slots[at..], sites[at..])
+    // An increase that consumes nothing stays beside the stitch before it.
+    is_lifted = choice is :shaping(index) and @shaping[index].consumes == 0
+    if not is_lifted { at += planned.pass_over(fates[at..], slots[at..]) }
+    consumed = @work(edit planned, row, choice, slots[at..], sites[worked..])
+    at += consumed
+    worked += consumed
   }
 
+  _ = planned.pass_over(fates[at..], slots[at..])
   planned
+}
+
+// Holds and finishes loops up to the next one that's worked, and returns how many there were.
+fn PlannedRow.pass_over(edit self, fates: [Fate], slots: [Slot]) -> Size {
+  for at, fate in fates {
+    match fate {
+      :work => return at
+      :finish => @actions.push(:finish)
+      :hold => {
+        @actions.push(:hold)
+        @slots.push(slots[at])
+      }
+    }
+  }
+
+  fates.size
 }
 
 // Works a choice on the first of these loops, and returns how many it consumed.

@@ -1,0 +1,42 @@
+// Works out which loops a row holds or finishes, and which are left for it to work.
+
+import ./needle { Slot }
+import ./pattern { Position, Refusal, RowPlan, Span }
+
+pub type Fate = work | hold | finish
+
+// Returns each loop's fate in a row that's counted from 0, and notes in the slots when newly held
+// loops are due back.
+pub fn set_aside(row: Size, plan: RowPlan, edit slots: [Slot]) -> List<Fate> {
+  var fates = slots.map(slot => fate_in(row, slot))
+  for hold in plan.hold {
+    check_available(row, Span { from: hold.from, count: hold.count }, fates)
+    for at in hold.from..hold.from + hold.count {
+      slots[at].resumes_at = hold.rows.map(rows => row + rows)
+      fates[at] = fate_in(row, slots[at])
+    }
+  }
+
+  for span in plan.finish {
+    check_available(row, span, fates)
+    fates[span.from..span.from + span.count].fill(:finish)
+  }
+
+  fates
+}
+
+fn fate_in(row: Size, slot: Slot) -> Fate {
+  if slot.resumes_at is some(due) and due <= row { :work } else { :hold }
+}
+
+// A loop that's already held is refused, since that usually means that the caller has left the held
+// loops out of their count, and would get the wrong ones.
+fn check_available(row: Size, span: Span, fates: [Fate]) {
+  if span.from + span.count > fates.size {
+    fail Refusal.no_such_loop(Position { row: row + 1, at: max(span.from, fates.size) })
+  }
+
+  for at in span.from..span.from + span.count {
+    if fates[at] is not :work { fail Refusal.set_aside_twice(Position { row: row + 1, at }) }
+  }
+}
