@@ -3,20 +3,34 @@
 // A block is the smallest piece that gives back as many loops as it takes. That's one stitch for a
 // purl or a cable. For lace it runs from an increase to the decrease that pays for it, so a block
 // can always be swapped for plain stitches without changing the width.
+//
+// Where the motif's own width varies, as in a leaf, the decrease comes in a later row. The rows
+// until it's back to its first width make a band, and such a block is as tall as its band.
 
 import ./stitch { Stitch }
 
 // A position across one repeat of the motif.
 pub type Column = Size
 
-// `width` is how many loops the block takes, and how many it gives back.
-pub data Block { width: Size, stitches: List<Frozen<Stitch>> }
+// `width` is how many loops the first row takes, and how many the last gives back.
+pub data Block { width: Size, rows: List<Strip> }
+
+// Stitches that lie side by side, and their totals.
+pub data Strip { stitches: List<Frozen<Stitch>> = [], consumes: Size = 0, produces: Size = 0 }
+
+fn Strip.push(edit self, take stitch: Frozen<Stitch>) {
+  @consumes += stitch.consumes
+  @produces += stitch.produces
+  @stitches.push(stitch)
+}
 
 // Lace or a cable: any block but a lone stitch that works one loop into one.
-pub fn Block.is_figure(self) -> Bool { @width > 1 or @stitches.size > 1 }
+pub fn Block.is_figure(self) -> Bool { @width > 1 or @rows.size > 1 or @rows[0].stitches.size > 1 }
 
 pub type Motif {
   pub readonly width: Int where it >= 1,
+  // For each row, how many rows there are from it to the end of its band.
+  band_heights: List<Size>,
   // For each row, the block that starts in each column.
   blocks: List<List<Block?>>,
   // For each column, the widths of the figures that start there in any row, in order.
@@ -41,22 +55,98 @@ BadMotif is Shown {
   }
 }
 
-pub fn Motif.new(rows: [List<Stitch>]) -> Motif fails BadMotif {
-  if rows.is_empty() { fail BadMotif.no_rows }
-  if rows.find_where(row => produced_by(row) == 0) is some(at) { fail BadMotif.empty_row(at + 1) }
-  width = produced_by(rows[0])
+pub fn Motif.new(stitches: [List<Stitch>]) -> Motif fails BadMotif {
+  rows = stitches.map(row => strip_of(row))
+  check_rows_fit(rows)
+  width = rows[0].consumes
+  var blocks = List.filled(rows.size, List<Block?>.filled(width, none))
+  var band_heights = List<Size>(), start = 0
   for at, row in rows {
-    consumes = consumed_by(row)
-    for available in [width, produced_by(row)] {
-      if consumes != available {
-        fail BadMotif.mismatch(Mismatch { row: at + 1, consumes, available })
-      }
-    }
+    if row.produces != width { continue }
+    place_blocks(edit blocks[start..at + 1], rows[start..at + 1], 0)
+    for inner in start..=at { band_heights.push(at + 1 - inner) }
+    start = at + 1
   }
 
-  blocks = rows.map(row => cut_into_blocks(row, width))
   figure_widths = List.filled_by(width, column => figure_widths_at(blocks, column))
-  Motif { width, blocks, figure_widths, seams: find_seams(figure_widths) }
+  Motif { width, band_heights, blocks, figure_widths, seams: find_seams(figure_widths) }
+}
+
+fn strip_of(stitches: [Stitch]) -> Strip {
+  var strip = Strip {}
+  for stitch in stitches { strip.push(Frozen.of(stitch)) }
+  strip
+}
+
+fn check_rows_fit(rows: [Strip]) {
+  if rows.is_empty() { fail BadMotif.no_rows }
+  if rows.find_where(row => row.produces == 0) is some(at) { fail BadMotif.empty_row(at + 1) }
+  for below, row in rows {
+    at = (below + 1) % rows.size
+    if rows[at].consumes != row.produces {
+      fail BadMotif.mismatch(Mismatch {
+        row: at + 1,
+        consumes: rows[at].consumes,
+        available: row.produces,
+      })
+    }
+  }
+}
+
+// Cuts a band into blocks, and files each under its first row and column.
+fn place_blocks(edit blocks: [List<Block?>], band: [Strip], first_column: Column) {
+  var column = first_column
+  for block in take cut_band(band) {
+    width = block.width
+    if band.size > 1 and block.rows.all(row => row.produces == width) {
+      // This piece keeps its width while others change theirs, so its rows are independent.
+      for at in 0..band.size {
+        place_blocks(edit blocks[at..at + 1], block.rows[at..at + 1], column)
+      }
+    } else {
+      blocks[0][column] = block
+    }
+
+    column += width
+  }
+}
+
+// Cuts a band from bottom to top, in every place that leaves blocks on both sides.
+fn cut_band(band: [Strip]) -> List<Block> {
+  var blocks = List<Block>()
+  var next = List.filled(band.size, 0)  // For each row, the first stitch that isn't in a block.
+  var loops_left = band.map(row => Int(row.produces))
+  loop {
+    var rows = List.filled(band.size, Strip {})
+    while short_row(rows) is some(at) {
+      rows[at].push(band[at].stitches[next[at]])
+      next[at] += 1
+    }
+
+    // A block is tracked by its loops, so what remains can't be one if it has a row without any.
+    for at, row in rows { loops_left[at] -= row.produces }
+    is_last = loops_left.has(0)
+    if is_last {
+      for at, edit row in rows {
+        for stitch in band[at].stitches[next[at]..] { row.push(stitch) }
+      }
+    }
+
+    blocks.push(Block { width: rows[0].consumes, rows })
+    if is_last { return blocks }
+  }
+}
+
+// Returns a row that needs another stitch before these rows make a block. In a block, each row
+// produces some loops and the next consumes just those, with the first row following the last.
+fn short_row(rows: [Strip]) -> Size? {
+  for at, row in rows {
+    above = (at + 1) % rows.size
+    if row.produces == 0 or row.produces < rows[above].consumes { return at }
+    if row.produces > rows[above].consumes { return above }
+  }
+
+  none
 }
 
 fn find_seams(figure_widths: [List<Size>]) -> List<Bool> {
@@ -78,24 +168,8 @@ fn figure_widths_at(blocks: [List<Block?>], column: Column) -> List<Size> {
   widths.sorted()
 }
 
-fn consumed_by(stitches: [Stitch]) -> Size { stitches.sum(stitch => stitch.consumes) }
-fn produced_by(stitches: [Stitch]) -> Size { stitches.sum(stitch => stitch.produces) }
-
-fn cut_into_blocks(row: [Stitch], width: Size) -> List<Block?> {
-  var blocks = List<Block?>.filled(width, none), stitches = List<Frozen<Stitch>>()
-  var start = 0, consumed = 0, produced = 0
-  for stitch in row {
-    stitches.push(Frozen.of(stitch))
-    consumed += stitch.consumes
-    produced += stitch.produces
-    if consumed == produced {
-      blocks[start] = Block { width: consumed - start, stitches: replace(edit stitches, []) }
-      start = consumed
-    }
-  }
-
-  blocks
-}
+// Returns how many rows there are from this one to the end of its band.
+pub fn Motif.band_height(self, row: Size) -> Size { @band_heights[row % @band_heights.size] }
 
 // Returns the block that starts in a column, for a row of the fabric that's counted from 0.
 pub fn Motif.block_at(self, row: Size, column: Column) -> read Block? {

@@ -1,11 +1,13 @@
-import ./samples { c4, k, k2tog, p, sk2p, ssk, yo }
+import ./samples { c4, drop, k, k2tog, p, sk2p, ssk, yo }
 
 // Lists the blocks that start in a row, by their stitches' names.
 fn blocks_in(motif: Motif, row: Size) -> List<Text> {
   var found = List<Text>()
   for column in 0..motif.width {
     block = motif.block_at(row, column) else continue
-    found.push(block.stitches.map(stitch => stitch.name).join(" "))
+    found.push(
+      block.rows.map(strip => strip.stitches.map(stitch => stitch.name).join(" ")).join(", ")
+    )
   }
 
   found
@@ -35,4 +37,17 @@ test "a motif whose rows don't fit together is refused" {
   })
 
   expect Motif([[k, yo]]) fails BadMotif.mismatch(Mismatch { row: 1, consumes: 1, available: 2 })
+}
+
+test "an increase that's paid for in a later row makes a tall block" {
+  motif = Motif([[p, yo, k, yo, c4], [p, k, k, k, k, k, k, k], [p, sk2p, c4], [p, p, c4]])
+  expect blocks_in(motif, 0) == ["p", "yo k yo, k k k, sk2p", "c4"]
+  expect blocks_in(motif, 1) == ["p", "k", "k", "k", "k"]
+  expect motif.band_height(0) == 3 and motif.band_height(3) == 1
+}
+
+test "a loop that's made from nothing and then dropped joins the block beside it" {
+  expect blocks_in(Motif([[p, yo, k], [p, drop, k]]), 0) == ["p", "yo k, drop k"]
+  expect blocks_in(Motif([[p, k, yo], [p, k, drop]]), 0) == ["p", "k yo, k drop"]
+  expect blocks_in(Motif([[k, drop], [k, yo]]), 0) == ["k drop, k yo"]
 }

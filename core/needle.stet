@@ -1,7 +1,7 @@
 // Remembers where each live loop stands in the motif. Since that travels with the loop, and isn't
 // worked out from its position, the motif stays stacked on itself whatever happens beside it.
 
-import ./motif { Column, Motif }
+import ./motif { Block, Column, Motif, Strip }
 import ./pattern { Alignment }
 import ./spacing { Counts, Site }
 import ./stitch { Stitch }
@@ -9,8 +9,32 @@ import ./stitch { Stitch }
 // A live loop. A spare one, which shaping added, has no column and is worked plain.
 pub data Slot {
   column: Column?,
-  // The row, counted from 0, in which the loop is next worked, or none if it's held to the end.
+  // Set in place of the column while the loop is partway up a tall block.
+  inside: Opening? = none,
+  // A row in which the block that starts at this loop is left out, as it couldn't be completed.
+  barred_in: Size? = none,
+  // The row in which the loop is next worked, or none if it's held to the end.
   resumes_at: Int? = 0,
+}
+
+// Where a block was begun. Here and in a Slot, rows are the fabric's and are counted from 0.
+pub data Opening { row: Size, at: Size, column: Column }
+
+fn Opening.block(self, motif: Motif) -> read Block {
+  motif.block_at(@row, @column) else panic("a block is only begun where the motif has one")
+}
+
+// Returns the block's stitches for a row.
+pub fn Opening.strip(self, motif: Motif, row: Size) -> read Strip { @block(motif).rows[row - @row] }
+
+// Returns the slots for the loops that the block makes in a row.
+pub fn Opening.slots_after(self, motif: Motif, row: Size) -> List<Slot> {
+  block = @block(motif)
+  if row + 1 == @row + block.rows.size {
+    List.filled_by(block.width, at => Slot { column: @column + at })
+  } else {
+    List.filled(@strip(motif, row).produces, Slot { column: none, inside: self })
+  }
 }
 
 pub fn cast_on(motif: Motif, count: Size, alignment: Alignment) -> List<Slot> {
@@ -30,7 +54,7 @@ fn number_from(motif: Motif, edit slots: [Slot], first: Int) {
 }
 
 // Takes spare loops into the motif wherever it can carry on unbroken, so that a fabric gains
-// repeats as it widens. Loops that already have a column keep it.
+// repeats as it widens. Loops that already have a column keep it. No tall block may be open.
 pub fn extend_motif(motif: Motif, edit slots: [Slot]) {
   var start = 0  // Where the run of spare loops that we're in began.
   var before: Column? = none
@@ -72,9 +96,19 @@ pub fn sites_for(motif: Motif, row: Size, slots: [Slot]) -> List<Site> {
     run = if at + 1 < slots.size and slots[at + 1].column == column + 1 { run + 1 } else { 1 }
     if motif.widest_figure(column, run) is some(width) { mark_needed(edit sites[at..at + width]) }
     block = motif.block_at(row, column) else continue
-    if block.is_figure() and block.width <= run {
-      mark_block(edit sites[at..], Counts { consumes: block.width, produces: block.width })
+    if block.is_figure() and block.width <= run and slot.barred_in != row {
+      mark_block(edit sites[at..], block.rows[0])
     }
+  }
+
+  var start = 0
+  for group in slots.chunks_by(slot => slot.inside) {
+    if group[0].inside is some(opening) and opening.strip(motif, row).consumes == group.size {
+      mark_needed(edit sites[start..start + group.size])
+      mark_block(edit sites[start..], opening.strip(motif, row))
+    }
+
+    start += group.size
   }
 
   sites
@@ -85,9 +119,9 @@ fn mark_needed(edit figure: [Site]) {
   for edit site in figure[..figure.size - 1] { site.is_tied_to_next = true }
 }
 
-fn mark_block(edit sites: [Site], block: Counts) {
-  sites[0].block = block
-  for edit site in sites[..block.consumes] { site.is_in_block = true }
+fn mark_block(edit sites: [Site], strip: Strip) {
+  sites[0].block = Counts { consumes: strip.consumes, produces: strip.produces }
+  for edit site in sites[..strip.consumes] { site.is_in_block = true }
 }
 
 // Returns the slots for the loops that a shaping stitch makes from `slots`. A decrease gives up the

@@ -1,7 +1,7 @@
 // Chooses the stitches for each row.
 
 import ./motif { Motif }
-import ./needle { Slot }
+import ./needle { Opening, Slot }
 import ./network { Action }
 import ./pattern { Pattern, Refusal, RowPlan, Unreachable }
 import ./set_aside { Fate, set_aside }
@@ -12,7 +12,12 @@ import ./stitch { Stitch }
 type Planner { motif: Motif, plain: Frozen<Stitch>, shaping: List<Frozen<Stitch>> }
 
 // A row's actions, and the slots for the loops that they leave on the needle.
-type PlannedRow { actions: List<Action> = [], slots: List<Slot> = [] }
+type PlannedRow {
+  actions: List<Action> = [],
+  slots: List<Slot> = [],
+  // The tall blocks that earlier rows began, and that this row hasn't carried on.
+  abandoned: Set<Opening>,
+}
 
 fn Planner.new(pattern: Pattern) -> Planner {
   motif = Motif(pattern.motif) catch fault { fail Refusal.bad_motif(fault) }
@@ -30,15 +35,47 @@ pub fn plan_rows(pattern: Pattern) -> List<List<Action>> {
   planner = Planner(pattern)
   var slots = needle.cast_on(planner.motif, pattern.cast_on, pattern.alignment)
   var rows = List<List<Action>>()
-  for row, plan in pattern.rows {
+  while rows.size < pattern.rows.size {
+    start = rows.size
+    end = min(start + planner.motif.band_height(start), pattern.rows.size)
     needle.extend_motif(planner.motif, edit slots)
-    planned = planner.plan_row(row, plan, edit slots)
-    rows.push(take planned.actions)
-    slots = take planned.slots
+    rows.append(planner.plan_band(start, pattern.rows[start..end], edit slots))
   }
 
   rows
 }
+
+// Plans the rows of one of the motif's bands. A tall block that's begun and can't be completed
+// would leave half of a pair in the fabric, so the band is planned again without it. Each try bars
+// at least one more block, so the tries run out.
+fn Planner.plan_band(
+  self,
+  start: Size,
+  plans: [RowPlan],
+  edit slots: List<Slot>,
+) -> List<List<Action>> {
+  loop {
+    var rows = List<List<Action>>(), current = copy slots, abandoned = Set<Opening>()
+    for at, plan in plans {
+      planned = @plan_row(start + at, plan, edit current)
+      rows.push(take planned.actions)
+      current = take planned.slots
+      abandoned = take planned.abandoned
+      if not abandoned.is_empty() { break }
+    }
+
+    // The fabric may also end partway up a block.
+    if abandoned.is_empty() { abandoned = open_blocks(current) }
+    if abandoned.is_empty() {
+      slots = current
+      return rows
+    }
+
+    for opening in abandoned { slots[opening.at].barred_in = start }
+  }
+}
+
+fn open_blocks(slots: [Slot]) -> Set<Opening> { Set.of(slots.filter_map(slot => slot.inside)) }
 
 fn Planner.plan_row(self, row: Size, plan: RowPlan, edit slots: [Slot]) -> PlannedRow {
   fates = set_aside(row, plan, edit slots)
@@ -61,12 +98,12 @@ fn Planner.plan_row(self, row: Size, plan: RowPlan, edit slots: [Slot]) -> Plann
       width: plan.width,
     })
 
-  var planned = PlannedRow {}, at = 0, worked = 0
+  var planned = PlannedRow { abandoned: open_blocks(slots) }, at = 0, worked = 0
   for choice in choices {
     // An increase that consumes nothing stays beside the stitch before it.
     is_lifted = choice is :shaping(index) and @shaping[index].consumes == 0
     if not is_lifted { at += planned.pass_over(fates[at..], slots[at..]) }
-    consumed = @work(edit planned, row, choice, slots[at..], sites[worked..])
+    consumed = @work(edit planned, row, choice, at, slots[at..], sites[worked..])
     at += consumed
     worked += consumed
   }
@@ -91,12 +128,14 @@ fn PlannedRow.pass_over(edit self, fates: [Fate], slots: [Slot]) -> Size {
   fates.size
 }
 
-// Works a choice on the first of these loops, and returns how many it consumed.
+// Works a choice on the first of these loops, which is at position `at` on the needle, and returns
+// how many it consumed.
 fn Planner.work(
   self,
   edit planned: PlannedRow,
   row: Size,
   choice: Choice,
+  at: Size,
   slots: [Slot],
   sites: [Site],
 ) -> Size {
@@ -107,11 +146,15 @@ fn Planner.work(
       1
     }
     :block => {
-      column = slots[0].column else panic("a block's loops have columns")
-      block = @motif.block_at(row, column) else panic("a block is only offered where one starts")
-      for stitch in block.stitches { planned.actions.push(:work(stitch, :motif)) }
-      planned.slots.extend(slots[..block.width])
-      block.width
+      opening = slots[0].inside else {
+        Opening { row, at, column: slots[0].column else panic("a block begins in a column") }
+      }
+
+      strip = opening.strip(@motif, row)
+      for stitch in strip.stitches { planned.actions.push(:work(stitch, :motif)) }
+      planned.slots.append(opening.slots_after(@motif, row))
+      _ = planned.abandoned.swap_remove(opening)
+      strip.consumes
     }
     :shaping(index) => {
       stitch = @shaping[index]
@@ -127,7 +170,7 @@ fn Planner.single_stitch(self, row: Size, slot: Slot) -> Action {
   if slot.column is some(column)
       and @motif.block_at(row, column) is some(block)
       and not block.is_figure() {
-    return :work(block.stitches[0], :motif)
+    return :work(block.rows[0].stitches[0], :motif)
   }
 
   :work(@plain, :plain)

@@ -53,7 +53,30 @@ fn Cost.plus(self, other: Cost) -> Cost {
   }
 }
 
-type Search { sites: [Site], stitches: [Frozen<Stitch>], width: Size }
+type Search {
+  sites: [Site],
+  stitches: [Frozen<Stitch>],
+  width: Size,
+  // For each count of loops consumed, how many are produced with all the blocks and no shaping.
+  unshaped: List<Int>,
+  // The change in width from each block that makes one.
+  block_changes: List<Int>,
+}
+
+fn Search.new(sites: [Site], stitches: [Frozen<Stitch>], width: Size) -> Search {
+  var unshaped = List.filled(sites.size + 1, 0), block_changes = List<Int>()
+  for at, site in sites {
+    if site.block is some(block) and block.produces != block.consumes {
+      block_changes.push(block.produces - block.consumes)
+      unshaped[at + block.consumes] = block.produces - block.consumes
+    }
+
+    // So far, the next entry only has the change from a block that ends there.
+    unshaped[at + 1] += unshaped[at] + 1
+  }
+
+  Search { sites, stitches, width, unshaped, block_changes }
+}
 
 // The best way on from each count of loops produced, starting at `low`, for one count consumed.
 type Layer { low: Int = 0, costs: List<Cost?> = [], best_moves: List<u32> = [] }
@@ -66,7 +89,7 @@ pub fn space_out(
   width: Size,
   leeway: Size,
 ) -> List<Choice>? {
-  search = Search { sites, stitches, width }
+  search = Search(sites, stitches, width)
   if not search.is_plausible() { return none }
   if sites.is_empty() { return [] }
 
@@ -74,7 +97,8 @@ pub fn space_out(
   // so if there's any path, then there's one inside the widest band.
   largest = search.largest_change()
   change = search.change().abs()
-  widest = (2 * change + largest * largest) * sites.size
+  dropped = search.block_changes.sum(block => block.abs())
+  widest = (2 * (change + dropped) + largest * largest) * sites.size
   var band = largest * sites.size + change * leeway
   loop {
     if search.cheapest_path(band) is some(choices) { return choices }
@@ -83,8 +107,8 @@ pub fn space_out(
   }
 }
 
-// Returns how many loops the shaping has to add.
-fn Search.change(self) -> Int { @width - @sites.size }
+// Returns how many loops the shaping has to add, if every block is kept.
+fn Search.change(self) -> Int { @width - @unshaped[@sites.size] }
 
 fn Search.can_fit(self, stitch: Stitch) -> Bool {
   stitch.consumes <= @sites.size and stitch.produces <= @width
@@ -92,6 +116,7 @@ fn Search.can_fit(self, stitch: Stitch) -> Bool {
 
 fn Search.largest_change(self) -> Int {
   var largest = 1
+  for change in @block_changes { largest = max(largest, change.abs()) }
   for stitch in @stitches {
     if @can_fit(stitch.value) { largest = max(largest, stitch.change().abs()) }
   }
@@ -101,17 +126,23 @@ fn Search.largest_change(self) -> Int {
 
 // Rules out most hopeless widths, which are the ones that would take longest to search.
 fn Search.is_plausible(self) -> Bool {
-  change = @change()
+  change = @width - @sites.size
   if change == 0 { return true }
-  var divisor = 0, is_strong_enough = false
+  var divisor = 0, shortfall = change.abs()
+  for block in @block_changes {
+    divisor = divisor.gcd(block)
+    shortfall -= max(block * change.sign(), 0)
+  }
+
+  var is_within_reach = shortfall <= 0
   for stitch in @stitches {
     if not @can_fit(stitch.value) { continue }
     divisor = divisor.gcd(stitch.change())
     most: i128 = stitch.change() * change.sign() * @sites.size
-    if most >= i128(change.abs()) * max(stitch.consumes, 1) { is_strong_enough = true }
+    if most >= i128(shortfall) * max(stitch.consumes, 1) { is_within_reach = true }
   }
 
-  is_strong_enough and change % divisor == 0
+  is_within_reach and change % divisor == 0
 }
 
 // Works back from the end of the row, finding the cheapest way to finish from each point.
@@ -155,8 +186,8 @@ fn Search.longest_move(self) -> Size {
 // `band` is how far a path may be from the line, in loops produced times the number of sites.
 fn Search.layer_at(self, at: Size, band: Int, layers: [Layer]) -> Layer {
   line = @change() * at
-  low = max(at + (line - band).ceil_div(@sites.size), 0)
-  high = min(at + (line + band).floor_div(@sites.size), @width)
+  low = max(@unshaped[at] + (line - band).ceil_div(@sites.size), 0)
+  high = min(@unshaped[at] + (line + band).floor_div(@sites.size), @width)
   moves = @moves_at(at)
   var layer = Layer { low }
   for produced in low..=high {
@@ -181,11 +212,11 @@ fn Search.layer_at(self, at: Size, band: Int, layers: [Layer]) -> Layer {
 fn Layer.cost_from(self, produced: Int) -> Cost? { try @costs.get(produced - @low) }
 
 // Measures how far the middle of a move's shaping is from the line. Everything is doubled, since
-// that may be halfway across a loop.
+// that may be halfway across a loop. Dropping a block that changes the width counts as shaping.
 fn Search.unevenness(self, at: Size, produced: Int, move: Move) -> i128 {
   end = at + move.counts.consumes
-  before = produced - at
-  after = produced + move.counts.produces - end
+  before = produced - @unshaped[at]
+  after = produced + move.counts.produces - @unshaped[end]
   if before == after { return 0 }
   middle = if move.then is none { at + end } else { 2 * end }
   distance = i128((before + after) * @sites.size - @change() * middle)
@@ -202,7 +233,7 @@ fn Search.moves_at(self, at: Size) -> List<Move> {
     cost: Cost { damage: Int(site.is_in_block) },
   })
 
-  unshaped = moves.size
+  hosts = moves.size
   for index, stitch in @stitches {
     if stitch.consumes > site.room or not @can_fit(stitch.value) { continue }
     if stitch.consumes > 0 {
@@ -216,8 +247,8 @@ fn Search.moves_at(self, at: Size) -> List<Move> {
       continue
     }
 
-    for before in 0..unshaped {
-      var move = moves[before]
+    for host in 0..hosts {
+      var move = moves[host]
       move.then = :shaping(index)
       move.counts.produces += stitch.produces
       move.cost = move.cost.plus(@shaping_cost(index, at + move.counts.consumes))

@@ -1,0 +1,52 @@
+// Motifs whose increases are paid for in a later row.
+
+import fabric { Hold, Pattern, Refusal, RowPlan, Span, Stitch, Unreachable, expand }
+import /core/samples { k, p, sk2p, yo }
+import ./helpers { pattern_of, shaped, written }
+
+const leaf: List<List<Stitch>> = [[p, yo, k, yo], [p, k, k, k], [p, sk2p]]
+
+test "a motif that widens and narrows by itself needs no shaping" {
+  expect written(expand(pattern_of(leaf, 5, [9, 9, 5])))
+    == ["p yo k yo p yo k yo p", "p k k k p k k k p", "p sk2p p sk2p p"]
+}
+
+test "a leaf that the width has no room for is left out from bottom to top" {
+  expect written(expand(pattern_of(leaf, 6, [10, 10, 6])))
+    == ["p yo k yo p k p yo k yo", "p k k k p k p k k k", "p sk2p p k p sk2p"]
+}
+
+test "a leaf isn't begun if a later row would hold or finish part of it" {
+  second = each(
+    RowPlan { width: 7, finish: [Span { from: 1, count: 1 }] },
+    RowPlan { width: 7, hold: [Hold { from: 1, count: 1 }] },
+  )
+
+  rows = [RowPlan { width: 8 }, second, RowPlan { width: 5 }]
+  knitted = written(expand(Pattern { ..shaped(leaf, 4, []), rows }))
+  expect knitted.map(row => row.count("yo")) == [2, 0, 0]
+  expect knitted[0].ends_with("yo k yo") and knitted[2].ends_with("sk2p")
+  expect knitted[2].count("sk2p") == 1
+}
+
+test "a leaf isn't begun if a later row needs its loops for shaping" {
+  knitted = written(expand(shaped(leaf, 4, [8, 7, 5])))
+  expect knitted[0].count("yo") == 2 and knitted[2].count("sk2p") == 1
+}
+
+test "a leaf isn't begun if the fabric ends first" {
+  expect written(expand(shaped(leaf, 2, [4, 4, 2, 4])))[3] == "p m1 k m1"
+  expect expand(pattern_of(leaf, 2, [4, 4, 2, 4])) fails Refusal.unreachable(Unreachable {
+    row: 4,
+    available: 2,
+    width: 4,
+  })
+}
+
+test "a width that's out of reach partway up a leaf is refused with its own row" {
+  expect expand(pattern_of(leaf, 4, [8, 9, 4])) fails Refusal.unreachable(Unreachable {
+    row: 2,
+    available: 8,
+    width: 9,
+  })
+}
