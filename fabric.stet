@@ -2,6 +2,7 @@
 
 pub module
 
+import ./core/chart as charts
 import ./core/motif
 import ./core/network
 import ./core/pattern as patterns
@@ -24,6 +25,8 @@ pub type Action = network.Action
 pub type Role = network.Role
 pub type Loop = network.Loop
 pub type LoopId = network.LoopId
+pub type Chart = charts.Chart
+pub type Cell = charts.Cell
 
 // What can go wrong.
 pub type BadStitch = stitch.BadStitch
@@ -45,3 +48,6 @@ pub fn expand(pattern: Pattern) -> Fabric fails Refusal {
 
   fabric
 }
+
+// Lays a fabric out on a grid. To print it, write "{chart(fabric)}".
+pub fn chart(fabric: Fabric) -> Chart { charts.draw(fabric) }

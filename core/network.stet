@@ -11,8 +11,8 @@ pub type LoopId = Size
 pub data Loop { row: Size, parents: List<LoopId> }
 
 // Why a stitch is where it is: it's part of the motif, it stands in for the motif, or it changes
-// the width.
-pub type Role = motif | plain | shaping
+// the width. Those of a row's motif stitches that are kept or dropped together share a number.
+pub type Role = motif(Size) | plain | shaping
 
 // What's done with the next loops on the needle. Holding and finishing each take one loop.
 pub type Action = work(Frozen<Stitch>, Role) | hold | finish

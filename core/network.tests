@@ -1,7 +1,7 @@
 import ./samples { c4, k, k2tog, yo }
 
 fn worked(stitches: [Stitch]) -> List<Action> {
-  stitches.map(stitch => Action.work(Frozen.of(stitch), :motif))
+  stitches.map(stitch => Action.work(Frozen.of(stitch), :plain))
 }
 
 fn parents_in_last_row(fabric: Fabric) -> List<List<LoopId>> {

@@ -141,7 +141,7 @@ fn Planner.work(
 ) -> Size {
   match choice {
     :single => {
-      planned.actions.push(@single_stitch(row, slots[0]))
+      planned.actions.push(@single_stitch(row, at, slots[0]))
       planned.slots.push(slots[0])
       1
     }
@@ -151,7 +151,7 @@ fn Planner.work(
       }
 
       strip = opening.strip(@motif, row)
-      for stitch in strip.stitches { planned.actions.push(:work(stitch, :motif)) }
+      for stitch in strip.stitches { planned.actions.push(:work(stitch, :motif(at))) }
       planned.slots.append(opening.slots_after(@motif, row))
       _ = planned.abandoned.swap_remove(opening)
       strip.consumes
@@ -166,11 +166,11 @@ fn Planner.work(
 }
 
 // Returns the motif's stitch for a loop if it stands alone, and otherwise the plain stitch.
-fn Planner.single_stitch(self, row: Size, slot: Slot) -> Action {
+fn Planner.single_stitch(self, row: Size, at: Size, slot: Slot) -> Action {
   if slot.column is some(column)
       and @motif.block_at(row, column) is some(block)
       and not block.is_figure() {
-    return :work(block.rows[0].stitches[0], :motif)
+    return :work(block.rows[0].stitches[0], :motif(at))
   }
 
   :work(@plain, :plain)

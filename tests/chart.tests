@@ -1,0 +1,43 @@
+import fabric { Hold, Pattern, RowPlan, Span, Stitch, chart, expand }
+import /core/samples { c4, drop, k, p, sk2p, ssk, yo }
+import ./helpers { pattern_of, shaped }
+
+// Returns a symbol for each cell, in the order that they're worked.
+fn symbols(pattern: Pattern) -> List<Text> {
+  chart(expand(pattern)).rows.map(row => row.map(cell => "{cell.symbol()}").join(""))
+}
+
+test "a chart is printed from the bottom right, with a key" {
+  knitted = expand(pattern_of([[p, yo, ssk], [p, k, k]], 4, [4, 4]))
+  expect "{chart(knitted)}" == "- | | -  2\n- \\ o -  1\n\n- p\no yo\n\\ ssk\n| k"
+}
+
+test "cables stay in line, and empty cells make room for shaping" {
+  expect symbols(shaped([[p, c4, p]], 12, [12, 11, 11, 12, 13]))
+    == ["-XXXX- -XXXX-", "-XXXX/  XXXX-", "-XXXX-  XXXX-", "-XXXX- MXXXX-", "-XXXX-M-XXXX-"]
+}
+
+test "a leaf opens and closes around its middle" {
+  expect symbols(pattern_of([[p, yo, k, yo], [p, k, k, k], [p, sk2p]], 3, [5, 5, 3, 5, 5, 3]))
+    == ["-o|o-", "-|||-", "- A -", "-o|o-", "-|||-", "- A -"]
+}
+
+test "held, finished and dropped loops each get a cell" {
+  first = RowPlan {
+    width: 2,
+    hold: [Hold { from: 0, count: 1 }],
+    finish: [Span { from: 3, count: 1 }],
+  }
+
+  rows = [first, RowPlan { width: 1 }]
+  expect symbols(Pattern { ..pattern_of([[k]], 4, []), shaping: [drop], rows }) == ["~||=", "~|v "]
+}
+
+test "a wide symbol fills its cell" {
+  wide = Stitch("omote", '表', consumes: 1, produces: 1)
+  expect "{chart(expand(pattern_of([[wide, p]], 2, [2])))}".lines()[0] == "- 表 1"
+}
+
+test "a fabric with no rows has an empty chart" {
+  expect "{chart(expand(pattern_of([[k]], 3, [])))}" == ""
+}
