@@ -1,0 +1,89 @@
+// Makes small, awkward patterns from a seed.
+
+import fabric { Hold, Pattern, RowPlan, Span, Stitch }
+import random { Rng }
+import /core/samples { k }
+
+// Each stitch of the motif is named "row first-loop-consumed first-loop-produced", so a test can
+// tell where any worked stitch came from. A motif that isn't `is_tall` keeps its width in each row.
+pub fn random_pattern(edit rng: Rng, is_tall: Bool) -> Pattern {
+  width = 1 + rng.below(6)
+  height = 1 + rng.below(4)
+  var motif = List<List<Stitch>>(), loops = width
+  for row in 0..height {
+    next = if is_tall and row < height - 1 { max(loops + rng.below(4) - 1, 1) } else { width }
+    motif.push(random_motif_row(edit rng, row, loops, next))
+    loops = next
+  }
+
+  var shaping = List<Stitch>()
+  for (consumes, produces) in [(2, 1), (0, 1), (3, 1), (1, 2), (0, 2), (5, 2), (1, 0), (2, 6)] {
+    if rng.below(3) == 0 { shaping.push(Stitch("shape", '*', consumes, produces)) }
+  }
+
+  rng.shuffle(edit shaping)
+  cast_on = rng.below(25)
+  alignment: fabric.Alignment = if rng.below(2) == 0 { :start } else { :center }
+  Pattern { motif, plain: k, shaping, cast_on, rows: random_rows(edit rng, cast_on), alignment }
+}
+
+fn random_motif_row(edit rng: Rng, row: Size, consumes: Size, produces: Size) -> List<Stitch> {
+  var stitches = List<Stitch>(), consumed = 0, produced = 0
+  while consumed < consumes or produced < produces {
+    is_simple = rng.below(2) == 0
+    takes = min(if is_simple { 1 } else { rng.below(4) }, consumes - consumed)
+    makes = min(if is_simple { 1 } else { rng.below(4) }, produces - produced)
+    if takes + makes == 0 { continue }
+    name = "{row} {consumed} {produced}"
+    var order: List<Size> = List.filled_by(takes, at => at)
+    rng.shuffle(edit order)
+    stitches.push(
+      if takes == makes { Stitch.cable(name, 'X', order) } else { Stitch(name, '#', takes, makes) }
+    )
+    consumed += takes
+    produced += makes
+  }
+
+  stitches
+}
+
+// The spans are always of loops that are there to be set aside, but the widths may be out of reach.
+fn random_rows(edit rng: Rng, cast_on: Size) -> List<RowPlan> {
+  var rows = List<RowPlan>(), live = cast_on
+  while rows.size < 8 {
+    from = rng.below(live + 1)
+    count = rng.below(min(live - from, 4) + 1)
+    match rng.below(6) {
+      0 => {
+        rows.push(RowPlan { width: near(edit rng, live - count), finish: [Span { from, count }] })
+        live = rows[rows.size - 1].width
+      }
+      1 => {
+        held_for = 1 + rng.below(2)
+        hold = Hold { from, count, rows: held_for }
+        rows.push(RowPlan { width: near(edit rng, live - count), hold: [hold] })
+        if held_for == 2 {
+          rows.push(RowPlan { width: near(edit rng, rows[rows.size - 1].width) })
+        }
+
+        live = rows[rows.size - 1].width + count
+      }
+      else => {
+        live = near(edit rng, live)
+        rows.push(RowPlan { width: live })
+      }
+    }
+  }
+
+  rows
+}
+
+fn near(edit rng: Rng, width: Size) -> Size {
+  spread = match rng.below(8) {
+    0..=2 => 0
+    3..=6 => 2
+    else => width / 2 + 1
+  }
+
+  max(width + rng.below(2 * spread + 1) - spread, 0)
+}

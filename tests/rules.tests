@@ -1,0 +1,262 @@
+// Checks the rules in NOTES.md on random patterns. The checks are written from those rules, and use
+// only what a caller can see.
+
+import fabric { Cell, Fabric, LoopId, Pattern, Refusal, RowPlan, Step, Stitch, chart, expand }
+import random
+import ./random_patterns { random_pattern }
+
+// Cuts a pattern short until it's accepted.
+fn accepted_part(take pattern: Pattern) -> (Pattern, Fabric) {
+  loop {
+    knitted = expand(pattern) catch Refusal.unreachable(refused) {
+      pattern.rows.truncate(refused.row - 1)
+      continue
+    }
+
+    return (pattern, knitted)
+  }
+}
+
+fn for_random_fabrics(seed: u64, check: fn(Pattern, Fabric)) {
+  var rng = random.new(seed)
+  for round in 0..20 {
+    (pattern, knitted) = accepted_part(random_pattern(edit rng, is_tall: round % 2 == 0))
+    check(pattern, knitted)
+  }
+}
+
+fn needle_before(knitted: Fabric, row: Size) -> [LoopId] {
+  if row == 0 { knitted.cast_on } else { knitted.rows[row - 1].loops }
+}
+
+// Returns what the plans say to do with a loop in a row: "work", "hold" or "finish".
+fn fate_of(id: LoopId, row: Size, plans: [RowPlan], knitted: Fabric) -> Text {
+  for earlier in 0..=row {
+    at = needle_before(knitted, earlier).find(id) else continue
+    for hold in plans[earlier].hold {
+      is_over = hold.rows is some(rows) and earlier + rows <= row
+      if hold.from <= at < hold.from + hold.count and not is_over { return "hold" }
+    }
+
+    if plans[earlier].finish.any(span => span.from <= at < span.from + span.count) {
+      return "finish"
+    }
+  }
+
+  "work"
+}
+
+test "every loop is worked once, unless it's held or finished, and rows have their widths" (
+  seed: u64,
+) {
+  for_random_fabrics(seed, (pattern, knitted) => {
+    expect knitted.rows.size == pattern.rows.size
+    var gone = List<LoopId>()
+    for at, row in knitted.rows {
+      expect row.steps.flat_map(step => step.takes) == needle_before(knitted, at)
+      expect knitted.loops.count(made => made.row == at + 1) == pattern.rows[at].width
+      for step in row.steps {
+        fate = match step.action {
+          :work(_, _) => "work"
+          :hold => "hold"
+          :finish => "finish"
+        }
+
+        expect step.takes.all(id => fate_of(id, at, pattern.rows, knitted) == fate)
+        if fate != "hold" { gone.extend(step.takes) }
+      }
+    }
+
+    expect (gone + knitted.live_loops()).sorted() == List.filled_by(knitted.loops.size, id => id)
+  })
+}
+
+test "each loop hangs from what its stitch took, which lay side by side" (seed: u64) {
+  for_random_fabrics(seed, (_, knitted) => {
+    for row in knitted.rows {
+      for step in row.steps {
+        :work(stitch, _) = step.action else continue
+        expect step.takes.size == stitch.consumes and step.leaves.size == stitch.produces
+        for at, id in step.leaves {
+          expect knitted.loops[id].parents == stitch.value.sources(at).map(from => step.takes[from])
+        }
+      }
+    }
+  })
+}
+
+// Where a worked stitch is in the motif, from the name that `random_pattern` gave it.
+data Origin { row: Int, consumed: Int, produced: Int }
+
+fn origin_of(step: Step) -> Origin? {
+  :work(stitch, :motif(_)) = step.action else return none
+  [row, consumed, produced] = stitch.name.words().filter_map(word => word.to_int()) else {
+    panic("{stitch.name} isn't from the motif")
+  }
+
+  Origin { row, consumed, produced }
+}
+
+test "the motif's rows come in order, and each stitch is worked into the ones drawn below it" (
+  seed: u64,
+) {
+  for_random_fabrics(seed, (pattern, knitted) => {
+    var below = Map<LoopId, Int>()
+    for at, row in knitted.rows {
+      var made = Map<LoopId, Int>()
+      for step in row.steps {
+        origin = origin_of(step) else continue
+        expect origin.row == at % pattern.motif.size
+        for offset, id in step.takes {
+          if below.get(id) is some(column) { expect column == origin.consumed + offset }
+        }
+
+        for offset, id in step.leaves { made[id] = origin.produced + offset }
+      }
+
+      below = made
+    }
+  })
+}
+
+// If half of a pair were dropped, the motif would leave the fabric wider or narrower for good.
+test "the motif's increases and decreases cancel out wherever it's back to its width" (seed: u64) {
+  for_random_fabrics(seed, (pattern, knitted) => {
+    width = pattern.motif[0].sum(stitch => stitch.consumes)
+    var band = List<Step>()
+    for at, row in knitted.rows {
+      band.extend(row.steps.filter(step => origin_of(step) is not none))
+      produces = pattern.motif[at % pattern.motif.size].sum(stitch => stitch.produces)
+      if produces != width and at < knitted.rows.size - 1 { continue }
+
+      // The loops that the motif took in and gave back are in the same columns.
+      made = band.flat_map(step => step.leaves)
+      taken = band.flat_map(step => step.takes)
+      var columns_in = List<Int>(), columns_out = List<Int>()
+      for step in band {
+        origin = origin_of(step) else continue
+        for offset, id in step.takes {
+          if not made.has(id) { columns_in.push(origin.consumed + offset) }
+        }
+
+        for offset, id in step.leaves {
+          if not taken.has(id) { columns_out.push(origin.produced + offset) }
+        }
+      }
+
+      expect columns_in.size == columns_out.size
+      if produces == width and is_flat(pattern) { expect columns_in == columns_out }
+      band.clear()
+    }
+  })
+}
+
+fn is_flat(pattern: Pattern) -> Bool {
+  pattern.motif.all(row => row.sum(stitch => stitch.change()) == 0)
+}
+
+test "whole repeats at the motif's own widths are worked just as they're written" (seed: u64) {
+  var rng = random.new(seed)
+  for repeats in 1..=10 {
+    var pattern = random_pattern(edit rng, is_tall: true)
+    motif_rows = pattern.motif + pattern.motif
+    pattern.cast_on = repeats * motif_rows[0].sum(stitch => stitch.consumes)
+    pattern.rows =
+      fabric.widths(motif_rows.map(row => repeats * row.sum(stitch => stitch.produces)))
+    for at, row in expand(pattern).rows {
+      expect row.steps.size == repeats * motif_rows[at].size
+      for index, step in row.steps {
+        wanted = motif_rows[at][index % motif_rows[at].size]
+        expect step.action is :work(stitch, :motif(_)) and stitch.value == wanted
+      }
+    }
+  }
+}
+
+// Lists every width that plain and shaping stitches can make from loops with these fates.
+fn reachable_widths(fates: [Text], shaping: [Stitch]) -> Set<Int> {
+  var reached = List.filled(fates.size + 1, Set<Int>())
+  reached[0].add(0)
+  for at, fate in fates {
+    for width in reached[at].keys() {
+      reached[at + 1].add(if fate == "work" { width + 1 } else { width })
+      for stitch in shaping {
+        end = at + max(stitch.consumes, 1)
+        if end > fates.size or fates[at..end].any(each_fate => each_fate != "work") { continue }
+        beside = if stitch.consumes == 0 { 1 } else { 0 }
+        reached[end].add(width + stitch.produces + beside)
+      }
+    }
+  }
+
+  reached[fates.size]
+}
+
+test "a width is refused exactly when the stitches can't reach it" (seed: u64) {
+  var rng = random.new(seed)
+  (pattern, knitted) = accepted_part(random_pattern(edit rng, is_tall: false))
+  row = rng.below(pattern.rows.size + 1)
+  var plans = copy pattern.rows.first_items(row + 1)
+  plans.grow_to(row + 1, RowPlan { width: 0 })
+  fates = needle_before(knitted, row).map(id => fate_of(id, row, plans, knitted))
+  reachable = reachable_widths(fates, pattern.shaping)
+  for width in 0..=3 * fates.size + 1 {
+    plans[row].width = width
+    attempt = Pattern { ..pattern, rows: plans }
+    if reachable.has(width) {
+      expect expand(attempt).rows[row].width == width
+    } else {
+      available = fates.count(fate => fate == "work")
+      expect expand(attempt) fails Refusal.unreachable(fabric.Unreachable {
+        row: row + 1,
+        available,
+        width,
+      })
+    }
+  }
+}
+
+test "a tall motif never gets a row refused that shaping alone could reach" (seed: u64) {
+  var rng = random.new(seed)
+  for _ in 0..20 {
+    var pattern = random_pattern(edit rng, is_tall: true)
+    pattern.rows = fabric.widths(pattern.rows.map(plan => plan.width))
+    _ = expand(pattern) catch Refusal.unreachable(refused) {
+      before = if refused.row == 1 { pattern.cast_on } else { pattern.rows[refused.row - 2].width }
+      reachable = reachable_widths(List<Text>.filled(before, "work"), pattern.shaping)
+      expect not reachable.has(pattern.rows[refused.row - 1].width)
+      continue
+    }
+  }
+}
+
+test "a chart shows each row's stitches in order, and a lone stitch above its loop" (seed: u64) {
+  for_random_fabrics(seed, (_, knitted) => {
+    var column_of = Map<LoopId, Size>()
+    for at, cells in chart(knitted).rows {
+      filled = List
+        .filled_by(cells.size, column => column)
+        .filter(column => cells[column] is not :no_stitch)
+      var used = 0
+      for step in knitted.rows[at].steps {
+        columns = filled[used..used + max(step.leaves.size, 1)]
+        used += columns.size
+        wanted: Cell = match step.action {
+          :work(stitch, _) => :stitch(stitch)
+          :hold => :held
+          :finish => :finished
+        }
+
+        expect columns.all(column => cells[column] == wanted)
+        if step.action is :work(_, :plain) | :hold | :finish
+            and column_of.get(step.takes[0]) is some(below) {
+          expect columns[0] == below
+        }
+
+        for offset, id in step.leaves { column_of[id] = columns[offset] }
+      }
+
+      expect used == filled.size
+    }
+  })
+}
