@@ -1,0 +1,16 @@
+import fabric { Cell, Mismatch, Position, Refusal }
+
+fn message(refusal: Refusal) -> Text { "{refusal}" }
+
+test message {
+  :bad_motif(:no_rows)                         => "the motif has no rows"
+  :bad_motif(:empty_row(2))                    => "row 2 of the motif produces no loops"
+  :bad_motif(:mismatch(Mismatch { row: 2, consumes: 1, available: 3 })) => "row 2 of the motif consumes 1 loop, but the row before it leaves 3"
+  :not_plain("yo")                             => "the plain stitch yo has to consume one loop and produce one"
+  :not_shaping("p")                            => "the shaping stitch p neither increases nor decreases"
+  :no_such_loop(Position { row: 4, at: 9 })    => "row 4: there's no loop at position 9"
+  :set_aside_twice(Position { row: 4, at: 9 }) => "row 4: the loop at position 9 is already held or finished"
+}
+
+expect [Cell.no_stitch, :held, :finished].map(cell => cell.name())
+  == ["no stitch", "held", "finished"]
