@@ -50,7 +50,7 @@ BadMotif is Shown {
     match self {
       :no_rows => "the motif has no rows"
       :empty_row(row) => "row {row} of the motif produces no loops"
-      :mismatch(m) => "row {m.row} of the motif consumes {m.consumes.with_noun("loop", "loops")}, but the row before it leaves {m.available}"
+      :mismatch(m) => "row {m.row} of the motif consumes {m.consumes.with_noun("loop", "loops")}, but the row before it leaves {m.available.with_commas()}"
     }
   }
 }

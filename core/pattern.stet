@@ -51,7 +51,7 @@ Refusal is Shown {
       :not_plain(name) => "the plain stitch {name} has to consume one loop and produce one"
       :not_shaping(name) => "the shaping stitch {name} neither increases nor decreases"
       :unreachable(at) =>
-        "row {at.row}: the stitches can't turn {loops(at.available)} into {at.width}"
+        "row {at.row}: the stitches can't turn {loops(at.available)} into {at.width.with_commas()}"
       :no_such_loop(place) => "row {place.row}: there's no loop at position {place.at}"
       :set_aside_twice(place) =>
         "row {place.row}: the loop at position {place.at} is already held or finished"
