@@ -63,7 +63,7 @@ pub fn Motif.new(stitches: [List<Stitch>]) -> Motif fails BadMotif {
   var band_heights = List<Size>(), start = 0
   for at, row in rows {
     if row.produces != width { continue }
-    place_blocks(edit blocks[start..at + 1], rows[start..at + 1], 0)
+    place_blocks(edit blocks[start..at + 1], rows[start..at + 1])
     for inner in start..=at { band_heights.push(at + 1 - inner) }
     start = at + 1
   }
@@ -94,20 +94,26 @@ fn check_rows_fit(rows: [Strip]) {
 }
 
 // Cuts a band into blocks, and files each under its first row and column.
-fn place_blocks(edit blocks: [List<Block?>], band: [Strip], first_column: Column) {
-  var column = first_column
+fn place_blocks(edit blocks: [List<Block?>], band: [Strip]) {
+  var column = 0
   for block in take cut_band(band) {
     width = block.width
-    if band.size > 1 and block.rows.all(row => row.produces == width) {
-      // This piece keeps its width while others change theirs, so its rows are independent.
-      for at in 0..band.size {
-        place_blocks(edit blocks[at..at + 1], block.rows[at..at + 1], column)
-      }
+    if block.rows.all(row => row.produces == width) {
+      // This piece keeps its width, whatever the others do, so its rows are independent.
+      for at in 0..band.size { place_row(edit blocks[at][column..], block.rows[at]) }
     } else {
       blocks[0][column] = block
     }
 
     column += width
+  }
+}
+
+fn place_row(edit blocks: [Block?], row: Strip) {
+  var column = 0
+  for block in cut_band([row]) {
+    blocks[column] = block
+    column += block.width
   }
 }
 
