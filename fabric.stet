@@ -42,6 +42,12 @@ pub fn widths(list: [Size]) -> List<RowPlan> { list.map(width => RowPlan { width
 
 // Works out every stitch of a pattern, and the loops that they make.
 pub fn expand(pattern: Pattern) -> Fabric fails Refusal {
+  claim if succeeds {
+    result.cast_on.size == pattern.cast_on
+      and result.rows.size == pattern.rows.size
+      and every at, plan in pattern.rows { result.rows[at].width == plan.width }
+  }
+
   rows = planner.plan_rows(pattern)
   var fabric = network.cast_on(pattern.cast_on)
   for at, plan in pattern.rows { network.add_row(edit fabric, rows[at], plan.width) }

@@ -29,6 +29,29 @@ pub type Fabric {
   pub readonly rows: List<Row>,
   pub readonly loops: List<Loop>,
 }
+  claim every at, row in @rows {
+    row.is_knit_from(if at == 0 { @cast_on } else { @rows[at - 1].loops })
+  }
+
+// A row takes each loop that was on the needle once and in order, and leaves what its steps do.
+pub spec fn Row.is_knit_from(self, needle: [LoopId]) -> Bool {
+  @steps.flat_map(step => step.takes) == needle
+    and @steps.flat_map(step => step.leaves) == @loops
+    and @steps.sum(step => step.loops_made()) == @width
+    and every step in @steps { step.fits_its_action() }
+}
+
+pub spec fn Step.fits_its_action(self) -> Bool {
+  match @action {
+    :work(stitch, _) => @takes.size == stitch.consumes and @leaves.size == stitch.produces
+    :hold => @takes.size == 1 and @leaves == @takes
+    :finish => @takes.size == 1 and @leaves.size == 0
+  }
+}
+
+pub spec fn Step.loops_made(self) -> Int {
+  if @action is :hold { 0 } else { @leaves.size }
+}
 
 Fabric is Equal
 
@@ -41,6 +64,8 @@ internal fn Action.produces(self) -> Size {
 }
 
 pub fn cast_on(count: Size) -> Fabric {
+  claim result.rows.size == 0 and result.cast_on.size == count and result.loops.size == count
+
   Fabric {
     cast_on: List.filled_by(count, id => id),
     rows: [],
@@ -57,11 +82,24 @@ pub fn Fabric.live_loops(self) -> [LoopId] {
 pub fn add_row(edit fabric: Fabric, actions: [Action], width: Size) {
   require actions.sum(action => action.consumes()) == fabric.live_loops().size
   require actions.sum(action => action.produces()) == width
+  claim fabric.cast_on == old fabric.cast_on
+  claim fabric.rows.size == old fabric.rows.size + 1
+  claim fabric.rows[..old fabric.rows.size] == old fabric.rows
+  claim fabric.rows[old fabric.rows.size].width == width
+  claim fabric.loops.size == old fabric.loops.size + width
 
   live = copy fabric.live_loops()
   number = fabric.rows.size + 1
   var row = Row { steps: [], loops: [], width }, used = 0
-  for action in actions {
+  for at, action in actions {
+    invariant used == actions[..at].sum(done => done.consumes()) and used <= live.size
+    invariant row.steps.flat_map(step => step.takes) == live[..used]
+    invariant row.steps.flat_map(step => step.leaves) == row.loops
+    invariant row.steps.sum(step => step.loops_made()) == actions[..at].sum(done => done.produces())
+    invariant fabric.loops.size
+      == old fabric.loops.size + actions[..at].sum(done => done.produces())
+    invariant every step in row.steps { step.fits_its_action() }
+
     takes = copy live[used..used + action.consumes()]
     used += action.consumes()
     leaves = match action {
@@ -79,6 +117,8 @@ pub fn add_row(edit fabric: Fabric, actions: [Action], width: Size) {
 
 // Adds the loops that a stitch makes from `takes`, and returns their ids.
 fn make_loops(edit loops: List<Loop>, stitch: Stitch, takes: [LoopId], row: Size) -> List<LoopId> {
+  claim result.size == stitch.produces and loops.size == old loops.size + stitch.produces
+
   var made = List<LoopId>()
   for at in 0..stitch.produces {
     made.push(loops.size)
