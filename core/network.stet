@@ -32,6 +32,29 @@ pub type Fabric {
   claim every at, row in @rows {
     row.is_knit_from(if at == 0 { @cast_on } else { @rows[at - 1].loops })
   }
+  claim every row in @rows { every step in row.steps { step.is_recorded_in(@loops) } }
+  // No loop is lost or used twice: each has been used up once, or else is on the needle once.
+  claim every id: LoopId {
+    times_used(@rows, id) + times_in(needle_after(@cast_on, @rows), id) == Int(id < @loops.size)
+  }
+
+spec fn needle_after(first: [LoopId], rows: [Row]) -> [LoopId] {
+  if rows.size == 0 { first } else { rows[rows.size - 1].loops }
+}
+
+spec fn times_in(ids: [LoopId], id: Int) -> Int { ids.count(other => other == id) }
+
+spec fn times_used(rows: [Row], id: Int) -> Int { rows.sum(row => times_used_by(row.steps, id)) }
+
+spec fn times_used_by(steps: [Step], id: Int) -> Int {
+  steps.sum(step => if step.action is :hold { 0 } else { times_in(step.takes, id) })
+}
+
+// Each loop that a stitch made hangs from the loops that it took, in the way that the stitch says.
+pub spec fn Step.is_recorded_in(self, loops: [Loop]) -> Bool {
+  :work(stitch, _) = @action else return true
+  every at, id in @leaves { id < loops.size and stitch.value.hangs(at, @takes, loops[id].parents) }
+}
 
 // A row takes each loop that was on the needle once and in order, and leaves what its steps do.
 pub spec fn Row.is_knit_from(self, needle: [LoopId]) -> Bool {
@@ -99,6 +122,12 @@ pub fn add_row(edit fabric: Fabric, actions: [Action], width: Size) {
     invariant fabric.loops.size
       == old fabric.loops.size + actions[..at].sum(done => done.produces())
     invariant every step in row.steps { step.fits_its_action() }
+    invariant fabric.loops[..old fabric.loops.size] == old fabric.loops
+    invariant every step in row.steps { step.is_recorded_in(fabric.loops) }
+    invariant every id: LoopId {
+      times_used_by(row.steps, id) + times_in(row.loops, id)
+        == times_in(live[..used], id) + Int(old fabric.loops.size <= id < fabric.loops.size)
+    }
 
     takes = copy live[used..used + action.consumes()]
     used += action.consumes()
@@ -117,7 +146,11 @@ pub fn add_row(edit fabric: Fabric, actions: [Action], width: Size) {
 
 // Adds the loops that a stitch makes from `takes`, and returns their ids.
 fn make_loops(edit loops: List<Loop>, stitch: Stitch, takes: [LoopId], row: Size) -> List<LoopId> {
+  require takes.size == stitch.consumes
   claim result.size == stitch.produces and loops.size == old loops.size + stitch.produces
+  claim loops[..old loops.size] == old loops
+  claim every id: LoopId { times_in(result, id) == Int(old loops.size <= id < loops.size) }
+  claim every at, id in result { id < loops.size and stitch.hangs(at, takes, loops[id].parents) }
 
   var made = List<LoopId>()
   for at in 0..stitch.produces {

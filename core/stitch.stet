@@ -84,3 +84,12 @@ pub fn Stitch.sources(self, at: Size) -> List<Size> {
 pub fn Stitch.change(self) -> Int { @produces - @consumes }
 
 pub fn Stitch.is_one_for_one(self) -> Bool { @consumes == 1 and @produces == 1 }
+
+// Says whether `parents` are the loops, out of those that the stitch takes, that new loop `at`
+// should hang from.
+pub spec fn Stitch.hangs(self, at: Int, takes: [Size], parents: [Size]) -> Bool {
+  wiring = @wiring else return parents == takes
+  0 <= at < wiring.size
+    and parents.size == wiring[at].size
+    and every index, source in wiring[at] { source < takes.size and parents[index] == takes[source] }
+}
