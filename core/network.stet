@@ -32,7 +32,9 @@ pub type Fabric {
   claim every at, row in @rows {
     row.is_knit_from(if at == 0 { @cast_on } else { @rows[at - 1].loops })
   }
-  claim every row in @rows { every step in row.steps { step.is_recorded_in(@loops) } }
+  claim every row in @rows {
+    every step in row.steps { step.is_recorded_in(@loops) }
+  }
   // No loop is lost or used twice: each has been used up once, or else is on the needle once.
   claim every id: LoopId {
     times_used(@rows, id) + times_in(needle_after(@cast_on, @rows), id) == Int(id < @loops.size)
@@ -53,7 +55,9 @@ spec fn times_used_by(steps: [Step], id: Int) -> Int {
 // Each loop that a stitch made hangs from the loops that it took, in the way that the stitch says.
 pub spec fn Step.is_recorded_in(self, loops: [Loop]) -> Bool {
   :work(stitch, _) = @action else return true
-  every at, id in @leaves { id < loops.size and stitch.value.hangs(at, @takes, loops[id].parents) }
+  every at, id in @leaves {
+    id < loops.size and stitch.value.hangs(at, @takes, loops[id].parents)
+  }
 }
 
 // A row takes each loop that was on the needle once and in order, and leaves what its steps do.
@@ -149,8 +153,13 @@ fn make_loops(edit loops: List<Loop>, stitch: Stitch, takes: [LoopId], row: Size
   require takes.size == stitch.consumes
   claim result.size == stitch.produces and loops.size == old loops.size + stitch.produces
   claim loops[..old loops.size] == old loops
-  claim every id: LoopId { times_in(result, id) == Int(old loops.size <= id < loops.size) }
-  claim every at, id in result { id < loops.size and stitch.hangs(at, takes, loops[id].parents) }
+  claim every id: LoopId {
+    times_in(result, id) == Int(old loops.size <= id < loops.size)
+  }
+
+  claim every at, id in result {
+    id < loops.size and stitch.hangs(at, takes, loops[id].parents)
+  }
 
   var made = List<LoopId>()
   for at in 0..stitch.produces {

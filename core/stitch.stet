@@ -89,7 +89,7 @@ pub fn Stitch.is_one_for_one(self) -> Bool { @consumes == 1 and @produces == 1 }
 // should hang from.
 pub spec fn Stitch.hangs(self, at: Int, takes: [Size], parents: [Size]) -> Bool {
   wiring = @wiring else return parents == takes
-  0 <= at < wiring.size
-    and parents.size == wiring[at].size
-    and every index, source in wiring[at] { source < takes.size and parents[index] == takes[source] }
+  0 <= at < wiring.size and parents.size == wiring[at].size and every index, source in wiring[at] {
+    source < takes.size and parents[index] == takes[source]
+  }
 }

@@ -82,3 +82,22 @@ test "a cable that lost a loop comes back when the loop does" {
   rows = written(expand(shaped([[c4]], 12, [11, 11, 12, 12])))
   expect rows[1] == "c4 k k k c4" and rows[3] == "c4 c4 c4"
 }
+
+test "no cable is lost while the gutters have room for the shaping" {
+  motif: List<List<fabric.Stitch>> = [[p, p, k, k, k, k, p, p], [p, p, c4, p, p]]
+  for repeats in 1..=8 {
+    for width in 6 * repeats..=13 * repeats {
+      on_resting_row = written(expand(shaped(motif, 8 * repeats, [width, width])))
+      expect on_resting_row[1].count("c4") == repeats
+      on_crossing_row = written(expand(shaped(motif, 8 * repeats, [8 * repeats, width])))
+      expect on_crossing_row[1].count("c4") == repeats
+    }
+  }
+}
+
+test "shaping doesn't bunch up at the one place where it would spare every cable" {
+  // The last five loops are plain, and have room for both decreases.
+  c6 = fabric.Stitch.cable("c6", 'X', [3, 4, 5, 0, 1, 2])
+  expect written(expand(shaped([[c6]], 65, [63])))
+    == ["c6 c6 k k k k2tog k c6 c6 c6 c6 c6 c6 c6 k2tog k k k"]
+}
