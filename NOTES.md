@@ -4,9 +4,14 @@
 - **Which are "the available stitches"?** We take them to be the plain stitch and the pattern's list
   of shaping stitches. Half of a motif's pair is never borrowed for shaping.
 - **How are an increase and a decrease paired?** The spec gives no way to mark a pair, so they're
-  found: a pair is the smallest piece of the motif that gives back as many loops as it took.
+  found: a pair is the smallest piece of the motif that gives back as many loops as it took. A motif
+  with an increase that nothing pays for is refused.
 - **Which wins, even spacing or an intact motif?** The motif does, up to a point. Shaping moves
   aside to spare lace or a cable, but not so far that it bunches up in one part of the row.
+- **Should a row look ahead?** It doesn't, apart from leaving out a pair that can't be completed. So
+  a width is judged against the row before as it was really worked. Other choices in earlier rows
+  could rescue it in two rare cases: where loops held in the middle split the row, and where the
+  shaping stitches can't reach the widths alone, and it matters which pairs that span rows are kept.
 
 ## Rules that must always hold
 1. No loop is lost or used twice. Each row consumes exactly the loops that the row before left, in
@@ -16,3 +21,21 @@
 4. I never get half of a cable, or a motif's increase without its decrease.
 5. The shaping is spread evenly, and the motif stays stacked on itself around it.
 6. Each loop hangs from the loops that its stitch really worked, crossed as the stitch says.
+
+## Other rules
+- A shaping increase that consumes no loop follows a plain or motif stitch, one to each. So "make
+  one" can at most double a row, and can't start a row from nothing.
+- Shaping first spares the motif, then adds and removes as few loops as it can, then prefers the
+  stitches that are listed first, and then is as even as it can be.
+- Increases and decreases are mixed in one row only if that reaches the width or spares the motif.
+- A part of a repeat keeps its whole pairs, cables and single stitches. Only the rest become plain.
+- No stitch or pair reaches across loops that the row holds or finishes. In the row after loops are
+  finished, those on either side are neighbors.
+- A loop that's held can't be held again or finished until its hold ends.
+- The motif moves up one row with each row of the fabric, so held loops miss those rows.
+- A pair that spans rows is kept or dropped for all the rows until the motif is back to its first
+  width. If the widths needed a pair that has to be dropped, the refusal names the row that needed it.
+- A row has two edges, so a motif doesn't wrap around for knitting in the round. Rows aren't
+  reversed or reworded for the wrong side of flat knitting.
+- A chart keeps each loop in one column, so it's wider than the fabric if shaping adds loops in one
+  place and removes them in another. It uses `~` for held, `=` for finished and a blank for no stitch.
