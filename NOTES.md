@@ -1,28 +1,25 @@
 # Notes
 
 ## Open questions about the spec
-- **Which are "the available stitches"?** We take them to be the plain stitch and the pattern's list
-  of shaping stitches. Half of a motif's pair is never borrowed for shaping.
-- **How are an increase and a decrease paired?** The spec gives no way to mark a pair, so they're
-  found: a pair is the smallest piece of the motif that gives back as many loops as it took. A motif
-  with an increase that nothing pays for is refused.
-- **Which wins, even spacing or an intact motif?** The motif does, up to a point. Shaping moves
-  aside to spare lace or a cable, but not so far that it bunches up in one part of the row.
-- **Should a row look ahead?** It doesn't, apart from leaving out a pair that can't be completed. So
-  a width is judged against the row before as it was really worked. Other choices in earlier rows
-  could rescue it in two rare cases: where loops held in the middle split the row, and where the
-  shaping stitches can't reach the widths alone, and it matters which pairs that span rows are kept.
+None.
 
 ## Rules that must always hold
 1. No loop is lost or used twice. Each row consumes exactly the loops that the row before left, in
    order, apart from those that I asked to hold or finish.
 2. Each row comes out at the width that I asked for.
-3. A width is refused only if my stitches can't reach it, and I'm told which row it was.
+3. A width is refused only if my stitches can't reach it from the row before, as that row was really
+   worked, and I'm told which row it was.
 4. I never get half of a cable, or a motif's increase without its decrease.
 5. The shaping is spread evenly, and the motif stays stacked on itself around it.
 6. Each loop hangs from the loops that its stitch really worked, crossed as the stitch says.
 
 ## Other rules
+- The available stitches are the plain stitch and the pattern's list of shaping stitches. Half of a
+  motif's pair is never borrowed for shaping.
+- Pairs are found, and not marked. A pair is the smallest piece of the motif that gives back as many
+  loops as it took. A motif with an increase that nothing pays for is refused.
+- An intact motif wins over even spacing, up to a point. Shaping moves aside to spare lace or a
+  cable, but not so far that it bunches up in one part of the row.
 - A shaping increase that consumes no loop follows a plain or motif stitch, one to each. So "make
   one" can at most double a row, and can't start a row from nothing.
 - Shaping first spares the motif, then adds and removes as few loops as it can, then prefers the

@@ -50,6 +50,19 @@ test "no stitch reaches across a gap" {
   })
 }
 
+// Had the first row made both of its decreases on one side, the second could have made three.
+test "a width is judged against the row before as it was really worked" {
+  first = holding(6, 4, 1)
+  expect written(knit([[k]], 9, [first])) == ["k k2tog k hold k k2tog k"]
+  expect knit([[k]], 9, [first, RowPlan { width: 3 }]) fails Refusal.unreachable(Unreachable {
+    row: 2,
+    available: 6,
+    width: 3,
+  })
+
+  expect written(knit([[k]], 7, [holding(3, 2, 1)])) == ["k2tog hold k2tog k2tog"]
+}
+
 test "shaping is spread over just the loops that are worked" {
   expect written(knit([[k]], 7, [holding(3, 0, 3)])) == ["hold hold hold k k2tog k"]
 }
