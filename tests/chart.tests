@@ -1,11 +1,6 @@
 import fabric { Hold, Pattern, RowPlan, Span, Stitch, chart, expand }
-import /core/samples { c4, drop, k, p, sk2p, ssk, yo }
-import ./helpers { pattern_of, shaped }
-
-// Returns a symbol for each cell, in the order that they're worked.
-fn symbols(pattern: Pattern) -> List<Text> {
-  chart(expand(pattern)).rows.map(row => row.map(cell => "{cell.symbol()}").join(""))
-}
+import /core/samples { c4, drop, k, k2tog, p, sk2p, ssk, yo }
+import ./helpers { pattern_of, shaped, symbols }
 
 test "a chart is printed from the bottom right, with a key" {
   knitted = expand(pattern_of([[p, yo, ssk], [p, k, k]], 4, [4, 4]))
@@ -15,6 +10,17 @@ test "a chart is printed from the bottom right, with a key" {
 test "cables stay in line, and empty cells make room for shaping" {
   expect symbols(shaped([[p, c4, p]], 12, [12, 11, 11, 12, 13]))
     == ["-XXXX- -XXXX-", "-XXXX/  XXXX-", "-XXXX-  XXXX-", "-XXXX- MXXXX-", "-XXXX-M-XXXX-"]
+}
+
+test "the example in README.md is charted as it shows" {
+  p2tog = Stitch("p2tog", '%', consumes: 2, produces: 1)
+  motif: List<List<Stitch>> = [[p, p, c4, yo, k2tog], [p, p, k, k, k, k, k, k]]
+  knitted = expand(Pattern { ..pattern_of(motif, 19, [19, 17, 17]), shaping: [p2tog] })
+  expect "{chart(knitted)}".lines()[..3] == [
+    "|   - / o X X X X - - / o X X X X   -  3",
+    "|   % | | | | | | - - | | | | | |   %  2",
+    "| - - / o X X X X - - / o X X X X - -  1",
+  ]
 }
 
 test "a leaf opens and closes around its middle" {

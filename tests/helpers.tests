@@ -1,4 +1,4 @@
-import fabric { Fabric, Pattern, Stitch }
+import fabric { Fabric, Pattern, Stitch, chart, expand }
 import /core/samples { k, k2tog, m1 }
 
 // A pattern whose plain stitch is knit.
@@ -22,4 +22,9 @@ pub fn written(knitted: Fabric) -> List<Text> {
 
     names.join(" ")
   })
+}
+
+// Returns a symbol for each cell of the chart, in the order that they're worked.
+pub fn symbols(pattern: Pattern) -> List<Text> {
+  chart(expand(pattern)).rows.map(row => row.map(cell => "{cell.symbol()}").join(""))
 }
