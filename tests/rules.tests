@@ -1,8 +1,10 @@
 // Checks the rules in NOTES.md on random patterns. The checks are written from those rules, and use
 // only what a caller can see.
 
-import fabric { Cell, Fabric, LoopId, Pattern, Refusal, RowPlan, Step, Stitch, chart, expand }
-import random
+import fabric { Cell, Fabric, LoopId, Pattern, Refusal, Row, RowPlan, Step, Stitch, chart, expand }
+import random { Rng }
+import /core/samples { k2tog, m1 }
+import ./helpers { written }
 import ./random_patterns { random_pattern }
 
 // Cuts a pattern short until it's accepted.
@@ -230,33 +232,100 @@ test "a tall motif never gets a row refused that shaping alone could reach" (see
   }
 }
 
-test "a chart shows each row's stitches in order, and a lone stitch above its loop" (seed: u64) {
-  for_random_fabrics(seed, (_, knitted) => {
-    var column_of = Map<LoopId, Size>()
-    for at, cells in chart(knitted).rows {
-      filled = List
-        .filled_by(cells.size, column => column)
-        .filter(column => cells[column] is not :no_stitch)
-      var used = 0
-      for step in knitted.rows[at].steps {
-        columns = filled[used..used + max(step.leaves.size, 1)]
-        used += columns.size
-        wanted: Cell = match step.action {
-          :work(stitch, _) => :stitch(stitch)
-          :hold => :held
-          :finish => :finished
-        }
+// Says whether a step is one that's always drawn above the loops that it takes: a plain, held or
+// finished loop, or part of a rib, a cable or lace that leaves as many loops as it takes.
+fn runs_straight(step: Step, row: Row) -> Bool {
+  :work(_, role) = step.action else return true
+  if role is not :motif(_) { return role is :plain }
+  group = row.steps.filter(other => other.action is :work(_, its_role) and its_role == role)
+  group.all(other => not other.leaves.is_empty())
+    and group.sum(other => other.leaves.size - other.takes.size) == 0
+}
 
-        expect columns.all(column => cells[column] == wanted)
-        if step.action is :work(_, :plain) | :hold | :finish
-            and column_of.get(step.takes[0]) is some(below) {
-          expect columns[0] == below
-        }
-
-        for offset, id in step.leaves { column_of[id] = columns[offset] }
+fn expect_charted_in_line(knitted: Fabric) {
+  var column_of = Map<LoopId, Int>()
+  for at, cells in chart(knitted).rows {
+    filled =
+      List.filled_by(cells.size, column => column).filter(column => cells[column] is not :no_stitch)
+    var used = 0, straight = List<Int>(), below = List<Int>()
+    for step in knitted.rows[at].steps {
+      columns = filled[used..used + max(step.leaves.size, 1)]
+      used += columns.size
+      wanted: Cell = match step.action {
+        :work(stitch, _) => :stitch(stitch)
+        :hold => :held
+        :finish => :finished
       }
 
-      expect used == filled.size
+      expect columns.all(column => cells[column] == wanted)
+      if at > 0 and runs_straight(step, knitted.rows[at]) {
+        straight.extend(columns)
+        below.extend(step.takes.map(id => column_of[id]))
+      }
+
+      for offset, id in step.leaves { column_of[id] = columns[offset] }
     }
-  })
+
+    expect used == filled.size
+    expect straight == below
+  }
+}
+
+test "a chart shows each row's stitches in order, and ribs and cables run straight up" (seed: u64) {
+  for_random_fabrics(seed, (_, knitted) => expect_charted_in_line(knitted))
+}
+
+fn extended(pattern: Pattern, widths: [Size]) -> Pattern {
+  Pattern { ..pattern, rows: pattern.rows + fabric.widths(widths) }
+}
+
+// Returns a random pattern that ends with a whole tier, and with no loops held.
+fn random_base(edit rng: Rng, is_tall: Bool) -> Pattern {
+  var drawn = random_pattern(edit rng, is_tall)
+  drawn.shaping.extend([k2tog, m1])
+  drawn.rows.truncate(rng.below(drawn.rows.size + 1))
+  (pattern, knitted) = accepted_part(drawn)
+  var plans = copy pattern.rows
+  for at, edit plan in plans {
+    for edit hold in plan.hold {
+      hold.rows = hold.rows.map(rows => min(rows, pattern.rows.size - at))
+    }
+  }
+
+  rest = (-plans.size).floor_mod(pattern.motif.size)
+  extended(Pattern { ..pattern, rows: plans }, List.filled(rest, knitted.live_loops().size))
+}
+
+// Returns the widths of a tier that can follow a pattern without shaping. It's often one with room
+// for all the repeats, and otherwise one that leaves some of their pairs out.
+fn random_tier(edit rng: Rng, pattern: Pattern) -> List<Size> {
+  live = expand(pattern).live_loops().size
+  width = pattern.motif[0].sum(stitch => stitch.consumes)
+  for repeats in reverse 1..=min(live / width, rng.below(2 * live / width + 2)) {
+    widths: List<Size> =
+      pattern.motif.map(row => live + repeats * (row.sum(stitch => stitch.produces) - width))
+    knitted = expand(extended(pattern, widths)) catch _ { continue }
+    steps = knitted.rows[pattern.rows.size..].flat_map(row => row.steps)
+    if not steps.any(step => step.action is :work(_, :shaping)) { return widths }
+  }
+
+  List.filled(pattern.motif.size, live)
+}
+
+test "knitting that repeats upward is drawn the same each time, and adds no columns" (seed: u64) {
+  var rng = random.new(seed)
+  for round in 0..8 {
+    base = random_base(edit rng, is_tall: round % 4 != 0)
+    var widths = random_tier(edit rng, base)
+    if rng.below(3) == 0 { widths += random_tier(edit rng, base) }
+    knitted = expand(extended(base, widths.repeat(3)))
+    start = base.rows.size
+    stitches = written(knitted)[start..]
+    expect stitches == stitches[..widths.size].repeat(3)
+
+    drawn = chart(knitted).rows
+    expect drawn[start..] == drawn[start..start + widths.size].repeat(3)
+    expect drawn[..start + widths.size] == chart(expand(extended(base, widths))).rows
+    expect_charted_in_line(knitted)
+  }
 }
