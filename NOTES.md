@@ -12,6 +12,9 @@ None.
 4. I never get half of a cable, or a motif's increase without its decrease.
 5. The shaping is spread evenly, and the motif stays stacked on itself around it.
 6. Each loop hangs from the loops that its stitch really worked, crossed as the stitch says.
+7. The same knitting, repeated upward without shaping, is drawn the same each time, and the chart
+   gets no wider.
+8. Each row of the chart shows all of that row's stitches, in order.
 
 ## Other rules
 - The available stitches are the plain stitch and the pattern's list of shaping stitches. Half of a
@@ -36,3 +39,8 @@ None.
   reversed or reworded for the wrong side of flat knitting.
 - A chart keeps each loop in one column, so it's wider than the fabric if shaping adds loops in one
   place and removes them in another. It uses `~` for held, `=` for finished and a blank for no stitch.
+- A leaf, or a pair with a dropped stitch, gives its loops back in the columns that it took them from.
+  Each of its rows is centered on the one below. If that would leave it off to one side, one row steps
+  sideways: the one where that bends cables the least, then other stitches, and then the lowest.
+- So a cable that a pair carries across the row, as in `drop c4 yo`, is drawn a step to the side of
+  its loops, as it is in `k2tog c4 yo`. It couldn't both follow them and repeat.

@@ -1,7 +1,8 @@
 // Lays a fabric out as a knitting chart. A loop is drawn above the one that it was worked from, so
-// cables and ribs run straight up, and empty cells make room for the shaping.
+// cables and ribs run straight up, and empty cells make room for the shaping and the insets.
 
 import unicode
+import ./inset { Insets, Place, cell_count, first_group }
 import ./network { Fabric, Row, Step }
 import ./stitch { Stitch }
 
@@ -11,71 +12,104 @@ pub type Cell = no_stitch | stitch(Frozen<Stitch>) | held | finished
 // Rows go from the bottom up, and each row's cells from the right. All are the same length.
 pub data Chart { rows: List<List<Cell>> }
 
-// A column of the chart. Lanes are numbered as they're added, which may be between two others, so
-// their order is kept as a linked list that starts at `margin`.
+// A column that loops run up. Lanes are numbered as they're added, which may be between two others,
+// so their order is kept as a linked list that starts at `margin`.
 type Lane = Size
 
 const margin: Lane = 0
 
 type Layout {
-  next_lane: List<Lane?>,
-  lane_of_loop: List<Lane>,
+  next_lane: List<Lane?> = [none],
   // The last lane that the current row has used.
   cursor: Lane = margin,
+  // The lanes of the loops on the needle. An open inset keeps the ones that it began with.
+  needle: List<Lane> = [],
 }
 
 pub fn draw(fabric: Fabric) -> Chart {
-  var layout = Layout { next_lane: [none], lane_of_loop: List.filled(fabric.loops.size, margin) }
-  for id in fabric.cast_on { layout.lane_of_loop[id] = layout.free_lane(limit: none) }
-  placed = fabric.rows.map(row => layout.place_row(row))
-
-  var column_of = List.filled(layout.next_lane.size, 0), lane = margin, columns = 0
-  while layout.next_lane[lane] is some(next) {
-    column_of[next] = columns
-    columns += 1
-    lane = next
-  }
+  insets = inset.lay_out(fabric.rows)
+  var layout = Layout {}
+  for _ in fabric.cast_on { layout.needle.push(layout.free_lane(limit: none)) }
+  places = List.filled_by(fabric.rows.size, at => layout.place_row(fabric.rows[at], insets[at]))
+  (column_of, columns) = layout.columns(places)
 
   var rows = List<List<Cell>>()
-  for cells in placed {
-    var row = List.filled(columns, Cell.no_stitch)
-    for (cell_lane, cell) in cells { row[column_of[cell_lane]] = cell }
-    rows.push(row)
+  for at, row in fabric.rows {
+    var cells = List.filled(columns, Cell.no_stitch), used = 0
+    for step in row.steps {
+      for place in places[at][used..used + cell_count(step)] {
+        cells[column_of[place.lane] + place.offset] = cell_for(step)
+      }
+
+      used += cell_count(step)
+    }
+
+    rows.push(cells)
   }
 
   Chart { rows }
 }
 
-fn Layout.place_row(edit self, row: Row) -> List<(Lane, Cell)> {
-  below = row.steps.flat_map(step => step.takes.map(id => @lane_of_loop[id]))
-  var placed = List<(Lane, Cell)>(), used = 0, start = 0
+// Returns a place for each of a row's cells.
+fn Layout.place_row(edit self, row: Row, insets: Insets) -> List<Place> {
+  below = replace(edit @needle, [])
+  var places = List<Place>(), used = 0, start = 0
   @cursor = margin
   while start < row.steps.size {
-    group = row.steps[start..start + group_size(row.steps[start..])]
-    taken = group.sum(step => step.takes.size)
-    lanes = @lanes_above(below[used..], taken, group.sum(step => cell_count(step)))
-    var at = 0
-    for step in group {
-      for offset, id in step.leaves { @lane_of_loop[id] = lanes[at + offset] }
-      for lane in lanes[at..at + cell_count(step)] { placed.push((lane, cell_for(step))) }
-      at += cell_count(step)
+    group = first_group(row.steps[start..])
+    if insets.get(start) is some(part) {
+      lanes = below[used..used + part.lanes]
+      for place in part.places { places.push(Place { ..place, lane: lanes[place.lane] }) }
+      @needle.extend(lanes)
+      @cursor = lanes[lanes.size - 1]
+      used += lanes.size
+    } else {
+      taken = group.sum(step => step.takes.size)
+      lanes = @lanes_above(below[used..], taken, group.sum(step => cell_count(step)))
+      for lane in lanes { places.push(Place { lane }) }
+      @needle.extend(lanes[..group.sum(step => step.leaves.size)])
+      used += taken
     }
 
-    used += taken
     start += group.size
   }
 
-  placed
+  places
 }
 
-// A lace pair is placed as one, so that its increase takes the room that its decrease gives up.
-fn group_size(steps: [Step]) -> Size {
-  :work(_, :motif(block)) = steps[0].action else return 1
-  steps.find_where(step => not (step.action is :work(_, :motif(other)) and other == block))
-    else steps.size
-}
+// Returns each lane's column, and how many columns there are. The lanes are as close together as
+// they can be while every row's cells stay in order.
+fn Layout.columns(self, rows: [List<Place>]) -> (List<Int>, Size) {
+  // For each lane, some earlier ones and how many columns it has to be from each.
+  var gaps = List.filled(@next_lane.size, List<(Lane, Int)>())
+  for row in rows {
+    var before = Place { lane: margin }
+    for place in row {
+      gap = before.offset + 1 - place.offset
+      if gap > 1 { gaps[place.lane].push((before.lane, gap)) }
+      before = place
+    }
+  }
 
-fn cell_count(step: Step) -> Size { max(step.leaves.size, 1) }
+  var column_of = List.filled(@next_lane.size, -1), lane = margin
+  while @next_lane[lane] is some(next) {
+    column_of[next] = column_of[lane] + 1
+    for (earlier, gap) in gaps[next] {
+      column_of[next] = max(column_of[next], column_of[earlier] + gap)
+    }
+
+    lane = next
+  }
+
+  var columns = column_of[lane] + 1
+  for row in rows {
+    if row.last() is some(last) {
+      columns = max(columns, column_of[last.lane] + last.offset + 1)
+    }
+  }
+
+  (column_of, columns)
+}
 
 fn cell_for(step: Step) -> Cell {
   match step.action {

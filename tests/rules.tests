@@ -296,12 +296,12 @@ fn random_base(edit rng: Rng, is_tall: Bool) -> Pattern {
   extended(Pattern { ..pattern, rows: plans }, List.filled(rest, knitted.live_loops().size))
 }
 
-// Returns the widths of a tier that can follow a pattern without shaping. It's often one with room
-// for all the repeats, and otherwise one that leaves some of their pairs out.
-fn random_tier(edit rng: Rng, pattern: Pattern) -> List<Size> {
+// Returns the widths of a tier that can follow a pattern without shaping, if it finds one. Often
+// there's room for all the repeats, and otherwise some of their pairs are left out.
+fn random_tier(edit rng: Rng, pattern: Pattern) -> List<Size>? {
   live = expand(pattern).live_loops().size
   width = pattern.motif[0].sum(stitch => stitch.consumes)
-  for repeats in reverse 1..=min(live / width, rng.below(2 * live / width + 2)) {
+  for repeats in reverse 0..=min(live / width, rng.below(2 * live / width + 2)) {
     widths: List<Size> =
       pattern.motif.map(row => live + repeats * (row.sum(stitch => stitch.produces) - width))
     knitted = expand(extended(pattern, widths)) catch _ { continue }
@@ -309,15 +309,15 @@ fn random_tier(edit rng: Rng, pattern: Pattern) -> List<Size> {
     if not steps.any(step => step.action is :work(_, :shaping)) { return widths }
   }
 
-  List.filled(pattern.motif.size, live)
+  none
 }
 
 test "knitting that repeats upward is drawn the same each time, and adds no columns" (seed: u64) {
   var rng = random.new(seed)
   for round in 0..8 {
     base = random_base(edit rng, is_tall: round % 4 != 0)
-    var widths = random_tier(edit rng, base)
-    if rng.below(3) == 0 { widths += random_tier(edit rng, base) }
+    var widths = random_tier(edit rng, base) else continue
+    if rng.below(3) == 0 and random_tier(edit rng, base) is some(other) { widths += other }
     knitted = expand(extended(base, widths.repeat(3)))
     start = base.rows.size
     stitches = written(knitted)[start..]

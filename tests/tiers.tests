@@ -50,3 +50,29 @@ test "the tiers above some shaping are drawn alike, and add no columns" {
   expect rows[12..] == rows[12..16].repeat(3)
   expect rows[..16] == symbols(Pattern { ..pattern_of(leaf, 4, widths[..16]), shaping: [m1] })
 }
+
+test "a lopsided leaf ends above its stem" {
+  motif: List<List<Stitch>> = [[p, k], [p, k, yo], [p, k, k, yo], [p, sk2p]]
+  expect symbols(pattern_of(motif, 4, tiers([4, 6, 8, 4], 3)))
+    == tiled(["-|  ", "-|o ", "-||o", "-A  "], 2, 3)
+}
+
+test "a cable inside a lopsided leaf runs straight up" {
+  motif: List<List<Stitch>> = [[yo, c4, yo], [k, c4, k], [ssk, k, k, k, k], [k, k, k, k2tog]]
+  expect symbols(pattern_of(motif, 8, tiers([12, 12, 10, 8], 3)))
+    == tiled(["oXXXXo", "|XXXX|", " \\||||", " |||/ "], 2, 3)
+}
+
+test "a cable or a rib beside a dropped stitch runs straight up" {
+  motif: List<List<Stitch>> = [
+    [p, c4, p],
+    [yo, p, yo, yo, c4, p, yo],
+    [drop, p, drop, drop, c4, p, drop],
+  ]
+  expect symbols(pattern_of(motif, 12, tiers([12, 20, 12], 3)))
+    == tiled([" -  XXXX- ", "o-ooXXXX-o", "v-vvXXXX-v"], 2, 3)
+}
+
+test "a stitch that's dropped and made again in one row keeps its column" {
+  expect symbols(pattern_of([[p, drop, yo]], 4, [4, 4, 4])) == tiled(["-vo"], 2, 3)
+}

@@ -1,0 +1,141 @@
+// Lays out the pieces of a motif that don't fit above the loops that they take, such as a leaf or a
+// dropped stitch. Such an inset runs from the row that opens it to the one that gives back as many
+// loops as it took.
+//
+// An inset gives its loops back in the lanes that it took them from, and its cells are placed
+// beside those lanes by its stitches alone. So it's drawn the same each time that it's worked.
+
+import ./network { LoopId, Row, Step }
+
+// A cell that's `offset` columns further along the row than a lane.
+pub data Place { lane: Size, offset: Int = 0 }
+
+// One row of an inset. Its places count the inset's own `lanes`, from 0.
+pub data InsetRow { lanes: Size, places: List<Place> }
+
+// The insets in one row of the fabric, by the position of each one's first step.
+pub type Insets = Map<Size, InsetRow>
+
+// The steps in one row of an inset, and the positions of their cells and of the loops that they
+// take. Positions are columns of the inset by itself, whose first loops were at 0, 1, 2 and so on.
+type Strip { row: Size, start: Size, steps: [Step], below: List<Int>, cells: List<Int> }
+
+// Returns the insets in each of a fabric's rows.
+pub fn lay_out(rows: [Row]) -> List<Insets> {
+  var laid = List.filled(rows.size, Map<Size, InsetRow>())
+  var open = Map<LoopId, List<Strip>>()  // The insets so far, by the first loop that each has left.
+  for at, row in rows {
+    var next = 0
+    while next < row.steps.size {
+      start = next
+      steps = first_group(row.steps[start..])
+      next += steps.size
+      if steps[0].action is not :work(_, :motif(_)) { continue }
+      var strips = open.swap_remove(first_loop(steps, step => step.takes)) else []
+      if strips.is_empty() and is_even(steps) { continue }
+
+      below = if strips.last() is some(last) { last.loops() } else { first_positions(steps) }
+      cells = centered(below, steps.sum(step => cell_count(step)))
+      strips.push(Strip { row: at, start, steps, below, cells })
+      if steps.sum(step => step.leaves.size) == strips[0].below.size {
+        place(strips, edit laid)
+      } else {
+        open[first_loop(steps, step => step.leaves)] = strips
+      }
+    }
+  }
+
+  laid
+}
+
+// Returns the first steps that are placed as one. A lace pair is, so that its increase takes the
+// room that its decrease gives up.
+pub fn first_group(steps: [Step]) -> [Step] {
+  :work(_, :motif(block)) = steps[0].action else return steps[..1]
+  end = steps.find_where(step => not (step.action is :work(_, :motif(other)) and other == block))
+  steps[..(end else steps.size)]
+}
+
+pub fn cell_count(step: Step) -> Size { max(step.leaves.size, 1) }
+
+// Says whether steps have a cell for each loop that they take, and leave a loop in each cell.
+fn is_even(steps: [Step]) -> Bool {
+  steps.all(step => not step.leaves.is_empty())
+    and steps.sum(step => step.leaves.size - step.takes.size) == 0
+}
+
+fn first_loop(steps: [Step], loops_of: fn(Step) -> [LoopId]) -> LoopId {
+  for step in steps {
+    if loops_of(step).first() is some(id) { return id }
+  }
+
+  panic("each row of a block takes some loops and leaves some")
+}
+
+fn first_positions(steps: [Step]) -> List<Int> {
+  List.filled_by(steps.sum(step => step.takes.size), at => at)
+}
+
+// Returns `count` positions, centered on those below.
+fn centered(below: [Int], count: Size) -> List<Int> {
+  first = (below.size - count) / 2
+  List.filled_by(count, at => {
+    nearest = (first + at).clamp(0, below.size - 1)
+    below[nearest] + first + at - nearest
+  })
+}
+
+// Returns the positions of the loops that a strip leaves.
+fn Strip.loops(self) -> List<Int> {
+  var loops = List<Int>(), at = 0
+  for step in @steps {
+    loops.extend(@cells[at..at + step.leaves.size])
+    at += cell_count(step)
+  }
+
+  loops
+}
+
+// Centering each row on the one below can leave a lopsided inset's last loops to one side of its
+// first. Both belong in the same lanes, so the lower rows are placed from the first loops and the
+// upper rows from the last. They meet in the row where that bends the least.
+fn place(strips: [Strip], edit laid: [Insets]) {
+  first = strips[0].below
+  last = strips[strips.size - 1].loops()
+  join = strips.find_min_by(strip => (is_even(strip.steps), strip.bends(first, last)))
+    else panic("an inset has a row")
+
+  for at, strip in strips {
+    lanes = if at < join { first } else { last }
+    laid[strip.row][strip.start] = InsetRow {
+      lanes: lanes.size,
+      places: strip.cells.map(cell => place_of(cell, lanes)),
+    }
+  }
+}
+
+// Returns how many more of a strip's cable loops, and then of its other loops, would be out of line
+// if it were placed from `last` and the row below from `first`.
+fn Strip.bends(self, first: [Int], last: [Int]) -> (Int, Int) {
+  var cables = 0, others = 0, taken = 0, drawn = 0
+  for step in @steps {
+    if step.leaves.size == step.takes.size {
+      for at in 0..step.takes.size {
+        (below, cell) = (@below[taken + at], @cells[drawn + at])
+        change = Int(cell == below) - Int(place_of(cell, last) == place_of(below, first))
+        if step.takes.size > 1 { cables += change } else { others += change }
+      }
+    }
+
+    taken += step.takes.size
+    drawn += cell_count(step)
+  }
+
+  (cables, others)
+}
+
+// Places a position, given the position of each lane. It goes by the lane at or before it, if any.
+fn place_of(position: Int, lanes: [Int]) -> Place {
+  lane = max(lanes.partition_point(other => other <= position) - 1, 0)
+  Place { lane, offset: position - lanes[lane] }
+}
