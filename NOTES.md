@@ -39,8 +39,9 @@ None.
   reversed or reworded for the wrong side of flat knitting.
 - A chart keeps each loop in one column, so it's wider than the fabric if shaping adds loops in one
   place and removes them in another. It uses `~` for held, `=` for finished and a blank for no stitch.
-- A leaf, or a pair with a dropped stitch, gives its loops back in the columns that it took them from.
-  Each of its rows is centered on the one below. If that would leave it off to one side, one row steps
-  sideways: the one where that bends cables the least, then other stitches, and then the lowest.
+- A leaf, or a pair with a dropped stitch, gives its loops back in the columns that it took them
+  from. Each of its rows is centered on the one below. If that would leave it off to one side, one
+  row steps sideways: the one where that bends cables the least, then other stitches, and then the
+  lowest.
 - So a cable that a pair carries across the row, as in `drop c4 yo`, is drawn a step to the side of
   its loops, as it is in `k2tog c4 yo`. It couldn't both follow them and repeat.
