@@ -32,8 +32,12 @@ pub type Fabric {
   claim every at, row in @rows {
     row.is_knit_from(if at == 0 { @cast_on } else { @rows[at - 1].loops })
   }
-  claim every row in @rows {
-    every step in row.steps { step.is_recorded_in(@loops) }
+  // The cast-on makes the first loops, in row 0 and from nothing.
+  claim @cast_on.size <= @loops.size and every at, id in @cast_on {
+    id == at and @loops[at].row == 0 and @loops[at].parents.size == 0
+  }
+  claim every at, row in @rows {
+    every step in row.steps { step.is_recorded_in(@loops, at + 1) }
   }
   // No loop is lost or used twice: each has been used up once, or else is on the needle once.
   claim every id: LoopId {
@@ -52,11 +56,12 @@ spec fn times_used_by(steps: [Step], id: Int) -> Int {
   steps.sum(step => if step.action is :hold { 0 } else { times_in(step.takes, id) })
 }
 
-// Each loop that a stitch made hangs from the loops that it took, in the way that the stitch says.
-pub spec fn Step.is_recorded_in(self, loops: [Loop]) -> Bool {
+// Each loop that a stitch made has the number of the stitch's row, and hangs from the loops that it
+// took, in the way that the stitch says.
+pub spec fn Step.is_recorded_in(self, loops: [Loop], row: Int) -> Bool {
   :work(stitch, _) = @action else return true
   every at, id in @leaves {
-    id < loops.size and stitch.value.hangs(at, @takes, loops[id].parents)
+    id < loops.size and loops[id].row == row and stitch.value.hangs(at, @takes, loops[id].parents)
   }
 }
 
@@ -127,7 +132,7 @@ pub fn add_row(edit fabric: Fabric, actions: [Action], width: Size) {
       == old fabric.loops.size + actions[..at].sum(done => done.produces())
     invariant every step in row.steps { step.fits_its_action() }
     invariant fabric.loops[..old fabric.loops.size] == old fabric.loops
-    invariant every step in row.steps { step.is_recorded_in(fabric.loops) }
+    invariant every step in row.steps { step.is_recorded_in(fabric.loops, number) }
     invariant every id: LoopId {
       times_used_by(row.steps, id) + times_in(row.loops, id)
         == times_in(live[..used], id) + Int(old fabric.loops.size <= id < fabric.loops.size)
@@ -158,7 +163,7 @@ fn make_loops(edit loops: List<Loop>, stitch: Stitch, takes: [LoopId], row: Size
   }
 
   claim every at, id in result {
-    id < loops.size and stitch.hangs(at, takes, loops[id].parents)
+    id < loops.size and loops[id].row == row and stitch.hangs(at, takes, loops[id].parents)
   }
 
   var made = List<LoopId>()
