@@ -33,6 +33,15 @@ BadStitch is Shown {
 // decrease or an increase.
 pub fn Stitch.new(name: Str, symbol: Char, consumes: Size, produces: Size) -> Stitch
     fails BadStitch {
+  claim if succeeds {
+    result.name == name
+      and result.symbol == symbol
+      and result.consumes == consumes
+      and result.produces == produces
+  }
+
+  claim if succeeds { result.hangs_from_all() }
+
   if consumes + produces == 0 { fail BadStitch { name, reason: :does_nothing } }
   if symbol.is_unsafe_to_print() or unicode.char_width(symbol) == 0 {
     fail BadStitch { name, reason: :invisible_symbol }
@@ -44,6 +53,10 @@ pub fn Stitch.new(name: Str, symbol: Char, consumes: Size, produces: Size) -> St
 // Defines a stitch that reorders its loops. New loop i hangs from consumed loop `order[i]`, so two
 // loops crossing two others is [2, 3, 0, 1].
 pub fn Stitch.cable(name: Str, symbol: Char, order: [Size]) -> Stitch fails BadStitch {
+  claim if succeeds {
+    result.consumes == order.size and result.is_wired(order.map(source => [source]))
+  }
+
   Stitch.wired(name, symbol, order.size, order.map(source => List.filled(1, source)))
 }
 
@@ -55,6 +68,8 @@ pub fn Stitch.wired(
   consumes: Size,
   take wiring: List<List<Size>>,
 ) -> Stitch fails BadStitch {
+  claim if succeeds { result.consumes == consumes and result.is_wired(wiring) }
+
   if wiring_fault(consumes, wiring) is some(reason) { fail BadStitch { name, reason } }
   var stitch = Stitch.new(name, symbol, consumes, wiring.size)
   stitch.wiring = wiring
@@ -84,6 +99,15 @@ pub fn Stitch.sources(self, at: Size) -> List<Size> {
 pub fn Stitch.change(self) -> Int { @produces - @consumes }
 
 pub fn Stitch.is_one_for_one(self) -> Bool { @consumes == 1 and @produces == 1 }
+
+pub spec fn Stitch.hangs_from_all(self) -> Bool { @wiring is none }
+
+// Says whether the stitch has this wiring, and that it only names loops which the stitch consumes.
+pub spec fn Stitch.is_wired(self, wiring: [[Size]]) -> Bool {
+  @wiring is some(own) and own == wiring and @produces == wiring.size and every sources in wiring {
+    every source in sources { source < @consumes }
+  }
+}
 
 // Says whether `parents` are the loops, out of those that the stitch takes, that new loop `at`
 // should hang from.
