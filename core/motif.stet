@@ -7,21 +7,60 @@
 // Where the motif's own width varies, as in a leaf, the decrease comes in a later row. The rows
 // until it's back to its first width make a band, and such a block is as tall as its band.
 
+part proofs/motif
+
 import ./stitch { Stitch }
 
 // A position across one repeat of the motif.
 pub type Column = Size
 
 // `width` is how many loops the first row takes, and how many the last gives back.
-pub data Block { width: Size, rows: List<Strip> }
+pub type Block { pub readonly width: Size, pub readonly rows: List<Strip> }
+  // Whatever a block adds, it takes away again.
+  claim fit_together(@rows) and @width == @rows[0].consumes
+
+// Each row produces some loops, and the next consumes just those. The first follows the last.
+pub spec fn fit_together(rows: [Strip]) -> Bool {
+  rows.size > 0 and every at, row in rows {
+    row.produces > 0 and row.consumes == rows[row_below(at, rows.size)].produces
+  }
+}
+
+spec fn row_below(at: Int, height: Int) -> Int {
+  if at == 0 { height - 1 } else { at - 1 }
+}
+
+// From the first of `rows` up, each row of the block is some stitches that lie side by side there.
+pub spec fn Block.is_cut_from(self, rows: [[Stitch]]) -> Bool {
+  @rows.size <= rows.size and every at, strip in @rows { is_run_of(strip.written(), rows[at]) }
+}
+
+spec fn is_run_of(run: [Stitch], row: [Stitch]) -> Bool {
+  opaque
+  any start in 0..=row.size - run.size { row[start..start + run.size] == run }
+}
 
 // Stitches that lie side by side, and their totals.
-pub data Strip { stitches: List<Frozen<Stitch>> = [], consumes: Size = 0, produces: Size = 0 }
+pub type Strip {
+  pub readonly stitches: List<Frozen<Stitch>> = [],
+  pub readonly consumes: Size = 0,
+  pub readonly produces: Size = 0,
+}
+  claim @consumes == @stitches.sum(stitch => stitch.consumes)
+  claim @produces == @stitches.sum(stitch => stitch.produces)
+
+spec fn Strip.written(self) -> [Stitch] { @stitches.map(stitch => stitch.value) }
 
 fn Strip.push(edit self, take stitch: Frozen<Stitch>) {
   @consumes += stitch.consumes
   @produces += stitch.produces
   @stitches.push(stitch)
+}
+
+fn Strip.extend(edit self, stitches: [Frozen<Stitch>]) {
+  claim @stitches == old @stitches + stitches
+
+  for stitch in stitches { @push(stitch) }
 }
 
 // Lace or a cable: any block but a lone stitch that works one loop into one.
@@ -36,7 +75,18 @@ pub type Motif {
   // For each column, the widths of the figures that start there in any row, in order.
   figure_widths: List<List<Size>>,
   seams: List<Bool>,
+  // The motif as it was given.
+  pub readonly written: ProofOnly<List<List<Stitch>>>,
 } where blocks.size >= 1
+  claim are_cut_from(@blocks, @written)
+
+spec fn are_cut_from(blocks: [[Block?]], rows: [[Stitch]]) -> Bool {
+  blocks.size == rows.size and every at, row in blocks {
+    every entry in row {
+      if entry is some(block) { block.is_cut_from(rows[at..]) }
+    }
+  }
+}
 
 // Rows are numbered from 1.
 pub type BadMotif = no_rows | empty_row(Size) | mismatch(Mismatch)
@@ -56,12 +106,19 @@ BadMotif is Shown {
 }
 
 pub fn Motif.new(stitches: [List<Stitch>]) -> Motif fails BadMotif {
+  claim if succeeds { result.written == stitches }
+
   rows = stitches.map(row => strip_of(row))
+  prove rows.map(row => row.written()) == stitches
   check_rows_fit(rows)
   width = rows[0].consumes
   var blocks = List.filled(rows.size, List<Block?>.filled(width, none))
   var band_heights = List<Size>(), start = 0
   for at, row in rows {
+    invariant 0 <= start <= at and (start == rows.size or rows[start].consumes == width)
+    invariant are_cut_from(blocks, stitches)
+    invariant every later in start..blocks.size { blocks[later].all(entry => entry is none) }
+
     if row.produces != width { continue }
     place_blocks(edit blocks[start..at + 1], rows[start..at + 1])
     for inner in start..=at { band_heights.push(at + 1 - inner) }
@@ -69,16 +126,21 @@ pub fn Motif.new(stitches: [List<Stitch>]) -> Motif fails BadMotif {
   }
 
   figure_widths = List.filled_by(width, column => figure_widths_at(blocks, column))
-  Motif { width, band_heights, blocks, figure_widths, seams: find_seams(figure_widths) }
+  seams = find_seams(figure_widths)
+  Motif { width, band_heights, blocks, figure_widths, seams, written: proof_only(stitches) }
 }
 
 fn strip_of(stitches: [Stitch]) -> Strip {
+  claim result.written() == stitches
+
   var strip = Strip {}
   for stitch in stitches { strip.push(Frozen.of(stitch)) }
   strip
 }
 
 fn check_rows_fit(rows: [Strip]) {
+  claim succeeds == fit_together(rows)
+
   if rows.is_empty() { fail BadMotif.no_rows }
   if rows.find_where(row => row.produces == 0) is some(at) { fail BadMotif.empty_row(at + 1) }
   for below, row in rows {
@@ -95,12 +157,24 @@ fn check_rows_fit(rows: [Strip]) {
 
 // Cuts a band into blocks, and files each under its first row and column.
 fn place_blocks(edit blocks: [List<Block?>], band: [Strip]) {
+  spec written = band.map(row => row.written())
+
+  proved require fit_together(band) and are_cut_from(blocks, written)
+  claim are_cut_from(blocks, written)
+
   var column = 0
   for block in take cut_band(band) {
+    invariant are_cut_from(blocks, written)
+
     width = block.width
     if block.rows.all(row => row.produces == width) {
       // This piece keeps its width, whatever the others do, so its rows are independent.
-      for at in 0..band.size { place_row(edit blocks[at][column..], block.rows[at]) }
+      for at in 0..band.size {
+        invariant are_cut_from(blocks, written)
+
+        prove is_run_of(block.rows[at].written(), written[at..][0])
+        place_row(edit blocks[at][column..], block.rows[at])
+      }
     } else {
       blocks[0][column] = block
     }
@@ -110,6 +184,11 @@ fn place_blocks(edit blocks: [List<Block?>], band: [Strip]) {
 }
 
 fn place_row(edit blocks: [Block?], row: Strip) {
+  proved require fit_together([row])
+  claim every column, entry in blocks {
+    entry == (old blocks)[column] or (entry is some(block) and block.is_cut_from([row.written()]))
+  }
+
   var column = 0
   for block in cut_band([row]) {
     blocks[column] = block
@@ -119,23 +198,66 @@ fn place_row(edit blocks: [Block?], row: Strip) {
 
 // Cuts a band from bottom to top, in every place that leaves blocks on both sides.
 fn cut_band(band: [Strip]) -> List<Block> {
+  proved require fit_together(band)
+  claim every block in result {
+    block.rows.size == band.size and block.is_cut_from(band.map(row => row.written()))
+  }
+
   var blocks = List<Block>()
   var next = List.filled(band.size, 0)  // For each row, the first stitch that isn't in a block.
   var loops_left = band.map(row => Int(row.produces))
   loop {
+    invariant next.size == band.size and loops_left.size == band.size
+    invariant every at, row in band { 0 <= next[at] <= row.stitches.size }
+    invariant every at, row in band {
+      loops_left[at] == row.stitches[next[at]..].sum(stitch => stitch.produces)
+    }
+
+    invariant every at, row in band {
+      loops_left[row_below(at, band.size)]
+        == row.stitches[next[at]..].sum(stitch => stitch.consumes)
+    }
+
+    invariant every left in loops_left { left > 0 }
+    invariant every block in blocks {
+      block.rows.size == band.size and block.is_cut_from(band.map(row => row.written()))
+    }
+
+    spec first = next
     var rows = List.filled(band.size, Strip {})
     while short_row(rows) is some(at) {
+      invariant rows.size == band.size and next.size == band.size
+      invariant every row, strip in rows {
+        first[row] <= next[row] <= band[row].stitches.size
+          and strip.stitches == band[row].stitches[first[row]..next[row]]
+      }
+
       rows[at].push(band[at].stitches[next[at]])
       next[at] += 1
     }
 
     // A block is tracked by its loops, so what remains can't be one if it has a row without any.
+    spec before = loops_left
     for at, row in rows { loops_left[at] -= row.produces }
+    prove every at, row in rows { loops_left[at] == before[at] - row.produces }
     is_last = loops_left.has(0)
     if is_last {
+      spec cut = rows
       for at, edit row in rows {
-        for stitch in band[at].stitches[next[at]..] { row.push(stitch) }
+        invariant rows.size == band.size
+        invariant every done in 0..at { rows[done].stitches == band[done].stitches[first[done]..] }
+        invariant every later in at..rows.size { identical(rows[later], cut[later]) }
+
+        row.extend(band[at].stitches[next[at]..])
       }
+
+      prove every at, row in rows { row.produces == before[at] }
+      prove every at, row in rows { row.consumes == before[row_below(at, band.size)] }
+    }
+
+    prove fit_together(rows)
+    prove every at, row in rows { is_run_of(row.written(), band[at].written()) } by {
+      slice_is_run(row.written(), band[at].written(), first[at])
     }
 
     blocks.push(Block { width: rows[0].consumes, rows })
@@ -146,6 +268,8 @@ fn cut_band(band: [Strip]) -> List<Block> {
 // Returns a row that needs another stitch before these rows make a block. In a block, each row
 // produces some loops and the next consumes just those, with the first row following the last.
 fn short_row(rows: [Strip]) -> Size? {
+  claim if rows.size > 0 { (result is none) == fit_together(rows) }
+
   for at, row in rows {
     above = (at + 1) % rows.size
     if row.produces == 0 or row.produces < rows[above].consumes { return at }
