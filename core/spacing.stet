@@ -26,6 +26,45 @@ pub data Counts { consumes: Size, produces: Size }
 // `single` works one loop into one. `shaping` holds a position in the list of shaping stitches.
 pub type Choice = single | block | shaping(Size)
 
+// Says whether a choice can be worked once `at` of the sites have been consumed.
+pub spec fn Choice.fits(self, sites: [Site], stitches: [Frozen<Stitch>], at: Int) -> Bool {
+  match self {
+    :single => 0 <= at < sites.size
+    :block => 0 <= at < sites.size and sites[at].block is not none
+    :shaping(index) => index < stitches.size
+      and (stitches[index].consumes == 0
+        or (0 <= at < sites.size and stitches[index].consumes <= sites[at].room))
+  }
+}
+
+// How far some choices get along a row.
+pub spec data Progress { consumed: Int, produced: Int }
+
+pub spec fn Progress.after(
+  self,
+  choice: Choice,
+  sites: [Site],
+  stitches: [Frozen<Stitch>],
+) -> Progress? {
+  if not choice.fits(sites, stitches, @consumed) { return none }
+  counts = match choice {
+    :single => Counts { consumes: 1, produces: 1 }
+    :block => try sites[@consumed].block
+    :shaping(index) => Counts {
+      consumes: stitches[index].consumes,
+      produces: stitches[index].produces,
+    }
+  }
+
+  Progress { consumed: @consumed + counts.consumes, produced: @produced + counts.produces }
+}
+
+// Returns none if one of the choices doesn't fit where it comes.
+pub spec fn progress(choices: [Choice], sites: [Site], stitches: [Frozen<Stitch>]) -> Progress? {
+  last = choices.last() else return Progress { consumed: 0, produced: 0 }
+  (try progress(choices[..choices.size - 1], sites, stitches)).after(last, sites, stitches)
+}
+
 // An increase that consumes no loop needs a stitch to stand beside, so it's the `then` of a move.
 // That also stops a row from growing without limit out of nothing.
 data Move { first: Choice, then: Choice? = none, counts: Counts, cost: Cost }
@@ -64,6 +103,9 @@ type Search {
 }
 
 fn Search.new(sites: [Site], stitches: [Frozen<Stitch>], width: Size) -> Search {
+  claim result.sites == sites and result.stitches == stitches and result.width == width
+  claim result.block_changes.size <= sites.size
+
   var unshaped = List.filled(sites.size + 1, 0), block_changes = List<Int>()
   for at, site in sites {
     if site.block is some(block) and block.produces != block.consumes {
@@ -79,7 +121,30 @@ fn Search.new(sites: [Site], stitches: [Frozen<Stitch>], width: Size) -> Search 
 }
 
 // The best way on from each count of loops produced, starting at `low`, for one count consumed.
-type Layer { low: Int = 0, costs: List<Cost?> = [], best_moves: List<u32> = [] }
+type Layer {
+  low: Int = 0,
+  costs: List<Cost?> = [],
+  best_moves: List<u32> = [],
+  // Which counts have a way on. The costs say so too, but only until they're freed.
+  found: ProofOnly<List<Bool>> = proof_only([]),
+}
+  claim @costs.size <= @found.size and every at, cost in @costs { @found[at] == (cost is not none) }
+
+spec fn Layer.has_path(self, produced: Int) -> Bool {
+  0 <= produced - @low < @found.size and @found[produced - @low]
+}
+
+// Wherever a layer has a path, its best move leads to a layer that has one too.
+spec fn Layer.leads_on(self, at: Int, moves: [Move], layers: [Layer]) -> Bool {
+  every index, is_found in @found {
+    if is_found {
+      index < @best_moves.size
+        and moves.get(@best_moves[index]) is some(move)
+        and layers.get(at + move.counts.consumes) is some(next)
+        and next.has_path(@low + index + move.counts.produces)
+    }
+  }
+}
 
 // Returns choices that consume every site and produce `width` loops, or none if there aren't any.
 // To spare the motif, a shaping stitch may stray about `leeway` loops outside its share of the row.
@@ -89,6 +154,10 @@ pub fn space_out(
   width: Size,
   leeway: Size,
 ) -> List<Choice>? {
+  claim if result is some(choices) {
+    progress(choices, sites, stitches) == Progress { consumed: sites.size, produced: width }
+  }
+
   search = Search(sites, stitches, width)
   if not search.is_plausible() { return none }
   if sites.is_empty() { return [] }
@@ -126,6 +195,8 @@ fn Search.largest_change(self) -> Int {
 
 // Rules out most hopeless widths, which are the ones that would take longest to search.
 fn Search.is_plausible(self) -> Bool {
+  claim if result and @sites.is_empty() and @block_changes.is_empty() { @width == 0 }
+
   change = @width - @sites.size
   if change == 0 { return true }
   var divisor = 0, shortfall = change.abs()
@@ -147,11 +218,21 @@ fn Search.is_plausible(self) -> Bool {
 
 // Works back from the end of the row, finding the cheapest way to finish from each point.
 fn Search.cheapest_path(self, band: Int) -> List<Choice>? {
+  claim if result is some(choices) {
+    progress(choices, @sites, @stitches) == Progress { consumed: @sites.size, produced: @width }
+  }
+
   count = @sites.size
   var layers = List.filled(count + 1, Layer {})
-  layers[count] = Layer { low: @width, costs: [Cost {}] }
+  layers[count] = Layer { low: @width, costs: [Cost {}], found: proof_only([true]) }
   longest = @longest_move()
   for at in reverse 0..count {
+    invariant layers.size == count + 1
+      and layers[count].low == @width
+      and layers[count].found == [true]
+    invariant every earlier in 0..at { layers[earlier].found.size == 0 }
+    invariant every done in at..count { layers[done].leads_on(done, @moves_at(done), layers) }
+
     layers[at] = @layer_at(at, band, layers)
 
     // No later move reaches this far, and the costs are most of the memory.
@@ -161,6 +242,9 @@ fn Search.cheapest_path(self, band: Int) -> List<Choice>? {
   if layers[0].cost_from(0) is none { return none }
   var choices = List<Choice>(), consumed = 0, produced = 0
   while consumed < count {
+    invariant 0 <= consumed <= count and layers[consumed].has_path(produced)
+    invariant progress(choices, @sites, @stitches) == Progress { consumed, produced }
+
     layer = layers[consumed]
     moves = @moves_at(consumed)
     move = moves[layer.best_moves[produced - layer.low]]
@@ -185,14 +269,25 @@ fn Search.longest_move(self) -> Size {
 
 // `band` is how far a path may be from the line, in loops produced times the number of sites.
 fn Search.layer_at(self, at: Size, band: Int, layers: [Layer]) -> Layer {
+  claim if @moves_at(at) returns moves { result.leads_on(at, moves, layers) }
+
   line = @change() * at
   low = max(@unshaped[at] + (line - band).ceil_div(@sites.size), 0)
   high = min(@unshaped[at] + (line + band).floor_div(@sites.size), @width)
   moves = @moves_at(at)
   var layer = Layer { low }
   for produced in low..=high {
+    invariant layer.low == low and layer.found.size == produced - low
+    invariant layer.costs.size == layer.found.size and layer.best_moves.size == layer.found.size
+    invariant layer.leads_on(at, moves, layers)
+
     var best: Cost? = none, best_move = 0
     for index, move in moves {
+      invariant best is none
+        or (moves.get(best_move) is some(chosen)
+          and layers.get(at + chosen.counts.consumes) is some(after)
+          and after.has_path(produced + chosen.counts.produces))
+
       next = layers[at + move.counts.consumes]
       rest = next.cost_from(produced + move.counts.produces) else continue
       var cost = rest.plus(move.cost)
@@ -204,6 +299,7 @@ fn Search.layer_at(self, at: Size, band: Int, layers: [Layer]) -> Layer {
 
     layer.costs.push(best)
     layer.best_moves.push(u32(best_move))
+    layer.found = proof_only(layer.found + [best is not none])
   }
 
   layer
@@ -223,7 +319,17 @@ fn Search.unevenness(self, at: Size, produced: Int, move: Move) -> i128 {
   distance * distance * (after - before).abs()
 }
 
+// Says whether a move's choices fit at a site, and add up to its counts.
+spec fn Search.allows(self, move: Move, at: Int) -> Bool {
+  first =
+    Progress { consumed: at, produced: 0 }.after(move.first, @sites, @stitches) else return false
+  end = if move.then is some(choice) { first.after(choice, @sites, @stitches) } else { first }
+  end == Progress { consumed: at + move.counts.consumes, produced: move.counts.produces }
+}
+
 fn Search.moves_at(self, at: Size) -> List<Move> {
+  claim every move in result { @allows(move, at) }
+
   site = @sites[at]
   var moves = List<Move>()
   if site.block is some(counts) { moves.push(Move { first: :block, counts, cost: Cost {} }) }
@@ -235,6 +341,9 @@ fn Search.moves_at(self, at: Size) -> List<Move> {
 
   hosts = moves.size
   for index, stitch in @stitches {
+    invariant every move in moves { @allows(move, at) }
+    invariant hosts <= moves.size and every host in 0..hosts { moves[host].then is none }
+
     if stitch.consumes > site.room or not @can_fit(stitch.value) { continue }
     if stitch.consumes > 0 {
       counts = Counts { consumes: stitch.consumes, produces: stitch.produces }
