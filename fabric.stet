@@ -7,6 +7,7 @@ import ./core/motif
 import ./core/network
 import ./core/pattern as patterns
 import ./core/planner
+import ./core/rules
 import ./core/stitch
 
 // What goes in.
@@ -50,7 +51,11 @@ pub fn expand(pattern: Pattern) -> Fabric fails Refusal {
 
   rows = planner.plan_rows(pattern)
   var fabric = network.cast_on(pattern.cast_on)
-  for at, plan in pattern.rows { network.add_row(edit fabric, rows[at], plan.width) }
+  for at, plan in pattern.rows {
+    invariant fabric.live_loops().size == rules.loops_after(pattern, rows[..at])
+
+    network.add_row(edit fabric, rows[at], plan.width)
+  }
 
   fabric
 }

@@ -301,8 +301,14 @@ fn figure_widths_at(blocks: [List<Block?>], column: Column) -> List<Size> {
 // Returns how many rows there are from this one to the end of its band.
 pub fn Motif.band_height(self, row: Size) -> Size { @band_heights[row % @band_heights.size] }
 
+pub spec fn Motif.block(self, row: Int, column: Int) -> Block? {
+  try (try @blocks.get(row % @blocks.size)).get(column)
+}
+
 // Returns the block that starts in a column, for a row of the fabric that's counted from 0.
 pub fn Motif.block_at(self, row: Size, column: Column) -> read Block? {
+  claim result == @block(row, column)
+
   try @blocks[row % @blocks.size][column]
 }
 

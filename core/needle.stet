@@ -15,7 +15,7 @@ pub data Slot {
   barred_in: Size? = none,
   // The row in which the loop is next worked, or none if it's held to the end.
   resumes_at: Int? = 0,
-}
+} where column is none or inside is none
 
 // Where a block was begun. Here and in a Slot, rows are the fabric's and are counted from 0.
 pub data Opening { row: Size, at: Size, column: Column }
@@ -29,6 +29,8 @@ pub fn Opening.strip(self, motif: Motif, row: Size) -> read Strip { @block(motif
 
 // Returns the slots for the loops that the block makes in a row.
 pub fn Opening.slots_after(self, motif: Motif, row: Size) -> List<Slot> {
+  claim if @strip(motif, row) returns strip { result.size == strip.produces }
+
   block = @block(motif)
   if row + 1 == @row + block.rows.size {
     List.filled_by(block.width, at => Slot { column: @column + at })
@@ -38,6 +40,8 @@ pub fn Opening.slots_after(self, motif: Motif, row: Size) -> List<Slot> {
 }
 
 pub fn cast_on(motif: Motif, count: Size, alignment: Alignment) -> List<Slot> {
+  claim result.size == count
+
   margin = match alignment {
     :start => 0
     :center => count % motif.width / 2
@@ -86,12 +90,42 @@ fn fill_gap(motif: Motif, edit gap: [Slot], before: Column, after: Column) {
   number_from(motif, edit gap[seam + left_over..], before + 1 + seam)
 }
 
+// Returns what a row works of the block that starts at this loop, or that the loop is inside.
+pub spec fn Slot.strip(self, motif: Motif, row: Size) -> Strip? {
+  opening = @inside else Opening { row, at: 0, column: try @column }
+  try (try motif.block(opening.row, opening.column)).rows.get(row - opening.row)
+}
+
+// Says whether a block with these counts can be worked on the first of the slots.
+pub spec fn has_block(motif: Motif, row: Size, slots: [Slot], counts: Counts) -> Bool {
+  0 < counts.consumes <= slots.size
+    and slots[0].strip(motif, row) is some(strip)
+    and strip.consumes == counts.consumes
+    and strip.produces == counts.produces
+    and every slot in slots[..counts.consumes] { slot.inside == slots[0].inside }
+}
+
+// Says whether the sites tell the search the truth about loops that lie side by side.
+pub spec fn describe(sites: [Site], motif: Motif, row: Size, slots: [Slot]) -> Bool {
+  sites.size == slots.size and every at, site in sites {
+    site.room == slots.size - at
+      and if site.block is some(counts) { has_block(motif, row, slots[at..], counts) }
+  }
+}
+
 // Describes loops that lie side by side: which figures have all their loops there, and so can be
 // worked in this row or will be in another.
 pub fn sites_for(motif: Motif, row: Size, slots: [Slot]) -> List<Site> {
+  claim describe(result, motif, row, slots)
+
   var sites = List.filled_by(slots.size, at => Site { room: slots.size - at })
   var run = 0  // How many loops, from this one on, have columns that follow each other.
   for at, slot in reverse slots {
+    invariant describe(sites, motif, row, slots)
+    invariant if at < slots.size and slots[at].column is not none {
+      0 <= run <= slots.size - at and every next in at..at + run { slots[next].inside is none }
+    }
+
     column = slot.column else continue
     run = if at + 1 < slots.size and slots[at + 1].column == column + 1 { run + 1 } else { 1 }
     if motif.widest_figure(column, run) is some(width) { mark_needed(edit sites[at..at + width]) }
@@ -102,7 +136,14 @@ pub fn sites_for(motif: Motif, row: Size, slots: [Slot]) -> List<Site> {
   }
 
   var start = 0
-  for group in slots.chunks_by(slot => slot.inside) {
+  groups = slots.chunks_by(slot => slot.inside)
+  for index, group in groups {
+    invariant describe(sites, motif, row, slots)
+    invariant 0 <= start <= slots.size
+      and groups[index..] == slots[start..].chunks_by(slot => slot.inside)
+
+    prove start + group.size <= slots.size and group == slots[start..start + group.size]
+    prove every slot in group { slot.inside == group[0].inside }
     if group[0].inside is some(opening) and opening.strip(motif, row).consumes == group.size {
       mark_needed(edit sites[start..start + group.size])
       mark_block(edit sites[start..], opening.strip(motif, row))
@@ -115,11 +156,21 @@ pub fn sites_for(motif: Motif, row: Size, slots: [Slot]) -> List<Site> {
 }
 
 fn mark_needed(edit figure: [Site]) {
+  claim every at, site in figure {
+    site.room == (old figure)[at].room and site.block == (old figure)[at].block
+  }
+
   for edit site in figure { site.is_needed = true }
   for edit site in figure[..figure.size - 1] { site.is_tied_to_next = true }
 }
 
 fn mark_block(edit sites: [Site], strip: Strip) {
+  claim sites.size > 0
+    and sites[0].block == Counts { consumes: strip.consumes, produces: strip.produces }
+  claim every at, site in sites {
+    site.room == (old sites)[at].room and (at == 0 or site.block == (old sites)[at].block)
+  }
+
   sites[0].block = Counts { consumes: strip.consumes, produces: strip.produces }
   for edit site in sites[..strip.consumes] { site.is_in_block = true }
 }
@@ -127,6 +178,8 @@ fn mark_block(edit sites: [Site], strip: Strip) {
 // Returns the slots for the loops that a shaping stitch makes from `slots`. A decrease gives up the
 // columns that matter least, so one that merges a spare loop into a cable leaves the cable whole.
 pub fn after_shaping(stitch: Stitch, slots: [Slot], sites: [Site]) -> List<Slot> {
+  claim result.size == stitch.produces
+
   var kept = List.filled_by(slots.size, at => at)
   kept.sort_by(at => (not sites[at].is_needed, slots[at].column is none))
   kept.truncate(stitch.produces)

@@ -95,6 +95,11 @@ internal fn Action.produces(self) -> Size {
   if self is :work(stitch, _) { stitch.produces } else { 0 }
 }
 
+// Returns how many loops an action leaves on the needle.
+internal spec fn Action.leaves(self) -> Int {
+  if self is :hold { 1 } else { @produces() }
+}
+
 pub fn cast_on(count: Size) -> Fabric {
   claim result.rows.size == 0 and result.cast_on.size == count and result.loops.size == count
 
@@ -112,8 +117,9 @@ pub fn Fabric.live_loops(self) -> [LoopId] {
 
 // Adds a row, whose actions have to account for every live loop and make `width` new ones.
 pub fn add_row(edit fabric: Fabric, actions: [Action], width: Size) {
-  require actions.sum(action => action.consumes()) == fabric.live_loops().size
-  require actions.sum(action => action.produces()) == width
+  proved require actions.sum(action => action.consumes()) == fabric.live_loops().size
+  proved require actions.sum(action => action.produces()) == width
+  claim fabric.live_loops().size == actions.sum(action => action.leaves())
   claim fabric.cast_on == old fabric.cast_on
   claim fabric.rows.size == old fabric.rows.size + 1
   claim fabric.rows[..old fabric.rows.size] == old fabric.rows
@@ -127,6 +133,7 @@ pub fn add_row(edit fabric: Fabric, actions: [Action], width: Size) {
     invariant used == actions[..at].sum(done => done.consumes()) and used <= live.size
     invariant row.steps.flat_map(step => step.takes) == live[..used]
     invariant row.steps.flat_map(step => step.leaves) == row.loops
+    invariant row.loops.size == actions[..at].sum(done => done.leaves())
     invariant row.steps.sum(step => step.loops_made()) == actions[..at].sum(done => done.produces())
     invariant fabric.loops.size
       == old fabric.loops.size + actions[..at].sum(done => done.produces())

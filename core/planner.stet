@@ -4,12 +4,14 @@ import ./motif { Motif }
 import ./needle { Opening, Slot }
 import ./network { Action }
 import ./pattern { Pattern, Refusal, RowPlan, Unreachable }
+import ./rules
 import ./set_aside { Fate, set_aside }
 import ./spacing { Choice, Site }
 import ./stitch { Stitch }
 
 // A pattern's stitches, once they've been checked.
 type Planner { motif: Motif, plain: Frozen<Stitch>, shaping: List<Frozen<Stitch>> }
+  claim @plain.consumes == 1 and @plain.produces == 1
 
 // A row's actions, and the slots for the loops that they leave on the needle.
 type PlannedRow {
@@ -18,6 +20,15 @@ type PlannedRow {
   // The tall blocks that earlier rows began, and that this row hasn't carried on.
   abandoned: Set<Opening>,
 }
+
+spec fn PlannedRow.adds_up(self, consumed: Int, produced: Int) -> Bool {
+  @actions.sum(action => action.consumes()) == consumed
+    and @actions.sum(action => action.produces()) == produced
+    and @actions.sum(action => action.leaves()) == @slots.size
+}
+
+spec fn PlannedRow.consumed(self) -> Int { @actions.sum(action => action.consumes()) }
+spec fn PlannedRow.produced(self) -> Int { @actions.sum(action => action.produces()) }
 
 fn Planner.new(pattern: Pattern) -> Planner {
   motif = Motif(pattern.motif) catch fault { fail Refusal.bad_motif(fault) }
@@ -32,45 +43,64 @@ fn Planner.new(pattern: Pattern) -> Planner {
 
 // Returns the actions for each of a pattern's rows.
 pub fn plan_rows(pattern: Pattern) -> List<List<Action>> {
+  claim if succeeds {
+    result.size == pattern.rows.size and rules.add_up(pattern, result)
+  }
+
   planner = Planner(pattern)
   var slots = needle.cast_on(planner.motif, pattern.cast_on, pattern.alignment)
   var rows = List<List<Action>>()
   while rows.size < pattern.rows.size {
-    start = rows.size
-    end = min(start + planner.motif.band_height(start), pattern.rows.size)
+    invariant is_on_track(pattern, rows, slots)
+
     needle.extend_motif(planner.motif, edit slots)
-    rows.append(planner.plan_band(start, pattern.rows[start..end], edit slots))
+    planner.plan_band(pattern, edit rows, edit slots)
   }
 
   rows
 }
 
-// Plans the rows of one of the motif's bands. A tall block that's begun and can't be completed
-// would leave half of a pair in the fabric, so the band is planned again without it. Each try bars
-// at least one more block, so the tries run out.
+// The rows so far keep the rules, and the slots describe the loops that they leave.
+spec fn is_on_track(pattern: Pattern, rows: [[Action]], slots: [Slot]) -> Bool {
+  rules.add_up(pattern, rows) and slots.size == rules.loops_after(pattern, rows)
+}
+
+// Adds the rows of the motif's next band. A tall block that's begun and can't be completed would
+// leave half of a pair in the fabric, so the band is planned again without it. Each try bars at
+// least one more block, so the tries run out.
 fn Planner.plan_band(
   self,
-  start: Size,
-  plans: [RowPlan],
+  pattern: Pattern,
+  edit rows: List<List<Action>>,
   edit slots: List<Slot>,
-) -> List<List<Action>> {
+) {
+  proved require is_on_track(pattern, rows, slots)
+  claim if succeeds { is_on_track(pattern, rows, slots) }
+
+  start = rows.size
+  end = min(start + @motif.band_height(start), pattern.rows.size)
   loop {
-    var rows = List<List<Action>>(), current = copy slots, abandoned = Set<Opening>()
-    for at, plan in plans {
-      planned = @plan_row(start + at, plan, edit current)
+    invariant rows == old rows and is_on_track(pattern, rows, slots)
+
+    var current = copy slots, abandoned = Set<Opening>()
+    while rows.size < end and abandoned.is_empty() {
+      invariant start <= rows.size and rows[..start] == old rows
+      invariant is_on_track(pattern, rows, current)
+
+      planned = @plan_row(rows.size, pattern.rows[rows.size], edit current)
       rows.push(take planned.actions)
       current = take planned.slots
       abandoned = take planned.abandoned
-      if not abandoned.is_empty() { break }
     }
 
     // The fabric may also end partway up a block.
     if abandoned.is_empty() { abandoned = open_blocks(current) }
     if abandoned.is_empty() {
       slots = current
-      return rows
+      return
     }
 
+    rows.truncate(start)
     for opening in abandoned { slots[opening.at].barred_in = start }
   }
 }
@@ -78,19 +108,10 @@ fn Planner.plan_band(
 fn open_blocks(slots: [Slot]) -> Set<Opening> { Set.of(slots.filter_map(slot => slot.inside)) }
 
 fn Planner.plan_row(self, row: Size, plan: RowPlan, edit slots: [Slot]) -> PlannedRow {
+  claim if succeeds { result.adds_up(slots.size, plan.width) }
+
   fates = set_aside(row, plan, edit slots)
-
-  // Each stretch of worked loops is described by itself, so that no stitch reaches across a gap.
-  var sites = List<Site>(), start = 0
-  for stretch in fates.chunks_by(fate => fate) {
-    end = start + stretch.size
-    if stretch[0] is :work {
-      sites.append(needle.sites_for(@motif, row, slots[start..end]))
-    }
-
-    start = end
-  }
-
+  sites = @sites_to_work(row, fates, slots)
   choices = spacing.space_out(sites, @shaping, plan.width, leeway: @motif.width)
     else fail Refusal.unreachable(Unreachable {
       row: row + 1,
@@ -99,11 +120,23 @@ fn Planner.plan_row(self, row: Size, plan: RowPlan, edit slots: [Slot]) -> Plann
     })
 
   var planned = PlannedRow { abandoned: open_blocks(slots) }, at = 0, worked = 0
-  for choice in choices {
+  for done, choice in choices {
+    invariant 0 <= at <= slots.size and worked == count_worked(fates[..at])
+    invariant spacing.progress(choices[..done], sites, @shaping) is some(so_far)
+      and so_far.consumed == worked
+      and planned.adds_up(at, so_far.produced)
+
+    proof spacing.start_fits(choices, done + 1, sites, @shaping)
+
     // An increase that consumes nothing stays beside the stitch before it.
     is_lifted = choice is :shaping(index) and @shaping[index].consumes == 0
     if not is_lifted { at += planned.pass_over(fates[at..], slots[at..]) }
+    prove worked == count_worked(fates[..at])
+    prove if not is_lifted { at < fates.size and fates[at] is :work }
+    prove if not is_lifted { @is_site_for(sites[worked], row, fates[at..], slots[at..]) }
     consumed = @work(edit planned, row, choice, at, slots[at..], sites[worked..])
+    prove at + consumed <= fates.size and every fate in fates[at..at + consumed] { fate is :work }
+    prove count_worked(fates[at..at + consumed]) == consumed
     at += consumed
     worked += consumed
   }
@@ -112,9 +145,65 @@ fn Planner.plan_row(self, row: Size, plan: RowPlan, edit slots: [Slot]) -> Plann
   planned
 }
 
+spec fn count_worked(fates: [Fate]) -> Int { fates.count(fate => fate is :work) }
+
+// Describes the loops that a row works. Each stretch of them is described by itself, so that no
+// stitch reaches across a gap.
+fn Planner.sites_to_work(self, row: Size, fates: [Fate], slots: [Slot]) -> List<Site> {
+  proved require fates.size == slots.size
+  claim result.size == count_worked(fates)
+  claim every at, fate in fates {
+    if fate is :work {
+      result.get(count_worked(fates[..at])) is some(site)
+        and @is_site_for(site, row, fates[at..], slots[at..])
+    }
+  }
+
+  var sites = List<Site>(), start = 0
+  stretches = fates.chunks_by(fate => fate)
+  for index, stretch in stretches {
+    invariant 0 <= start <= fates.size
+      and stretches[index..] == fates[start..].chunks_by(fate => fate)
+    invariant sites.size == count_worked(fates[..start])
+    invariant every at in 0..start {
+      if fates[at] is :work {
+        sites.get(count_worked(fates[..at])) is some(site)
+          and @is_site_for(site, row, fates[at..], slots[at..])
+      }
+    }
+
+    end = start + stretch.size
+    prove end <= fates.size and stretch == fates[start..end]
+    prove every at in start..end { fates[at] == stretch[0] }
+    if stretch[0] is :work {
+      prove every at in start..=end { count_worked(fates[..at]) == sites.size + at - start }
+      sites.append(needle.sites_for(@motif, row, slots[start..end]))
+    }
+
+    start = end
+  }
+
+  sites
+}
+
+// Says whether all that a site offers the search can be worked on the first of these loops.
+spec fn Planner.is_site_for(self, site: Site, row: Size, fates: [Fate], slots: [Slot]) -> Bool {
+  0 < site.room <= min(fates.size, slots.size)
+    and (every fate in fates[..site.room] { fate is :work })
+    and if site.block is some(counts) { needle.has_block(@motif, row, slots[..site.room], counts) }
+}
+
 // Holds and finishes loops up to the next one that's worked, and returns how many there were.
 fn PlannedRow.pass_over(edit self, fates: [Fate], slots: [Slot]) -> Size {
+  proved require @adds_up(@consumed(), @produced())
+  claim result <= fates.size and count_worked(fates[..result]) == 0
+  claim result == fates.size or fates[result] is :work
+  claim @adds_up((old self).consumed() + result, (old self).produced())
+
   for at, fate in fates {
+    invariant count_worked(fates[..at]) == 0
+    invariant @adds_up((old self).consumed() + at, (old self).produced())
+
     match fate {
       :work => return at
       :finish => @actions.push(:finish)
@@ -139,6 +228,20 @@ fn Planner.work(
   slots: [Slot],
   sites: [Site],
 ) -> Size {
+  proved require planned.adds_up(planned.consumed(), planned.produced())
+  proved require if choice is :block {
+    sites.first() is some(site)
+      and site.block is some(counts)
+      and needle.has_block(@motif, row, slots, counts)
+  }
+
+  claim choice.counts(sites, @shaping, 0) is some(counts)
+    and result == counts.consumes
+    and planned.adds_up(
+      (old planned).consumed() + result,
+      (old planned).produced() + counts.produces,
+    )
+
   match choice {
     :single => {
       planned.actions.push(@single_stitch(row, at, slots[0]))
@@ -152,6 +255,8 @@ fn Planner.work(
 
       strip = opening.strip(@motif, row)
       for stitch in strip.stitches { planned.actions.push(:work(stitch, :motif(at))) }
+      prove planned.actions
+        == old planned.actions + strip.stitches.map(stitch => Action.work(stitch, :motif(at)))
       planned.slots.append(opening.slots_after(@motif, row))
       _ = planned.abandoned.swap_remove(opening)
       strip.consumes
@@ -167,6 +272,8 @@ fn Planner.work(
 
 // Returns the motif's stitch for a loop if it stands alone, and otherwise the plain stitch.
 fn Planner.single_stitch(self, row: Size, at: Size, slot: Slot) -> Action {
+  claim result is :work(stitch, _) and stitch.consumes == 1 and stitch.produces == 1
+
   if slot.column is some(column)
       and @motif.block_at(row, column) is some(block)
       and not block.is_figure() {

@@ -8,6 +8,8 @@ pub type Fate = work | hold | finish
 // Returns each loop's fate in a row that's counted from 0, and notes in the slots when newly held
 // loops are due back.
 pub fn set_aside(row: Size, plan: RowPlan, edit slots: [Slot]) -> List<Fate> {
+  claim if succeeds { result.size == slots.size }
+
   var fates = slots.map(slot => fate_in(row, slot))
   for hold in plan.hold {
     check_available(row, Span { from: hold.from, count: hold.count }, fates)

@@ -37,6 +37,17 @@ pub spec fn Choice.fits(self, sites: [Site], stitches: [Frozen<Stitch>], at: Int
   }
 }
 
+pub spec fn Choice.counts(self, sites: [Site], stitches: [Frozen<Stitch>], at: Int) -> Counts? {
+  match self {
+    :single => Counts { consumes: 1, produces: 1 }
+    :block => (try sites.get(at)).block
+    :shaping(index) => {
+      stitch = try stitches.get(index)
+      Counts { consumes: stitch.consumes, produces: stitch.produces }
+    }
+  }
+}
+
 // How far some choices get along a row.
 pub spec data Progress { consumed: Int, produced: Int }
 
@@ -47,15 +58,7 @@ pub spec fn Progress.after(
   stitches: [Frozen<Stitch>],
 ) -> Progress? {
   if not choice.fits(sites, stitches, @consumed) { return none }
-  counts = match choice {
-    :single => Counts { consumes: 1, produces: 1 }
-    :block => try sites[@consumed].block
-    :shaping(index) => Counts {
-      consumes: stitches[index].consumes,
-      produces: stitches[index].produces,
-    }
-  }
-
+  counts = try choice.counts(sites, stitches, @consumed)
   Progress { consumed: @consumed + counts.consumes, produced: @produced + counts.produces }
 }
 
@@ -63,6 +66,16 @@ pub spec fn Progress.after(
 pub spec fn progress(choices: [Choice], sites: [Site], stitches: [Frozen<Stitch>]) -> Progress? {
   last = choices.last() else return Progress { consumed: 0, produced: 0 }
   (try progress(choices[..choices.size - 1], sites, stitches)).after(last, sites, stitches)
+}
+
+// If all of the choices fit, then so do the first few.
+pub proof fn start_fits(choices: [Choice], count: Int, sites: [Site], stitches: [Frozen<Stitch>]) {
+  require 0 <= count <= choices.size, progress(choices, sites, stitches) is not none
+  claim progress(choices[..count], sites, stitches) is not none
+
+  if count < choices.size {
+    start_fits(choices[..choices.size - 1], count, sites, stitches)
+  }
 }
 
 // An increase that consumes no loop needs a stitch to stand beside, so it's the `then` of a move.

@@ -1,0 +1,17 @@
+// What the actions that are planned for a pattern have to be. Only claims use these.
+
+import ./network { Action }
+import ./pattern { Pattern }
+
+// Each row takes as many loops as the one before left, and produces its width.
+pub spec fn add_up(pattern: Pattern, rows: [[Action]]) -> Bool {
+  rows.size <= pattern.rows.size and every at, row in rows {
+    row.sum(action => action.consumes()) == loops_after(pattern, rows[..at])
+      and row.sum(action => action.produces()) == pattern.rows[at].width
+  }
+}
+
+// Returns how many loops are on the needle after some rows.
+pub spec fn loops_after(pattern: Pattern, rows: [[Action]]) -> Int {
+  if rows.last() is some(row) { row.sum(action => action.leaves()) } else { pattern.cast_on }
+}
