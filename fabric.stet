@@ -49,9 +49,13 @@ pub fn expand(pattern: Pattern) -> Fabric fails Refusal {
       and every at, plan in pattern.rows { result.rows[at].width == plan.width }
   }
 
+  // A stitch that's marked plain or shaping is one that the pattern gave for that.
+  claim if succeeds { rules.use_given_stitches(pattern, result.actions()) }
+
   rows = planner.plan_rows(pattern)
   var fabric = network.cast_on(pattern.cast_on)
   for at, plan in pattern.rows {
+    invariant fabric.actions() == rows[..at]
     invariant fabric.live_loops().size == rules.loops_after(pattern, rows[..at])
 
     network.add_row(edit fabric, rows[at], plan.width)

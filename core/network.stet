@@ -115,11 +115,17 @@ pub fn Fabric.live_loops(self) -> [LoopId] {
   if @rows.is_empty() { @cast_on } else { @rows[@rows.size - 1].loops }
 }
 
+// Returns what each row does, step by step.
+pub spec fn Fabric.actions(self) -> [[Action]] {
+  @rows.map(row => row.steps.map(step => step.action))
+}
+
 // Adds a row, whose actions have to account for every live loop and make `width` new ones.
 pub fn add_row(edit fabric: Fabric, actions: [Action], width: Size) {
   proved require actions.sum(action => action.consumes()) == fabric.live_loops().size
   proved require actions.sum(action => action.produces()) == width
   claim fabric.live_loops().size == actions.sum(action => action.leaves())
+  claim fabric.actions() == (old fabric).actions() + [actions]
   claim fabric.cast_on == old fabric.cast_on
   claim fabric.rows.size == old fabric.rows.size + 1
   claim fabric.rows[..old fabric.rows.size] == old fabric.rows
@@ -133,6 +139,7 @@ pub fn add_row(edit fabric: Fabric, actions: [Action], width: Size) {
     invariant used == actions[..at].sum(done => done.consumes()) and used <= live.size
     invariant row.steps.flat_map(step => step.takes) == live[..used]
     invariant row.steps.flat_map(step => step.leaves) == row.loops
+    invariant row.steps.map(step => step.action) == actions[..at]
     invariant row.loops.size == actions[..at].sum(done => done.leaves())
     invariant row.steps.sum(step => step.loops_made()) == actions[..at].sum(done => done.produces())
     invariant fabric.loops.size

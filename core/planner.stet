@@ -10,8 +10,14 @@ import ./spacing { Choice, Site }
 import ./stitch { Stitch }
 
 // A pattern's stitches, once they've been checked.
-type Planner { motif: Motif, plain: Frozen<Stitch>, shaping: List<Frozen<Stitch>> }
-  claim @plain.consumes == 1 and @plain.produces == 1
+type Planner {
+  motif: Motif,
+  plain: Frozen<Stitch>,
+  shaping: List<Frozen<Stitch>>,
+  pattern: ProofOnly<Pattern>,
+}
+  claim rules.is_given(@pattern, :work(@plain, :plain))
+  claim every stitch in @shaping { rules.is_given(@pattern, :work(stitch, :shaping)) }
 
 // A row's actions, and the slots for the loops that they leave on the needle.
 type PlannedRow {
@@ -27,10 +33,16 @@ spec fn PlannedRow.adds_up(self, consumed: Int, produced: Int) -> Bool {
     and @actions.sum(action => action.leaves()) == @slots.size
 }
 
+spec fn PlannedRow.uses_given_stitches(self, pattern: Pattern) -> Bool {
+  every action in @actions { rules.is_given(pattern, action) }
+}
+
 spec fn PlannedRow.consumed(self) -> Int { @actions.sum(action => action.consumes()) }
 spec fn PlannedRow.produced(self) -> Int { @actions.sum(action => action.produces()) }
 
 fn Planner.new(pattern: Pattern) -> Planner {
+  claim if succeeds { result.pattern == pattern }
+
   motif = Motif(pattern.motif) catch fault { fail Refusal.bad_motif(fault) }
   if not pattern.plain.is_one_for_one() { fail Refusal.not_plain(pattern.plain.name) }
   if pattern.shaping.first_where(stitch => stitch.change() == 0) is some(stitch) {
@@ -38,7 +50,7 @@ fn Planner.new(pattern: Pattern) -> Planner {
   }
 
   shaping = pattern.shaping.map(stitch => Frozen.of(stitch))
-  Planner { motif, plain: Frozen.of(pattern.plain), shaping }
+  Planner { motif, plain: Frozen.of(pattern.plain), shaping, pattern: proof_only(pattern) }
 }
 
 // Returns the actions for each of a pattern's rows.
@@ -46,6 +58,8 @@ pub fn plan_rows(pattern: Pattern) -> List<List<Action>> {
   claim if succeeds {
     result.size == pattern.rows.size and rules.add_up(pattern, result)
   }
+
+  claim if succeeds { rules.use_given_stitches(pattern, result) }
 
   planner = Planner(pattern)
   var slots = needle.cast_on(planner.motif, pattern.cast_on, pattern.alignment)
@@ -62,7 +76,9 @@ pub fn plan_rows(pattern: Pattern) -> List<List<Action>> {
 
 // The rows so far keep the rules, and the slots describe the loops that they leave.
 spec fn is_on_track(pattern: Pattern, rows: [[Action]], slots: [Slot]) -> Bool {
-  rules.add_up(pattern, rows) and slots.size == rules.loops_after(pattern, rows)
+  rules.add_up(pattern, rows)
+    and rules.use_given_stitches(pattern, rows)
+    and slots.size == rules.loops_after(pattern, rows)
 }
 
 // Adds the rows of the motif's next band. A tall block that's begun and can't be completed would
@@ -74,7 +90,7 @@ fn Planner.plan_band(
   edit rows: List<List<Action>>,
   edit slots: List<Slot>,
 ) {
-  proved require is_on_track(pattern, rows, slots)
+  proved require pattern == @pattern and is_on_track(pattern, rows, slots)
   claim if succeeds { is_on_track(pattern, rows, slots) }
 
   start = rows.size
@@ -108,7 +124,9 @@ fn Planner.plan_band(
 fn open_blocks(slots: [Slot]) -> Set<Opening> { Set.of(slots.filter_map(slot => slot.inside)) }
 
 fn Planner.plan_row(self, row: Size, plan: RowPlan, edit slots: [Slot]) -> PlannedRow {
-  claim if succeeds { result.adds_up(slots.size, plan.width) }
+  claim if succeeds {
+    result.adds_up(slots.size, plan.width) and result.uses_given_stitches(@pattern)
+  }
 
   fates = set_aside(row, plan, edit slots)
   sites = @sites_to_work(row, fates, slots)
@@ -121,6 +139,7 @@ fn Planner.plan_row(self, row: Size, plan: RowPlan, edit slots: [Slot]) -> Plann
 
   var planned = PlannedRow { abandoned: open_blocks(slots) }, at = 0, worked = 0
   for done, choice in choices {
+    invariant planned.uses_given_stitches(@pattern)
     invariant 0 <= at <= slots.size and worked == count_worked(fates[..at])
     invariant spacing.progress(choices[..done], sites, @shaping) is some(so_far)
       and so_far.consumed == worked
@@ -199,6 +218,9 @@ fn PlannedRow.pass_over(edit self, fates: [Fate], slots: [Slot]) -> Size {
   claim result <= fates.size and count_worked(fates[..result]) == 0
   claim result == fates.size or fates[result] is :work
   claim @adds_up((old self).consumed() + result, (old self).produced())
+  claim @actions
+    == old @actions
+      + fates[..result].map(fate => if fate is :hold { Action.hold } else { Action.finish })
 
   for at, fate in fates {
     invariant count_worked(fates[..at]) == 0
@@ -235,6 +257,7 @@ fn Planner.work(
       and needle.has_block(@motif, row, slots, counts)
   }
 
+  claim if (old planned).uses_given_stitches(@pattern) { planned.uses_given_stitches(@pattern) }
   claim choice.counts(sites, @shaping, 0) is some(counts)
     and result == counts.consumes
     and planned.adds_up(
@@ -272,6 +295,7 @@ fn Planner.work(
 
 // Returns the motif's stitch for a loop if it stands alone, and otherwise the plain stitch.
 fn Planner.single_stitch(self, row: Size, at: Size, slot: Slot) -> Action {
+  claim rules.is_given(@pattern, result)
   claim result is :work(stitch, _) and stitch.consumes == 1 and stitch.produces == 1
 
   if slot.column is some(column)
