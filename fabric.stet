@@ -52,6 +52,9 @@ pub fn expand(pattern: Pattern) -> Fabric fails Refusal {
   // A stitch that's marked plain or shaping is one that the pattern gave for that.
   claim if succeeds { rules.use_given_stitches(pattern, result.actions()) }
 
+  // The loops that are held or finished are the ones that the plans named.
+  claim if succeeds { rules.set_aside_as_planned(pattern, result.actions()) }
+
   rows = planner.plan_rows(pattern)
   var fabric = network.cast_on(pattern.cast_on)
   for at, plan in pattern.rows {

@@ -17,6 +17,10 @@ pub data Slot {
   resumes_at: Int? = 0,
 } where column is none or inside is none
 
+pub spec fn Slot.waits(self, row: Int) -> Bool {
+  if @resumes_at is some(due) { row < due }
+}
+
 // Where a block was begun. Here and in a Slot, rows are the fabric's and are counted from 0.
 pub data Opening { row: Size, at: Size, column: Column }
 
@@ -30,6 +34,7 @@ pub fn Opening.strip(self, motif: Motif, row: Size) -> read Strip { @block(motif
 // Returns the slots for the loops that the block makes in a row.
 pub fn Opening.slots_after(self, motif: Motif, row: Size) -> List<Slot> {
   claim if @strip(motif, row) returns strip { result.size == strip.produces }
+  claim every slot in result { not slot.waits(row) }
 
   block = @block(motif)
   if row + 1 == @row + block.rows.size {
@@ -40,7 +45,7 @@ pub fn Opening.slots_after(self, motif: Motif, row: Size) -> List<Slot> {
 }
 
 pub fn cast_on(motif: Motif, count: Size, alignment: Alignment) -> List<Slot> {
-  claim result.size == count
+  claim result.size == count and every slot in result { slot.resumes_at == 0 }
 
   margin = match alignment {
     :start => 0
@@ -52,17 +57,29 @@ pub fn cast_on(motif: Motif, count: Size, alignment: Alignment) -> List<Slot> {
   slots
 }
 
+pub spec fn only_columns_differ(slots: [Slot], others: [Slot]) -> Bool {
+  slots.size == others.size and every at, slot in slots {
+    slot.inside == others[at].inside and slot.resumes_at == others[at].resumes_at
+  }
+}
+
 // Gives loops the columns that follow each other from `first`, which may be in any repeat.
 fn number_from(motif: Motif, edit slots: [Slot], first: Int) {
+  claim only_columns_differ(slots, old slots)
+
   for at, edit slot in slots { slot.column = (first + at).floor_mod(motif.width) }
 }
 
 // Takes spare loops into the motif wherever it can carry on unbroken, so that a fabric gains
 // repeats as it widens. Loops that already have a column keep it. No tall block may be open.
 pub fn extend_motif(motif: Motif, edit slots: [Slot]) {
+  claim only_columns_differ(slots, old slots)
+
   var start = 0  // Where the run of spare loops that we're in began.
   var before: Column? = none
   for at in 0..slots.size {
+    invariant only_columns_differ(slots, old slots)
+
     after = slots[at].column else continue
     if before is some(column) {
       fill_gap(motif, edit slots[start..at], column, after)
@@ -80,6 +97,8 @@ pub fn extend_motif(motif: Motif, edit slots: [Slot]) {
 // Fills a gap between two columns, if there's room for those that are missing, and adds as many
 // more repeats as fit. What's left over stays spare, in a place where it splits no figure.
 fn fill_gap(motif: Motif, edit gap: [Slot], before: Column, after: Column) {
+  claim only_columns_differ(gap, old gap)
+
   missing = (after - before - 1).floor_mod(motif.width)
   if gap.size < missing { return }
   left_over = (gap.size - missing) % motif.width
@@ -179,6 +198,7 @@ fn mark_block(edit sites: [Site], strip: Strip) {
 // columns that matter least, so one that merges a spare loop into a cable leaves the cable whole.
 pub fn after_shaping(stitch: Stitch, slots: [Slot], sites: [Site]) -> List<Slot> {
   claim result.size == stitch.produces
+  claim every slot in result { slots.has(slot) or slot == Slot { column: none } }
 
   var kept = List.filled_by(slots.size, at => at)
   kept.sort_by(at => (not sites[at].is_needed, slots[at].column is none))

@@ -22,12 +22,27 @@ pub type Alignment = start | center
 // `width` is how many loops the row should produce, which doesn't count the ones that are held.
 pub data RowPlan { width: Size, hold: List<Hold> = [], finish: List<Span> = [] }
 
+// Says whether a plan names a position in a hold that still lasts, this many rows later.
+pub spec fn RowPlan.holds(self, at: Int, later: Int) -> Bool {
+  any hold in @hold { hold.covers(at, later) }
+}
+
+pub spec fn RowPlan.finishes(self, at: Int) -> Bool {
+  any span in @finish { span.covers(at) }
+}
+
 // Some of the loops that the row before left on the needle. Positions start at 0 on the right, and
 // count held loops too.
 pub data Span { from: Size, count: Size }
 
+pub spec fn Span.covers(self, at: Int) -> Bool { @from <= at < @from + @count }
+
 // Leaves loops unworked for a number of rows, starting with this one, or else to the end.
 pub data Hold { from: Size, count: Size, rows: Size? = none }
+
+pub spec fn Hold.covers(self, at: Int, later: Int) -> Bool {
+  @from <= at < @from + @count and if @rows is some(rows) { later < rows }
+}
 
 // Rows are numbered from 1.
 pub type Refusal =

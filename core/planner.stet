@@ -25,20 +25,29 @@ type PlannedRow {
   slots: List<Slot> = [],
   // The tall blocks that earlier rows began, and that this row hasn't carried on.
   abandoned: Set<Opening>,
+  pattern: ProofOnly<Pattern>,
+  row: ProofOnly<Size>,
+  // The slots of the loops that the actions take.
+  taken: ProofOnly<List<Slot>> = proof_only([]),
 }
+  claim @actions.sum(action => action.consumes()) == @taken.size
+  claim @actions.sum(action => action.leaves()) == @slots.size
+  claim every action in @actions { rules.is_given(@pattern, action) }
+  claim rules.fates_in(@actions).size == @taken.size
+  // A held loop keeps its slot, and a new one waits for nothing.
+  claim every at, from in rules.held_from(@actions) {
+    if from is some(below) { @taken.get(below) == @slots[at] } else { not @slots[at].waits(@row) }
+  }
 
-spec fn PlannedRow.adds_up(self, consumed: Int, produced: Int) -> Bool {
-  @actions.sum(action => action.consumes()) == consumed
-    and @actions.sum(action => action.produces()) == produced
-    and @actions.sum(action => action.leaves()) == @slots.size
-}
-
-spec fn PlannedRow.uses_given_stitches(self, pattern: Pattern) -> Bool {
-  every action in @actions { rules.is_given(pattern, action) }
-}
-
-spec fn PlannedRow.consumed(self) -> Int { @actions.sum(action => action.consumes()) }
 spec fn PlannedRow.produced(self) -> Int { @actions.sum(action => action.produces()) }
+
+// Says whether the row has gone on from `before` to take these loops, and give them these fates.
+spec fn PlannedRow.goes_on_from(self, before: PlannedRow, fates: [Fate], slots: [Slot]) -> Bool {
+  identical(@pattern, before.pattern)
+    and @row == before.row
+    and @taken == before.taken + slots
+    and rules.fates_in(@actions) == rules.fates_in(before.actions) + fates
+}
 
 fn Planner.new(pattern: Pattern) -> Planner {
   claim if succeeds { result.pattern == pattern }
@@ -60,6 +69,7 @@ pub fn plan_rows(pattern: Pattern) -> List<List<Action>> {
   }
 
   claim if succeeds { rules.use_given_stitches(pattern, result) }
+  claim if succeeds { rules.set_aside_as_planned(pattern, result) }
 
   planner = Planner(pattern)
   var slots = needle.cast_on(planner.motif, pattern.cast_on, pattern.alignment)
@@ -78,7 +88,15 @@ pub fn plan_rows(pattern: Pattern) -> List<List<Action>> {
 spec fn is_on_track(pattern: Pattern, rows: [[Action]], slots: [Slot]) -> Bool {
   rules.add_up(pattern, rows)
     and rules.use_given_stitches(pattern, rows)
+    and rules.set_aside_as_planned(pattern, rows)
     and slots.size == rules.loops_after(pattern, rows)
+    and every at, slot in slots {
+      every later: Size {
+        if later >= rows.size {
+          slot.waits(later) == rules.still_waits(pattern, rows, at, later)
+        }
+      }
+    }
 }
 
 // Adds the rows of the motif's next band. A tall block that's begun and can't be completed would
@@ -125,7 +143,26 @@ fn open_blocks(slots: [Slot]) -> Set<Opening> { Set.of(slots.filter_map(slot => 
 
 fn Planner.plan_row(self, row: Size, plan: RowPlan, edit slots: [Slot]) -> PlannedRow {
   claim if succeeds {
-    result.adds_up(slots.size, plan.width) and result.uses_given_stitches(@pattern)
+    result.pattern == @pattern
+      and result.row == row
+      and result.taken == slots
+      and result.produced() == plan.width
+  }
+
+  claim if succeeds {
+    every at, fate in rules.fates_in(result.actions) {
+      (fate is :hold) == slots[at].waits(row) and (fate is :finish) == plan.finishes(at)
+    }
+  }
+
+  claim if succeeds {
+    every at, slot in slots {
+      every later: Size {
+        if later >= row {
+          slot.waits(later) == ((old slots)[at].waits(later) or plan.holds(at, later - row))
+        }
+      }
+    }
   }
 
   fates = set_aside(row, plan, edit slots)
@@ -137,13 +174,20 @@ fn Planner.plan_row(self, row: Size, plan: RowPlan, edit slots: [Slot]) -> Plann
       width: plan.width,
     })
 
-  var planned = PlannedRow { abandoned: open_blocks(slots) }, at = 0, worked = 0
+  var planned = PlannedRow {
+    abandoned: open_blocks(slots),
+    pattern: @pattern,
+    row: proof_only(row),
+  }
+
+  var at = 0, worked = 0
   for done, choice in choices {
-    invariant planned.uses_given_stitches(@pattern)
     invariant 0 <= at <= slots.size and worked == count_worked(fates[..at])
     invariant spacing.progress(choices[..done], sites, @shaping) is some(so_far)
       and so_far.consumed == worked
-      and planned.adds_up(at, so_far.produced)
+      and so_far.produced == planned.produced()
+    invariant planned.pattern == @pattern and planned.row == row
+    invariant planned.taken == slots[..at] and rules.fates_in(planned.actions) == fates[..at]
 
     proof spacing.start_fits(choices, done + 1, sites, @shaping)
 
@@ -214,17 +258,16 @@ spec fn Planner.is_site_for(self, site: Site, row: Size, fates: [Fate], slots: [
 
 // Holds and finishes loops up to the next one that's worked, and returns how many there were.
 fn PlannedRow.pass_over(edit self, fates: [Fate], slots: [Slot]) -> Size {
-  proved require @adds_up(@consumed(), @produced())
+  proved require fates.size == slots.size
   claim result <= fates.size and count_worked(fates[..result]) == 0
   claim result == fates.size or fates[result] is :work
-  claim @adds_up((old self).consumed() + result, (old self).produced())
-  claim @actions
-    == old @actions
-      + fates[..result].map(fate => if fate is :hold { Action.hold } else { Action.finish })
+  claim @goes_on_from(old self, fates[..result], slots[..result])
+    and @produced() == (old self).produced()
 
   for at, fate in fates {
     invariant count_worked(fates[..at]) == 0
-    invariant @adds_up((old self).consumed() + at, (old self).produced())
+    invariant @goes_on_from(old self, fates[..at], slots[..at])
+      and @produced() == (old self).produced()
 
     match fate {
       :work => return at
@@ -234,6 +277,8 @@ fn PlannedRow.pass_over(edit self, fates: [Fate], slots: [Slot]) -> Size {
         @slots.push(slots[at])
       }
     }
+
+    @taken = proof_only(@taken + [slots[at]])
   }
 
   fates.size
@@ -250,22 +295,27 @@ fn Planner.work(
   slots: [Slot],
   sites: [Site],
 ) -> Size {
-  proved require planned.adds_up(planned.consumed(), planned.produced())
+  proved require planned.pattern == @pattern and planned.row == row
+  proved require choice.counts(sites, @shaping, 0) is some(counts)
+    and counts.consumes <= slots.size
+    and every slot in slots[..counts.consumes] { not slot.waits(row) }
   proved require if choice is :block {
     sites.first() is some(site)
       and site.block is some(counts)
       and needle.has_block(@motif, row, slots, counts)
   }
 
-  claim if (old planned).uses_given_stitches(@pattern) { planned.uses_given_stitches(@pattern) }
   claim choice.counts(sites, @shaping, 0) is some(counts)
     and result == counts.consumes
-    and planned.adds_up(
-      (old planned).consumed() + result,
-      (old planned).produced() + counts.produces,
+    and planned.produced() == (old planned).produced() + counts.produces
+  claim result <= slots.size
+    and planned.goes_on_from(
+      old planned,
+      range_list(0, result).map(_ => Fate.work),
+      slots[..result],
     )
 
-  match choice {
+  consumed = match choice {
     :single => {
       planned.actions.push(@single_stitch(row, at, slots[0]))
       planned.slots.push(slots[0])
@@ -291,6 +341,13 @@ fn Planner.work(
       stitch.consumes
     }
   }
+
+  planned.taken = proof_only(planned.taken + slots[..consumed])
+  proof rules.stitches_hold_nothing(
+    old planned.actions,
+    planned.actions[old planned.actions.size..],
+  )
+  consumed
 }
 
 // Returns the motif's stitch for a loop if it stands alone, and otherwise the plain stitch.

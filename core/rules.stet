@@ -2,6 +2,7 @@
 
 import ./network { Action }
 import ./pattern { Pattern }
+import ./set_aside { Fate }
 
 // Each row takes as many loops as the one before left, and produces its width.
 pub spec fn add_up(pattern: Pattern, rows: [[Action]]) -> Bool {
@@ -33,3 +34,57 @@ pub spec fn is_given(pattern: Pattern, action: Action) -> Bool {
     :work(_, :motif(_)) | :hold | :finish => true
   }
 }
+
+// A loop is finished just if its row's plan names it, and held just if that plan or an earlier one
+// names it in a hold that isn't over. Every other loop is worked.
+pub spec fn set_aside_as_planned(pattern: Pattern, rows: [[Action]]) -> Bool {
+  rows.size <= pattern.rows.size and every row, actions in rows {
+    every at, fate in fates_in(actions) {
+      (fate is :finish) == pattern.rows[row].finishes(at)
+        and (fate is :hold)
+          == (pattern.rows[row].holds(at, 0) or still_waits(pattern, rows[..row], at, row))
+    }
+  }
+}
+
+// Says whether the loop that some rows leave at a position is in a hold of theirs that lasts to a
+// later row.
+pub spec fn still_waits(pattern: Pattern, rows: [[Action]], at: Int, later: Int) -> Bool {
+  last = rows.size - 1
+  0 <= last < pattern.rows.size
+    and held_from(rows[last]).get(at) is some(some(below))
+    and (pattern.rows[last].holds(below, later - last)
+      or still_waits(pattern, rows[..last], below, later))
+}
+
+// Returns what a row does with each loop that it takes.
+pub spec fn fates_in(actions: [Action]) -> [Fate] {
+  actions.flat_map(action => match action {
+    :work(stitch, _) => range_list(0, stitch.consumes).map(_ => Fate.work)
+    :hold => [Fate.hold]
+    :finish => [Fate.finish]
+  })
+}
+
+// Returns, for each loop that a row leaves, where it was in the row below, or none if it's new.
+pub spec fn held_from(actions: [Action]) -> [Int?] {
+  claim result.size == actions.sum(action => action.leaves())
+
+  last = actions.last() else return []
+  before = actions[..actions.size - 1]
+  below: Int? = if last is :hold { before.sum(action => action.consumes()) } else { none }
+  held_from(before) + range_list(0, last.leaves()).map(_ => below)
+}
+
+pub proof fn stitches_hold_nothing(before: [Action], stitches: [Action]) {
+  require every action in stitches { action is :work(_, _) }
+  claim held_from(before + stitches)
+    == held_from(before)
+      + range_list(0, stitches.sum(action => action.produces())).map(_ => no_position())
+  claim fates_in(stitches)
+    == range_list(0, stitches.sum(action => action.consumes())).map(_ => Fate.work)
+
+  if stitches.size > 0 { stitches_hold_nothing(before, stitches[..stitches.size - 1]) }
+}
+
+spec fn no_position() -> Int? { none }

@@ -8,10 +8,38 @@ pub type Fate = work | hold | finish
 // Returns each loop's fate in a row that's counted from 0, and notes in the slots when newly held
 // loops are due back.
 pub fn set_aside(row: Size, plan: RowPlan, edit slots: [Slot]) -> List<Fate> {
-  claim if succeeds { result.size == slots.size }
+  claim if succeeds {
+    result.size == slots.size and every at, fate in result {
+      (fate is :hold) == slots[at].waits(row) and (fate is :finish) == plan.finishes(at)
+    }
+  }
+
+  claim if succeeds {
+    every at, slot in slots {
+      every later: Size {
+        if later >= row {
+          slot.waits(later) == ((old slots)[at].waits(later) or plan.holds(at, later - row))
+        }
+      }
+    }
+  }
 
   var fates = slots.map(slot => fate_in(row, slot))
-  for hold in plan.hold {
+  for done, hold in plan.hold {
+    invariant fates.size == slots.size and every at, fate in fates {
+      fate == if slots[at].waits(row) { Fate.hold } else { Fate.work }
+    }
+
+    invariant every at, slot in slots {
+      every later: Size {
+        if later >= row {
+          slot.waits(later)
+            == ((old slots)[at].waits(later)
+              or any earlier in plan.hold[..done] { earlier.covers(at, later - row) })
+        }
+      }
+    }
+
     check_available(row, Span { from: hold.from, count: hold.count }, fates)
     for at in hold.from..hold.from + hold.count {
       slots[at].resumes_at = hold.rows.map(rows => row + rows)
@@ -19,7 +47,12 @@ pub fn set_aside(row: Size, plan: RowPlan, edit slots: [Slot]) -> List<Fate> {
     }
   }
 
-  for span in plan.finish {
+  for done, span in plan.finish {
+    invariant fates.size == slots.size and every at, fate in fates {
+      (fate is :hold) == slots[at].waits(row)
+        and (fate is :finish) == any earlier in plan.finish[..done] { earlier.covers(at) }
+    }
+
     check_available(row, span, fates)
     fates[span.from..span.from + span.count].fill(:finish)
   }
@@ -34,6 +67,10 @@ fn fate_in(row: Size, slot: Slot) -> Fate {
 // A loop that's already held is refused, since that usually means that the caller has left the held
 // loops out of their count, and would get the wrong ones.
 fn check_available(row: Size, span: Span, fates: [Fate]) {
+  claim succeeds
+    == (span.from + span.count <= fates.size
+      and every at in span.from..span.from + span.count { fates[at] is :work })
+
   if span.from + span.count > fates.size {
     fail Refusal.no_such_loop(Position { row: row + 1, at: max(span.from, fates.size) })
   }
