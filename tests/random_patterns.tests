@@ -1,6 +1,6 @@
 // Makes small, awkward patterns from a seed.
 
-import fabric { Hold, Pattern, RowPlan, Span, Stitch }
+import fabric { Fabric, Hold, Pattern, Refusal, RowPlan, Span, Stitch, expand }
 import random { Rng }
 import /core/samples { k }
 
@@ -86,4 +86,24 @@ fn near(edit rng: Rng, width: Size) -> Size {
   }
 
   max(width + rng.below(2 * spread + 1) - spread, 0)
+}
+
+// Cuts a pattern short until it's accepted.
+pub fn accepted_part(take pattern: Pattern) -> (Pattern, Fabric) {
+  loop {
+    knitted = expand(pattern) catch Refusal.unreachable(refused) {
+      pattern.rows.truncate(refused.row - 1)
+      continue
+    }
+
+    return (pattern, knitted)
+  }
+}
+
+pub fn for_random_fabrics(seed: u64, check: fn(Pattern, Fabric)) {
+  var rng = random.new(seed)
+  for round in 0..20 {
+    (pattern, knitted) = accepted_part(random_pattern(edit rng, is_tall: round % 2 == 0))
+    check(pattern, knitted)
+  }
 }

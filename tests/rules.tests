@@ -5,27 +5,7 @@ import fabric { Cell, Fabric, LoopId, Pattern, Refusal, Row, RowPlan, Step, Stit
 import random { Rng }
 import /core/samples { k2tog, m1 }
 import ./helpers { written }
-import ./random_patterns { random_pattern }
-
-// Cuts a pattern short until it's accepted.
-fn accepted_part(take pattern: Pattern) -> (Pattern, Fabric) {
-  loop {
-    knitted = expand(pattern) catch Refusal.unreachable(refused) {
-      pattern.rows.truncate(refused.row - 1)
-      continue
-    }
-
-    return (pattern, knitted)
-  }
-}
-
-fn for_random_fabrics(seed: u64, check: fn(Pattern, Fabric)) {
-  var rng = random.new(seed)
-  for round in 0..20 {
-    (pattern, knitted) = accepted_part(random_pattern(edit rng, is_tall: round % 2 == 0))
-    check(pattern, knitted)
-  }
-}
+import ./random_patterns { accepted_part, for_random_fabrics, random_pattern }
 
 fn needle_before(knitted: Fabric, row: Size) -> [LoopId] {
   if row == 0 { knitted.cast_on } else { knitted.rows[row - 1].loops }

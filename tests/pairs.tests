@@ -1,0 +1,142 @@
+// Follows each pair through random fabrics, stitch by stitch. The pairs are found here by trying
+// every cut of the motif, with none of the package's code.
+
+import fabric { LoopId, Pattern, Row, Step, Stitch, expand }
+import random
+import /core/samples { drop, k, k2tog, p, sk2p, yo }
+import ./helpers { written }
+import ./random_patterns { for_random_fabrics, random_pattern }
+
+// Some of the motif's stitches in each of some rows, from the bottom up.
+type Piece = List<List<Stitch>>
+
+fn consumed(stitches: [Stitch]) -> Int { stitches.sum(stitch => stitch.consumes) }
+fn produced(stitches: [Stitch]) -> Int { stitches.sum(stitch => stitch.produces) }
+
+// Returns each start of a piece that gives back as many loops as it takes, and in which each row is
+// worked into just the loops of the one below.
+fn balanced_starts(piece: Piece) -> List<Piece> {
+  var starts: List<Piece> = [[]]
+  for row in piece {
+    var taller = List<Piece>()
+    for start in starts {
+      for size in 1..=row.size {
+        fits = start.is_empty() or consumed(row[..size]) == produced(start[start.size - 1])
+        if fits and produced(row[..size]) > 0 { taller.push(start + [copy row[..size]]) }
+      }
+    }
+
+    starts = taller
+  }
+
+  starts.filter(start => produced(start[start.size - 1]) == consumed(start[0]))
+}
+
+// Cuts a piece into the smallest ones that balance. Each has loops in all of its rows.
+fn smallest_pieces(piece: Piece) -> List<Piece> {
+  first = balanced_starts(piece).min_by(start => start.sum(row => row.size))
+    else panic("the whole piece balances")
+  rest: Piece = List.filled_by(piece.size, at => copy piece[at][first[at].size..])
+  if rest.any(row => produced(row) == 0) { [piece] } else { [first] + smallest_pieces(rest) }
+}
+
+// Returns the pairs, cables and single stitches of a motif. Those in one row are in order.
+fn pairs_of(motif: Piece) -> List<Piece> {
+  var pairs = List<Piece>(), band = Piece()
+  for row in motif {
+    band.push(row)
+    if produced(row) != consumed(motif[0]) { continue }
+    for piece in smallest_pieces(replace(edit band, [])) {
+      if piece.all(part => produced(part) == consumed(part)) {
+        for part in piece { pairs.append(smallest_pieces([part])) }
+      } else {
+        pairs.push(piece)
+      }
+    }
+  }
+
+  pairs
+}
+
+test "the model finds the pairs that a knitter would" {
+  expect pairs_of([[p, yo, k, k2tog]]) == [[[p]], [[yo, k, k2tog]]]
+  expect pairs_of([[p, yo, k, yo], [k, sk2p]]) == [[[p]], [[k]], [[yo, k, yo], [sk2p]]]
+  expect pairs_of([[k, yo], [k, drop]]) == [[[k, yo], [k, drop]]]
+}
+
+// The stitches in a row that share a group, and the loops that they take and leave.
+data Group { stitches: List<Stitch>, takes: List<LoopId>, leaves: List<LoopId> }
+
+fn number_of(step: Step) -> Size? {
+  if step.action is :work(_, :motif(number)) { number } else { none }
+}
+
+fn groups_in(row: Row) -> List<Group> {
+  runs = row.steps.chunks_by(step => number_of(step)).filter(run => number_of(run[0]) is not none)
+
+  // Nothing comes between a group's stitches, and no two groups share a number.
+  expect Set.of(runs.map(run => number_of(run[0]))).size == runs.size
+  runs.map(run => Group {
+    stitches: run.filter_map(step => if step.action is :work(stitch, _) {
+      stitch.value
+    } else {
+      none
+    }),
+    takes: run.flat_map(step => step.takes),
+    leaves: run.flat_map(step => step.leaves),
+  })
+}
+
+// A pair that has been begun: the rows that are still to come, and the loops that the next takes.
+data Owed { rows: Piece, loops: List<LoopId> }
+
+test "each pair that's begun is worked whole, and each of its rows into the one below" (seed: u64) {
+  for_random_fabrics(seed, (pattern, knitted) => {
+    pairs = pairs_of(pattern.motif)
+    var owed = List<Owed>()
+    for row in knitted.rows {
+      var due = replace(edit owed, [])
+      for group in groups_in(row) {
+        rows: Piece = if due.find_where(pair => pair.loops == group.takes) is some(at) {
+          due.remove(at).rows
+        } else {
+          pairs.first_where(pair => pair[0] == group.stitches) else []
+        }
+
+        expect not rows.is_empty() and group.stitches == rows[0]
+        if rows.size > 1 {
+          owed.push(Owed { rows: copy rows[1..], loops: group.leaves })
+        }
+      }
+
+      expect due.is_empty()
+    }
+
+    expect owed.is_empty()
+  })
+}
+
+test "a repeat that's cut off keeps every pair that it has room for" (seed: u64) {
+  var rng = random.new(seed)
+  for _ in 0..20 {
+    drawn = random_pattern(edit rng, is_tall: false)
+    (loops, width) = (drawn.cast_on, consumed(drawn.motif[0]))
+    rows = fabric.widths(List.filled(drawn.motif.size, loops))
+    margin = if drawn.alignment is :center { loops % width / 2 } else { 0 }
+    for at, row in written(expand(Pattern { ..drawn, rows })) {
+      var names = List<Text>(), from = margin - width
+      for pair in pairs_of([drawn.motif[at]]).repeat(loops / width + 2) {
+        to = from + consumed(pair[0])
+        if 0 <= from and to <= loops {
+          names.append(pair[0].map(stitch => stitch.name))
+        } else {
+          for _ in max(from, 0)..min(to, loops) { names.push(drawn.plain.name) }
+        }
+
+        from = to
+      }
+
+      expect row == names.join(" ")
+    }
+  }
+}
