@@ -1,0 +1,256 @@
+// Turns the search's choices into the actions of one row.
+
+part of planner
+
+// A row's actions, and the slots for the loops that they leave on the needle.
+type PlannedRow {
+  actions: List<Action> = [],
+  slots: List<Slot> = [],
+  // The tall blocks that earlier rows began, and that this row hasn't carried on.
+  abandoned: Set<Opening>,
+  pattern: ProofOnly<Pattern>,
+  row: ProofOnly<Size>,
+  // The slots of the loops that the actions take.
+  taken: ProofOnly<List<Slot>> = proof_only([]),
+}
+  claim @actions.sum(action => action.consumes()) == @taken.size
+  claim @actions.sum(action => action.leaves()) == @slots.size
+  claim every action in @actions { rules.is_given(@pattern, action) }
+  claim rules.fates_in(@actions).size == @taken.size
+  // A held loop keeps its slot, and a new one waits for nothing.
+  claim every at, from in rules.held_from(@actions) {
+    if from is some(below) { @taken.get(below) == @slots[at] } else { not @slots[at].waits(@row) }
+  }
+
+spec fn PlannedRow.produced(self) -> Int { @actions.sum(action => action.produces()) }
+
+// Says whether the row has gone on from `before` to take these loops, and give them these fates.
+spec fn PlannedRow.goes_on_from(self, before: PlannedRow, fates: [Fate], slots: [Slot]) -> Bool {
+  identical(@pattern, before.pattern)
+    and @row == before.row
+    and @taken == before.taken + slots
+    and rules.fates_in(@actions) == rules.fates_in(before.actions) + fates
+}
+
+fn Planner.plan_row(self, row: Size, plan: RowPlan, edit slots: [Slot]) -> PlannedRow {
+  claim if succeeds {
+    result.pattern == @pattern
+      and result.row == row
+      and result.taken == slots
+      and result.produced() == plan.width
+  }
+
+  claim if succeeds {
+    every at, fate in rules.fates_in(result.actions) {
+      (fate is :hold) == slots[at].waits(row) and (fate is :finish) == plan.finishes(at)
+    }
+  }
+
+  claim if succeeds {
+    every at, slot in slots {
+      every later: Size {
+        if later >= row {
+          slot.waits(later) == ((old slots)[at].waits(later) or plan.holds(at, later - row))
+        }
+      }
+    }
+  }
+
+  fates = set_aside(row, plan, edit slots)
+  sites = @sites_to_work(row, fates, slots)
+  choices = spacing.space_out(sites, @shaping, plan.width, leeway: @motif.width)
+    else fail Refusal.unreachable(Unreachable {
+      row: row + 1,
+      available: sites.size,
+      width: plan.width,
+    })
+
+  var planned = PlannedRow {
+    abandoned: open_blocks(slots),
+    pattern: @pattern,
+    row: proof_only(row),
+  }
+
+  var at = 0, worked = 0
+  for done, choice in choices {
+    invariant 0 <= at <= slots.size and worked == count_worked(fates[..at])
+    invariant spacing.progress(choices[..done], sites, @shaping) is some(so_far)
+      and so_far.consumed == worked
+      and so_far.produced == planned.produced()
+    invariant planned.pattern == @pattern and planned.row == row
+    invariant planned.taken == slots[..at] and rules.fates_in(planned.actions) == fates[..at]
+
+    proof spacing.start_fits(choices, done + 1, sites, @shaping)
+
+    // An increase that consumes nothing stays beside the stitch before it.
+    is_lifted = choice is :shaping(index) and @shaping[index].consumes == 0
+    if not is_lifted { at += planned.pass_over(fates[at..], slots[at..]) }
+    prove worked == count_worked(fates[..at])
+    prove if not is_lifted { at < fates.size and fates[at] is :work }
+    prove if not is_lifted { @is_site_for(sites[worked], row, fates[at..], slots[at..]) }
+    consumed = @work(edit planned, row, choice, at, slots[at..], sites[worked..])
+    prove at + consumed <= fates.size and every fate in fates[at..at + consumed] { fate is :work }
+    prove count_worked(fates[at..at + consumed]) == consumed
+    at += consumed
+    worked += consumed
+  }
+
+  _ = planned.pass_over(fates[at..], slots[at..])
+  planned
+}
+
+spec fn count_worked(fates: [Fate]) -> Int { fates.count(fate => fate is :work) }
+
+// Describes the loops that a row works. Each stretch of them is described by itself, so that no
+// stitch reaches across a gap.
+fn Planner.sites_to_work(self, row: Size, fates: [Fate], slots: [Slot]) -> List<Site> {
+  proved require fates.size == slots.size
+  claim result.size == count_worked(fates)
+  claim every at, fate in fates {
+    if fate is :work {
+      result.get(count_worked(fates[..at])) is some(site)
+        and @is_site_for(site, row, fates[at..], slots[at..])
+    }
+  }
+
+  var sites = List<Site>(), start = 0
+  stretches = fates.chunks_by(fate => fate)
+  for index, stretch in stretches {
+    invariant 0 <= start <= fates.size
+      and stretches[index..] == fates[start..].chunks_by(fate => fate)
+    invariant sites.size == count_worked(fates[..start])
+    invariant every at in 0..start {
+      if fates[at] is :work {
+        sites.get(count_worked(fates[..at])) is some(site)
+          and @is_site_for(site, row, fates[at..], slots[at..])
+      }
+    }
+
+    end = start + stretch.size
+    prove end <= fates.size and stretch == fates[start..end]
+    prove every at in start..end { fates[at] == stretch[0] }
+    if stretch[0] is :work {
+      prove every at in start..=end { count_worked(fates[..at]) == sites.size + at - start }
+      sites.append(needle.sites_for(@motif, row, slots[start..end]))
+    }
+
+    start = end
+  }
+
+  sites
+}
+
+// Says whether all that a site offers the search can be worked on the first of these loops.
+spec fn Planner.is_site_for(self, site: Site, row: Size, fates: [Fate], slots: [Slot]) -> Bool {
+  0 < site.room <= min(fates.size, slots.size)
+    and (every fate in fates[..site.room] { fate is :work })
+    and if site.block is some(counts) { needle.has_block(@motif, row, slots[..site.room], counts) }
+}
+
+// Holds and finishes loops up to the next one that's worked, and returns how many there were.
+fn PlannedRow.pass_over(edit self, fates: [Fate], slots: [Slot]) -> Size {
+  proved require fates.size == slots.size
+  claim result <= fates.size and count_worked(fates[..result]) == 0
+  claim result == fates.size or fates[result] is :work
+  claim @goes_on_from(old self, fates[..result], slots[..result])
+    and @produced() == (old self).produced()
+
+  for at, fate in fates {
+    invariant count_worked(fates[..at]) == 0
+    invariant @goes_on_from(old self, fates[..at], slots[..at])
+      and @produced() == (old self).produced()
+
+    match fate {
+      :work => return at
+      :finish => @actions.push(:finish)
+      :hold => {
+        @actions.push(:hold)
+        @slots.push(slots[at])
+      }
+    }
+
+    @taken = proof_only(@taken + [slots[at]])
+  }
+
+  fates.size
+}
+
+// Works a choice on the first of these loops, which is at position `at` on the needle, and returns
+// how many it consumed.
+fn Planner.work(
+  self,
+  edit planned: PlannedRow,
+  row: Size,
+  choice: Choice,
+  at: Size,
+  slots: [Slot],
+  sites: [Site],
+) -> Size {
+  proved require planned.pattern == @pattern and planned.row == row
+  proved require choice.counts(sites, @shaping, 0) is some(counts)
+    and counts.consumes <= slots.size
+    and every slot in slots[..counts.consumes] { not slot.waits(row) }
+  proved require if choice is :block {
+    sites.first() is some(site)
+      and site.block is some(counts)
+      and needle.has_block(@motif, row, slots, counts)
+  }
+
+  claim choice.counts(sites, @shaping, 0) is some(counts)
+    and result == counts.consumes
+    and planned.produced() == (old planned).produced() + counts.produces
+  claim result <= slots.size
+    and planned.goes_on_from(
+      old planned,
+      range_list(0, result).map(_ => Fate.work),
+      slots[..result],
+    )
+
+  consumed = match choice {
+    :single => {
+      planned.actions.push(@single_stitch(row, at, slots[0]))
+      planned.slots.push(slots[0])
+      1
+    }
+    :block => {
+      opening = slots[0].inside else {
+        Opening { row, at, column: slots[0].column else panic("a block begins in a column") }
+      }
+
+      strip = opening.strip(@motif, row)
+      for stitch in strip.stitches { planned.actions.push(:work(stitch, :motif(at))) }
+      prove planned.actions
+        == old planned.actions + strip.stitches.map(stitch => Action.work(stitch, :motif(at)))
+      planned.slots.append(opening.slots_after(@motif, row))
+      _ = planned.abandoned.swap_remove(opening)
+      strip.consumes
+    }
+    :shaping(index) => {
+      stitch = @shaping[index]
+      planned.actions.push(:work(stitch, :shaping))
+      planned.slots.append(needle.after_shaping(stitch.value, slots[..stitch.consumes], sites))
+      stitch.consumes
+    }
+  }
+
+  planned.taken = proof_only(planned.taken + slots[..consumed])
+  proof rules.stitches_hold_nothing(
+    old planned.actions,
+    planned.actions[old planned.actions.size..],
+  )
+  consumed
+}
+
+// Returns the motif's stitch for a loop if it stands alone, and otherwise the plain stitch.
+fn Planner.single_stitch(self, row: Size, at: Size, slot: Slot) -> Action {
+  claim rules.is_given(@pattern, result)
+  claim result is :work(stitch, _) and stitch.consumes == 1 and stitch.produces == 1
+
+  if slot.column is some(column)
+      and @motif.block_at(row, column) is some(block)
+      and not block.is_figure() {
+    return :work(block.rows[0].stitches[0], :motif(at))
+  }
+
+  :work(@plain, :plain)
+}
