@@ -100,7 +100,7 @@ fn Planner.plan_band(
     }
 
     // The fabric may also end partway up a block.
-    if abandoned.is_empty() { abandoned = open_blocks(current) }
+    if abandoned.is_empty() { abandon(edit abandoned, current) }
     if abandoned.is_empty() {
       slots = current
       return
@@ -111,4 +111,12 @@ fn Planner.plan_band(
   }
 }
 
-fn open_blocks(slots: [Slot]) -> Set<Opening> { Set.of(slots.filter_map(slot => slot.inside)) }
+// Gives up the tall blocks that any of these loops are inside.
+fn abandon(edit abandoned: Set<Opening>, slots: [Slot]) {
+  claim abandoned.is_empty()
+    == ((old abandoned).is_empty() and every slot in slots { slot.inside is none })
+
+  for slot in slots {
+    if slot.inside is some(opening) { abandoned.add(opening) }
+  }
+}

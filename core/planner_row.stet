@@ -6,8 +6,8 @@ part of planner
 type PlannedRow {
   actions: List<Action> = [],
   slots: List<Slot> = [],
-  // The tall blocks that earlier rows began, and that this row hasn't carried on.
-  abandoned: Set<Opening>,
+  // The tall blocks that earlier rows began, and whose loops this row uses for something else.
+  abandoned: Set<Opening> = Set(),
   pattern: ProofOnly<Pattern>,
   row: ProofOnly<Size>,
   // The slots of the loops that the actions take.
@@ -65,12 +65,7 @@ fn Planner.plan_row(self, row: Size, plan: RowPlan, edit slots: [Slot]) -> Plann
       width: plan.width,
     })
 
-  var planned = PlannedRow {
-    abandoned: open_blocks(slots),
-    pattern: @pattern,
-    row: proof_only(row),
-  }
-
+  var planned = PlannedRow { pattern: @pattern, row: proof_only(row) }
   var at = 0, worked = 0
   for done, choice in choices {
     invariant 0 <= at <= slots.size and worked == count_worked(fates[..at])
@@ -169,6 +164,7 @@ fn PlannedRow.pass_over(edit self, fates: [Fate], slots: [Slot]) -> Size {
       }
     }
 
+    abandon(edit @abandoned, slots[at..=at])
     @taken = proof_only(@taken + [slots[at]])
   }
 
@@ -222,7 +218,6 @@ fn Planner.work(
       prove planned.actions
         == old planned.actions + strip.stitches.map(stitch => Action.work(stitch, :motif(at)))
       planned.slots.append(opening.slots_after(@motif, row))
-      _ = planned.abandoned.swap_remove(opening)
       strip.consumes
     }
     :shaping(index) => {
@@ -233,6 +228,7 @@ fn Planner.work(
     }
   }
 
+  if choice is not :block { abandon(edit planned.abandoned, slots[..consumed]) }
   planned.taken = proof_only(planned.taken + slots[..consumed])
   proof rules.stitches_hold_nothing(
     old planned.actions,
