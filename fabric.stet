@@ -5,6 +5,7 @@ pub module
 import ./core/chart as charts
 import ./core/motif
 import ./core/network
+import ./core/pairs
 import ./core/pattern as patterns
 import ./core/planner
 import ./core/rules
@@ -54,6 +55,9 @@ pub fn expand(pattern: Pattern) -> Fabric fails Refusal {
 
   // The loops that are held or finished are the ones that the plans named.
   claim if succeeds { rules.set_aside_as_planned(pattern, result.actions()) }
+
+  // A motif's stitch is never worked without the rest of its pair.
+  claim if succeeds { pairs.are_whole(pattern.motif, result.actions()) }
 
   rows = planner.plan_rows(pattern)
   var fabric = network.cast_on(pattern.cast_on)

@@ -302,6 +302,10 @@ fn figure_widths_at(blocks: [List<Block?>], column: Column) -> List<Size> {
 pub fn Motif.band_height(self, row: Size) -> Size { @band_heights[row % @band_heights.size] }
 
 pub spec fn Motif.block(self, row: Int, column: Int) -> Block? {
+  claim if row >= 0 and result is some(block) {
+    @written.size > 0 and block.is_cut_from(@written[row % @written.size..])
+  }
+
   try (try @blocks.get(row % @blocks.size)).get(column)
 }
 

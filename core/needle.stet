@@ -2,6 +2,7 @@
 // worked out from its position, the motif stays stacked on itself whatever happens beside it.
 
 import ./motif { Block, Column, Motif, Strip }
+import ./pairs { Pair }
 import ./pattern { Alignment }
 import ./spacing { Counts, Site }
 import ./stitch { Stitch }
@@ -21,6 +22,22 @@ pub spec fn Slot.waits(self, row: Int) -> Bool {
   if @resumes_at is some(due) { row < due }
 }
 
+// Returns the tall pair that the loop is partway up.
+pub spec fn Slot.label(self, motif: Motif) -> Pair? { (try @inside).pair(motif) }
+
+pub spec fn labels(motif: Motif, slots: [Slot]) -> [Pair?] { slots.map(slot => slot.label(motif)) }
+
+pub spec fn Opening.pair(self, motif: Motif) -> Pair? {
+  Pair { block: try motif.block(@row, @column), begun: @row }
+}
+
+// Says whether each tall block that these loops are inside was begun before a row.
+pub spec fn are_begun_before(slots: [Slot], row: Int) -> Bool {
+  every slot in slots {
+    if slot.inside is some(opening) { opening.row < row }
+  }
+}
+
 // Where a block was begun. Here and in a Slot, rows are the fabric's and are counted from 0.
 pub data Opening { row: Size, at: Size, column: Column }
 
@@ -35,6 +52,9 @@ pub fn Opening.strip(self, motif: Motif, row: Size) -> read Strip { @block(motif
 pub fn Opening.slots_after(self, motif: Motif, row: Size) -> List<Slot> {
   claim if @strip(motif, row) returns strip { result.size == strip.produces }
   claim every slot in result { not slot.waits(row) }
+  claim motif.block(@row, @column) is some(block) and every slot in result {
+    if row + 1 == @row + block.rows.size { slot.inside is none } else { slot.inside == self }
+  }
 
   block = @block(motif)
   if row + 1 == @row + block.rows.size {
@@ -45,7 +65,8 @@ pub fn Opening.slots_after(self, motif: Motif, row: Size) -> List<Slot> {
 }
 
 pub fn cast_on(motif: Motif, count: Size, alignment: Alignment) -> List<Slot> {
-  claim result.size == count and every slot in result { slot.resumes_at == 0 }
+  claim result.size == count
+    and every slot in result { slot.resumes_at == 0 and slot.inside is none }
 
   margin = match alignment {
     :start => 0
@@ -109,9 +130,13 @@ fn fill_gap(motif: Motif, edit gap: [Slot], before: Column, after: Column) {
   number_from(motif, edit gap[seam + left_over..], before + 1 + seam)
 }
 
-// Returns what a row works of the block that starts at this loop, or that the loop is inside.
+// Returns where to find the block that this loop is inside, or that would start at it in a row.
+pub spec fn Slot.opening(self, row: Size) -> Opening? {
+  @inside else Opening { row, at: 0, column: try @column }
+}
+
 pub spec fn Slot.strip(self, motif: Motif, row: Size) -> Strip? {
-  opening = @inside else Opening { row, at: 0, column: try @column }
+  opening = try @opening(row)
   try (try motif.block(opening.row, opening.column)).rows.get(row - opening.row)
 }
 

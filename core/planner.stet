@@ -5,6 +5,7 @@ part planner_row
 import ./motif { Motif }
 import ./needle { Opening, Slot }
 import ./network { Action }
+import ./pairs { Cut, Pair, Piece }
 import ./pattern { Pattern, Refusal, RowPlan, Unreachable }
 import ./rules
 import ./set_aside { Fate, set_aside }
@@ -18,6 +19,7 @@ type Planner {
   shaping: List<Frozen<Stitch>>,
   pattern: ProofOnly<Pattern>,
 }
+  claim @motif.written == @pattern.motif
   claim rules.is_given(@pattern, :work(@plain, :plain))
   claim every stitch in @shaping { rules.is_given(@pattern, :work(stitch, :shaping)) }
 
@@ -42,12 +44,14 @@ pub fn plan_rows(pattern: Pattern) -> List<List<Action>> {
 
   claim if succeeds { rules.use_given_stitches(pattern, result) }
   claim if succeeds { rules.set_aside_as_planned(pattern, result) }
+  claim if succeeds { pairs.are_whole(pattern.motif, result) }
 
   planner = Planner(pattern)
   var slots = needle.cast_on(planner.motif, pattern.cast_on, pattern.alignment)
   var rows = List<List<Action>>()
+  proof pairs.cast_on(pattern.motif, slots.size)
   while rows.size < pattern.rows.size {
-    invariant is_on_track(pattern, rows, slots)
+    invariant is_on_track(pattern, rows, slots) and has_whole_pairs(pattern, rows, slots)
 
     needle.extend_motif(planner.motif, edit slots)
     planner.plan_band(pattern, edit rows, edit slots)
@@ -71,6 +75,11 @@ spec fn is_on_track(pattern: Pattern, rows: [[Action]], slots: [Slot]) -> Bool {
     }
 }
 
+spec fn has_whole_pairs(pattern: Pattern, rows: [[Action]], slots: [Slot]) -> Bool {
+  pairs.leave(pattern.motif, rows, pairs.labels(slots.size, none))
+    and every slot in slots { slot.inside is none }
+}
+
 // Adds the rows of the motif's next band. A tall block that's begun and can't be completed would
 // leave half of a pair in the fabric, so the band is planned again without it. Each try bars at
 // least one more block, so the tries run out.
@@ -81,19 +90,34 @@ fn Planner.plan_band(
   edit slots: List<Slot>,
 ) {
   proved require pattern == @pattern and is_on_track(pattern, rows, slots)
-  claim if succeeds { is_on_track(pattern, rows, slots) }
+  proved require has_whole_pairs(pattern, rows, slots)
+  claim if succeeds {
+    is_on_track(pattern, rows, slots) and has_whole_pairs(pattern, rows, slots)
+  }
 
   start = rows.size
   end = min(start + @motif.band_height(start), pattern.rows.size)
   loop {
     invariant rows == old rows and is_on_track(pattern, rows, slots)
+    invariant has_whole_pairs(pattern, rows, slots)
 
+    prove needle.labels(@motif, slots) == pairs.labels(slots.size, none)
     var current = copy slots, abandoned = Set<Opening>()
     while rows.size < end and abandoned.is_empty() {
       invariant start <= rows.size and rows[..start] == old rows
       invariant is_on_track(pattern, rows, current)
+      invariant if abandoned.is_empty() {
+        needle.are_begun_before(current, rows.size)
+          and pairs.leave(pattern.motif, rows, needle.labels(@motif, current))
+      }
 
+      spec below = current
       planned = @plan_row(rows.size, pattern.rows[rows.size], edit current)
+      prove needle.labels(@motif, current) == needle.labels(@motif, below)
+      proof if planned.abandoned.is_empty() {
+        pairs.add_row(pattern.motif, rows, planned.actions, planned.cut)
+      }
+
       rows.push(take planned.actions)
       current = take planned.slots
       abandoned = take planned.abandoned
@@ -102,6 +126,7 @@ fn Planner.plan_band(
     // The fabric may also end partway up a block.
     if abandoned.is_empty() { abandon(edit abandoned, current) }
     if abandoned.is_empty() {
+      prove needle.labels(@motif, current) == pairs.labels(current.size, none)
       slots = current
       return
     }

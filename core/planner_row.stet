@@ -8,33 +8,42 @@ type PlannedRow {
   slots: List<Slot> = [],
   // The tall blocks that earlier rows began, and whose loops this row uses for something else.
   abandoned: Set<Opening> = Set(),
-  pattern: ProofOnly<Pattern>,
+  planner: ProofOnly<Planner>,
   row: ProofOnly<Size>,
   // The slots of the loops that the actions take.
   taken: ProofOnly<List<Slot>> = proof_only([]),
+  cut: ProofOnly<Cut> = proof_only(Cut { pieces: [] }),
 }
   claim @actions.sum(action => action.consumes()) == @taken.size
   claim @actions.sum(action => action.leaves()) == @slots.size
-  claim every action in @actions { rules.is_given(@pattern, action) }
+  claim every action in @actions { rules.is_given(@planner.pattern, action) }
   claim rules.fates_in(@actions).size == @taken.size
   // A held loop keeps its slot, and a new one waits for nothing.
   claim every at, from in rules.held_from(@actions) {
     if from is some(below) { @taken.get(below) == @slots[at] } else { not @slots[at].waits(@row) }
+  }
+  // Unless it abandons a pair, the row carries on those that were begun.
+  claim @cut.is_of(@planner.pattern.motif, @row, @actions)
+  claim if @abandoned.is_empty() and needle.are_begun_before(@taken, @row) {
+    @cut.takes(@row) == needle.labels(@planner.motif, @taken)
+      and @cut.leaves(@row) == needle.labels(@planner.motif, @slots)
+      and needle.are_begun_before(@slots, @row + 1)
   }
 
 spec fn PlannedRow.produced(self) -> Int { @actions.sum(action => action.produces()) }
 
 // Says whether the row has gone on from `before` to take these loops, and give them these fates.
 spec fn PlannedRow.goes_on_from(self, before: PlannedRow, fates: [Fate], slots: [Slot]) -> Bool {
-  identical(@pattern, before.pattern)
+  identical(@planner, before.planner)
     and @row == before.row
     and @taken == before.taken + slots
     and rules.fates_in(@actions) == rules.fates_in(before.actions) + fates
 }
 
 fn Planner.plan_row(self, row: Size, plan: RowPlan, edit slots: [Slot]) -> PlannedRow {
+  claim every at, slot in slots { slot.inside == (old slots)[at].inside }
   claim if succeeds {
-    result.pattern == @pattern
+    identical(result.planner, self)
       and result.row == row
       and result.taken == slots
       and result.produced() == plan.width
@@ -65,14 +74,14 @@ fn Planner.plan_row(self, row: Size, plan: RowPlan, edit slots: [Slot]) -> Plann
       width: plan.width,
     })
 
-  var planned = PlannedRow { pattern: @pattern, row: proof_only(row) }
+  var planned = PlannedRow { planner: proof_only(self), row: proof_only(row) }
   var at = 0, worked = 0
   for done, choice in choices {
     invariant 0 <= at <= slots.size and worked == count_worked(fates[..at])
     invariant spacing.progress(choices[..done], sites, @shaping) is some(so_far)
       and so_far.consumed == worked
       and so_far.produced == planned.produced()
-    invariant planned.pattern == @pattern and planned.row == row
+    invariant identical(planned.planner, self) and planned.row == row
     invariant planned.taken == slots[..at] and rules.fates_in(planned.actions) == fates[..at]
 
     proof spacing.start_fits(choices, done + 1, sites, @shaping)
@@ -166,6 +175,7 @@ fn PlannedRow.pass_over(edit self, fates: [Fate], slots: [Slot]) -> Size {
 
     abandon(edit @abandoned, slots[at..=at])
     @taken = proof_only(@taken + [slots[at]])
+    @cut = proof_only(Cut { pieces: @cut.pieces + [Piece.other(@actions[@actions.size - 1])] })
   }
 
   fates.size
@@ -182,7 +192,7 @@ fn Planner.work(
   slots: [Slot],
   sites: [Site],
 ) -> Size {
-  proved require planned.pattern == @pattern and planned.row == row
+  proved require identical(planned.planner, self) and planned.row == row
   proved require choice.counts(sites, @shaping, 0) is some(counts)
     and counts.consumes <= slots.size
     and every slot in slots[..counts.consumes] { not slot.waits(row) }
@@ -229,17 +239,52 @@ fn Planner.work(
   }
 
   if choice is not :block { abandon(edit planned.abandoned, slots[..consumed]) }
+  spec added = planned.actions[old planned.actions.size..]
+  spec made = planned.slots[old planned.slots.size..]
+  spec piece = @piece_for(added, row, at, slots)
+  prove piece.is_allowed(@pattern.motif, row) and piece.actions(row) == added
+  prove added.sum(action => action.consumes()) == consumed
+  prove added.sum(action => action.leaves()) == made.size
+  prove if planned.abandoned.is_empty() and needle.are_begun_before(slots[..consumed], row) {
+    every slot in slots[..consumed] { slot.label(@motif) == piece.label_taken(row) }
+  }
+
+  prove if planned.abandoned.is_empty() and needle.are_begun_before(slots[..consumed], row) {
+    every slot in made { slot.label(@motif) == piece.label_left(row) }
+  }
+
+  prove if planned.abandoned.is_empty() and needle.are_begun_before(slots[..consumed], row) {
+    piece.takes(row) == needle.labels(@motif, slots[..consumed])
+      and piece.leaves(row) == needle.labels(@motif, made)
+      and needle.are_begun_before(made, row + 1)
+  }
+
+  planned.cut = proof_only(Cut { pieces: planned.cut.pieces + [piece] })
   planned.taken = proof_only(planned.taken + slots[..consumed])
-  proof rules.stitches_hold_nothing(
-    old planned.actions,
-    planned.actions[old planned.actions.size..],
-  )
+  proof rules.stitches_hold_nothing(old planned.actions, added)
   consumed
+}
+
+// Returns the piece that some actions make, if they're worked on the first of these loops.
+spec fn Planner.piece_for(self, actions: [Action], row: Size, at: Size, slots: [Slot]) -> Piece {
+  first = actions.first() else return :other(:hold)
+  if first is :work(_, :motif(_))
+      and slots.first() is some(slot)
+      and slot.opening(row) is some(opening)
+      and opening.pair(@motif) is some(pair) {
+    :strip(pair, at)
+  } else {
+    :other(first)
+  }
 }
 
 // Returns the motif's stitch for a loop if it stands alone, and otherwise the plain stitch.
 fn Planner.single_stitch(self, row: Size, at: Size, slot: Slot) -> Action {
   claim rules.is_given(@pattern, result)
+  claim @piece_for([result], row, at, [slot]).is_allowed(@pattern.motif, row)
+  claim @piece_for([result], row, at, [slot]).actions(row) == [result]
+  claim @piece_for([result], row, at, [slot]).label_taken(row) is none
+  claim @piece_for([result], row, at, [slot]).label_left(row) is none
   claim result is :work(stitch, _) and stitch.consumes == 1 and stitch.produces == 1
 
   if slot.column is some(column)

@@ -8,6 +8,7 @@ pub type Fate = work | hold | finish
 // Returns each loop's fate in a row that's counted from 0, and notes in the slots when newly held
 // loops are due back.
 pub fn set_aside(row: Size, plan: RowPlan, edit slots: [Slot]) -> List<Fate> {
+  claim every at, slot in slots { slot.inside == (old slots)[at].inside }
   claim if succeeds {
     result.size == slots.size and every at, fate in result {
       (fate is :hold) == slots[at].waits(row) and (fate is :finish) == plan.finishes(at)

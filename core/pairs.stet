@@ -1,0 +1,121 @@
+// What it means for a motif's pairs to be whole. Only claims use this.
+//
+// A loop that's partway up a tall pair is labeled with that pair. Only the pair's next row may take
+// such loops, and it takes no others. So if no label is left at the end, then each pair that was
+// begun has been worked from bottom to top, and no row of one was worked without the rest.
+
+import ./motif { Block, fit_together }
+import ./network { Action }
+import ./stitch { Stitch }
+
+// Every stitch that's marked as the motif's belongs to a block that's worked whole.
+pub spec fn are_whole(motif: [[Stitch]], rows: [[Action]]) -> Bool {
+  any count: Size { leave(motif, rows, labels(count, none)) }
+}
+
+// Says whether the rows can be cut into pieces so that they leave loops with these labels.
+pub spec fn leave(motif: [[Stitch]], rows: [[Action]], left: [Pair?]) -> Bool {
+  opaque
+  any cuts: Cuts { cuts.are_of(motif, rows) and cuts.leave(rows.size, left) }
+}
+
+spec data Cuts { rows: List<Cut> }
+
+// Each row takes loops with just the labels that the rows before it left.
+spec fn Cuts.are_of(self, motif: [[Stitch]], rows: [[Action]]) -> Bool {
+  @rows.size == rows.size and every row, cut in @rows {
+    cut.is_of(motif, row, rows[row]) and @leave(row, cut.takes(row))
+  }
+}
+
+spec fn Cuts.leave(self, height: Int, left: [Pair?]) -> Bool {
+  if @rows.get(height - 1) is some(cut) {
+    left == cut.leaves(height - 1)
+  } else {
+    left.all(label => label is none)
+  }
+}
+
+// A block of the motif, and the row of the fabric in which it's begun. Rows are counted from 0.
+pub spec data Pair { block: Block, begun: Int }
+
+// One row of a pair with the number of its group, or else an action that isn't the motif's.
+pub spec type Piece = strip(Pair, Size) | other(Action)
+
+// The pieces of one row, in order.
+pub spec data Cut { pieces: List<Piece> }
+
+pub spec fn Cut.is_of(self, motif: [[Stitch]], row: Int, actions: [Action]) -> Bool {
+  (every piece in @pieces { piece.is_allowed(motif, row) })
+    and @pieces.flat_map(piece => piece.actions(row)) == actions
+}
+
+pub spec fn Cut.takes(self, row: Int) -> [Pair?] { @pieces.flat_map(piece => piece.takes(row)) }
+pub spec fn Cut.leaves(self, row: Int) -> [Pair?] { @pieces.flat_map(piece => piece.leaves(row)) }
+
+// A pair gives back what it takes, and comes from the rows of the motif that are due.
+pub spec fn Piece.is_allowed(self, motif: [[Stitch]], row: Int) -> Bool {
+  match self {
+    :strip(pair, _) => 0 <= pair.begun <= row < pair.begun + pair.block.rows.size
+      and fit_together(pair.block.rows)
+      and motif.size > 0
+      and pair.block.is_cut_from(motif[pair.begun % motif.size..])
+    :other(action) => action is not :work(_, :motif(_))
+  }
+}
+
+pub spec fn Piece.actions(self, row: Int) -> [Action] {
+  match self {
+    :strip(pair, group) => {
+      strip = pair.block.rows.get(row - pair.begun) else return []
+      strip.stitches.map(stitch => Action.work(stitch, :motif(group)))
+    }
+    :other(action) => [action]
+  }
+}
+
+pub spec fn Piece.takes(self, row: Int) -> [Pair?] {
+  labels(@actions(row).sum(action => action.consumes()), @label_taken(row))
+}
+
+pub spec fn Piece.leaves(self, row: Int) -> [Pair?] {
+  labels(@actions(row).sum(action => action.leaves()), @label_left(row))
+}
+
+// A pair labels the loops between its rows, and not those that it starts from or gives back.
+pub spec fn Piece.label_taken(self, row: Int) -> Pair? {
+  if self is :strip(pair, _) and row > pair.begun { pair } else { none }
+}
+
+pub spec fn Piece.label_left(self, row: Int) -> Pair? {
+  if self is :strip(pair, _) and row + 1 < pair.begun + pair.block.rows.size { pair } else { none }
+}
+
+pub spec fn labels(count: Int, label: Pair?) -> [Pair?] { range_list(0, count).map(_ => label) }
+
+pub proof fn add_row(motif: [[Stitch]], rows: [[Action]], actions: [Action], cut: Cut) {
+  require cut.is_of(motif, rows.size, actions), leave(motif, rows, cut.takes(rows.size))
+  claim leave(motif, rows + [actions], cut.leaves(rows.size))
+
+  unfold leave(motif, rows, cut.takes(rows.size))
+  prove every cuts: Cuts {
+    if cuts.are_of(motif, rows) and cuts.leave(rows.size, cut.takes(rows.size)) {
+      leave(motif, rows + [actions], cut.leaves(rows.size))
+    }
+  } by {
+    cuts_leave(Cuts { rows: cuts.rows + [cut] }, motif, rows + [actions], cut.leaves(rows.size))
+  }
+}
+
+pub proof fn cast_on(motif: [[Stitch]], count: Int) {
+  claim leave(motif, [], labels(count, none))
+
+  cuts_leave(Cuts { rows: [] }, motif, [], labels(count, none))
+}
+
+proof fn cuts_leave(cuts: Cuts, motif: [[Stitch]], rows: [[Action]], left: [Pair?]) {
+  require cuts.are_of(motif, rows), cuts.leave(rows.size, left)
+  claim leave(motif, rows, left)
+
+  unfold leave(motif, rows, left)
+}
