@@ -11,7 +11,13 @@ import ./network { LoopId, Row, Step }
 pub data Place { lane: Size, offset: Int = 0 }
 
 // One row of an inset. Its places count the inset's own `lanes`, from 0.
-pub data InsetRow { lanes: Size, places: List<Place> }
+pub type InsetRow { pub readonly lanes: Size, pub readonly places: List<Place> }
+  // Its places go along the row.
+  claim every at in 1..@places.size { @places[at - 1].is_before(@places[at]) }
+
+pub spec fn Place.is_before(self, other: Place) -> Bool {
+  @lane < other.lane or (@lane == other.lane and @offset < other.offset)
+}
 
 // The insets in one row of the fabric, by the position of each one's first step.
 pub type Insets = Map<Size, InsetRow>
@@ -19,6 +25,13 @@ pub type Insets = Map<Size, InsetRow>
 // The steps in one row of an inset, and the positions of their cells and of the loops that they
 // take. Positions are columns of the inset by itself, whose first loops were at 0, 1, 2 and so on.
 type Strip { row: Size, start: Size, steps: [Step], below: List<Int>, cells: List<Int> }
+  claim is_rising(@below) and is_rising(@cells)
+
+pub spec fn is_rising(numbers: [Int]) -> Bool {
+  every at in 0..numbers.size {
+    every earlier in 0..at { numbers[earlier] < numbers[at] }
+  }
+}
 
 // Returns the insets in each of a fabric's rows.
 pub fn lay_out(rows: [Row]) -> List<Insets> {
@@ -78,6 +91,9 @@ fn first_positions(steps: [Step]) -> List<Int> {
 
 // Returns `count` positions, centered on those below.
 fn centered(below: [Int], count: Size) -> List<Int> {
+  proved require is_rising(below)
+  claim is_rising(result)
+
   first = (below.size - count) / 2
   List.filled_by(count, at => {
     nearest = (first + at).clamp(0, below.size - 1)
@@ -87,8 +103,15 @@ fn centered(below: [Int], count: Size) -> List<Int> {
 
 // Returns the positions of the loops that a strip leaves.
 fn Strip.loops(self) -> List<Int> {
+  claim is_rising(result)
+
   var loops = List<Int>(), at = 0
   for step in @steps {
+    invariant at >= 0 and is_rising(loops)
+    invariant every position in loops {
+      every later in at..@cells.size { position < @cells[later] }
+    }
+
     loops.extend(@cells[at..at + step.leaves.size])
     at += cell_count(step)
   }
@@ -136,6 +159,12 @@ fn Strip.bends(self, first: [Int], last: [Int]) -> (Int, Int) {
 
 // Places a position, given the position of each lane. It goes by the lane at or before it, if any.
 fn place_of(position: Int, lanes: [Int]) -> Place {
+  claim result.lane < lanes.size and result.offset == position - lanes[result.lane]
+  claim result.lane == 0 or lanes[result.lane] <= position
+  claim if is_rising(lanes) {
+    every later in result.lane + 1..lanes.size { position < lanes[later] }
+  }
+
   lane = max(lanes.partition_point(other => other <= position) - 1, 0)
   Place { lane, offset: position - lanes[lane] }
 }
