@@ -1,6 +1,8 @@
 // Lays a fabric out as a knitting chart. A loop is drawn above the one that it was worked from, so
 // cables and ribs run straight up, and empty cells make room for the shaping and the insets.
 
+part proofs/chart
+
 import unicode
 import ./inset { Insets, Place, cell_count, first_group }
 import ./network { Fabric, Row, Step }
@@ -24,13 +26,39 @@ type Layout {
   cursor: Lane = margin,
   // The lanes of the loops on the needle. An open inset keeps the ones that it began with.
   needle: List<Lane> = [],
+  // How far along the linked list each lane is.
+  rank: ProofOnly<List<Int>> = proof_only([0]),
 }
+  claim @rank.size == @next_lane.size and @cursor < @rank.size and @rank[margin] == 0
+  claim every lane, rank in @rank {
+    0 <= rank < @rank.size and every earlier in 0..lane { @rank[earlier] != rank }
+  }
+  claim every lane, next in @next_lane {
+    if next is some(after) {
+      @rank.get(after) == @rank[lane] + 1
+    } else {
+      @rank[lane] == @rank.size - 1
+    }
+  }
 
 pub fn draw(fabric: Fabric) -> Chart {
   insets = inset.lay_out(fabric.rows)
   var layout = Layout {}
-  for _ in fabric.cast_on { layout.needle.push(layout.free_lane(limit: none)) }
-  places = List.filled_by(fabric.rows.size, at => layout.place_row(fabric.rows[at], insets[at]))
+  for _ in fabric.cast_on {
+    invariant layout.follow(margin, layout.needle)
+      and every lane in layout.needle { layout.has_reached(lane) }
+
+    layout.needle.push(layout.free_lane(limit: none))
+  }
+
+  var places = List<List<Place>>()
+  for at, row in fabric.rows {
+    invariant layout.follow(margin, layout.needle)
+    invariant every placed in places { layout.go_along(placed) }
+
+    places.push(layout.place_row(row, insets[at]))
+  }
+
   (column_of, columns) = layout.columns(places)
 
   var rows = List<List<Cell>>()
@@ -52,14 +80,30 @@ pub fn draw(fabric: Fabric) -> Chart {
 
 // Returns a place for each of a row's cells.
 fn Layout.place_row(edit self, row: Row, insets: Insets) -> List<Place> {
+  proved require @follow(margin, @needle)
+  claim @extends(old self) and @follow(margin, @needle) and @go_along(result)
+
   below = replace(edit @needle, [])
   var places = List<Place>(), used = 0, start = 0
   @cursor = margin
   while start < row.steps.size {
+    invariant @extends(old self) and @follow(margin, @needle) and @go_along(places)
+    invariant @follow(margin, below) and used >= 0
+    invariant every later in used..below.size { @precedes(@cursor, below[later]) }
+    invariant every lane in @needle { @has_reached(lane) }
+    invariant every place in places { @has_reached(place.lane) }
+
+    spec placed = places
     group = first_group(row.steps[start..])
     if insets.get(start) is some(part) {
       lanes = below[used..used + part.lanes]
       for place in part.places { places.push(Place { ..place, lane: lanes[place.lane] }) }
+      prove places.size == placed.size + part.places.size and places[..placed.size] == placed
+      prove every at, place in part.places {
+        place.lane < lanes.size
+          and places[placed.size + at] == Place { lane: lanes[place.lane], offset: place.offset }
+      }
+
       @needle.extend(lanes)
       @cursor = lanes[lanes.size - 1]
       used += lanes.size
@@ -67,6 +111,7 @@ fn Layout.place_row(edit self, row: Row, insets: Insets) -> List<Place> {
       taken = group.sum(step => step.takes.size)
       lanes = @lanes_above(below[used..], taken, group.sum(step => cell_count(step)))
       for lane in lanes { places.push(Place { lane }) }
+      prove places == placed + lanes.map(lane => Place { lane })
       @needle.extend(lanes[..group.sum(step => step.leaves.size)])
       used += taken
     }
@@ -80,11 +125,22 @@ fn Layout.place_row(edit self, row: Row, insets: Insets) -> List<Place> {
 // Returns each lane's column, and how many columns there are. The lanes are as close together as
 // they can be while every row's cells stay in order.
 fn Layout.columns(self, rows: [List<Place>]) -> (List<Int>, Size) {
+  proved require every row in rows { @go_along(row) }
+  claim every row in rows { have_rising_columns(row, result.0) }
+
   // For each lane, some earlier ones and how many columns it has to be from each.
   var gaps = List.filled(@next_lane.size, List<(Lane, Int)>())
-  for row in rows {
+  for done, row in rows {
+    invariant gaps.size == @next_lane.size and @look_back(gaps)
+    invariant every earlier in rows[..done] { are_spaced_by(earlier, gaps) }
+
     var before = Place { lane: margin }
-    for place in row {
+    for at, place in row {
+      invariant gaps.size == @next_lane.size and @look_back(gaps)
+      invariant every earlier in rows[..done] { are_spaced_by(earlier, gaps) }
+      invariant are_spaced_by(row[..at], gaps)
+      invariant before == if at == 0 { Place { lane: margin } } else { row[at - 1] }
+
       gap = before.offset + 1 - place.offset
       if gap > 1 { gaps[place.lane].push((before.lane, gap)) }
       before = place
@@ -93,14 +149,28 @@ fn Layout.columns(self, rows: [List<Place>]) -> (List<Int>, Size) {
 
   var column_of = List.filled(@next_lane.size, -1), lane = margin
   while @next_lane[lane] is some(next) {
+    invariant column_of.size == @rank.size and lane < @rank.size
+    invariant every done in 0..@rank.size {
+      @precedes(lane, done) or @has_room(done, column_of, gaps[done])
+    }
+
+    spec before = column_of
     column_of[next] = column_of[lane] + 1
-    for (earlier, gap) in gaps[next] {
+    for at, (earlier, gap) in gaps[next] {
+      invariant column_of == before.with_item_at(next, column_of[next])
+        and column_of[next] > before[lane]
+      invariant every (other, least) in gaps[next][..at] {
+        column_of[next] >= before[other] + least
+      }
+
       column_of[next] = max(column_of[next], column_of[earlier] + gap)
     }
 
     lane = next
   }
 
+  prove every done in 0..@rank.size { @has_room(done, column_of, gaps[done]) }
+  prove every row in rows { have_rising_columns(row, column_of) }
   var columns = column_of[lane] + 1
   for row in rows {
     if row.last() is some(last) {
@@ -121,23 +191,47 @@ fn cell_for(step: Step) -> Cell {
 
 // Returns `count` lanes, centered on the first `taken` of those that are still to be worked.
 fn Layout.lanes_above(edit self, below: [Lane], taken: Size, count: Size) -> List<Lane> {
+  proved require @follow(@cursor, below)
+  claim @has_passed(result, old self)
+  claim every later in taken..below.size { @precedes(@cursor, below[later]) }
+
   var lanes = List<Lane>()
-  while lanes.size < (count - taken) / 2 { lanes.push(@free_lane(limit: below.get(0))) }
+  while lanes.size < (count - taken) / 2 {
+    invariant @has_passed(lanes, old self) and @follow(@cursor, below)
+
+    lanes.push(@free_lane(limit: below.get(0)))
+  }
+
   first = max(taken - count, 0) / 2
-  for lane in below[first..first + min(taken, count)] {
+  for at, lane in below[first..first + min(taken, count)] {
+    invariant @has_passed(lanes, old self) and @follow(@cursor, below[first + at..])
+
     lanes.push(lane)
     @cursor = lane
   }
 
-  while lanes.size < count { lanes.push(@free_lane(limit: below.get(taken))) }
+  while lanes.size < count {
+    invariant @has_passed(lanes, old self)
+    invariant every later in taken..below.size { @precedes(@cursor, below[later]) }
+
+    lanes.push(@free_lane(limit: below.get(taken)))
+  }
+
   lanes
 }
 
 // Moves on to an unused lane that comes before `limit`, and adds one if there's none.
 fn Layout.free_lane(edit self, limit: Lane?) -> Lane {
+  proved require if limit is some(lane) { @precedes(@cursor, lane) }
+  claim @extends(old self) and @needle == old @needle
+  claim result == @cursor and @precedes(old @cursor, result)
+  claim if limit is some(lane) { @precedes(result, lane) }
+
   if @next_lane[@cursor] is some(unused) and unused != limit {
     @cursor = unused
   } else {
+    spec here = @rank[@cursor]
+    @rank = proof_only(@rank.map(rank => if rank > here { rank + 1 } else { rank }) + [here + 1])
     @next_lane.push(@next_lane[@cursor])
     @next_lane[@cursor] = @next_lane.size - 1
     @cursor = @next_lane.size - 1
