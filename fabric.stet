@@ -72,4 +72,9 @@ pub fn expand(pattern: Pattern) -> Fabric fails Refusal {
 }
 
 // Lays a fabric out on a grid. To print it, write "{chart(fabric)}".
-pub fn chart(fabric: Fabric) -> Chart { charts.draw(fabric) }
+pub fn chart(fabric: Fabric) -> Chart {
+  // Each row of the chart shows all of that row's stitches, in order, and nothing else.
+  claim result.shows(fabric)
+
+  charts.draw(fabric)
+}

@@ -14,6 +14,28 @@ pub type Cell = no_stitch | stitch(Frozen<Stitch>) | held | finished
 // Rows go from the bottom up, and each row's cells from the right. All are the same length.
 pub data Chart { rows: List<List<Cell>> }
 
+// There's a row of cells for each row of the fabric, which shows it, and all are the same length.
+pub spec fn Chart.shows(self, fabric: Fabric) -> Bool {
+  @rows.size == fabric.rows.size and every at, cells in @rows {
+    cells.size == @rows[0].size and show(cells, fabric.rows[at].steps)
+  }
+}
+
+// Apart from the blanks, the cells are just those of the steps, in order.
+spec fn show(cells: [Cell], steps: [Step]) -> Bool {
+  filled(cells) == steps.flat_map(step => cells_of(step))
+}
+
+spec fn filled(cells: [Cell]) -> [Cell] { cells.filter(cell => cell is not :no_stitch) }
+
+spec fn cells_of(step: Step) -> [Cell] {
+  match step.action {
+    :work(stitch, _) => range_list(0, max(stitch.produces, 1)).map(_ => Cell.stitch(stitch))
+    :hold => [Cell.held]
+    :finish => [Cell.finished]
+  }
+}
+
 // A column that loops run up. Lanes are numbered as they're added, which may be between two others,
 // so their order is kept as a linked list that starts at `margin`.
 type Lane = Size
@@ -42,6 +64,8 @@ type Layout {
   }
 
 pub fn draw(fabric: Fabric) -> Chart {
+  claim result.shows(fabric)
+
   insets = inset.lay_out(fabric.rows)
   var layout = Layout {}
   for _ in fabric.cast_on {
@@ -63,19 +87,43 @@ pub fn draw(fabric: Fabric) -> Chart {
 
   var rows = List<List<Cell>>()
   for at, row in fabric.rows {
-    var cells = List.filled(columns, Cell.no_stitch), used = 0
-    for step in row.steps {
-      for place in places[at][used..used + cell_count(step)] {
-        cells[column_of[place.lane] + place.offset] = cell_for(step)
-      }
-
-      used += cell_count(step)
+    invariant rows.size == at
+    invariant every done, cells in rows {
+      cells.size == columns and show(cells, fabric.rows[done].steps)
     }
 
-    rows.push(cells)
+    rows.push(draw_row(row.steps, places[at], column_of, columns))
   }
 
   Chart { rows }
+}
+
+fn draw_row(steps: [Step], places: [Place], column_of: [Int], columns: Size) -> List<Cell> {
+  proved require have_rising_columns(places, column_of)
+  proved require every step in steps { step.fits_its_action() }
+  claim result.size == columns and show(result, steps)
+
+  var cells = List.filled(columns, Cell.no_stitch), used = 0
+  for done, step in steps {
+    invariant cells.size == columns and 0 <= used <= places.size
+    invariant is_blank_from(cells, column_after(places[..used], column_of))
+    invariant show(cells, steps[..done])
+
+    for at, place in places[used..used + cell_count(step)] {
+      invariant cells.size == columns
+      invariant is_blank_from(cells, column_after(places[..used + at], column_of))
+      invariant filled(cells)
+        == steps[..done].flat_map(earlier => cells_of(earlier)) + cells_of(step)[..at]
+
+      column = column_of[place.lane] + place.offset
+      proof if 0 <= column < columns { fill_next(cells, column, cell_for(step)) }
+      cells[column] = cell_for(step)
+    }
+
+    used += cell_count(step)
+  }
+
+  cells
 }
 
 // Returns a place for each of a row's cells.

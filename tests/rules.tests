@@ -255,6 +255,21 @@ test "a chart shows each row's stitches in order, and ribs and cables run straig
   for_random_fabrics(seed, (_, knitted) => expect_charted_in_line(knitted))
 }
 
+test "a printed chart has each cell's symbol in its place, and each stitch in its key" (seed: u64) {
+  for_random_fabrics(seed, (_, knitted) => {
+    drawn = chart(knitted)
+    lines = "{drawn}".lines().map(line => Text(line))
+    for at, cells in drawn.rows {
+      symbols = cells.reversed().map(cell => "{cell.symbol()} ").join("")
+      expect lines[drawn.rows.size - 1 - at] == "{symbols} {at + 1}"
+    }
+
+    used = drawn.rows.flat_map(cells => cells.filter(cell => cell is not :no_stitch))
+    key = lines[drawn.rows.size..].filter(line => not line.is_empty())
+    expect key.sorted() == Set.of(used.map(cell => "{cell.symbol()} {cell.name()}")).keys().sorted()
+  })
+}
+
 fn extended(pattern: Pattern, widths: [Size]) -> Pattern {
   Pattern { ..pattern, rows: pattern.rows + fabric.widths(widths) }
 }

@@ -74,3 +74,22 @@ spec fn Layout.has_room(self, lane: Lane, column_of: [Int], gaps: [(Lane, Int)])
       other < @rank.size and column_of[other] + gap <= column_of[lane]
     }
 }
+
+// Returns the first column that's past all of some places, whose columns rise.
+spec fn column_after(places: [Place], column_of: [Int]) -> Int {
+  last = places.last() else return 0
+  if column_of.get(last.lane) is some(column) { column + last.offset + 1 } else { 0 }
+}
+
+spec fn is_blank_from(cells: [Cell], column: Int) -> Bool {
+  every at, cell in cells { at < column or cell is :no_stitch }
+}
+
+proof fn fill_next(cells: [Cell], column: Int, cell: Cell) {
+  require 0 <= column < cells.size, is_blank_from(cells, column), cell is not :no_stitch
+  claim filled(cells.with_item_at(column, cell)) == filled(cells) + [cell]
+
+  prove cells == cells[..column] + cells[column..]
+  prove cells.with_item_at(column, cell) == cells[..column] + [cell] + cells[column + 1..]
+  prove filled(cells[column..]).size == 0 and filled(cells[column + 1..]).size == 0
+}
