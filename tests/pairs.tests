@@ -8,7 +8,7 @@ import ./helpers { written }
 import ./random_patterns { for_random_fabrics, random_pattern }
 
 // Some of the motif's stitches in each of some rows, from the bottom up.
-type Piece = List<List<Stitch>>
+pub type Piece = List<List<Stitch>>
 
 fn consumed(stitches: [Stitch]) -> Int { stitches.sum(stitch => stitch.consumes) }
 fn produced(stitches: [Stitch]) -> Int { stitches.sum(stitch => stitch.produces) }
@@ -41,7 +41,7 @@ fn smallest_pieces(piece: Piece) -> List<Piece> {
 }
 
 // Returns the pairs, cables and single stitches of a motif. Those in one row are in order.
-fn pairs_of(motif: Piece) -> List<Piece> {
+pub fn pairs_of(motif: Piece) -> List<Piece> {
   var pairs = List<Piece>(), band = Piece()
   for row in motif {
     band.push(row)
