@@ -181,7 +181,7 @@ pub fn space_out(
   change = search.change().abs()
   dropped = search.block_changes.sum(block => block.abs())
   widest = (2 * (change + dropped) + largest * largest) * sites.size
-  var band = largest * sites.size + change * leeway
+  var band = max(largest * sites.size + change * leeway, search.largest_swerve())
   loop {
     if search.cheapest_path(band) is some(choices) { return choices }
     if band >= widest { return none }
@@ -201,6 +201,18 @@ fn Search.largest_change(self) -> Int {
   for change in @block_changes { largest = max(largest, change.abs()) }
   for stitch in @stitches {
     if @can_fit(stitch.value) { largest = max(largest, stitch.change().abs()) }
+  }
+
+  largest
+}
+
+// Returns the furthest that one shaping stitch takes a path from the line. In a band that wide, any
+// mix of stitches that a plain row has room for can be put in an order that stays inside.
+fn Search.largest_swerve(self) -> Int {
+  var largest = 0
+  for stitch in @stitches {
+    if not @can_fit(stitch.value) { continue }
+    largest = max(largest, (stitch.change() * @sites.size - @change() * stitch.consumes).abs())
   }
 
   largest

@@ -1,3 +1,4 @@
+import random { Rng }
 import ./samples { k2tog, kfb, m1, sk2p }
 
 fn open_row(count: Size) -> List<Site> { List.filled_by(count, at => Site { room: count - at }) }
@@ -47,6 +48,16 @@ test "increases and decreases are mixed when nothing else reaches the width" {
   expect text.count("A") == 1 and text.count("M") == 1
 }
 
+test "a wide stitch isn't passed over for one that's later in the list, or that shapes more" {
+  (cluster, small) = (Stitch("5 into 6", 'a', 5, 6), Stitch("4 into 5", 'b', 4, 5))
+  double = Stitch("m2", 'W', 0, 2)
+  expect spaced(open_row(29), [double, cluster, small], 76) is some(text) and text.count("a") == 1
+
+  (sharp, gentle) = (Stitch("4 into 1", 'a', 4, 1), Stitch("6 into 5", 'b', 6, 5))
+  expect spaced(open_row(23), [sharp, gentle, double], 52) is some(text)
+    and (text.count("a"), text.count("b"), text.count("W")) == (0, 1, 15)
+}
+
 test "an increase that consumes nothing needs a stitch to stand beside" {
   expect spaced(open_row(3), [m1], 6) == ".M.M.M"
   expect spaced(open_row(3), [m1], 7) is none
@@ -70,4 +81,87 @@ test "a hopeless width is refused without a long search" {
   expect spaced(sites, [m1], 1 << 56) is none
   expect spaced(sites, [k2tog], 49_999) is none
   expect spaced(sites, [sk2p], 50_001) is none
+}
+
+fn random_stitches(edit rng: Rng) -> List<Stitch> {
+  var stitches = List<Stitch>()
+  for _ in 0..rng.below(4) {
+    (consumes, produces) = (rng.below(7), rng.below(7))
+    if consumes != produces { stitches.push(Stitch("shape", '*', consumes, produces)) }
+  }
+
+  stitches
+}
+
+// Returns a few stretches of loops, with blocks that may widen or narrow the row.
+fn random_sites(edit rng: Rng) -> List<Site> {
+  var sites = List<Site>()
+  for _ in 0..=rng.below(4) {
+    var stretch = open_row(1 + rng.below(12)), at = rng.below(6)
+    while at < stretch.size {
+      consumes = 1 + rng.below(min(stretch.size - at, 5))
+      stretch = with_cable(stretch, at, consumes)
+      stretch[at].block = Counts { consumes, produces: 1 + rng.below(6) }
+      at += consumes + rng.below(3)
+    }
+
+    sites.append(stretch)
+  }
+
+  sites
+}
+
+// For each width that can be reached, returns the fewest loops that shaping has to add and remove,
+// and then the least total of each such loop's stitch's position in the list. It tries everything.
+fn least_shaping(sites: [Site], stitches: [Stitch]) -> Map<Int, (Int, Int)> {
+  var reached = List.filled(sites.size + 1, Map<Int, (Int, Int)>())
+  reached[0][0] = (0, 0)
+  for at, site in sites {
+    var hosts: List<Counts> = [Counts { consumes: 1, produces: 1 }]
+    if site.block is some(counts) { hosts.push(counts) }
+    var ways = hosts.map(host => (host.consumes, host.produces, 0, 0))
+    for index, stitch in stitches {
+      change = stitch.change().abs()
+      if stitch.consumes == 0 {
+        ways.append(hosts.map(host => (host.consumes, host.produces + change, change, index)))
+      } else if stitch.consumes <= site.room {
+        ways.push((stitch.consumes, stitch.produces, change, index))
+      }
+    }
+
+    for width, (shaped, rank) in copy reached[at] {
+      for (consumes, produces, change, index) in ways {
+        cost = (shaped + change, rank + index * change)
+        edit best = reached[at + consumes].get_or_insert(width + produces, cost)
+        if cost < best { best = cost }
+      }
+    }
+  }
+
+  reached[sites.size]
+}
+
+test "a width is found just when some choices reach it, even with blocks that change it" (
+  seed: u64,
+) {
+  var rng = random.new(seed)
+  (sites, stitches) = (random_sites(edit rng), random_stitches(edit rng))
+  reachable = least_shaping(sites, stitches)
+  leeway = 1 + rng.below(4)
+  for width in 0..=3 * sites.size {
+    expect (spaced(sites, stitches, width, leeway) is not none) == reachable.has(width)
+  }
+}
+
+test "a plain row gets as little shaping as it can, and then the stitches that are listed first" (
+  seed: u64,
+) {
+  var rng = random.new(seed)
+  (sites, stitches) = (open_row(rng.below(30)), random_stitches(edit rng))
+  for width, least in least_shaping(sites, stitches) {
+    choices = space_out(sites, stitches.map(stitch => Frozen.of(stitch)), width, leeway: 1) else []
+    used = choices.filter_map(choice => if choice is :shaping(index) { index } else { none })
+    shaped = used.sum(index => stitches[index].change().abs())
+    expect (shaped, used.sum(index => index * stitches[index].change().abs())) == least
+  }
 }
