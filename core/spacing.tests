@@ -76,6 +76,20 @@ test "the band is widened when all the room is at one end" {
   expect spaced(sites, [k2tog], 25) == ".".repeat(20) + "/////"
 }
 
+test "the band is widened for shaping that has to go far the wrong way first" {
+  sites = open_row(5).repeat(4) + open_row(7).repeat(3)
+  stitches = [Stitch("5 into 1", 'a', 5, 1), Stitch("7 into 12", 'b', 7, 12)]
+  expect spaced(sites, stitches, 40) == "aaaabbb"
+}
+
+test "the band is widened when one stitch displaces many blocks, and others have to make up" {
+  var widening = open_row(10), narrowing = open_row(3)
+  for edit site in widening { site.block = Counts { consumes: 1, produces: 3 } }
+  narrowing[0].block = Counts { consumes: 3, produces: 1 }
+  expect spaced(widening + narrowing.repeat(10), [Stitch("10 into 9", 'a', 10, 9)], 39)
+    == "a" + ".".repeat(30)
+}
+
 test "a hopeless width is refused without a long search" {
   sites = open_row(100_000)
   expect spaced(sites, [m1], 1 << 56) is none

@@ -72,6 +72,7 @@ test "a loop that isn't there, or is already set aside, is refused with its row"
     Position { row: 2, at: 3 }
   )
 
+  expect knit([[k]], 3, [holding(3, 7, 1)]) fails Refusal.no_such_loop(Position { row: 1, at: 7 })
   expect knit([[k]], 3, [holding(2, 0, 1), finishing(1, 0, 1)]) fails Refusal.set_aside_twice(
     Position { row: 2, at: 0 }
   )

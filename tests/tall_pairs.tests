@@ -50,3 +50,13 @@ test "a width that's out of reach partway up a leaf is refused with its own row"
     width: 9,
   })
 }
+
+test "shaping in the middle of a leaf goes beside it, and every leaf is kept" {
+  wide: List<List<Stitch>> = leaf.map(row => [p, p] + row)
+  for repeats in 1..=6 {
+    for width in 5 * repeats..=9 * repeats {
+      rows = written(expand(shaped(wide, 4 * repeats, [6 * repeats, width, width - 2 * repeats])))
+      expect rows[0].count("yo k yo") == repeats and rows[2].count("sk2p") == repeats
+    }
+  }
+}
