@@ -59,6 +59,9 @@ pub fn expand(pattern: Pattern) -> Fabric fails Refusal {
   // A motif's stitch is never worked without the rest of its pair.
   claim if succeeds { pairs.are_whole(pattern.motif, result.actions()) }
 
+  // A refused width is reported with a row that asked for it.
+  claim if fails :unreachable(refused) { refused.is_about(pattern) }
+
   rows = planner.plan_rows(pattern)
   var fabric = network.cast_on(pattern.cast_on)
   for at, plan in pattern.rows {

@@ -59,6 +59,10 @@ pub data Position { row: Size, at: Size }
 // `available` is how many loops the row had to work.
 pub data Unreachable { row: Size, available: Size, width: Size }
 
+pub spec fn Unreachable.is_about(self, pattern: Pattern) -> Bool {
+  pattern.rows.get(@row - 1) is some(plan) and plan.width == @width
+}
+
 Refusal is Shown {
   fn text(self) -> Text {
     match self {

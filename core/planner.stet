@@ -25,6 +25,7 @@ type Planner {
 
 fn Planner.new(pattern: Pattern) -> Planner {
   claim if succeeds { result.pattern == pattern }
+  claim never fails Refusal.unreachable(_)
 
   motif = Motif(pattern.motif) catch fault { fail Refusal.bad_motif(fault) }
   if not pattern.plain.is_one_for_one() { fail Refusal.not_plain(pattern.plain.name) }
@@ -45,6 +46,7 @@ pub fn plan_rows(pattern: Pattern) -> List<List<Action>> {
   claim if succeeds { rules.use_given_stitches(pattern, result) }
   claim if succeeds { rules.set_aside_as_planned(pattern, result) }
   claim if succeeds { pairs.are_whole(pattern.motif, result) }
+  claim if fails Refusal.unreachable(refused) { refused.is_about(pattern) }
 
   planner = Planner(pattern)
   var slots = needle.cast_on(planner.motif, pattern.cast_on, pattern.alignment)
@@ -94,6 +96,8 @@ fn Planner.plan_band(
   claim if succeeds {
     is_on_track(pattern, rows, slots) and has_whole_pairs(pattern, rows, slots)
   }
+
+  claim if fails Refusal.unreachable(refused) { refused.is_about(pattern) }
 
   start = rows.size
   end = min(start + @motif.band_height(start), pattern.rows.size)

@@ -65,6 +65,10 @@ fn Planner.plan_row(self, row: Size, plan: RowPlan, edit slots: [Slot]) -> Plann
     }
   }
 
+  claim if fails Refusal.unreachable(refused) {
+    refused.row == row + 1 and refused.width == plan.width
+  }
+
   fates = set_aside(row, plan, edit slots)
   sites = @sites_to_work(row, fates, slots)
   choices = spacing.space_out(sites, @shaping, plan.width, leeway: @motif.width)
