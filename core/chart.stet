@@ -76,12 +76,7 @@ pub fn draw(fabric: Fabric) -> Chart {
   }
 
   var places = List<List<Place>>()
-  for at, row in fabric.rows {
-    invariant layout.follow(margin, layout.needle)
-    invariant every placed in places { layout.go_along(placed) }
-
-    places.push(layout.place_row(row, insets[at]))
-  }
+  for at, row in fabric.rows { places.push(layout.place_row(row, insets[at])) }
 
   (column_of, columns) = layout.columns(places)
 
@@ -184,8 +179,6 @@ fn Layout.columns(self, rows: [List<Place>]) -> (List<Int>, Size) {
 
     var before = Place { lane: margin }
     for at, place in row {
-      invariant gaps.size == @next_lane.size and @look_back(gaps)
-      invariant every earlier in rows[..done] { are_spaced_by(earlier, gaps) }
       invariant are_spaced_by(row[..at], gaps)
       invariant before == if at == 0 { Place { lane: margin } } else { row[at - 1] }
 
@@ -217,8 +210,6 @@ fn Layout.columns(self, rows: [List<Place>]) -> (List<Int>, Size) {
     lane = next
   }
 
-  prove every done in 0..@rank.size { @has_room(done, column_of, gaps[done]) }
-  prove every row in rows { have_rising_columns(row, column_of) }
   var columns = column_of[lane] + 1
   for row in rows {
     if row.last() is some(last) {
@@ -258,12 +249,7 @@ fn Layout.lanes_above(edit self, below: [Lane], taken: Size, count: Size) -> Lis
     @cursor = lane
   }
 
-  while lanes.size < count {
-    invariant @has_passed(lanes, old self)
-    invariant every later in taken..below.size { @precedes(@cursor, below[later]) }
-
-    lanes.push(@free_lane(limit: below.get(taken)))
-  }
+  while lanes.size < count { lanes.push(@free_lane(limit: below.get(taken))) }
 
   lanes
 }

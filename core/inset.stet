@@ -107,7 +107,6 @@ fn Strip.loops(self) -> List<Int> {
 
   var loops = List<Int>(), at = 0
   for step in @steps {
-    invariant at >= 0 and is_rising(loops)
     invariant every position in loops {
       every later in at..@cells.size { position < @cells[later] }
     }

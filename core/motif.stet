@@ -164,17 +164,10 @@ fn place_blocks(edit blocks: [List<Block?>], band: [Strip]) {
 
   var column = 0
   for block in take cut_band(band) {
-    invariant are_cut_from(blocks, written)
-
     width = block.width
     if block.rows.all(row => row.produces == width) {
       // This piece keeps its width, whatever the others do, so its rows are independent.
-      for at in 0..band.size {
-        invariant are_cut_from(blocks, written)
-
-        prove is_run_of(block.rows[at].written(), written[at..][0])
-        place_row(edit blocks[at][column..], block.rows[at])
-      }
+      for at in 0..band.size { place_row(edit blocks[at][column..], block.rows[at]) }
     } else {
       blocks[0][column] = block
     }
@@ -239,17 +232,9 @@ fn cut_band(band: [Strip]) -> List<Block> {
     // A block is tracked by its loops, so what remains can't be one if it has a row without any.
     spec before = loops_left
     for at, row in rows { loops_left[at] -= row.produces }
-    prove every at, row in rows { loops_left[at] == before[at] - row.produces }
     is_last = loops_left.has(0)
     if is_last {
-      spec cut = rows
-      for at, edit row in rows {
-        invariant rows.size == band.size
-        invariant every done in 0..at { rows[done].stitches == band[done].stitches[first[done]..] }
-        invariant every later in at..rows.size { identical(rows[later], cut[later]) }
-
-        row.extend(band[at].stitches[next[at]..])
-      }
+      for at, edit row in rows { row.extend(band[at].stitches[next[at]..]) }
 
       prove every at, row in rows { row.produces == before[at] }
       prove every at, row in rows { row.consumes == before[row_below(at, band.size)] }

@@ -99,8 +99,6 @@ pub fn extend_motif(motif: Motif, edit slots: [Slot]) {
   var start = 0  // Where the run of spare loops that we're in began.
   var before: Column? = none
   for at in 0..slots.size {
-    invariant only_columns_differ(slots, old slots)
-
     after = slots[at].column else continue
     if before is some(column) {
       fill_gap(motif, edit slots[start..at], column, after)
@@ -165,7 +163,6 @@ pub fn sites_for(motif: Motif, row: Size, slots: [Slot]) -> List<Site> {
   var sites = List.filled_by(slots.size, at => Site { room: slots.size - at })
   var run = 0  // How many loops, from this one on, have columns that follow each other.
   for at, slot in reverse slots {
-    invariant describe(sites, motif, row, slots)
     invariant if at < slots.size and slots[at].column is not none {
       0 <= run <= slots.size - at and every next in at..at + run { slots[next].inside is none }
     }
@@ -182,7 +179,6 @@ pub fn sites_for(motif: Motif, row: Size, slots: [Slot]) -> List<Site> {
   var start = 0
   groups = slots.chunks_by(slot => slot.inside)
   for index, group in groups {
-    invariant describe(sites, motif, row, slots)
     invariant 0 <= start <= slots.size
       and groups[index..] == slots[start..].chunks_by(slot => slot.inside)
 

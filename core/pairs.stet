@@ -97,7 +97,6 @@ pub proof fn add_row(motif: [[Stitch]], rows: [[Action]], actions: [Action], cut
   require cut.is_of(motif, rows.size, actions), leave(motif, rows, cut.takes(rows.size))
   claim leave(motif, rows + [actions], cut.leaves(rows.size))
 
-  unfold leave(motif, rows, cut.takes(rows.size))
   prove every cuts: Cuts {
     if cuts.are_of(motif, rows) and cuts.leave(rows.size, cut.takes(rows.size)) {
       leave(motif, rows + [actions], cut.leaves(rows.size))
@@ -116,6 +115,4 @@ pub proof fn cast_on(motif: [[Stitch]], count: Int) {
 proof fn cuts_leave(cuts: Cuts, motif: [[Stitch]], rows: [[Action]], left: [Pair?]) {
   require cuts.are_of(motif, rows), cuts.leave(rows.size, left)
   claim leave(motif, rows, left)
-
-  unfold leave(motif, rows, left)
 }

@@ -53,6 +53,7 @@ pub fn plan_rows(pattern: Pattern) -> List<List<Action>> {
   var rows = List<List<Action>>()
   proof pairs.cast_on(pattern.motif, slots.size)
   while rows.size < pattern.rows.size {
+    // Between bands, every rule holds of the rows so far, and no pair is open.
     invariant is_on_track(pattern, rows, slots) and has_whole_pairs(pattern, rows, slots)
 
     needle.extend_motif(planner.motif, edit slots)

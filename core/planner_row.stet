@@ -81,11 +81,11 @@ fn Planner.plan_row(self, row: Size, plan: RowPlan, edit slots: [Slot]) -> Plann
   var planned = PlannedRow { planner: proof_only(self), row: proof_only(row) }
   var at = 0, worked = 0
   for done, choice in choices {
+    // `at` counts all the loops so far, and `worked` only those that the search knows of.
     invariant 0 <= at <= slots.size and worked == count_worked(fates[..at])
     invariant spacing.progress(choices[..done], sites, @shaping) is some(so_far)
       and so_far.consumed == worked
       and so_far.produced == planned.produced()
-    invariant identical(planned.planner, self) and planned.row == row
     invariant planned.taken == slots[..at] and rules.fates_in(planned.actions) == fates[..at]
 
     proof spacing.start_fits(choices, done + 1, sites, @shaping)

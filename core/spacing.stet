@@ -302,10 +302,6 @@ fn Search.layer_at(self, at: Size, band: Int, layers: [Layer]) -> Layer {
   moves = @moves_at(at)
   var layer = Layer { low }
   for produced in low..=high {
-    invariant layer.low == low and layer.found.size == produced - low
-    invariant layer.costs.size == layer.found.size and layer.best_moves.size == layer.found.size
-    invariant layer.leads_on(at, moves, layers)
-
     var best: Cost? = none, best_move = 0
     for index, move in moves {
       invariant best is none
@@ -366,9 +362,6 @@ fn Search.moves_at(self, at: Size) -> List<Move> {
 
   hosts = moves.size
   for index, stitch in @stitches {
-    invariant every move in moves { @allows(move, at) }
-    invariant hosts <= moves.size and every host in 0..hosts { moves[host].then is none }
-
     if stitch.consumes > site.room or not @can_fit(stitch.value) { continue }
     if stitch.consumes > 0 {
       counts = Counts { consumes: stitch.consumes, produces: stitch.produces }

@@ -90,6 +90,4 @@ proof fn fill_next(cells: [Cell], column: Int, cell: Cell) {
   claim filled(cells.with_item_at(column, cell)) == filled(cells) + [cell]
 
   prove cells == cells[..column] + cells[column..]
-  prove cells.with_item_at(column, cell) == cells[..column] + [cell] + cells[column + 1..]
-  prove filled(cells[column..]).size == 0 and filled(cells[column + 1..]).size == 0
 }
