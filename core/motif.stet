@@ -286,6 +286,7 @@ fn figure_widths_at(blocks: [List<Block?>], column: Column) -> List<Size> {
 // Returns how many rows there are from this one to the end of its band.
 pub fn Motif.band_height(self, row: Size) -> Size { @band_heights[row % @band_heights.size] }
 
+// Returns what `block_at` does, or none for a column that the motif doesn't have.
 pub spec fn Motif.block(self, row: Int, column: Int) -> Block? {
   claim if row >= 0 and result is some(block) {
     @written.size > 0 and block.is_cut_from(@written[row % @written.size..])

@@ -18,9 +18,13 @@ pub data Slot {
   resumes_at: Int? = 0,
 } where column is none or inside is none
 
+// Says whether the loop is still held in a row.
 pub spec fn Slot.waits(self, row: Int) -> Bool {
   if @resumes_at is some(due) { row < due }
 }
+
+// Where a block was begun. Here and in a Slot, rows are the fabric's and are counted from 0.
+pub data Opening { row: Size, at: Size, column: Column }
 
 // Returns the tall pair that the loop is partway up.
 pub spec fn Slot.label(self, motif: Motif) -> Pair? { (try @inside).pair(motif) }
@@ -37,9 +41,6 @@ pub spec fn are_begun_before(slots: [Slot], row: Int) -> Bool {
     if slot.inside is some(opening) { opening.row < row }
   }
 }
-
-// Where a block was begun. Here and in a Slot, rows are the fabric's and are counted from 0.
-pub data Opening { row: Size, at: Size, column: Column }
 
 fn Opening.block(self, motif: Motif) -> read Block {
   motif.block_at(@row, @column) else panic("a block is only begun where the motif has one")

@@ -1,6 +1,6 @@
 // Chooses the stitches for each row.
 
-part planner_row
+part planner_row, proofs/planner
 
 import ./motif { Motif }
 import ./needle { Opening, Slot }
@@ -61,26 +61,6 @@ pub fn plan_rows(pattern: Pattern) -> List<List<Action>> {
   }
 
   rows
-}
-
-// The rows so far keep the rules, and the slots describe the loops that they leave.
-spec fn is_on_track(pattern: Pattern, rows: [[Action]], slots: [Slot]) -> Bool {
-  rules.add_up(pattern, rows)
-    and rules.use_given_stitches(pattern, rows)
-    and rules.set_aside_as_planned(pattern, rows)
-    and slots.size == rules.loops_after(pattern, rows)
-    and every at, slot in slots {
-      every later: Size {
-        if later >= rows.size {
-          slot.waits(later) == rules.still_waits(pattern, rows, at, later)
-        }
-      }
-    }
-}
-
-spec fn has_whole_pairs(pattern: Pattern, rows: [[Action]], slots: [Slot]) -> Bool {
-  pairs.leave(pattern.motif, rows, pairs.labels(slots.size, none))
-    and every slot in slots { slot.inside is none }
 }
 
 // Adds the rows of the motif's next band. A tall block that's begun and can't be completed would

@@ -8,10 +8,12 @@ type PlannedRow {
   slots: List<Slot> = [],
   // The tall blocks that earlier rows began, and whose loops this row uses for something else.
   abandoned: Set<Opening> = Set(),
+  // The rest is only for proofs.
   planner: ProofOnly<Planner>,
   row: ProofOnly<Size>,
   // The slots of the loops that the actions take.
   taken: ProofOnly<List<Slot>> = proof_only([]),
+  // The actions, grouped by the pairs that they're in.
   cut: ProofOnly<Cut> = proof_only(Cut { pieces: [] }),
 }
   claim @actions.sum(action => action.consumes()) == @taken.size
@@ -29,16 +31,6 @@ type PlannedRow {
       and @cut.leaves(@row) == needle.labels(@planner.motif, @slots)
       and needle.are_begun_before(@slots, @row + 1)
   }
-
-spec fn PlannedRow.produced(self) -> Int { @actions.sum(action => action.produces()) }
-
-// Says whether the row has gone on from `before` to take these loops, and give them these fates.
-spec fn PlannedRow.goes_on_from(self, before: PlannedRow, fates: [Fate], slots: [Slot]) -> Bool {
-  identical(@planner, before.planner)
-    and @row == before.row
-    and @taken == before.taken + slots
-    and rules.fates_in(@actions) == rules.fates_in(before.actions) + fates
-}
 
 fn Planner.plan_row(self, row: Size, plan: RowPlan, edit slots: [Slot]) -> PlannedRow {
   claim every at, slot in slots { slot.inside == (old slots)[at].inside }
@@ -107,8 +99,6 @@ fn Planner.plan_row(self, row: Size, plan: RowPlan, edit slots: [Slot]) -> Plann
   planned
 }
 
-spec fn count_worked(fates: [Fate]) -> Int { fates.count(fate => fate is :work) }
-
 // Describes the loops that a row works. Each stretch of them is described by itself, so that no
 // stitch reaches across a gap.
 fn Planner.sites_to_work(self, row: Size, fates: [Fate], slots: [Slot]) -> List<Site> {
@@ -146,13 +136,6 @@ fn Planner.sites_to_work(self, row: Size, fates: [Fate], slots: [Slot]) -> List<
   }
 
   sites
-}
-
-// Says whether all that a site offers the search can be worked on the first of these loops.
-spec fn Planner.is_site_for(self, site: Site, row: Size, fates: [Fate], slots: [Slot]) -> Bool {
-  0 < site.room <= min(fates.size, slots.size)
-    and (every fate in fates[..site.room] { fate is :work })
-    and if site.block is some(counts) { needle.has_block(@motif, row, slots[..site.room], counts) }
 }
 
 // Holds and finishes loops up to the next one that's worked, and returns how many there were.
@@ -243,43 +226,27 @@ fn Planner.work(
   }
 
   if choice is not :block { abandon(edit planned.abandoned, slots[..consumed]) }
+
+  // The new actions are one piece of the row, which takes and leaves the labels that their slots
+  // have.
   spec added = planned.actions[old planned.actions.size..]
   spec made = planned.slots[old planned.slots.size..]
   spec piece = @piece_for(added, row, at, slots)
   prove piece.is_allowed(@pattern.motif, row) and piece.actions(row) == added
   prove added.sum(action => action.consumes()) == consumed
   prove added.sum(action => action.leaves()) == made.size
-  prove if planned.abandoned.is_empty() and needle.are_begun_before(slots[..consumed], row) {
-    every slot in slots[..consumed] { slot.label(@motif) == piece.label_taken(row) }
-  }
-
-  prove if planned.abandoned.is_empty() and needle.are_begun_before(slots[..consumed], row) {
-    every slot in made { slot.label(@motif) == piece.label_left(row) }
-  }
-
-  prove if planned.abandoned.is_empty() and needle.are_begun_before(slots[..consumed], row) {
-    piece.takes(row) == needle.labels(@motif, slots[..consumed])
-      and piece.leaves(row) == needle.labels(@motif, made)
-      and needle.are_begun_before(made, row + 1)
+  proof if planned.abandoned.is_empty() and needle.are_begun_before(slots[..consumed], row) {
+    prove every slot in slots[..consumed] { slot.label(@motif) == piece.label_taken(row) }
+    prove every slot in made { slot.label(@motif) == piece.label_left(row) }
+    prove piece.takes(row) == needle.labels(@motif, slots[..consumed])
+    prove piece.leaves(row) == needle.labels(@motif, made)
+    prove needle.are_begun_before(made, row + 1)
   }
 
   planned.cut = proof_only(Cut { pieces: planned.cut.pieces + [piece] })
   planned.taken = proof_only(planned.taken + slots[..consumed])
   proof rules.stitches_hold_nothing(old planned.actions, added)
   consumed
-}
-
-// Returns the piece that some actions make, if they're worked on the first of these loops.
-spec fn Planner.piece_for(self, actions: [Action], row: Size, at: Size, slots: [Slot]) -> Piece {
-  first = actions.first() else return :other(:hold)
-  if first is :work(_, :motif(_))
-      and slots.first() is some(slot)
-      and slot.opening(row) is some(opening)
-      and opening.pair(@motif) is some(pair) {
-    :strip(pair, at)
-  } else {
-    :other(first)
-  }
 }
 
 // Returns the motif's stitch for a loop if it stands alone, and otherwise the plain stitch.

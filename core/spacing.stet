@@ -220,6 +220,7 @@ fn Search.largest_swerve(self) -> Int {
 
 // Rules out most hopeless widths, which are the ones that would take longest to search.
 fn Search.is_plausible(self) -> Bool {
+  // A row that works no loops isn't searched, so this has to refuse any other width for it.
   claim if result and @sites.is_empty() and @block_changes.is_empty() { @width == 0 }
 
   change = @width - @sites.size

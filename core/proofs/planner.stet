@@ -1,0 +1,56 @@
+// Terms for proving that the planned rows keep the rules.
+
+part of planner
+
+// The rows so far keep the rules, and the slots describe the loops that they leave.
+spec fn is_on_track(pattern: Pattern, rows: [[Action]], slots: [Slot]) -> Bool {
+  rules.add_up(pattern, rows)
+    and rules.use_given_stitches(pattern, rows)
+    and rules.set_aside_as_planned(pattern, rows)
+    and slots.size == rules.loops_after(pattern, rows)
+    and every at, slot in slots {
+      every later: Size {
+        if later >= rows.size {
+          slot.waits(later) == rules.still_waits(pattern, rows, at, later)
+        }
+      }
+    }
+}
+
+// No pair is open, and each that the rows began is complete.
+spec fn has_whole_pairs(pattern: Pattern, rows: [[Action]], slots: [Slot]) -> Bool {
+  pairs.leave(pattern.motif, rows, pairs.labels(slots.size, none))
+    and every slot in slots { slot.inside is none }
+}
+
+spec fn PlannedRow.produced(self) -> Int { @actions.sum(action => action.produces()) }
+
+// Says whether the row has gone on from `before` to take these loops, and give them these fates.
+spec fn PlannedRow.goes_on_from(self, before: PlannedRow, fates: [Fate], slots: [Slot]) -> Bool {
+  identical(@planner, before.planner)
+    and @row == before.row
+    and @taken == before.taken + slots
+    and rules.fates_in(@actions) == rules.fates_in(before.actions) + fates
+}
+
+spec fn count_worked(fates: [Fate]) -> Int { fates.count(fate => fate is :work) }
+
+// Says whether all that a site offers the search can be worked on the first of these loops.
+spec fn Planner.is_site_for(self, site: Site, row: Size, fates: [Fate], slots: [Slot]) -> Bool {
+  0 < site.room <= min(fates.size, slots.size)
+    and (every fate in fates[..site.room] { fate is :work })
+    and if site.block is some(counts) { needle.has_block(@motif, row, slots[..site.room], counts) }
+}
+
+// Returns the piece that some actions make, if they're worked on the first of these loops.
+spec fn Planner.piece_for(self, actions: [Action], row: Size, at: Size, slots: [Slot]) -> Piece {
+  first = actions.first() else return :other(:hold)
+  if first is :work(_, :motif(_))
+      and slots.first() is some(slot)
+      and slot.opening(row) is some(opening)
+      and opening.pair(@motif) is some(pair) {
+    :strip(pair, at)
+  } else {
+    :other(first)
+  }
+}
