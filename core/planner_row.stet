@@ -234,7 +234,9 @@ fn Planner.work(
   spec piece = @piece_for(added, row, at, slots)
   prove piece.is_allowed(@pattern.motif, row) and piece.actions(row) == added
   prove added.sum(action => action.consumes()) == consumed
-  prove added.sum(action => action.leaves()) == made.size
+  prove every action in added { action is :work(_, _) }
+  prove added.sum(action => action.produces()) == made.size
+  proof sum_same(added, action => action.leaves(), action => action.produces())
   proof if planned.abandoned.is_empty() and needle.are_begun_before(slots[..consumed], row) {
     prove every slot in slots[..consumed] { slot.label(@motif) == piece.label_taken(row) }
     prove every slot in made { slot.label(@motif) == piece.label_left(row) }
