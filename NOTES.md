@@ -25,8 +25,9 @@ None.
   cable, but not so far that it bunches up in one part of the row.
 - A shaping increase that consumes no loop follows a plain or motif stitch, one to each. So "make
   one" can at most double a row, and can't start a row from nothing.
-- Of the ways that don't bunch up, shaping first spares the motif, then adds and removes as few loops
-  as it can, then prefers the stitches that are listed first, and then is as even as it can be.
+- Of the ways that don't bunch up, shaping first spares the motif, then adds and removes as few
+  loops as it can, then prefers the stitches that are listed first, and then is as even as it
+  can be.
 - Increases and decreases are mixed in one row only if that reaches the width or spares the motif.
 - A part of a repeat keeps its whole pairs, cables and single stitches. Only the rest become plain.
 - No stitch or pair reaches across loops that the row holds or finishes. In the row after loops are
