@@ -1,7 +1,7 @@
 // Motifs whose increases are paid for in a later row.
 
 import fabric { Hold, Pattern, Refusal, RowPlan, Span, Stitch, Unreachable, expand }
-import /core/samples { k, p, sk2p, yo }
+import /core/samples { c4, k, p, sk2p, yo }
 import ./helpers { pattern_of, shaped, written }
 
 const leaf: List<List<Stitch>> = [[p, yo, k, yo], [p, k, k, k], [p, sk2p]]
@@ -59,4 +59,15 @@ test "shaping in the middle of a leaf goes beside it, and every leaf is kept" {
       expect rows[0].count("yo k yo") == repeats and rows[2].count("sk2p") == repeats
     }
   }
+}
+
+test "shaping spares a cable while a bobble is open in one of its loops" {
+  motif: List<List<Stitch>> = [
+    [p, p, Stitch("kyok", 'W', consumes: 1, produces: 3), k, k, k, p, p],
+    [p, p, k, k, k, k, k, k, p, p],
+    [p, p, sk2p, k, k, k, p, p],
+    [p, p, c4, p, p],
+  ]
+
+  expect written(expand(shaped(motif, 16, [20, 18, 14, 14])))[3].count("c4") == 2
 }
