@@ -141,7 +141,7 @@ fn random_gaps(edit rng: Rng, loops: Size) -> RowPlan {
     if rng.below(3) == 0 {
       plan.finish.push(Span { from, count })
     } else {
-      plan.hold.push(Hold { from, count })
+      plan.hold.push(Hold { from, count, rows: if rng.below(2) == 0 { none } else { 2 } })
     }
 
     from += count
@@ -150,13 +150,17 @@ fn random_gaps(edit rng: Rng, loops: Size) -> RowPlan {
   plan
 }
 
-// Describes the loops that a plan leaves to be worked, in a fabric that hasn't been shaped yet.
+// Says, for each loop, whether it's outside all of these holds and all that a plan finishes.
+fn is_left_by(plan: RowPlan, holds: [Hold], loops: Size) -> List<Bool> {
+  spans = plan.finish + holds.map(hold => Span { from: hold.from, count: hold.count })
+  List.filled_by(loops, at => not spans.any(span => span.from <= at < span.from + span.count))
+}
+
+// Describes the loops that a plan leaves to be worked, in a fabric that hasn't been shaped yet. A
+// figure counts if all of its loops will be worked again, in this row or a later one.
 fn worked_loops(pattern: Pattern, plan: RowPlan) -> List<Worked> {
-  spans = plan.finish + plan.hold.map(hold => Span { from: hold.from, count: hold.count })
-  is_worked = List.filled_by(
-    pattern.cast_on,
-    at => not spans.any(span => span.from <= at < span.from + span.count),
-  )
+  is_worked = is_left_by(plan, plan.hold, pattern.cast_on)
+  lasts = is_left_by(plan, plan.hold.filter(hold => hold.rows is none), pattern.cast_on)
   var loops =
     List.filled_by(pattern.cast_on, at => Worked { touches_next: is_worked.get(at + 1) == true })
   repeat = pattern.motif[0].sum(stitch => stitch.consumes)
@@ -166,9 +170,7 @@ fn worked_loops(pattern: Pattern, plan: RowPlan) -> List<Worked> {
     for pair in pairs_of([row]).repeat(loops.size / repeat + 2) {
       from = to
       to += pair[0].sum(stitch => stitch.consumes)
-      if to - from == 1 or from < 0 or to > loops.size or is_worked[from..to].has(false) {
-        continue
-      }
+      if to - from == 1 or from < 0 or to > loops.size or lasts[from..to].has(false) { continue }
 
       for at in from..to {
         loops[at].is_in_figure = true

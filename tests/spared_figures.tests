@@ -1,0 +1,50 @@
+// Checks that one shaping stitch costs no lace, leaf or cable if there are purls that it can go in,
+// whatever the figures' loops are doing in that row.
+
+import fabric { Hold, Pattern, Row, Stitch, expand }
+import random { Rng }
+import /core/samples { k, k2tog, kfb, m1, p, sk2p }
+import ./random_patterns { random_pattern }
+
+const gutter = List.filled(4, p)
+
+// Returns a random motif and a knit, with a cable across them in one more row, between purls.
+fn random_panel(edit rng: Rng) -> List<List<Stitch>> {
+  var rows = random_pattern(edit rng, is_tall: rng.below(2) == 0).motif.map(row => row + [k])
+  width = rows[0].sum(stitch => stitch.consumes)
+  rows.push([Stitch.cable("cable", 'X', List<Size>.filled_by(width, at => width - 1 - at))])
+  rows.map(row => gutter + row + gutter)
+}
+
+// Returns the names of the motif's stitches in each row, apart from the purls.
+fn figures_in(rows: [Row]) -> List<List<Text>> {
+  rows.map(row => row.steps.filter_map(step => {
+    :work(stitch, :motif(_)) = step.action else return none
+    if stitch.value == p { none } else { stitch.name }
+  }))
+}
+
+test "the tier after a shaped row has all the figures of the tier before it" (seed: u64) {
+  var rng = random.new(seed)
+  for stitch in [k2tog, sk2p, m1, kfb] {
+    motif = random_panel(edit rng)
+    (height, repeats) = (motif.size, 1 + rng.below(3))
+    repeat = motif[0].sum(each_stitch => each_stitch.consumes)
+    tier: List<Size> = motif.map(row => repeats * row.sum(each_stitch => each_stitch.produces))
+    var rows = fabric.widths(tier.repeat(3))
+    shaped = height + rng.below(height)
+    for edit plan in rows[shaped..] { plan.width += stitch.change() }
+
+    // Where no leaf is in the way, the row may be a short one. Its first purls are still worked.
+    cast_on = repeats * repeat
+    if tier[shaped % height] == cast_on and tier[(shaped - 1) % height] == cast_on {
+      from = gutter.size + rng.below(cast_on - gutter.size)
+      count = rng.below(cast_on - from + 1)
+      rows[shaped].hold.push(Hold { from, count, rows: 1 })
+      rows[shaped].width -= count
+    }
+
+    knitted = expand(Pattern { motif, plain: k, shaping: [stitch], cast_on, rows })
+    expect figures_in(knitted.rows[2 * height..]) == figures_in(knitted.rows[..height])
+  }
+}
