@@ -23,6 +23,8 @@ None.
   loops as it took. A motif with an increase that nothing pays for is refused.
 - An intact motif wins over even spacing, up to a point. Shaping moves aside to spare lace or a
   cable, but not so far that it bunches up in one part of the row.
+- A cable or lace is spared even while some of its loops are held, or are inside a leaf. It isn't if
+  one of them is finished or held to the end.
 - A shaping increase that consumes no loop follows a plain or motif stitch, one to each. So "make
   one" can at most double a row, and can't start a row from nothing.
 - Of the ways that don't bunch up, shaping first spares the motif, then adds and removes as few

@@ -4,6 +4,7 @@
 import ./motif { Block, Column, Motif, Strip }
 import ./pairs { Pair }
 import ./pattern { Alignment }
+import ./set_aside { Fate }
 import ./spacing { Counts, Site }
 import ./stitch { Stitch }
 
@@ -156,12 +157,65 @@ pub spec fn describe(sites: [Site], motif: Motif, row: Size, slots: [Slot]) -> B
   }
 }
 
-// Describes loops that lie side by side: which figures have all their loops there, and so can be
-// worked in this row or will be in another.
-pub fn sites_for(motif: Motif, row: Size, slots: [Slot]) -> List<Site> {
+// A loop may be needed by lace or a cable, in any row of the motif, which may also need the next
+// loop to stay right beside it.
+pub data Need { is_needed: Bool = false, is_tied_to_next: Bool = false }
+
+// The loops from `start` up to `end` will be worked again in this column, if there is one.
+data Outlook { column: Column?, start: Size, end: Size }
+
+// Returns the columns that the needle will have once its holds and tall blocks have ended.
+fn outlooks_of(motif: Motif, slots: [Slot], fates: [Fate]) -> List<Outlook> {
+  var outlooks = List<Outlook>(), start = 0
+  for group in slots.chunks_by(slot => slot.inside) {
+    end = start + group.size
+    if group[0].inside is some(opening) {
+      for at in 0..opening.block(motif).width {
+        outlooks.push(Outlook { column: opening.column + at, start, end })
+      }
+    } else {
+      for at in start..end {
+        is_gone = fates[at] is :finish or slots[at].resumes_at is none
+        column = if is_gone { none } else { slots[at].column }
+        outlooks.push(Outlook { column, start: at, end: at + 1 })
+      }
+    }
+
+    start = end
+  }
+
+  outlooks
+}
+
+// Returns what's needed of each loop on the needle. A figure counts if it will have all of its
+// loops, even though some are held just now, or are partway up a tall block.
+pub fn needs_of(motif: Motif, slots: [Slot], fates: [Fate]) -> List<Need> {
+  outlooks = outlooks_of(motif, slots, fates)
+  var needs = List.filled(slots.size, Need {})
+  var run = 0  // How many columns, from this one on, follow each other.
+  for at, outlook in reverse outlooks {
+    column = outlook.column else continue
+    run = if at + 1 < outlooks.size and outlooks[at + 1].column == column + 1 { run + 1 } else { 1 }
+    width = motif.widest_figure(column, run) else continue
+    end = outlooks[at + width - 1].end
+    for edit need in needs[outlook.start..end] { need.is_needed = true }
+    for edit need in needs[outlook.start..end - 1] { need.is_tied_to_next = true }
+  }
+
+  needs
+}
+
+// Describes loops that lie side by side: what's needed of them, and which figures have all their
+// loops there, and so can be worked in this row.
+pub fn sites_for(motif: Motif, row: Size, slots: [Slot], needs: [Need]) -> List<Site> {
   claim describe(result, motif, row, slots)
 
-  var sites = List.filled_by(slots.size, at => Site { room: slots.size - at })
+  var sites = List.filled_by(slots.size, at => Site {
+    room: slots.size - at,
+    is_needed: needs[at].is_needed,
+    is_tied_to_next: needs[at].is_tied_to_next,
+  })
+
   var run = 0  // How many loops, from this one on, have columns that follow each other.
   for at, slot in reverse slots {
     invariant if at < slots.size and slots[at].column is not none {
@@ -170,7 +224,6 @@ pub fn sites_for(motif: Motif, row: Size, slots: [Slot]) -> List<Site> {
 
     column = slot.column else continue
     run = if at + 1 < slots.size and slots[at + 1].column == column + 1 { run + 1 } else { 1 }
-    if motif.widest_figure(column, run) is some(width) { mark_needed(edit sites[at..at + width]) }
     block = motif.block_at(row, column) else continue
     if block.is_figure() and block.width <= run and slot.barred_in != row {
       mark_block(edit sites[at..], block.rows[0])
@@ -186,7 +239,6 @@ pub fn sites_for(motif: Motif, row: Size, slots: [Slot]) -> List<Site> {
     prove start + group.size <= slots.size and group == slots[start..start + group.size]
     prove every slot in group { slot.inside == group[0].inside }
     if group[0].inside is some(opening) and opening.strip(motif, row).consumes == group.size {
-      mark_needed(edit sites[start..start + group.size])
       mark_block(edit sites[start..], opening.strip(motif, row))
     }
 
@@ -194,15 +246,6 @@ pub fn sites_for(motif: Motif, row: Size, slots: [Slot]) -> List<Site> {
   }
 
   sites
-}
-
-fn mark_needed(edit figure: [Site]) {
-  claim every at, site in figure {
-    site.room == (old figure)[at].room and site.block == (old figure)[at].block
-  }
-
-  for edit site in figure { site.is_needed = true }
-  for edit site in figure[..figure.size - 1] { site.is_tied_to_next = true }
 }
 
 fn mark_block(edit sites: [Site], strip: Strip) {

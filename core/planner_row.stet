@@ -111,6 +111,7 @@ fn Planner.sites_to_work(self, row: Size, fates: [Fate], slots: [Slot]) -> List<
     }
   }
 
+  needs = needle.needs_of(@motif, slots, fates)
   var sites = List<Site>(), start = 0
   stretches = fates.chunks_by(fate => fate)
   for index, stretch in stretches {
@@ -129,7 +130,7 @@ fn Planner.sites_to_work(self, row: Size, fates: [Fate], slots: [Slot]) -> List<
     prove every at in start..end { fates[at] == stretch[0] }
     if stretch[0] is :work {
       prove every at in start..=end { count_worked(fates[..at]) == sites.size + at - start }
-      sites.append(needle.sites_for(@motif, row, slots[start..end]))
+      sites.append(needle.sites_for(@motif, row, slots[start..end], needs[start..end]))
     }
 
     start = end
