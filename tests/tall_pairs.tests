@@ -1,7 +1,7 @@
 // Motifs whose increases are paid for in a later row.
 
 import fabric { Hold, Pattern, Refusal, RowPlan, Span, Stitch, Unreachable, expand }
-import /core/samples { c4, k, p, sk2p, yo }
+import /core/samples { c4, k, k2tog, p, sk2p, ssk, yo }
 import ./helpers { pattern_of, shaped, written }
 
 const leaf: List<List<Stitch>> = [[p, yo, k, yo], [p, k, k, k], [p, sk2p]]
@@ -70,4 +70,22 @@ test "shaping spares a cable while a bobble is open in one of its loops" {
   ]
 
   expect written(expand(shaped(motif, 16, [20, 18, 14, 14])))[3].count("c4") == 2
+}
+
+test "the widths may leave out a leaf that a later row finishes or holds" {
+  growing: List<List<Stitch>> = [
+    [p, yo, k, yo],
+    [p, k, yo, k, yo, k],
+    [p, ssk, k, k2tog],
+    [p, sk2p],
+  ]
+  second = each(
+    RowPlan { width: 18, finish: [Span { from: 0, count: 2 }] },
+    RowPlan { width: 18, hold: [Hold { from: 0, count: 2 }] },
+  )
+
+  rows = [RowPlan { width: 14 }, second] + fabric.widths([12, 6])
+  knitted = written(expand(Pattern { ..pattern_of(growing, 8, []), rows }))
+  expect knitted[0] == "p k p yo k yo p yo k yo p yo k yo"
+  expect knitted[3].count("sk2p") == 3
 }
