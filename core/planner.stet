@@ -97,8 +97,15 @@ fn Planner.plan_band(
       }
 
       spec below = current
-      planned = @plan_row(rows.size, pattern.rows[rows.size], edit current)
+      plan = pattern.rows[rows.size]
+      fates = set_aside(rows.size, plan, edit current)
       prove needle.labels(@motif, current) == needle.labels(@motif, below)
+
+      // If this row cuts into a tall block, the rows below will change. So its width isn't judged.
+      abandoned = blocks_set_aside(fates, current)
+      if not abandoned.is_empty() { break }
+
+      planned = @plan_row(rows.size, plan.width, fates, current)
       proof if planned.abandoned.is_empty() {
         pairs.add_row(pattern.motif, rows, planned.actions, planned.cut)
       }
@@ -129,4 +136,17 @@ fn abandon(edit abandoned: Set<Opening>, slots: [Slot]) {
   for slot in slots {
     if slot.inside is some(opening) { abandoned.add(opening) }
   }
+}
+
+// Returns the tall blocks that have a loop which is held or finished.
+fn blocks_set_aside(fates: [Fate], slots: [Slot]) -> Set<Opening> {
+  proved require fates.size == slots.size
+  claim result.is_empty() == every at, fate in fates { fate is :work or slots[at].inside is none }
+
+  var blocks = Set<Opening>()
+  for at, fate in fates {
+    if fate is not :work and slots[at].inside is some(opening) { blocks.add(opening) }
+  }
+
+  blocks
 }

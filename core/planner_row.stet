@@ -32,43 +32,21 @@ type PlannedRow {
       and needle.are_begun_before(@slots, @row + 1)
   }
 
-fn Planner.plan_row(self, row: Size, plan: RowPlan, edit slots: [Slot]) -> PlannedRow {
-  claim every at, slot in slots { slot.inside == (old slots)[at].inside }
+fn Planner.plan_row(self, row: Size, width: Size, fates: [Fate], slots: [Slot]) -> PlannedRow {
+  proved require can_pass_over(row, fates, slots)
   claim if succeeds {
     identical(result.planner, self)
       and result.row == row
       and result.taken == slots
-      and result.produced() == plan.width
+      and result.produced() == width
+      and rules.fates_in(result.actions) == fates
   }
 
-  claim if succeeds {
-    every at, fate in rules.fates_in(result.actions) {
-      (fate is :hold) == slots[at].waits(row) and (fate is :finish) == plan.finishes(at)
-    }
-  }
+  claim if fails Refusal.unreachable(refused) { refused.row == row + 1 and refused.width == width }
 
-  claim if succeeds {
-    every at, slot in slots {
-      every later: Size {
-        if later >= row {
-          slot.waits(later) == ((old slots)[at].waits(later) or plan.holds(at, later - row))
-        }
-      }
-    }
-  }
-
-  claim if fails Refusal.unreachable(refused) {
-    refused.row == row + 1 and refused.width == plan.width
-  }
-
-  fates = set_aside(row, plan, edit slots)
   sites = @sites_to_work(row, fates, slots)
-  choices = spacing.space_out(sites, @shaping, plan.width, leeway: @motif.width)
-    else fail Refusal.unreachable(Unreachable {
-      row: row + 1,
-      available: sites.size,
-      width: plan.width,
-    })
+  choices = spacing.space_out(sites, @shaping, width, leeway: @motif.width)
+    else fail Refusal.unreachable(Unreachable { row: row + 1, available: sites.size, width })
 
   var planned = PlannedRow { planner: proof_only(self), row: proof_only(row) }
   var at = 0, worked = 0
@@ -142,6 +120,7 @@ fn Planner.sites_to_work(self, row: Size, fates: [Fate], slots: [Slot]) -> List<
 // Holds and finishes loops up to the next one that's worked, and returns how many there were.
 fn PlannedRow.pass_over(edit self, fates: [Fate], slots: [Slot]) -> Size {
   proved require fates.size == slots.size
+  proved require every at, fate in fates { fate is :work or slots[at].inside is none }
   claim result <= fates.size and count_worked(fates[..result]) == 0
   claim result == fates.size or fates[result] is :work
   claim @goes_on_from(old self, fates[..result], slots[..result])
@@ -161,9 +140,13 @@ fn PlannedRow.pass_over(edit self, fates: [Fate], slots: [Slot]) -> Size {
       }
     }
 
-    abandon(edit @abandoned, slots[at..=at])
+    // The loop is in no pair, so it has no label.
+    spec piece = Piece.other(@actions[@actions.size - 1])
+    spec kept = if fate is :hold { slots[at..=at] } else { slots[at..at] }
+    prove piece.takes(@row) == needle.labels(@planner.motif, slots[at..=at])
+    prove piece.leaves(@row) == needle.labels(@planner.motif, kept)
     @taken = proof_only(@taken + [slots[at]])
-    @cut = proof_only(Cut { pieces: @cut.pieces + [Piece.other(@actions[@actions.size - 1])] })
+    @cut = proof_only(Cut { pieces: @cut.pieces + [piece] })
   }
 
   fates.size

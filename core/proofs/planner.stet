@@ -33,6 +33,13 @@ spec fn PlannedRow.goes_on_from(self, before: PlannedRow, fates: [Fate], slots: 
     and rules.fates_in(@actions) == rules.fates_in(before.actions) + fates
 }
 
+// The loops that wait are the ones to be held, and no loop that's set aside is inside a tall block.
+spec fn can_pass_over(row: Int, fates: [Fate], slots: [Slot]) -> Bool {
+  fates.size == slots.size and every at, fate in fates {
+    (fate is :hold) == slots[at].waits(row) and (fate is :work or slots[at].inside is none)
+  }
+}
+
 spec fn count_worked(fates: [Fate]) -> Int { fates.count(fate => fate is :work) }
 
 // Says whether all that a site offers the search can be worked on the first of these loops.
