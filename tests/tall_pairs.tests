@@ -89,3 +89,14 @@ test "the widths may leave out a leaf that a later row finishes or holds" {
   expect knitted[0] == "p k p yo k yo p yo k yo p yo k yo"
   expect knitted[3].count("sk2p") == 3
 }
+
+test "a decrease cuts a cable and not a leaf, if the widths can't do without the leaf" {
+  motif: List<List<Stitch>> = [[yo, k, yo, c4], [k, k, k, c4], [sk2p, c4]]
+  knitted = written(expand(Pattern { ..pattern_of(motif, 10, [14, 13, 9]), shaping: [k2tog] }))
+  expect knitted[0].count("yo k yo") == 2 and knitted[2].count("sk2p") == 2
+
+  expect expand(Pattern {
+    ..pattern_of(motif, 10, [14, 13, 30]),
+    shaping: [k2tog],
+  }) fails Refusal.unreachable(Unreachable { row: 3, available: 13, width: 30 })
+}
