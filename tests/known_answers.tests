@@ -1,8 +1,8 @@
 // Builds patterns of tall pairs from knitting that works, and checks that they are accepted.
 
-import fabric { Hold, Pattern, Span, Stitch, expand }
+import fabric { Hold, Pattern, Refusal, Span, Stitch, Unreachable, expand }
 import random { Rng }
-import /core/samples { k, p }
+import /core/samples { k, k2tog, kfb, p, sk2p }
 import ./helpers { written }
 
 // Returns a leaf of any shape, with one stitch in each row.
@@ -38,4 +38,39 @@ test "leaves at an edge that's set aside partway up are left out, and the rest a
   for row in written(expand(Pattern { motif, plain: k, cast_on, rows })) {
     expect row.count("leaf") == kept
   }
+}
+
+// Returns a pattern of leaves at their own widths, apart from shaping in one row after the first.
+// The loops between the leaves have room for it, though they may be cables or all at one end.
+fn shaped_beside_leaves(edit rng: Rng) -> Pattern {
+  leaf = random_leaf(edit rng)
+  between = rng.below(7)
+  cable: List<Stitch> = if between == 0 { [] } else { [Stitch("cable", 'X', between, between)] }
+  purls = List.filled(between, p)
+  motif = leaf.map(stitch => (if rng.below(3) == 0 { purls } else { cable }) + [stitch])
+  (repeats, margin) = (1 + rng.below(12), rng.below(between + leaf[0].consumes))
+
+  shaping = [k2tog, sk2p, kfb][rng.below(3)]
+  room = repeats * (between / shaping.consumes) + margin / shaping.consumes
+  change = rng.below(room + 1) * shaping.change()
+  var rows = fabric.widths(leaf.map(stitch => repeats * (between + stitch.produces) + margin))
+  for edit plan in rows[1 + rng.below(leaf.size - 1)..] { plan.width += change }
+  cast_on = repeats * (between + leaf[0].consumes) + margin
+  Pattern { motif, plain: k, shaping: [shaping], cast_on, rows }
+}
+
+test "shaping that has room beside the leaves is never refused" (seed: u64) {
+  var rng = random.new(seed)
+  pattern = shaped_beside_leaves(edit rng)
+  expect expand(pattern).rows.size == pattern.rows.size
+}
+
+test "a row that's out of reach above such shaping is the one that's refused" (seed: u64) {
+  var rng = random.new(seed)
+  var pattern = shaped_beside_leaves(edit rng)
+  last = pattern.rows.size - 1
+  available = pattern.rows[last - 1].width
+  width = 10 * available
+  pattern.rows[last].width = width
+  expect expand(pattern) fails Refusal.unreachable(Unreachable { row: last + 1, available, width })
 }
