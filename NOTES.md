@@ -38,6 +38,8 @@ None.
 - The motif moves up one row with each row of the fabric, so held loops miss those rows.
 - A pair that spans rows is kept or dropped for all the rows until the motif is back to its first
   width. If the widths needed a pair that has to be dropped, the refusal names the row that needed it.
+- Shaping may drop such a pair to spare something else, or to stay even. If that would get a width
+  refused, it keeps the pairs that were begun, even if it then has to cut a cable or bunch up.
 - A row has two edges, so a motif doesn't wrap around for knitting in the round. Rows aren't
   reversed or reworded for the wrong side of flat knitting.
 - A chart keeps each loop in one column, so it's wider than the fabric if shaping adds loops in one

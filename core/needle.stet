@@ -240,6 +240,7 @@ pub fn sites_for(motif: Motif, row: Size, slots: [Slot], needs: [Need]) -> List<
     prove every slot in group { slot.inside == group[0].inside }
     if group[0].inside is some(opening) and opening.strip(motif, row).consumes == group.size {
       mark_block(edit sites[start..], opening.strip(motif, row))
+      for edit site in sites[start..start + group.size] { site.is_in_open_block = true }
     }
 
     start += group.size

@@ -63,9 +63,13 @@ pub fn plan_rows(pattern: Pattern) -> List<List<Action>> {
   rows
 }
 
-// Adds the rows of the motif's next band. A tall block that's begun and can't be completed would
-// leave half of a pair in the fabric, so the band is planned again without it. Each try bars at
-// least one more block, so the tries run out.
+// What a row puts first: the usual balance of damage and even spacing, or else carrying on all the
+// tall blocks that have been begun, if it can.
+type Priority = balance | open_blocks
+
+// Adds the rows of the motif's next band. A row may give up a tall block to spare something else,
+// and only then does it show whether the other rows' widths needed that block. So before a width is
+// refused, the band is tried with no block given up by choice.
 fn Planner.plan_band(
   self,
   pattern: Pattern,
@@ -81,13 +85,46 @@ fn Planner.plan_band(
   claim if fails Refusal.unreachable(refused) { refused.is_about(pattern) }
 
   start = rows.size
-  end = min(start + @motif.band_height(start), pattern.rows.size)
-  loop {
-    invariant rows == old rows and is_on_track(pattern, rows, slots)
-    invariant has_whole_pairs(pattern, rows, slots)
+  slots = @try_band(pattern, edit rows, slots, :balance) catch Refusal.unreachable(refused) {
+    if @motif.band_height(start) == 1 { fail Refusal.unreachable(refused) }
+    rows.truncate(start)
+    @try_band(pattern, edit rows, slots, :open_blocks)
+  }
+}
 
-    prove needle.labels(@motif, slots) == pairs.labels(slots.size, none)
+// Adds a band's rows, and returns the slots that they leave. A tall block that's begun and can't be
+// completed would leave half of a pair in the fabric, so the band is planned again without it. Each
+// pass bars at least one more block, so the passes run out.
+fn Planner.try_band(
+  self,
+  pattern: Pattern,
+  edit rows: List<List<Action>>,
+  slots: [Slot],
+  priority: Priority,
+) -> List<Slot> {
+  proved require pattern == @pattern and is_on_track(pattern, rows, slots)
+  proved require has_whole_pairs(pattern, rows, slots)
+  claim if succeeds {
+    is_on_track(pattern, rows, result) and has_whole_pairs(pattern, rows, result)
+  }
+
+  claim old rows.size <= rows.size and rows[..old rows.size] == old rows
+  claim if fails Refusal.unreachable(refused) { refused.is_about(pattern) }
+
+  start = rows.size
+  end = min(start + @motif.band_height(start), pattern.rows.size)
+  var barred = Set<Opening>()
+  loop {
+    invariant rows == old rows
+
     var current = copy slots, abandoned = Set<Opening>()
+    for opening in barred {
+      invariant needle.only_columns_differ(current, slots)
+
+      current[opening.at].barred_in = start
+    }
+
+    prove needle.labels(@motif, current) == pairs.labels(slots.size, none)
     while rows.size < end and abandoned.is_empty() {
       invariant start <= rows.size and rows[..start] == old rows
       invariant is_on_track(pattern, rows, current)
@@ -105,7 +142,7 @@ fn Planner.plan_band(
       abandoned = blocks_set_aside(fates, current)
       if not abandoned.is_empty() { break }
 
-      planned = @plan_row(rows.size, plan.width, fates, current)
+      planned = @plan_row(rows.size, plan.width, fates, current, priority)
       proof if planned.abandoned.is_empty() {
         pairs.add_row(pattern.motif, rows, planned.actions, planned.cut)
       }
@@ -119,12 +156,11 @@ fn Planner.plan_band(
     if abandoned.is_empty() { abandon(edit abandoned, current) }
     if abandoned.is_empty() {
       prove needle.labels(@motif, current) == pairs.labels(current.size, none)
-      slots = current
-      return
+      return current
     }
 
     rows.truncate(start)
-    for opening in abandoned { slots[opening.at].barred_in = start }
+    barred.add_all(abandoned)
   }
 }
 

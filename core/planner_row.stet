@@ -32,7 +32,14 @@ type PlannedRow {
       and needle.are_begun_before(@slots, @row + 1)
   }
 
-fn Planner.plan_row(self, row: Size, width: Size, fates: [Fate], slots: [Slot]) -> PlannedRow {
+fn Planner.plan_row(
+  self,
+  row: Size,
+  width: Size,
+  fates: [Fate],
+  slots: [Slot],
+  priority: Priority,
+) -> PlannedRow {
   proved require can_pass_over(row, fates, slots)
   claim if succeeds {
     identical(result.planner, self)
@@ -45,7 +52,7 @@ fn Planner.plan_row(self, row: Size, width: Size, fates: [Fate], slots: [Slot]) 
   claim if fails Refusal.unreachable(refused) { refused.row == row + 1 and refused.width == width }
 
   sites = @sites_to_work(row, fates, slots)
-  choices = spacing.space_out(sites, @shaping, width, leeway: @motif.width)
+  choices = @choose(sites, width, priority)
     else fail Refusal.unreachable(Unreachable { row: row + 1, available: sites.size, width })
 
   var planned = PlannedRow { planner: proof_only(self), row: proof_only(row) }
@@ -75,6 +82,23 @@ fn Planner.plan_row(self, row: Size, width: Size, fates: [Fate], slots: [Slot]) 
 
   _ = planned.pass_over(fates[at..], slots[at..])
   planned
+}
+
+// Returns choices that consume every site and produce `width` loops, or none if there aren't any.
+fn Planner.choose(self, sites: [Site], width: Size, priority: Priority) -> List<Choice>? {
+  claim if result is some(choices) {
+    spacing.progress(choices, sites, @shaping)
+      == spacing.Progress { consumed: sites.size, produced: width }
+  }
+
+  leeway = @motif.width
+  if priority is :open_blocks
+      and spacing.space_out(sites, @shaping, width, leeway, keeps_open_blocks: true)
+        is some(choices) {
+    return choices
+  }
+
+  spacing.space_out(sites, @shaping, width, leeway)
 }
 
 // Describes the loops that a row works. Each stretch of them is described by itself, so that no

@@ -15,6 +15,8 @@ pub data Site {
   // The lace or cable that starts here in this row.
   block: Counts? = none,
   is_in_block: Bool = false,
+  // Whether that block was begun in an earlier row.
+  is_in_open_block: Bool = false,
   // Whether lace or a cable needs this loop, in this row or another.
   is_needed: Bool = false,
   // Whether it also needs the next loop to stay right beside this one.
@@ -109,28 +111,38 @@ type Search {
   sites: [Site],
   stitches: [Frozen<Stitch>],
   width: Size,
+  // Whether the loops of an open block may only be worked as that block.
+  keeps_open_blocks: Bool,
   // For each count of loops consumed, how many are produced with all the blocks and no shaping.
   unshaped: List<Int>,
-  // The change in width from each block that makes one.
+  // The change in width from each block that makes one and may be dropped, and from all the others.
   block_changes: List<Int>,
+  kept_change: Int,
 }
 
-fn Search.new(sites: [Site], stitches: [Frozen<Stitch>], width: Size) -> Search {
+fn Search.new(
+  sites: [Site],
+  stitches: [Frozen<Stitch>],
+  width: Size,
+  keeps_open_blocks: Bool,
+) -> Search {
   claim result.sites == sites and result.stitches == stitches and result.width == width
-  claim result.block_changes.size <= sites.size
+  claim if sites.is_empty() { result.block_changes.is_empty() and result.kept_change == 0 }
 
-  var unshaped = List.filled(sites.size + 1, 0), block_changes = List<Int>()
+  var unshaped = List.filled(sites.size + 1, 0), block_changes = List<Int>(), kept_change = 0
   for at, site in sites {
     if site.block is some(block) and block.produces != block.consumes {
-      block_changes.push(block.produces - block.consumes)
-      unshaped[at + block.consumes] = block.produces - block.consumes
+      change = block.produces - block.consumes
+      is_kept = keeps_open_blocks and site.is_in_open_block
+      if is_kept { kept_change += change } else { block_changes.push(change) }
+      unshaped[at + block.consumes] = change
     }
 
     // So far, the next entry only has the change from a block that ends there.
     unshaped[at + 1] += unshaped[at] + 1
   }
 
-  Search { sites, stitches, width, unshaped, block_changes }
+  Search { sites, stitches, width, keeps_open_blocks, unshaped, block_changes, kept_change }
 }
 
 // The best way on from each count of loops produced, starting at `low`, for one count consumed.
@@ -166,12 +178,13 @@ pub fn space_out(
   stitches: [Frozen<Stitch>],
   width: Size,
   leeway: Size,
+  keeps_open_blocks: Bool = false,
 ) -> List<Choice>? {
   claim if result is some(choices) {
     progress(choices, sites, stitches) == Progress { consumed: sites.size, produced: width }
   }
 
-  search = Search(sites, stitches, width)
+  search = Search(sites, stitches, width, keeps_open_blocks)
   if not search.is_plausible() { return none }
   if sites.is_empty() { return [] }
 
@@ -221,9 +234,9 @@ fn Search.largest_swerve(self) -> Int {
 // Rules out most hopeless widths, which are the ones that would take longest to search.
 fn Search.is_plausible(self) -> Bool {
   // A row that works no loops isn't searched, so this has to refuse any other width for it.
-  claim if result and @sites.is_empty() and @block_changes.is_empty() { @width == 0 }
+  claim if result and @sites.is_empty() and @block_changes.is_empty() { @width == @kept_change }
 
-  change = @width - @sites.size
+  change = @width - @sites.size - @kept_change
   if change == 0 { return true }
   var divisor = 0, shortfall = change.abs()
   for block in @block_changes {
@@ -384,7 +397,13 @@ fn Search.moves_at(self, at: Size) -> List<Move> {
     }
   }
 
+  if @keeps_open_blocks { moves.retain(move => not @cuts_open_block(at, move)) }
   moves
+}
+
+fn Search.cuts_open_block(self, at: Size, move: Move) -> Bool {
+  move.first is not :block
+    and @sites[at..at + move.counts.consumes].any(site => site.is_in_open_block)
 }
 
 // Returns the cost of a shaping stitch that ends just before the site `end`.

@@ -126,19 +126,22 @@ fn random_sites(edit rng: Rng) -> List<Site> {
 }
 
 // For each width that can be reached, returns the fewest loops that shaping has to add and remove,
-// and then the least total of each such loop's stitch's position in the list. It tries everything.
+// and then the least total of each such loop's stitch's position in the list. It tries everything
+// that keeps the open blocks.
 fn least_shaping(sites: [Site], stitches: [Stitch]) -> Map<Int, (Int, Int)> {
   var reached = List.filled(sites.size + 1, Map<Int, (Int, Int)>())
   reached[0][0] = (0, 0)
   for at, site in sites {
-    var hosts: List<Counts> = [Counts { consumes: 1, produces: 1 }]
+    var hosts = List<Counts>()
+    if not site.is_in_open_block { hosts.push(Counts { consumes: 1, produces: 1 }) }
     if site.block is some(counts) { hosts.push(counts) }
     var ways = hosts.map(host => (host.consumes, host.produces, 0, 0))
     for index, stitch in stitches {
       change = stitch.change().abs()
       if stitch.consumes == 0 {
         ways.append(hosts.map(host => (host.consumes, host.produces + change, change, index)))
-      } else if stitch.consumes <= site.room {
+      } else if stitch.consumes <= site.room
+          and not sites[at..at + stitch.consumes].any(taken => taken.is_in_open_block) {
         ways.push((stitch.consumes, stitch.produces, change, index))
       }
     }
@@ -164,6 +167,24 @@ test "a width is found just when some choices reach it, even with blocks that ch
   leeway = 1 + rng.below(4)
   for width in 0..=3 * sites.size {
     expect (spaced(sites, stitches, width, leeway) is not none) == reachable.has(width)
+  }
+}
+
+test "with the open blocks kept, a width is found just when some choices reach it" (seed: u64) {
+  var rng = random.new(seed)
+  var sites = random_sites(edit rng)
+  for at in 0..sites.size {
+    if sites[at].block is some(counts) and rng.below(3) > 0 {
+      for edit site in sites[at..at + counts.consumes] { site.is_in_open_block = true }
+    }
+  }
+
+  stitches = random_stitches(edit rng)
+  reachable = least_shaping(sites, stitches)
+  frozen = stitches.map(stitch => Frozen.of(stitch))
+  for width in 0..=3 * sites.size {
+    choices = space_out(sites, frozen, width, leeway: 1, keeps_open_blocks: true)
+    expect (choices is not none) == reachable.has(width)
   }
 }
 
