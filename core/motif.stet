@@ -200,7 +200,6 @@ fn cut_band(band: [Strip]) -> List<Block> {
   var next = List.filled(band.size, 0)  // For each row, the first stitch that isn't in a block.
   var loops_left = band.map(row => Int(row.produces))
   loop {
-    invariant next.size == band.size and loops_left.size == band.size
     invariant every at, row in band { 0 <= next[at] <= row.stitches.size }
     invariant every at, row in band {
       loops_left[at] == row.stitches[next[at]..].sum(stitch => stitch.produces)
@@ -211,7 +210,6 @@ fn cut_band(band: [Strip]) -> List<Block> {
         == row.stitches[next[at]..].sum(stitch => stitch.consumes)
     }
 
-    invariant every left in loops_left { left > 0 }
     invariant every block in blocks {
       block.rows.size == band.size and block.is_cut_from(band.map(row => row.written()))
     }
@@ -219,7 +217,6 @@ fn cut_band(band: [Strip]) -> List<Block> {
     spec first = next
     var rows = List.filled(band.size, Strip {})
     while short_row(rows) is some(at) {
-      invariant rows.size == band.size and next.size == band.size
       invariant every row, strip in rows {
         first[row] <= next[row] <= band[row].stitches.size
           and strip.stitches == band[row].stitches[first[row]..next[row]]
