@@ -1,7 +1,22 @@
 # Notes
 
 ## Open questions about the spec
-None.
+- **Should the rows of a leaf be planned together?** They're planned one at a time, so the wrong
+  leaves may be kept, and knitting that would work is refused or gets needless shaping. Take the
+  motif `p p yo k yo p / p p k yo k yo k p / p p k k k k k p / p p ssk k k2tog p / p p sk2p p` on 12
+  loops, with widths 16, 20, 20, 16 and 8, and the first 4 loops finished in row 5. It's accepted
+  with no shaping stitches, but refused at row 1 if `k2tog` is offered. Pairs that narrow before
+  they widen often meet this too. The alternative is a search over which pairs to keep.
+- **Should a fabric be able to end partway up a leaf?** The leaf isn't begun. So widths that count
+  it get shaping in its place, or are refused at its first row with no word about the leaf. The
+  alternative is a refusal that says so, or an option to leave the leaf open.
+- **Should a bind-off in the middle of a row part the fabric?** The two sides are neighbors in the
+  next row, so a decrease or a cable can join them, unless one side is held. That suits a
+  buttonhole, but not a neckline.
+- **Should a chart share columns when shaping goes back and forth?** Each loop keeps its column, so
+  100 rows that alternate between 130 and 100 loops get a chart of 1,110 columns.
+- **Should a stitch's symbol be allowed to be a blank, `~` or `=`?** It is, and the printed chart
+  then can't be told from one with no stitch there, or a held or finished loop.
 
 ## Rules that must always hold
 1. No loop is lost or used twice. Each row consumes exactly the loops that the row before left, in
@@ -37,13 +52,15 @@ None.
 - A loop that's held can't be held again or finished until its hold ends.
 - The motif moves up one row with each row of the fabric, so held loops miss those rows.
 - A pair that spans rows is kept or dropped for all the rows until the motif is back to its first
-  width. If the widths needed a pair that has to be dropped, the refusal names the row that needed it.
+  width. If the widths needed a pair that has to be dropped, the refusal names the row that needed
+  it.
 - Shaping may drop such a pair to spare something else, or to stay even. If that would get a width
   refused, it keeps the pairs that were begun, even if it then has to cut a cable or bunch up.
 - A row has two edges, so a motif doesn't wrap around for knitting in the round. Rows aren't
   reversed or reworded for the wrong side of flat knitting.
 - A chart keeps each loop in one column, so it's wider than the fabric if shaping adds loops in one
-  place and removes them in another. It uses `~` for held, `=` for finished and a blank for no stitch.
+  place and removes them in another. It uses `~` for held, `=` for finished and a blank for no
+  stitch.
 - A leaf, or a pair with a dropped stitch, gives its loops back in the columns that it took them
   from. Each of its rows is centered on the one below. If that would leave it off to one side, one
   row steps sideways: the one where that bends cables the least, then other stitches, and then the
