@@ -1,0 +1,53 @@
+// Which leaves are begun, when the widths don't count all that there's room for.
+
+import fabric { Hold, Pattern, RowPlan, Span, Stitch, expand }
+import /core/samples { cdd, k, k2tog, m1, p, ssk, yo }
+import ./helpers { pattern_of, written }
+
+pub const leaf: List<List<Stitch>> = [
+  [p, p, yo, k, yo, p],
+  [p, p, k, yo, k, yo, k, p],
+  [p, p, k, k, k, k, k, p],
+  [p, p, ssk, k, k2tog, p],
+  [p, p, cdd, p],
+]
+
+const narrowing: List<List<Stitch>> = [[p, ssk, k, k2tog], [p, k, k, k], [p, k, yo, k, yo, k]]
+
+const offers: List<List<Stitch>> = [[], [k2tog], [m1], [k2tog, m1]]
+
+test "an armhole in the leaves' last row is accepted, though a decrease is offered" {
+  var pattern = Pattern { ..pattern_of(leaf, 12, [16, 20, 20, 16, 8]), shaping: [k2tog] }
+  pattern.rows[4].finish.push(Span { from: 0, count: 4 })
+  expect written(expand(pattern)) == [
+    "p p k p p p yo k yo p p p yo k yo p",
+    "p p k p p p k yo k yo k p p p k yo k yo k p",
+    "p p k p p p k k k k k p p p k k k k k p",
+    "p p k p p p ssk k k2tog p p p ssk k k2tog p",
+    "finish finish finish finish p p cdd p p p cdd p",
+  ]
+}
+
+test "a leaf beside a neck isn't lost to shaping" {
+  var pattern = pattern_of(leaf, 8, [10, 12, 12, 10, 4])
+  pattern.shaping = offers[each(0..offers.size)]
+  pattern.rows[4].hold.push(Hold { from: 6, count: 4 })
+  expect written(expand(pattern)) == [
+    "p p yo k yo p p p k p",
+    "p p k yo k yo k p p p k p",
+    "p p k k k k k p p p k p",
+    "p p ssk k k2tog p p p k p",
+    "p p cdd p hold hold hold hold",
+  ]
+}
+
+test "the right leaf is kept of those that narrow first" {
+  var pattern = pattern_of(narrowing, 12, [10, 10, 6])
+  pattern.shaping = offers[each(0..offers.size)]
+  pattern.rows[2].hold.push(Hold { from: 4, count: 6 })
+  expect written(expand(pattern)) == [
+    "p ssk k k2tog p k k k k k",
+    "p k k k p k k k k k",
+    "p k yo k yo k hold hold hold hold hold hold",
+  ]
+}
