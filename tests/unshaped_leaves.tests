@@ -1,0 +1,122 @@
+// Knits a tier of leaves by hand, with no shaping, and writes down the pattern that it followed.
+// The package has to accept that pattern and keep as many leaves, whatever shaping it's offered.
+
+import fabric { Fabric, Hold, Pattern, Role, RowPlan, Span, Stitch, expand }
+import random { Rng }
+import /core/samples { cdd, k, k2tog, kfb, m1, p }
+import ./helpers { written }
+
+// Returns a leaf that may widen or narrow in any row, with one stitch in each.
+fn random_leaf(edit rng: Rng) -> List<Stitch> {
+  width = 1 + rng.below(5)
+  var sizes: List<Size> = [width]
+  for _ in 0..=rng.below(4) {
+    size = 1 + rng.below(6)
+    sizes.push(if size < width { size } else { size + 1 })
+  }
+
+  List.filled_by(sizes.size, at => Stitch("leaf", '#', sizes[at], sizes[(at + 1) % sizes.size]))
+}
+
+// A leaf's loops, or one other loop, which may be held until some row.
+data Strand { is_leaf: Bool, loops: Size = 1, resumes_at: Size = 0 }
+
+fn Strand.is_free(self, row: Size) -> Bool { not @is_leaf and @resumes_at <= row }
+
+// Holds or finishes some runs of loops between the leaves, and returns a plan with no width yet.
+fn set_some_aside(edit rng: Rng, edit needle: List<Strand>, row: Size) -> RowPlan {
+  var plan = RowPlan { width: 0 }, start = 0
+  for _ in 0..rng.below(3) {
+    if rng.below(3) > 0 { start += rng.below(needle.size - start + 1) }
+    free = needle[start..].find_where(strand => not strand.is_free(row)) else (needle.size - start)
+    count = if rng.below(2) == 0 { free } else { rng.below(free + 1) }
+    from = needle[..start].sum(strand => strand.loops)
+    if rng.below(3) == 0 {
+      plan.finish.push(Span { from, count })
+      for edit strand in needle[start..start + count] { strand.loops = 0 }
+    } else {
+      rows = 1 + rng.below(5)
+      plan.hold.push(Hold { from, count, rows })
+      for edit strand in needle[start..start + count] { strand.resumes_at = row + rows }
+    }
+
+    start += count
+
+    // Positions count the loops that this row finishes.
+    if not plan.finish.is_empty() { break }
+  }
+
+  needle.retain(strand => strand.loops > 0)
+  plan
+}
+
+// Returns a pattern that needs no shaping, and how many leaves it has. Its first row is all purls,
+// so some loops may already be held or finished when the leaves begin.
+fn knitted_by_hand(edit rng: Rng, repeats: Size) -> (Pattern, Size) {
+  leaf = random_leaf(edit rng)
+  (before, after) = (List.filled(rng.below(3), p), List.filled(rng.below(3), p))
+  (stem, odds) = (leaf[0].consumes, rng.below(6))
+  var needle = List<Strand>(), is_begun = rng.below(2) == 0
+  for _ in 0..repeats {
+    if rng.below(1 + odds * repeats / 8) == 0 { is_begun = not is_begun }
+    needle.grow_by(before.size, Strand { is_leaf: false })
+    if is_begun { needle.push(Strand { is_leaf: true, loops: stem }) }
+    needle.grow_by(after.size + (if is_begun { 0 } else { stem }), Strand { is_leaf: false })
+  }
+
+  cast_on = needle.sum(strand => strand.loops)
+  var rows = List<RowPlan>()
+  for row in 0..=leaf.size {
+    var plan = set_some_aside(edit rng, edit needle, row)
+    for edit strand in needle {
+      if strand.is_leaf and row > 0 { strand.loops = leaf[row - 1].produces }
+      if strand.resumes_at <= row { plan.width += strand.loops }
+    }
+
+    rows.push(plan)
+  }
+
+  motif = [before + List.filled(stem, p) + after] + leaf.map(stitch => before + [stitch] + after)
+  (Pattern { motif, plain: k, cast_on, rows }, needle.count(strand => strand.is_leaf))
+}
+
+fn loops_made(knitted: Fabric, has_role: fn(Role) -> Bool) -> Int {
+  steps = knitted.rows.flat_map(row => row.steps)
+  steps.sum(step => if step.action is :work(_, role) and has_role(role) {
+    step.leaves.size
+  } else {
+    0
+  })
+}
+
+fn leaves_in(knitted: Fabric) -> Size { written(knitted)[1].count("leaf") }
+
+fn expect_leaves_kept(edit rng: Rng, repeats: Size) {
+  (pattern, leaves) = knitted_by_hand(edit rng, repeats)
+  unshaped = expand(pattern)
+  expect leaves_in(unshaped) == leaves
+
+  offers: List<List<Stitch>> = [[k2tog], [m1], [k2tog, m1], [kfb, cdd]]
+  for shaping in offers {
+    knitted = expand(Pattern { ..pattern, shaping })
+    if loops_made(knitted, role => role is :shaping) == 0 {
+      expect leaves_in(knitted) == leaves
+    } else {
+      expect leaves_in(knitted) > leaves
+      expect loops_made(knitted, role => role is :motif(_))
+        > loops_made(unshaped, role => role is :motif(_))
+    }
+  }
+}
+
+test "leaves that need no shaping are accepted, and only shaped to keep more of the motif" (
+  seed: u64,
+) {
+  var rng = random.new(seed)
+  for repeats in 1..=10 { expect_leaves_kept(edit rng, repeats) }
+}
+
+test "the same goes for two hundred leaves across" (seed: u64) {
+  var rng = random.new(seed)
+  expect_leaves_kept(edit rng, 200)
+}
