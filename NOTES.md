@@ -1,12 +1,6 @@
 # Notes
 
 ## Open questions about the spec
-- **Should the rows of a leaf be planned together?** They're planned one at a time, so the wrong
-  leaves may be kept, and knitting that would work is refused or gets needless shaping. Take the
-  motif `p p yo k yo p / p p k yo k yo k p / p p k k k k k p / p p ssk k k2tog p / p p sk2p p` on 12
-  loops, with widths 16, 20, 20, 16 and 8, and the first 4 loops finished in row 5. It's accepted
-  with no shaping stitches, but refused at row 1 if `k2tog` is offered. Pairs that narrow before
-  they widen often meet this too. The alternative is a search over which pairs to keep.
 - **Should a fabric be able to end partway up a leaf?** The leaf isn't begun. So widths that count
   it get shaping in its place, or are refused at its first row with no word about the leaf. The
   alternative is a refusal that says so, or an option to leave the leaf open.
@@ -24,12 +18,14 @@
 2. Each row comes out at the width that I asked for.
 3. A width is refused only if my stitches can't reach it from the row before, as that row was really
    worked, and I'm told which row it was.
-4. I never get half of a cable, or a motif's increase without its decrease.
+4. I never get half of a cable or a leaf, or a motif's increase without its decrease.
 5. The shaping is spread evenly, and the motif stays stacked on itself around it.
 6. Each loop hangs from the loops that its stitch really worked, crossed as the stitch says.
 7. The same knitting, repeated upward without shaping, is drawn the same each time, and the chart
    gets no wider.
 8. Each row of the chart shows all of that row's stitches, in order.
+9. Leaves that can be knitted without shaping are never refused, or lost to shaping, within the limit
+   that README.md gives.
 
 ## Other rules
 - The available stitches are the plain stitch and the pattern's list of shaping stitches. Half of a

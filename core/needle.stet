@@ -43,7 +43,7 @@ pub spec fn are_begun_before(slots: [Slot], row: Int) -> Bool {
   }
 }
 
-fn Opening.block(self, motif: Motif) -> read Block {
+pub fn Opening.block(self, motif: Motif) -> read Block {
   motif.block_at(@row, @column) else panic("a block is only begun where the motif has one")
 }
 
@@ -128,6 +128,22 @@ fn fill_gap(motif: Motif, edit gap: [Slot], before: Column, after: Column) {
   while seam < filled and not motif.is_seam((before + 1 + seam) % motif.width) { seam += 1 }
   number_from(motif, edit gap[..seam], before + 1)
   number_from(motif, edit gap[seam + left_over..], before + 1 + seam)
+}
+
+// Returns the tall blocks that start in a row and have all of their loops on the needle, in order.
+pub fn tall_openings(motif: Motif, row: Size, slots: [Slot]) -> List<Opening> {
+  var openings = List<Opening>()
+  for at, slot in slots {
+    column = slot.column else continue
+    block = motif.block_at(row, column) else continue
+    if block.rows.size == 1 { continue }
+    columns = slots[at..].first_items(block.width).map(other => other.column)
+    if columns == List<Column?>.filled_by(block.width, offset => column + offset) {
+      openings.push(Opening { row, at, column })
+    }
+  }
+
+  openings
 }
 
 // Returns where to find the block that this loop is inside, or that would start at it in a row.

@@ -11,6 +11,7 @@ import ./rules
 import ./set_aside { Fate, set_aside }
 import ./spacing { Choice, Site }
 import ./stitch { Stitch }
+import ./unshaped
 
 // A pattern's stitches, once they've been checked.
 type Planner {
@@ -63,13 +64,8 @@ pub fn plan_rows(pattern: Pattern) -> List<List<Action>> {
   rows
 }
 
-// What a row puts first: the usual balance of damage and even spacing, or else carrying on all the
-// tall blocks that have been begun, if it can.
-type Priority = balance | open_blocks
-
-// Adds the rows of the motif's next band. A row may give up a tall block to spare something else,
-// and only then does it show whether the other rows' widths needed that block. So before a width is
-// refused, the band is tried with no block given up by choice.
+// Adds the rows of the motif's next band. They're planned one at a time, which may begin the wrong
+// tall blocks. So if that ends in a refusal or in shaping, we look for blocks that need none.
 fn Planner.plan_band(
   self,
   pattern: Pattern,
@@ -85,22 +81,94 @@ fn Planner.plan_band(
   claim if fails Refusal.unreachable(refused) { refused.is_about(pattern) }
 
   start = rows.size
-  slots = @try_band(pattern, edit rows, slots, :balance) catch Refusal.unreachable(refused) {
+  plans = pattern.rows[start..]
+  var after = @plan_row_by_row(pattern, edit rows, slots) catch refusal {
+    left_out = unshaped.blocks_to_leave_out(@motif, start, plans, slots) else fail refusal
+    rows.truncate(start)
+    @try_band(pattern, edit rows, slots, :balance, left_out)
+  }
+
+  if @motif.band_height(start) > 1
+      and rows[start..].any(row => row.any(action => action is :work(_, :shaping)))
+      and unshaped.blocks_to_leave_out(@motif, start, plans, slots) is some(left_out) {
+    // The shaping isn't needed, so it has to do better than the band would if none were offered.
+    shaped = rows.split_off(start)
+    bare = Planner { ..self, shaping: [] }
+    after_bare = bare.plan_row_by_row(pattern, edit rows, slots) catch _ {
+      rows.truncate(start)
+      bare.try_band(pattern, edit rows, slots, :balance, left_out)
+    }
+
+    if keeps_more_of_motif(shaped, rows[start..]) {
+      rows.truncate(start)
+      rows.append(shaped)
+    } else {
+      after = after_bare
+    }
+  }
+
+  slots = after
+}
+
+// Says whether one way to work a band has more tall blocks than another, and more of the motif in
+// all. The blocks have to be alike, as they're counted by how much they change the rows' widths.
+fn keeps_more_of_motif(band: [List<Action>], other: [List<Action>]) -> Bool {
+  change_from_motif(band) > change_from_motif(other)
+    and loops_from_motif(band) > loops_from_motif(other)
+}
+
+fn change_from_motif(rows: [List<Action>]) -> Int {
+  rows.sum(row => sum_of_motif(row, stitch => stitch.change()).abs())
+}
+
+fn loops_from_motif(rows: [List<Action>]) -> Int {
+  rows.sum(row => sum_of_motif(row, stitch => stitch.produces))
+}
+
+fn sum_of_motif(row: [Action], amount: fn(Stitch) -> Int) -> Int {
+  row.sum(action => if action is :work(stitch, :motif(_)) { amount(stitch.value) } else { 0 })
+}
+
+// What a row puts first: the usual balance of damage and even spacing, or else carrying on all the
+// tall blocks that have been begun, if it can.
+type Priority = balance | open_blocks
+
+// Adds a band's rows, and returns the slots that they leave. A row may give up a tall block to
+// spare something else, and only then does it show whether the other rows' widths needed that
+// block. So before a width is refused, the band is tried with no block given up by choice.
+fn Planner.plan_row_by_row(
+  self,
+  pattern: Pattern,
+  edit rows: List<List<Action>>,
+  slots: [Slot],
+) -> List<Slot> {
+  proved require pattern == @pattern and is_on_track(pattern, rows, slots)
+  proved require has_whole_pairs(pattern, rows, slots)
+  claim if succeeds {
+    is_on_track(pattern, rows, result) and has_whole_pairs(pattern, rows, result)
+  }
+
+  claim old rows.size <= rows.size and rows[..old rows.size] == old rows
+  claim if fails Refusal.unreachable(refused) { refused.is_about(pattern) }
+
+  start = rows.size
+  @try_band(pattern, edit rows, slots, :balance) catch Refusal.unreachable(refused) {
     if @motif.band_height(start) == 1 { fail Refusal.unreachable(refused) }
     rows.truncate(start)
     @try_band(pattern, edit rows, slots, :open_blocks)
   }
 }
 
-// Adds a band's rows, and returns the slots that they leave. A tall block that's begun and can't be
-// completed would leave half of a pair in the fabric, so the band is planned again without it. Each
-// pass bars at least one more block, so the passes run out.
+// Adds a band's rows without the blocks that are barred, and returns the slots that they leave. A
+// tall block that's begun and can't be completed would leave half of a pair in the fabric, so the
+// band is planned again without it. Each pass bars at least one more block, so the passes run out.
 fn Planner.try_band(
   self,
   pattern: Pattern,
   edit rows: List<List<Action>>,
   slots: [Slot],
   priority: Priority,
+  take barred: Set<Opening> = Set(),
 ) -> List<Slot> {
   proved require pattern == @pattern and is_on_track(pattern, rows, slots)
   proved require has_whole_pairs(pattern, rows, slots)
@@ -113,7 +181,6 @@ fn Planner.try_band(
 
   start = rows.size
   end = min(start + @motif.band_height(start), pattern.rows.size)
-  var barred = Set<Opening>()
   loop {
     invariant rows == old rows
 

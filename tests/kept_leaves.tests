@@ -2,7 +2,7 @@
 
 import fabric { Hold, Pattern, RowPlan, Span, Stitch, expand }
 import /core/samples { cdd, k, k2tog, m1, p, ssk, yo }
-import ./helpers { pattern_of, written }
+import ./helpers { pattern_of, shaped, written }
 
 pub const leaf: List<List<Stitch>> = [
   [p, p, yo, k, yo, p],
@@ -50,4 +50,21 @@ test "the right leaf is kept of those that narrow first" {
     "p k k k p k k k k k",
     "p k yo k yo k hold hold hold hold hold hold",
   ]
+}
+
+test "a bind-off that would land on held loops decides which leaf is begun" {
+  var pattern = pattern_of(leaf, 12, [12, 14, 14, 10, 8])
+  pattern.shaping = offers[each(0..offers.size)]
+  pattern.rows[0].hold.push(Hold { from: 7, count: 2 })
+  pattern.rows[3].finish.push(Span { from: 7, count: 2 })
+  expect written(expand(pattern))[3] == "p p ssk k k2tog finish finish p k hold hold p k p"
+}
+
+test "shaping that isn't needed is used if it keeps more leaves, and more of the motif in all" {
+  rows = written(expand(shaped(narrowing, 12, [10, 10, 12])))
+  expect rows[0] == "p ssk m1 k k2tog p ssk m1 k k2tog"
+
+  // Here it could keep a third leaf, but would lose more loops of purls than it gained.
+  rows_of_two = written(expand(shaped(leaf, 12, [16, 20, 20, 16, 12])))
+  expect rows_of_two[0] == "p p yo k yo p p p k p p p yo k yo p"
 }

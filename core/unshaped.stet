@@ -1,0 +1,185 @@
+// Chooses which tall blocks to begin, so that a whole band can be worked with no shaping.
+//
+// Blocks are alike if they add or remove as many loops as each other in every row. The widths then
+// say how many to begin. It still matters which, since holds and finishes name positions, and each
+// block moves all the loops after it. But a loop's positions only depend on how many blocks come
+// before it, so the choices needn't be tried one by one.
+
+import ./motif { Block, Motif }
+import ./needle { Opening, Slot }
+import ./pattern { Hold, RowPlan }
+
+// In here, a row is counted from the first of the band.
+type Band {
+  motif: read Motif,
+  // The fabric's row in which the band begins, and the loops that it begins with.
+  start: Size,
+  slots: [Slot],
+  // Where a tall block could be begun, and how many loops each of them adds in each row.
+  openings: [Opening],
+  changes: [Int],
+  // There are fewer of these than changes if the fabric ends partway up the band.
+  plans: [RowPlan],
+}
+
+// Returns the tall blocks to leave out of the band that begins in row `start`, so that each of its
+// rows has its width and none of the others is cut short. Returns none if there's no way to do
+// that, and also if there are no blocks or they aren't alike.
+pub fn blocks_to_leave_out(
+  motif: Motif,
+  start: Size,
+  plans: [RowPlan],
+  slots: [Slot],
+) -> Set<Opening>? {
+  openings = needle.tall_openings(motif, start, slots)
+  changes = changes_from((try openings.first()).block(motif))
+  if openings.any(opening => changes_from(opening.block(motif)) != changes) { return none }
+
+  band = Band { motif, start, slots, openings, changes, plans: plans.first_items(changes.size) }
+  begun = try band.choose(try band.blocks_needed())
+  var left_out = Set<Opening>()
+  for index, opening in openings {
+    if begun[index + 1] == begun[index] { left_out.add(opening) }
+  }
+
+  left_out
+}
+
+fn changes_from(block: Block) -> List<Int> {
+  block.rows.map(strip => strip.produces - strip.consumes)
+}
+
+// Returns how many blocks give every row its width, if any number does.
+fn Band.blocks_needed(self) -> Size? {
+  var gains = List<Int>(), live = @slots.size
+  for row, plan in @plans {
+    if plan.hold.any(hold => hold.from + hold.count > live) { return none }
+    if plan.finish.any(span => span.from + span.count > live) { return none }
+    var held = @slots.count(slot => is_held(slot.resumes_at, @start + row))
+    for since, earlier in @plans[..=row] {
+      for hold in earlier.hold {
+        if is_held(end_of(hold, since), row) { held += hold.count }
+      }
+    }
+
+    gains.push(plan.width - (live - held - plan.finish.sum(span => span.count)))
+    live = plan.width + held
+  }
+
+  most = if @plans.size < @changes.size { 0 } else { @openings.size }
+  for count in 0..=most {
+    if gains == List.filled_by(gains.size, row => count * @changes[row]) { return count }
+  }
+
+  none
+}
+
+fn end_of(hold: Hold, row: Size) -> Int? { hold.rows.map(rows => row + rows) }
+
+fn is_held(resumes_at: Int?, row: Size) -> Bool {
+  if resumes_at is some(due) { row < due } else { true }
+}
+
+// Finds `count` blocks to begin. Returns how many come before each opening, and then their total.
+fn Band.choose(self, count: Size) -> List<Size>? {
+  latest = try @latest_openings(count)
+  if not @can_pass(0, @openings[0].at, 0) { return none }
+
+  // With `latest` to go by, the search only backs up where a loop would be set aside twice.
+  var begun: List<Size> = [0], dead_ends = Set<(Size, Size)>()
+  while begun.size <= @openings.size {
+    before = try begun.last()
+    index = begun.size - 1
+
+    // Where there's a choice, the blocks are spread along the row.
+    is_due = (2 * before + 1) * @openings.size <= 2 * (index + 1) * count
+    options: List<Size> = if is_due { [before + 1, before] } else { [before, before + 1] }
+    next = options.first_where(
+      after => after <= count
+        and (after == count or index < latest[after])
+        and not dead_ends.has((index + 1, after))
+        and @can_go_on(index, before, after)
+    )
+    if next is some(after) {
+      begun.push(after)
+    } else {
+      dead_ends.add((index, before))
+      begun.truncate(index)
+    }
+  }
+
+  begun
+}
+
+// For each of `count` blocks, returns the last opening that it could have and leave some for the
+// blocks after it.
+fn Band.latest_openings(self, count: Size) -> List<Size>? {
+  var latest = List<Size>.filled(count, 0), end = @openings.size
+  for before in reverse 0..count {
+    end = try @openings[..end].find_last_where(opening => @can_begin(opening, before))
+    latest[before] = end
+  }
+
+  latest
+}
+
+// Says whether the loops from one opening to the next can be worked, with this many blocks begun
+// before the opening and after it.
+fn Band.can_go_on(self, index: Size, before: Size, after: Size) -> Bool {
+  opening = @openings[index]
+  end = @openings.get(index + 1)?.at else @slots.size
+  if after == before { return @can_pass(opening.at, end, after) }
+  @can_begin(opening, before) and @can_pass(opening.at + opening.block(@motif).width, end, after)
+}
+
+// Says whether no row would hold or finish any of a block's loops.
+fn Band.can_begin(self, opening: Opening, blocks_before: Size) -> Bool {
+  block = opening.block(@motif)
+  taken = @slots[opening.at..opening.at + block.width]
+  if taken.any(slot => is_held(slot.resumes_at, @start)) { return false }
+
+  var position: Int = opening.at
+  for row, plan in @plans {
+    end = position + block.rows[row].consumes
+    if plan.hold.any(hold => hold.rows != 0 and overlap(hold.from, hold.count, position, end) > 0)
+        or plan.finish.any(span => overlap(span.from, span.count, position, end) > 0) {
+      return false
+    }
+
+    position = @position_after(row, position, blocks_before)
+  }
+
+  true
+}
+
+// Says whether these loops, which are in no tall block, are never set aside twice.
+fn Band.can_pass(self, from: Size, to: Size, blocks_before: Size) -> Bool {
+  for at in from..to {
+    var position: Int = at, resumes_at = @slots[at].resumes_at
+    for row, plan in @plans {
+      for hold in plan.hold {
+        if overlap(hold.from, hold.count, position, position + 1) == 0 { continue }
+        if is_held(resumes_at, @start + row) { return false }
+        resumes_at = end_of(hold, @start + row)
+      }
+
+      finishes = plan.finish.sum(span => overlap(span.from, span.count, position, position + 1))
+      if finishes + Int(is_held(resumes_at, @start + row)) > 1 { return false }
+      if finishes == 1 { break }
+      position = @position_after(row, position, blocks_before)
+    }
+  }
+
+  true
+}
+
+// Returns where a row leaves the loop that it finds at a position.
+fn Band.position_after(self, row: Size, position: Int, blocks_before: Size) -> Int {
+  finished = @plans[row].finish.sum(span => overlap(span.from, span.count, 0, position))
+  position + blocks_before * @changes[row] - finished
+}
+
+// Returns how many of the `count` positions that begin at `from` lie between `start` and `end`.
+fn overlap(from: Size, count: Size, start: Int, end: Int) -> Size {
+  max(min(from + count, end) - max(from, start), 0)
+}
