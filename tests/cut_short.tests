@@ -1,9 +1,11 @@
 // A refusal says so if the row needed a leaf that couldn't be completed.
 
 import fabric { Hold, Pattern, Span, expand }
-import /core/samples { m1 }
+import random { Rng }
+import /core/samples { k2tog, m1, p }
 import ./helpers { pattern_of }
 import ./kept_leaves { leaf }
+import ./unshaped_leaves { random_leaf }
 
 fn message_for(pattern: Pattern) -> Text {
   _ = expand(pattern) catch refusal { return "{refusal}" }
@@ -54,4 +56,57 @@ test "a later row that needed the leaves to close says so too" {
 test "a leaf that's dropped for another reason isn't called cut short" {
   expect message_for(pattern_of(leaf, 12, [18, 22, 22, 18, 14]))
     == "row 1: the stitches can't turn 12 loops into 18"
+}
+
+// Returns a pattern of random leaves at their own widths, whose second tier is cut short by its
+// end, holds or finishes. It comes with the first row that does so, and that tier's first row.
+fn cut_short(edit rng: Rng) -> (Pattern, Size, Size) {
+  stitches = random_leaf(edit rng)
+  (purls, repeats, height) = (rng.below(3), 1 + rng.below(6), stitches.size)
+  tier: List<Size> = stitches.map(stitch => repeats * (purls + stitch.produces))
+  motif = stitches.map(stitch => List.filled(purls, p) + [stitch])
+  var pattern = pattern_of(motif, tier[height - 1], tier + tier[..1 + rng.below(height)])
+  var earliest = pattern.rows.size
+  for row in reverse height + 1..pattern.rows.size {
+    // A whole tier has to be cut somewhere.
+    if rng.below(2) == 0 and row + 1 < 2 * height { continue }
+    loops = stitches[row - height].consumes
+    from = rng.below(repeats) * (purls + loops) + purls + rng.below(loops)
+    if rng.below(2) == 0 {
+      pattern.rows[row].hold.push(Hold { from, count: 1, rows: 1 })
+    } else {
+      pattern.rows[row].finish.push(Span { from, count: 1 })
+    }
+
+    earliest = row + 1
+  }
+
+  (pattern, earliest, height + 1)
+}
+
+test "a row that's just the motif is only refused with the row that cuts it short" (seed: u64) {
+  var rng = random.new(seed)
+  var (pattern, earliest, first) = cut_short(edit rng)
+  reason = " without a pair that's cut short at row {earliest}"
+  expect message_for(pattern).starts_with("row {first}: ")
+  expect message_for(pattern).ends_with(reason)
+
+  // Shaping may stand in for the leaves for a while.
+  pattern.shaping = [if rng.below(2) == 0 { m1 } else { k2tog }]
+  _ = expand(pattern) catch refusal {
+    if refusal is :unreachable(refused) and refused.row < earliest {
+      expect "{refusal}".ends_with(reason)
+    }
+
+    return
+  }
+}
+
+test "a row that no leaves could reach is refused with no word of them" (seed: u64) {
+  var rng = random.new(seed)
+  var (pattern, _, first) = cut_short(edit rng)
+  width = 10 * pattern.cast_on
+  pattern.rows[first - 1].width = width
+  expect message_for(pattern).starts_with("row {first}: ")
+  expect message_for(pattern).ends_with(" into {width}")
 }

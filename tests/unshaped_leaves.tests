@@ -7,7 +7,7 @@ import /core/samples { cdd, k, k2tog, kfb, m1, p }
 import ./helpers { written }
 
 // Returns a leaf that may widen or narrow in any row, with one stitch in each.
-fn random_leaf(edit rng: Rng) -> List<Stitch> {
+pub fn random_leaf(edit rng: Rng) -> List<Stitch> {
   width = 1 + rng.below(5)
   var sizes: List<Size> = [width]
   for _ in 0..=rng.below(4) {
