@@ -1,9 +1,6 @@
 # Notes
 
 ## Open questions about the spec
-- **Should a fabric be able to end partway up a leaf?** The leaf isn't begun. So widths that count
-  it get shaping in its place, or are refused at its first row with no word about the leaf. The
-  alternative is a refusal that says so, or an option to leave the leaf open.
 - **Should a bind-off in the middle of a row part the fabric?** The two sides are neighbors in the
   next row, so a decrease or a cable can join them, unless one side is held. That suits a
   buttonhole, but not a neckline.
@@ -50,6 +47,8 @@
 - A pair that spans rows is kept or dropped for all the rows until the motif is back to its first
   width. If the widths needed a pair that has to be dropped, the refusal names the row that needed
   it.
+- A refusal only speaks of a pair that's cut short if the pair was begun and then had to be left out.
+  One whose first row holds or finishes its loops is never begun.
 - Shaping may drop such a pair to spare something else, or to stay even. If that would get a width
   refused, it keeps the pairs that were begun, even if it then has to cut a cable or bunch up.
 - A row has two edges, so a motif doesn't wrap around for knitting in the round. Rows aren't

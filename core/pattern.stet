@@ -56,8 +56,15 @@ pub type Refusal =
 // A place on the needle at the start of a row.
 pub data Position { row: Size, at: Size }
 
-// `available` is how many loops the row had to work.
-pub data Unreachable { row: Size, available: Size, width: Size }
+pub data Unreachable {
+  row: Size,
+  // How many loops the row had to work.
+  available: Size,
+  width: Size,
+  // Set if the row could have reached its width with a pair that's cut short. It's the earliest row
+  // that holds or finishes such a pair's loops, or else the fabric's last row.
+  cut_short_at: Size? = none,
+}
 
 pub spec fn Unreachable.is_about(self, pattern: Pattern) -> Bool {
   pattern.rows.get(@row - 1) is some(plan) and plan.width == @width
@@ -69,13 +76,18 @@ Refusal is Shown {
       :bad_motif(fault) => "{fault}"
       :not_plain(name) => "the plain stitch {name} has to consume one loop and produce one"
       :not_shaping(name) => "the shaping stitch {name} neither increases nor decreases"
-      :unreachable(at) =>
-        "row {at.row}: the stitches can't turn {loops(at.available)} into {at.width.with_commas()}"
+      :unreachable(refused) => refused.message()
       :no_such_loop(place) => "row {place.row}: there's no loop at position {place.at}"
       :set_aside_twice(place) =>
         "row {place.row}: the loop at position {place.at} is already held or finished"
     }
   }
+}
+
+fn Unreachable.message(self) -> Text {
+  var text = "row {@row}: the stitches can't turn {loops(@available)} into {@width.with_commas()}"
+  if @cut_short_at is some(row) { text.add(" without a pair that's cut short at row {row}") }
+  text
 }
 
 fn loops(count: Size) -> Text { count.with_noun("loop", "loops") }

@@ -1,6 +1,6 @@
 // Chooses the stitches for each row.
 
-part planner_row, proofs/planner
+part planner_cut_short, planner_row, proofs/planner
 
 import ./motif { Motif }
 import ./needle { Opening, Slot }
@@ -180,17 +180,14 @@ fn Planner.try_band(
   claim if fails Refusal.unreachable(refused) { refused.is_about(pattern) }
 
   start = rows.size
-  end = min(start + @motif.band_height(start), pattern.rows.size)
+  height = @motif.band_height(start)
+  end = min(start + height, pattern.rows.size)
+  var cuts = List<CutShort>()
   loop {
     invariant rows == old rows
 
-    var current = copy slots, abandoned = Set<Opening>()
-    for opening in barred {
-      invariant needle.only_columns_differ(current, slots)
-
-      current[opening.at].barred_in = start
-    }
-
+    var current = with_bars(slots, barred), abandoned = Set<Opening>()
+    var cut_at: Size? = if end < start + height { end } else { none }
     prove needle.labels(@motif, current) == pairs.labels(slots.size, none)
     while rows.size < end and abandoned.is_empty() {
       invariant start <= rows.size and rows[..start] == old rows
@@ -207,9 +204,19 @@ fn Planner.try_band(
 
       // If this row cuts into a tall block, the rows below will change. So its width isn't judged.
       abandoned = blocks_set_aside(fates, current)
-      if not abandoned.is_empty() { break }
+      if not abandoned.is_empty() {
+        cut_at = rows.size + 1
+        break
+      }
 
-      planned = @plan_row(rows.size, plan.width, fates, current, priority)
+      planned = @plan_row(
+        rows.size, plan.width, fates, current, priority,
+      ) catch Refusal.unreachable(refused) {
+        plans = pattern.rows[start..=rows.size]
+        cut_short_at = @row_to_blame(start, plans, slots, priority, barred, cuts)
+        fail Refusal.unreachable(Unreachable { ..refused, cut_short_at })
+      }
+
       proof if planned.abandoned.is_empty() {
         pairs.add_row(pattern.motif, rows, planned.actions, planned.cut)
       }
@@ -228,7 +235,17 @@ fn Planner.try_band(
 
     rows.truncate(start)
     barred.add_all(abandoned)
+    if cut_at is some(row) { cuts.push(CutShort { row, blocks: abandoned }) }
   }
+}
+
+// Returns a copy of the slots in which these blocks can't be begun.
+fn with_bars(slots: [Slot], barred: Set<Opening>) -> List<Slot> {
+  claim needle.only_columns_differ(result, slots)
+
+  var marked = copy slots
+  for opening in barred { marked[opening.at].barred_in = opening.row }
+  marked
 }
 
 // Gives up the tall blocks that any of these loops are inside.

@@ -144,7 +144,6 @@ fn Planner.sites_to_work(self, row: Size, fates: [Fate], slots: [Slot]) -> List<
 // Holds and finishes loops up to the next one that's worked, and returns how many there were.
 fn PlannedRow.pass_over(edit self, fates: [Fate], slots: [Slot]) -> Size {
   proved require fates.size == slots.size
-  proved require every at, fate in fates { fate is :work or slots[at].inside is none }
   claim result <= fates.size and count_worked(fates[..result]) == 0
   claim result == fates.size or fates[result] is :work
   claim @goes_on_from(old self, fates[..result], slots[..result])
@@ -164,11 +163,16 @@ fn PlannedRow.pass_over(edit self, fates: [Fate], slots: [Slot]) -> Size {
       }
     }
 
-    // The loop is in no pair, so it has no label.
+    abandon(edit @abandoned, slots[at..=at])
+
+    // Unless that abandoned a pair, the loop has no label.
     spec piece = Piece.other(@actions[@actions.size - 1])
     spec kept = if fate is :hold { slots[at..=at] } else { slots[at..at] }
-    prove piece.takes(@row) == needle.labels(@planner.motif, slots[at..=at])
-    prove piece.leaves(@row) == needle.labels(@planner.motif, kept)
+    proof if @abandoned.is_empty() {
+      prove piece.takes(@row) == needle.labels(@planner.motif, slots[at..=at])
+      prove piece.leaves(@row) == needle.labels(@planner.motif, kept)
+    }
+
     @taken = proof_only(@taken + [slots[at]])
     @cut = proof_only(Cut { pieces: @cut.pieces + [piece] })
   }

@@ -72,5 +72,10 @@ test "a row that's out of reach above such shaping is the one that's refused" (s
   available = pattern.rows[last - 1].width
   width = 10 * available
   pattern.rows[last].width = width
-  expect expand(pattern) fails Refusal.unreachable(Unreachable { row: last + 1, available, width })
+  expect expand(pattern) fails Refusal.unreachable(Unreachable {
+    row: last + 1,
+    available,
+    width,
+    cut_short_at: none,
+  })
 }

@@ -193,6 +193,7 @@ test "a width is refused exactly when the stitches can't reach it" (seed: u64) {
         row: row + 1,
         available,
         width,
+        cut_short_at: none,
       })
     }
   }

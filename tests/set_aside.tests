@@ -47,6 +47,7 @@ test "no stitch reaches across a gap" {
     row: 1,
     available: 2,
     width: 1,
+    cut_short_at: none,
   })
 }
 
@@ -58,6 +59,7 @@ test "a width is judged against the row before as it was really worked" {
     row: 2,
     available: 6,
     width: 3,
+    cut_short_at: none,
   })
 
   expect written(knit([[k]], 7, [holding(3, 2, 1)])) == ["k2tog hold k2tog k2tog"]

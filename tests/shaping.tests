@@ -55,12 +55,14 @@ test "a row can halve or double, but no more" {
     row: 2,
     available: 8,
     width: 17,
+    cut_short_at: none,
   })
 
   expect expand(shaped([[c4]], 8, [7, 7, 3])) fails Refusal.unreachable(Unreachable {
     row: 3,
     available: 7,
     width: 3,
+    cut_short_at: none,
   })
 }
 

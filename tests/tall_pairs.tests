@@ -40,6 +40,7 @@ test "a leaf isn't begun if the fabric ends first" {
     row: 4,
     available: 2,
     width: 4,
+    cut_short_at: some(4),
   })
 }
 
@@ -48,6 +49,7 @@ test "a width that's out of reach partway up a leaf is refused with its own row"
     row: 2,
     available: 8,
     width: 9,
+    cut_short_at: none,
   })
 }
 
@@ -98,5 +100,5 @@ test "a decrease cuts a cable and not a leaf, if the widths can't do without the
   expect expand(Pattern {
     ..pattern_of(motif, 10, [14, 13, 30]),
     shaping: [k2tog],
-  }) fails Refusal.unreachable(Unreachable { row: 3, available: 13, width: 30 })
+  }) fails Refusal.unreachable(Unreachable { row: 3, available: 13, width: 30, cut_short_at: none })
 }

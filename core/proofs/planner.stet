@@ -33,11 +33,9 @@ spec fn PlannedRow.goes_on_from(self, before: PlannedRow, fates: [Fate], slots: 
     and rules.fates_in(@actions) == rules.fates_in(before.actions) + fates
 }
 
-// The loops that wait are the ones to be held, and no loop that's set aside is inside a tall block.
+// The loops that wait are the ones to be held.
 spec fn can_pass_over(row: Int, fates: [Fate], slots: [Slot]) -> Bool {
-  fates.size == slots.size and every at, fate in fates {
-    (fate is :hold) == slots[at].waits(row) and (fate is :work or slots[at].inside is none)
-  }
+  fates.size == slots.size and every at, fate in fates { (fate is :hold) == slots[at].waits(row) }
 }
 
 spec fn count_worked(fates: [Fate]) -> Int { fates.count(fate => fate is :work) }

@@ -1,0 +1,46 @@
+// Works out whether a row was refused for want of tall blocks that are cut short.
+
+part of planner
+
+// The blocks that one pass over a band gave up because a row holds or finishes their loops, or the
+// fabric ends in that row. It's counted from 1, as in a refusal.
+data CutShort { row: Size, blocks: Set<Opening> }
+
+// Takes the plans of a band up to the row that was refused, and its passes' cuts in order. Returns
+// the earliest row of a cut whose blocks would have let those rows reach their widths.
+fn Planner.row_to_blame(
+  self,
+  start: Size,
+  plans: [RowPlan],
+  slots: [Slot],
+  priority: Priority,
+  take barred: Set<Opening>,
+  cuts: [CutShort],
+) -> Size? {
+  // The cuts are undone one by one. Blocks that were barred for another reason stay out.
+  var earliest: Size? = none
+  for cut in reverse cuts {
+    barred = barred.difference(cut.blocks)
+    if earliest is some(row) and row <= cut.row { continue }
+    if @reaches_widths(start, plans, with_bars(slots, barred), priority) { earliest = cut.row }
+  }
+
+  earliest
+}
+
+// Says whether some rows could be worked if a block were allowed to be cut short.
+fn Planner.reaches_widths(
+  self,
+  start: Size,
+  plans: [RowPlan],
+  take slots: List<Slot>,
+  priority: Priority,
+) -> Bool {
+  for offset, plan in plans {
+    fates = set_aside(start + offset, plan, edit slots) catch _ { return false }
+    planned = @plan_row(start + offset, plan.width, fates, slots, priority) catch _ { return false }
+    slots = take planned.slots
+  }
+
+  true
+}
