@@ -1,8 +1,9 @@
 // Where the shaping goes in a row that has both increases and decreases.
 
 import fabric { Pattern, Row, Stitch, expand }
-import /core/samples { cdd, k, k2tog, m1 }
-import ./helpers { pattern_of }
+import random { Rng }
+import /core/samples { c4, cdd, k, k2tog, kfb, m1, p }
+import ./helpers { pattern_of, written }
 
 // A shaping stitch, and how many worked loops come before it.
 data Placed { stitch: Stitch, at: Size }
@@ -34,4 +35,52 @@ test "a double decrease and an increase each go in the middle of their own share
 test "a row of two kinds of decrease gives the double one a double share" {
   expect plain_row(60, 57, [cdd, k2tog])
     == [Placed { stitch: cdd, at: 19 }, Placed { stitch: k2tog, at: 49 }]
+}
+
+// Returns how far the worst of the stitches is from the middle of its share, rounded up. They get
+// shares in the order that they come, in proportion to the loops that they add or remove.
+fn furthest_from_middle(placed: [Placed], loops: Size) -> Int {
+  total = placed.sum(one => one.stitch.change().abs())
+  var furthest = 0, before = 0
+  for one in placed {
+    share = one.stitch.change().abs()
+    distance = (2 * one.at + one.stitch.consumes) * total - (2 * before + share) * loops
+    furthest = max(furthest, distance.abs().ceil_div(2 * total))
+    before += share
+  }
+
+  furthest
+}
+
+// Returns an increase and a decrease, and a change in width that neither can make alone.
+fn random_mix(edit rng: Rng) -> (List<Stitch>, Int) {
+  loop {
+    (adds, removes, consumes) = (1 + rng.below(5), 1 + rng.below(5), rng.below(3))
+    change = (1 + rng.below(6)) * adds - (1 + rng.below(6)) * removes
+    if change % (if change > 0 { adds } else { removes }) == 0 { continue }
+    var stitches: List<Stitch> = [
+      Stitch("increase", '+', consumes, consumes + adds),
+      Stitch("decrease", '-', removes + 1, 1),
+    ]
+    rng.shuffle(edit stitches)
+    return (stitches, change)
+  }
+}
+
+test "each stitch of a mixed row is in the middle of its share" (seed: u64) {
+  var rng = random.new(seed)
+  (stitches, change) = random_mix(edit rng)
+  loops = 150 + rng.below(150)
+  expect furthest_from_middle(plain_row(loops, loops + change, stitches), loops) <= 1
+}
+
+test "a mixed row spares the cables, and is otherwise within a repeat of even" (seed: u64) {
+  var rng = random.new(seed)
+  (shaping, change) = random_mix(edit rng)
+  (purls, repeats) = (6 + rng.below(3), 40 + rng.below(20))
+  loops = repeats * (purls + 4)
+  pattern = pattern_of([List.filled(purls, p) + [c4]], loops, [loops + change])
+  knitted = expand(Pattern { ..pattern, shaping })
+  expect written(knitted)[0].count("c4") == repeats
+  expect furthest_from_middle(shaping_in(knitted.rows[0]), loops) <= purls + 4
 }
