@@ -1,6 +1,10 @@
 # Notes
 
 ## Open questions about the spec
+- **How far may a stitch in a mixed row move to spare the motif?** The motif comes first, but only
+  as it does in other rows: up to about one repeat outside the stitch's share. So `cdd` and `kfb` on
+  144 loops of solid `c4` cut two cables, though side by side they would cut one. The alternative is
+  to spare the motif however much that bunches the shaping.
 - **Should a bind-off in the middle of a row part the fabric?** The two sides are neighbors in the
   next row, so a decrease or a cable can join them, unless one side is held. That suits a
   buttonhole, but not a neckline.
@@ -16,7 +20,8 @@
 3. A width is refused only if my stitches can't reach it from the row before, as that row was really
    worked, and I'm told which row it was.
 4. I never get half of a cable or a leaf, or a motif's increase without its decrease.
-5. The shaping is spread evenly, and the motif stays stacked on itself around it.
+5. The shaping is spread evenly along the row, even when increases and decreases are mixed, and the
+   motif stays stacked on itself around it.
 6. Each loop hangs from the loops that its stitch really worked, crossed as the stitch says.
 7. The same knitting, repeated upward without shaping, is drawn the same each time, and the chart
    gets no wider.

@@ -89,7 +89,7 @@ fn Planner.plan_band(
   }
 
   if @motif.band_height(start) > 1
-      and rows[start..].any(row => row.any(action => action is :work(_, :shaping)))
+      and rows[start..].any(row => not shaping_in(row).is_empty())
       and unshaped.blocks_to_leave_out(@motif, start, plans, slots) is some(left_out) {
     // The shaping isn't needed, so it has to do better than the band would if none were offered.
     shaped = rows.split_off(start)
@@ -108,6 +108,11 @@ fn Planner.plan_band(
   }
 
   slots = after
+}
+
+// Returns the change in width from each of a row's shaping stitches.
+fn shaping_in(row: [Action]) -> List<Int> {
+  row.filter_map(action => if action is :work(stitch, :shaping) { stitch.change() } else { none })
 }
 
 // Says whether one way to work a band has more tall blocks than another, and more of the motif in
@@ -132,6 +137,10 @@ fn sum_of_motif(row: [Action], amount: fn(Stitch) -> Int) -> Int {
 // What a row puts first: the usual balance of damage and even spacing, or else carrying on all the
 // tall blocks that have been begun, if it can.
 type Priority = balance | open_blocks
+
+// Passes are drafts until it's settled which tall blocks a band keeps. A draft doesn't share out
+// mixed rows, so that a band which ends up with none isn't swayed by those that were thrown away.
+data Approach { priority: Priority, is_draft: Bool }
 
 // Adds a band's rows, and returns the slots that they leave. A row may give up a tall block to
 // spare something else, and only then does it show whether the other rows' widths needed that
@@ -161,7 +170,7 @@ fn Planner.plan_row_by_row(
 
 // Adds a band's rows without the blocks that are barred, and returns the slots that they leave. A
 // tall block that's begun and can't be completed would leave half of a pair in the fabric, so the
-// band is planned again without it. Each pass bars at least one more block, so the passes run out.
+// band is planned again without it. Each pass but the last draft bars more blocks, so they run out.
 fn Planner.try_band(
   self,
   pattern: Pattern,
@@ -182,7 +191,7 @@ fn Planner.try_band(
   start = rows.size
   height = @motif.band_height(start)
   end = min(start + height, pattern.rows.size)
-  var cuts = List<CutShort>()
+  var cuts = List<CutShort>(), approach = Approach { priority, is_draft: height > 1 }
   loop {
     invariant rows == old rows
 
@@ -210,10 +219,10 @@ fn Planner.try_band(
       }
 
       planned = @plan_row(
-        rows.size, plan.width, fates, current, priority,
+        rows.size, plan.width, fates, current, approach,
       ) catch Refusal.unreachable(refused) {
         plans = pattern.rows[start..=rows.size]
-        cut_short_at = @row_to_blame(start, plans, slots, priority, barred, cuts)
+        cut_short_at = @row_to_blame(start, plans, slots, approach, barred, cuts)
         fail Refusal.unreachable(Unreachable { ..refused, cut_short_at })
       }
 
@@ -229,6 +238,12 @@ fn Planner.try_band(
     // The fabric may also end partway up a block.
     if abandoned.is_empty() { abandon(edit abandoned, current) }
     if abandoned.is_empty() {
+      if approach.is_draft and rows[start..].any(row => spacing.are_mixed(shaping_in(row))) {
+        approach.is_draft = false
+        rows.truncate(start)
+        continue
+      }
+
       prove needle.labels(@motif, current) == pairs.labels(current.size, none)
       return current
     }

@@ -13,7 +13,7 @@ fn Planner.row_to_blame(
   start: Size,
   plans: [RowPlan],
   slots: [Slot],
-  priority: Priority,
+  approach: Approach,
   take barred: Set<Opening>,
   cuts: [CutShort],
 ) -> Size? {
@@ -22,7 +22,7 @@ fn Planner.row_to_blame(
   for cut in reverse cuts {
     barred = barred.difference(cut.blocks)
     if earliest is some(row) and row <= cut.row { continue }
-    if @reaches_widths(start, plans, with_bars(slots, barred), priority) { earliest = cut.row }
+    if @reaches_widths(start, plans, with_bars(slots, barred), approach) { earliest = cut.row }
   }
 
   earliest
@@ -34,11 +34,11 @@ fn Planner.reaches_widths(
   start: Size,
   plans: [RowPlan],
   take slots: List<Slot>,
-  priority: Priority,
+  approach: Approach,
 ) -> Bool {
   for offset, plan in plans {
     fates = set_aside(start + offset, plan, edit slots) catch _ { return false }
-    planned = @plan_row(start + offset, plan.width, fates, slots, priority) catch _ { return false }
+    planned = @plan_row(start + offset, plan.width, fates, slots, approach) catch _ { return false }
     slots = take planned.slots
   }
 

@@ -38,7 +38,7 @@ fn Planner.plan_row(
   width: Size,
   fates: [Fate],
   slots: [Slot],
-  priority: Priority,
+  approach: Approach,
 ) -> PlannedRow {
   proved require can_pass_over(row, fates, slots)
   claim if succeeds {
@@ -52,7 +52,7 @@ fn Planner.plan_row(
   claim if fails Refusal.unreachable(refused) { refused.row == row + 1 and refused.width == width }
 
   sites = @sites_to_work(row, fates, slots)
-  choices = @choose(sites, width, priority)
+  choices = @choose(sites, width, approach)
     else fail Refusal.unreachable(Unreachable { row: row + 1, available: sites.size, width })
 
   var planned = PlannedRow { planner: proof_only(self), row: proof_only(row) }
@@ -85,20 +85,20 @@ fn Planner.plan_row(
 }
 
 // Returns choices that consume every site and produce `width` loops, or none if there aren't any.
-fn Planner.choose(self, sites: [Site], width: Size, priority: Priority) -> List<Choice>? {
+fn Planner.choose(self, sites: [Site], width: Size, approach: Approach) -> List<Choice>? {
   claim if result is some(choices) {
     spacing.progress(choices, sites, @shaping)
       == spacing.Progress { consumed: sites.size, produced: width }
   }
 
-  leeway = @motif.width
-  if priority is :open_blocks
-      and spacing.space_out(sites, @shaping, width, leeway, keeps_open_blocks: true)
+  (leeway, is_draft) = (@motif.width, approach.is_draft)
+  if approach.priority is :open_blocks
+      and spacing.space_out(sites, @shaping, width, leeway, keeps_open_blocks: true, is_draft)
         is some(choices) {
     return choices
   }
 
-  spacing.space_out(sites, @shaping, width, leeway)
+  spacing.space_out(sites, @shaping, width, leeway, keeps_open_blocks: false, is_draft)
 }
 
 // Describes the loops that a row works. Each stretch of them is described by itself, so that no

@@ -5,6 +5,9 @@
 // look for the cheapest path, much as a typesetter breaks a paragraph into lines. Even shaping
 // follows a straight line, so the search starts in a narrow band around that line. The band is only
 // widened when it has no path, until it's wide enough to show that there's none at all.
+//
+// Increases and decreases cancel out along that line, so it would draw them together. A row that
+// has both is searched again, for a path with as much shaping that gives each stitch its own share.
 
 import ./stitch { Stitch }
 
@@ -98,6 +101,8 @@ data Cost {
 
 Cost is Ordered
 
+data Path { choices: List<Choice>, cost: Cost }
+
 fn Cost.plus(self, other: Cost) -> Cost {
   Cost {
     damage: @damage + other.damage,
@@ -118,7 +123,13 @@ type Search {
   // The change in width from each block that makes one and may be dropped, and from all the others.
   block_changes: List<Int>,
   kept_change: Int,
+  // Set once the row is known to mix increases and decreases.
+  shares: Shares? = none,
 }
+
+// How many loops a mixed row's shaping adds and removes in all, and how many loops outside its
+// share a stitch may be.
+data Shares { total: Int, leeway: Size }
 
 fn Search.new(
   sites: [Site],
@@ -173,12 +184,14 @@ spec fn Layer.leads_on(self, at: Int, moves: [Move], layers: [Layer]) -> Bool {
 
 // Returns choices that consume every site and produce `width` loops, or none if there aren't any.
 // To spare the motif, a shaping stitch may stray about `leeway` loops outside its share of the row.
+// A draft doesn't share out a mixed row.
 pub fn space_out(
   sites: [Site],
   stitches: [Frozen<Stitch>],
   width: Size,
   leeway: Size,
   keeps_open_blocks: Bool = false,
+  is_draft: Bool = false,
 ) -> List<Choice>? {
   claim if result is some(choices) {
     progress(choices, sites, stitches) == Progress { consumed: sites.size, produced: width }
@@ -196,10 +209,41 @@ pub fn space_out(
   widest = (2 * (change + dropped) + largest * largest) * sites.size
   var band = max(largest * sites.size + change * leeway, search.largest_swerve())
   loop {
-    if search.cheapest_path(band) is some(choices) { return choices }
+    if search.cheapest_path(band) is some(path) {
+      if is_draft or not are_mixed(search.changes_in(path)) { return path.choices }
+      return search.share_out(Shares { total: path.cost.shaped, leeway }, band)
+    }
+
     if band >= widest { return none }
     band *= 2
   }
+}
+
+// Says whether the changes that a row's shaping stitches make include an increase and a decrease.
+pub fn are_mixed(changes: [Int]) -> Bool {
+  changes.any(change => change > 0) and changes.any(change => change < 0)
+}
+
+fn Search.changes_in(self, path: Path) -> List<Int> {
+  path.choices.filter_map(choice => {
+    :shaping(index) = choice else return none
+    @stitches[index].change()
+  })
+}
+
+// Spaces a mixed row, whose cheapest path in `band` is known to have the shares' total.
+fn Search.share_out(self, shares: Shares, band: Int) -> List<Choice> {
+  claim progress(result, @sites, @stitches) == Progress { consumed: @sites.size, produced: @width }
+
+  // Even shares can take a path further from the line, by less than one more stitch.
+  if Search { ..self, shares }.cheapest_path(band + @largest_change() * @sites.size) is some(path)
+      and path.cost.shaped == shares.total {
+    return path.choices
+  }
+
+  // There's no room for the stitches near their shares, so they go as near as they can.
+  anywhere = Search { ..self, shares: Shares { ..shares, leeway: @sites.size } }
+  (anywhere.cheapest_path(band) else panic("this band had a path before")).choices
 }
 
 // Returns how many loops the shaping has to add, if every block is kept.
@@ -256,9 +300,10 @@ fn Search.is_plausible(self) -> Bool {
 }
 
 // Works back from the end of the row, finding the cheapest way to finish from each point.
-fn Search.cheapest_path(self, band: Int) -> List<Choice>? {
-  claim if result is some(choices) {
-    progress(choices, @sites, @stitches) == Progress { consumed: @sites.size, produced: @width }
+fn Search.cheapest_path(self, band: Int) -> Path? {
+  claim if result is some(path) {
+    progress(path.choices, @sites, @stitches)
+      == Progress { consumed: @sites.size, produced: @width }
   }
 
   count = @sites.size
@@ -278,7 +323,7 @@ fn Search.cheapest_path(self, band: Int) -> List<Choice>? {
     if at + longest <= count { layers[at + longest].costs = [] }
   }
 
-  if layers[0].cost_from(0) is none { return none }
+  cost = try layers[0].cost_from(0)
   var choices = List<Choice>(), consumed = 0, produced = 0
   while consumed < count {
     invariant 0 <= consumed <= count and layers[consumed].has_path(produced)
@@ -293,7 +338,7 @@ fn Search.cheapest_path(self, band: Int) -> List<Choice>? {
     produced += move.counts.produces
   }
 
-  choices
+  Path { choices, cost }
 }
 
 fn Search.longest_move(self) -> Size {
@@ -326,7 +371,12 @@ fn Search.layer_at(self, at: Size, band: Int, layers: [Layer]) -> Layer {
       next = layers[at + move.counts.consumes]
       rest = next.cost_from(produced + move.counts.produces) else continue
       var cost = rest.plus(move.cost)
-      cost.unevenness += @unevenness(at, produced, move)
+      cost.unevenness += if @shares is some(shares) {
+        @mixed_unevenness(at, move, shares, rest.shaped) else continue
+      } else {
+        @unevenness(at, produced, move)
+      }
+
       if best is some(other) and other <= cost { continue }
       best = cost
       best_move = index
@@ -349,9 +399,29 @@ fn Search.unevenness(self, at: Size, produced: Int, move: Move) -> i128 {
   before = produced - @unshaped[at]
   after = produced + move.counts.produces - @unshaped[end]
   if before == after { return 0 }
-  middle = if move.then is none { at + end } else { 2 * end }
-  distance = i128((before + after) * @sites.size - @change() * middle)
+  distance = i128((before + after) * @sites.size - @change() * move.doubled_middle(at))
   distance * distance * (after - before).abs()
+}
+
+// Measures how far a move's shaping is from the middle of its share, or returns none if it's too
+// far outside it. The shaping after the move adds and removes `later` loops, which says where the
+// share ends. Positions are scaled by the total, so that they're whole.
+fn Search.mixed_unevenness(self, at: Size, move: Move, shares: Shares, later: Int) -> i128? {
+  share = move.cost.shaped
+  if share == 0 { return 0 }
+  end = (shares.total - later) * @sites.size
+  start = end - share * @sites.size
+  is_near = (at + move.counts.consumes + shares.leeway) * shares.total >= start
+    and (at - shares.leeway) * shares.total <= end
+  if not is_near { return none }
+  distance = i128(start + end - move.doubled_middle(at) * shares.total)
+  distance * distance * share
+}
+
+// Returns twice the position of the middle of the move's shaping, if the move starts at `at`.
+fn Move.doubled_middle(self, at: Size) -> Int {
+  end = at + @counts.consumes
+  if @then is none { at + end } else { 2 * end }
 }
 
 // Says whether a move's choices fit at a site, and add up to its counts.

@@ -1,9 +1,10 @@
 // Where the shaping goes in a row that has both increases and decreases.
 
-import fabric { Pattern, Row, Stitch, expand }
+import fabric { Hold, Pattern, Row, Stitch, expand }
 import random { Rng }
 import /core/samples { c4, cdd, k, k2tog, kfb, m1, p }
 import ./helpers { pattern_of, written }
+import ./kept_leaves { leaf }
 
 // A shaping stitch, and how many worked loops come before it.
 data Placed { stitch: Stitch, at: Size }
@@ -83,4 +84,32 @@ test "a mixed row spares the cables, and is otherwise within a repeat of even" (
   knitted = expand(Pattern { ..pattern, shaping })
   expect written(knitted)[0].count("c4") == repeats
   expect furthest_from_middle(shaping_in(knitted.rows[0]), loops) <= purls + 4
+}
+
+test "the shares come in whichever order spares the motif" {
+  // Only the last three loops have room for the decrease.
+  pattern = Pattern { ..pattern_of([[c4]], 63, [62]), shaping: [cdd, m1] }
+  expect written(expand(pattern)) == ["c4 c4 c4 m1 " + "c4 ".repeat(12) + "cdd"]
+}
+
+test "mixed stitches don't crowd into one cable to spare another" {
+  pattern = Pattern { ..pattern_of([[c4]], 144, [143]), shaping: [cdd, kfb] }
+  placed = shaping_in(expand(pattern).rows[0])
+  expect placed.size == 2
+  share_ends = 48 * placed[0].stitch.change().abs()
+  expect placed[0].at <= share_ends + 4
+    and placed[1].at + placed[1].stitch.consumes >= share_ends - 4
+}
+
+test "mixed stitches go as near their shares as gaps in the row allow" {
+  // Both decreases have to go in the first six loops, since the others are held apart in twos.
+  var pattern = Pattern { ..pattern_of([[k]], 27, [17]), shaping: [cdd, m1] }
+  for from in 6..27 by 3 { pattern.rows[0].hold.push(Hold { from, count: 1 }) }
+  expect shaping_in(expand(pattern).rows[0]).map(one => one.at) == [0, 3, 18]
+}
+
+test "leaves whose rows end up unmixed aren't moved by a mixed row that was tried" {
+  shaping: List<Stitch> = [Stitch("5 into 1", 'a', 5, 1), m1]
+  rows = written(expand(Pattern { ..pattern_of(leaf, 20, [28, 38, 38, 28, 18]), shaping }))
+  expect rows[0] == "p p k p p m1 p yo k yo p p p yo k yo p p p k m1 p p p yo k yo p"
 }
