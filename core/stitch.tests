@@ -27,3 +27,27 @@ test "a stitch that makes no sense is refused" {
 
 expect "{BadStitch { name: "c4", reason: :unused_loop }}"
   == "the stitch c4 consumes a loop that nothing hangs from"
+
+// Defines a knit stitch in each of the ways that there are.
+fn knit_drawn_as(symbol: Char) -> Stitch {
+  match each(0..3) {
+    0 => Stitch("k", symbol, 1, 1)
+    1 => Stitch.cable("k", symbol, [0])
+    else => Stitch.wired("k", symbol, 1, [[0]])
+  }
+}
+
+fn message_for(symbol: Char) -> Text {
+  _ = knit_drawn_as(symbol) catch fault { return "{fault}" }
+  "accepted"
+}
+
+test "a stitch can't be drawn as a blank, or as a held or finished loop" {
+  expect message_for(each(' ', '\u{a0}', '\u{3000}', '~', '='))
+    == "the stitch k has a symbol that the chart keeps for itself"
+}
+
+test "a dot is a good symbol, and a tab is one that can't be printed" {
+  expect message_for('.') == "accepted"
+  expect message_for('\t') == "the stitch k has a symbol that can't be printed"
+}
