@@ -301,6 +301,11 @@ Chart is Shown {
 }
 
 pub fn Cell.symbol(self) -> Char {
+  // A stitch is never mistaken for another kind of cell, and nor are those for each other.
+  claim result.is_space() == (self is :no_stitch)
+  claim (result == '~') == (self is :held)
+  claim (result == '=') == (self is :finished)
+
   match self {
     :no_stitch => ' '
     :stitch(stitch) => stitch.symbol
