@@ -10,8 +10,6 @@
   buttonhole, but not a neckline.
 - **Should a chart share columns when shaping goes back and forth?** Each loop keeps its column, so
   100 rows that alternate between 130 and 100 loops get a chart of 1,110 columns.
-- **Should a stitch's symbol be allowed to be a blank, `~` or `=`?** It is, and the printed chart
-  then can't be told from one with no stitch there, or a held or finished loop.
 
 ## Rules that must always hold
 1. No loop is lost or used twice. Each row consumes exactly the loops that the row before left, in
@@ -59,8 +57,7 @@
 - A row has two edges, so a motif doesn't wrap around for knitting in the round. Rows aren't
   reversed or reworded for the wrong side of flat knitting.
 - A chart keeps each loop in one column, so it's wider than the fabric if shaping adds loops in one
-  place and removes them in another. It uses `~` for held, `=` for finished and a blank for no
-  stitch.
+  place and removes them in another.
 - A leaf, or a pair with a dropped stitch, gives its loops back in the columns that it took them
   from. Each of its rows is centered on the one below. If that would leave it off to one side, one
   row steps sideways: the one where that bends cables the least, then other stitches, and then the

@@ -12,6 +12,7 @@ pub type Stitch {
   // For each loop that's produced, the consumed loops that it hangs from. None means all of them.
   wiring: List<List<Size>>?,
 } where consumes + produces > 0
+  claim not is_reserved(@symbol)
 
 Stitch is Equal
 
@@ -23,6 +24,7 @@ pub table StitchFault | explanation: Str {
   unknown_loop        | "hangs a loop from one that it doesn't consume"
   repeated_loop       | "hangs a loop from the same loop twice"
   unused_loop         | "consumes a loop that nothing hangs from"
+  reserved_symbol     | "has a symbol that the chart keeps for itself"
 }
 
 BadStitch is Shown {
@@ -47,8 +49,12 @@ pub fn Stitch.new(name: Str, symbol: Char, consumes: Size, produces: Size) -> St
     fail BadStitch { name, reason: :invisible_symbol }
   }
 
+  if is_reserved(symbol) { fail BadStitch { name, reason: :reserved_symbol } }
   Stitch { name, symbol, consumes, produces, wiring: none }
 }
+
+// The chart draws these for no stitch, a held loop and a finished one.
+fn is_reserved(symbol: Char) -> Bool { symbol.is_space() or symbol is '~' | '=' }
 
 // Defines a stitch that reorders its loops. New loop i hangs from consumed loop `order[i]`, so two
 // loops crossing two others is [2, 3, 0, 1].
