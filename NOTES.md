@@ -5,11 +5,6 @@
   as it does in other rows: up to about one repeat outside the stitch's share. So `cdd` and `kfb` on
   144 loops of solid `c4` cut two cables, though side by side they would cut one. The alternative is
   to spare the motif however much that bunches the shaping.
-- **Should a bind-off in the middle of a row part the fabric?** The two sides are neighbors in the
-  next row, so a decrease or a cable can join them, unless one side is held. That suits a
-  buttonhole, but not a neckline.
-- **Should a chart share columns when shaping goes back and forth?** Each loop keeps its column, so
-  100 rows that alternate between 130 and 100 loops get a chart of 1,110 columns.
 
 ## Rules that must always hold
 1. No loop is lost or used twice. Each row consumes exactly the loops that the row before left, in
@@ -43,8 +38,7 @@
   can be.
 - Increases and decreases are mixed in one row only if that reaches the width or spares the motif.
 - A part of a repeat keeps its whole pairs, cables and single stitches. Only the rest become plain.
-- No stitch or pair reaches across loops that the row holds or finishes. In the row after loops are
-  finished, those on either side are neighbors.
+- No stitch or pair reaches across loops that the row holds or finishes.
 - A loop that's held can't be held again or finished until its hold ends.
 - The motif moves up one row with each row of the fabric, so held loops miss those rows.
 - A pair that spans rows is kept or dropped for all the rows until the motif is back to its first
@@ -56,8 +50,6 @@
   refused, it keeps the pairs that were begun, even if it then has to cut a cable or bunch up.
 - A row has two edges, so a motif doesn't wrap around for knitting in the round. Rows aren't
   reversed or reworded for the wrong side of flat knitting.
-- A chart keeps each loop in one column, so it's wider than the fabric if shaping adds loops in one
-  place and removes them in another.
 - A leaf, or a pair with a dropped stitch, gives its loops back in the columns that it took them
   from. Each of its rows is centered on the one below. If that would leave it off to one side, one
   row steps sideways: the one where that bends cables the least, then other stitches, and then the
