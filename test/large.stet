@@ -1,6 +1,6 @@
 // Knits far more than a real blanket has, to show that the time stays in step with the size.
 
-import fabric { Pattern, Stitch, chart, expand, widths }
+import fabric { Pattern, Span, Stitch, chart, expand, widths }
 
 const k = Stitch("k", '|', consumes: 1, produces: 1)
 const p = Stitch("p", '-', consumes: 1, produces: 1)
@@ -35,7 +35,38 @@ fn charts_leaves() -> Bool {
   rows.size == 1000 and rows.all(row => row.size == 1500)
 }
 
+// Says whether 25,000 leaves across get an armhole at the far edge, with no shaping.
+fn keeps_leaves() -> Bool {
+  var rows = widths([98_000, 98_000, 48_000])
+  rows[2].finish.push(Span { from: 96_000, count: 2000 })
+  knitted = expand(Pattern {
+    motif: [[p, yo, k, yo], [p, k, k, k], [p, cdd]],
+    plain: k,
+    shaping: [k2tog],
+    cast_on: 50_000,
+    rows,
+  })
+
+  knitted.rows.all(row => shaping_in(row) == 0)
+}
+
+// Says whether a row of 100,000 loops loses an odd number with double decreases and one increase.
+fn mixes_shaping() -> Bool {
+  rows = widths([90_001])
+  knitted = expand(Pattern { motif: [[k]], plain: k, shaping: [cdd, m1], cast_on: 100_000, rows })
+  shaping_in(knitted.rows[0]) == 5001
+}
+
+fn shaping_in(row: fabric.Row) -> Size {
+  row.steps.count(step => step.action is :work(_, :shaping))
+}
+
 fn main() -> u8 {
+  if not keeps_leaves() or not mixes_shaping() {
+    Log.line("a very wide fabric got the wrong amount of shaping")
+    return 1
+  }
+
   if not charts_leaves() {
     Log.line("a large fabric of leaves got a chart of the wrong size")
     return 1
