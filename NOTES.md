@@ -19,8 +19,8 @@
 7. The same knitting, repeated upward without shaping, is drawn the same each time, and the chart
    gets no wider.
 8. Each row of the chart shows all of that row's stitches, in order.
-9. Leaves that can be knitted without shaping are never refused, or lost to shaping, within the limit
-   that README.md gives.
+9. Leaves that can be knitted without shaping are never refused, or lost to shaping, within the
+   limit that README.md gives.
 
 ## Other rules
 - The available stitches are the plain stitch and the pattern's list of shaping stitches. Half of a
@@ -44,8 +44,8 @@
 - A pair that spans rows is kept or dropped for all the rows until the motif is back to its first
   width. If the widths needed a pair that has to be dropped, the refusal names the row that needed
   it.
-- A refusal only speaks of a pair that's cut short if the pair was begun and then had to be left out.
-  One whose first row holds or finishes its loops is never begun.
+- A refusal only speaks of a pair that's cut short if the pair was begun and then had to be left
+  out. One whose first row holds or finishes its loops is never begun.
 - Shaping may drop such a pair to spare something else, or to stay even. If that would get a width
   refused, it keeps the pairs that were begun, even if it then has to cut a cable or bunch up.
 - A row has two edges, so a motif doesn't wrap around for knitting in the round. Rows aren't
