@@ -211,7 +211,7 @@ pub fn space_out(
   loop {
     if search.cheapest_path(band) is some(path) {
       if is_draft or not are_mixed(search.changes_in(path)) { return path.choices }
-      return search.share_out(Shares { total: path.cost.shaped, leeway }, band)
+      return search.share_out(path.cost, band, leeway)
     }
 
     if band >= widest { return none }
@@ -231,13 +231,16 @@ fn Search.changes_in(self, path: Path) -> List<Int> {
   })
 }
 
-// Spaces a mixed row, whose cheapest path in `band` is known to have the shares' total.
-fn Search.share_out(self, shares: Shares, band: Int) -> List<Choice> {
+// Spaces a mixed row, whose cheapest path in `band` is known to have this cost.
+fn Search.share_out(self, cost: Cost, band: Int, leeway: Size) -> List<Choice> {
   claim progress(result, @sites, @stitches) == Progress { consumed: @sites.size, produced: @width }
 
-  // Even shares can take a path further from the line, by less than one more stitch.
+  // Even shares can take a path further from the line, by less than one more stitch. The leeway is
+  // a limit on sparing figures, so in a row with none it mustn't rule out a favorite stitch.
+  shares = Shares { total: cost.shaped, leeway }
   if Search { ..self, shares }.cheapest_path(band + @largest_change() * @sites.size) is some(path)
-      and path.cost.shaped == shares.total {
+      and path.cost.shaped == cost.shaped
+      and (path.cost.reluctance <= cost.reluctance or @sites.any(site => site.is_needed)) {
     return path.choices
   }
 

@@ -58,6 +58,16 @@ test "a wide stitch isn't passed over for one that's later in the list, or that 
     and (text.count("a"), text.count("b"), text.count("W")) == (0, 1, 15)
 }
 
+test "a mixed row keeps a wide favorite, though that pushes the others from their shares" {
+  stitches = [
+    Stitch("1 into 4", 'a', 1, 4),
+    Stitch("6 into 5", 'b', 6, 5),
+    Stitch("3 into 2", 'c', 3, 2),
+  ]
+  expect spaced(open_row(15), stitches, 35) is some(text)
+    and (text.count("a"), text.count("b"), text.count("c")) == (7, 1, 0)
+}
+
 test "an increase that consumes nothing needs a stitch to stand beside" {
   expect spaced(open_row(3), [m1], 6) == ".M.M.M"
   expect spaced(open_row(3), [m1], 7) is none
