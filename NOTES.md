@@ -1,10 +1,10 @@
 # Notes
 
 ## Open questions about the spec
-- **How far may a stitch in a mixed row move to spare the motif?** The motif comes first, but only
-  as it does in other rows: up to about one repeat outside the stitch's share. So `cdd` and `kfb` on
-  144 loops of solid `c4` cut two cables, though side by side they would cut one. The alternative is
-  to spare the motif however much that bunches the shaping.
+- **Should shaping spare a cable or lace that's partly under an edge?** It doesn't, since the loops
+  between the edges are worked as a whole row, and under a selvedge that cable may never be worked.
+  So shaping may cut one that a later row's edge would have left free. The alternative is to look
+  ahead at the later rows' edges.
 
 ## Rules that must always hold
 1. No loop is lost or used twice. Each row consumes exactly the loops that the row before left, in
@@ -13,42 +13,51 @@
 3. A width is refused only if my stitches can't reach it from the row before, as that row was really
    worked, and I'm told which row it was.
 4. I never get half of a cable or a leaf, or a motif's increase without its decrease.
-5. The shaping is spread evenly along the row, even when increases and decreases are mixed, and the
-   motif stays stacked on itself around it.
+5. The shaping is spread evenly between the row's edges, even when increases and decreases are
+   mixed. The motif stays stacked on itself around it, however the edges move.
 6. Each loop hangs from the loops that its stitch really worked, crossed as the stitch says.
 7. The same knitting, repeated upward without shaping, is drawn the same each time, and the chart
-   gets no wider.
+   gets no wider. Edges that keep their width don't stop that.
 8. Each row of the chart shows all of that row's stitches, in order.
 9. Leaves that can be knitted without shaping are never refused, or lost to shaping, within the
-   limit that README.md gives.
+   limit that README.md gives. Edges don't count as shaping.
+10. Each edge is worked exactly as I gave it, on the outermost loops that its row works.
 
 ## Other rules
-- The available stitches are the plain stitch and the pattern's list of shaping stitches. Half of a
-  motif's pair is never borrowed for shaping.
+- The available stitches are the plain stitch and the pattern's list of shaping stitches. An edge's
+  stitch, or half of a motif's pair, is never borrowed for shaping.
 - Pairs are found, and not marked. A pair is the smallest piece of the motif that gives back as many
   loops as it took. A motif with an increase that nothing pays for is refused.
 - An intact motif wins over even spacing, up to a point. Shaping moves aside to spare lace or a
   cable, but not so far that it bunches up in one part of the row.
 - A cable or lace is spared even while some of its loops are held, or are inside a leaf. It isn't if
-  one of them is finished or held to the end.
+  one of them is finished, held to the end, or taken by that row's edge.
 - A shaping increase that consumes no loop follows a plain or motif stitch, one to each. So "make
-  one" can at most double a row, and can't start a row from nothing.
+  one" can at most double the loops between the edges, and can't start a row from nothing.
 - Of the ways that don't bunch up, shaping first spares the motif, then adds and removes as few
   loops as it can, then prefers the stitches that are listed first, and then is as even as it
   can be.
 - Increases and decreases are mixed in one row only if that reaches the width or spares the motif.
 - A part of a repeat keeps its whole pairs, cables and single stitches. Only the rest become plain.
 - No stitch or pair reaches across loops that the row holds or finishes.
+- A whole edge lies on loops that are side by side, so a held or finished loop can't come between
+  two of its stitches either. One that consumes nothing goes right beside the outermost worked loop.
+- Alignment counts from the ends of the cast-on, even if the first row holds or finishes loops
+  there. If that row works no loops, it has no edges, so none are left out.
+- An edge's loop that takes the place of a spare one, which shaping added, is spare too. Its extra
+  loops count on from the nearest loop further in that has a place in the motif.
 - A loop that's held can't be held again or finished until its hold ends.
 - The motif moves up one row with each row of the fabric, so held loops miss those rows.
 - A pair that spans rows is kept or dropped for all the rows until the motif is back to its first
   width. If the widths needed a pair that has to be dropped, the refusal names the row that needed
   it.
 - A refusal only speaks of a pair that's cut short if the pair was begun and then had to be left
-  out. One whose first row holds or finishes its loops is never begun.
+  out. One whose first row holds or finishes its loops, or gives them to an edge, is never begun.
+- A row that has no room for its edges is refused for that, as it is for a bad hold, even if those
+  edges would also cut short a leaf that an earlier row needed.
 - Shaping may drop such a pair to spare something else, or to stay even. If that would get a width
   refused, it keeps the pairs that were begun, even if it then has to cut a cable or bunch up.
-- A row has two edges, so a motif doesn't wrap around for knitting in the round. Rows aren't
+- A row has two ends, so a motif doesn't wrap around for knitting in the round. Rows aren't
   reversed or reworded for the wrong side of flat knitting.
 - A leaf, or a pair with a dropped stitch, gives its loops back in the columns that it took them
   from. Each of its rows is centered on the one below. If that would leave it off to one side, one
@@ -56,3 +65,6 @@
   lowest.
 - So a cable that a pair carries across the row, as in `drop c4 yo`, is drawn a step to the side of
   its loops, as it is in `k2tog c4 yo`. It couldn't both follow them and repeat.
+- In the chart, an edge's cells and its new loops both line up with its inner end. So if it drops a
+  stitch, the next row closes up over that cell. Held and finished loops don't move, so an edge that
+  steps away from them leaves blanks, and one that steps toward them adds columns.
