@@ -25,6 +25,7 @@ pub type Row = network.Row
 pub type Step = network.Step
 pub type Action = network.Action
 pub type Role = network.Role
+pub type Side = network.Side
 pub type Loop = network.Loop
 pub type LoopId = network.LoopId
 pub type Chart = charts.Chart

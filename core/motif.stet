@@ -130,7 +130,7 @@ pub fn Motif.new(stitches: [List<Stitch>]) -> Motif fails BadMotif {
   Motif { width, band_heights, blocks, figure_widths, seams, written: proof_only(stitches) }
 }
 
-fn strip_of(stitches: [Stitch]) -> Strip {
+pub fn strip_of(stitches: [Stitch]) -> Strip {
   claim result.written() == stitches
 
   var strip = Strip {}

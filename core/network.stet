@@ -10,9 +10,13 @@ pub type LoopId = Size
 // nothing, like a yarn over.
 pub data Loop { row: Size, parents: List<LoopId> }
 
-// Why a stitch is where it is: it's part of the motif, it stands in for the motif, or it changes
-// the width. Those of a row's motif stitches that are kept or dropped together share a number.
-pub type Role = motif(Size) | plain | shaping
+// Why a stitch is where it is: it's part of the motif, it stands in for the motif, it changes the
+// width, or it's in an edge. Those of a row's motif stitches that are kept or dropped together
+// share a number.
+pub type Role = motif(Size) | plain | shaping | edge(Side)
+
+// A row is worked from its right side to its left.
+pub type Side = right | left
 
 // What's done with the next loops on the needle. Holding and finishing each take one loop.
 pub type Action = work(Frozen<Stitch>, Role) | hold | finish

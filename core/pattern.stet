@@ -13,14 +13,25 @@ pub data Pattern {
   cast_on: Size,
   rows: List<RowPlan>,
   alignment: Alignment = :start,
+  // The usual edges, such as a selvedge, for the rows that don't give their own. Each is read from
+  // the right, like the motif.
+  right_edge: List<Stitch> = [],
+  left_edge: List<Stitch> = [],
 }
 
 // Whether the first repeat begins at the first loop, or the whole repeats sit in the middle with a
 // part of one on each side.
 pub type Alignment = start | center
 
-// `width` is how many loops the row should produce, which doesn't count the ones that are held.
-pub data RowPlan { width: Size, hold: List<Hold> = [], finish: List<Span> = [] }
+pub data RowPlan {
+  // How many loops the row should produce. That counts its edges, but not the loops that are held.
+  width: Size,
+  hold: List<Hold> = [],
+  finish: List<Span> = [],
+  // The row's own edges. Each replaces the usual one on its side, even if it's empty.
+  right_edge: List<Stitch>? = none,
+  left_edge: List<Stitch>? = none,
+}
 
 // Says whether a plan names a position in a hold that still lasts, this many rows later.
 pub spec fn RowPlan.holds(self, at: Int, later: Int) -> Bool {
@@ -52,13 +63,14 @@ pub type Refusal =
   | unreachable(Unreachable)
   | no_such_loop(Position)
   | set_aside_twice(Position)
+  | no_room_for_edges(Size)
 
 // A place on the needle at the start of a row.
 pub data Position { row: Size, at: Size }
 
 pub data Unreachable {
   row: Size,
-  // How many loops the row had to work.
+  // How many loops the row had to work, including those of its edges.
   available: Size,
   width: Size,
   // Set if the row could have reached its width with a pair that's cut short. It's the earliest row
@@ -80,6 +92,7 @@ Refusal is Shown {
       :no_such_loop(place) => "row {place.row}: there's no loop at position {place.at}"
       :set_aside_twice(place) =>
         "row {place.row}: the loop at position {place.at} is already held or finished"
+      :no_room_for_edges(row) => "row {row}: there's no room for the edges"
     }
   }
 }

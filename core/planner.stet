@@ -2,6 +2,7 @@
 
 part planner_cut_short, planner_row, proofs/planner
 
+import ./edges { Edge, Edges, place_edges }
 import ./motif { Motif }
 import ./needle { Opening, Slot }
 import ./network { Action }
@@ -210,6 +211,7 @@ fn Planner.try_band(
       plan = pattern.rows[rows.size]
       fates = set_aside(rows.size, plan, edit current)
       prove needle.labels(@motif, current) == needle.labels(@motif, below)
+      edges = place_edges(pattern, rows.size, fates)
 
       // If this row cuts into a tall block, the rows below will change. So its width isn't judged.
       abandoned = blocks_set_aside(fates, current)
@@ -219,10 +221,9 @@ fn Planner.try_band(
       }
 
       planned = @plan_row(
-        rows.size, plan.width, fates, current, approach,
+        rows.size, plan.width, edges, fates, current, approach,
       ) catch Refusal.unreachable(refused) {
-        plans = pattern.rows[start..=rows.size]
-        cut_short_at = @row_to_blame(start, plans, slots, approach, barred, cuts)
+        cut_short_at = @row_to_blame(pattern, start, rows.size, slots, approach, barred, cuts)
         fail Refusal.unreachable(Unreachable { ..refused, cut_short_at })
       }
 

@@ -6,12 +6,13 @@ part of planner
 // fabric ends in that row. It's counted from 1, as in a refusal.
 data CutShort { row: Size, blocks: Set<Opening> }
 
-// Takes the plans of a band up to the row that was refused, and its passes' cuts in order. Returns
-// the earliest row of a cut whose blocks would have let those rows reach their widths.
+// Takes a band's rows from `start` to the one that was refused, and its passes' cuts in order.
+// Returns the earliest row of a cut whose blocks would have let those rows reach their widths.
 fn Planner.row_to_blame(
   self,
+  pattern: Pattern,
   start: Size,
-  plans: [RowPlan],
+  refused: Size,
   slots: [Slot],
   approach: Approach,
   take barred: Set<Opening>,
@@ -22,7 +23,9 @@ fn Planner.row_to_blame(
   for cut in reverse cuts {
     barred = barred.difference(cut.blocks)
     if earliest is some(row) and row <= cut.row { continue }
-    if @reaches_widths(start, plans, with_bars(slots, barred), approach) { earliest = cut.row }
+    if @reaches_widths(pattern, start, refused, with_bars(slots, barred), approach) {
+      earliest = cut.row
+    }
   }
 
   earliest
@@ -31,14 +34,17 @@ fn Planner.row_to_blame(
 // Says whether some rows could be worked if a block were allowed to be cut short.
 fn Planner.reaches_widths(
   self,
-  start: Size,
-  plans: [RowPlan],
+  pattern: Pattern,
+  first: Size,
+  last: Size,
   take slots: List<Slot>,
   approach: Approach,
 ) -> Bool {
-  for offset, plan in plans {
-    fates = set_aside(start + offset, plan, edit slots) catch _ { return false }
-    planned = @plan_row(start + offset, plan.width, fates, slots, approach) catch _ { return false }
+  for row in first..=last {
+    plan = pattern.rows[row]
+    fates = set_aside(row, plan, edit slots) catch _ { return false }
+    edges = place_edges(pattern, row, fates) catch _ { return false }
+    planned = @plan_row(row, plan.width, edges, fates, slots, approach) catch _ { return false }
     slots = take planned.slots
   }
 

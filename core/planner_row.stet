@@ -36,6 +36,7 @@ fn Planner.plan_row(
   self,
   row: Size,
   width: Size,
+  edges: Edges,
   fates: [Fate],
   slots: [Slot],
   approach: Approach,
@@ -51,11 +52,42 @@ fn Planner.plan_row(
 
   claim if fails Refusal.unreachable(refused) { refused.row == row + 1 and refused.width == width }
 
-  sites = @sites_to_work(row, fates, slots)
-  choices = @choose(sites, width, approach)
-    else fail Refusal.unreachable(Unreachable { row: row + 1, available: sites.size, width })
+  // The loops between the edges are shaped as if they were the whole row.
+  Edges { right, left } = edges
+  (from, to) = (right.end(), left.start)
+  sites = @sites_to_work(row, fates[from..to], slots[from..to])
+  choices = @choose(sites, width - edges.produces(), approach) else {
+    available = sites.size + edges.consumes()
+    fail Refusal.unreachable(Unreachable { row: row + 1, available, width })
+  }
 
   var planned = PlannedRow { planner: proof_only(self), row: proof_only(row) }
+  _ = planned.pass_over(fates[..right.start], slots[..right.start])
+  @work_edge(edit planned, right, slots)
+  @work_choices(edit planned, row, choices, sites, from, fates[from..to], slots[from..to])
+  @work_edge(edit planned, left, slots)
+  _ = planned.pass_over(fates[left.end()..], slots[left.end()..])
+  planned
+}
+
+// Works an edge, given all the loops on the needle.
+fn Planner.work_edge(self, edit planned: PlannedRow, edge: Edge, slots: [Slot]) {
+  for stitch in edge.strip.stitches { planned.actions.push(:work(stitch, :edge(edge.side))) }
+  planned.slots.grow_by(edge.strip.produces, Slot { column: none })
+  abandon(edit planned.abandoned, slots[edge.start..edge.end()])
+}
+
+// Works the loops between the edges, the first of which is at position `from` on the needle.
+fn Planner.work_choices(
+  self,
+  edit planned: PlannedRow,
+  row: Size,
+  choices: [Choice],
+  sites: [Site],
+  from: Size,
+  fates: [Fate],
+  slots: [Slot],
+) {
   var at = 0, worked = 0
   for done, choice in choices {
     // `at` counts all the loops so far, and `worked` only those that the search knows of.
@@ -73,7 +105,7 @@ fn Planner.plan_row(
     prove worked == count_worked(fates[..at])
     prove if not is_lifted { at < fates.size and fates[at] is :work }
     prove if not is_lifted { @is_site_for(sites[worked], row, fates[at..], slots[at..]) }
-    consumed = @work(edit planned, row, choice, at, slots[at..], sites[worked..])
+    consumed = @work(edit planned, row, choice, from + at, slots[at..], sites[worked..])
     prove at + consumed <= fates.size and every fate in fates[at..at + consumed] { fate is :work }
     prove count_worked(fates[at..at + consumed]) == consumed
     at += consumed
@@ -81,16 +113,16 @@ fn Planner.plan_row(
   }
 
   _ = planned.pass_over(fates[at..], slots[at..])
-  planned
 }
 
 // Returns choices that consume every site and produce `width` loops, or none if there aren't any.
-fn Planner.choose(self, sites: [Site], width: Size, approach: Approach) -> List<Choice>? {
+fn Planner.choose(self, sites: [Site], width: Int, approach: Approach) -> List<Choice>? {
   claim if result is some(choices) {
     spacing.progress(choices, sites, @shaping)
       == spacing.Progress { consumed: sites.size, produced: width }
   }
 
+  if width < 0 { return none }
   (leeway, is_draft) = (@motif.width, approach.is_draft)
   if approach.priority is :open_blocks
       and spacing.space_out(sites, @shaping, width, leeway, keeps_open_blocks: true, is_draft)

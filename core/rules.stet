@@ -31,7 +31,7 @@ pub spec fn is_given(pattern: Pattern, action: Action) -> Bool {
       stitch.value == pattern.plain and stitch.consumes == 1 and stitch.produces == 1
     :work(stitch, :shaping) =>
       pattern.shaping.has(stitch.value) and stitch.consumes != stitch.produces
-    :work(_, :motif(_)) | :hold | :finish => true
+    :work(_, :motif(_) | :edge(_)) | :hold | :finish => true
   }
 }
 

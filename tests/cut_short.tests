@@ -3,14 +3,9 @@
 import fabric { Hold, Pattern, Span, expand }
 import random { Rng }
 import /core/samples { k2tog, m1, p }
-import ./helpers { pattern_of }
+import ./helpers { message_for, pattern_of }
 import ./kept_leaves { leaf }
 import ./unshaped_leaves { random_leaf }
-
-fn message_for(pattern: Pattern) -> Text {
-  _ = expand(pattern) catch refusal { return "{refusal}" }
-  "accepted"
-}
 
 test "a refusal names the last row, if the fabric ends partway up the leaves that it needed" {
   expect message_for(pattern_of(leaf, 12, [18, 24, 24]))

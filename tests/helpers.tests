@@ -1,4 +1,4 @@
-import fabric { Fabric, Pattern, Stitch, chart, expand }
+import fabric { Fabric, Pattern, RowPlan, Stitch, chart, expand }
 import /core/samples { k, k2tog, m1 }
 
 // A pattern whose plain stitch is knit.
@@ -9,6 +9,21 @@ pub fn pattern_of(take motif: List<List<Stitch>>, cast_on: Size, widths: [Size])
 // The same, with a decrease and an increase for shaping.
 pub fn shaped(take motif: List<List<Stitch>>, cast_on: Size, widths: [Size]) -> Pattern {
   Pattern { ..pattern_of(motif, cast_on, widths), shaping: [k2tog, m1] }
+}
+
+// The same as `pattern_of`, with a selvedge of one knit stitch on each side.
+pub fn selvedged(take motif: List<List<Stitch>>, cast_on: Size, widths: [Size]) -> Pattern {
+  Pattern { ..pattern_of(motif, cast_on, widths), right_edge: [k], left_edge: [k] }
+}
+
+pub fn give_edges(edit plan: RowPlan, take right: List<Stitch>, take left: List<Stitch>) {
+  plan.right_edge = right
+  plan.left_edge = left
+}
+
+pub fn message_for(pattern: Pattern) -> Text {
+  _ = expand(pattern) catch refusal { return "{refusal}" }
+  "accepted"
 }
 
 // Writes out each row as its stitches' names, in the order that they're worked.
