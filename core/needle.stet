@@ -1,6 +1,7 @@
 // Remembers where each live loop stands in the motif. Since that travels with the loop, and isn't
 // worked out from its position, the motif stays stacked on itself whatever happens beside it.
 
+import ./edges { Edge }
 import ./motif { Block, Column, Motif, Strip }
 import ./pairs { Pair }
 import ./pattern { Alignment }
@@ -66,17 +67,24 @@ pub fn Opening.slots_after(self, motif: Motif, row: Size) -> List<Slot> {
   }
 }
 
-pub fn cast_on(motif: Motif, count: Size, alignment: Alignment) -> List<Slot> {
+// The motif is aligned without the `right` and `left` loops at the ends, and runs on under them.
+pub fn cast_on(
+  motif: Motif,
+  count: Size,
+  alignment: Alignment,
+  right: Size,
+  left: Size,
+) -> List<Slot> {
   claim result.size == count
     and every slot in result { slot.resumes_at == 0 and slot.inside is none }
 
   margin = match alignment {
     :start => 0
-    :center => count % motif.width / 2
+    :center => (count - right - left) % motif.width / 2
   }
 
   var slots = List.filled(count, Slot { column: none })
-  number_from(motif, edit slots, -margin)
+  number_from(motif, edit slots, -(right + margin))
   slots
 }
 
@@ -288,4 +296,51 @@ pub fn after_shaping(stitch: Stitch, slots: [Slot], sites: [Site]) -> List<Slot>
   var made = kept.sorted().map(at => slots[at])
   made.grow_to(stitch.produces, Slot { column: none })
   made
+}
+
+// Returns the slots for the loops that an edge makes, given all of those on the needle. From the
+// edge's inner end, they take the places of the loops that it took, and the rest carry the motif
+// on.
+pub fn after_edge(motif: Motif, edge: Edge, slots: [Slot]) -> List<Slot> {
+  taken = slots[edge.start..edge.end()]
+  kept = min(taken.size, edge.strip.produces)
+  var extra = List.filled(edge.strip.produces - kept, Slot { column: none })
+  match edge.side {
+    :right => {
+      if first_column(slots[edge.start..]) is some(column) {
+        number_from(motif, edit extra, column - extra.size)
+      }
+
+      extra + taken.last_items(kept)
+    }
+    :left => {
+      if column_after(motif, slots[..edge.end()]) is some(column) {
+        number_from(motif, edit extra, column)
+      }
+
+      taken.first_items(kept) + extra
+    }
+  }
+}
+
+// Returns where the first of these loops stands, counting back from the first that isn't spare.
+// That may be in an earlier repeat.
+fn first_column(slots: [Slot]) -> Int? {
+  for at, slot in slots {
+    if (slot.column else slot.inside?.column) is some(column) { return column - at }
+  }
+
+  none
+}
+
+// Returns where a loop after these would stand, counting on from the last that isn't spare. That
+// may be in a later repeat.
+fn column_after(motif: Motif, slots: [Slot]) -> Int? {
+  for at, slot in reverse slots {
+    spare = slots.size - 1 - at
+    if slot.column is some(column) { return column + 1 + spare }
+    if slot.inside is some(opening) { return opening.column + opening.block(motif).width + spare }
+  }
+
+  none
 }

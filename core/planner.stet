@@ -51,7 +51,8 @@ pub fn plan_rows(pattern: Pattern) -> List<List<Action>> {
   claim if fails Refusal.unreachable(refused) { refused.is_about(pattern) }
 
   planner = Planner(pattern)
-  var slots = needle.cast_on(planner.motif, pattern.cast_on, pattern.alignment)
+  (right, left) = taken_by_first_edges(pattern)
+  var slots = needle.cast_on(planner.motif, pattern.cast_on, pattern.alignment, right, left)
   var rows = List<List<Action>>()
   proof pairs.cast_on(pattern.motif, slots.size)
   while rows.size < pattern.rows.size {
@@ -63,6 +64,16 @@ pub fn plan_rows(pattern: Pattern) -> List<List<Action>> {
   }
 
   rows
+}
+
+// Returns how many loops the first row's right and left edges consume.
+fn taken_by_first_edges(pattern: Pattern) -> (Size, Size) {
+  claim never fails Refusal.unreachable(_)
+
+  plan = pattern.rows.first() else return (0, 0)
+  var slots = List.filled(pattern.cast_on, Slot { column: none })
+  edges = place_edges(pattern, 0, set_aside(0, plan, edit slots))
+  (edges.right.strip.consumes, edges.left.strip.consumes)
 }
 
 // Adds the rows of the motif's next band. They're planned one at a time, which may begin the wrong

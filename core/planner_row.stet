@@ -73,7 +73,7 @@ fn Planner.plan_row(
 // Works an edge, given all the loops on the needle.
 fn Planner.work_edge(self, edit planned: PlannedRow, edge: Edge, slots: [Slot]) {
   for stitch in edge.strip.stitches { planned.actions.push(:work(stitch, :edge(edge.side))) }
-  planned.slots.grow_by(edge.strip.produces, Slot { column: none })
+  planned.slots.append(needle.after_edge(@motif, edge, slots))
   abandon(edit planned.abandoned, slots[edge.start..edge.end()])
 }
 
