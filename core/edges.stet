@@ -12,6 +12,11 @@ pub data Edge { side: Side, strip: Strip, start: Size }
 
 pub fn Edge.end(self) -> Size { @start + @strip.consumes }
 
+pub fn Edge.takes(self, position: Int) -> Bool { @start <= position < @end() }
+
+// Returns how many loops the edge adds to its row, which is negative if it decreases.
+pub fn Edge.change(self) -> Int { @strip.produces - @strip.consumes }
+
 pub data Edges { right: Edge, left: Edge }
 
 // Returns none if the edges would share a loop.

@@ -74,7 +74,8 @@ pub data Unreachable {
   available: Size,
   width: Size,
   // Set if the row could have reached its width with a pair that's cut short. It's the earliest row
-  // that holds or finishes such a pair's loops, or else the fabric's last row.
+  // that holds or finishes such a pair's loops or gives them to an edge, or else the fabric's last
+  // row.
   cut_short_at: Size? = none,
 }
 

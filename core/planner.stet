@@ -93,16 +93,15 @@ fn Planner.plan_band(
   claim if fails Refusal.unreachable(refused) { refused.is_about(pattern) }
 
   start = rows.size
-  plans = pattern.rows[start..]
   var after = @plan_row_by_row(pattern, edit rows, slots) catch refusal {
-    left_out = unshaped.blocks_to_leave_out(@motif, start, plans, slots) else fail refusal
+    left_out = unshaped.blocks_to_leave_out(@motif, pattern, start, slots) else fail refusal
     rows.truncate(start)
     @try_band(pattern, edit rows, slots, :balance, left_out)
   }
 
   if @motif.band_height(start) > 1
       and rows[start..].any(row => not shaping_in(row).is_empty())
-      and unshaped.blocks_to_leave_out(@motif, start, plans, slots) is some(left_out) {
+      and unshaped.blocks_to_leave_out(@motif, pattern, start, slots) is some(left_out) {
     // The shaping isn't needed, so it has to do better than the band would if none were offered.
     shaped = rows.split_off(start)
     bare = Planner { ..self, shaping: [] }
@@ -226,6 +225,10 @@ fn Planner.try_band(
 
       // If this row cuts into a tall block, the rows below will change. So its width isn't judged.
       abandoned = blocks_set_aside(fates, current)
+      for edge in [edges.right, edges.left] {
+        abandon(edit abandoned, current[edge.start..edge.end()])
+      }
+
       if not abandoned.is_empty() {
         cut_at = rows.size + 1
         break

@@ -2,8 +2,8 @@
 
 part of planner
 
-// The blocks that one pass over a band gave up because a row holds or finishes their loops, or the
-// fabric ends in that row. It's counted from 1, as in a refusal.
+// The blocks that one pass over a band gave up because a row holds or finishes their loops or
+// gives them to an edge, or the fabric ends in that row. It's counted from 1, as in a refusal.
 data CutShort { row: Size, blocks: Set<Opening> }
 
 // Takes a band's rows from `start` to the one that was refused, and its passes' cuts in order.

@@ -4,14 +4,22 @@
 // say how many to begin. It still matters which, since holds and finishes name positions, and each
 // block moves all the loops after it. But a loop's positions only depend on how many blocks come
 // before it, so the choices needn't be tried one by one.
+//
+// Edges move loops too. But no block comes before a loop that the right edge takes, and they all
+// come before one that the left edge takes. So the edges can be placed before the blocks are
+// chosen.
 
+import ./edges { Edges, edge_stitches, place_edge }
 import ./motif { Block, Motif }
 import ./needle { Opening, Slot }
-import ./pattern { Hold, RowPlan }
+import ./network { Side }
+import ./pattern { Hold, Pattern, RowPlan }
+import ./set_aside { Fate }
 
 // In here, a row is counted from the first of the band.
 type Band {
   motif: read Motif,
+  pattern: read Pattern,
   // The fabric's row in which the band begins, and the loops that it begins with.
   start: Size,
   slots: [Slot],
@@ -20,6 +28,8 @@ type Band {
   changes: [Int],
   // There are fewer of these than changes if the fabric ends partway up the band.
   plans: [RowPlan],
+  // Each row's edges, once they've been placed.
+  edges: List<Edges> = [],
 }
 
 // Returns the tall blocks to leave out of the band that begins in row `start`, so that each of its
@@ -27,16 +37,19 @@ type Band {
 // that, and also if there are no blocks or they aren't alike.
 pub fn blocks_to_leave_out(
   motif: Motif,
+  pattern: Pattern,
   start: Size,
-  plans: [RowPlan],
   slots: [Slot],
 ) -> Set<Opening>? {
   openings = needle.tall_openings(motif, start, slots)
   changes = changes_from((try openings.first()).block(motif))
   if openings.any(opening => changes_from(opening.block(motif)) != changes) { return none }
 
-  band = Band { motif, start, slots, openings, changes, plans: plans.first_items(changes.size) }
-  begun = try band.choose(try band.blocks_needed())
+  plans = pattern.rows[start..].first_items(changes.size)
+  var band = Band { motif, pattern, start, slots, openings, changes, plans }
+  count = try band.blocks_needed()
+  if not band.place_edges(count) { return none }
+  begun = try band.choose(count)
   var left_out = Set<Opening>()
   for index, opening in openings {
     if begun[index + 1] == begun[index] { left_out.add(opening) }
@@ -55,14 +68,13 @@ fn Band.blocks_needed(self) -> Size? {
   for row, plan in @plans {
     if plan.hold.any(hold => hold.from + hold.count > live) { return none }
     if plan.finish.any(span => span.from + span.count > live) { return none }
-    var held = @slots.count(slot => is_held(slot.resumes_at, @start + row))
-    for since, earlier in @plans[..=row] {
-      for hold in earlier.hold {
-        if is_held(end_of(hold, since), row) { held += hold.count }
-      }
-    }
+    held = @held_in(row)
+    worked = live - held - plan.finish.sum(span => span.count)
+    edge_change = Side.all.sum(side => {
+      edge_stitches(@pattern, @start + row, side, worked > 0).sum(stitch => stitch.change())
+    })
 
-    gains.push(plan.width - (live - held - plan.finish.sum(span => span.count)))
+    gains.push(plan.width - worked - edge_change)
     live = plan.width + held
   }
 
@@ -74,10 +86,80 @@ fn Band.blocks_needed(self) -> Size? {
   none
 }
 
+fn Band.held_in(self, row: Size) -> Int {
+  var held = @slots.count(slot => is_held(slot.resumes_at, @start + row))
+  for since, earlier in @plans[..=row] {
+    for hold in earlier.hold {
+      if is_held(end_of(hold, since), row) { held += hold.count }
+    }
+  }
+
+  held
+}
+
 fn end_of(hold: Hold, row: Size) -> Int? { hold.rows.map(rows => row + rows) }
 
 fn is_held(resumes_at: Int?, row: Size) -> Bool {
   if resumes_at is some(due) { row < due } else { true }
+}
+
+// Places each row's edges for a band with `count` blocks. Returns false if there's no room for
+// them, or if a loop that they make is set aside twice.
+fn Band.place_edges(edit self, count: Size) -> Bool {
+  // When each loop is due, if no block comes before any of them, and if all do. The first list is
+  // only true as far as the first block, and the second from the last. That's all an edge may take.
+  var for_right = @slots.map(slot => slot.resumes_at), for_left = copy for_right
+  for row in 0..@plans.size {
+    right =
+      place_edge(@pattern, @start + row, :right, @fates_in(row, edit for_right)) else return false
+    left =
+      place_edge(@pattern, @start + row, :left, @fates_in(row, edit for_left)) else return false
+    @edges.push(Edges.of(right, left) else return false)
+    for_right = @due_after(row, for_right, 0)
+    for_left = @due_after(row, for_left, count)
+  }
+
+  for row, edges in @edges {
+    Edges { right, left } = edges
+    right_at = right.start - @finished_before(row, right.start)
+    left_at =
+      left.start - @finished_before(row, left.start) + right.change() + count * @changes[row]
+    for at in 0..right.strip.produces {
+      if not @can_follow(row + 1, right_at + at, 0, 0) { return false }
+    }
+
+    for at in 0..left.strip.produces {
+      if not @can_follow(row + 1, left_at + at, 0, count) { return false }
+    }
+  }
+
+  true
+}
+
+// Returns each loop's fate, and notes when newly held loops are due. Unlike `set_aside`, it lets a
+// loop be set aside twice, since part of `due` may not be true.
+fn Band.fates_in(self, row: Size, edit due: [Int?]) -> List<Fate> {
+  plan = @plans[row]
+  for hold in plan.hold {
+    due[hold.from..hold.from + hold.count].fill(end_of(hold, @start + row))
+  }
+
+  var fates =
+    due.map(resumes_at => if is_held(resumes_at, @start + row) { Fate.hold } else { Fate.work })
+  for span in plan.finish { fates[span.from..span.from + span.count].fill(:finish) }
+  fates
+}
+
+// Returns when each loop that a row leaves is due, given the same for those that it finds.
+fn Band.due_after(self, row: Size, due: [Int?], blocks_before: Size) -> List<Int?> {
+  var after = List<Int?>.filled(@plans[row].width + @held_in(row), 0)
+  for position, resumes_at in due {
+    if not is_held(resumes_at, @start + row) or @is_used_up(row, position) { continue }
+    moved = @position_after(row, position, blocks_before)
+    if 0 <= moved < after.size { after[moved] = resumes_at }
+  }
+
+  after
 }
 
 // Finds `count` blocks to begin. Returns how many come before each opening, and then their total.
@@ -132,7 +214,7 @@ fn Band.can_go_on(self, index: Size, before: Size, after: Size) -> Bool {
   @can_begin(opening, before) and @can_pass(opening.at + opening.block(@motif).width, end, after)
 }
 
-// Says whether no row would hold or finish any of a block's loops.
+// Says whether a block would be between the edges in each row, with no loop held or finished.
 fn Band.can_begin(self, opening: Opening, blocks_before: Size) -> Bool {
   block = opening.block(@motif)
   taken = @slots[opening.at..opening.at + block.width]
@@ -141,6 +223,7 @@ fn Band.can_begin(self, opening: Opening, blocks_before: Size) -> Bool {
   var position: Int = opening.at
   for row, plan in @plans {
     end = position + block.rows[row].consumes
+    if position < @edges[row].right.end() or end > @edges[row].left.start { return false }
     if plan.hold.any(hold => hold.rows != 0 and overlap(hold.from, hold.count, position, end) > 0)
         or plan.finish.any(span => overlap(span.from, span.count, position, end) > 0) {
       return false
@@ -155,28 +238,50 @@ fn Band.can_begin(self, opening: Opening, blocks_before: Size) -> Bool {
 // Says whether these loops, which are in no tall block, are never set aside twice.
 fn Band.can_pass(self, from: Size, to: Size, blocks_before: Size) -> Bool {
   for at in from..to {
-    var position: Int = at, resumes_at = @slots[at].resumes_at
-    for row, plan in @plans {
-      for hold in plan.hold {
-        if overlap(hold.from, hold.count, position, position + 1) == 0 { continue }
-        if is_held(resumes_at, @start + row) { return false }
-        resumes_at = end_of(hold, @start + row)
-      }
-
-      finishes = plan.finish.sum(span => overlap(span.from, span.count, position, position + 1))
-      if finishes + Int(is_held(resumes_at, @start + row)) > 1 { return false }
-      if finishes == 1 { break }
-      position = @position_after(row, position, blocks_before)
-    }
+    if not @can_follow(0, at, @slots[at].resumes_at, blocks_before) { return false }
   }
 
   true
 }
 
+// Says the same of the one loop that row `first` finds at a position.
+fn Band.can_follow(self, first: Size, at: Int, due: Int?, blocks_before: Size) -> Bool {
+  var position = at, resumes_at = due
+  for row in first..@plans.size {
+    plan = @plans[row]
+    for hold in plan.hold {
+      if overlap(hold.from, hold.count, position, position + 1) == 0 { continue }
+      if is_held(resumes_at, @start + row) { return false }
+      resumes_at = end_of(hold, @start + row)
+    }
+
+    finishes = plan.finish.sum(span => overlap(span.from, span.count, position, position + 1))
+    if finishes + Int(is_held(resumes_at, @start + row)) > 1 { return false }
+    if @is_used_up(row, position) { break }
+    position = @position_after(row, position, blocks_before)
+  }
+
+  true
+}
+
+// Says whether a row finishes the loop at a position, or gives it to an edge.
+fn Band.is_used_up(self, row: Size, position: Int) -> Bool {
+  @plans[row].finish.any(span => overlap(span.from, span.count, position, position + 1) > 0)
+    or @edges[row].right.takes(position)
+    or @edges[row].left.takes(position)
+}
+
 // Returns where a row leaves the loop that it finds at a position.
 fn Band.position_after(self, row: Size, position: Int, blocks_before: Size) -> Int {
-  finished = @plans[row].finish.sum(span => overlap(span.from, span.count, 0, position))
-  position + blocks_before * @changes[row] - finished
+  Edges { right, left } = @edges[row]
+  var after = position + blocks_before * @changes[row] - @finished_before(row, position)
+  if position >= right.end() { after += right.change() }
+  if position >= left.end() { after += left.change() }
+  after
+}
+
+fn Band.finished_before(self, row: Size, position: Int) -> Int {
+  @plans[row].finish.sum(span => overlap(span.from, span.count, 0, position))
 }
 
 // Returns how many of the `count` positions that begin at `from` lie between `start` and `end`.
