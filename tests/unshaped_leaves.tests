@@ -4,7 +4,7 @@
 import fabric { Fabric, Hold, Pattern, Role, RowPlan, Span, Stitch, expand }
 import random { Rng }
 import /core/samples { cdd, k, k2tog, kfb, m1, p }
-import ./helpers { written }
+import ./helpers { give_edges, written }
 
 // Returns a leaf that may widen or narrow in any row, with one stitch in each.
 pub fn random_leaf(edit rng: Rng) -> List<Stitch> {
@@ -46,13 +46,28 @@ fn set_some_aside(edit rng: Rng, edit needle: List<Strand>, row: Size) -> RowPla
     if not plan.finish.is_empty() { break }
   }
 
-  needle.retain(strand => strand.loops > 0)
   plan
+}
+
+// Works a random edge on the first loops that a row works, as far as they're side by side and in no
+// leaf, and returns it. Its new loops are due in the next row, so the other edge can't take them.
+fn work_an_edge(edit rng: Rng, edit needle: List<Strand>, row: Size) -> List<Stitch> {
+  start = needle.find_where(strand => strand.loops > 0 and strand.resumes_at <= row) else return []
+  room = needle[start..].find_where(strand => strand.loops == 0 or not strand.is_free(row))
+    else (needle.size - start)
+  (consumes, produces) = (rng.below(min(room, 4) + 1), rng.below(4))
+  if consumes + produces == 0 { return [] }
+  needle.remove_range(start, start + consumes)
+  for _ in 0..produces {
+    needle.insert(start, Strand { is_leaf: false, resumes_at: row + 1 })
+  }
+
+  [Stitch("edge", 'E', consumes, produces)]
 }
 
 // Returns a pattern that needs no shaping, and how many leaves it has. Its first row is all purls,
 // so some loops may already be held or finished when the leaves begin.
-fn knitted_by_hand(edit rng: Rng, repeats: Size) -> (Pattern, Size) {
+fn knitted_by_hand(edit rng: Rng, repeats: Size, has_edges: Bool) -> (Pattern, Size) {
   leaf = random_leaf(edit rng)
   (before, after) = (List.filled(rng.below(3), p), List.filled(rng.below(3), p))
   (stem, odds) = (leaf[0].consumes, rng.below(6))
@@ -68,6 +83,16 @@ fn knitted_by_hand(edit rng: Rng, repeats: Size) -> (Pattern, Size) {
   var rows = List<RowPlan>()
   for row in 0..=leaf.size {
     var plan = set_some_aside(edit rng, edit needle, row)
+    if has_edges and row > 0 {
+      right = work_an_edge(edit rng, edit needle, row)
+      needle.reverse()
+      left = work_an_edge(edit rng, edit needle, row)
+      needle.reverse()
+      plan.width = (right + left).sum(stitch => stitch.produces)
+      give_edges(edit plan, right, left)
+    }
+
+    needle.retain(strand => strand.loops > 0)
     for edit strand in needle {
       if strand.is_leaf and row > 0 { strand.loops = leaf[row - 1].produces }
       if strand.resumes_at <= row { plan.width += strand.loops }
@@ -91,8 +116,8 @@ fn loops_made(knitted: Fabric, has_role: fn(Role) -> Bool) -> Int {
 
 fn leaves_in(knitted: Fabric) -> Size { written(knitted)[1].count("leaf") }
 
-fn expect_leaves_kept(edit rng: Rng, repeats: Size) {
-  (pattern, leaves) = knitted_by_hand(edit rng, repeats)
+fn expect_leaves_kept(edit rng: Rng, repeats: Size, has_edges: Bool = false) {
+  (pattern, leaves) = knitted_by_hand(edit rng, repeats, has_edges)
   unshaped = expand(pattern)
   expect leaves_in(unshaped) == leaves
 
@@ -119,4 +144,14 @@ test "leaves that need no shaping are accepted, and only shaped to keep more of 
 test "the same goes for two hundred leaves across" (seed: u64) {
   var rng = random.new(seed)
   expect_leaves_kept(edit rng, 200)
+}
+
+test "edges don't count as shaping, however they move the leaves" (seed: u64) {
+  var rng = random.new(seed)
+  for repeats in 1..=10 { expect_leaves_kept(edit rng, repeats, has_edges: true) }
+}
+
+test "nor do they with two hundred leaves across" (seed: u64) {
+  var rng = random.new(seed)
+  expect_leaves_kept(edit rng, 200, has_edges: true)
 }
