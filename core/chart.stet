@@ -1,5 +1,6 @@
 // Lays a fabric out as a knitting chart. A loop is drawn above the one that it was worked from, so
-// cables and ribs run straight up, and empty cells make room for the shaping and the insets.
+// cables and ribs run straight up, and empty cells make room for the shaping and the insets. An
+// edge lines up with its inner end instead, so it steps in or out as it shapes.
 
 part proofs/chart
 
@@ -152,10 +153,14 @@ fn Layout.place_row(edit self, row: Row, insets: Insets) -> List<Place> {
       used += lanes.size
     } else {
       taken = group.sum(step => step.takes.size)
-      lanes = @lanes_above(below[used..], taken, group.sum(step => cell_count(step)))
+      lanes = @lanes_for(group, below[used..], taken)
       for lane in lanes { places.push(Place { lane }) }
       prove places == placed + lanes.map(lane => Place { lane })
-      @needle.extend(lanes[..group.sum(step => step.leaves.size)])
+
+      // A stitch that produces no loop still has a cell, so there may be lanes to spare.
+      made = group.sum(step => step.leaves.size)
+      first = if group[0].action is :work(_, :edge(:right)) { lanes.size - made } else { 0 }
+      @needle.extend(lanes[first..first + made])
       used += taken
     }
 
@@ -228,20 +233,40 @@ fn cell_for(step: Step) -> Cell {
   }
 }
 
-// Returns `count` lanes, centered on the first `taken` of those that are still to be worked.
-fn Layout.lanes_above(edit self, below: [Lane], taken: Size, count: Size) -> List<Lane> {
+// Returns a lane for each of a group's cells, above the first `taken` of those still to be worked.
+fn Layout.lanes_for(edit self, group: [Step], below: [Lane], taken: Size) -> List<Lane> {
+  proved require @follow(@cursor, below)
+  claim @has_passed(result, old self)
+  claim every later in taken..below.size { @precedes(@cursor, below[later]) }
+
+  count = group.sum(step => cell_count(step))
+  lead = match group[0].action {
+    :work(_, :edge(:right)) => {
+      if count > taken { @leave_unused(count - taken, limit: below.get(0)) }
+      count - taken
+    }
+    :work(_, :edge(:left)) => 0
+    else => (count - taken) / 2
+  }
+
+  @lanes_above(below, taken, count, lead)
+}
+
+// Returns `count` lanes above the first `taken` of those that are still to be worked. They start
+// `lead` lanes before those, or further in if that's negative.
+fn Layout.lanes_above(edit self, below: [Lane], taken: Size, count: Size, lead: Int) -> List<Lane> {
   proved require @follow(@cursor, below)
   claim @has_passed(result, old self)
   claim every later in taken..below.size { @precedes(@cursor, below[later]) }
 
   var lanes = List<Lane>()
-  while lanes.size < (count - taken) / 2 {
+  while lanes.size < lead {
     invariant @has_passed(lanes, old self) and @follow(@cursor, below)
 
     lanes.push(@free_lane(limit: below.get(0)))
   }
 
-  first = max(taken - count, 0) / 2
+  first = max(-lead, 0)
   for at, lane in below[first..first + min(taken, count)] {
     invariant @has_passed(lanes, old self) and @follow(@cursor, below[first + at..])
 
@@ -254,6 +279,23 @@ fn Layout.lanes_above(edit self, below: [Lane], taken: Size, count: Size) -> Lis
   lanes
 }
 
+// Leaves just `count` unused lanes between the cursor and `limit`. It skips or adds those that are
+// furthest from `limit`, so a right edge that steps out opens no gap in its own row or those below.
+fn Layout.leave_unused(edit self, count: Size, limit: Lane?) {
+  proved require if limit is some(lane) { @precedes(@cursor, lane) }
+  claim @extends(old self) and @needle == old @needle and @has_reached(old @cursor)
+  claim if limit is some(lane) { @precedes(@cursor, lane) }
+
+  var unused = 0, last = @cursor
+  while @next_lane[last] is some(next) and next != limit {
+    unused += 1
+    last = next
+  }
+
+  for _ in count..unused { _ = @free_lane(limit) }
+  for _ in unused..count { _ = @add_lane() }
+}
+
 // Moves on to an unused lane that comes before `limit`, and adds one if there's none.
 fn Layout.free_lane(edit self, limit: Lane?) -> Lane {
   proved require if limit is some(lane) { @precedes(@cursor, lane) }
@@ -264,14 +306,19 @@ fn Layout.free_lane(edit self, limit: Lane?) -> Lane {
   if @next_lane[@cursor] is some(unused) and unused != limit {
     @cursor = unused
   } else {
-    spec here = @rank[@cursor]
-    @rank = proof_only(@rank.map(rank => if rank > here { rank + 1 } else { rank }) + [here + 1])
-    @next_lane.push(@next_lane[@cursor])
-    @next_lane[@cursor] = @next_lane.size - 1
-    @cursor = @next_lane.size - 1
+    @cursor = @add_lane()
   }
 
   @cursor
+}
+
+// Adds a lane just after the cursor, and returns it.
+fn Layout.add_lane(edit self) -> Lane {
+  spec here = @rank[@cursor]
+  @rank = proof_only(@rank.map(rank => if rank > here { rank + 1 } else { rank }) + [here + 1])
+  @next_lane.push(@next_lane[@cursor])
+  @next_lane[@cursor] = @next_lane.size - 1
+  @next_lane.size - 1
 }
 
 // Shows the chart as knitters read it, from the bottom right, with row numbers and a key.

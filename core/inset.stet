@@ -62,10 +62,11 @@ pub fn lay_out(rows: [Row]) -> List<Insets> {
 }
 
 // Returns the first steps that are placed as one. A lace pair is, so that its increase takes the
-// room that its decrease gives up.
+// room that its decrease gives up, and so is an edge.
 pub fn first_group(steps: [Step]) -> [Step] {
-  :work(_, :motif(block)) = steps[0].action else return steps[..1]
-  end = steps.find_where(step => not (step.action is :work(_, :motif(other)) and other == block))
+  :work(_, role) = steps[0].action else return steps[..1]
+  if role is :plain | :shaping { return steps[..1] }
+  end = steps.find_where(step => not (step.action is :work(_, other) and other == role))
   steps[..(end else steps.size)]
 }
 
