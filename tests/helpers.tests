@@ -1,4 +1,4 @@
-import fabric { Fabric, Pattern, RowPlan, Stitch, chart, expand }
+import fabric { Fabric, Pattern, RowPlan, Side, Step, Stitch, chart, expand }
 import /core/samples { k, k2tog, m1 }
 
 // A pattern whose plain stitch is knit.
@@ -19,6 +19,10 @@ pub fn selvedged(take motif: List<List<Stitch>>, cast_on: Size, widths: [Size]) 
 pub fn give_edges(edit plan: RowPlan, take right: List<Stitch>, take left: List<Stitch>) {
   plan.right_edge = right
   plan.left_edge = left
+}
+
+pub fn side_of(step: Step) -> Side? {
+  if step.action is :work(_, :edge(side)) { side } else { none }
 }
 
 pub fn message_for(pattern: Pattern) -> Text {

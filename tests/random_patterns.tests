@@ -1,8 +1,8 @@
 // Makes small, awkward patterns from a seed.
 
-import fabric { Fabric, Hold, Pattern, Refusal, RowPlan, Span, Stitch, expand }
+import fabric { Fabric, Hold, Pattern, RowPlan, Span, Stitch, expand }
 import random { Rng }
-import /core/samples { k }
+import /core/samples { k, k2tog, m1 }
 
 // Each stitch of the motif is named "row first-loop-consumed first-loop-produced", so a test can
 // tell where any worked stitch came from. A motif that isn't `is_tall` keeps its width in each row.
@@ -88,11 +88,37 @@ fn near(edit rng: Rng, width: Size) -> Size {
   max(width + rng.below(2 * spread + 1) - spread, 0)
 }
 
+// Returns any stitches that consume and produce this many loops in all.
+pub fn random_edge(edit rng: Rng, consumes: Size, produces: Size) -> List<Stitch> {
+  random_motif_row(edit rng, 0, consumes, produces)
+}
+
+// Gives a pattern usual edges, and some of its rows their own. There may be no room for them.
+pub fn add_random_edges(edit rng: Rng, edit pattern: Pattern) {
+  pattern.right_edge = small_edge(edit rng)
+  pattern.left_edge = small_edge(edit rng)
+  for edit plan in pattern.rows {
+    if rng.below(3) == 0 { plan.right_edge = small_edge(edit rng) }
+    if rng.below(3) == 0 { plan.left_edge = small_edge(edit rng) }
+  }
+}
+
+fn small_edge(edit rng: Rng) -> List<Stitch> {
+  (consumes, produces) = (rng.below(4), rng.below(4))
+  random_edge(edit rng, consumes, produces)
+}
+
 // Cuts a pattern short until it's accepted.
 pub fn accepted_part(take pattern: Pattern) -> (Pattern, Fabric) {
   loop {
-    knitted = expand(pattern) catch Refusal.unreachable(refused) {
-      pattern.rows.truncate(refused.row - 1)
+    knitted = expand(pattern) catch refusal {
+      row = match refusal {
+        :unreachable(refused) => refused.row
+        :no_room_for_edges(row) => row
+        else => fail refusal
+      }
+
+      pattern.rows.truncate(row - 1)
       continue
     }
 
@@ -102,8 +128,14 @@ pub fn accepted_part(take pattern: Pattern) -> (Pattern, Fabric) {
 
 pub fn for_random_fabrics(seed: u64, check: fn(Pattern, Fabric)) {
   var rng = random.new(seed)
-  for round in 0..20 {
-    (pattern, knitted) = accepted_part(random_pattern(edit rng, is_tall: round % 2 == 0))
+  for round in 0..30 {
+    var drawn = random_pattern(edit rng, is_tall: round % 2 == 0)
+    if round >= 20 {
+      add_random_edges(edit rng, edit drawn)
+      drawn.shaping.extend([k2tog, m1])
+    }
+
+    (pattern, knitted) = accepted_part(drawn)
     check(pattern, knitted)
   }
 }

@@ -4,8 +4,8 @@
 import fabric { Cell, Fabric, LoopId, Pattern, Refusal, Row, RowPlan, Step, Stitch, chart, expand }
 import random { Rng }
 import /core/samples { k2tog, m1 }
-import ./helpers { written }
-import ./random_patterns { accepted_part, for_random_fabrics, random_pattern }
+import ./helpers { give_edges, side_of, written }
+import ./random_patterns { accepted_part, for_random_fabrics, random_edge, random_pattern }
 
 fn needle_before(knitted: Fabric, row: Size) -> [LoopId] {
   if row == 0 { knitted.cast_on } else { knitted.rows[row - 1].loops }
@@ -223,6 +223,22 @@ fn runs_straight(step: Step, row: Row) -> Bool {
     and group.sum(other => other.leaves.size - other.takes.size) == 0
 }
 
+// Returns the columns of the loops that a row's edges make, given those of its cells. An edge's
+// loops line up with its inner end, even if it has more cells than loops.
+fn columns_of_edge_loops(row: Row, filled: [Int]) -> Map<LoopId, Int> {
+  var column_of = Map<LoopId, Int>(), used = 0
+  for steps in row.steps.chunks_by(step => side_of(step)) {
+    columns = filled[used..used + steps.sum(step => max(step.leaves.size, 1))]
+    used += columns.size
+    side = side_of(steps[0]) else continue
+    loops = steps.flat_map(step => step.leaves)
+    inner = if side is :right { columns.last_items(loops.size) } else { columns[..loops.size] }
+    for at, id in loops { column_of[id] = inner[at] }
+  }
+
+  column_of
+}
+
 fn expect_charted_in_line(knitted: Fabric) {
   var column_of = Map<LoopId, Int>()
   for at, cells in chart(knitted).rows {
@@ -247,6 +263,7 @@ fn expect_charted_in_line(knitted: Fabric) {
       for offset, id in step.leaves { column_of[id] = columns[offset] }
     }
 
+    for id, column in columns_of_edge_loops(knitted.rows[at], filled) { column_of[id] = column }
     expect used == filled.size
     expect straight == below
   }
@@ -308,10 +325,19 @@ fn random_tier(edit rng: Rng, pattern: Pattern) -> List<Size>? {
   none
 }
 
+// Gives edges that keep their width to the rows that will be added to a pattern.
+fn add_even_edges(edit rng: Rng, edit pattern: Pattern) {
+  for edit plan in pattern.rows { give_edges(edit plan, [], []) }
+  (right, left) = (rng.below(4), rng.below(4))
+  pattern.right_edge = random_edge(edit rng, right, right)
+  pattern.left_edge = random_edge(edit rng, left, left)
+}
+
 test "knitting that repeats upward is drawn the same each time, and adds no columns" (seed: u64) {
   var rng = random.new(seed)
-  for round in 0..8 {
-    base = random_base(edit rng, is_tall: round % 4 != 0)
+  for round in 0..14 {
+    var base = random_base(edit rng, is_tall: round % 4 != 0)
+    if round >= 8 { add_even_edges(edit rng, edit base) }
     var widths = random_tier(edit rng, base) else continue
     if rng.below(3) == 0 and random_tier(edit rng, base) is some(other) { widths += other }
     knitted = expand(extended(base, widths.repeat(3)))
