@@ -255,7 +255,7 @@ fn Layout.lanes_for(edit self, group: [Step], below: [Lane], taken: Size) -> Lis
 // Returns `count` lanes above the first `taken` of those that are still to be worked. They start
 // `lead` lanes before those, or further in if that's negative.
 fn Layout.lanes_above(edit self, below: [Lane], taken: Size, count: Size, lead: Int) -> List<Lane> {
-  proved require @follow(@cursor, below)
+  proved require @follow(@cursor, below) and max(-lead, 0) <= max(taken - count, 0)
   claim @has_passed(result, old self)
   claim every later in taken..below.size { @precedes(@cursor, below[later]) }
 

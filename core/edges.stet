@@ -17,7 +17,25 @@ pub fn Edge.takes(self, position: Int) -> Bool { @start <= position < @end() }
 // Returns how many loops the edge adds to its row, which is negative if it decreases.
 pub fn Edge.change(self) -> Int { @strip.produces - @strip.consumes }
 
+// Says whether the edge's loops are all worked, and no loop beyond it is.
+pub spec fn Edge.fits(self, fates: [Fate]) -> Bool {
+  end = @start + @strip.consumes
+  end <= fates.size
+    and (every fate in fates[@start..end] { fate is :work })
+    and every fate in (if @side is :right { fates[..@start] } else { fates[end..] }) {
+      fate is not :work
+    }
+}
+
 pub data Edges { right: Edge, left: Edge }
+
+pub spec fn Edges.fit(self, fates: [Fate]) -> Bool {
+  @right.side is :right
+    and @left.side is :left
+    and @right.fits(fates)
+    and @left.fits(fates)
+    and @right.start + @right.strip.consumes <= @left.start
+}
 
 // Returns none if the edges would share a loop.
 pub fn Edges.of(take right: Edge, take left: Edge) -> Edges? {
@@ -29,6 +47,9 @@ pub fn Edges.produces(self) -> Size { @right.strip.produces + @left.strip.produc
 
 // Returns the edges of a row that's counted from 0, given the fate of each loop in it.
 pub fn place_edges(pattern: Pattern, row: Size, fates: [Fate]) -> Edges {
+  claim if succeeds { result.fit(fates) }
+  claim never fails Refusal.unreachable(_)
+
   right = place_edge(pattern, row, :right, fates) else fail Refusal.no_room_for_edges(row + 1)
   left = place_edge(pattern, row, :left, fates) else fail Refusal.no_room_for_edges(row + 1)
   Edges.of(right, left) else fail Refusal.no_room_for_edges(row + 1)
@@ -36,6 +57,8 @@ pub fn place_edges(pattern: Pattern, row: Size, fates: [Fate]) -> Edges {
 
 // Puts an edge on a row's outermost worked loops. Returns none if too few of them lie side by side.
 pub fn place_edge(pattern: Pattern, row: Size, side: Side, fates: [Fate]) -> Edge? {
+  claim if result is some(edge) { edge.side == side and edge.fits(fates) }
+
   strip = strip_of(edge_stitches(pattern, row, side, works_loops: fates.has(:work)))
   if strip.stitches.is_empty() {
     return Edge { side, strip, start: if side is :right { 0 } else { fates.size } }

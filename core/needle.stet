@@ -302,6 +302,11 @@ pub fn after_shaping(stitch: Stitch, slots: [Slot], sites: [Site]) -> List<Slot>
 // edge's inner end, they take the places of the loops that it took, and the rest carry the motif
 // on.
 pub fn after_edge(motif: Motif, edge: Edge, slots: [Slot]) -> List<Slot> {
+  claim result.size == edge.strip.produces
+  claim every slot in result {
+    slots[edge.start..edge.end()].has(slot) or (slot.inside is none and slot.resumes_at == 0)
+  }
+
   taken = slots[edge.start..edge.end()]
   kept = min(taken.size, edge.strip.produces)
   var extra = List.filled(edge.strip.produces - kept, Slot { column: none })

@@ -106,6 +106,19 @@ pub proof fn add_row(motif: [[Stitch]], rows: [[Action]], actions: [Action], cut
   }
 }
 
+// Actions that aren't the motif's are each a piece, whose loops have no labels.
+pub proof fn have_no_labels(motif: [[Stitch]], row: Int, actions: [Action]) {
+  spec cut = Cut { pieces: actions.map(action => Piece.other(action)) }
+
+  require every action in actions { action is not :work(_, :motif(_)) }
+
+  claim cut.is_of(motif, row, actions)
+  claim cut.takes(row) == labels(actions.sum(action => action.consumes()), none)
+  claim cut.leaves(row) == labels(actions.sum(action => action.leaves()), none)
+
+  if actions.size > 0 { have_no_labels(motif, row, actions[..actions.size - 1]) }
+}
+
 pub proof fn cast_on(motif: [[Stitch]], count: Int) {
   claim leave(motif, [], labels(count, none))
 

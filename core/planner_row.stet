@@ -41,7 +41,7 @@ fn Planner.plan_row(
   slots: [Slot],
   approach: Approach,
 ) -> PlannedRow {
-  proved require can_pass_over(row, fates, slots)
+  proved require can_pass_over(row, fates, slots) and edges.fit(fates)
   claim if succeeds {
     identical(result.planner, self)
       and result.row == row
@@ -72,9 +72,39 @@ fn Planner.plan_row(
 
 // Works an edge, given all the loops on the needle.
 fn Planner.work_edge(self, edit planned: PlannedRow, edge: Edge, slots: [Slot]) {
+  spec end = edge.start + edge.strip.consumes
+
+  proved require identical(planned.planner, self) and end <= slots.size
+  proved require every slot in slots[edge.start..end] { not slot.waits(planned.row) }
+  claim planned.produced() == (old planned).produced() + edge.strip.produces
+  claim planned.goes_on_from(
+    old planned,
+    range_list(0, edge.strip.consumes).map(_ => Fate.work),
+    slots[edge.start..end],
+  )
+
   for stitch in edge.strip.stitches { planned.actions.push(:work(stitch, :edge(edge.side))) }
   planned.slots.append(needle.after_edge(@motif, edge, slots))
   abandon(edit planned.abandoned, slots[edge.start..edge.end()])
+
+  // Each stitch is a piece by itself. Unless the edge abandoned a pair, its loops have no labels.
+  spec added = edge.strip.stitches.map(stitch => Action.work(stitch, :edge(edge.side)))
+  spec made = planned.slots[old planned.slots.size..]
+  spec cut = Cut { pieces: added.map(action => Piece.other(action)) }
+  prove planned.actions == old planned.actions + added
+  prove added.sum(action => action.consumes()) == edge.strip.consumes
+  prove added.sum(action => action.produces()) == made.size
+  proof sum_same(added, action => action.leaves(), action => action.produces())
+  proof pairs.have_no_labels(@pattern.motif, planned.row, added)
+  proof if planned.abandoned.is_empty() {
+    prove cut.takes(planned.row) == needle.labels(@motif, slots[edge.start..end])
+    prove cut.leaves(planned.row) == needle.labels(@motif, made)
+    prove needle.are_begun_before(made, planned.row + 1)
+  }
+
+  planned.cut = proof_only(Cut { pieces: planned.cut.pieces + cut.pieces })
+  planned.taken = proof_only(planned.taken + slots[edge.start..end])
+  proof rules.stitches_hold_nothing(old planned.actions, added)
 }
 
 // Works the loops between the edges, the first of which is at position `from` on the needle.
@@ -88,14 +118,22 @@ fn Planner.work_choices(
   fates: [Fate],
   slots: [Slot],
 ) {
+  proved require identical(planned.planner, self) and planned.row == row
+  proved require can_pass_over(row, fates, slots) and @are_sites_for(sites, row, fates, slots)
+  proved require spacing.progress(choices, sites, @shaping) is some(all)
+    and all.consumed == sites.size
+  claim planned.goes_on_from(old planned, fates, slots)
+  claim spacing.progress(choices, sites, @shaping) is some(all)
+    and planned.produced() == (old planned).produced() + all.produced
+
   var at = 0, worked = 0
   for done, choice in choices {
     // `at` counts all the loops so far, and `worked` only those that the search knows of.
     invariant 0 <= at <= slots.size and worked == count_worked(fates[..at])
     invariant spacing.progress(choices[..done], sites, @shaping) is some(so_far)
       and so_far.consumed == worked
-      and so_far.produced == planned.produced()
-    invariant planned.taken == slots[..at] and rules.fates_in(planned.actions) == fates[..at]
+      and (old planned).produced() + so_far.produced == planned.produced()
+    invariant planned.goes_on_from(old planned, fates[..at], slots[..at])
 
     proof spacing.start_fits(choices, done + 1, sites, @shaping)
 
@@ -137,13 +175,7 @@ fn Planner.choose(self, sites: [Site], width: Int, approach: Approach) -> List<C
 // stitch reaches across a gap.
 fn Planner.sites_to_work(self, row: Size, fates: [Fate], slots: [Slot]) -> List<Site> {
   proved require fates.size == slots.size
-  claim result.size == count_worked(fates)
-  claim every at, fate in fates {
-    if fate is :work {
-      result.get(count_worked(fates[..at])) is some(site)
-        and @is_site_for(site, row, fates[at..], slots[at..])
-    }
-  }
+  claim @are_sites_for(result, row, fates, slots)
 
   needs = needle.needs_of(@motif, slots, fates)
   var sites = List<Site>(), start = 0

@@ -40,6 +40,22 @@ spec fn can_pass_over(row: Int, fates: [Fate], slots: [Slot]) -> Bool {
 
 spec fn count_worked(fates: [Fate]) -> Int { fates.count(fate => fate is :work) }
 
+// Says whether there's a site for each loop that's worked, in order.
+spec fn Planner.are_sites_for(
+  self,
+  sites: [Site],
+  row: Size,
+  fates: [Fate],
+  slots: [Slot],
+) -> Bool {
+  fates.size == slots.size and sites.size == count_worked(fates) and every at, fate in fates {
+    if fate is :work {
+      sites.get(count_worked(fates[..at])) is some(site)
+        and @is_site_for(site, row, fates[at..], slots[at..])
+    }
+  }
+}
+
 // Says whether all that a site offers the search can be worked on the first of these loops.
 spec fn Planner.is_site_for(self, site: Site, row: Size, fates: [Fate], slots: [Slot]) -> Bool {
   0 < site.room <= min(fates.size, slots.size)
