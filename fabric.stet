@@ -57,11 +57,17 @@ pub fn expand(pattern: Pattern) -> Fabric fails Refusal {
   // The loops that are held or finished are the ones that the plans named.
   claim if succeeds { rules.set_aside_as_planned(pattern, result.actions()) }
 
+  // Each edge is worked as it was given, on the outermost loops that its row works.
+  claim if succeeds { rules.work_given_edges(pattern, result.actions()) }
+
   // A motif's stitch is never worked without the rest of its pair.
   claim if succeeds { pairs.are_whole(pattern.motif, result.actions()) }
 
   // A refused width is reported with a row that asked for it.
   claim if fails :unreachable(refused) { refused.is_about(pattern) }
+
+  // Only a row that has an edge is refused for want of room.
+  claim if fails :no_room_for_edges(row) { rules.has_an_edge(pattern, row - 1) }
 
   rows = planner.plan_rows(pattern)
   var fabric = network.cast_on(pattern.cast_on)

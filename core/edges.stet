@@ -3,6 +3,7 @@
 import ./motif { Strip, strip_of }
 import ./network { Side }
 import ./pattern { Pattern, Refusal }
+import ./rules
 import ./set_aside { Fate }
 import ./stitch { Stitch }
 
@@ -27,6 +28,13 @@ pub spec fn Edge.fits(self, fates: [Fate]) -> Bool {
     }
 }
 
+// Says whether this is the edge that a pattern gives a row, and starts from a worked loop.
+pub spec fn Edge.is_given(self, pattern: Pattern, row: Int, fates: [Fate]) -> Bool {
+  outermost = if @side is :right { @start } else { @start + @strip.consumes - 1 }
+  @strip.written() == rules.given_edge(pattern, row, @side, fates)
+    and (@strip.stitches.size == 0 or fates.get(outermost) == Fate.work)
+}
+
 pub data Edges { right: Edge, left: Edge }
 
 pub spec fn Edges.fit(self, fates: [Fate]) -> Bool {
@@ -35,6 +43,10 @@ pub spec fn Edges.fit(self, fates: [Fate]) -> Bool {
     and @right.fits(fates)
     and @left.fits(fates)
     and @right.start + @right.strip.consumes <= @left.start
+}
+
+pub spec fn Edges.are_given(self, pattern: Pattern, row: Int, fates: [Fate]) -> Bool {
+  @right.is_given(pattern, row, fates) and @left.is_given(pattern, row, fates)
 }
 
 // Returns none if the edges would share a loop.
@@ -47,7 +59,11 @@ pub fn Edges.produces(self) -> Size { @right.strip.produces + @left.strip.produc
 
 // Returns the edges of a row that's counted from 0, given the fate of each loop in it.
 pub fn place_edges(pattern: Pattern, row: Size, fates: [Fate]) -> Edges {
-  claim if succeeds { result.fit(fates) }
+  claim if succeeds { result.fit(fates) and result.are_given(pattern, row, fates) }
+  claim if fails Refusal.no_room_for_edges(named) {
+    named == row + 1 and rules.has_an_edge(pattern, row)
+  }
+
   claim never fails Refusal.unreachable(_)
 
   right = place_edge(pattern, row, :right, fates) else fail Refusal.no_room_for_edges(row + 1)
@@ -57,7 +73,9 @@ pub fn place_edges(pattern: Pattern, row: Size, fates: [Fate]) -> Edges {
 
 // Puts an edge on a row's outermost worked loops. Returns none if too few of them lie side by side.
 pub fn place_edge(pattern: Pattern, row: Size, side: Side, fates: [Fate]) -> Edge? {
-  claim if result is some(edge) { edge.side == side and edge.fits(fates) }
+  claim if result is some(edge) {
+    edge.side == side and edge.fits(fates) and edge.is_given(pattern, row, fates)
+  }
 
   strip = strip_of(edge_stitches(pattern, row, side, works_loops: fates.has(:work)))
   if strip.stitches.is_empty() {

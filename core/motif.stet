@@ -49,7 +49,7 @@ pub type Strip {
   claim @consumes == @stitches.sum(stitch => stitch.consumes)
   claim @produces == @stitches.sum(stitch => stitch.produces)
 
-spec fn Strip.written(self) -> [Stitch] { @stitches.map(stitch => stitch.value) }
+pub spec fn Strip.written(self) -> [Stitch] { @stitches.map(stitch => stitch.value) }
 
 fn Strip.push(edit self, take stitch: Frozen<Stitch>) {
   @consumes += stitch.consumes

@@ -28,6 +28,7 @@ type Planner {
 fn Planner.new(pattern: Pattern) -> Planner {
   claim if succeeds { result.pattern == pattern }
   claim never fails Refusal.unreachable(_)
+  claim never fails Refusal.no_room_for_edges(_)
 
   motif = Motif(pattern.motif) catch fault { fail Refusal.bad_motif(fault) }
   if not pattern.plain.is_one_for_one() { fail Refusal.not_plain(pattern.plain.name) }
@@ -47,8 +48,10 @@ pub fn plan_rows(pattern: Pattern) -> List<List<Action>> {
 
   claim if succeeds { rules.use_given_stitches(pattern, result) }
   claim if succeeds { rules.set_aside_as_planned(pattern, result) }
+  claim if succeeds { rules.work_given_edges(pattern, result) }
   claim if succeeds { pairs.are_whole(pattern.motif, result) }
   claim if fails Refusal.unreachable(refused) { refused.is_about(pattern) }
+  claim if fails Refusal.no_room_for_edges(row) { rules.has_an_edge(pattern, row - 1) }
 
   planner = Planner(pattern)
   (right, left) = taken_by_first_edges(pattern)
@@ -69,6 +72,7 @@ pub fn plan_rows(pattern: Pattern) -> List<List<Action>> {
 // Returns how many loops the first row's right and left edges consume.
 fn taken_by_first_edges(pattern: Pattern) -> (Size, Size) {
   claim never fails Refusal.unreachable(_)
+  claim if fails Refusal.no_room_for_edges(row) { rules.has_an_edge(pattern, row - 1) }
 
   plan = pattern.rows.first() else return (0, 0)
   var slots = List.filled(pattern.cast_on, Slot { column: none })
@@ -91,6 +95,7 @@ fn Planner.plan_band(
   }
 
   claim if fails Refusal.unreachable(refused) { refused.is_about(pattern) }
+  claim if fails Refusal.no_room_for_edges(row) { rules.has_an_edge(pattern, row - 1) }
 
   start = rows.size
   var after = @plan_row_by_row(pattern, edit rows, slots) catch refusal {
@@ -170,6 +175,7 @@ fn Planner.plan_row_by_row(
 
   claim old rows.size <= rows.size and rows[..old rows.size] == old rows
   claim if fails Refusal.unreachable(refused) { refused.is_about(pattern) }
+  claim if fails Refusal.no_room_for_edges(row) { rules.has_an_edge(pattern, row - 1) }
 
   start = rows.size
   @try_band(pattern, edit rows, slots, :balance) catch Refusal.unreachable(refused) {
@@ -198,6 +204,7 @@ fn Planner.try_band(
 
   claim old rows.size <= rows.size and rows[..old rows.size] == old rows
   claim if fails Refusal.unreachable(refused) { refused.is_about(pattern) }
+  claim if fails Refusal.no_room_for_edges(row) { rules.has_an_edge(pattern, row - 1) }
 
   start = rows.size
   height = @motif.band_height(start)

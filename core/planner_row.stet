@@ -50,6 +50,11 @@ fn Planner.plan_row(
       and rules.fates_in(result.actions) == fates
   }
 
+  claim if succeeds and edges.are_given(@pattern, row, fates) {
+    rules.has_given_edges(@pattern, row, result.actions)
+  }
+
+  claim never fails Refusal.no_room_for_edges(_)
   claim if fails Refusal.unreachable(refused) { refused.row == row + 1 and refused.width == width }
 
   // The loops between the edges are shaped as if they were the whole row.
@@ -63,10 +68,28 @@ fn Planner.plan_row(
 
   var planned = PlannedRow { planner: proof_only(self), row: proof_only(row) }
   _ = planned.pass_over(fates[..right.start], slots[..right.start])
+  spec at_right = planned
   @work_edge(edit planned, right, slots)
+  spec past_right = planned
   @work_choices(edit planned, row, choices, sites, from, fates[from..to], slots[from..to])
+  spec at_left = planned
   @work_edge(edit planned, left, slots)
+  spec past_left = planned
   _ = planned.pass_over(fates[left.end()..], slots[left.end()..])
+
+  spec parts = rules.Parts {
+    before: at_right.actions,
+    right: past_right.added_to(at_right),
+    between: at_left.added_to(past_right),
+    left: past_left.added_to(at_left),
+    after: planned.added_to(past_left),
+  }
+
+  prove rules.fates_in(planned.actions) == fates
+  proof if edges.are_given(@pattern, row, fates) {
+    rules.parts_show_edges(parts, @pattern, row, planned.actions)
+  }
+
   planned
 }
 
@@ -77,6 +100,7 @@ fn Planner.work_edge(self, edit planned: PlannedRow, edge: Edge, slots: [Slot]) 
   proved require identical(planned.planner, self) and end <= slots.size
   proved require every slot in slots[edge.start..end] { not slot.waits(planned.row) }
   claim planned.produced() == (old planned).produced() + edge.strip.produces
+  claim rules.is_edge(planned.added_to(old planned), edge.side, edge.strip.written())
   claim planned.goes_on_from(
     old planned,
     range_list(0, edge.strip.consumes).map(_ => Fate.work),
@@ -123,6 +147,7 @@ fn Planner.work_choices(
   proved require spacing.progress(choices, sites, @shaping) is some(all)
     and all.consumed == sites.size
   claim planned.goes_on_from(old planned, fates, slots)
+  claim rules.have_no_edge(planned.added_to(old planned))
   claim spacing.progress(choices, sites, @shaping) is some(all)
     and planned.produced() == (old planned).produced() + all.produced
 
@@ -134,6 +159,7 @@ fn Planner.work_choices(
       and so_far.consumed == worked
       and (old planned).produced() + so_far.produced == planned.produced()
     invariant planned.goes_on_from(old planned, fates[..at], slots[..at])
+    invariant rules.have_no_edge(planned.added_to(old planned))
 
     proof spacing.start_fits(choices, done + 1, sites, @shaping)
 
@@ -210,11 +236,13 @@ fn PlannedRow.pass_over(edit self, fates: [Fate], slots: [Slot]) -> Size {
   proved require fates.size == slots.size
   claim result <= fates.size and count_worked(fates[..result]) == 0
   claim result == fates.size or fates[result] is :work
+  claim @added_to(old self).size == result and rules.work_nothing(@added_to(old self))
   claim @goes_on_from(old self, fates[..result], slots[..result])
     and @produced() == (old self).produced()
 
   for at, fate in fates {
     invariant count_worked(fates[..at]) == 0
+    invariant @added_to(old self).size == at and rules.work_nothing(@added_to(old self))
     invariant @goes_on_from(old self, fates[..at], slots[..at])
       and @produced() == (old self).produced()
 
@@ -275,6 +303,8 @@ fn Planner.work(
       slots[..result],
     )
 
+  claim rules.have_no_edge(planned.added_to(old planned))
+
   consumed = match choice {
     :single => {
       planned.actions.push(@single_stitch(row, at, slots[0]))
@@ -329,7 +359,7 @@ fn Planner.work(
 
 // Returns the motif's stitch for a loop if it stands alone, and otherwise the plain stitch.
 fn Planner.single_stitch(self, row: Size, at: Size, slot: Slot) -> Action {
-  claim rules.is_given(@pattern, result)
+  claim rules.is_given(@pattern, result) and result is not :work(_, :edge(_))
   claim @piece_for([result], row, at, [slot]).is_allowed(@pattern.motif, row)
   claim @piece_for([result], row, at, [slot]).actions(row) == [result]
   claim @piece_for([result], row, at, [slot]).label_taken(row) is none

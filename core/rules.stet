@@ -1,8 +1,9 @@
 // What the actions that are planned for a pattern have to be. Only claims use these.
 
-import ./network { Action }
+import ./network { Action, Side }
 import ./pattern { Pattern }
 import ./set_aside { Fate }
+import ./stitch { Stitch }
 
 // Each row takes as many loops as the one before left, and produces its width.
 pub spec fn add_up(pattern: Pattern, rows: [[Action]]) -> Bool {
@@ -55,6 +56,73 @@ pub spec fn still_waits(pattern: Pattern, rows: [[Action]], at: Int, later: Int)
     and held_from(rows[last]).get(at) is some(some(below))
     and (pattern.rows[last].holds(below, later - last)
       or still_waits(pattern, rows[..last], below, later))
+}
+
+// Each row has the edges that the pattern gives it, and no others.
+pub spec fn work_given_edges(pattern: Pattern, rows: [[Action]]) -> Bool {
+  every row, actions in rows { has_given_edges(pattern, row, actions) }
+}
+
+pub spec fn has_given_edges(pattern: Pattern, row: Int, actions: [Action]) -> Bool {
+  opaque
+  any parts: Parts { parts.are_of(pattern, row, actions) }
+}
+
+// A row's actions, from right to left.
+pub spec data Parts {
+  before: List<Action>,
+  right: List<Action>,
+  between: List<Action>,
+  left: List<Action>,
+  after: List<Action>,
+}
+
+// Loops beyond the edges are only held or finished. Even an edge that consumes nothing has a worked
+// loop next to those, so it can't be among them, or in a row that works none.
+pub spec fn Parts.are_of(self, pattern: Pattern, row: Int, actions: [Action]) -> Bool {
+  fates = fates_in(actions)
+  actions == @before + @right + @between + @left + @after
+    and is_edge(@right, :right, given_edge(pattern, row, :right, fates))
+    and is_edge(@left, :left, given_edge(pattern, row, :left, fates))
+    and work_nothing(@before)
+    and work_nothing(@after)
+    and have_no_edge(@between)
+    and (@right.size == 0 or fates.get(@before.size) == Fate.work)
+    and (@left.size == 0 or fates.get(fates.size - 1 - @after.size) == Fate.work)
+}
+
+// A row's own edge replaces the usual one, which is skipped if the row works no loops.
+pub spec fn given_edge(pattern: Pattern, row: Int, side: Side, fates: [Fate]) -> [Stitch] {
+  plan = pattern.rows.get(row) else return []
+  match side {
+    :right => plan.right_edge else (if fates.has(:work) { pattern.right_edge } else { [] })
+    :left => plan.left_edge else (if fates.has(:work) { pattern.left_edge } else { [] })
+  }
+}
+
+pub spec fn has_an_edge(pattern: Pattern, row: Int) -> Bool {
+  given_edge(pattern, row, :right, [Fate.work]).size > 0
+    or given_edge(pattern, row, :left, [Fate.work]).size > 0
+}
+
+// Says whether the actions are just these stitches, in order, and are marked with this side.
+pub spec fn is_edge(actions: [Action], side: Side, stitches: [Stitch]) -> Bool {
+  actions.size == stitches.size and every at, action in actions {
+    action is :work(stitch, :edge(marked)) and marked == side and stitch.value == stitches[at]
+  }
+}
+
+pub spec fn work_nothing(actions: [Action]) -> Bool {
+  every action in actions { action is :hold | :finish }
+}
+
+pub spec fn have_no_edge(actions: [Action]) -> Bool {
+  every action in actions { action is not :work(_, :edge(_)) }
+}
+
+pub proof fn parts_show_edges(parts: Parts, pattern: Pattern, row: Int, actions: [Action]) {
+  require parts.are_of(pattern, row, actions)
+  claim has_given_edges(pattern, row, actions)
 }
 
 // Returns what a row does with each loop that it takes.

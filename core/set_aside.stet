@@ -9,6 +9,7 @@ pub type Fate = work | hold | finish
 // loops are due back.
 pub fn set_aside(row: Size, plan: RowPlan, edit slots: [Slot]) -> List<Fate> {
   claim never fails Refusal.unreachable(_)
+  claim never fails Refusal.no_room_for_edges(_)
   claim every at, slot in slots { slot.inside == (old slots)[at].inside }
   claim if succeeds {
     result.size == slots.size and every at, fate in result {
@@ -70,6 +71,7 @@ fn fate_in(row: Size, slot: Slot) -> Fate {
 // loops out of their count, and would get the wrong ones.
 fn check_available(row: Size, span: Span, fates: [Fate]) {
   claim never fails Refusal.unreachable(_)
+  claim never fails Refusal.no_room_for_edges(_)
   claim succeeds
     == (span.from + span.count <= fates.size
       and every at in span.from..span.from + span.count { fates[at] is :work })

@@ -7,6 +7,7 @@ spec fn is_on_track(pattern: Pattern, rows: [[Action]], slots: [Slot]) -> Bool {
   rules.add_up(pattern, rows)
     and rules.use_given_stitches(pattern, rows)
     and rules.set_aside_as_planned(pattern, rows)
+    and rules.work_given_edges(pattern, rows)
     and slots.size == rules.loops_after(pattern, rows)
     and every at, slot in slots {
       every later: Size {
@@ -25,10 +26,16 @@ spec fn has_whole_pairs(pattern: Pattern, rows: [[Action]], slots: [Slot]) -> Bo
 
 spec fn PlannedRow.produced(self) -> Int { @actions.sum(action => action.produces()) }
 
+// Returns the actions that have been added since `before`.
+spec fn PlannedRow.added_to(self, before: PlannedRow) -> [Action] {
+  @actions[min(before.actions.size, @actions.size)..]
+}
+
 // Says whether the row has gone on from `before` to take these loops, and give them these fates.
 spec fn PlannedRow.goes_on_from(self, before: PlannedRow, fates: [Fate], slots: [Slot]) -> Bool {
   identical(@planner, before.planner)
     and @row == before.row
+    and @actions == before.actions + @added_to(before)
     and @taken == before.taken + slots
     and rules.fates_in(@actions) == rules.fates_in(before.actions) + fates
 }
