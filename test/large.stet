@@ -57,6 +57,39 @@ fn mixes_shaping() -> Bool {
   shaping_in(knitted.rows[0]) == 5001
 }
 
+// Says whether a shawl of a million loops that grows at its edges is charted with its outline.
+fn shapes_edges() -> Bool {
+  knitted = expand(Pattern {
+    motif: [[p, c4, p, yo, k2tog, k], List.filled(9, k)],
+    plain: k,
+    cast_on: 3,
+    rows: widths(List<Size>.filled_by(1000, row => 5 + 2 * row)),
+    right_edge: [k, yo],
+    left_edge: [yo, k],
+  })
+
+  rows = chart(knitted).rows
+  rows.all(row => row.size == 2003) and rows[0][999..1004].all(cell => cell is not :no_stitch)
+}
+
+// Says whether 25,000 leaves across need no shaping, when the edges cut into one on each side.
+fn keeps_leaves_between_edges() -> Bool {
+  var rows = widths([99_998, 99_996, 50_000])
+  rows[1].right_edge = [k, k2tog]
+  rows[1].left_edge = [k2tog, k]
+  knitted = expand(Pattern {
+    motif: [[p, yo, k, yo], [p, k, k, k], [p, cdd]],
+    plain: k,
+    shaping: [k2tog, m1],
+    cast_on: 50_002,
+    rows,
+    right_edge: [k],
+    left_edge: [k],
+  })
+
+  knitted.rows.all(row => shaping_in(row) == 0)
+}
+
 fn shaping_in(row: fabric.Row) -> Size {
   row.steps.count(step => step.action is :work(_, :shaping))
 }
@@ -64,6 +97,11 @@ fn shaping_in(row: fabric.Row) -> Size {
 fn main() -> u8 {
   if not keeps_leaves() or not mixes_shaping() {
     Log.line("a very wide fabric got the wrong amount of shaping")
+    return 1
+  }
+
+  if not shapes_edges() or not keeps_leaves_between_edges() {
+    Log.line("a large fabric with edges got the wrong chart or the wrong amount of shaping")
     return 1
   }
 
