@@ -2,7 +2,7 @@
 
 import fabric { Hold, Pattern, Span, expand }
 import random { Rng }
-import /core/samples { k2tog, m1, p }
+import /core/samples { k, k2tog, m1, p }
 import ./helpers { message_for, pattern_of }
 import ./kept_leaves { leaf }
 import ./unshaped_leaves { random_leaf }
@@ -54,8 +54,9 @@ test "a leaf that's dropped for another reason isn't called cut short" {
 }
 
 // Returns a pattern of random leaves at their own widths, whose second tier is cut short by its
-// end, holds or finishes. It comes with the first row that does so, and that tier's first row.
-fn cut_short(edit rng: Rng) -> (Pattern, Size, Size) {
+// end, holds or finishes, or else edges. It comes with the first row that does so, and that tier's
+// first row.
+fn cut_short(edit rng: Rng, by_edges: Bool = false) -> (Pattern, Size, Size) {
   stitches = random_leaf(edit rng)
   (purls, repeats, height) = (rng.below(3), 1 + rng.below(6), stitches.size)
   tier: List<Size> = stitches.map(stitch => repeats * (purls + stitch.produces))
@@ -67,7 +68,11 @@ fn cut_short(edit rng: Rng) -> (Pattern, Size, Size) {
     if rng.below(2) == 0 and row + 1 < 2 * height { continue }
     loops = stitches[row - height].consumes
     from = rng.below(repeats) * (purls + loops) + purls + rng.below(loops)
-    if rng.below(2) == 0 {
+    if by_edges and rng.below(2) == 0 {
+      pattern.rows[row].right_edge = List.filled(from + 1, k)
+    } else if by_edges {
+      pattern.rows[row].left_edge = List.filled(repeats * (purls + loops) - from, k)
+    } else if rng.below(2) == 0 {
       pattern.rows[row].hold.push(Hold { from, count: 1, rows: 1 })
     } else {
       pattern.rows[row].finish.push(Span { from, count: 1 })
@@ -81,7 +86,7 @@ fn cut_short(edit rng: Rng) -> (Pattern, Size, Size) {
 
 test "a row that's just the motif is only refused with the row that cuts it short" (seed: u64) {
   var rng = random.new(seed)
-  var (pattern, earliest, first) = cut_short(edit rng)
+  var (pattern, earliest, first) = cut_short(edit rng, by_edges: each(false, true))
   reason = " without a pair that's cut short at row {earliest}"
   expect message_for(pattern).starts_with("row {first}: ")
   expect message_for(pattern).ends_with(reason)
@@ -99,7 +104,7 @@ test "a row that's just the motif is only refused with the row that cuts it shor
 
 test "a row that no leaves could reach is refused with no word of them" (seed: u64) {
   var rng = random.new(seed)
-  var (pattern, _, first) = cut_short(edit rng)
+  var (pattern, _, first) = cut_short(edit rng, by_edges: each(false, true))
   width = 10 * pattern.cast_on
   pattern.rows[first - 1].width = width
   expect message_for(pattern).starts_with("row {first}: ")
