@@ -1,6 +1,6 @@
 // In a chart, an edge steps in or out as it shapes.
 
-import fabric { Hold, Pattern, Stitch }
+import fabric { Hold, Pattern, Stitch, chart, expand }
 import /core/samples { c4, drop, k, k2tog, m1, p, ssk, yo }
 import ./helpers { give_edges, pattern_of, selvedged, symbols }
 import ./under_edges { armhole, lace_edging, shawl, sleeve }
@@ -12,6 +12,16 @@ test "a sleeve shows its outline" {
     " |-||--||--|| ",
     "|M-||--||--|M|",
     "|--||--||--|||",
+  ]
+}
+
+test "the sleeve in README.md is charted as it shows" {
+  expect "{chart(expand(sleeve()))}".lines()[..5] == [
+    "| | | - - | | - - | | - - |  5",
+    "| M | - - | | - - | | - M |  4",
+    "  | | - - | | - - | | - |    3",
+    "  | M - - | | - - | | M |    2",
+    "    | - - | | - - | | |      1",
   ]
 }
 
