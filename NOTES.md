@@ -1,10 +1,10 @@
 # Notes
 
 ## Open questions about the spec
-- **Should shaping spare a cable or lace that's partly under an edge?** It doesn't, since the loops
-  between the edges are worked as a whole row, and under a selvedge that cable may never be worked.
-  So shaping may cut one that a later row's edge would have left free. The alternative is to look
-  ahead at the later rows' edges.
+- **What should a start partway up a leaf give?** Working the leaf's upper rows would give half of
+  one, against rule 4. So that leaf is left out: its loops are plain, and the cast-on and the widths
+  don't count its extra loops. The rest of each row is worked from the row that's due. The
+  alternative is to relax rule 4 at the cast-on, and work the tops of those leaves.
 
 ## Rules that must always hold
 1. No loop is lost or used twice. Each row consumes exactly the loops that the row before left, in
@@ -22,16 +22,23 @@
 9. Leaves that can be knitted without shaping are never refused, or lost to shaping, within the
    limit that README.md gives. Edges don't count as shaping.
 10. Each edge is worked exactly as I gave it, on the outermost loops that its row works.
+11. The motif's stitches in each row come from the row of the motif that's due, counting on from the
+    one that I chose to start with.
 
 ## Other rules
 - The available stitches are the plain stitch and the pattern's list of shaping stitches. An edge's
   stitch, or half of a motif's pair, is never borrowed for shaping.
 - Pairs are found, and not marked. A pair is the smallest piece of the motif that gives back as many
   loops as it took. A motif with an increase that nothing pays for is refused.
+- The start row doesn't change what the pairs are, or the width of a repeat. Both go by the motif as
+  it's written, from its row 1.
+- A start row that the motif doesn't have is refused, even if it's negative. Only a bad motif is
+  refused before that.
 - An intact motif wins over even spacing, up to a point. Shaping moves aside to spare lace or a
   cable, but not so far that it bunches up in one part of the row.
 - A cable or lace is spared even while some of its loops are held, or are inside a leaf. It isn't if
-  one of them is finished, held to the end, or taken by that row's edge.
+  one of them is finished, held to the end, or taken by that row's edge, even if a later row's edge
+  would leave it free.
 - A shaping increase that consumes no loop follows a plain or motif stitch, one to each. So "make
   one" can at most double the loops between the edges, and can't start a row from nothing.
 - Of the ways that don't bunch up, shaping first spares the motif, then adds and removes as few
@@ -51,8 +58,11 @@
 - A pair that spans rows is kept or dropped for all the rows until the motif is back to its first
   width. If the widths needed a pair that has to be dropped, the refusal names the row that needed
   it.
+- So a start partway through those rows leaves out all of their pairs that span rows, even one whose
+  increase is still to come.
 - A refusal only speaks of a pair that's cut short if the pair was begun and then had to be left
   out. One whose first row holds or finishes its loops, or gives them to an edge, is never begun.
+  Nor is one whose first row comes before the start.
 - A row that has no room for its edges is refused for that, as it is for a bad hold, even if those
   edges would also cut short a leaf that an earlier row needed.
 - Shaping may drop such a pair to spare something else, or to stay even. If that would get a width
