@@ -75,6 +75,8 @@ pub type Motif {
   // For each column, the widths of the figures that start there in any row, in order.
   figure_widths: List<List<Size>>,
   seams: List<Bool>,
+  // How many of the motif's rows come before the one that the fabric starts with.
+  pub readonly skipped: Size = 0,
   // The motif as it was given.
   pub readonly written: ProofOnly<List<List<Stitch>>>,
 } where blocks.size >= 1
@@ -280,23 +282,31 @@ fn figure_widths_at(blocks: [List<Block?>], column: Column) -> List<Size> {
   widths.sorted()
 }
 
+// Starts the fabric this many rows up the motif. The blocks stay as they were cut, since cutting
+// from there would pair the top of one leaf with the bottom of the next. A tall block is only filed
+// under its first row, so one that the start is partway up is never begun.
+pub fn Motif.skip(edit self, rows: Size) { @skipped = rows }
+
+// Returns which of the motif's rows is due in a row of the fabric. Both are counted from 0.
+fn Motif.row_due(self, row: Size) -> Size { (@skipped + row) % @blocks.size }
+
 // Returns how many rows there are from this one to the end of its band.
-pub fn Motif.band_height(self, row: Size) -> Size { @band_heights[row % @band_heights.size] }
+pub fn Motif.band_height(self, row: Size) -> Size { @band_heights[@row_due(row)] }
 
 // Returns what `block_at` does, or none for a column that the motif doesn't have.
 pub spec fn Motif.block(self, row: Int, column: Int) -> Block? {
   claim if row >= 0 and result is some(block) {
-    @written.size > 0 and block.is_cut_from(@written[row % @written.size..])
+    @written.size > 0 and block.is_cut_from(@written[(@skipped + row) % @written.size..])
   }
 
-  try (try @blocks.get(row % @blocks.size)).get(column)
+  try (try @blocks.get((@skipped + row) % @blocks.size)).get(column)
 }
 
 // Returns the block that starts in a column, for a row of the fabric that's counted from 0.
 pub fn Motif.block_at(self, row: Size, column: Column) -> read Block? {
   claim result == @block(row, column)
 
-  try @blocks[row % @blocks.size][column]
+  try @blocks[@row_due(row)][column]
 }
 
 // Returns the width of the widest figure, from any row, that starts in a column and fits in `room`.

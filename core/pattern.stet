@@ -6,6 +6,8 @@ import ./stitch { Stitch }
 pub data Pattern {
   // The motif's rows, from the bottom up. Each is read from the right, as on a chart.
   motif: List<List<Stitch>>,
+  // The row of the motif that the fabric's first row is worked from, counted from 1.
+  start_row: Int = 1,
   // Stands in for the motif wherever it's cut off. It has to consume one loop and produce one.
   plain: Stitch,
   // The increases and decreases that may be used to reach each width, with the favorites first.
@@ -58,6 +60,7 @@ pub spec fn Hold.covers(self, at: Int, later: Int) -> Bool {
 // Rows are numbered from 1.
 pub type Refusal =
   | bad_motif(BadMotif)
+  | no_such_motif_row(Int)
   | not_plain(Text)
   | not_shaping(Text)
   | unreachable(Unreachable)
@@ -87,6 +90,7 @@ Refusal is Shown {
   fn text(self) -> Text {
     match self {
       :bad_motif(fault) => "{fault}"
+      :no_such_motif_row(row) => "the motif has no row {row}"
       :not_plain(name) => "the plain stitch {name} has to consume one loop and produce one"
       :not_shaping(name) => "the shaping stitch {name} neither increases nor decreases"
       :unreachable(refused) => refused.message()

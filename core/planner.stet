@@ -30,7 +30,12 @@ fn Planner.new(pattern: Pattern) -> Planner {
   claim never fails Refusal.unreachable(_)
   claim never fails Refusal.no_room_for_edges(_)
 
-  motif = Motif(pattern.motif) catch fault { fail Refusal.bad_motif(fault) }
+  var motif = Motif(pattern.motif) catch fault { fail Refusal.bad_motif(fault) }
+  if not (1 <= pattern.start_row <= pattern.motif.size) {
+    fail Refusal.no_such_motif_row(pattern.start_row)
+  }
+
+  motif.skip(pattern.start_row - 1)
   if not pattern.plain.is_one_for_one() { fail Refusal.not_plain(pattern.plain.name) }
   if pattern.shaping.first_where(stitch => stitch.change() == 0) is some(stitch) {
     fail Refusal.not_shaping(stitch.name)

@@ -16,6 +16,10 @@ pub fn selvedged(take motif: List<List<Stitch>>, cast_on: Size, widths: [Size]) 
   Pattern { ..pattern_of(motif, cast_on, widths), right_edge: [k], left_edge: [k] }
 }
 
+pub fn starting_with(start_row: Int, pattern: Pattern) -> Pattern {
+  Pattern { ..pattern, start_row }
+}
+
 pub fn give_edges(edit plan: RowPlan, take right: List<Stitch>, take left: List<Stitch>) {
   plan.right_edge = right
   plan.left_edge = left

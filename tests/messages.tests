@@ -6,6 +6,7 @@ test message {
   :bad_motif(:no_rows)                         => "the motif has no rows"
   :bad_motif(:empty_row(2))                    => "row 2 of the motif produces no loops"
   :bad_motif(:mismatch(Mismatch { row: 2, consumes: 1, available: 3 })) => "row 2 of the motif consumes 1 loop, but the row before it leaves 3"
+  :no_such_motif_row(3)                        => "the motif has no row 3"
   :not_plain("yo")                             => "the plain stitch yo has to consume one loop and produce one"
   :not_shaping("p")                            => "the shaping stitch p neither increases nor decreases"
   :no_such_loop(Position { row: 4, at: 9 })    => "row 4: there's no loop at position 9"
