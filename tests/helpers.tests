@@ -20,6 +20,11 @@ pub fn starting_with(start_row: Int, pattern: Pattern) -> Pattern {
   Pattern { ..pattern, start_row }
 }
 
+// Returns which of the motif's rows is due in a row of the fabric. Both are counted from 0.
+pub fn row_due(pattern: Pattern, row: Size) -> Int {
+  (pattern.start_row - 1 + row) % pattern.motif.size
+}
+
 pub fn give_edges(edit plan: RowPlan, take right: List<Stitch>, take left: List<Stitch>) {
   plan.right_edge = right
   plan.left_edge = left

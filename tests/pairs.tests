@@ -4,7 +4,7 @@
 import fabric { LoopId, Pattern, Row, Step, Stitch, expand }
 import random
 import /core/samples { drop, k, k2tog, p, sk2p, yo }
-import ./helpers { written }
+import ./helpers { row_due, written }
 import ./random_patterns { for_random_fabrics, random_pattern }
 
 // Some of the motif's stitches in each of some rows, from the bottom up.
@@ -125,7 +125,7 @@ test "a repeat that's cut off keeps every pair that it has room for" (seed: u64)
     margin = if drawn.alignment is :center { loops % width / 2 } else { 0 }
     for at, row in written(expand(Pattern { ..drawn, rows })) {
       var names = List<Text>(), from = margin - width
-      for pair in pairs_of([drawn.motif[at]]).repeat(loops / width + 2) {
+      for pair in pairs_of([drawn.motif[row_due(drawn, at)]]).repeat(loops / width + 2) {
         to = from + consumed(pair[0])
         if 0 <= from and to <= loops {
           names.append(pair[0].map(stitch => stitch.name))

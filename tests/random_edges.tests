@@ -4,7 +4,7 @@
 import fabric { Hold, Pattern, Refusal, RowPlan, Span, Stitch, Unreachable, chart, expand }
 import random { Rng }
 import /core/samples { c4, k, p, ssk, yo }
-import ./helpers { give_edges, written }
+import ./helpers { give_edges, row_due, written }
 import ./pairs { pairs_of }
 import ./random_patterns { add_random_edges, random_edge, random_pattern }
 
@@ -110,7 +110,7 @@ fn knit_by_hand(edit rng: Rng, edit pattern: Pattern, has_gaps: Bool) -> List<Te
     works = needle.any(live => live.is_worked(row))
     right = plan.right_edge else (if works { pattern.right_edge } else { [] })
     left = plan.left_edge else (if works { pattern.left_edge } else { [] })
-    motif_row = pattern.motif[row % pattern.motif.size]
+    motif_row = pattern.motif[row_due(pattern, row)]
     if row == 0 {
       left_over = (needle.size - consumed(right) - consumed(left)) % consumed(motif_row)
       margin = consumed(right) + if pattern.alignment is :center { left_over / 2 } else { 0 }
@@ -149,7 +149,12 @@ test "edges are worked as given, and the motif stays stacked however they move" 
 test "edges that shape leave no blanks inside the rows of a chart" (seed: u64) {
   var rng = random.new(seed)
   for _ in 0..10 {
-    var pattern = Pattern { ..random_pattern(edit rng, is_tall: false), motif: [[p, c4, yo, ssk]] }
+    var pattern = Pattern {
+      ..random_pattern(edit rng, is_tall: false),
+      motif: [[p, c4, yo, ssk]],
+      start_row: 1,
+    }
+
     add_random_edges(edit rng, edit pattern)
     pattern.rows.truncate(knit_by_hand(edit rng, edit pattern, has_gaps: false).size)
     for cells in chart(expand(pattern)).rows {

@@ -24,7 +24,8 @@ pub fn random_pattern(edit rng: Rng, is_tall: Bool) -> Pattern {
   rng.shuffle(edit shaping)
   cast_on = rng.below(25)
   alignment: fabric.Alignment = if rng.below(2) == 0 { :start } else { :center }
-  Pattern { motif, plain: k, shaping, cast_on, rows: random_rows(edit rng, cast_on), alignment }
+  rows = random_rows(edit rng, cast_on)
+  Pattern { motif, start_row: 1 + rng.below(height), plain: k, shaping, cast_on, rows, alignment }
 }
 
 fn random_motif_row(edit rng: Rng, row: Size, consumes: Size, produces: Size) -> List<Stitch> {

@@ -4,7 +4,7 @@
 import fabric { Cell, Fabric, LoopId, Pattern, Refusal, Row, RowPlan, Step, Stitch, chart, expand }
 import random { Rng }
 import /core/samples { k2tog, m1 }
-import ./helpers { give_edges, side_of, written }
+import ./helpers { give_edges, row_due, side_of, written }
 import ./random_patterns { accepted_part, for_random_fabrics, random_edge, random_pattern }
 
 fn needle_before(knitted: Fabric, row: Size) -> [LoopId] {
@@ -88,7 +88,7 @@ test "the motif's rows come in order, and each stitch is worked into the ones dr
       var made = Map<LoopId, Int>()
       for step in row.steps {
         origin = origin_of(step) else continue
-        expect origin.row == at % pattern.motif.size
+        expect origin.row == row_due(pattern, at)
         for offset, id in step.takes {
           if below.get(id) is some(column) { expect column == origin.consumed + offset }
         }
@@ -108,7 +108,7 @@ test "the motif's increases and decreases cancel out wherever it's back to its w
     var band = List<Step>()
     for at, row in knitted.rows {
       band.extend(row.steps.filter(step => origin_of(step) is not none))
-      produces = pattern.motif[at % pattern.motif.size].sum(stitch => stitch.produces)
+      produces = pattern.motif[row_due(pattern, at)].sum(stitch => stitch.produces)
       if produces != width and at < knitted.rows.size - 1 { continue }
 
       // The loops that the motif took in and gave back are in the same columns.
@@ -140,7 +140,7 @@ fn is_flat(pattern: Pattern) -> Bool {
 test "whole repeats at the motif's own widths are worked just as they're written" (seed: u64) {
   var rng = random.new(seed)
   for repeats in 1..=10 {
-    var pattern = random_pattern(edit rng, is_tall: true)
+    var pattern = Pattern { ..random_pattern(edit rng, is_tall: true), start_row: 1 }
     motif_rows = pattern.motif + pattern.motif
     pattern.cast_on = repeats * motif_rows[0].sum(stitch => stitch.consumes)
     pattern.rows =
@@ -292,7 +292,7 @@ fn extended(pattern: Pattern, widths: [Size]) -> Pattern {
   Pattern { ..pattern, rows: pattern.rows + fabric.widths(widths) }
 }
 
-// Returns a random pattern that ends with a whole tier, and with no loops held.
+// Returns a random pattern that ends with the motif's last row, and with no loops held.
 fn random_base(edit rng: Rng, is_tall: Bool) -> Pattern {
   var drawn = random_pattern(edit rng, is_tall)
   drawn.shaping.extend([k2tog, m1])
@@ -305,7 +305,7 @@ fn random_base(edit rng: Rng, is_tall: Bool) -> Pattern {
     }
   }
 
-  rest = (-plans.size).floor_mod(pattern.motif.size)
+  rest = (-row_due(pattern, plans.size)).floor_mod(pattern.motif.size)
   extended(Pattern { ..pattern, rows: plans }, List.filled(rest, knitted.live_loops().size))
 }
 
