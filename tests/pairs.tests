@@ -10,8 +10,8 @@ import ./random_patterns { for_random_fabrics, random_pattern }
 // Some of the motif's stitches in each of some rows, from the bottom up.
 pub type Piece = List<List<Stitch>>
 
-fn consumed(stitches: [Stitch]) -> Int { stitches.sum(stitch => stitch.consumes) }
-fn produced(stitches: [Stitch]) -> Int { stitches.sum(stitch => stitch.produces) }
+pub fn consumed(stitches: [Stitch]) -> Int { stitches.sum(stitch => stitch.consumes) }
+pub fn produced(stitches: [Stitch]) -> Int { stitches.sum(stitch => stitch.produces) }
 
 // Returns each start of a piece that gives back as many loops as it takes, and in which each row is
 // worked into just the loops of the one below.
@@ -33,7 +33,7 @@ fn balanced_starts(piece: Piece) -> List<Piece> {
 }
 
 // Cuts a piece into the smallest ones that balance. Each has loops in all of its rows.
-fn smallest_pieces(piece: Piece) -> List<Piece> {
+pub fn smallest_pieces(piece: Piece) -> List<Piece> {
   first = balanced_starts(piece).min_by(start => start.sum(row => row.size))
     else panic("the whole piece balances")
   rest: Piece = List.filled_by(piece.size, at => copy piece[at][first[at].size..])
