@@ -60,8 +60,9 @@ pub fn expand(pattern: Pattern) -> Fabric fails Refusal {
   // Each edge is worked as it was given, on the outermost loops that its row works.
   claim if succeeds { rules.work_given_edges(pattern, result.actions()) }
 
-  // A motif's stitch is never worked without the rest of its pair.
-  claim if succeeds { pairs.are_whole(pattern.motif, result.actions()) }
+  // A motif's stitch comes from the row that's due, and is never worked without the rest of its
+  // pair.
+  claim if succeeds { pairs.are_whole(pattern, result.actions()) }
 
   // A refused width is reported with a row that asked for it.
   claim if fails :unreachable(refused) { refused.is_about(pattern) }

@@ -6,25 +6,25 @@
 
 import ./motif { Block, fit_together }
 import ./network { Action }
-import ./stitch { Stitch }
+import ./pattern { Pattern }
 
 // Every stitch that's marked as the motif's belongs to a block that's worked whole.
-pub spec fn are_whole(motif: [[Stitch]], rows: [[Action]]) -> Bool {
-  any count: Size { leave(motif, rows, labels(count, none)) }
+pub spec fn are_whole(pattern: Pattern, rows: [[Action]]) -> Bool {
+  any count: Size { leave(pattern, rows, labels(count, none)) }
 }
 
 // Says whether the rows can be cut into pieces so that they leave loops with these labels.
-pub spec fn leave(motif: [[Stitch]], rows: [[Action]], left: [Pair?]) -> Bool {
+pub spec fn leave(pattern: Pattern, rows: [[Action]], left: [Pair?]) -> Bool {
   opaque
-  any cuts: Cuts { cuts.are_of(motif, rows) and cuts.leave(rows.size, left) }
+  any cuts: Cuts { cuts.are_of(pattern, rows) and cuts.leave(rows.size, left) }
 }
 
 spec data Cuts { rows: List<Cut> }
 
 // Each row takes loops with just the labels that the rows before it left.
-spec fn Cuts.are_of(self, motif: [[Stitch]], rows: [[Action]]) -> Bool {
+spec fn Cuts.are_of(self, pattern: Pattern, rows: [[Action]]) -> Bool {
   @rows.size == rows.size and every row, cut in @rows {
-    cut.is_of(motif, row, rows[row]) and @leave(row, cut.takes(row))
+    cut.is_of(pattern, row, rows[row]) and @leave(row, cut.takes(row))
   }
 }
 
@@ -45,21 +45,24 @@ pub spec type Piece = strip(Pair, Size) | other(Action)
 // The pieces of one row, in order.
 pub spec data Cut { pieces: List<Piece> }
 
-pub spec fn Cut.is_of(self, motif: [[Stitch]], row: Int, actions: [Action]) -> Bool {
-  (every piece in @pieces { piece.is_allowed(motif, row) })
+pub spec fn Cut.is_of(self, pattern: Pattern, row: Int, actions: [Action]) -> Bool {
+  (every piece in @pieces { piece.is_allowed(pattern, row) })
     and @pieces.flat_map(piece => piece.actions(row)) == actions
 }
 
 pub spec fn Cut.takes(self, row: Int) -> [Pair?] { @pieces.flat_map(piece => piece.takes(row)) }
 pub spec fn Cut.leaves(self, row: Int) -> [Pair?] { @pieces.flat_map(piece => piece.leaves(row)) }
 
-// A pair gives back what it takes, and comes from the rows of the motif that are due.
-pub spec fn Piece.is_allowed(self, motif: [[Stitch]], row: Int) -> Bool {
+// A pair gives back what it takes, and comes from the rows of the motif that are due, counting on
+// from the start row. It never runs on from the motif's last row into its first.
+pub spec fn Piece.is_allowed(self, pattern: Pattern, row: Int) -> Bool {
   match self {
     :strip(pair, _) => 0 <= pair.begun <= row < pair.begun + pair.block.rows.size
       and fit_together(pair.block.rows)
-      and motif.size > 0
-      and pair.block.is_cut_from(motif[pair.begun % motif.size..])
+      and pattern.has_start_row()
+      and pair.block.is_cut_from(
+        pattern.motif[(pattern.start_row - 1 + pair.begun) % pattern.motif.size..]
+      )
     :other(action) => action is not :work(_, :motif(_))
   }
 }
@@ -93,39 +96,39 @@ pub spec fn Piece.label_left(self, row: Int) -> Pair? {
 
 pub spec fn labels(count: Int, label: Pair?) -> [Pair?] { range_list(0, count).map(_ => label) }
 
-pub proof fn add_row(motif: [[Stitch]], rows: [[Action]], actions: [Action], cut: Cut) {
-  require cut.is_of(motif, rows.size, actions), leave(motif, rows, cut.takes(rows.size))
-  claim leave(motif, rows + [actions], cut.leaves(rows.size))
+pub proof fn add_row(pattern: Pattern, rows: [[Action]], actions: [Action], cut: Cut) {
+  require cut.is_of(pattern, rows.size, actions), leave(pattern, rows, cut.takes(rows.size))
+  claim leave(pattern, rows + [actions], cut.leaves(rows.size))
 
   prove every cuts: Cuts {
-    if cuts.are_of(motif, rows) and cuts.leave(rows.size, cut.takes(rows.size)) {
-      leave(motif, rows + [actions], cut.leaves(rows.size))
+    if cuts.are_of(pattern, rows) and cuts.leave(rows.size, cut.takes(rows.size)) {
+      leave(pattern, rows + [actions], cut.leaves(rows.size))
     }
   } by {
-    cuts_leave(Cuts { rows: cuts.rows + [cut] }, motif, rows + [actions], cut.leaves(rows.size))
+    cuts_leave(Cuts { rows: cuts.rows + [cut] }, pattern, rows + [actions], cut.leaves(rows.size))
   }
 }
 
 // Actions that aren't the motif's are each a piece, whose loops have no labels.
-pub proof fn have_no_labels(motif: [[Stitch]], row: Int, actions: [Action]) {
+pub proof fn have_no_labels(pattern: Pattern, row: Int, actions: [Action]) {
   spec cut = Cut { pieces: actions.map(action => Piece.other(action)) }
 
   require every action in actions { action is not :work(_, :motif(_)) }
 
-  claim cut.is_of(motif, row, actions)
+  claim cut.is_of(pattern, row, actions)
   claim cut.takes(row) == labels(actions.sum(action => action.consumes()), none)
   claim cut.leaves(row) == labels(actions.sum(action => action.leaves()), none)
 
-  if actions.size > 0 { have_no_labels(motif, row, actions[..actions.size - 1]) }
+  if actions.size > 0 { have_no_labels(pattern, row, actions[..actions.size - 1]) }
 }
 
-pub proof fn cast_on(motif: [[Stitch]], count: Int) {
-  claim leave(motif, [], labels(count, none))
+pub proof fn cast_on(pattern: Pattern, count: Int) {
+  claim leave(pattern, [], labels(count, none))
 
-  cuts_leave(Cuts { rows: [] }, motif, [], labels(count, none))
+  cuts_leave(Cuts { rows: [] }, pattern, [], labels(count, none))
 }
 
-proof fn cuts_leave(cuts: Cuts, motif: [[Stitch]], rows: [[Action]], left: [Pair?]) {
-  require cuts.are_of(motif, rows), cuts.leave(rows.size, left)
-  claim leave(motif, rows, left)
+proof fn cuts_leave(cuts: Cuts, pattern: Pattern, rows: [[Action]], left: [Pair?]) {
+  require cuts.are_of(pattern, rows), cuts.leave(rows.size, left)
+  claim leave(pattern, rows, left)
 }

@@ -21,6 +21,8 @@ pub data Pattern {
   left_edge: List<Stitch> = [],
 }
 
+pub spec fn Pattern.has_start_row(self) -> Bool { 1 <= @start_row <= @motif.size }
+
 // Whether the first repeat begins at the first loop, or the whole repeats sit in the middle with a
 // part of one on each side.
 pub type Alignment = start | center

@@ -22,6 +22,7 @@ type Planner {
   pattern: ProofOnly<Pattern>,
 }
   claim @motif.written == @pattern.motif
+  claim @pattern.has_start_row() and @motif.skipped == @pattern.start_row - 1
   claim rules.is_given(@pattern, :work(@plain, :plain))
   claim every stitch in @shaping { rules.is_given(@pattern, :work(stitch, :shaping)) }
 
@@ -54,7 +55,7 @@ pub fn plan_rows(pattern: Pattern) -> List<List<Action>> {
   claim if succeeds { rules.use_given_stitches(pattern, result) }
   claim if succeeds { rules.set_aside_as_planned(pattern, result) }
   claim if succeeds { rules.work_given_edges(pattern, result) }
-  claim if succeeds { pairs.are_whole(pattern.motif, result) }
+  claim if succeeds { pairs.are_whole(pattern, result) }
   claim if fails Refusal.unreachable(refused) { refused.is_about(pattern) }
   claim if fails Refusal.no_room_for_edges(row) { rules.has_an_edge(pattern, row - 1) }
 
@@ -62,7 +63,7 @@ pub fn plan_rows(pattern: Pattern) -> List<List<Action>> {
   (right, left) = taken_by_first_edges(pattern)
   var slots = needle.cast_on(planner.motif, pattern.cast_on, pattern.alignment, right, left)
   var rows = List<List<Action>>()
-  proof pairs.cast_on(pattern.motif, slots.size)
+  proof pairs.cast_on(pattern, slots.size)
   while rows.size < pattern.rows.size {
     // Between bands, every rule holds of the rows so far, and no pair is open.
     invariant is_on_track(pattern, rows, slots) and has_whole_pairs(pattern, rows, slots)
@@ -226,7 +227,7 @@ fn Planner.try_band(
       invariant is_on_track(pattern, rows, current)
       invariant if abandoned.is_empty() {
         needle.are_begun_before(current, rows.size)
-          and pairs.leave(pattern.motif, rows, needle.labels(@motif, current))
+          and pairs.leave(pattern, rows, needle.labels(@motif, current))
       }
 
       spec below = current
@@ -254,7 +255,7 @@ fn Planner.try_band(
       }
 
       proof if planned.abandoned.is_empty() {
-        pairs.add_row(pattern.motif, rows, planned.actions, planned.cut)
+        pairs.add_row(pattern, rows, planned.actions, planned.cut)
       }
 
       rows.push(take planned.actions)

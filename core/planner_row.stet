@@ -25,7 +25,7 @@ type PlannedRow {
     if from is some(below) { @taken.get(below) == @slots[at] } else { not @slots[at].waits(@row) }
   }
   // Unless it abandons a pair, the row carries on those that were begun.
-  claim @cut.is_of(@planner.pattern.motif, @row, @actions)
+  claim @cut.is_of(@planner.pattern, @row, @actions)
   claim if @abandoned.is_empty() and needle.are_begun_before(@taken, @row) {
     @cut.takes(@row) == needle.labels(@planner.motif, @taken)
       and @cut.leaves(@row) == needle.labels(@planner.motif, @slots)
@@ -119,7 +119,7 @@ fn Planner.work_edge(self, edit planned: PlannedRow, edge: Edge, slots: [Slot]) 
   prove added.sum(action => action.consumes()) == edge.strip.consumes
   prove added.sum(action => action.produces()) == made.size
   proof sum_same(added, action => action.leaves(), action => action.produces())
-  proof pairs.have_no_labels(@pattern.motif, planned.row, added)
+  proof pairs.have_no_labels(@pattern, planned.row, added)
   proof if planned.abandoned.is_empty() {
     prove cut.takes(planned.row) == needle.labels(@motif, slots[edge.start..end])
     prove cut.leaves(planned.row) == needle.labels(@motif, made)
@@ -338,7 +338,7 @@ fn Planner.work(
   spec added = planned.actions[old planned.actions.size..]
   spec made = planned.slots[old planned.slots.size..]
   spec piece = @piece_for(added, row, at, slots)
-  prove piece.is_allowed(@pattern.motif, row) and piece.actions(row) == added
+  prove piece.is_allowed(@pattern, row) and piece.actions(row) == added
   prove added.sum(action => action.consumes()) == consumed
   prove every action in added { action is :work(_, _) }
   prove added.sum(action => action.produces()) == made.size
@@ -360,7 +360,7 @@ fn Planner.work(
 // Returns the motif's stitch for a loop if it stands alone, and otherwise the plain stitch.
 fn Planner.single_stitch(self, row: Size, at: Size, slot: Slot) -> Action {
   claim rules.is_given(@pattern, result) and result is not :work(_, :edge(_))
-  claim @piece_for([result], row, at, [slot]).is_allowed(@pattern.motif, row)
+  claim @piece_for([result], row, at, [slot]).is_allowed(@pattern, row)
   claim @piece_for([result], row, at, [slot]).actions(row) == [result]
   claim @piece_for([result], row, at, [slot]).label_taken(row) is none
   claim @piece_for([result], row, at, [slot]).label_left(row) is none

@@ -20,7 +20,7 @@ spec fn is_on_track(pattern: Pattern, rows: [[Action]], slots: [Slot]) -> Bool {
 
 // No pair is open, and each that the rows began is complete.
 spec fn has_whole_pairs(pattern: Pattern, rows: [[Action]], slots: [Slot]) -> Bool {
-  pairs.leave(pattern.motif, rows, pairs.labels(slots.size, none))
+  pairs.leave(pattern, rows, pairs.labels(slots.size, none))
     and every slot in slots { slot.inside is none }
 }
 
