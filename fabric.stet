@@ -64,6 +64,13 @@ pub fn expand(pattern: Pattern) -> Fabric fails Refusal {
   // pair.
   claim if succeeds { pairs.are_whole(pattern, result.actions()) }
 
+  // A start row is refused just if the motif doesn't have it, and only a bad motif comes before
+  // that.
+  claim if not pattern.has_start_row() { fails :bad_motif(_) or fails :no_such_motif_row(_) }
+  claim if fails :no_such_motif_row(row) {
+    row == pattern.start_row and not pattern.has_start_row()
+  }
+
   // A refused width is reported with a row that asked for it.
   claim if fails :unreachable(refused) { refused.is_about(pattern) }
 

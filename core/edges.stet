@@ -64,6 +64,7 @@ pub fn place_edges(pattern: Pattern, row: Size, fates: [Fate]) -> Edges {
     named == row + 1 and rules.has_an_edge(pattern, row)
   }
 
+  claim never fails Refusal.no_such_motif_row(_)
   claim never fails Refusal.unreachable(_)
 
   right = place_edge(pattern, row, :right, fates) else fail Refusal.no_room_for_edges(row + 1)

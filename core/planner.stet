@@ -28,6 +28,14 @@ type Planner {
 
 fn Planner.new(pattern: Pattern) -> Planner {
   claim if succeeds { result.pattern == pattern }
+  claim if not pattern.has_start_row() {
+    fails Refusal.bad_motif(_) or fails Refusal.no_such_motif_row(_)
+  }
+
+  claim if fails Refusal.no_such_motif_row(row) {
+    row == pattern.start_row and not pattern.has_start_row()
+  }
+
   claim never fails Refusal.unreachable(_)
   claim never fails Refusal.no_room_for_edges(_)
 
@@ -56,6 +64,14 @@ pub fn plan_rows(pattern: Pattern) -> List<List<Action>> {
   claim if succeeds { rules.set_aside_as_planned(pattern, result) }
   claim if succeeds { rules.work_given_edges(pattern, result) }
   claim if succeeds { pairs.are_whole(pattern, result) }
+  claim if not pattern.has_start_row() {
+    fails Refusal.bad_motif(_) or fails Refusal.no_such_motif_row(_)
+  }
+
+  claim if fails Refusal.no_such_motif_row(row) {
+    row == pattern.start_row and not pattern.has_start_row()
+  }
+
   claim if fails Refusal.unreachable(refused) { refused.is_about(pattern) }
   claim if fails Refusal.no_room_for_edges(row) { rules.has_an_edge(pattern, row - 1) }
 
@@ -77,6 +93,7 @@ pub fn plan_rows(pattern: Pattern) -> List<List<Action>> {
 
 // Returns how many loops the first row's right and left edges consume.
 fn taken_by_first_edges(pattern: Pattern) -> (Size, Size) {
+  claim never fails Refusal.no_such_motif_row(_)
   claim never fails Refusal.unreachable(_)
   claim if fails Refusal.no_room_for_edges(row) { rules.has_an_edge(pattern, row - 1) }
 
@@ -100,6 +117,7 @@ fn Planner.plan_band(
     is_on_track(pattern, rows, slots) and has_whole_pairs(pattern, rows, slots)
   }
 
+  claim never fails Refusal.no_such_motif_row(_)
   claim if fails Refusal.unreachable(refused) { refused.is_about(pattern) }
   claim if fails Refusal.no_room_for_edges(row) { rules.has_an_edge(pattern, row - 1) }
 
@@ -180,6 +198,7 @@ fn Planner.plan_row_by_row(
   }
 
   claim old rows.size <= rows.size and rows[..old rows.size] == old rows
+  claim never fails Refusal.no_such_motif_row(_)
   claim if fails Refusal.unreachable(refused) { refused.is_about(pattern) }
   claim if fails Refusal.no_room_for_edges(row) { rules.has_an_edge(pattern, row - 1) }
 
@@ -209,6 +228,7 @@ fn Planner.try_band(
   }
 
   claim old rows.size <= rows.size and rows[..old rows.size] == old rows
+  claim never fails Refusal.no_such_motif_row(_)
   claim if fails Refusal.unreachable(refused) { refused.is_about(pattern) }
   claim if fails Refusal.no_room_for_edges(row) { rules.has_an_edge(pattern, row - 1) }
 

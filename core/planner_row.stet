@@ -55,6 +55,7 @@ fn Planner.plan_row(
   }
 
   claim never fails Refusal.no_room_for_edges(_)
+  claim never fails Refusal.no_such_motif_row(_)
   claim if fails Refusal.unreachable(refused) { refused.row == row + 1 and refused.width == width }
 
   // The loops between the edges are shaped as if they were the whole row.

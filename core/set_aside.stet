@@ -8,6 +8,7 @@ pub type Fate = work | hold | finish
 // Returns each loop's fate in a row that's counted from 0, and notes in the slots when newly held
 // loops are due back.
 pub fn set_aside(row: Size, plan: RowPlan, edit slots: [Slot]) -> List<Fate> {
+  claim never fails Refusal.no_such_motif_row(_)
   claim never fails Refusal.unreachable(_)
   claim never fails Refusal.no_room_for_edges(_)
   claim every at, slot in slots { slot.inside == (old slots)[at].inside }
@@ -70,6 +71,7 @@ fn fate_in(row: Size, slot: Slot) -> Fate {
 // A loop that's already held is refused, since that usually means that the caller has left the held
 // loops out of their count, and would get the wrong ones.
 fn check_available(row: Size, span: Span, fates: [Fate]) {
+  claim never fails Refusal.no_such_motif_row(_)
   claim never fails Refusal.unreachable(_)
   claim never fails Refusal.no_room_for_edges(_)
   claim succeeds
