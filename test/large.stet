@@ -90,6 +90,21 @@ fn keeps_leaves_between_edges() -> Bool {
   knitted.rows.all(row => shaping_in(row) == 0)
 }
 
+// Says whether 25,000 leaves across are left out at a start that's partway up them, and then whole.
+fn starts_in_leaves() -> Bool {
+  knitted = expand(Pattern {
+    motif: [[p, yo, k, yo], [p, k, k, k], [p, cdd]],
+    start_row: 2,
+    plain: k,
+    shaping: [k2tog, m1],
+    cast_on: 50_000,
+    rows: widths([50_000, 50_000, 100_000, 100_000, 50_000]),
+  })
+
+  knitted.rows.all(row => shaping_in(row) == 0)
+    and chart(knitted).rows.all(row => row.size == 100_000)
+}
+
 fn shaping_in(row: fabric.Row) -> Size {
   row.steps.count(step => step.action is :work(_, :shaping))
 }
@@ -102,6 +117,11 @@ fn main() -> u8 {
 
   if not shapes_edges() or not keeps_leaves_between_edges() {
     Log.line("a large fabric with edges got the wrong chart or the wrong amount of shaping")
+    return 1
+  }
+
+  if not starts_in_leaves() {
+    Log.line("a very wide fabric that starts partway up its leaves got shaping or the wrong chart")
     return 1
   }
 
