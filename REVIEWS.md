@@ -76,3 +76,76 @@ All through a caller that isn't committed.
   3. The time taken by 17,000 fabrics of tall leaves, none over 2 s, and by a million loops, 0.5 s.
 - By hand: sleeves, necklines, buttonholes, feather and fan, half-drops, dropped stitches, widths
   and holds of 2^56, and the lowest start row.
+
+## 2027-01-09, of 7eac527
+A second review of the same code, so the bugs above are still there. Three more, none of which loses
+a loop or gives a wrong width. Stitches are written as above.
+
+### Bugs, worst first
+1. **Decreases end cables for good, without warning, though there's room to spare them.** Take
+   `p p k k k k / p p c4` on 12 loops, with widths 9 and 9, and `k2tog` offered.
+   - Right: `k2tog k k k k2tog k2tog k k k`, and then `p c4 c4`. Each decrease is at its own share,
+     and merging a purl into a cable leaves it whole, as the package itself does on 24 loops with
+     widths 19 and 19. By NOTES.md, shaping "first spares the motif", and evenness comes last.
+   - Got: `k2tog k k k k k2tog k k2tog k`, and then `p c4 p k k k`. A decrease is in the middle of
+     the second cable, which is left with three loops and can't cross again.
+   - On 120 loops with widths 90 and 90, 10 of the 20 cables are lost, and none need be. The demo's
+     hat motif, `p p k k k k p p / p p c4 p p`, loses 2 of 4 in going from 32 loops to 21.
+   - The order of the shaping list does it too, with just two loops to lose. Take
+     `p k k k k / p c4` on 20 loops, with widths 18 and 18. With `k2tog` and `cdd` offered, row 2 is
+     `p c4 c4 p c4 c4`. With `cdd` listed first it should keep the same four cables, since sparing
+     comes before favorites. It's `p c4 p c4 k k k p c4`. Lace goes the same way: try
+     `p yo k ssk / p k k k` on 16 loops, with widths 16, 14 and 14.
+2. **One decrease can cost more than half of a row's leaves, if they have no purls between them.**
+   Take `kfb / k k / k2tog` on 10 loops, with widths 20, 19 and 9, and `k2tog`, `cdd` and `m1`
+   offered. Those are the motif's own widths, less one loop from row 2 on.
+   - Right: 8 leaves and 4 shaping stitches. Leave out the middle two, and work their loops as
+     `k m1 k m1`, then `k k2tog k`, then `cdd`. Each of those is at its own share, so neither even
+     spacing nor another figure calls for dropping any more.
+   - Got: 4 leaves and 12 shaping stitches. Row 1 is
+     `k m1 kfb k m1 kfb m1 k k m1 kfb k m1 kfb m1 k`.
+   - It grows with the row. On 400 loops, with widths 800, 799 and 399, the same way keeps 398
+     leaves. The package keeps 184, and uses 390 shaping stitches.
+3. **In a motif with leaves, new loops stay plain when there's room for the motif.** Take
+   `p yo k yo p / p k k k p / p k k k p / p k k k p / p cdd p` on 6 loops, with widths 9, 10, 10, 10
+   and 6, and `k2tog` and `m1` offered. Row 1 takes out a purl between the leaves, and row 2 puts a
+   loop back in its place.
+   - Right: rows 3 and 4 are `p k k k p p k k k p`. README.md says that new loops are plain "until
+     there's room for the motif to carry on across them". The motif `p k k k p` on 10 loops gets the
+     same shaping, and has its purl back in row 3.
+   - Got: `p k k k p k k k k p`, so a knit stitch runs up the purls until the leaves have closed.
+   - No leaf has to be open. Start `p yo k yo / p k k k / p k k k / p k k k / p k k k / p cdd` with
+     row 2, on 4 loops, with widths 6, 8, 8, 8 and 8, and `m1` offered. Its leaves are left out, so
+     from row 3 it should be `p k p k p k p k`, as the motif `p k` is. It's `p k k k p k k k`.
+
+### For the owner to decide
+Each of these is as README.md or NOTES.md describes, but could hurt a user.
+- **The two sides of a neckline needn't match.** README.md says to hold one side, but only NOTES.md
+  says that held loops miss the motif's rows. Take the ticket's first motif on 12 loops, and have
+  row 2 hold the left six for 3 rows. The right side crosses in its first row above the split, and
+  the left side in its second. Should a held side be able to pick up where it left off?
+- **A buttonhole can't be closed.** README.md mentions one, but there's no way to put loops back
+  over it. Take `k k p p` on 24 loops, with widths 24, 21, 24 and 24, and `m1` offered, and have row
+  2 finish 3 loops from position 2. The three new loops are spread over the row, and break the rib
+  in three more places.
+- **A fabric that ends partway up its leaves may get shaping in their place, without warning.**
+  `p yo k yo / p k k k / p cdd` on 6 loops, with widths 12, 12, 6, 12 and 12, and `k2tog` and `m1`
+  offered, has `p m1 k m1` three times in row 4. The widths plainly count leaves, but the message
+  about a pair that's cut short only comes if shaping can't reach them.
+- **A chart can be many times wider than its knitting.** README.md says that shaping which goes back
+  and forth "may widen it", and there's no bound. Plain `k` on 100 loops, with widths 150, 150, 100
+  and 100 repeated 50 times and with `k2tog` and `m1` offered, has 2,600 columns.
+
+### What I tried
+All through a separate program that adds the package, and isn't committed.
+- How many cables are left some rows after a decrease, on hat crowns and with the shaping list in
+  either order, which found bug 1.
+- How many leaves are lost to a little shaping, in about 35,000 fabrics, which found bug 2.
+- 60,000 fabrics built from a known answer, with leaves, start rows, edges that shape and bind-offs
+  at the ends. None was refused. They only differed for leaves that narrow, and in those that I
+  read, the package had made another good choice of which to begin.
+- 6,000 repeating sawtooth edgings, waves and short rows, for a chart that keeps widening. It only
+  did where edges that shape meet finished loops, as NOTES.md allows.
+- Dropped stitches 300 rows tall and up to 750 loops wide, with shaping and edges: none over 2 s.
+- By hand: a shawl from a tab, a neckline, a wired stitch as shaping, wide and invisible symbols,
+  and charts with no rows or no loops. Nothing in the package panicked or hung.
