@@ -1,5 +1,5 @@
-import fabric { Pattern, Refusal, Unreachable, expand }
-import /core/samples { c4, k, k2tog, kfb, m1, p, ssk, yo }
+import fabric { Pattern, Refusal, Unreachable, expand, widths }
+import /core/samples { c4, cdd, k, k2tog, kfb, m1, p, ssk, yo }
 import ./helpers { shaped, written }
 
 test "increases and decreases are spread across the row" {
@@ -102,4 +102,27 @@ test "shaping doesn't bunch up at the one place where it would spare every cable
   c6 = fabric.Stitch.cable("c6", 'X', [3, 4, 5, 0, 1, 2])
   expect written(expand(shaped([[c6]], 65, [63])))
     == ["c6 c6 k k k k2tog k c6 c6 c6 c6 c6 c6 c6 k2tog k k k"]
+}
+
+fn row_after_shaping(pattern: Pattern) -> Text { written(expand(pattern))[pattern.rows.size - 1] }
+
+test "a crown's decreases merge purls into the cables, and end none of them" {
+  motif: List<List<fabric.Stitch>> = [[p, p, k, k, k, k], [p, p, c4]]
+  crown = Pattern { ..shaped(motif, 12, [9, 9]), shaping: [k2tog] }
+  expect row_after_shaping(crown) == "p c4 c4"
+  expect row_after_shaping(Pattern { ..crown, cast_on: 120, rows: widths([90, 90]) }).count("c4")
+    == 20
+
+  hat = Pattern { ..shaped(motif.map(row => row + [p, p]), 32, [21, 21]), shaping: [k2tog] }
+  expect row_after_shaping(hat) == "p c4 p c4 p c4 p c4 p"
+}
+
+test "a favorite decrease is passed over if it would end a cable or lace" {
+  orders: List<List<fabric.Stitch>> = [[cdd, k2tog], [k2tog, cdd]]
+  shaping = orders[each(0, 1)]
+  cables = shaped([[p, k, k, k, k], [p, c4]], 20, [18, 18])
+  expect row_after_shaping(Pattern { ..cables, shaping }) == "p c4 c4 p c4 c4"
+
+  lace = shaped([[p, yo, k, ssk], [p, k, k, k]], 16, [16, 14, 14])
+  expect row_after_shaping(Pattern { ..lace, shaping }) == "p yo k ssk yo k ssk p yo k ssk yo k ssk"
 }
