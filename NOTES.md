@@ -24,6 +24,8 @@
 10. Each edge is worked exactly as I gave it, on the outermost loops that its row works.
 11. The motif's stitches in each row come from the row of the motif that's due, counting on from the
     one that I chose to start with.
+12. Short of bunching up, a row's shaping ends no more cables or lace than it has to, in whatever
+    order I list its stitches.
 
 ## Other rules
 - The available stitches are the plain stitch and the pattern's list of shaping stitches. An edge's
@@ -41,9 +43,11 @@
   would leave it free.
 - A shaping increase that consumes no loop follows a plain or motif stitch, one to each. So "make
   one" can at most double the loops between the edges, and can't start a row from nothing.
-- Of the ways that don't bunch up, shaping first spares the motif, then adds and removes as few
-  loops as it can, then prefers the stitches that are listed first, and then is as even as it
-  can be.
+- Of the ways that don't bunch up, shaping first ends as few cables and pieces of lace as it can,
+  then disturbs as few of their loops, then adds and removes as few loops as it can, then prefers
+  the stitches that are listed first, and then is as even as it can be.
+- A cable or lace is ended if it loses a loop, or gets a new one between two of its own. Those that
+  take just the same loops in different rows count as one, and so does an open leaf that's cut.
 - Increases and decreases are mixed in one row only if that reaches the width or spares the motif.
 - A part of a repeat keeps its whole pairs, cables and single stitches. Only the rest become plain.
 - No stitch or pair reaches across loops that the row holds or finishes.

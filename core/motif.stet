@@ -309,10 +309,8 @@ pub fn Motif.block_at(self, row: Size, column: Column) -> read Block? {
   try @blocks[@row_due(row)][column]
 }
 
-// Returns the width of the widest figure, from any row, that starts in a column and fits in `room`.
-pub fn Motif.widest_figure(self, column: Column, room: Size) -> Size? {
-  try @figure_widths[column].last_where(width => width <= room)
-}
+// Returns the widths of the figures, from any row, that start in a column.
+pub fn Motif.figures_from(self, column: Column) -> [Size] { @figure_widths[column] }
 
 // Returns true if no figure, in any row, lies across the line just before a column.
 pub fn Motif.is_seam(self, column: Column) -> Bool { @seams[column] }

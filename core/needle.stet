@@ -2,11 +2,12 @@
 // worked out from its position, the motif stays stacked on itself whatever happens beside it.
 
 import ./edges { Edge }
+import ./figures { Figure }
 import ./motif { Block, Column, Motif, Strip }
 import ./pairs { Pair }
 import ./pattern { Alignment }
 import ./set_aside { Fate }
-import ./spacing { Counts, Site }
+import ./spacing { Counts, Site, Way }
 import ./stitch { Stitch }
 
 // A live loop. A spare one, which shaping added, has no column and is worked plain.
@@ -183,7 +184,7 @@ pub spec fn describe(sites: [Site], motif: Motif, row: Size, slots: [Slot]) -> B
 
 // A loop may be needed by lace or a cable, in any row of the motif, which may also need the next
 // loop to stay right beside it.
-pub data Need { is_needed: Bool = false, is_tied_to_next: Bool = false }
+pub data Need { position: Size, is_needed: Bool = false, is_tied_to_next: Bool = false }
 
 // The loops from `start` up to `end` will be worked again in this column, if there is one.
 data Outlook { column: Column?, start: Size, end: Size }
@@ -211,19 +212,32 @@ fn outlooks_of(motif: Motif, slots: [Slot], fates: [Fate]) -> List<Outlook> {
   outlooks
 }
 
-// Returns what's needed of each loop on the needle. A figure counts if it will have all of its
-// loops, even though some are held just now, or are partway up a tall block.
-pub fn needs_of(motif: Motif, slots: [Slot], fates: [Fate]) -> List<Need> {
+// Returns the figures on the needle. One counts if it will have all of its loops, even though some
+// are held just now, or are partway up a tall block.
+pub fn figures_on(motif: Motif, slots: [Slot], fates: [Fate]) -> List<Figure> {
   outlooks = outlooks_of(motif, slots, fates)
-  var needs = List.filled(slots.size, Need {})
+  var figures = List<Figure>()
   var run = 0  // How many columns, from this one on, follow each other.
   for at, outlook in reverse outlooks {
     column = outlook.column else continue
     run = if at + 1 < outlooks.size and outlooks[at + 1].column == column + 1 { run + 1 } else { 1 }
-    width = motif.widest_figure(column, run) else continue
-    end = outlooks[at + width - 1].end
-    for edit need in needs[outlook.start..end] { need.is_needed = true }
-    for edit need in needs[outlook.start..end - 1] { need.is_tied_to_next = true }
+    for width in motif.figures_from(column) {
+      if width <= run {
+        figures.push(Figure { start: outlook.start, end: outlooks[at + width - 1].end })
+      }
+    }
+  }
+
+  figures.reverse()
+  figures
+}
+
+// Returns what some figures need of each of `count` loops.
+pub fn needs_of(figures: [Figure], count: Size) -> List<Need> {
+  var needs = List.filled_by(count, at => Need { position: at })
+  for figure in figures {
+    for edit need in needs[figure.start..figure.end] { need.is_needed = true }
+    for edit need in needs[figure.start..figure.end - 1] { need.is_tied_to_next = true }
   }
 
   needs
@@ -235,6 +249,7 @@ pub fn sites_for(motif: Motif, row: Size, slots: [Slot], needs: [Need]) -> List<
   claim describe(result, motif, row, slots)
 
   var sites = List.filled_by(slots.size, at => Site {
+    position: needs[at].position,
     room: slots.size - at,
     is_needed: needs[at].is_needed,
     is_tied_to_next: needs[at].is_tied_to_next,
@@ -286,16 +301,17 @@ fn mark_block(edit sites: [Site], strip: Strip) {
 
 // Returns the slots for the loops that a shaping stitch makes from `slots`. A decrease gives up the
 // columns that matter least, so one that merges a spare loop into a cable leaves the cable whole.
-pub fn after_shaping(stitch: Stitch, slots: [Slot], sites: [Site]) -> List<Slot> {
+pub fn after_shaping(stitch: Stitch, way: Way, slots: [Slot], sites: [Site]) -> List<Slot> {
   claim result.size == stitch.produces
   claim every slot in result { slots.has(slot) or slot == Slot { column: none } }
 
   var kept = List.filled_by(slots.size, at => at)
+  kept.retain(at => not spacing.loses_needed(stitch, way, sites, at))
   kept.sort_by(at => (not sites[at].is_needed, slots[at].column is none))
   kept.truncate(stitch.produces)
-  var made = kept.sorted().map(at => slots[at])
-  made.grow_to(stitch.produces, Slot { column: none })
-  made
+  made = kept.sorted().map(at => slots[at])
+  spares = List.filled(stitch.produces - made.size, Slot { column: none })
+  if way == 0 { made + spares } else { spares + made }
 }
 
 // Returns the slots for the loops that an edge makes, given all of those on the needle. From the

@@ -3,6 +3,7 @@
 part planner_cut_short, planner_row, proofs/planner
 
 import ./edges { Edge, Edges, place_edges }
+import ./figures { Figure }
 import ./motif { Motif }
 import ./needle { Opening, Slot }
 import ./network { Action }

@@ -61,8 +61,9 @@ fn Planner.plan_row(
   // The loops between the edges are shaped as if they were the whole row.
   Edges { right, left } = edges
   (from, to) = (right.end(), left.start)
-  sites = @sites_to_work(row, fates[from..to], slots[from..to])
-  choices = @choose(sites, width - edges.produces(), approach) else {
+  figures = needle.figures_on(@motif, slots[from..to], fates[from..to])
+  sites = @sites_to_work(row, figures, fates[from..to], slots[from..to])
+  choices = @choose(sites, figures, width - edges.produces(), approach) else {
     available = sites.size + edges.consumes()
     fail Refusal.unreachable(Unreachable { row: row + 1, available, width })
   }
@@ -165,7 +166,7 @@ fn Planner.work_choices(
     proof spacing.start_fits(choices, done + 1, sites, @shaping)
 
     // An increase that consumes nothing stays beside the stitch before it.
-    is_lifted = choice is :shaping(index) and @shaping[index].consumes == 0
+    is_lifted = choice is :shaping(index, _) and @shaping[index].consumes == 0
     if not is_lifted { at += planned.pass_over(fates[at..], slots[at..]) }
     prove worked == count_worked(fates[..at])
     prove if not is_lifted { at < fates.size and fates[at] is :work }
@@ -181,7 +182,13 @@ fn Planner.work_choices(
 }
 
 // Returns choices that consume every site and produce `width` loops, or none if there aren't any.
-fn Planner.choose(self, sites: [Site], width: Int, approach: Approach) -> List<Choice>? {
+fn Planner.choose(
+  self,
+  sites: [Site],
+  figures: [Figure],
+  width: Int,
+  approach: Approach,
+) -> List<Choice>? {
   claim if result is some(choices) {
     spacing.progress(choices, sites, @shaping)
       == spacing.Progress { consumed: sites.size, produced: width }
@@ -190,21 +197,34 @@ fn Planner.choose(self, sites: [Site], width: Int, approach: Approach) -> List<C
   if width < 0 { return none }
   (leeway, is_draft) = (@motif.width, approach.is_draft)
   if approach.priority is :open_blocks
-      and spacing.space_out(sites, @shaping, width, leeway, keeps_open_blocks: true, is_draft)
-        is some(choices) {
+      and spacing.space_out(
+        sites,
+        figures,
+        @shaping,
+        width,
+        leeway,
+        keeps_open_blocks: true,
+        is_draft,
+      ) is some(choices) {
     return choices
   }
 
-  spacing.space_out(sites, @shaping, width, leeway, keeps_open_blocks: false, is_draft)
+  spacing.space_out(sites, figures, @shaping, width, leeway, keeps_open_blocks: false, is_draft)
 }
 
 // Describes the loops that a row works. Each stretch of them is described by itself, so that no
 // stitch reaches across a gap.
-fn Planner.sites_to_work(self, row: Size, fates: [Fate], slots: [Slot]) -> List<Site> {
+fn Planner.sites_to_work(
+  self,
+  row: Size,
+  figures: [Figure],
+  fates: [Fate],
+  slots: [Slot],
+) -> List<Site> {
   proved require fates.size == slots.size
   claim @are_sites_for(result, row, fates, slots)
 
-  needs = needle.needs_of(@motif, slots, fates)
+  needs = needle.needs_of(figures, slots.size)
   var sites = List<Site>(), start = 0
   stretches = fates.chunks_by(fate => fate)
   for index, stretch in stretches {
@@ -324,10 +344,10 @@ fn Planner.work(
       planned.slots.append(opening.slots_after(@motif, row))
       strip.consumes
     }
-    :shaping(index) => {
+    :shaping(index, way) => {
       stitch = @shaping[index]
       planned.actions.push(:work(stitch, :shaping))
-      planned.slots.append(needle.after_shaping(stitch.value, slots[..stitch.consumes], sites))
+      planned.slots.append(needle.after_shaping(stitch.value, way, slots[..stitch.consumes], sites))
       stitch.consumes
     }
   }

@@ -8,11 +8,17 @@
 //
 // Increases and decreases cancel out along that line, so it would draw them together. A row that
 // has both is searched again, for a path with as much shaping that gives each stitch its own share.
+//
+// What a move costs depends on which figures the moves before it have ended. So each point on a
+// path also has a state, which says how many of the figures that lie across it are already ended.
 
+import ./figures { Figure, Reach, Tally, reaches_at }
 import ./stitch { Stitch }
 
 // What the search needs to know about one of the loops that the row works.
 pub data Site {
+  // Where the loop is on the needle, counted as the figures are.
+  position: Size = 0,
   // The most loops that a stitch which starts here may consume.
   room: Size,
   // The lace or cable that starts here in this row.
@@ -29,14 +35,32 @@ pub data Site {
 pub data Counts { consumes: Size, produces: Size }
 
 // `single` works one loop into one. `shaping` holds a position in the list of shaping stitches.
-pub type Choice = single | block | shaping(Size)
+pub type Choice = single | block | shaping(Size, Way)
+
+// Which of a shaping stitch's loops keep their places in the motif. A decrease that can't keep all
+// that are needed passes over this many of them first. An increase puts its new loops after those
+// that it took if this is 0, and otherwise before them.
+pub type Way = Size
+
+fn count_ways(stitch: Stitch, sites: [Site]) -> Size {
+  if stitch.change() > 0 { return 1 + Int(sites[stitch.consumes - 1].is_tied_to_next) }
+  needed = sites[..stitch.consumes].count(site => site.is_needed)
+  if needed > stitch.produces { needed } else { 1 }
+}
+
+// Says whether a stitch on the first of these sites gives up a loop that a figure needs.
+pub fn loses_needed(stitch: Stitch, way: Way, sites: [Site], at: Size) -> Bool {
+  if not sites[at].is_needed { return false }
+  needed = sites[..stitch.consumes].count(site => site.is_needed)
+  (sites[..at].count(site => site.is_needed) - way).floor_mod(needed) >= stitch.produces
+}
 
 // Says whether a choice can be worked once `at` of the sites have been consumed.
 pub spec fn Choice.fits(self, sites: [Site], stitches: [Frozen<Stitch>], at: Int) -> Bool {
   match self {
     :single => 0 <= at < sites.size
     :block => 0 <= at < sites.size and sites[at].block is not none
-    :shaping(index) => index < stitches.size
+    :shaping(index, _) => index < stitches.size
       and (stitches[index].consumes == 0
         or (0 <= at < sites.size and stitches[index].consumes <= sites[at].room))
   }
@@ -46,7 +70,7 @@ pub spec fn Choice.counts(self, sites: [Site], stitches: [Frozen<Stitch>], at: I
   match self {
     :single => Counts { consumes: 1, produces: 1 }
     :block => (try sites.get(at)).block
-    :shaping(index) => {
+    :shaping(index, _) => {
       stitch = try stitches.get(index)
       Counts { consumes: stitch.consumes, produces: stitch.produces }
     }
@@ -85,10 +109,12 @@ pub proof fn start_fits(choices: [Choice], count: Int, sites: [Site], stitches: 
 
 // An increase that consumes no loop needs a stitch to stand beside, so it's the `then` of a move.
 // That also stops a row from growing without limit out of nothing.
-data Move { first: Choice, then: Choice? = none, counts: Counts, cost: Cost }
+data Move { first: Choice, then: Choice? = none, counts: Counts, cost: Cost, next_state: Size = 0 }
 
 // Costs are compared a field at a time, so the first matters most.
 data Cost {
+  // Lace and cables that can't be worked again, and tall blocks that can't be completed.
+  ended: Int = 0,
   // Loops of lace and cables that are disturbed.
   damage: Int = 0,
   // Loops that shaping adds or removes, so that increases and decreases aren't mixed for nothing.
@@ -105,6 +131,7 @@ data Path { choices: List<Choice>, cost: Cost }
 
 fn Cost.plus(self, other: Cost) -> Cost {
   Cost {
+    ended: @ended + other.ended,
     damage: @damage + other.damage,
     shaped: @shaped + other.shaped,
     reluctance: @reluctance + other.reluctance,
@@ -114,6 +141,9 @@ fn Cost.plus(self, other: Cost) -> Cost {
 
 type Search {
   sites: [Site],
+  figures: [Figure],
+  // The reach at each site. A state counts the figures that have been passed, from the least.
+  reaches: List<Reach>,
   stitches: [Frozen<Stitch>],
   width: Size,
   // Whether the loops of an open block may only be worked as that block.
@@ -125,6 +155,7 @@ type Search {
   kept_change: Int,
   // Set once the row is known to mix increases and decreases.
   shares: Shares? = none,
+  may_end_figures: Bool = false,
 }
 
 // How many loops a mixed row's shaping adds and removes in all, and how many loops outside its
@@ -133,6 +164,7 @@ data Shares { total: Int, leeway: Size }
 
 fn Search.new(
   sites: [Site],
+  figures: [Figure],
   stitches: [Frozen<Stitch>],
   width: Size,
   keeps_open_blocks: Bool,
@@ -153,10 +185,22 @@ fn Search.new(
     unshaped[at + 1] += unshaped[at] + 1
   }
 
-  Search { sites, stitches, width, keeps_open_blocks, unshaped, block_changes, kept_change }
+  reaches = reaches_at(figures, sites.map(site => site.position))
+  Search {
+    sites,
+    figures,
+    reaches,
+    stitches,
+    width,
+    keeps_open_blocks,
+    unshaped,
+    block_changes,
+    kept_change,
+  }
 }
 
-// The best way on from each count of loops produced, starting at `low`, for one count consumed.
+// The best way on from each count of loops produced, starting at `low`, for one count consumed
+// and one state.
 type Layer {
   low: Int = 0,
   costs: List<Cost?> = [],
@@ -171,15 +215,19 @@ spec fn Layer.has_path(self, produced: Int) -> Bool {
 }
 
 // Wherever a layer has a path, its best move leads to a layer that has one too.
-spec fn Layer.leads_on(self, at: Int, moves: [Move], layers: [Layer]) -> Bool {
+spec fn Layer.leads_on(self, at: Int, moves: [Move], layers: [[Layer]]) -> Bool {
   every index, is_found in @found {
     if is_found {
       index < @best_moves.size
         and moves.get(@best_moves[index]) is some(move)
-        and layers.get(at + move.counts.consumes) is some(next)
+        and layer_after(layers, at, move) is some(next)
         and next.has_path(@low + index + move.counts.produces)
     }
   }
+}
+
+spec fn layer_after(layers: [[Layer]], at: Int, move: Move) -> Layer? {
+  try (try layers.get(at + move.counts.consumes)).get(move.next_state)
 }
 
 // Returns choices that consume every site and produce `width` loops, or none if there aren't any.
@@ -187,6 +235,7 @@ spec fn Layer.leads_on(self, at: Int, moves: [Move], layers: [Layer]) -> Bool {
 // A draft doesn't share out a mixed row.
 pub fn space_out(
   sites: [Site],
+  figures: [Figure],
   stitches: [Frozen<Stitch>],
   width: Size,
   leeway: Size,
@@ -197,7 +246,7 @@ pub fn space_out(
     progress(choices, sites, stitches) == Progress { consumed: sites.size, produced: width }
   }
 
-  search = Search(sites, stitches, width, keeps_open_blocks)
+  search = Search(sites, figures, stitches, width, keeps_open_blocks)
   if not search.is_plausible() { return none }
   if sites.is_empty() { return [] }
 
@@ -226,7 +275,7 @@ pub fn are_mixed(changes: [Int]) -> Bool {
 
 fn Search.changes_in(self, path: Path) -> List<Int> {
   path.choices.filter_map(choice => {
-    :shaping(index) = choice else return none
+    :shaping(index, _) = choice else return none
     @stitches[index].change()
   })
 }
@@ -302,46 +351,69 @@ fn Search.is_plausible(self) -> Bool {
   is_within_reach and change % divisor == 0
 }
 
-// Works back from the end of the row, finding the cheapest way to finish from each point.
+// Most rows needn't end any figure, and that's quicker to search for.
 fn Search.cheapest_path(self, band: Int) -> Path? {
   claim if result is some(path) {
     progress(path.choices, @sites, @stitches)
       == Progress { consumed: @sites.size, produced: @width }
   }
 
+  if @work_back(band) is some(path) { return path }
+  if @figures.is_empty() { return none }
+  Search { ..self, may_end_figures: true }.work_back(band)
+}
+
+// Works back from the end of the row, finding the cheapest way to finish from each point.
+fn Search.work_back(self, band: Int) -> Path? {
+  claim if result is some(path) {
+    progress(path.choices, @sites, @stitches)
+      == Progress { consumed: @sites.size, produced: @width }
+  }
+
   count = @sites.size
-  var layers = List.filled(count + 1, Layer {})
-  layers[count] = Layer { low: @width, costs: [Cost {}], found: proof_only([true]) }
+  var layers = List.filled(count + 1, List<Layer>())
+  layers[count] = [Layer { low: @width, costs: [Cost {}], found: proof_only([true]) }]
   longest = @longest_move()
   for at in reverse 0..count {
     invariant layers.size == count + 1
-      and layers[count].low == @width
-      and layers[count].found == [true]
-    invariant every earlier in 0..at { layers[earlier].found.size == 0 }
-    invariant every done in at..count { layers[done].leads_on(done, @moves_at(done), layers) }
+      and layers[count].size == 1
+      and layers[count][0].low == @width
+      and layers[count][0].found == [true]
+    invariant every earlier in 0..at { layers[earlier].size == 0 }
+    invariant every done in at..count {
+      every state, layer in layers[done] { layer.leads_on(done, @moves_at(done, state), layers) }
+    }
 
-    layers[at] = @layer_at(at, band, layers)
+    layers[at] = List.filled_by(@count_states(at), state => @layer_at(at, state, band, layers))
 
     // No later move reaches this far, and the costs are most of the memory.
-    if at + longest <= count { layers[at + longest].costs = [] }
+    if at + longest <= count {
+      for edit layer in layers[at + longest] { layer.costs = [] }
+    }
   }
 
-  cost = try layers[0].cost_from(0)
-  var choices = List<Choice>(), consumed = 0, produced = 0
+  cost = try layers[0][0].cost_from(0)
+  var choices = List<Choice>(), consumed = 0, produced = 0, state = 0
   while consumed < count {
-    invariant 0 <= consumed <= count and layers[consumed].has_path(produced)
+    invariant 0 <= consumed <= count and 0 <= state < layers[consumed].size
+    invariant layers[consumed][state].has_path(produced)
     invariant progress(choices, @sites, @stitches) == Progress { consumed, produced }
 
-    layer = layers[consumed]
-    moves = @moves_at(consumed)
+    layer = layers[consumed][state]
+    moves = @moves_at(consumed, state)
     move = moves[layer.best_moves[produced - layer.low]]
     choices.push(move.first)
     if move.then is some(choice) { choices.push(choice) }
     consumed += move.counts.consumes
     produced += move.counts.produces
+    state = move.next_state
   }
 
   Path { choices, cost }
+}
+
+fn Search.count_states(self, at: Size) -> Size {
+  if @may_end_figures { @reaches[at].most - @reaches[at].least + 1 } else { 1 }
 }
 
 fn Search.longest_move(self) -> Size {
@@ -355,23 +427,23 @@ fn Search.longest_move(self) -> Size {
 }
 
 // `band` is how far a path may be from the line, in loops produced times the number of sites.
-fn Search.layer_at(self, at: Size, band: Int, layers: [Layer]) -> Layer {
-  claim if @moves_at(at) returns moves { result.leads_on(at, moves, layers) }
+fn Search.layer_at(self, at: Size, state: Size, band: Int, layers: [List<Layer>]) -> Layer {
+  claim if @moves_at(at, state) returns moves { result.leads_on(at, moves, layers) }
 
   line = @change() * at
   low = max(@unshaped[at] + (line - band).ceil_div(@sites.size), 0)
   high = min(@unshaped[at] + (line + band).floor_div(@sites.size), @width)
-  moves = @moves_at(at)
+  moves = @moves_at(at, state)
   var layer = Layer { low }
   for produced in low..=high {
     var best: Cost? = none, best_move = 0
     for index, move in moves {
       invariant best is none
         or (moves.get(best_move) is some(chosen)
-          and layers.get(at + chosen.counts.consumes) is some(after)
+          and layer_after(layers, at, chosen) is some(after)
           and after.has_path(produced + chosen.counts.produces))
 
-      next = layers[at + move.counts.consumes]
+      next = layers[at + move.counts.consumes][move.next_state]
       rest = next.cost_from(produced + move.counts.produces) else continue
       var cost = rest.plus(move.cost)
       cost.unevenness += if @shares is some(shares) {
@@ -435,7 +507,7 @@ spec fn Search.allows(self, move: Move, at: Int) -> Bool {
   end == Progress { consumed: at + move.counts.consumes, produced: move.counts.produces }
 }
 
-fn Search.moves_at(self, at: Size) -> List<Move> {
+fn Search.moves_at(self, at: Size, state: Size) -> List<Move> {
   claim every move in result { @allows(move, at) }
 
   site = @sites[at]
@@ -452,18 +524,17 @@ fn Search.moves_at(self, at: Size) -> List<Move> {
     if stitch.consumes > site.room or not @can_fit(stitch.value) { continue }
     if stitch.consumes > 0 {
       counts = Counts { consumes: stitch.consumes, produces: stitch.produces }
-      moves.push(Move {
-        first: :shaping(index),
-        counts,
-        cost: @shaping_cost(index, at + stitch.consumes),
-      })
+      cost = @shaping_cost(index, at + stitch.consumes)
+      for way in 0..count_ways(stitch.value, @sites[at..]) {
+        moves.push(Move { first: :shaping(index, way), counts, cost })
+      }
 
       continue
     }
 
     for host in 0..hosts {
       var move = moves[host]
-      move.then = :shaping(index)
+      move.then = :shaping(index, 0)
       move.counts.produces += stitch.produces
       move.cost = move.cost.plus(@shaping_cost(index, at + move.counts.consumes))
       moves.push(move)
@@ -471,7 +542,40 @@ fn Search.moves_at(self, at: Size) -> List<Move> {
   }
 
   if @keeps_open_blocks { moves.retain(move => not @cuts_open_block(at, move)) }
+  for edit move in moves {
+    // A move that disturbs no figure can't end one.
+    var tally = Tally { passed: @reaches[at].least + state }
+    if move.cost.damage > 0 { @count_ended(edit tally, at, move) }
+    move.cost.ended = tally.ended
+    if @reaches.get(at + move.counts.consumes) is some(next) {
+      move.next_state = max(tally.passed - next.least, 0)
+    }
+  }
+
+  if not @may_end_figures { moves.retain(move => move.cost.ended == 0) }
   moves
+}
+
+fn Search.count_ended(self, edit tally: Tally, at: Size, move: Move) {
+  taken = @sites[at..at + move.counts.consumes]
+  (start, end) = (taken[0].position, taken[taken.size - 1].position + 1)
+  match move.first {
+    :block => {}
+    :single => if taken[0].is_in_open_block { tally.remove_loop(@figures, start) }
+    :shaping(index, way) => {
+      stitch = @stitches[index]
+      if stitch.change() > 0 and way > 0 { tally.add_loop(@figures, start) }
+      for offset, site in taken {
+        if site.is_in_open_block or loses_needed(stitch.value, way, taken, offset) {
+          tally.remove_loop(@figures, site.position)
+        }
+      }
+
+      if stitch.change() > 0 and way == 0 { tally.add_loop(@figures, end) }
+    }
+  }
+
+  if move.then is not none { tally.add_loop(@figures, end) }
 }
 
 fn Search.cuts_open_block(self, at: Size, move: Move) -> Bool {

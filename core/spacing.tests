@@ -5,13 +5,13 @@ fn open_row(count: Size) -> List<Site> { List.filled_by(count, at => Site { room
 
 // Shows a single loop as a dot, a block as B and a shaping stitch as its symbol.
 fn spaced(sites: [Site], stitches: [Stitch], width: Size, leeway: Size = 1) -> Text? {
-  choices = try space_out(sites, stitches.map(stitch => Frozen.of(stitch)), width, leeway)
+  choices = try space_out(sites, [], stitches.map(stitch => Frozen.of(stitch)), width, leeway)
   var text = ""
   for choice in choices {
     text.push_char(match choice {
       :single => '.'
       :block => 'B'
-      :shaping(index) => stitches[index].symbol
+      :shaping(index, _) => stitches[index].symbol
     })
   }
 
@@ -193,7 +193,7 @@ test "with the open blocks kept, a width is found just when some choices reach i
   reachable = least_shaping(sites, stitches)
   frozen = stitches.map(stitch => Frozen.of(stitch))
   for width in 0..=3 * sites.size {
-    choices = space_out(sites, frozen, width, leeway: 1, keeps_open_blocks: true)
+    choices = space_out(sites, [], frozen, width, leeway: 1, keeps_open_blocks: true)
     expect (choices is not none) == reachable.has(width)
   }
 }
@@ -204,8 +204,9 @@ test "a plain row gets as little shaping as it can, and then the stitches that a
   var rng = random.new(seed)
   (sites, stitches) = (open_row(rng.below(30)), random_stitches(edit rng))
   for width, least in least_shaping(sites, stitches) {
-    choices = space_out(sites, stitches.map(stitch => Frozen.of(stitch)), width, leeway: 1) else []
-    used = choices.filter_map(choice => if choice is :shaping(index) { index } else { none })
+    choices =
+      space_out(sites, [], stitches.map(stitch => Frozen.of(stitch)), width, leeway: 1) else []
+    used = choices.filter_map(choice => if choice is :shaping(index, _) { index } else { none })
     shaped = used.sum(index => stitches[index].change().abs())
     expect (shaped, used.sum(index => index * stitches[index].change().abs())) == least
   }

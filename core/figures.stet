@@ -1,0 +1,40 @@
+// Counts the lace and cables that shaping ends for good.
+//
+// A figure is ended if it loses one of its loops, or gets a new one between two of them. It can
+// only be ended once, so two decreases in one cable do less harm than one in each of two.
+
+// The loops from position `start` on the needle up to `end`, which lace or a cable needs in some
+// row. Figures from different rows may overlap, and a list of them is in order of their starts.
+pub data Figure { start: Size, end: Size }
+
+// The harm that shaping has done so far along a row. The figures before `passed` have been ended or
+// are behind it, so they can't be counted again.
+pub data Tally { passed: Size, ended: Size = 0 }
+
+pub fn Tally.remove_loop(edit self, figures: [Figure], at: Size) { @cut(figures, at + 1, at) }
+
+// Counts a new loop that comes just before the one at a position.
+pub fn Tally.add_loop(edit self, figures: [Figure], at: Size) { @cut(figures, at, at) }
+
+fn Tally.cut(edit self, figures: [Figure], starts_before: Size, ends_after: Size) {
+  while figures.get(@passed) is some(figure) and figure.start < starts_before {
+    if figure.end > ends_after { @ended += 1 }
+    @passed += 1
+  }
+}
+
+// The values of `passed` that can be told apart as a row reaches one of its loops. Up to `least`,
+// the figures are all behind that loop, and from `most` on, they haven't begun.
+pub data Reach { least: Size, most: Size }
+
+// Returns the reach at each of some positions, which are in order.
+pub fn reaches_at(figures: [Figure], positions: [Size]) -> List<Reach> {
+  var all = List<Reach>(), least = 0, most = 0
+  for at in positions {
+    while figures.get(least) is some(figure) and figure.end <= at { least += 1 }
+    while figures.get(most) is some(figure) and figure.start < at { most += 1 }
+    all.push(Reach { least, most })
+  }
+
+  all
+}
