@@ -1,7 +1,8 @@
 // The motif carries on across new loops as soon as there's room, even partway up its leaves.
 
-import fabric { Pattern, Stitch, expand }
-import /core/samples { cdd, k, m1, p, yo }
+import fabric { Pattern, Row, Stitch, expand }
+import random
+import /core/samples { cdd, k, k2tog, m1, p, yo }
 import ./helpers { pattern_of, shaped, starting_with, written }
 
 test "a purl comes back between two leaves that are open" {
@@ -23,4 +24,57 @@ test "new repeats begin where the leaves are left out" {
   rows = written(expand(pattern))
   expect rows[..2] == ["p m1 k p m1 k", "p k m1 k p k m1 k"]
   expect rows[2..] == List<Text>.filled(3, "p k p k p k p k")
+}
+
+// Returns a leaf that's one loop wide, beside a rib whose stitches are named for their columns.
+fn ribbed_leaf(ribs: Size, height: Size) -> List<List<Stitch>> {
+  rib = List<Stitch>.filled_by(ribs, at => Stitch("{at + 1}", '-', 1, 1))
+  List.filled_by(height, row => {
+    [Stitch("leaf", '#', if row == 0 { 1 } else { 3 }, if row + 1 == height { 1 } else { 3 })] + rib
+  })
+}
+
+test "where leaves are left out, the motif grows just as it would if it had none" (seed: u64) {
+  var rng = random.new(seed)
+  (ribs, height) = (1 + rng.below(3), 3 + rng.below(6))
+  motif = ribbed_leaf(ribs, height)
+  var widths: List<Size> = [1 + rng.below(12)]
+  for row in 1..height {
+    widths.push(widths[row - 1] + rng.below(widths[row - 1] + 1))
+  }
+
+  pattern = shaped([[k] + motif[0][1..]], widths[0], widths[1..])
+  expect written(expand(Pattern { ..pattern, motif, start_row: 2 })) == written(expand(pattern))
+}
+
+// Between two of the motif's stitches, a run of plain ones has to be too short for the columns that
+// are missing, or for another repeat. A new repeat's own leaf is plain until the next tier.
+fn expect_no_room_left(row: Row, repeat: Size) {
+  var before: Int? = none, plain = 0
+  for step in row.steps {
+    :work(stitch, role) = step.action else continue
+    if role is :plain {
+      plain += 1
+      continue
+    }
+
+    column = if role is :shaping { none } else { some(stitch.name.to_int() else 0) }
+    if before is some(last) and column is some(next) and (last, next) != (repeat - 1, 1) {
+      expect plain < (next - last - 2).floor_mod(repeat) + 1
+    }
+
+    (before, plain) = (column, 0)
+  }
+}
+
+test "beside open leaves, no new loop is plain if the motif has room to carry on" (seed: u64) {
+  var rng = random.new(seed)
+  (ribs, repeats, height) = (2 + rng.below(3), 1 + rng.below(4), 4 + rng.below(6))
+
+  // Some of the rib is taken out, and then the rows widen until the one before the leaves close.
+  var widths: List<Size> = [repeats * (ribs + 3) - rng.below(repeats + 1)]
+  for row in 1..height - 1 { widths.push(widths[row - 1] + rng.below(2 * repeats)) }
+  widths.push(widths[height - 2] - 2 * repeats)
+  knitted = expand(shaped(ribbed_leaf(ribs, height), repeats * (ribs + 1), widths))
+  for row in knitted.rows { expect_no_room_left(row, repeat: ribs + 1) }
 }
