@@ -26,6 +26,7 @@
     one that I chose to start with.
 12. Short of bunching up, a row's shaping ends no more cables or lace than it has to, in whatever
     order I list its stitches.
+13. The motif carries on across new loops as soon as there's room, whether or not it has leaves.
 
 ## Other rules
 - The available stitches are the plain stitch and the pattern's list of shaping stitches. An edge's

@@ -103,40 +103,48 @@ fn number_from(motif: Motif, edit slots: [Slot], first: Int) {
 }
 
 // Takes spare loops into the motif wherever it can carry on unbroken, so that a fabric gains
-// repeats as it widens. Loops that already have a column keep it. No tall block may be open.
+// repeats as it widens. Loops that already have a column keep it.
 pub fn extend_motif(motif: Motif, edit slots: [Slot]) {
   claim only_columns_differ(slots, old slots)
 
-  var start = 0  // Where the run of spare loops that we're in began.
-  var before: Column? = none
+  var start = 0          // Where the run of spare loops that we're in began.
+  var next: Int? = none  // The column that would follow the loops before that run.
   for at in 0..slots.size {
-    after = slots[at].column else continue
-    if before is some(column) {
-      fill_gap(motif, edit slots[start..at], column, after)
+    (first, end) = slots[at].columns(motif) else continue
+    if next is some(column) {
+      if start < at { fill_gap(motif, edit slots[start..at], column, first) }
     } else {
-      number_from(motif, edit slots[..at], after - at)
+      number_from(motif, edit slots[..at], first - at)
     }
 
     start = at + 1
-    before = after
+    next = end
   }
 
-  number_from(motif, edit slots[start..], if before is some(column) { column + 1 } else { 0 })
+  number_from(motif, edit slots[start..], next else 0)
 }
 
-// Fills a gap between two columns, if there's room for those that are missing, and adds as many
-// more repeats as fit. What's left over stays spare, in a place where it splits no figure.
-fn fill_gap(motif: Motif, edit gap: [Slot], before: Column, after: Column) {
+// Returns the first of the columns that a loop stands for, and the one after the last. A loop
+// that's partway up a tall block stands for all of that block's, and a spare one for none.
+fn Slot.columns(self, motif: Motif) -> (Int, Int)? {
+  if @column is some(column) { return (column, column + 1) }
+  opening = try @inside
+  (opening.column, opening.column + opening.block(motif).width)
+}
+
+// Fills a gap, if there's room for the columns from `first` up to `end`, and adds as many more
+// repeats as fit. What's left over stays spare, in a place where it splits no figure.
+fn fill_gap(motif: Motif, edit gap: [Slot], first: Int, end: Int) {
   claim only_columns_differ(gap, old gap)
 
-  missing = (after - before - 1).floor_mod(motif.width)
+  missing = (end - first).floor_mod(motif.width)
   if gap.size < missing { return }
   left_over = (gap.size - missing) % motif.width
   filled = gap.size - left_over
   var seam = 0
-  while seam < filled and not motif.is_seam((before + 1 + seam) % motif.width) { seam += 1 }
-  number_from(motif, edit gap[..seam], before + 1)
-  number_from(motif, edit gap[seam + left_over..], before + 1 + seam)
+  while seam < filled and not motif.is_seam((first + seam) % motif.width) { seam += 1 }
+  number_from(motif, edit gap[..seam], first)
+  number_from(motif, edit gap[seam + left_over..], first + seam)
 }
 
 // Returns the tall blocks that start in a row and have all of their loops on the needle, in order.
@@ -328,7 +336,7 @@ pub fn after_edge(motif: Motif, edge: Edge, slots: [Slot]) -> List<Slot> {
   var extra = List.filled(edge.strip.produces - kept, Slot { column: none })
   match edge.side {
     :right => {
-      if first_column(slots[edge.start..]) is some(column) {
+      if first_column(motif, slots[edge.start..]) is some(column) {
         number_from(motif, edit extra, column - extra.size)
       }
 
@@ -346,9 +354,9 @@ pub fn after_edge(motif: Motif, edge: Edge, slots: [Slot]) -> List<Slot> {
 
 // Returns where the first of these loops stands, counting back from the first that isn't spare.
 // That may be in an earlier repeat.
-fn first_column(slots: [Slot]) -> Int? {
+fn first_column(motif: Motif, slots: [Slot]) -> Int? {
   for at, slot in slots {
-    if (slot.column else slot.inside?.column) is some(column) { return column - at }
+    if slot.columns(motif) is some((first, _)) { return first - at }
   }
 
   none
@@ -358,9 +366,7 @@ fn first_column(slots: [Slot]) -> Int? {
 // may be in a later repeat.
 fn column_after(motif: Motif, slots: [Slot]) -> Int? {
   for at, slot in reverse slots {
-    spare = slots.size - 1 - at
-    if slot.column is some(column) { return column + 1 + spare }
-    if slot.inside is some(opening) { return opening.column + opening.block(motif).width + spare }
+    if slot.columns(motif) is some((_, end)) { return end + slots.size - 1 - at }
   }
 
   none

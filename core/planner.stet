@@ -253,6 +253,7 @@ fn Planner.try_band(
 
       spec below = current
       plan = pattern.rows[rows.size]
+      if rows.size > start { needle.extend_motif(@motif, edit current) }
       fates = set_aside(rows.size, plan, edit current)
       prove needle.labels(@motif, current) == needle.labels(@motif, below)
       edges = place_edges(pattern, rows.size, fates)

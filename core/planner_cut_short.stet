@@ -42,6 +42,7 @@ fn Planner.reaches_widths(
 ) -> Bool {
   for row in first..=last {
     plan = pattern.rows[row]
+    if row > first { needle.extend_motif(@motif, edit slots) }
     fates = set_aside(row, plan, edit slots) catch _ { return false }
     edges = place_edges(pattern, row, fates) catch _ { return false }
     planned = @plan_row(row, plan.width, edges, fates, slots, approach) catch _ { return false }

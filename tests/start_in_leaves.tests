@@ -58,5 +58,5 @@ test "a later leaf that's cut short is reported with the fabric's rows" {
   pattern = starting_with(3, pattern_of(leaf, 2, [2, 4, 4]))
   expect message_for(pattern)
     == "row 2: the stitches can't turn 2 loops into 4 without a pair that's cut short at row 3"
-  expect written(expand(Pattern { ..pattern, shaping: [m1] })) == ["p k", "p m1 k m1", "p k k k"]
+  expect written(expand(Pattern { ..pattern, shaping: [m1] })) == ["p k", "p m1 k m1", "p k k p"]
 }
