@@ -1,0 +1,39 @@
+// Leaving out a leaf or a dropped stitch turns only its own stitches plain.
+
+import fabric { Pattern, Span, Stitch, expand }
+import /core/samples { c4, cdd, drop, k, k2tog, kfb, p, yo }
+import ./helpers { pattern_of, starting_with, written }
+
+const dropped: List<List<Stitch>> = [
+  [p, yo, c4, p],
+  [p, k, k, k, k, k, p],
+  [p, k, c4, p],
+  [p, drop, k, k, k, k, p],
+]
+
+test "a cable beside a dropped stitch that's left out still crosses" {
+  expect written(expand(starting_with(2, pattern_of(dropped, 6, [6, 6, 6]))))
+    == ["p k k k k p", "p c4 p", "p k k k k p"]
+  expect written(expand(pattern_of(dropped, 6, [7, 7, 7, 6, 6, 6, 6]))) == [
+    "p yo c4 p",
+    "p k k k k k p",
+    "p k c4 p",
+    "p drop k k k k p",
+    "p c4 p",
+    "p k k k k p",
+    "p c4 p",
+  ]
+}
+
+test "a rib beside a dropped stitch that's left out keeps its purls" {
+  motif: List<List<Stitch>> = [[k, k, yo, p, p], [k, k, k, p, p], [k, k, drop, p, p]]
+  expect written(expand(starting_with(2, pattern_of(motif, 8, [8, 8]))))
+    == List<Text>.filled(2, "k k p p k k p p")
+}
+
+test "part of a cable may be bound off while the dropped stitch beside it is open" {
+  var pattern = pattern_of(dropped, 6, [7, 5, 5, 4])
+  pattern.rows[1].finish.push(Span { from: 5, count: 2 })
+  expect written(expand(pattern))
+    == ["p yo c4 p", "p k k k k finish finish", "p k k k k", "p drop k k k"]
+}
