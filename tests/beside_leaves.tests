@@ -37,3 +37,16 @@ test "part of a cable may be bound off while the dropped stitch beside it is ope
   expect written(expand(pattern))
     == ["p yo c4 p", "p k k k k finish finish", "p k k k k", "p drop k k k"]
 }
+
+const two_leaves: List<List<Stitch>> = [
+  [yo, k, yo, p, kfb, k],
+  [k, k, k, p, k2tog, k],
+  [k, k, k, p, Stitch.cable("c2", 'x', [1, 0])],
+  [cdd, p, p, p],
+]
+
+test "the stitches above a leaf that has closed are worked, though its neighbor is left out" {
+  expect written(expand(starting_with(3, pattern_of(two_leaves, 4, [4, 4]))))
+    == ["k p c2", "k p p p"]
+  expect written(expand(pattern_of(two_leaves, 4, [4, 4, 4]))) == ["k p k k", "k p k k", "k p c2"]
+}
