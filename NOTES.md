@@ -1,10 +1,7 @@
 # Notes
 
 ## Open questions about the spec
-- **What should a start partway up a leaf give?** Working the leaf's upper rows would give half of
-  one, against rule 4. So that leaf is left out: its loops are plain, and the cast-on and the widths
-  don't count its extra loops. The rest of each row is worked from the row that's due. The
-  alternative is to relax rule 4 at the cast-on, and work the tops of those leaves.
+There are none.
 
 ## Rules that must always hold
 1. No loop is lost or used twice. Each row consumes exactly the loops that the row before left, in
@@ -27,6 +24,8 @@
 12. Short of bunching up, a row's shaping ends no more cables or lace than it has to, in whatever
     order I list its stitches.
 13. The motif carries on across new loops as soon as there's room, whether or not it has leaves.
+14. Leaving out a leaf or a dropped stitch turns only its own stitches plain. The ribs, cables and
+    lace beside, above and below it are worked as usual.
 
 ## Other rules
 - The available stitches are the plain stitch and the pattern's list of shaping stitches. An edge's
@@ -60,11 +59,11 @@
   loops count on from the nearest loop further in that has a place in the motif.
 - A loop that's held can't be held again or finished until its hold ends.
 - The motif moves up one row with each row of the fabric, so held loops miss those rows.
-- A pair that spans rows is kept or dropped for all the rows until the motif is back to its first
-  width. If the widths needed a pair that has to be dropped, the refusal names the row that needed
-  it.
-- So a start partway through those rows leaves out all of their pairs that span rows, even one whose
-  increase is still to come.
+- A leaf's own stitches are those on the loops that it takes, from its first increase or decrease to
+  its last. That takes in any cable or lace that shares a loop with them in those rows.
+- If the widths needed a pair that has to be dropped, the refusal names the row that needed it.
+- A fabric that ends before the motif is back to its first width isn't shaped there just to keep the
+  leaves that close in time.
 - A refusal only speaks of a pair that's cut short if the pair was begun and then had to be left
   out. One whose first row holds or finishes its loops, or gives them to an edge, is never begun.
   Nor is one whose first row comes before the start.

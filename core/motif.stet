@@ -5,14 +5,21 @@
 // can always be swapped for plain stitches without changing the width.
 //
 // Where the motif's own width varies, as in a leaf, the decrease comes in a later row. The rows
-// until it's back to its first width make a band, and such a block is as tall as its band.
+// until it's back to its first width make a band, and such a block is tall. It spans some of its
+// band's rows, and the stitches beside, above and below it are blocks of their own.
 
 part proofs/motif
 
+import ./patches { Patch }
 import ./stitch { Stitch }
 
 // A position across one repeat of the motif.
 pub type Column = Size
+
+// A flat block is in one row, and a tall one spans several. Both may start in the same place.
+pub type Kind = flat | tall
+
+fn index_of(column: Int, kind: Kind) -> Int { column * Kind.all.size + Int(kind) }
 
 // `width` is how many loops the first row takes, and how many the last gives back.
 pub type Block { pub readonly width: Size, pub readonly rows: List<Strip> }
@@ -70,7 +77,7 @@ pub type Motif {
   pub readonly width: Int where it >= 1,
   // For each row, how many rows there are from it to the end of its band.
   band_heights: List<Size>,
-  // For each row, the block that starts in each column.
+  // For each row, the block of each kind that starts in each column, by `index_of`.
   blocks: List<List<Block?>>,
   // For each column, the widths of the figures that start there in any row, in order.
   figure_widths: List<List<Size>>,
@@ -114,7 +121,7 @@ pub fn Motif.new(stitches: [List<Stitch>]) -> Motif fails BadMotif {
   prove rows.map(row => row.written()) == stitches
   check_rows_fit(rows)
   width = rows[0].consumes
-  var blocks = List.filled(rows.size, List<Block?>.filled(width, none))
+  var blocks = List.filled(rows.size, List<Block?>.filled(width * Kind.all.size, none))
   var band_heights = List<Size>(), start = 0
   for at, row in rows {
     invariant 0 <= start <= at and (start == rows.size or rows[start].consumes == width)
@@ -169,24 +176,52 @@ fn place_blocks(edit blocks: [List<Block?>], band: [Strip]) {
     width = block.width
     if block.rows.all(row => row.produces == width) {
       // This piece keeps its width, whatever the others do, so its rows are independent.
-      for at in 0..band.size { place_row(edit blocks[at][column..], block.rows[at]) }
+      for at in 0..band.size { place_row(edit blocks[at], column, block.rows[at]) }
     } else {
-      blocks[0][column] = block
+      place_patches(edit blocks, column, block)
     }
 
     column += width
   }
 }
 
-fn place_row(edit blocks: [Block?], row: Strip) {
-  proved require fit_together([row])
-  claim every column, entry in blocks {
-    entry == (old blocks)[column] or (entry is some(block) and block.is_cut_from([row.written()]))
+// Files the leaves that are in a piece of a band, and the stitches around them.
+fn place_patches(edit blocks: [List<Block?>], column: Column, piece: Block) {
+  found = patches.find(piece.rows)
+
+  // A block is tracked by its loops. If one would have a row without any, the whole piece stands in
+  // for it. The flat blocks are still filed, to be worked wherever that's left out.
+  is_whole = found.any(patch => strips_in(piece.rows, patch).any(strip => strip.produces == 0))
+  if is_whole { blocks[0][index_of(column, :tall)] = piece }
+  for patch in found {
+    if is_whole and patch.height() > 1 { continue }
+    kind: Kind = if patch.height() == 1 { :flat } else { :tall }
+    rows = strips_in(piece.rows, patch)
+    blocks[patch.row][index_of(column + patch.column, kind)] = Block {
+      width: rows[0].consumes,
+      rows,
+    }
+  }
+}
+
+fn strips_in(rows: [Strip], patch: Patch) -> List<Strip> {
+  var strips = List.filled(patch.height(), Strip {})
+  for at, edit strip in strips {
+    strip.extend(rows[patch.row + at].stitches[patch.near[at]..patch.far[at]])
   }
 
-  var column = 0
+  strips
+}
+
+fn place_row(edit blocks: [Block?], first: Column, row: Strip) {
+  proved require fit_together([row])
+  claim every index, entry in blocks {
+    entry == (old blocks)[index] or (entry is some(block) and block.is_cut_from([row.written()]))
+  }
+
+  var column = first
   for block in cut_band([row]) {
-    blocks[column] = block
+    blocks[index_of(column, :flat)] = block
     column += block.width
   }
 }
@@ -276,7 +311,11 @@ fn find_seams(figure_widths: [List<Size>]) -> List<Bool> {
 fn figure_widths_at(blocks: [List<Block?>], column: Column) -> List<Size> {
   var widths = List<Size>()
   for row in blocks {
-    if row[column] is some(block) and block.is_figure() { widths.push_unique(block.width) }
+    for kind in Kind.all {
+      if row[index_of(column, kind)] is some(block) and block.is_figure() {
+        widths.push_unique(block.width)
+      }
+    }
   }
 
   widths.sorted()
@@ -293,20 +332,23 @@ fn Motif.row_due(self, row: Size) -> Size { (@skipped + row) % @blocks.size }
 // Returns how many rows there are from this one to the end of its band.
 pub fn Motif.band_height(self, row: Size) -> Size { @band_heights[@row_due(row)] }
 
+// Says whether the motif has its first width as a row begins.
+pub fn Motif.begins_band(self, row: Size) -> Bool { @band_height(row + @blocks.size - 1) == 1 }
+
 // Returns what `block_at` does, or none for a column that the motif doesn't have.
-pub spec fn Motif.block(self, row: Int, column: Int) -> Block? {
+pub spec fn Motif.block(self, row: Int, column: Int, kind: Kind) -> Block? {
   claim if row >= 0 and result is some(block) {
     @written.size > 0 and block.is_cut_from(@written[(@skipped + row) % @written.size..])
   }
 
-  try (try @blocks.get((@skipped + row) % @blocks.size)).get(column)
+  try (try @blocks.get((@skipped + row) % @blocks.size)).get(index_of(column, kind))
 }
 
 // Returns the block that starts in a column, for a row of the fabric that's counted from 0.
-pub fn Motif.block_at(self, row: Size, column: Column) -> read Block? {
-  claim result == @block(row, column)
+pub fn Motif.block_at(self, row: Size, column: Column, kind: Kind) -> read Block? {
+  claim result == @block(row, column, kind)
 
-  try @blocks[@row_due(row)][column]
+  try @blocks[@row_due(row)][index_of(column, kind)]
 }
 
 // Returns the widths of the figures, from any row, that start in a column.

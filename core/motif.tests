@@ -1,13 +1,15 @@
-import ./samples { c4, drop, k, k2tog, p, sk2p, ssk, yo }
+import ./samples { c4, drop, k, k2tog, kfb, p, sk2p, ssk, yo }
 
 // Lists the blocks that start in a row, by their stitches' names.
 fn blocks_in(motif: Motif, row: Size) -> List<Text> {
   var found = List<Text>()
   for column in 0..motif.width {
-    block = motif.block_at(row, column) else continue
-    found.push(
-      block.rows.map(strip => strip.stitches.map(stitch => stitch.name).join(" ")).join(", ")
-    )
+    for kind in Kind.all {
+      block = motif.block_at(row, column, kind) else continue
+      found.push(
+        block.rows.map(strip => strip.stitches.map(stitch => stitch.name).join(" ")).join(", ")
+      )
+    }
   }
 
   found
@@ -46,8 +48,21 @@ test "an increase that's paid for in a later row makes a tall block" {
   expect motif.band_height(0) == 3 and motif.band_height(3) == 1
 }
 
-test "a loop that's made from nothing and then dropped joins the block beside it" {
-  expect blocks_in(Motif([[p, yo, k], [p, drop, k]]), 0) == ["p", "yo k, drop k"]
-  expect blocks_in(Motif([[p, k, yo], [p, k, drop]]), 0) == ["p", "k yo, k drop"]
-  expect blocks_in(Motif([[k, drop], [k, yo]]), 0) == ["k drop, k yo"]
+test "a leaf spans only its own rows, and the stitches above and below it are blocks too" {
+  motif = Motif([[yo, k, yo, c4], [k, k, k, kfb, p, p, p], [k, k, k, k2tog, p, p, p], [sk2p, c4]])
+  expect blocks_in(motif, 0) == ["yo k yo, k k k, k k k, sk2p", "c4"]
+  expect blocks_in(motif, 1) == ["kfb, k2tog", "p", "p", "p"]
+  expect blocks_in(motif, 3) == ["c4"]
+}
+
+test "a leaf that has an earlier one inside it starts as low as that one" {
+  (wide, close) = (Stitch("wide", 'W', 0, 2), Stitch("close", 'A', 5, 3))
+  motif = Motif([[p, kfb, p], [p, wide, k, k, p], [p, k, k, k2tog, p], [close]])
+  expect blocks_in(motif, 0) == ["p kfb p, p wide k k p, p k k k2tog p, close"]
+}
+
+test "a pair that would have a row with no loops takes in the block beside it" {
+  expect blocks_in(Motif([[p, yo, k], [p, drop, k]]), 0) == ["p", "k", "yo k, drop k"]
+  expect blocks_in(Motif([[p, k, yo], [p, k, drop]]), 0) == ["p", "k", "k yo, k drop"]
+  expect blocks_in(Motif([[k, drop], [k, yo]]), 0) == ["k", "k drop, k yo"]
 }

@@ -3,7 +3,7 @@
 
 import ./edges { Edge }
 import ./figures { Figure }
-import ./motif { Block, Column, Motif, Strip }
+import ./motif { Block, Column, Kind, Motif, Strip }
 import ./pairs { Pair }
 import ./pattern { Alignment }
 import ./set_aside { Fate }
@@ -15,8 +15,9 @@ pub data Slot {
   column: Column?,
   // Set in place of the column while the loop is partway up a tall block.
   inside: Opening? = none,
-  // A row in which the block that starts at this loop is left out, as it couldn't be completed.
-  barred_in: Size? = none,
+  // Where its column was on the needle as the band began. No tall block starts at a loop that's
+  // newer than that.
+  origin: Size? = none,
   // The row in which the loop is next worked, or none if it's held to the end.
   resumes_at: Int? = 0,
 } where column is none or inside is none
@@ -26,8 +27,9 @@ pub spec fn Slot.waits(self, row: Int) -> Bool {
   if @resumes_at is some(due) { row < due }
 }
 
-// Where a block was begun. Here and in a Slot, rows are the fabric's and are counted from 0.
-pub data Opening { row: Size, at: Size, column: Column }
+// Where a tall block was begun. It's known by its first loop's origin, which stays the same however
+// the rows below are worked. Here and in a Slot, rows are the fabric's and are counted from 0.
+pub data Opening { row: Size, origin: Size, column: Column }
 
 // Returns the tall pair that the loop is partway up.
 pub spec fn Slot.label(self, motif: Motif) -> Pair? { (try @inside).pair(motif) }
@@ -35,7 +37,7 @@ pub spec fn Slot.label(self, motif: Motif) -> Pair? { (try @inside).pair(motif) 
 pub spec fn labels(motif: Motif, slots: [Slot]) -> [Pair?] { slots.map(slot => slot.label(motif)) }
 
 pub spec fn Opening.pair(self, motif: Motif) -> Pair? {
-  Pair { block: try motif.block(@row, @column), begun: @row }
+  Pair { block: try motif.block(@row, @column, :tall), begun: @row }
 }
 
 // Says whether each tall block that these loops are inside was begun before a row.
@@ -46,7 +48,7 @@ pub spec fn are_begun_before(slots: [Slot], row: Int) -> Bool {
 }
 
 pub fn Opening.block(self, motif: Motif) -> read Block {
-  motif.block_at(@row, @column) else panic("a block is only begun where the motif has one")
+  motif.block_at(@row, @column, :tall) else panic("a block is only begun where the motif has one")
 }
 
 // Returns the block's stitches for a row.
@@ -56,13 +58,13 @@ pub fn Opening.strip(self, motif: Motif, row: Size) -> read Strip { @block(motif
 pub fn Opening.slots_after(self, motif: Motif, row: Size) -> List<Slot> {
   claim if @strip(motif, row) returns strip { result.size == strip.produces }
   claim every slot in result { not slot.waits(row) }
-  claim motif.block(@row, @column) is some(block) and every slot in result {
+  claim motif.block(@row, @column, :tall) is some(block) and every slot in result {
     if row + 1 == @row + block.rows.size { slot.inside is none } else { slot.inside == self }
   }
 
   block = @block(motif)
   if row + 1 == @row + block.rows.size {
-    List.filled_by(block.width, at => Slot { column: @column + at })
+    List.filled_by(block.width, at => Slot { column: @column + at, origin: @origin + at })
   } else {
     List.filled(@strip(motif, row).produces, Slot { column: none, inside: self })
   }
@@ -93,6 +95,18 @@ pub spec fn only_columns_differ(slots: [Slot], others: [Slot]) -> Bool {
   slots.size == others.size and every at, slot in slots {
     slot.inside == others[at].inside and slot.resumes_at == others[at].resumes_at
   }
+}
+
+// Returns a copy of the slots for a band to begin from. Partway up one, no loop has an origin.
+pub fn with_origins(motif: Motif, row: Size, slots: [Slot]) -> List<Slot> {
+  claim only_columns_differ(result, slots)
+
+  var marked = copy slots
+  if motif.begins_band(row) {
+    for at, edit slot in marked { slot.origin = at }
+  }
+
+  marked
 }
 
 // Gives loops the columns that follow each other from `first`, which may be in any repeat.
@@ -147,46 +161,51 @@ fn fill_gap(motif: Motif, edit gap: [Slot], first: Int, end: Int) {
   number_from(motif, edit gap[seam + left_over..], first + seam)
 }
 
-// Returns the tall blocks that start in a row and have all of their loops on the needle, in order.
+// Returns the tall blocks that start in a row and have all of their columns among the slots that
+// its band begins with, in order.
 pub fn tall_openings(motif: Motif, row: Size, slots: [Slot]) -> List<Opening> {
   var openings = List<Opening>()
   for at, slot in slots {
     column = slot.column else continue
-    block = motif.block_at(row, column) else continue
-    if block.rows.size == 1 { continue }
+    block = motif.block_at(row, column, :tall) else continue
     columns = slots[at..].first_items(block.width).map(other => other.column)
     if columns == List<Column?>.filled_by(block.width, offset => column + offset) {
-      openings.push(Opening { row, at, column })
+      openings.push(Opening { row, origin: at, column })
     }
   }
 
   openings
 }
 
-// Returns where to find the block that this loop is inside, or that would start at it in a row.
-pub spec fn Slot.opening(self, row: Size) -> Opening? {
-  @inside else Opening { row, at: 0, column: try @column }
-}
+// Returns the block that this loop is inside, or that would start at it in a row.
+pub spec fn Slot.pair(self, motif: Motif, row: Size, kind: Kind) -> Pair? {
+  if @inside is some(opening) {
+    return if kind is :tall { opening.pair(motif) } else { none }
+  }
 
-pub spec fn Slot.strip(self, motif: Motif, row: Size) -> Strip? {
-  opening = try @opening(row)
-  try (try motif.block(opening.row, opening.column)).rows.get(row - opening.row)
+  Pair { block: try motif.block(row, try @column, kind), begun: row }
 }
 
 // Says whether a block with these counts can be worked on the first of the slots.
-pub spec fn has_block(motif: Motif, row: Size, slots: [Slot], counts: Counts) -> Bool {
+pub spec fn has_block(motif: Motif, row: Size, slots: [Slot], kind: Kind, counts: Counts) -> Bool {
   0 < counts.consumes <= slots.size
-    and slots[0].strip(motif, row) is some(strip)
+    and slots[0].pair(motif, row, kind) is some(pair)
+    and pair.block.rows.get(row - pair.begun) is some(strip)
     and strip.consumes == counts.consumes
     and strip.produces == counts.produces
     and every slot in slots[..counts.consumes] { slot.inside == slots[0].inside }
 }
 
+// Says whether a site tells the search the truth about the blocks on the first of the slots.
+pub spec fn has_blocks(motif: Motif, row: Size, slots: [Slot], site: Site) -> Bool {
+  (if site.flat is some(counts) { has_block(motif, row, slots, :flat, counts) })
+    and if site.tall is some(counts) { has_block(motif, row, slots, :tall, counts) }
+}
+
 // Says whether the sites tell the search the truth about loops that lie side by side.
 pub spec fn describe(sites: [Site], motif: Motif, row: Size, slots: [Slot]) -> Bool {
   sites.size == slots.size and every at, site in sites {
-    site.room == slots.size - at
-      and if site.block is some(counts) { has_block(motif, row, slots[at..], counts) }
+    site.room == slots.size - at and has_blocks(motif, row, slots[at..], site)
   }
 }
 
@@ -252,8 +271,14 @@ pub fn needs_of(figures: [Figure], count: Size) -> List<Need> {
 }
 
 // Describes loops that lie side by side: what's needed of them, and which figures have all their
-// loops there, and so can be worked in this row.
-pub fn sites_for(motif: Motif, row: Size, slots: [Slot], needs: [Need]) -> List<Site> {
+// loops there, and so can be worked in this row unless they're barred.
+pub fn sites_for(
+  motif: Motif,
+  row: Size,
+  slots: [Slot],
+  needs: [Need],
+  barred: Set<Opening>,
+) -> List<Site> {
   claim describe(result, motif, row, slots)
 
   var sites = List.filled_by(slots.size, at => Site {
@@ -271,9 +296,17 @@ pub fn sites_for(motif: Motif, row: Size, slots: [Slot], needs: [Need]) -> List<
 
     column = slot.column else continue
     run = if at + 1 < slots.size and slots[at + 1].column == column + 1 { run + 1 } else { 1 }
-    block = motif.block_at(row, column) else continue
-    if block.is_figure() and block.width <= run and slot.barred_in != row {
-      mark_block(edit sites[at..], block.rows[0])
+    if motif.block_at(row, column, :flat) is some(block)
+        and block.is_figure()
+        and block.width <= run {
+      mark_block(edit sites[at..], :flat, block.rows[0])
+    }
+
+    if motif.block_at(row, column, :tall) is some(block)
+        and block.width <= run
+        and slot.origin is some(origin)
+        and not barred.has(Opening { row, origin, column }) {
+      mark_block(edit sites[at..], :tall, block.rows[0])
     }
   }
 
@@ -286,7 +319,7 @@ pub fn sites_for(motif: Motif, row: Size, slots: [Slot], needs: [Need]) -> List<
     prove start + group.size <= slots.size and group == slots[start..start + group.size]
     prove every slot in group { slot.inside == group[0].inside }
     if group[0].inside is some(opening) and opening.strip(motif, row).consumes == group.size {
-      mark_block(edit sites[start..], opening.strip(motif, row))
+      mark_block(edit sites[start..], :tall, opening.strip(motif, row))
       for edit site in sites[start..start + group.size] { site.is_in_open_block = true }
     }
 
@@ -296,14 +329,9 @@ pub fn sites_for(motif: Motif, row: Size, slots: [Slot], needs: [Need]) -> List<
   sites
 }
 
-fn mark_block(edit sites: [Site], strip: Strip) {
-  claim sites.size > 0
-    and sites[0].block == Counts { consumes: strip.consumes, produces: strip.produces }
-  claim every at, site in sites {
-    site.room == (old sites)[at].room and (at == 0 or site.block == (old sites)[at].block)
-  }
-
-  sites[0].block = Counts { consumes: strip.consumes, produces: strip.produces }
+fn mark_block(edit sites: [Site], kind: Kind, strip: Strip) {
+  counts = Counts { consumes: strip.consumes, produces: strip.produces }
+  if kind is :flat { sites[0].flat = counts } else { sites[0].tall = counts }
   for edit site in sites[..strip.consumes] { site.is_in_block = true }
 }
 

@@ -4,7 +4,7 @@ part planner_cut_short, planner_row, proofs/planner
 
 import ./edges { Edge, Edges, place_edges }
 import ./figures { Figure }
-import ./motif { Motif }
+import ./motif { Kind, Motif, Strip }
 import ./needle { Opening, Slot }
 import ./network { Action }
 import ./pairs { Cut, Pair, Piece }
@@ -123,6 +123,17 @@ fn Planner.plan_band(
   claim if fails Refusal.no_room_for_edges(row) { rules.has_an_edge(pattern, row - 1) }
 
   start = rows.size
+  bare = Planner { ..self, shaping: [] }
+  if start + @motif.band_height(start) > pattern.rows.size {
+    // The fabric ends partway up, so it isn't shaped just to keep the leaves that close in time.
+    if (some(bare.plan_row_by_row(pattern, edit rows, slots)) catch _ { none }) is some(after) {
+      slots = after
+      return
+    }
+
+    rows.truncate(start)
+  }
+
   var after = @plan_row_by_row(pattern, edit rows, slots) catch refusal {
     left_out = unshaped.blocks_to_leave_out(@motif, pattern, start, slots) else fail refusal
     rows.truncate(start)
@@ -134,7 +145,6 @@ fn Planner.plan_band(
       and unshaped.blocks_to_leave_out(@motif, pattern, start, slots) is some(left_out) {
     // The shaping isn't needed, so it has to do better than the band would if none were offered.
     shaped = rows.split_off(start)
-    bare = Planner { ..self, shaping: [] }
     after_bare = bare.plan_row_by_row(pattern, edit rows, slots) catch _ {
       rows.truncate(start)
       bare.try_band(pattern, edit rows, slots, :balance, left_out)
@@ -240,7 +250,7 @@ fn Planner.try_band(
   loop {
     invariant rows == old rows
 
-    var current = with_bars(slots, barred), abandoned = Set<Opening>()
+    var current = needle.with_origins(@motif, start, slots), abandoned = Set<Opening>()
     var cut_at: Size? = if end < start + height { end } else { none }
     prove needle.labels(@motif, current) == pairs.labels(slots.size, none)
     while rows.size < end and abandoned.is_empty() {
@@ -270,7 +280,7 @@ fn Planner.try_band(
       }
 
       planned = @plan_row(
-        rows.size, plan.width, edges, fates, current, approach,
+        rows.size, plan.width, edges, fates, current, approach, barred,
       ) catch Refusal.unreachable(refused) {
         cut_short_at = @row_to_blame(pattern, start, rows.size, slots, approach, barred, cuts)
         fail Refusal.unreachable(Unreachable { ..refused, cut_short_at })
@@ -302,15 +312,6 @@ fn Planner.try_band(
     barred.add_all(abandoned)
     if cut_at is some(row) { cuts.push(CutShort { row, blocks: abandoned }) }
   }
-}
-
-// Returns a copy of the slots in which these blocks can't be begun.
-fn with_bars(slots: [Slot], barred: Set<Opening>) -> List<Slot> {
-  claim needle.only_columns_differ(result, slots)
-
-  var marked = copy slots
-  for opening in barred { marked[opening.at].barred_in = opening.row }
-  marked
 }
 
 // Gives up the tall blocks that any of these loops are inside.

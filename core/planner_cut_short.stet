@@ -23,9 +23,7 @@ fn Planner.row_to_blame(
   for cut in reverse cuts {
     barred = barred.difference(cut.blocks)
     if earliest is some(row) and row <= cut.row { continue }
-    if @reaches_widths(pattern, start, refused, with_bars(slots, barred), approach) {
-      earliest = cut.row
-    }
+    if @reaches_widths(pattern, start, refused, slots, approach, barred) { earliest = cut.row }
   }
 
   earliest
@@ -37,15 +35,20 @@ fn Planner.reaches_widths(
   pattern: Pattern,
   first: Size,
   last: Size,
-  take slots: List<Slot>,
+  below: [Slot],
   approach: Approach,
+  barred: Set<Opening>,
 ) -> Bool {
+  var slots = needle.with_origins(@motif, first, below)
   for row in first..=last {
     plan = pattern.rows[row]
     if row > first { needle.extend_motif(@motif, edit slots) }
     fates = set_aside(row, plan, edit slots) catch _ { return false }
     edges = place_edges(pattern, row, fates) catch _ { return false }
-    planned = @plan_row(row, plan.width, edges, fates, slots, approach) catch _ { return false }
+    planned = @plan_row(row, plan.width, edges, fates, slots, approach, barred) catch _ {
+      return false
+    }
+
     slots = take planned.slots
   }
 

@@ -40,6 +40,7 @@ fn Planner.plan_row(
   fates: [Fate],
   slots: [Slot],
   approach: Approach,
+  barred: Set<Opening>,
 ) -> PlannedRow {
   proved require can_pass_over(row, fates, slots) and edges.fit(fates)
   claim if succeeds {
@@ -62,7 +63,7 @@ fn Planner.plan_row(
   Edges { right, left } = edges
   (from, to) = (right.end(), left.start)
   figures = needle.figures_on(@motif, slots[from..to], fates[from..to])
-  sites = @sites_to_work(row, figures, fates[from..to], slots[from..to])
+  sites = @sites_to_work(row, figures, fates[from..to], slots[from..to], barred)
   choices = @choose(sites, figures, width - edges.produces(), approach) else {
     available = sites.size + edges.consumes()
     fail Refusal.unreachable(Unreachable { row: row + 1, available, width })
@@ -220,6 +221,7 @@ fn Planner.sites_to_work(
   figures: [Figure],
   fates: [Fate],
   slots: [Slot],
+  barred: Set<Opening>,
 ) -> List<Site> {
   proved require fates.size == slots.size
   claim @are_sites_for(result, row, fates, slots)
@@ -243,7 +245,7 @@ fn Planner.sites_to_work(
     prove every at in start..end { fates[at] == stretch[0] }
     if stretch[0] is :work {
       prove every at in start..=end { count_worked(fates[..at]) == sites.size + at - start }
-      sites.append(needle.sites_for(@motif, row, slots[start..end], needs[start..end]))
+      sites.append(needle.sites_for(@motif, row, slots[start..end], needs[start..end], barred))
     }
 
     start = end
@@ -308,10 +310,10 @@ fn Planner.work(
   proved require choice.counts(sites, @shaping, 0) is some(counts)
     and counts.consumes <= slots.size
     and every slot in slots[..counts.consumes] { not slot.waits(row) }
-  proved require if choice is :block {
+  proved require if choice is :block(kind) {
     sites.first() is some(site)
-      and site.block is some(counts)
-      and needle.has_block(@motif, row, slots, counts)
+      and site.block(kind) is some(counts)
+      and needle.has_block(@motif, row, slots, kind, counts)
   }
 
   claim choice.counts(sites, @shaping, 0) is some(counts)
@@ -332,15 +334,22 @@ fn Planner.work(
       planned.slots.push(slots[0])
       1
     }
-    :block => {
-      opening = slots[0].inside else {
-        Opening { row, at, column: slots[0].column else panic("a block begins in a column") }
+    :block(:flat) => {
+      column = slots[0].column else panic("a block begins in a column")
+      block = @motif.block_at(row, column, :flat) else panic("a site only has the motif's blocks")
+      add_strip(edit planned.actions, block.rows[0], group: at)
+      planned.slots.extend(slots[..block.width])
+      block.width
+    }
+    :block(:tall) => {
+      opening = slots[0].inside else Opening {
+        row,
+        origin: slots[0].origin else panic("a tall block begins at a loop with an origin"),
+        column: slots[0].column else panic("a block begins in a column"),
       }
 
       strip = opening.strip(@motif, row)
-      for stitch in strip.stitches { planned.actions.push(:work(stitch, :motif(at))) }
-      prove planned.actions
-        == old planned.actions + strip.stitches.map(stitch => Action.work(stitch, :motif(at)))
+      add_strip(edit planned.actions, strip, group: at)
       planned.slots.append(opening.slots_after(@motif, row))
       strip.consumes
     }
@@ -352,13 +361,13 @@ fn Planner.work(
     }
   }
 
-  if choice is not :block { abandon(edit planned.abandoned, slots[..consumed]) }
+  if choice is not :block(_) { abandon(edit planned.abandoned, slots[..consumed]) }
 
   // The new actions are one piece of the row, which takes and leaves the labels that their slots
   // have.
   spec added = planned.actions[old planned.actions.size..]
   spec made = planned.slots[old planned.slots.size..]
-  spec piece = @piece_for(added, row, at, slots)
+  spec piece = @piece_for(added, row, at, slots, if choice is :block(kind) { kind } else { :flat })
   prove piece.is_allowed(@pattern, row) and piece.actions(row) == added
   prove added.sum(action => action.consumes()) == consumed
   prove every action in added { action is :work(_, _) }
@@ -378,17 +387,23 @@ fn Planner.work(
   consumed
 }
 
+fn add_strip(edit actions: List<Action>, strip: Strip, group: Size) {
+  claim actions == old actions + strip.stitches.map(stitch => Action.work(stitch, :motif(group)))
+
+  for stitch in strip.stitches { actions.push(:work(stitch, :motif(group))) }
+}
+
 // Returns the motif's stitch for a loop if it stands alone, and otherwise the plain stitch.
 fn Planner.single_stitch(self, row: Size, at: Size, slot: Slot) -> Action {
   claim rules.is_given(@pattern, result) and result is not :work(_, :edge(_))
-  claim @piece_for([result], row, at, [slot]).is_allowed(@pattern, row)
-  claim @piece_for([result], row, at, [slot]).actions(row) == [result]
-  claim @piece_for([result], row, at, [slot]).label_taken(row) is none
-  claim @piece_for([result], row, at, [slot]).label_left(row) is none
+  claim @piece_for([result], row, at, [slot], :flat).is_allowed(@pattern, row)
+  claim @piece_for([result], row, at, [slot], :flat).actions(row) == [result]
+  claim @piece_for([result], row, at, [slot], :flat).label_taken(row) is none
+  claim @piece_for([result], row, at, [slot], :flat).label_left(row) is none
   claim result is :work(stitch, _) and stitch.consumes == 1 and stitch.produces == 1
 
   if slot.column is some(column)
-      and @motif.block_at(row, column) is some(block)
+      and @motif.block_at(row, column, :flat) is some(block)
       and not block.is_figure() {
     return :work(block.rows[0].stitches[0], :motif(at))
   }

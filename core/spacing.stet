@@ -13,6 +13,7 @@
 // path also has a state, which says how many of the figures that lie across it are already ended.
 
 import ./figures { Figure, Reach, Tally, reaches_at }
+import ./motif { Kind }
 import ./stitch { Stitch }
 
 // What the search needs to know about one of the loops that the row works.
@@ -21,8 +22,9 @@ pub data Site {
   position: Size = 0,
   // The most loops that a stitch which starts here may consume.
   room: Size,
-  // The lace or cable that starts here in this row.
-  block: Counts? = none,
+  // The lace or cable that starts here in this row, and the row of a tall block that does.
+  flat: Counts? = none,
+  tall: Counts? = none,
   is_in_block: Bool = false,
   // Whether that block was begun in an earlier row.
   is_in_open_block: Bool = false,
@@ -32,10 +34,14 @@ pub data Site {
   is_tied_to_next: Bool = false,
 }
 
+pub fn Site.block(self, kind: Kind) -> Counts? {
+  if kind is :flat { @flat } else { @tall }
+}
+
 pub data Counts { consumes: Size, produces: Size }
 
 // `single` works one loop into one. `shaping` holds a position in the list of shaping stitches.
-pub type Choice = single | block | shaping(Size, Way)
+pub type Choice = single | block(Kind) | shaping(Size, Way)
 
 // Which of a shaping stitch's loops keep their places in the motif. A decrease that can't keep all
 // that are needed passes over this many of them first. An increase puts its new loops after those
@@ -59,7 +65,7 @@ pub fn loses_needed(stitch: Stitch, way: Way, sites: [Site], at: Size) -> Bool {
 pub spec fn Choice.fits(self, sites: [Site], stitches: [Frozen<Stitch>], at: Int) -> Bool {
   match self {
     :single => 0 <= at < sites.size
-    :block => 0 <= at < sites.size and sites[at].block is not none
+    :block(kind) => 0 <= at < sites.size and sites[at].block(kind) is not none
     :shaping(index, _) => index < stitches.size
       and (stitches[index].consumes == 0
         or (0 <= at < sites.size and stitches[index].consumes <= sites[at].room))
@@ -69,7 +75,7 @@ pub spec fn Choice.fits(self, sites: [Site], stitches: [Frozen<Stitch>], at: Int
 pub spec fn Choice.counts(self, sites: [Site], stitches: [Frozen<Stitch>], at: Int) -> Counts? {
   match self {
     :single => Counts { consumes: 1, produces: 1 }
-    :block => (try sites.get(at)).block
+    :block(kind) => (try sites.get(at)).block(kind)
     :shaping(index, _) => {
       stitch = try stitches.get(index)
       Counts { consumes: stitch.consumes, produces: stitch.produces }
@@ -174,7 +180,7 @@ fn Search.new(
 
   var unshaped = List.filled(sites.size + 1, 0), block_changes = List<Int>(), kept_change = 0
   for at, site in sites {
-    if site.block is some(block) and block.produces != block.consumes {
+    if site.tall is some(block) and block.produces != block.consumes {
       change = block.produces - block.consumes
       is_kept = keeps_open_blocks and site.is_in_open_block
       if is_kept { kept_change += change } else { block_changes.push(change) }
@@ -420,7 +426,7 @@ fn Search.longest_move(self) -> Size {
   var longest: Size = 1
   for stitch in @stitches { longest = max(longest, stitch.consumes) }
   for site in @sites {
-    if site.block is some(block) { longest = max(longest, block.consumes) }
+    longest = max(longest, max(site.flat?.consumes else 0, site.tall?.consumes else 0))
   }
 
   longest
@@ -512,7 +518,14 @@ fn Search.moves_at(self, at: Size, state: Size) -> List<Move> {
 
   site = @sites[at]
   var moves = List<Move>()
-  if site.block is some(counts) { moves.push(Move { first: :block, counts, cost: Cost {} }) }
+  if site.tall is some(counts) {
+    moves.push(Move { first: :block(:tall), counts, cost: Cost {} })
+  }
+
+  if site.flat is some(counts) {
+    moves.push(Move { first: :block(:flat), counts, cost: Cost {} })
+  }
+
   moves.push(Move {
     first: :single,
     counts: Counts { consumes: 1, produces: 1 },
@@ -560,7 +573,7 @@ fn Search.count_ended(self, edit tally: Tally, at: Size, move: Move) {
   taken = @sites[at..at + move.counts.consumes]
   (start, end) = (taken[0].position, taken[taken.size - 1].position + 1)
   match move.first {
-    :block => {}
+    :block(_) => {}
     :single => if taken[0].is_in_open_block { tally.remove_loop(@figures, start) }
     :shaping(index, way) => {
       stitch = @stitches[index]
@@ -579,7 +592,7 @@ fn Search.count_ended(self, edit tally: Tally, at: Size, move: Move) {
 }
 
 fn Search.cuts_open_block(self, at: Size, move: Move) -> Bool {
-  move.first is not :block
+  move.first is not :block(_)
     and @sites[at..at + move.counts.consumes].any(site => site.is_in_open_block)
 }
 

@@ -10,7 +10,7 @@ fn spaced(sites: [Site], stitches: [Stitch], width: Size, leeway: Size = 1) -> T
   for choice in choices {
     text.push_char(match choice {
       :single => '.'
-      :block => 'B'
+      :block(_) => 'B'
       :shaping(index, _) => stitches[index].symbol
     })
   }
@@ -19,7 +19,7 @@ fn spaced(sites: [Site], stitches: [Stitch], width: Size, leeway: Size = 1) -> T
 }
 
 fn with_cable(take sites: List<Site>, from: Size, count: Size) -> List<Site> {
-  sites[from].block = Counts { consumes: count, produces: count }
+  sites[from].tall = Counts { consumes: count, produces: count }
   for at in from..from + count {
     sites[at].is_in_block = true
     sites[at].is_needed = true
@@ -94,8 +94,8 @@ test "the band is widened for shaping that has to go far the wrong way first" {
 
 test "the band is widened when one stitch displaces many blocks, and others have to make up" {
   var widening = open_row(10), narrowing = open_row(3)
-  for edit site in widening { site.block = Counts { consumes: 1, produces: 3 } }
-  narrowing[0].block = Counts { consumes: 3, produces: 1 }
+  for edit site in widening { site.tall = Counts { consumes: 1, produces: 3 } }
+  narrowing[0].tall = Counts { consumes: 3, produces: 1 }
   expect spaced(widening + narrowing.repeat(10), [Stitch("10 into 9", 'a', 10, 9)], 39)
     == "a" + ".".repeat(30)
 }
@@ -125,7 +125,7 @@ fn random_sites(edit rng: Rng) -> List<Site> {
     while at < stretch.size {
       consumes = 1 + rng.below(min(stretch.size - at, 5))
       stretch = with_cable(stretch, at, consumes)
-      stretch[at].block = Counts { consumes, produces: 1 + rng.below(6) }
+      stretch[at].tall = Counts { consumes, produces: 1 + rng.below(6) }
       at += consumes + rng.below(3)
     }
 
@@ -144,7 +144,7 @@ fn least_shaping(sites: [Site], stitches: [Stitch]) -> Map<Int, (Int, Int)> {
   for at, site in sites {
     var hosts = List<Counts>()
     if not site.is_in_open_block { hosts.push(Counts { consumes: 1, produces: 1 }) }
-    if site.block is some(counts) { hosts.push(counts) }
+    if site.tall is some(counts) { hosts.push(counts) }
     var ways = hosts.map(host => (host.consumes, host.produces, 0, 0))
     for index, stitch in stitches {
       change = stitch.change().abs()
@@ -184,7 +184,7 @@ test "with the open blocks kept, a width is found just when some choices reach i
   var rng = random.new(seed)
   var sites = random_sites(edit rng)
   for at in 0..sites.size {
-    if sites[at].block is some(counts) and rng.below(3) > 0 {
+    if sites[at].tall is some(counts) and rng.below(3) > 0 {
       for edit site in sites[at..at + counts.consumes] { site.is_in_open_block = true }
     }
   }

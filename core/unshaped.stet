@@ -41,8 +41,15 @@ pub fn blocks_to_leave_out(
   start: Size,
   slots: [Slot],
 ) -> Set<Opening>? {
+  if not motif.begins_band(start) { return none }
+  height = motif.band_height(start)
+  for row in start + 1..start + height {
+    if not needle.tall_openings(motif, row, slots).is_empty() { return none }
+  }
+
   openings = needle.tall_openings(motif, start, slots)
   changes = changes_from((try openings.first()).block(motif))
+  if changes.size != height { return none }
   if openings.any(opening => changes_from(opening.block(motif)) != changes) { return none }
 
   plans = pattern.rows[start..].first_items(changes.size)
@@ -165,7 +172,7 @@ fn Band.due_after(self, row: Size, due: [Int?], blocks_before: Size) -> List<Int
 // Finds `count` blocks to begin. Returns how many come before each opening, and then their total.
 fn Band.choose(self, count: Size) -> List<Size>? {
   latest = try @latest_openings(count)
-  if not @can_pass(0, @openings[0].at, 0) { return none }
+  if not @can_pass(0, @openings[0].origin, 0) { return none }
 
   // With `latest` to go by, the search only backs up where a loop would be set aside twice.
   var begun: List<Size> = [0], dead_ends = Set<(Size, Size)>()
@@ -209,18 +216,19 @@ fn Band.latest_openings(self, count: Size) -> List<Size>? {
 // before the opening and after it.
 fn Band.can_go_on(self, index: Size, before: Size, after: Size) -> Bool {
   opening = @openings[index]
-  end = @openings.get(index + 1)?.at else @slots.size
-  if after == before { return @can_pass(opening.at, end, after) }
-  @can_begin(opening, before) and @can_pass(opening.at + opening.block(@motif).width, end, after)
+  end = @openings.get(index + 1)?.origin else @slots.size
+  if after == before { return @can_pass(opening.origin, end, after) }
+  @can_begin(opening, before)
+    and @can_pass(opening.origin + opening.block(@motif).width, end, after)
 }
 
 // Says whether a block would be between the edges in each row, with no loop held or finished.
 fn Band.can_begin(self, opening: Opening, blocks_before: Size) -> Bool {
   block = opening.block(@motif)
-  taken = @slots[opening.at..opening.at + block.width]
+  taken = @slots[opening.origin..opening.origin + block.width]
   if taken.any(slot => is_held(slot.resumes_at, @start)) { return false }
 
-  var position: Int = opening.at
+  var position: Int = opening.origin
   for row, plan in @plans {
     end = position + block.rows[row].consumes
     if position < @edges[row].right.end() or end > @edges[row].left.start { return false }

@@ -1,7 +1,7 @@
 // Leaving out a leaf or a dropped stitch turns only its own stitches plain.
 
 import fabric { Pattern, Span, Stitch, expand }
-import /core/samples { c4, cdd, drop, k, k2tog, kfb, p, yo }
+import /core/samples { c4, cdd, drop, k, k2tog, kfb, m1, p, yo }
 import ./helpers { pattern_of, starting_with, written }
 
 const dropped: List<List<Stitch>> = [
@@ -49,4 +49,20 @@ test "the stitches above a leaf that has closed are worked, though its neighbor 
   expect written(expand(starting_with(3, pattern_of(two_leaves, 4, [4, 4]))))
     == ["k p c2", "k p p p"]
   expect written(expand(pattern_of(two_leaves, 4, [4, 4, 4]))) == ["k p k k", "k p k k", "k p c2"]
+}
+
+test "a leaf that closes before the fabric ends is kept just if the widths count it" {
+  offers: List<List<Stitch>> = [[], [k2tog, m1]]
+  shaping = offers[each(0, 1)]
+  expect written(expand(Pattern { ..pattern_of(two_leaves, 4, [5, 4, 4]), shaping }))
+    == ["k p kfb k", "k p k2tog k", "k p c2"]
+  expect written(expand(Pattern { ..pattern_of(two_leaves, 4, [4, 4, 4]), shaping }))
+    == ["k p k k", "k p k k", "k p c2"]
+}
+
+test "cables that tie one leaf's foot to another's tip are worked without either" {
+  c2 = Stitch.cable("c2", 'x', [1, 0])
+  motif: List<List<Stitch>> = [[yo, k, yo, c2], [k, k, k, p, kfb], [cdd, p, k, k], [c2, k2tog]]
+  expect written(expand(pattern_of(motif, 3, [3, 3]))) == ["k c2", "k p k"]
+  expect written(expand(starting_with(3, pattern_of(motif, 3, [3, 3])))) == ["k p k", "c2 k"]
 }

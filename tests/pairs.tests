@@ -87,32 +87,58 @@ fn groups_in(row: Row) -> List<Group> {
   })
 }
 
-// A pair that has been begun: the rows that are still to come, and the loops that the next takes.
-data Owed { rows: Piece, loops: List<LoopId> }
+// A pair that has been begun: the motif's row that it began in, its rows so far, and the loops that
+// the next takes.
+data Begun { row: Int, rows: Piece, loops: List<LoopId> }
+
+// Says whether a pair's rows lie on top of each other in the motif. A random motif's stitches are
+// named for their row, and the loops that those before them consume and produce.
+fn is_in_motif(pair: Begun, motif: Piece) -> Bool {
+  var made_before: Int? = none
+  for at, stitches in pair.rows {
+    row = motif[pair.row + at]
+    start = row.find(stitches[0]) else return false
+    if row[start..].first_items(stitches.size) != stitches { return false }
+    if made_before is some(count) and consumed(row[..start]) != count { return false }
+    made_before = produced(row[..start])
+  }
+
+  true
+}
+
+// Says whether these are some rows of a piece that can't be cut from bottom to top. All of such a
+// piece is worked as one if a pair in it has a row with no loops of its own.
+fn is_carrier(rows: Piece, motif: Piece) -> Bool {
+  pairs_of(motif)
+    .any(piece => piece.find(rows[0]) is some(at) and piece[at..].first_items(rows.size) == rows)
+}
 
 test "each pair that's begun is worked whole, and each of its rows into the one below" (seed: u64) {
   for_random_fabrics(seed, (pattern, knitted) => {
-    pairs = pairs_of(pattern.motif)
-    var owed = List<Owed>()
-    for row in knitted.rows {
-      var due = replace(edit owed, [])
+    var open = List<Begun>()
+    for at, row in knitted.rows {
+      var due = replace(edit open, [])
       for group in groups_in(row) {
-        rows: Piece = if due.find_where(pair => pair.loops == group.takes) is some(at) {
-          due.remove(at).rows
+        var pair = if due.find_where(begun => begun.loops == group.takes) is some(index) {
+          due.remove(index)
         } else {
-          pairs.first_where(pair => pair[0] == group.stitches) else []
+          Begun { row: row_due(pattern, at), rows: [], loops: [] }
         }
 
-        expect not rows.is_empty() and group.stitches == rows[0]
-        if rows.size > 1 {
-          owed.push(Owed { rows: copy rows[1..], loops: group.leaves })
+        pair.rows.push(group.stitches)
+        pair.loops = group.leaves
+        expect is_in_motif(pair, pattern.motif)
+        if group.leaves.size == consumed(pair.rows[0]) {
+          expect smallest_pieces(pair.rows) == [pair.rows] or is_carrier(pair.rows, pattern.motif)
+        } else {
+          open.push(pair)
         }
       }
 
       expect due.is_empty()
     }
 
-    expect owed.is_empty()
+    expect open.is_empty()
   })
 }
 

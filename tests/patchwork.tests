@@ -33,8 +33,8 @@ fn Patchwork.offer(edit self, take patch: Patch) {
 fn leaf_of(width: Size, inside: [Size]) -> List<List<Stitch>> {
   sizes = List.filled(1, width) + inside + [width]
   List.filled_by(sizes.size - 1, at => {
-    if sizes[at] + sizes[at + 1] == 0 {
-      []
+    if sizes[at] == sizes[at + 1] {
+      List.filled(sizes[at], p)
     } else {
       [Stitch("leaf", '#', sizes[at], sizes[at + 1])]
     }
@@ -56,7 +56,9 @@ fn random_patchwork(edit rng: Rng, has_gap: Bool = false) -> Patchwork {
     work.offer(Patch { row, column, width, rows: leaf_of(width, inside) })
   }
 
-  laces: List<List<Stitch>> = [[yo, k2tog], [k2tog, yo], [yo, cdd, yo]]
+  // A yarn over right beside a gap could as well be the one that closes it.
+  var laces: List<List<Stitch>> = [[k2tog, yo, yo, k2tog]]
+  if not has_gap { laces.append([[yo, k2tog], [k2tog, yo], [yo, cdd, yo]]) }
   lace_row = rng.below(work.height)
   for row in 0..work.height {
     for column in 0..work.width {

@@ -3,7 +3,7 @@
 import fabric { Pattern, Stitch, expand }
 import random
 import /core/samples { k2tog, m1 }
-import ./helpers { message_for, row_due, written }
+import ./helpers { message_for, row_due }
 import ./pairs { consumed, produced, smallest_pieces }
 import ./random_patterns { accepted_part, add_random_edges, random_pattern }
 
@@ -30,9 +30,9 @@ test "a start that's in no leaf gives just what the motif would, rewritten from 
   }
 }
 
-// Returns one repeat of each row from the start until the motif is back to its first width. The
-// pieces that keep their width are as they're written, and the leaves are plain.
-fn rows_without_leaves(pattern: Pattern) -> List<List<Stitch>> {
+// Returns one repeat of each row from the start until the motif is back to its first width, in the
+// pieces that can't be cut from bottom to top. Those that have a leaf in them are just a width.
+fn pieces_to_first_width(pattern: Pattern) -> List<List<Part>> {
   start = pattern.start_row - 1
   var from = start, to = start
   while not is_between_leaves(pattern.motif, from) { from -= 1 }
@@ -40,24 +40,61 @@ fn rows_without_leaves(pattern: Pattern) -> List<List<Stitch>> {
   if from == to { return [] }
 
   pieces = smallest_pieces(copy pattern.motif[from..to])
-  List.filled_by(to - start, row => pieces.flat_map(piece => {
-    is_leaf = piece.any(part => produced(part) != consumed(part))
-    if is_leaf { List.filled(consumed(piece[0]), pattern.plain) } else { piece[start - from + row] }
+  List.filled_by(to - start, row => pieces.map(piece => {
+    has_leaf = piece.any(part => produced(part) != consumed(part))
+    Part { stitches: piece[start - from + row], width: consumed(piece[0]), has_leaf }
   }))
+}
+
+data Part { stitches: List<Stitch>, width: Size, has_leaf: Bool }
+
+// A piece with a leaf in it keeps its width, and may only have the stitches that are written there.
+// Which of those are the leaf's own is checked in patchwork.tests.
+fn expect_without_leaves(parts: [Part], worked: [Stitch], plain: Stitch) {
+  var start = 0
+  for part in parts {
+    var end = start
+    while consumed(worked[start..end]) < part.width or produced(worked[start..end]) < part.width {
+      end += 1
+    }
+
+    if part.has_leaf {
+      expect worked[start..end].all(stitch => stitch == plain or part.stitches.has(stitch))
+      expect (consumed(worked[start..end]), produced(worked[start..end]))
+        == (part.width, part.width)
+      start = end
+    } else {
+      expect worked[start..].first_items(part.stitches.size) == part.stitches
+      start += part.stitches.size
+    }
+  }
+
+  expect start == worked.size
 }
 
 test "whole repeats lose only the leaves that the start is partway up" (seed: u64) {
   var rng = random.new(seed)
   for repeats in 1..=10 {
     var pattern = random_pattern(edit rng, is_tall: true)
-    var wanted = rows_without_leaves(pattern)
-    while wanted.size < pattern.motif.size or row_due(pattern, wanted.size) != 0 {
-      wanted.push(pattern.motif[row_due(pattern, wanted.size)])
+    partway = pieces_to_first_width(pattern)
+    var whole = List<List<Stitch>>()
+    while partway.size + whole.size < pattern.motif.size
+        or row_due(pattern, partway.size + whole.size) != 0 {
+      whole.push(pattern.motif[row_due(pattern, partway.size + whole.size)].repeat(repeats))
     }
 
     pattern.cast_on = repeats * consumed(pattern.motif[0])
-    pattern.rows = fabric.widths(wanted.map(row => repeats * produced(row)))
-    expect written(expand(pattern))
-      == wanted.map(row => row.repeat(repeats).map(stitch => stitch.name).join(" "))
+    pattern.rows = fabric.widths(
+      List.filled(partway.size, pattern.cast_on) + whole.map(row => Size(produced(row)))
+    )
+    worked = expand(pattern).rows.map(row => row.steps.filter_map(step => {
+      if step.action is :work(stitch, _) { stitch.value } else { none }
+    }))
+
+    for at, parts in partway {
+      expect_without_leaves(parts.repeat(repeats), worked[at], pattern.plain)
+    }
+
+    expect worked[partway.size..] == whole
   }
 }

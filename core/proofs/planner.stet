@@ -67,16 +67,22 @@ spec fn Planner.are_sites_for(
 spec fn Planner.is_site_for(self, site: Site, row: Size, fates: [Fate], slots: [Slot]) -> Bool {
   0 < site.room <= min(fates.size, slots.size)
     and (every fate in fates[..site.room] { fate is :work })
-    and if site.block is some(counts) { needle.has_block(@motif, row, slots[..site.room], counts) }
+    and needle.has_blocks(@motif, row, slots[..site.room], site)
 }
 
 // Returns the piece that some actions make, if they're worked on the first of these loops.
-spec fn Planner.piece_for(self, actions: [Action], row: Size, at: Size, slots: [Slot]) -> Piece {
+spec fn Planner.piece_for(
+  self,
+  actions: [Action],
+  row: Size,
+  at: Size,
+  slots: [Slot],
+  kind: Kind,
+) -> Piece {
   first = actions.first() else return :other(:hold)
   if first is :work(_, :motif(_))
       and slots.first() is some(slot)
-      and slot.opening(row) is some(opening)
-      and opening.pair(@motif) is some(pair) {
+      and slot.pair(@motif, row, kind) is some(pair) {
     :strip(pair, at)
   } else {
     :other(first)
