@@ -61,6 +61,12 @@ There are none.
 - The motif moves up one row with each row of the fabric, so held loops miss those rows.
 - A leaf's own stitches are those on the loops that it takes, from its first increase or decrease to
   its last. That takes in any cable or lace that shares a loop with them in those rows.
+- A dropped stitch is a leaf that takes no loops. It's made just before the loop that follows it in
+  the motif, or just after the last one if it ends the repeat, so its first row has to work that
+  loop. Shaping spares that loop as it does a leaf's. Dropped stitches that are side by side are one.
+- A stitch that's dropped first and made again in a later row is paid for by the nearest increase.
+  It's only worked together with the stitches beside it, in all the rows until the motif is back to
+  its first width. So it's left out if they're cut short, and so is a leaf among them.
 - If the widths needed a pair that has to be dropped, the refusal names the row that needed it.
 - A fabric that ends before the motif is back to its first width isn't shaped there just to keep the
   leaves that close in time.

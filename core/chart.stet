@@ -49,6 +49,8 @@ type Layout {
   cursor: Lane = margin,
   // The lanes of the loops on the needle. An open inset keeps the ones that it began with.
   needle: List<Lane> = [],
+  // The lanes that dropped stitches have had, and the lane of the loop that came next.
+  ladders: Map<Lane, Lane?> = Map(),
   // How far along the linked list each lane is.
   rank: ProofOnly<List<Int>> = proof_only([0]),
 }
@@ -140,7 +142,13 @@ fn Layout.place_row(edit self, row: Row, insets: Insets) -> List<Place> {
     spec placed = places
     group = first_group(row.steps[start..])
     if insets.get(start) is some(part) {
-      lanes = below[used..used + part.lanes]
+      is_new = group.all(step => step.takes.is_empty())
+      lanes: List<Lane> = if is_new {
+        [@ladder_lane(limit: below.get(used))]
+      } else {
+        below[used..used + part.lanes]
+      }
+
       for place in part.places { places.push(Place { ..place, lane: lanes[place.lane] }) }
       prove places.size == placed.size + part.places.size and places[..placed.size] == placed
       prove every at, place in part.places {
@@ -148,9 +156,9 @@ fn Layout.place_row(edit self, row: Row, insets: Insets) -> List<Place> {
           and places[placed.size + at] == Place { lane: lanes[place.lane], offset: place.offset }
       }
 
-      @needle.extend(lanes)
+      if group.any(step => not step.leaves.is_empty()) { @needle.extend(lanes) }
       @cursor = lanes[lanes.size - 1]
-      used += lanes.size
+      if not is_new { used += lanes.size }
     } else {
       taken = group.sum(step => step.takes.size)
       lanes = @lanes_for(group, below[used..], taken)
@@ -310,6 +318,20 @@ fn Layout.free_lane(edit self, limit: Lane?) -> Lane {
   }
 
   @cursor
+}
+
+// Moves on to an unused lane for a dropped stitch. Two of those may be side by side and begin in
+// different rows, so each finds the lane that it had before by what comes after it.
+fn Layout.ladder_lane(edit self, limit: Lane?) -> Lane {
+  proved require if limit is some(lane) { @precedes(@cursor, lane) }
+  claim @extends(old self) and @needle == old @needle
+  claim result == @cursor and @precedes(old @cursor, result)
+  claim if limit is some(lane) { @precedes(result, lane) }
+
+  loop {
+    lane = @free_lane(limit)
+    if @ladders.get_or_insert(lane, limit) == limit { return lane }
+  }
 }
 
 // Adds a lane just after the cursor, and returns it.

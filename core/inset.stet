@@ -3,7 +3,8 @@
 // loops as it took.
 //
 // An inset gives its loops back in the lanes that it took them from, and its cells are placed
-// beside those lanes by its stitches alone. So it's drawn the same each time that it's worked.
+// beside those lanes by its stitches alone. So it's drawn the same each time that it's worked. One
+// that takes no loops has a lane of its own while it's open.
 
 import ./network { LoopId, Row, Step }
 
@@ -36,7 +37,9 @@ pub spec fn is_rising(numbers: [Int]) -> Bool {
 // Returns the insets in each of a fabric's rows.
 pub fn lay_out(rows: [Row]) -> List<Insets> {
   var laid = List.filled(rows.size, Map<Size, InsetRow>())
-  var open = Map<LoopId, List<Strip>>()  // The insets so far, by the first loop that each has left.
+
+  // The insets so far, by the first loop that each has left.
+  var open = Map<LoopId?, List<Strip>>()
   for at, row in rows {
     var next = 0
     while next < row.steps.size {
@@ -50,7 +53,7 @@ pub fn lay_out(rows: [Row]) -> List<Insets> {
       below = if strips.last() is some(last) { last.loops() } else { first_positions(steps) }
       cells = centered(below, steps.sum(step => cell_count(step)))
       strips.push(Strip { row: at, start, steps, below, cells })
-      if steps.sum(step => step.leaves.size) == strips[0].below.size {
+      if steps.sum(step => step.leaves.size) == strips[0].steps.sum(step => step.takes.size) {
         place(strips, edit laid)
       } else {
         open[first_loop(steps, step => step.leaves)] = strips
@@ -78,16 +81,16 @@ fn is_even(steps: [Step]) -> Bool {
     and steps.sum(step => step.leaves.size - step.takes.size) == 0
 }
 
-fn first_loop(steps: [Step], loops_of: fn(Step) -> [LoopId]) -> LoopId {
+fn first_loop(steps: [Step], loops_of: fn(Step) -> [LoopId]) -> LoopId? {
   for step in steps {
     if loops_of(step).first() is some(id) { return id }
   }
 
-  panic("each row of a block takes some loops and leaves some")
+  none
 }
 
 fn first_positions(steps: [Step]) -> List<Int> {
-  List.filled_by(steps.sum(step => step.takes.size), at => at)
+  List.filled_by(max(steps.sum(step => step.takes.size), 1), at => at)
 }
 
 // Returns `count` positions, centered on those below.
@@ -124,7 +127,8 @@ fn Strip.loops(self) -> List<Int> {
 // upper rows from the last. They meet in the row where that bends the least.
 fn place(strips: [Strip], edit laid: [Insets]) {
   first = strips[0].below
-  last = strips[strips.size - 1].loops()
+  given_back = strips[strips.size - 1].loops()
+  last = if given_back.is_empty() { first } else { given_back }
   join = strips.find_min_by(strip => (is_even(strip.steps), strip.bends(first, last)))
     else panic("an inset has a row")
 

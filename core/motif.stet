@@ -16,20 +16,30 @@ import ./stitch { Stitch }
 // A position across one repeat of the motif.
 pub type Column = Size
 
-// A flat block is in one row, and a tall one spans several. Both may start in the same place.
-pub type Kind = flat | tall
+// A flat block is in one row, and a tall one spans several. A ladder is a loop that's made from
+// nothing and later dropped. It's a tall block that takes no column, and stands just before one, or
+// at the very end of the repeat. One of each kind may start in the same place.
+pub type Kind = flat | tall | ladder
 
 fn index_of(column: Int, kind: Kind) -> Int { column * Kind.all.size + Int(kind) }
 
 // `width` is how many loops the first row takes, and how many the last gives back.
 pub type Block { pub readonly width: Size, pub readonly rows: List<Strip> }
   // Whatever a block adds, it takes away again.
-  claim fit_together(@rows) and @width == @rows[0].consumes
+  claim is_closed(@rows) and @width == @rows[0].consumes
 
 // Each row produces some loops, and the next consumes just those. The first follows the last.
 pub spec fn fit_together(rows: [Strip]) -> Bool {
   rows.size > 0 and every at, row in rows {
     row.produces > 0 and row.consumes == rows[row_below(at, rows.size)].produces
+  }
+}
+
+// The same, except that the last of several rows may give back no loops.
+pub spec fn is_closed(rows: [Strip]) -> Bool {
+  rows.size > 0 and every at, row in rows {
+    (row.produces > 0 or 0 < at == rows.size - 1)
+      and row.consumes == rows[row_below(at, rows.size)].produces
   }
 }
 
@@ -79,7 +89,7 @@ pub type Motif {
   band_heights: List<Size>,
   // For each row, the block of each kind that starts in each column, by `index_of`.
   blocks: List<List<Block?>>,
-  // For each column, the widths of the figures that start there in any row, in order.
+  // For each column, the widths of the figures that start there in any row.
   figure_widths: List<List<Size>>,
   seams: List<Bool>,
   // How many of the motif's rows come before the one that the fabric starts with.
@@ -121,7 +131,7 @@ pub fn Motif.new(stitches: [List<Stitch>]) -> Motif fails BadMotif {
   prove rows.map(row => row.written()) == stitches
   check_rows_fit(rows)
   width = rows[0].consumes
-  var blocks = List.filled(rows.size, List<Block?>.filled(width * Kind.all.size, none))
+  var blocks = List.filled(rows.size, List<Block?>.filled(index_of(width + 1, :flat), none))
   var band_heights = List<Size>(), start = 0
   for at, row in rows {
     invariant 0 <= start <= at and (start == rows.size or rows[start].consumes == width)
@@ -134,7 +144,7 @@ pub fn Motif.new(stitches: [List<Stitch>]) -> Motif fails BadMotif {
     start = at + 1
   }
 
-  figure_widths = List.filled_by(width, column => figure_widths_at(blocks, column))
+  figure_widths = List.filled_by(width, column => figure_widths_at(blocks, column, width))
   seams = find_seams(figure_widths)
   Motif { width, band_heights, blocks, figure_widths, seams, written: proof_only(stitches) }
 }
@@ -189,19 +199,34 @@ fn place_blocks(edit blocks: [List<Block?>], band: [Strip]) {
 fn place_patches(edit blocks: [List<Block?>], column: Column, piece: Block) {
   found = patches.find(piece.rows)
 
-  // A block is tracked by its loops. If one would have a row without any, the whole piece stands in
-  // for it. The flat blocks are still filed, to be worked wherever that's left out.
-  is_whole = found.any(patch => strips_in(piece.rows, patch).any(strip => strip.produces == 0))
-  if is_whole { blocks[0][index_of(column, :tall)] = piece }
+  // A block is tracked by its loops. A stitch that's dropped and then made again has none in
+  // between, so the whole piece carries it. The flat blocks are still filed, for wherever that's
+  // left out.
+  is_carried = found.any(patch => {
+    strips_in(piece.rows, patch)[..patch.height() - 1].any(strip => strip.produces == 0)
+  })
+
+  if is_carried { blocks[0][index_of(column, :tall)] = piece }
   for patch in found {
-    if is_whole and patch.height() > 1 { continue }
-    kind: Kind = if patch.height() == 1 { :flat } else { :tall }
-    rows = strips_in(piece.rows, patch)
-    blocks[patch.row][index_of(column + patch.column, kind)] = Block {
-      width: rows[0].consumes,
-      rows,
+    if is_carried and patch.height() > 1 { continue }
+    kind: Kind = if patch.height() == 1 { :flat } else if patch.width > 0 { :tall } else { :ladder }
+    blocks[patch.row][index_of(column + patch.column, kind)] =
+      Block.of(strips_in(piece.rows, patch))
+  }
+}
+
+fn Block.of(take rows: List<Strip>) -> Block {
+  claim result.rows == rows
+
+  last = rows.size - 1
+  for at, row in rows {
+    below = rows[if at == 0 { last } else { at - 1 }]
+    if row.consumes != below.produces or (row.produces == 0 and (at < last or at == 0)) {
+      panic("each row of a patch takes just the loops of the one below")
     }
   }
+
+  Block { width: rows[0].consumes, rows }
 }
 
 fn strips_in(rows: [Strip], patch: Patch) -> List<Strip> {
@@ -308,17 +333,20 @@ fn find_seams(figure_widths: [List<Size>]) -> List<Bool> {
   seams
 }
 
-fn figure_widths_at(blocks: [List<Block?>], column: Column) -> List<Size> {
+// A ladder needs the loop that it's made beside, so that counts as a figure.
+fn figure_widths_at(blocks: [List<Block?>], column: Column, repeat: Size) -> List<Size> {
   var widths = List<Size>()
   for row in blocks {
     for kind in Kind.all {
       if row[index_of(column, kind)] is some(block) and block.is_figure() {
-        widths.push_unique(block.width)
+        widths.push_unique(max(block.width, 1))
       }
     }
+
+    if column + 1 == repeat and row[index_of(repeat, :ladder)] is not none { widths.push_unique(1) }
   }
 
-  widths.sorted()
+  widths
 }
 
 // Starts the fabric this many rows up the motif. The blocks stay as they were cut, since cutting
@@ -334,6 +362,14 @@ pub fn Motif.band_height(self, row: Size) -> Size { @band_heights[@row_due(row)]
 
 // Says whether the motif has its first width as a row begins.
 pub fn Motif.begins_band(self, row: Size) -> Bool { @band_height(row + @blocks.size - 1) == 1 }
+
+pub fn Motif.begins_a_ladder(self, row: Size) -> Bool {
+  for column in 0..=@width {
+    if @block_at(row, column, :ladder) is not none { return true }
+  }
+
+  false
+}
 
 // Returns what `block_at` does, or none for a column that the motif doesn't have.
 pub spec fn Motif.block(self, row: Int, column: Int, kind: Kind) -> Block? {

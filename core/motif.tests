@@ -3,7 +3,7 @@ import ./samples { c4, drop, k, k2tog, kfb, p, sk2p, ssk, yo }
 // Lists the blocks that start in a row, by their stitches' names.
 fn blocks_in(motif: Motif, row: Size) -> List<Text> {
   var found = List<Text>()
-  for column in 0..motif.width {
+  for column in 0..=motif.width {
     for kind in Kind.all {
       block = motif.block_at(row, column, kind) else continue
       found.push(
@@ -61,8 +61,16 @@ test "a leaf that has an earlier one inside it starts as low as that one" {
   expect blocks_in(motif, 0) == ["p kfb p, p wide k k p, p k k k2tog p, close"]
 }
 
-test "a pair that would have a row with no loops takes in the block beside it" {
-  expect blocks_in(Motif([[p, yo, k], [p, drop, k]]), 0) == ["p", "k", "yo k, drop k"]
-  expect blocks_in(Motif([[p, k, yo], [p, k, drop]]), 0) == ["p", "k", "k yo, k drop"]
+test "a loop that's made from nothing and then dropped is a block that takes no column" {
+  expect blocks_in(Motif([[p, yo, k], [p, drop, k]]), 0) == ["p", "k", "yo, drop"]
+  expect blocks_in(Motif([[p, k, yo], [p, k, drop]]), 0) == ["p", "k", "yo, drop"]
+}
+
+test "dropped stitches that lie side by side are one block" {
+  expect blocks_in(Motif([[yo, p], [yo, k, p], [k, drop, p], [drop, p]]), 0)
+    == ["p", "yo, yo k, k drop, drop"]
+}
+
+test "a stitch that's dropped and then made again is carried by the block beside it" {
   expect blocks_in(Motif([[k, drop], [k, yo]]), 0) == ["k", "k drop, k yo"]
 }

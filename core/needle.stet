@@ -7,7 +7,7 @@ import ./motif { Block, Column, Kind, Motif, Strip }
 import ./pairs { Pair }
 import ./pattern { Alignment }
 import ./set_aside { Fate }
-import ./spacing { Counts, Site, Way }
+import ./spacing { Counts, Ladder, Site, Way }
 import ./stitch { Stitch }
 
 // A live loop. A spare one, which shaping added, has no column and is worked plain.
@@ -28,8 +28,9 @@ pub spec fn Slot.waits(self, row: Int) -> Bool {
 }
 
 // Where a tall block was begun. It's known by its first loop's origin, which stays the same however
-// the rows below are worked. Here and in a Slot, rows are the fabric's and are counted from 0.
-pub data Opening { row: Size, origin: Size, column: Column }
+// the rows below are worked, and a ladder by that of the loop beside it. Here and in a Slot, rows
+// are the fabric's and are counted from 0.
+pub data Opening { row: Size, origin: Size, column: Column, kind: Kind = :tall }
 
 // Returns the tall pair that the loop is partway up.
 pub spec fn Slot.label(self, motif: Motif) -> Pair? { (try @inside).pair(motif) }
@@ -37,7 +38,7 @@ pub spec fn Slot.label(self, motif: Motif) -> Pair? { (try @inside).pair(motif) 
 pub spec fn labels(motif: Motif, slots: [Slot]) -> [Pair?] { slots.map(slot => slot.label(motif)) }
 
 pub spec fn Opening.pair(self, motif: Motif) -> Pair? {
-  Pair { block: try motif.block(@row, @column, :tall), begun: @row }
+  Pair { block: try motif.block(@row, @column, @kind), begun: @row }
 }
 
 // Says whether each tall block that these loops are inside was begun before a row.
@@ -48,7 +49,7 @@ pub spec fn are_begun_before(slots: [Slot], row: Int) -> Bool {
 }
 
 pub fn Opening.block(self, motif: Motif) -> read Block {
-  motif.block_at(@row, @column, :tall) else panic("a block is only begun where the motif has one")
+  motif.block_at(@row, @column, @kind) else panic("a block is only begun where the motif has one")
 }
 
 // Returns the block's stitches for a row.
@@ -58,7 +59,7 @@ pub fn Opening.strip(self, motif: Motif, row: Size) -> read Strip { @block(motif
 pub fn Opening.slots_after(self, motif: Motif, row: Size) -> List<Slot> {
   claim if @strip(motif, row) returns strip { result.size == strip.produces }
   claim every slot in result { not slot.waits(row) }
-  claim motif.block(@row, @column, :tall) is some(block) and every slot in result {
+  claim motif.block(@row, @column, @kind) is some(block) and every slot in result {
     if row + 1 == @row + block.rows.size { slot.inside is none } else { slot.inside == self }
   }
 
@@ -167,15 +168,29 @@ pub fn tall_openings(motif: Motif, row: Size, slots: [Slot]) -> List<Opening> {
   var openings = List<Opening>()
   for at, slot in slots {
     column = slot.column else continue
-    block = motif.block_at(row, column, :tall) else continue
-    columns = slots[at..].first_items(block.width).map(other => other.column)
-    if columns == List<Column?>.filled_by(block.width, offset => column + offset) {
-      openings.push(Opening { row, origin: at, column })
+    if ladder_at(motif, row, at, column) is some(ladder) { openings.push(ladder) }
+    if motif.block_at(row, column, :tall) is some(block) {
+      columns = slots[at..].first_items(block.width).map(other => other.column)
+      if columns == List<Column?>.filled_by(block.width, offset => column + offset) {
+        openings.push(Opening { row, origin: at, column })
+      }
+    }
+
+    if column + 1 == motif.width and ladder_at(motif, row, at, motif.width) is some(ladder) {
+      openings.push(ladder)
     }
   }
 
   openings
 }
+
+fn ladder_at(motif: Motif, row: Size, origin: Size, column: Column) -> Opening? {
+  _ = try motif.block_at(row, column, :ladder)
+  Opening { row, origin, column, kind: :ladder }
+}
+
+// Returns whether the block is a ladder that comes after the loop that it's made beside.
+pub fn Opening.trails(self, motif: Motif) -> Bool { @column == motif.width }
 
 // Returns the block that this loop is inside, or that would start at it in a row.
 pub spec fn Slot.pair(self, motif: Motif, row: Size, kind: Kind) -> Pair? {
@@ -256,6 +271,15 @@ pub fn figures_on(motif: Motif, slots: [Slot], fates: [Fate]) -> List<Figure> {
   }
 
   figures.reverse()
+
+  // An open ladder has no columns, but its loops are needed just as a leaf's are.
+  var start = 0
+  for group in slots.chunks_by(slot => slot.inside) {
+    if group[0].inside?.kind == :ladder { figures.push(Figure { start, end: start + group.size }) }
+    start += group.size
+  }
+
+  figures.sort_by(figure => figure.start)
   figures
 }
 
@@ -318,15 +342,48 @@ pub fn sites_for(
 
     prove start + group.size <= slots.size and group == slots[start..start + group.size]
     prove every slot in group { slot.inside == group[0].inside }
-    if group[0].inside is some(opening) and opening.strip(motif, row).consumes == group.size {
-      mark_block(edit sites[start..], :tall, opening.strip(motif, row))
+
+    // A block that's been cut short may have too few loops, or have missed its last row.
+    if group[0].inside is some(opening)
+        and opening.block(motif).rows.get(row - opening.row) is some(strip)
+        and strip.consumes == group.size {
+      mark_block(edit sites[start..], :tall, strip)
       for edit site in sites[start..start + group.size] { site.is_in_open_block = true }
     }
 
     start += group.size
   }
 
+  if motif.begins_a_ladder(row) { mark_ladders(motif, row, slots, barred, edit sites) }
   sites
+}
+
+// Notes the ladders that may begin beside each loop, or beside a tall block that's open there.
+fn mark_ladders(motif: Motif, row: Size, slots: [Slot], barred: Set<Opening>, edit sites: [Site]) {
+  for at, slot in slots {
+    origin = (slot.origin else slot.inside?.origin) else continue
+    (first, end) = slot.columns(motif) else continue
+    if first == end { continue }
+    if slot.inside is none or slots.get(at - 1)?.inside != slot.inside {
+      sites[at].ladder_before = free_ladder(motif, row, origin, first, barred)
+    }
+
+    if end == motif.width and (slot.inside is none or slots.get(at + 1)?.inside != slot.inside) {
+      sites[at].ladder_after = free_ladder(motif, row, origin, end, barred)
+    }
+  }
+}
+
+fn free_ladder(
+  motif: Motif,
+  row: Size,
+  origin: Size,
+  column: Column,
+  barred: Set<Opening>,
+) -> Ladder? {
+  opening = try ladder_at(motif, row, origin, column)
+  if barred.has(opening) { return none }
+  Ladder { origin, column, produces: opening.strip(motif, row).produces }
 }
 
 fn mark_block(edit sites: [Site], kind: Kind, strip: Strip) {

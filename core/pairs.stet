@@ -4,7 +4,7 @@
 // such loops, and it takes no others. So if no label is left at the end, then each pair that was
 // begun has been worked from bottom to top, and no row of one was worked without the rest.
 
-import ./motif { Block, fit_together }
+import ./motif { Block, is_closed }
 import ./network { Action }
 import ./pattern { Pattern }
 
@@ -58,7 +58,7 @@ pub spec fn Cut.leaves(self, row: Int) -> [Pair?] { @pieces.flat_map(piece => pi
 pub spec fn Piece.is_allowed(self, pattern: Pattern, row: Int) -> Bool {
   match self {
     :strip(pair, _) => 0 <= pair.begun <= row < pair.begun + pair.block.rows.size
-      and fit_together(pair.block.rows)
+      and is_closed(pair.block.rows)
       and pattern.has_start_row()
       and pair.block.is_cut_from(
         pattern.motif[(pattern.start_row - 1 + pair.begun) % pattern.motif.size..]

@@ -30,6 +30,13 @@ fn Patch.overlaps(self, other: Patch) -> Bool {
   false
 }
 
+fn Patch.touches(self, other: Patch) -> Bool {
+  row = max(@row, other.row)
+  (start, end) = @span(row) else return false
+  (its_start, its_end) = other.span(row) else return false
+  end == its_start or its_end == start
+}
+
 fn Patch.contains(self, other: Patch) -> Bool {
   for at in 0..other.height() {
     (start, end) = @span(other.row + at) else return false
@@ -48,7 +55,8 @@ type Finder { rows: [Strip], totals: List<Totals>, found: List<Patch> = [] }
 pub fn find(rows: [Strip]) -> List<Patch> {
   var finder = Finder { rows, totals: rows.map(row => totals_of(row)) }
   for row in 0..rows.size {
-    while finder.next_pair(row) is some(patch) {
+    while finder.next_pair(row) is some(pair) {
+      patch = finder.with_ladders_beside(pair)
       finder.found.retain(earlier => not patch.contains(earlier))
       finder.found.push(patch)
     }
@@ -125,6 +133,20 @@ fn Finder.next_pair(self, row: Size) -> Patch? {
     if @narrowest(foot, opens_leaf: false) is some(pair) { return pair }
     foot = @lowered(foot)
   }
+}
+
+// Dropped stitches that lie side by side are one, since nothing else would keep them in order.
+fn Finder.with_ladders_beside(self, take patch: Patch) -> Patch {
+  while patch.width == 0
+      and @found.first_where(other => other.width == 0 and patch.touches(other)) is some(other) {
+    (row, end) = (min(patch.row, other.row), max(patch.end(), other.end()))
+    spans = List.filled_by(end - row, at => [patch, other].filter_map(one => one.span(row + at)))
+    near = spans.map(both => both.map(span => span.0).min() else panic("they share a row"))
+    far = spans.map(both => both.map(span => span.1).max() else panic("they share a row"))
+    patch = @patch(row, near, far)
+  }
+
+  patch
 }
 
 // Returns the narrowest balanced patch that's around `core` and starts in its row, and of those the

@@ -11,7 +11,7 @@ fn random_edge(edit rng: Rng) -> List<Stitch> {
 
 // Returns one band whose widths count some leaves. Its holds, finishes and edges may not fit.
 fn random_band(edit rng: Rng) -> Pattern {
-  (stem, change) = if rng.below(2) == 0 { (1, 2) } else { (3, -1) }
+  (stem, change) = [(1, 2), (3, -1), (0, 1)][rng.below(3)]
   leaf = [
     Stitch("open", '#', stem, stem + change),
     Stitch("rest", '#', stem + change, stem + change),
@@ -53,7 +53,10 @@ fn random_band(edit rng: Rng) -> Pattern {
     live = rows[row].width + held
   }
 
-  Pattern { motif: leaf.map(stitch => [p, stitch]), plain: k, cast_on, rows }
+  purls_first = rng.below(2)
+  motif =
+    leaf.map(stitch => List.filled(purls_first, p) + [stitch] + List.filled(1 - purls_first, p))
+  Pattern { motif, plain: k, cast_on, rows }
 }
 
 fn can_knit(pattern: Pattern, slots: [Slot], left_out: Set<Opening>) -> Bool {

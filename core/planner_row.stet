@@ -166,6 +166,15 @@ fn Planner.work_choices(
 
     proof spacing.start_fits(choices, done + 1, sites, @shaping)
 
+    if choice is :ladder(ladder) {
+      opening = Opening { row, origin: ladder.origin, column: ladder.column, kind: :ladder }
+      if not opening.trails(@motif) { at += planned.pass_over(fates[at..], slots[at..]) }
+
+      // A group is numbered by its first loop, and this one has none.
+      @begin_ladder(edit planned, opening, group: from + slots.size + done)
+      continue
+    }
+
     // An increase that consumes nothing stays beside the stitch before it.
     is_lifted = choice is :shaping(index, _) and @shaping[index].consumes == 0
     if not is_lifted { at += planned.pass_over(fates[at..], slots[at..]) }
@@ -180,6 +189,11 @@ fn Planner.work_choices(
   }
 
   _ = planned.pass_over(fates[at..], slots[at..])
+}
+
+fn Planner.begin_ladder(self, edit planned: PlannedRow, opening: Opening, group: Size) {
+  add_strip(edit planned.actions, opening.strip(@motif, opening.row), group)
+  planned.slots.append(opening.slots_after(@motif, opening.row))
 }
 
 // Returns choices that consume every site and produce `width` loops, or none if there aren't any.
@@ -341,7 +355,8 @@ fn Planner.work(
       planned.slots.extend(slots[..block.width])
       block.width
     }
-    :block(:tall) => {
+    :ladder(_) => panic("a ladder is begun without a loop")
+    :block(_) => {
       opening = slots[0].inside else Opening {
         row,
         origin: slots[0].origin else panic("a tall block begins at a loop with an origin"),

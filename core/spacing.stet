@@ -13,7 +13,7 @@
 // path also has a state, which says how many of the figures that lie across it are already ended.
 
 import ./figures { Figure, Reach, Tally, reaches_at }
-import ./motif { Kind }
+import ./motif { Column, Kind }
 import ./stitch { Stitch }
 
 // What the search needs to know about one of the loops that the row works.
@@ -25,6 +25,9 @@ pub data Site {
   // The lace or cable that starts here in this row, and the row of a tall block that does.
   flat: Counts? = none,
   tall: Counts? = none,
+  // The ladders that may begin on each side of this loop.
+  ladder_before: Ladder? = none,
+  ladder_after: Ladder? = none,
   is_in_block: Bool = false,
   // Whether that block was begun in an earlier row.
   is_in_open_block: Bool = false,
@@ -38,10 +41,13 @@ pub fn Site.block(self, kind: Kind) -> Counts? {
   if kind is :flat { @flat } else { @tall }
 }
 
+// The first row of a dropped stitch, which consumes nothing.
+pub data Ladder { origin: Size, column: Column, produces: Size }
+
 pub data Counts { consumes: Size, produces: Size }
 
 // `single` works one loop into one. `shaping` holds a position in the list of shaping stitches.
-pub type Choice = single | block(Kind) | shaping(Size, Way)
+pub type Choice = single | block(Kind) | ladder(Ladder) | shaping(Size, Way)
 
 // Which of a shaping stitch's loops keep their places in the motif. A decrease that can't keep all
 // that are needed passes over this many of them first. An increase puts its new loops after those
@@ -66,6 +72,7 @@ pub spec fn Choice.fits(self, sites: [Site], stitches: [Frozen<Stitch>], at: Int
   match self {
     :single => 0 <= at < sites.size
     :block(kind) => 0 <= at < sites.size and sites[at].block(kind) is not none
+    :ladder(_) => true
     :shaping(index, _) => index < stitches.size
       and (stitches[index].consumes == 0
         or (0 <= at < sites.size and stitches[index].consumes <= sites[at].room))
@@ -76,6 +83,7 @@ pub spec fn Choice.counts(self, sites: [Site], stitches: [Frozen<Stitch>], at: I
   match self {
     :single => Counts { consumes: 1, produces: 1 }
     :block(kind) => (try sites.get(at)).block(kind)
+    :ladder(ladder) => Counts { consumes: 0, produces: ladder.produces }
     :shaping(index, _) => {
       stitch = try stitches.get(index)
       Counts { consumes: stitch.consumes, produces: stitch.produces }
@@ -114,8 +122,17 @@ pub proof fn start_fits(choices: [Choice], count: Int, sites: [Site], stitches: 
 }
 
 // An increase that consumes no loop needs a stitch to stand beside, so it's the `then` of a move.
-// That also stops a row from growing without limit out of nothing.
-data Move { first: Choice, then: Choice? = none, counts: Counts, cost: Cost, next_state: Size = 0 }
+// That also stops a row from growing without limit out of nothing. A move may also begin the ladder
+// that's before its loops, and the one that's after them.
+data Move {
+  first: Choice,
+  then: Choice? = none,
+  has_ladder_before: Bool = false,
+  has_ladder_after: Bool = false,
+  counts: Counts,
+  cost: Cost,
+  next_state: Size = 0,
+}
 
 // Costs are compared a field at a time, so the first matters most.
 data Cost {
@@ -159,6 +176,7 @@ type Search {
   // The change in width from each block that makes one and may be dropped, and from all the others.
   block_changes: List<Int>,
   kept_change: Int,
+  has_ladders: Bool,
   // Set once the row is known to mix increases and decreases.
   shares: Shares? = none,
   may_end_figures: Bool = false,
@@ -184,10 +202,20 @@ fn Search.new(
       change = block.produces - block.consumes
       is_kept = keeps_open_blocks and site.is_in_open_block
       if is_kept { kept_change += change } else { block_changes.push(change) }
-      unshaped[at + block.consumes] = change
+      unshaped[at + block.consumes] += change
     }
 
-    // So far, the next entry only has the change from a block that ends there.
+    if site.ladder_before is some(ladder) {
+      block_changes.push(ladder.produces)
+      unshaped[at + 1] += ladder.produces
+    }
+
+    if site.ladder_after is some(ladder) {
+      block_changes.push(ladder.produces)
+      unshaped[at + 1] += ladder.produces
+    }
+
+    // So far, the next entry only has the change from the blocks that end there.
     unshaped[at + 1] += unshaped[at] + 1
   }
 
@@ -202,6 +230,7 @@ fn Search.new(
     unshaped,
     block_changes,
     kept_change,
+    has_ladders: sites.any(site => (site.ladder_before else site.ladder_after) is not none),
   }
 }
 
@@ -408,14 +437,26 @@ fn Search.work_back(self, band: Int) -> Path? {
     layer = layers[consumed][state]
     moves = @moves_at(consumed, state)
     move = moves[layer.best_moves[produced - layer.low]]
-    choices.push(move.first)
-    if move.then is some(choice) { choices.push(choice) }
+    @add_choices(edit choices, consumed, move)
     consumed += move.counts.consumes
     produced += move.counts.produces
     state = move.next_state
   }
 
   Path { choices, cost }
+}
+
+fn Search.add_choices(self, edit choices: List<Choice>, at: Size, move: Move) {
+  if move.has_ladder_before and @sites[at].ladder_before is some(ladder) {
+    choices.push(:ladder(ladder))
+  }
+
+  choices.push(move.first)
+  if move.has_ladder_after and @sites[at + move.counts.consumes - 1].ladder_after is some(ladder) {
+    choices.push(:ladder(ladder))
+  }
+
+  if move.then is some(choice) { choices.push(choice) }
 }
 
 fn Search.count_states(self, at: Size) -> Size {
@@ -566,14 +607,42 @@ fn Search.moves_at(self, at: Size, state: Size) -> List<Move> {
   }
 
   if not @may_end_figures { moves.retain(move => move.cost.ended == 0) }
+  if @has_ladders { @add_ladders(edit moves, at) }
   moves
+}
+
+// Adds the moves that also begin a ladder. Each ladder that a move passes counts as a loop of
+// damage.
+fn Search.add_ladders(self, edit moves: List<Move>, at: Size) {
+  for edit move in moves {
+    move.cost.damage += @sites[at..at + move.counts.consumes].sum(site => {
+      Int(site.ladder_before is not none) + Int(site.ladder_after is not none)
+    })
+  }
+
+  if @sites[at].ladder_before is some(ladder) {
+    moves = moves.map(move => Move { ..move.adding(ladder), has_ladder_before: true }) + moves
+  }
+
+  trailed = moves.filter_map(move => {
+    ladder = @sites[at + move.counts.consumes - 1].ladder_after else return none
+    Move { ..move.adding(ladder), has_ladder_after: true }
+  })
+
+  if not trailed.is_empty() { moves = trailed + moves }
+}
+
+fn Move.adding(take self, ladder: Ladder) -> Move {
+  @counts.produces += ladder.produces
+  @cost.damage -= 1
+  self
 }
 
 fn Search.count_ended(self, edit tally: Tally, at: Size, move: Move) {
   taken = @sites[at..at + move.counts.consumes]
   (start, end) = (taken[0].position, taken[taken.size - 1].position + 1)
   match move.first {
-    :block(_) => {}
+    :block(_) | :ladder(_) => {}
     :single => if taken[0].is_in_open_block { tally.remove_loop(@figures, start) }
     :shaping(index, way) => {
       stitch = @stitches[index]

@@ -10,7 +10,7 @@ fn spaced(sites: [Site], stitches: [Stitch], width: Size, leeway: Size = 1) -> T
   for choice in choices {
     text.push_char(match choice {
       :single => '.'
-      :block(_) => 'B'
+      :block(_) | :ladder(_) => 'B'
       :shaping(index, _) => stitches[index].symbol
     })
   }

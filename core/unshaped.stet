@@ -172,7 +172,7 @@ fn Band.due_after(self, row: Size, due: [Int?], blocks_before: Size) -> List<Int
 // Finds `count` blocks to begin. Returns how many come before each opening, and then their total.
 fn Band.choose(self, count: Size) -> List<Size>? {
   latest = try @latest_openings(count)
-  if not @can_pass(0, @openings[0].origin, 0) { return none }
+  if not @can_pass(0, @position_of(@openings[0]), 0) { return none }
 
   // With `latest` to go by, the search only backs up where a loop would be set aside twice.
   var begun: List<Size> = [0], dead_ends = Set<(Size, Size)>()
@@ -216,21 +216,27 @@ fn Band.latest_openings(self, count: Size) -> List<Size>? {
 // before the opening and after it.
 fn Band.can_go_on(self, index: Size, before: Size, after: Size) -> Bool {
   opening = @openings[index]
-  end = @openings.get(index + 1)?.origin else @slots.size
-  if after == before { return @can_pass(opening.origin, end, after) }
-  @can_begin(opening, before)
-    and @can_pass(opening.origin + opening.block(@motif).width, end, after)
+  start = @position_of(opening)
+  end = if @openings.get(index + 1) is some(next) { @position_of(next) } else { @slots.size }
+  if after == before { return @can_pass(start, end, after) }
+  @can_begin(opening, before) and @can_pass(start + opening.block(@motif).width, end, after)
 }
 
-// Says whether a block would be between the edges in each row, with no loop held or finished.
+// Returns how many of the band's first loops come before a block.
+fn Band.position_of(self, opening: Opening) -> Size { opening.origin + Int(opening.trails(@motif)) }
+
+// Says whether a block would be between the edges in each row, with no loop held or finished. In
+// its first row, that goes for the loop that a ladder is made beside.
 fn Band.can_begin(self, opening: Opening, blocks_before: Size) -> Bool {
   block = opening.block(@motif)
-  taken = @slots[opening.origin..opening.origin + block.width]
-  if taken.any(slot => is_held(slot.resumes_at, @start)) { return false }
+  needed = max(block.width, 1)
+  if @slots[opening.origin..][..needed].any(slot => is_held(slot.resumes_at, @start)) {
+    return false
+  }
 
   var position: Int = opening.origin
   for row, plan in @plans {
-    end = position + block.rows[row].consumes
+    end = position + if row == 0 { needed } else { block.rows[row].consumes }
     if position < @edges[row].right.end() or end > @edges[row].left.start { return false }
     if plan.hold.any(hold => hold.rows != 0 and overlap(hold.from, hold.count, position, end) > 0)
         or plan.finish.any(span => overlap(span.from, span.count, position, end) > 0) {
@@ -238,6 +244,7 @@ fn Band.can_begin(self, opening: Opening, blocks_before: Size) -> Bool {
     }
 
     position = @position_after(row, position, blocks_before)
+    if row == 0 and opening.trails(@motif) { position += 1 }
   }
 
   true

@@ -66,3 +66,17 @@ test "cables that tie one leaf's foot to another's tip are worked without either
   expect written(expand(pattern_of(motif, 3, [3, 3]))) == ["k c2", "k p k"]
   expect written(expand(starting_with(3, pattern_of(motif, 3, [3, 3])))) == ["k p k", "c2 k"]
 }
+
+test "a dropped stitch between two cables is kept, whichever of them is bound off" {
+  motif: List<List<Stitch>> = [[c4, yo, c4], [c4, k, c4], [c4, drop, c4]]
+  var pattern = pattern_of(motif, 8, [9, 5, 4])
+  (from, last_row) = each((0, "drop c4"), (5, "c4 drop"))
+  pattern.rows[1].finish.push(Span { from, count: 4 })
+  expect written(expand(pattern))[2] == last_row
+}
+
+test "a cable beside a stitch that's dropped and made again crosses without it" {
+  motif: List<List<Stitch>> = [[p, drop, c4], [p, c4], [p, yo, c4]]
+  expect written(expand(pattern_of(motif, 6, [6, 6, 6]))) == List<Text>.filled(3, "p k c4")
+  expect written(expand(pattern_of(motif, 6, [5, 5, 6]))) == ["p drop c4", "p c4", "p yo c4"]
+}

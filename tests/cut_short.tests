@@ -1,8 +1,8 @@
 // A refusal says so if the row needed a leaf that couldn't be completed.
 
-import fabric { Hold, Pattern, Span, expand }
+import fabric { Hold, Pattern, Span, Stitch, expand }
 import random { Rng }
-import /core/samples { k, k2tog, m1, p }
+import /core/samples { k, k2tog, kfb, m1, p }
 import ./helpers { message_for, pattern_of }
 import ./kept_leaves { leaf }
 import ./unshaped_leaves { random_leaf }
@@ -109,4 +109,12 @@ test "a row that no leaves could reach is refused with no word of them" (seed: u
   pattern.rows[first - 1].width = width
   expect message_for(pattern).starts_with("row {first}: ")
   expect message_for(pattern).ends_with(" into {width}")
+}
+
+test "a short leaf that's held past its last row doesn't stop a later row from being refused" {
+  motif: List<List<Stitch>> = [[kfb, kfb], [k2tog, k, k], [k, k, k], [k, k2tog]]
+  var pattern = pattern_of(motif, 2, [4, 2, 4, 20])
+  pattern.rows[1].hold.push(Hold { from: 0, count: 2, rows: 1 })
+  pattern.shaping = [m1]
+  expect message_for(pattern) == "row 4: the stitches can't turn 4 loops into 20"
 }

@@ -129,7 +129,9 @@ test "each pair that's begun is worked whole, and each of its rows into the one 
         pair.loops = group.leaves
         expect is_in_motif(pair, pattern.motif)
         if group.leaves.size == consumed(pair.rows[0]) {
-          expect smallest_pieces(pair.rows) == [pair.rows] or is_carrier(pair.rows, pattern.motif)
+          expect group.leaves.is_empty()
+            or smallest_pieces(pair.rows) == [pair.rows]
+            or is_carrier(pair.rows, pattern.motif)
         } else {
           open.push(pair)
         }

@@ -57,8 +57,12 @@ fn random_patchwork(edit rng: Rng, has_gap: Bool = false) -> Patchwork {
   }
 
   // A yarn over right beside a gap could as well be the one that closes it.
-  var laces: List<List<Stitch>> = [[k2tog, yo, yo, k2tog]]
-  if not has_gap { laces.append([[yo, k2tog], [k2tog, yo], [yo, cdd, yo]]) }
+  laces: List<List<Stitch>> = if has_gap {
+    [[k2tog, yo, yo, k2tog]]
+  } else {
+    [[yo, k2tog], [k2tog, yo], [yo, cdd, yo]]
+  }
+
   lace_row = rng.below(work.height)
   for row in 0..work.height {
     for column in 0..work.width {

@@ -76,3 +76,9 @@ test "a cable or a rib beside a dropped stitch runs straight up" {
 test "a stitch that's dropped and made again in one row keeps its column" {
   expect symbols(pattern_of([[p, drop, yo]], 4, [4, 4, 4])) == tiled(["-vo"], 2, 3)
 }
+
+test "dropped stitches that meet between two repeats keep their columns" {
+  motif: List<List<Stitch>> = [[yo, p], [k, p, yo], [drop, p, k], [p, drop]]
+  expect symbols(pattern_of(motif, 2, tiers([4, 6, 4, 2], 3)))
+    == tiled(["o- ", "|-o", "v-|", " -v"], 2, 3)
+}
