@@ -11,7 +11,7 @@ There are none.
    worked, and I'm told which row it was.
 4. I never get half of a cable or a leaf, or a motif's increase without its decrease.
 5. The shaping is spread evenly between the row's edges, even when increases and decreases are
-   mixed. The motif stays stacked on itself around it, however the edges move.
+   mixed, and beside leaves. The motif stays stacked on itself around it, however the edges move.
 6. Each loop hangs from the loops that its stitch really worked, crossed as the stitch says.
 7. The same knitting, repeated upward without shaping, is drawn the same each time, and the chart
    gets no wider. Edges that keep their width don't stop that.
@@ -48,6 +48,8 @@ There are none.
   the stitches that are listed first, and then is as even as it can be.
 - A cable or lace is ended if it loses a loop, or gets a new one between two of its own. Those that
   take just the same loops in different rows count as one, and so does an open leaf that's cut.
+- If the only loops near a stitch's share are in open leaves, and cutting one would take still more
+  shaping, the stitch goes where there's room.
 - Increases and decreases are mixed in one row only if that reaches the width or spares the motif.
 - A part of a repeat keeps its whole pairs, cables and single stitches. Only the rest become plain.
 - No stitch or pair reaches across loops that the row holds or finishes.

@@ -6,8 +6,9 @@
 // follows a straight line, so the search starts in a narrow band around that line. The band is only
 // widened when it has no path, until it's wide enough to show that there's none at all.
 //
-// Increases and decreases cancel out along that line, so it would draw them together. A row that
-// has both is searched again, for a path with as much shaping that gives each stitch its own share.
+// The line isn't always enough. Increases and decreases cancel out along it, and so does shaping
+// with a tall block that's left out. A band that has room for a large stitch also lets small ones
+// bunch up. Such a row is searched again, for a path that gives each stitch its own share.
 //
 // What a move costs depends on which figures the moves before it have ended. So each point on a
 // path also has a state, which says how many of the figures that lie across it are already ended.
@@ -146,6 +147,8 @@ data Cost {
   reluctance: Int = 0,
   // The squares of the distances from where perfectly even shaping would be.
   unevenness: i128 = 0,
+  // Loops that the tall blocks which aren't begun would have added or removed.
+  left_out: Int = 0,
 }
 
 Cost is Ordered
@@ -159,6 +162,7 @@ fn Cost.plus(self, other: Cost) -> Cost {
     shaped: @shaped + other.shaped,
     reluctance: @reluctance + other.reluctance,
     unevenness: @unevenness + other.unevenness,
+    left_out: @left_out + other.left_out,
   }
 }
 
@@ -177,14 +181,18 @@ type Search {
   block_changes: List<Int>,
   kept_change: Int,
   has_ladders: Bool,
-  // Set once the row is known to mix increases and decreases.
+  // Set once it's known that the line isn't enough.
   shares: Shares? = none,
   may_end_figures: Bool = false,
 }
 
-// How many loops a mixed row's shaping adds and removes in all, and how many loops outside its
-// share a stitch may be.
-data Shares { total: Int, leeway: Size }
+// How many loops a row's shaping adds and removes in all, the same for the tall blocks that it
+// leaves out, and how many loops outside its share a stitch may be.
+data Shares { total: Int, left_out: Int, leeway: Size }
+
+fn Shares.of(cost: Cost, leeway: Size) -> Shares {
+  Shares { total: cost.shaped, left_out: cost.left_out, leeway }
+}
 
 fn Search.new(
   sites: [Site],
@@ -294,7 +302,9 @@ pub fn space_out(
   var band = max(largest * sites.size + change * leeway, search.largest_swerve())
   loop {
     if search.cheapest_path(band) is some(path) {
-      if is_draft or not are_mixed(search.changes_in(path)) { return path.choices }
+      is_mixed = are_mixed(search.changes_in(path))
+      if is_mixed and is_draft { return path.choices }
+      if not is_mixed and search.is_spread(path, leeway) { return path.choices }
       return search.share_out(path.cost, band, leeway)
     }
 
@@ -308,6 +318,40 @@ pub fn are_mixed(changes: [Int]) -> Bool {
   changes.any(change => change > 0) and changes.any(change => change < 0)
 }
 
+// Says whether the line alone has given each of a path's shaping stitches its share.
+fn Search.is_spread(self, path: Path, leeway: Size) -> Bool {
+  if path.cost.shaped == 0 { return true }
+  if path.cost.left_out > 0 { return false }
+  shares = Shares.of(path.cost, leeway)
+  var at = 0, start = 0, later = shares.total
+  for choice in path.choices {
+    consumes = match choice {
+      :single => 1
+      :block(kind) =>
+        @sites[at].block(kind)?.consumes else panic("a path only has its sites' blocks")
+      :ladder(_) => 0
+      :shaping(index, _) => @stitches[index].consumes
+    }
+
+    if consumes > 0 { (start, at) = (at, at + consumes) }
+    :shaping(index, _) = choice else continue
+    share = @stitches[index].change().abs()
+    later -= share
+    if not shares.is_near(start, at, share, later, @sites.size) { return false }
+  }
+
+  true
+}
+
+// Says whether the loops from `start` to `end`, out of `count`, are near enough to a stitch's
+// share. The shaping after it adds and removes `later` loops.
+fn Shares.is_near(self, start: Int, end: Int, share: Int, later: Int, count: Size) -> Bool {
+  before = @total - later - share
+  before >= 0
+    and (end + @leeway) * @total >= before * count
+    and (start - @leeway) * @total <= (before + share) * count
+}
+
 fn Search.changes_in(self, path: Path) -> List<Int> {
   path.choices.filter_map(choice => {
     :shaping(index, _) = choice else return none
@@ -315,22 +359,39 @@ fn Search.changes_in(self, path: Path) -> List<Int> {
   })
 }
 
-// Spaces a mixed row, whose cheapest path in `band` is known to have this cost.
+// Gives each stitch its own share of a row, whose cheapest path in `band` is known to have this
+// cost.
 fn Search.share_out(self, cost: Cost, band: Int, leeway: Size) -> List<Choice> {
   claim progress(result, @sites, @stitches) == Progress { consumed: @sites.size, produced: @width }
 
-  // Even shares can take a path further from the line, by less than one more stitch. The leeway is
-  // a limit on sparing figures, so in a row with none it mustn't rule out a favorite stitch.
-  shares = Shares { total: cost.shaped, leeway }
-  if Search { ..self, shares }.cheapest_path(band + @largest_change() * @sites.size) is some(path)
-      and path.cost.shaped == cost.shaped
-      and (path.cost.reluctance <= cost.reluctance or @sites.any(site => site.is_needed)) {
-    return path.choices
-  }
+  if @path_near(Shares.of(cost, leeway), band, cost) is some(path) { return path.choices }
 
   // There's no room for the stitches near their shares, so they go as near as they can.
-  anywhere = Search { ..self, shares: Shares { ..shares, leeway: @sites.size } }
+  anywhere = Search { ..self, shares: Shares.of(cost, leeway: @sites.size) }
   (anywhere.cheapest_path(band) else panic("this band had a path before")).choices
+}
+
+// Returns the cheapest path that keeps each stitch near its share, and has no more shaping.
+fn Search.path_near(self, take shares: Shares, band: Int, cheapest: Cost) -> Path? {
+  claim if result is some(path) {
+    progress(path.choices, @sites, @stitches)
+      == Progress { consumed: @sites.size, produced: @width }
+  }
+
+  loop {
+    // Even shares can take a path further from the line, by less than one more stitch.
+    path = try Search { ..self, shares }.cheapest_path(band + @largest_change() * @sites.size)
+
+    // The leeway is a limit on sparing figures, so in a row with none it mustn't rule out a
+    // favorite.
+    if path.cost.reluctance > cheapest.reluctance and not @sites.any(site => site.is_needed) {
+      return none
+    }
+
+    // If it has less shaping, then its stitches have larger shares.
+    if path.cost.shaped == shares.total { return path }
+    shares = Shares.of(path.cost, shares.leeway)
+  }
 }
 
 // Returns how many loops the shaping has to add, if every block is kept.
@@ -494,7 +555,7 @@ fn Search.layer_at(self, at: Size, state: Size, band: Int, layers: [List<Layer>]
       rest = next.cost_from(produced + move.counts.produces) else continue
       var cost = rest.plus(move.cost)
       cost.unevenness += if @shares is some(shares) {
-        @mixed_unevenness(at, move, shares, rest.shaped) else continue
+        @shared_unevenness(at, move, shares, rest) else continue
       } else {
         @unevenness(at, produced, move)
       }
@@ -526,17 +587,27 @@ fn Search.unevenness(self, at: Size, produced: Int, move: Move) -> i128 {
 }
 
 // Measures how far a move's shaping is from the middle of its share, or returns none if it's too
-// far outside it. The shaping after the move adds and removes `later` loops, which says where the
-// share ends. Positions are scaled by the total, so that they're whole.
-fn Search.mixed_unevenness(self, at: Size, move: Move, shares: Shares, later: Int) -> i128? {
-  share = move.cost.shaped
-  if share == 0 { return 0 }
-  end = (shares.total - later) * @sites.size
-  start = end - share * @sites.size
-  is_near = (at + move.counts.consumes + shares.leeway) * shares.total >= start
-    and (at - shares.leeway) * shares.total <= end
-  if not is_near { return none }
-  distance = i128(start + end - move.doubled_middle(at) * shares.total)
+// far outside it. The tall blocks that are left out share the row among themselves in the same way.
+// What comes after the move says where its shares end.
+fn Search.shared_unevenness(self, at: Size, move: Move, shares: Shares, later: Cost) -> i128? {
+  end = at + move.counts.consumes
+  var unevenness: i128 = 0
+  if move.cost.left_out > 0 and shares.left_out > 0 {
+    unevenness += @off_center(at + end, move.cost.left_out, later.left_out, shares.left_out)
+  }
+
+  if move.cost.shaped > 0 {
+    if not shares.is_near(at, end, move.cost.shaped, later.shaped, @sites.size) { return none }
+    unevenness += @off_center(move.doubled_middle(at), move.cost.shaped, later.shaped, shares.total)
+  }
+
+  unevenness
+}
+
+// Weighs the distance from the middle of a share. Positions are scaled by the total, so that
+// they're whole.
+fn Search.off_center(self, doubled_middle: Int, share: Int, later: Int, total: Int) -> i128 {
+  distance = i128((2 * (total - later) - share) * @sites.size - doubled_middle * total)
   distance * distance * share
 }
 
@@ -607,8 +678,26 @@ fn Search.moves_at(self, at: Size, state: Size) -> List<Move> {
   }
 
   if not @may_end_figures { moves.retain(move => move.cost.ended == 0) }
+  if not @block_changes.is_empty() {
+    for edit move in moves { move.cost.left_out = @left_out_by(at, move) }
+  }
+
   if @has_ladders { @add_ladders(edit moves, at) }
   moves
+}
+
+// Returns the loops that would be added or removed by the tall blocks which a move doesn't begin.
+fn Search.left_out_by(self, at: Size, move: Move) -> Int {
+  var loops = 0
+  for site in @sites[at..at + move.counts.consumes] {
+    if site.tall is some(block) and not site.is_in_open_block and move.first is not :block(:tall) {
+      loops += (block.produces - block.consumes).abs()
+    }
+
+    loops += (site.ladder_before?.produces else 0) + (site.ladder_after?.produces else 0)
+  }
+
+  loops
 }
 
 // Adds the moves that also begin a ladder. Each ladder that a move passes counts as a loop of
@@ -635,6 +724,7 @@ fn Search.add_ladders(self, edit moves: List<Move>, at: Size) {
 fn Move.adding(take self, ladder: Ladder) -> Move {
   @counts.produces += ladder.produces
   @cost.damage -= 1
+  @cost.left_out -= ladder.produces
   self
 }
 
