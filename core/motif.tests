@@ -61,6 +61,13 @@ test "a leaf that has an earlier one inside it starts as low as that one" {
   expect blocks_in(motif, 0) == ["p kfb p, p wide k k p, p k k k2tog p, close"]
 }
 
+test "a pair that takes in a dropped stitch is cut up again if it then keeps its width" {
+  (drop3, yo2, kyok) =
+    (Stitch("drop3", 'v', 3, 0), Stitch("yo2", 'O', 0, 2), Stitch("kyok", 'W', 1, 3))
+  motif = Motif([[p, drop3, k, yo, yo2, yo], [kyok, k, drop, k, drop, drop]])
+  expect blocks_in(motif, 0) == ["p", "drop3 k yo yo2", "yo, drop"]
+}
+
 test "a loop that's made from nothing and then dropped is a block that takes no column" {
   expect blocks_in(Motif([[p, yo, k], [p, drop, k]]), 0) == ["p", "k", "yo, drop"]
   expect blocks_in(Motif([[p, k, yo], [p, k, drop]]), 0) == ["p", "k", "yo, drop"]
@@ -69,6 +76,8 @@ test "a loop that's made from nothing and then dropped is a block that takes no 
 test "dropped stitches that lie side by side are one block" {
   expect blocks_in(Motif([[yo, p], [yo, k, p], [k, drop, p], [drop, p]]), 0)
     == ["p", "yo, yo k, k drop, drop"]
+  expect blocks_in(Motif([[yo, yo, p], [k, yo, k, p], [drop, k, drop, p], [drop, p]]), 0)
+    == ["p", "yo yo, k yo k, drop k drop, drop"]
 }
 
 test "a stitch that's dropped and then made again is carried by the block beside it" {

@@ -30,13 +30,6 @@ fn Patch.overlaps(self, other: Patch) -> Bool {
   false
 }
 
-fn Patch.touches(self, other: Patch) -> Bool {
-  row = max(@row, other.row)
-  (start, end) = @span(row) else return false
-  (its_start, its_end) = other.span(row) else return false
-  end == its_start or its_end == start
-}
-
 fn Patch.contains(self, other: Patch) -> Bool {
   for at in 0..other.height() {
     (start, end) = @span(other.row + at) else return false
@@ -49,21 +42,78 @@ fn Patch.contains(self, other: Patch) -> Bool {
 // For each place between a row's stitches, how many loops those before it take and make.
 data Totals { taken: List<Size>, made: List<Size> }
 
-type Finder { rows: [Strip], totals: List<Totals>, found: List<Patch> = [] }
+type Finder { totals: List<Totals>, found: List<Patch> = [] }
 
 // Cuts up rows that give back as many loops as they take. Columns count from their first loop.
 pub fn find(rows: [Strip]) -> List<Patch> {
-  var finder = Finder { rows, totals: rows.map(row => totals_of(row)) }
-  for row in 0..rows.size {
-    while finder.next_pair(row) is some(pair) {
-      patch = finder.with_ladders_beside(pair)
-      finder.found.retain(earlier => not patch.contains(earlier))
-      finder.found.push(patch)
+  var finder = Finder { totals: rows.map(row => totals_of(row)) }
+  finder.find_pairs()
+  for row in 0..rows.size { finder.found.append(finder.stitches_left(row)) }
+  join_ladders(finder.found.map(patch => Patch { ..patch, column: finder.column_of(patch) }))
+}
+
+fn Finder.find_pairs(edit self) {
+  for row in 0..@totals.size {
+    while @next_pair(row) is some(pair) {
+      @found.retain(earlier => not pair.contains(earlier))
+      @found.append(@parts_of(pair))
+    }
+  }
+}
+
+// A pair that has taken in another may turn out to be back to its width partway up. Then the rows
+// below that and above it are each cut up by themselves.
+fn Finder.parts_of(self, pair: Patch) -> List<Patch> {
+  var parts = List<Patch>(), inner = Finder { totals: [] }
+  for at in 0..pair.height() {
+    (row, start, end) = (@totals[pair.row + at], pair.near[at], pair.far[at])
+    inner.totals.push(Totals { taken: row.taken[start..=end], made: row.made[start..=end] })
+    if row.made[end] - row.made[start] != pair.width { continue }
+    if inner.totals.size == pair.height() { return [pair] }
+
+    first = at + 1 - inner.totals.size
+    inner.find_pairs()  // allow(may-not-terminate): it has fewer rows.
+    for part in inner.found {
+      wall = pair.near[first + part.row..]
+      near = List<Size>.filled_by(part.height(), up => wall[up] + part.near[up])
+      far = List<Size>.filled_by(part.height(), up => wall[up] + part.far[up])
+      parts.push(@patch(pair.row + first + part.row, near, far))
+    }
+
+    inner = Finder { totals: [] }
+  }
+
+  parts
+}
+
+// Dropped stitches that are open side by side are one, since nothing else would keep them in order.
+fn join_ladders(patches: [Patch]) -> List<Patch> {
+  var joined = List<Patch>()
+  for patch in patches.sorted_by(patch => (patch.column, patch.width, patch.row)) {
+    if edit joined.last() is some(last)
+        and (last.column, last.width, patch.width) == (patch.column, 0, 0)
+        and patch.row < last.end() {
+      last.take_in(patch)
+    } else {
+      joined.push(patch)
     }
   }
 
-  for row in 0..rows.size { finder.found.append(finder.stitches_left(row)) }
-  finder.found.map(patch => Patch { ..patch, column: finder.column_of(patch) })
+  joined
+}
+
+// Takes in a patch that starts in one of this one's rows.
+fn Patch.take_in(edit self, other: Patch) {
+  for at in 0..other.height() {
+    own = other.row + at - @row
+    if own == @height() {
+      @near.push(other.near[at])
+      @far.push(other.far[at])
+    } else {
+      @near[own] = min(@near[own], other.near[at])
+      @far[own] = max(@far[own], other.far[at])
+    }
+  }
 }
 
 fn totals_of(row: Strip) -> Totals {
@@ -80,7 +130,7 @@ fn totals_of(row: Strip) -> Totals {
 fn Finder.stitches_left(self, row: Size) -> List<Patch> {
   spans = @found.filter_map(patch => patch.span(row))
   var left = List<Patch>()
-  for at in 0..@rows[row].stitches.size {
+  for at in 0..@totals[row].taken.size - 1 {
     if not spans.any(((start, end)) => start <= at < end) { left.push(@patch(row, [at], [at + 1])) }
   }
 
@@ -106,7 +156,8 @@ fn Finder.column_of(self, patch: Patch) -> Column {
 // Returns how many loops the stitches of a patch add to one of its rows.
 fn Finder.change(self, patch: Patch, row: Size) -> Int {
   (start, end) = patch.span(row) else return 0
-  @rows[row].stitches[start..end].sum(stitch => stitch.change())
+  Totals { taken, made } = @totals[row]
+  (made[end] - made[start]) - (taken[end] - taken[start])
 }
 
 // Returns a patch for one of a row's increases or decreases that has none yet.
@@ -119,7 +170,8 @@ fn Finder.next_pair(self, row: Size) -> Patch? {
   if change != 0 {
     leaves = seeds.filter_map(seed => @narrowest(seed, opens_leaf: true))
     smallest = leaves.filter(leaf => {
-      not (leaves + @found).any(other => other != leaf and leaf.contains(other))
+      not leaves.any(other => other != leaf and leaf.contains(other))
+        and not @found.any(other => leaf.contains(other))
     })
 
     best = smallest.min_by(leaf => ((change - @change(leaf, row)).abs(), leaf.width))
@@ -130,30 +182,16 @@ fn Finder.next_pair(self, row: Size) -> Patch? {
 
   // A pair that has an earlier leaf inside it has to start as low as that one.
   loop {
-    if @narrowest(foot, opens_leaf: false) is some(pair) { return pair }
+    if @narrowest(copy foot, opens_leaf: false) is some(pair) { return pair }
     foot = @lowered(foot)
   }
-}
-
-// Dropped stitches that lie side by side are one, since nothing else would keep them in order.
-fn Finder.with_ladders_beside(self, take patch: Patch) -> Patch {
-  while patch.width == 0
-      and @found.first_where(other => other.width == 0 and patch.touches(other)) is some(other) {
-    (row, end) = (min(patch.row, other.row), max(patch.end(), other.end()))
-    spans = List.filled_by(end - row, at => [patch, other].filter_map(one => one.span(row + at)))
-    near = spans.map(both => both.map(span => span.0).min() else panic("they share a row"))
-    far = spans.map(both => both.map(span => span.1).max() else panic("they share a row"))
-    patch = @patch(row, near, far)
-  }
-
-  patch
 }
 
 // Returns the narrowest balanced patch that's around `core` and starts in its row, and of those the
 // shortest.
 fn Finder.narrowest(self, take core: Patch, opens_leaf: Bool) -> Patch? {
   var best = @widened(core, opens_leaf)
-  while core.end() < @rows.size {
+  while core.end() < @totals.size {
     core = @raised(core)
     if not is_narrower(core, best) { break }
     if @widened(core, opens_leaf) is some(patch) and is_narrower(patch, best) { best = patch }
@@ -199,7 +237,8 @@ fn Finder.walls_from(self, row: Size, take wall: Wall, step: Int) -> List<Wall> 
 
     // A stitch that takes no loop can be passed without moving the wall in the rows below.
     beyond = List.filled_by(wall.size, at => {
-      @rows[row + at].stitches.get(wall[at] + min(step, 0))?.consumes
+      taken = @totals[row + at].taken
+      taken.get(wall[at] + step).map(total => (total - taken[wall[at]]).abs())
     })
 
     at = beyond.find_last_where(consumes => consumes == 0) else 0
@@ -226,14 +265,14 @@ fn Finder.settle(self, row: Size, edit wall: Wall, step: Int) {
 }
 
 // Returns a patch with the stitches that take its loops in the row above, and those tied to them.
-fn Finder.raised(self, patch: Patch) -> Patch {
+fn Finder.raised(self, take patch: Patch) -> Patch {
   (top, made) = (patch.height() - 1, @totals[patch.end() - 1].made)
   (start, end) = covering(@totals[patch.end()].taken, made[patch.near[top]], made[patch.far[top]])
   @settled(patch.row, patch.near + [start], patch.far + [end])
 }
 
 // Does the same with the row below.
-fn Finder.lowered(self, patch: Patch) -> Patch {
+fn Finder.lowered(self, take patch: Patch) -> Patch {
   taken = @totals[patch.row].taken
   (start, end) = covering(@totals[patch.row - 1].made, taken[patch.near[0]], taken[patch.far[0]])
   @settled(patch.row - 1, List.filled(1, start) + patch.near, List.filled(1, end) + patch.far)
