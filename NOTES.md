@@ -71,14 +71,16 @@ There are none.
   its first width. So it's left out if they're cut short, and so is a leaf among them.
 - If the widths needed a pair that has to be dropped, the refusal names the row that needed it.
 - A fabric that ends before the motif is back to its first width isn't shaped there just to keep the
-  leaves that close in time.
+  leaves that close in time. Nor is a row shaped just to keep a dropped stitch or a leaf in a part of
+  a repeat, if the cable or other stitch that's tied to it is cut off. That's the first to be left out.
 - A refusal only speaks of a pair that's cut short if the pair was begun and then had to be left
   out. One whose first row holds or finishes its loops, or gives them to an edge, is never begun.
   Nor is one whose first row comes before the start.
 - A row that has no room for its edges is refused for that, as it is for a bad hold, even if those
   edges would also cut short a leaf that an earlier row needed.
 - Shaping may drop such a pair to spare something else, or to stay even. If that would get a width
-  refused, it keeps the pairs that were begun, even if it then has to cut a cable or bunch up.
+  refused, it keeps the pairs that were begun, even if it then has to cut a cable or bunch up. If
+  the width is still refused, it ends more cables in order to begin more pairs.
 - A row has two ends, so a motif doesn't wrap around for knitting in the round. Rows aren't
   reversed or reworded for the wrong side of flat knitting.
 - A leaf, or a pair with a dropped stitch, gives its loops back in the columns that it took them

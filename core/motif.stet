@@ -18,8 +18,9 @@ pub type Column = Size
 
 // A flat block is in one row, and a tall one spans several. A ladder is a loop that's made from
 // nothing and later dropped. It's a tall block that takes no column, and stands just before one, or
-// at the very end of the repeat. One of each kind may start in the same place.
-pub type Kind = flat | tall | ladder
+// at the very end of the repeat. A panel is never worked. It's a piece of a band that can't be cut
+// from bottom to top, and has tall blocks in it. One of each kind may start in the same place.
+pub type Kind = flat | tall | ladder | panel
 
 fn index_of(column: Int, kind: Kind) -> Int { column * Kind.all.size + Int(kind) }
 
@@ -197,6 +198,7 @@ fn place_blocks(edit blocks: [List<Block?>], band: [Strip]) {
 
 // Files the leaves that are in a piece of a band, and the stitches around them.
 fn place_patches(edit blocks: [List<Block?>], column: Column, piece: Block) {
+  blocks[0][index_of(column, :panel)] = piece
   found = patches.find(piece.rows)
 
   // A block is tracked by its loops. A stitch that's dropped and then made again has none in
@@ -337,7 +339,7 @@ fn find_seams(figure_widths: [List<Size>]) -> List<Bool> {
 fn figure_widths_at(blocks: [List<Block?>], column: Column, repeat: Size) -> List<Size> {
   var widths = List<Size>()
   for row in blocks {
-    for kind in Kind.all {
+    for kind in [Kind.flat, :tall, :ladder] {
       if row[index_of(column, kind)] is some(block) and block.is_figure() {
         widths.push_unique(max(block.width, 1))
       }

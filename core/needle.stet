@@ -169,19 +169,23 @@ pub fn tall_openings(motif: Motif, row: Size, slots: [Slot]) -> List<Opening> {
   for at, slot in slots {
     column = slot.column else continue
     if ladder_at(motif, row, at, column) is some(ladder) { openings.push(ladder) }
-    if motif.block_at(row, column, :tall) is some(block) {
-      columns = slots[at..].first_items(block.width).map(other => other.column)
-      if columns == List<Column?>.filled_by(block.width, offset => column + offset) {
-        openings.push(Opening { row, origin: at, column })
-      }
-    }
-
+    if opening_at(motif, row, slots, at, :tall) is some(opening) { openings.push(opening) }
     if column + 1 == motif.width and ladder_at(motif, row, at, motif.width) is some(ladder) {
       openings.push(ladder)
     }
   }
 
   openings
+}
+
+// Returns the block of one kind that starts at a slot, if all of its columns are there.
+pub fn opening_at(motif: Motif, row: Size, slots: [Slot], at: Size, kind: Kind) -> Opening? {
+  column = try slots[at].column
+  for offset in 1..(try motif.block_at(row, column, kind)).width {
+    if slots.get(at + offset)?.column != column + offset { return none }
+  }
+
+  Opening { row, origin: at, column, kind }
 }
 
 fn ladder_at(motif: Motif, row: Size, origin: Size, column: Column) -> Opening? {

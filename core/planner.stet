@@ -124,9 +124,13 @@ fn Planner.plan_band(
 
   start = rows.size
   bare = Planner { ..self, shaping: [] }
-  if start + @motif.band_height(start) > pattern.rows.size {
-    // The fabric ends partway up, so it isn't shaped just to keep the leaves that close in time.
-    if (some(bare.plan_row_by_row(pattern, edit rows, slots)) catch _ { none }) is some(after) {
+
+  // No shaping is added just to keep a loose block, or a leaf that closes before the fabric ends
+  // partway up another.
+  loose = unshaped.loose_blocks(@motif, start, slots)
+  if not loose.is_empty() or start + @motif.band_height(start) > pattern.rows.size {
+    if (some(bare.try_band(pattern, edit rows, slots, :balance, loose)) catch _ { none })
+        is some(after) {
       slots = after
       return
     }
@@ -186,8 +190,9 @@ fn sum_of_motif(row: [Action], amount: fn(Stitch) -> Int) -> Int {
 }
 
 // What a row puts first: the usual balance of damage and even spacing, or else carrying on all the
-// tall blocks that have been begun, if it can.
-type Priority = balance | open_blocks
+// tall blocks that have been begun, if it can. With `all_blocks`, it also doesn't leave one out
+// just to end fewer figures.
+type Priority = balance | open_blocks | all_blocks
 
 // Passes are drafts until it's settled which tall blocks a band keeps. A draft doesn't share out
 // mixed rows, so that a band which ends up with none isn't swayed by those that were thrown away.
@@ -217,7 +222,10 @@ fn Planner.plan_row_by_row(
   @try_band(pattern, edit rows, slots, :balance) catch Refusal.unreachable(refused) {
     if @motif.band_height(start) == 1 { fail Refusal.unreachable(refused) }
     rows.truncate(start)
-    @try_band(pattern, edit rows, slots, :open_blocks)
+    @try_band(pattern, edit rows, slots, :open_blocks) catch Refusal.unreachable(again) {
+      rows.truncate(start)
+      @try_band(pattern, edit rows, slots, :all_blocks) catch _ { fail Refusal.unreachable(again) }
+    }
   }
 }
 

@@ -211,10 +211,11 @@ fn Planner.choose(
 
   if width < 0 { return none }
   (leeway, is_draft) = (@motif.width, approach.is_draft)
-  if approach.priority is :open_blocks
+  counted = if approach.priority is :all_blocks { figures[..0] } else { figures }
+  if approach.priority is not :balance
       and spacing.space_out(
         sites,
-        figures,
+        counted,
         @shaping,
         width,
         leeway,
@@ -224,7 +225,7 @@ fn Planner.choose(
     return choices
   }
 
-  spacing.space_out(sites, figures, @shaping, width, leeway, keeps_open_blocks: false, is_draft)
+  spacing.space_out(sites, counted, @shaping, width, leeway, keeps_open_blocks: false, is_draft)
 }
 
 // Describes the loops that a row works. Each stretch of them is described by itself, so that no

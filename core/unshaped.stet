@@ -34,35 +34,83 @@ type Band {
 
 // Returns the tall blocks to leave out of the band that begins in row `start`, so that each of its
 // rows has its width and none of the others is cut short. Returns none if there's no way to do
-// that, and also if there are no blocks or they aren't alike.
+// that, and also if there are no blocks, or neither they nor their panels are alike.
 pub fn blocks_to_leave_out(
   motif: Motif,
   pattern: Pattern,
   start: Size,
   slots: [Slot],
 ) -> Set<Opening>? {
-  if not motif.begins_band(start) { return none }
-  height = motif.band_height(start)
-  for row in start + 1..start + height {
-    if not needle.tall_openings(motif, row, slots).is_empty() { return none }
+  blocks = blocks_in_band(motif, start, slots)
+  if blocks_to_begin(motif, pattern, start, slots, blocks) is some(begun) {
+    return Set.of(blocks).difference(Set.of(begun))
   }
 
-  openings = needle.tall_openings(motif, start, slots)
+  // Blocks that aren't alike may still be kept a whole panel at a time.
+  panels = try blocks_to_begin(motif, pattern, start, slots, whole_panels(motif, start, slots))
+  blocks_outside(motif, start, slots, panels)
+}
+
+// Returns the tall blocks that have their own loops, but not all of those that are tied to them,
+// such as a dropped stitch beside a cable that's cut off. The widths may or may not count them.
+pub fn loose_blocks(motif: Motif, start: Size, slots: [Slot]) -> Set<Opening> {
+  if motif.band_height(start) == 1 { return Set() }
+  blocks_outside(motif, start, slots, whole_panels(motif, start, slots))
+}
+
+fn blocks_in_band(motif: Motif, start: Size, slots: [Slot]) -> List<Opening> {
+  var blocks = List<Opening>()
+  if not motif.begins_band(start) { return blocks }
+  for row in start..start + motif.band_height(start) {
+    blocks.append(needle.tall_openings(motif, row, slots))
+  }
+
+  blocks
+}
+
+fn whole_panels(motif: Motif, start: Size, slots: [Slot]) -> List<Opening> {
+  var panels = List<Opening>()
+  for at in 0..slots.size {
+    if needle.opening_at(motif, start, slots, at, :panel) is some(panel) { panels.push(panel) }
+  }
+
+  panels
+}
+
+fn blocks_outside(motif: Motif, start: Size, slots: [Slot], panels: [Opening]) -> Set<Opening> {
+  var is_inside = List.filled(slots.size, false)
+  for panel in panels {
+    is_inside[panel.origin..][..panel.block(motif).width].fill(true)
+  }
+
+  Set.of(blocks_in_band(motif, start, slots).filter(block => not is_inside[block.origin]))
+}
+
+// Chooses among some blocks, if they're alike and span the band.
+fn blocks_to_begin(
+  motif: Motif,
+  pattern: Pattern,
+  start: Size,
+  slots: [Slot],
+  openings: [Opening],
+) -> List<Opening>? {
   changes = changes_from((try openings.first()).block(motif))
-  if changes.size != height { return none }
-  if openings.any(opening => changes_from(opening.block(motif)) != changes) { return none }
+  if changes.size != motif.band_height(start)
+      or openings.any(opening => changes_from(opening.block(motif)) != changes) {
+    return none
+  }
 
   plans = pattern.rows[start..].first_items(changes.size)
   var band = Band { motif, pattern, start, slots, openings, changes, plans }
   count = try band.blocks_needed()
   if not band.place_edges(count) { return none }
-  begun = try band.choose(count)
-  var left_out = Set<Opening>()
+  before = try band.choose(count)
+  var begun = List<Opening>()
   for index, opening in openings {
-    if begun[index + 1] == begun[index] { left_out.add(opening) }
+    if before[index + 1] > before[index] { begun.push(opening) }
   }
 
-  left_out
+  begun
 }
 
 fn changes_from(block: Block) -> List<Int> {

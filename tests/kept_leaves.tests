@@ -1,7 +1,7 @@
 // Which leaves are begun, when the widths don't count all that there's room for.
 
 import fabric { Hold, Pattern, RowPlan, Span, Stitch, expand }
-import /core/samples { cdd, k, k2tog, m1, p, ssk, yo }
+import /core/samples { c4, cdd, drop, k, k2tog, kfb, m1, p, ssk, yo }
 import ./helpers { pattern_of, shaped, written }
 
 pub const leaf: List<List<Stitch>> = [
@@ -67,4 +67,24 @@ test "shaping that isn't needed is used if it keeps more leaves, and more of the
   // Here it could keep a third leaf, but would lose more loops of purls than it gained.
   rows_of_two = written(expand(shaped(leaf, 12, [16, 20, 20, 16, 12])))
   expect rows_of_two[0] == "p p yo k yo p p p k p p p yo k yo p"
+}
+
+test "a dropped stitch and the leaf right beside it are kept in the same repeats" {
+  motif: List<List<Stitch>> = [[yo, kfb], [k, k2tog], [drop, p]]
+  pattern = Pattern { ..pattern_of(motif, 3, [7, 5, 3]), shaping: offers[each(0..offers.size)] }
+  expect written(expand(pattern)) == ["yo kfb k yo kfb", "k k2tog k k k2tog", "drop p p drop p"]
+}
+
+test "cables give way if sparing them would cost leaves that the widths need" {
+  motif = narrowing.map(row => [p, c4] + row[1..])
+  pattern = Pattern { ..pattern_of(motif, 150, [118, 118, 148]), shaping: [k2tog] }
+  expect written(expand(pattern))[2].count("yo") == 30
+}
+
+test "a dropped stitch beside a cable that's cut off is worked just if the widths count it" {
+  motif: List<List<Stitch>> = [[p, yo, c4], [p, drop, c4]]
+  pattern = Pattern { ..pattern_of(motif, 17, [20, 17]), shaping: offers[each(0..offers.size)] }
+  expect written(expand(pattern))[0] == "p yo c4 p yo c4 p yo c4 p k"
+  expect written(expand(Pattern { ..pattern, rows: fabric.widths([21, 17]) }))[0]
+    == "p yo c4 p yo c4 p yo c4 p yo k"
 }
