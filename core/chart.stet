@@ -146,7 +146,7 @@ fn Layout.place_row(edit self, row: Row, insets: Insets) -> List<Place> {
       lanes: List<Lane> = if is_new {
         [@ladder_lane(limit: below.get(used))]
       } else {
-        below[used..used + part.lanes]
+        copy below[used..used + part.lanes]
       }
 
       for place in part.places { places.push(Place { ..place, lane: lanes[place.lane] }) }

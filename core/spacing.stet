@@ -65,7 +65,8 @@ fn count_ways(stitch: Stitch, sites: [Site]) -> Size {
 pub fn loses_needed(stitch: Stitch, way: Way, sites: [Site], at: Size) -> Bool {
   if not sites[at].is_needed { return false }
   needed = sites[..stitch.consumes].count(site => site.is_needed)
-  (sites[..at].count(site => site.is_needed) - way).floor_mod(needed) >= stitch.produces
+  rank = sites[..at].count(site => site.is_needed) - way
+  (if rank < 0 { rank + needed } else { rank }) >= stitch.produces
 }
 
 // Says whether a choice can be worked once `at` of the sites have been consumed.
@@ -166,6 +167,9 @@ fn Cost.plus(self, other: Cost) -> Cost {
   }
 }
 
+// The most that a search may do to the figures. Only one that ends them needs more than one state.
+type Harm = spares | disturbs | ends
+
 type Search {
   sites: [Site],
   figures: [Figure],
@@ -181,9 +185,10 @@ type Search {
   block_changes: List<Int>,
   kept_change: Int,
   has_ladders: Bool,
+  has_figures: Bool,
   // Set once it's known that the line isn't enough.
   shares: Shares? = none,
-  may_end_figures: Bool = false,
+  harm: Harm = :spares,
 }
 
 // How many loops a row's shaping adds and removes in all, the same for the tall blocks that it
@@ -227,6 +232,7 @@ fn Search.new(
     unshaped[at + 1] += unshaped[at] + 1
   }
 
+  has_ladders = sites.any(site => (site.ladder_before else site.ladder_after) is not none)
   reaches = reaches_at(figures, sites.map(site => site.position))
   Search {
     sites,
@@ -238,7 +244,8 @@ fn Search.new(
     unshaped,
     block_changes,
     kept_change,
-    has_ladders: sites.any(site => (site.ladder_before else site.ladder_after) is not none),
+    has_ladders,
+    has_figures: has_ladders or sites.any(site => site.is_in_block or site.is_needed),
   }
 }
 
@@ -289,7 +296,7 @@ pub fn space_out(
     progress(choices, sites, stitches) == Progress { consumed: sites.size, produced: width }
   }
 
-  search = Search(sites, figures, stitches, width, keeps_open_blocks)
+  var search = Search(sites, figures, stitches, width, keeps_open_blocks)
   if not search.is_plausible() { return none }
   if sites.is_empty() { return [] }
 
@@ -361,18 +368,18 @@ fn Search.changes_in(self, path: Path) -> List<Int> {
 
 // Gives each stitch its own share of a row, whose cheapest path in `band` is known to have this
 // cost.
-fn Search.share_out(self, cost: Cost, band: Int, leeway: Size) -> List<Choice> {
+fn Search.share_out(edit self, cost: Cost, band: Int, leeway: Size) -> List<Choice> {
   claim progress(result, @sites, @stitches) == Progress { consumed: @sites.size, produced: @width }
 
   if @path_near(Shares.of(cost, leeway), band, cost) is some(path) { return path.choices }
 
   // There's no room for the stitches near their shares, so they go as near as they can.
-  anywhere = Search { ..self, shares: Shares.of(cost, leeway: @sites.size) }
-  (anywhere.cheapest_path(band) else panic("this band had a path before")).choices
+  @shares = Shares.of(cost, leeway: @sites.size)
+  (@cheapest_path(band) else panic("this band had a path before")).choices
 }
 
 // Returns the cheapest path that keeps each stitch near its share, and has no more shaping.
-fn Search.path_near(self, take shares: Shares, band: Int, cheapest: Cost) -> Path? {
+fn Search.path_near(edit self, take shares: Shares, band: Int, cheapest: Cost) -> Path? {
   claim if result is some(path) {
     progress(path.choices, @sites, @stitches)
       == Progress { consumed: @sites.size, produced: @width }
@@ -380,7 +387,8 @@ fn Search.path_near(self, take shares: Shares, band: Int, cheapest: Cost) -> Pat
 
   loop {
     // Even shares can take a path further from the line, by less than one more stitch.
-    path = try Search { ..self, shares }.cheapest_path(band + @largest_change() * @sites.size)
+    @shares = shares
+    path = try @cheapest_path(band + @largest_change() * @sites.size)
 
     // The leeway is a limit on sparing figures, so in a row with none it mustn't rule out a
     // favorite.
@@ -447,16 +455,20 @@ fn Search.is_plausible(self) -> Bool {
   is_within_reach and change % divisor == 0
 }
 
-// Most rows needn't end any figure, and that's quicker to search for.
-fn Search.cheapest_path(self, band: Int) -> Path? {
+// Most rows needn't do much harm, and less is quicker to search for.
+fn Search.cheapest_path(edit self, band: Int) -> Path? {
   claim if result is some(path) {
     progress(path.choices, @sites, @stitches)
       == Progress { consumed: @sites.size, produced: @width }
   }
 
-  if @work_back(band) is some(path) { return path }
-  if @figures.is_empty() { return none }
-  Search { ..self, may_end_figures: true }.work_back(band)
+  for harm in Harm.all {
+    @harm = harm
+    if @work_back(band) is some(path) { return path }
+    if not @has_figures { break }
+  }
+
+  none
 }
 
 // Works back from the end of the row, finding the cheapest way to finish from each point.
@@ -470,6 +482,7 @@ fn Search.work_back(self, band: Int) -> Path? {
   var layers = List.filled(count + 1, List<Layer>())
   layers[count] = [Layer { low: @width, costs: [Cost {}], found: proof_only([true]) }]
   longest = @longest_move()
+  var nearest = count  // The nearest site that has a way on.
   for at in reverse 0..count {
     invariant layers.size == count + 1
       and layers[count].size == 1
@@ -481,6 +494,8 @@ fn Search.work_back(self, band: Int) -> Path? {
     }
 
     layers[at] = List.filled_by(@count_states(at), state => @layer_at(at, state, band, layers))
+    if layers[at].any(layer => layer.costs.any(cost => cost is not none)) { nearest = at }
+    if nearest >= at + longest { return none }
 
     // No later move reaches this far, and the costs are most of the memory.
     if at + longest <= count {
@@ -521,7 +536,7 @@ fn Search.add_choices(self, edit choices: List<Choice>, at: Size, move: Move) {
 }
 
 fn Search.count_states(self, at: Size) -> Size {
-  if @may_end_figures { @reaches[at].most - @reaches[at].least + 1 } else { 1 }
+  if @harm is :ends { @reaches[at].most - @reaches[at].least + 1 } else { 1 }
 }
 
 fn Search.longest_move(self) -> Size {
@@ -543,6 +558,8 @@ fn Search.layer_at(self, at: Size, state: Size, band: Int, layers: [List<Layer>]
   high = min(@unshaped[at] + (line + band).floor_div(@sites.size), @width)
   moves = @moves_at(at, state)
   var layer = Layer { low }
+  layer.costs.reserve(max(high + 1 - low, 0))
+  layer.best_moves.reserve(max(high + 1 - low, 0))
   for produced in low..=high {
     var best: Cost? = none, best_move = 0
     for index, move in moves {
@@ -630,6 +647,7 @@ fn Search.moves_at(self, at: Size, state: Size) -> List<Move> {
 
   site = @sites[at]
   var moves = List<Move>()
+  moves.reserve(2 + 2 * @stitches.size)
   if site.tall is some(counts) {
     moves.push(Move { first: :block(:tall), counts, cost: Cost {} })
   }
@@ -638,11 +656,13 @@ fn Search.moves_at(self, at: Size, state: Size) -> List<Move> {
     moves.push(Move { first: :block(:flat), counts, cost: Cost {} })
   }
 
-  moves.push(Move {
-    first: :single,
-    counts: Counts { consumes: 1, produces: 1 },
-    cost: Cost { damage: Int(site.is_in_block) },
-  })
+  if @harm is not :spares or not site.is_in_block {
+    moves.push(Move {
+      first: :single,
+      counts: Counts { consumes: 1, produces: 1 },
+      cost: Cost { damage: Int(site.is_in_block) },
+    })
+  }
 
   hosts = moves.size
   for index, stitch in @stitches {
@@ -650,6 +670,7 @@ fn Search.moves_at(self, at: Size, state: Size) -> List<Move> {
     if stitch.consumes > 0 {
       counts = Counts { consumes: stitch.consumes, produces: stitch.produces }
       cost = @shaping_cost(index, at + stitch.consumes)
+      if @harm is :spares and cost.damage > 0 { continue }
       for way in 0..count_ways(stitch.value, @sites[at..]) {
         moves.push(Move { first: :shaping(index, way), counts, cost })
       }
@@ -662,11 +683,22 @@ fn Search.moves_at(self, at: Size, state: Size) -> List<Move> {
       move.then = :shaping(index, 0)
       move.counts.produces += stitch.produces
       move.cost = move.cost.plus(@shaping_cost(index, at + move.counts.consumes))
-      moves.push(move)
+      if @harm is not :spares or move.cost.damage == 0 { moves.push(move) }
     }
   }
 
   if @keeps_open_blocks { moves.retain(move => not @cuts_open_block(at, move)) }
+  if @harm is not :spares { @count_ended_by(edit moves, at, state) }
+  if not @block_changes.is_empty() {
+    for edit move in moves { move.cost.left_out = @left_out_by(at, move) }
+  }
+
+  if @has_ladders { @add_ladders(edit moves, at) }
+  moves
+}
+
+// Notes how many figures each move ends, and the state that it leads to.
+fn Search.count_ended_by(self, edit moves: List<Move>, at: Size, state: Size) {
   for edit move in moves {
     // A move that disturbs no figure can't end one.
     var tally = Tally { passed: @reaches[at].least + state }
@@ -677,13 +709,7 @@ fn Search.moves_at(self, at: Size, state: Size) -> List<Move> {
     }
   }
 
-  if not @may_end_figures { moves.retain(move => move.cost.ended == 0) }
-  if not @block_changes.is_empty() {
-    for edit move in moves { move.cost.left_out = @left_out_by(at, move) }
-  }
-
-  if @has_ladders { @add_ladders(edit moves, at) }
-  moves
+  if @harm is not :ends { moves.retain(move => move.cost.ended == 0) }
 }
 
 // Returns the loops that would be added or removed by the tall blocks which a move doesn't begin.
@@ -710,15 +736,17 @@ fn Search.add_ladders(self, edit moves: List<Move>, at: Size) {
   }
 
   if @sites[at].ladder_before is some(ladder) {
-    moves = moves.map(move => Move { ..move.adding(ladder), has_ladder_before: true }) + moves
+    for index in 0..moves.size {
+      moves.push(Move { ..moves[index].adding(ladder), has_ladder_before: true })
+    }
   }
 
-  trailed = moves.filter_map(move => {
-    ladder = @sites[at + move.counts.consumes - 1].ladder_after else return none
-    Move { ..move.adding(ladder), has_ladder_after: true }
-  })
+  for index in 0..moves.size {
+    ladder = @sites[at + moves[index].counts.consumes - 1].ladder_after else continue
+    moves.push(Move { ..moves[index].adding(ladder), has_ladder_after: true })
+  }
 
-  if not trailed.is_empty() { moves = trailed + moves }
+  if @harm is :spares { moves.retain(move => move.cost.damage == 0) }
 }
 
 fn Move.adding(take self, ladder: Ladder) -> Move {
