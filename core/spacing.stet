@@ -13,7 +13,7 @@
 // What a move costs depends on which figures the moves before it have ended. So each point on a
 // path also has a state, which says how many of the figures that lie across it are already ended.
 
-import ./figures { Figure, Reach, Tally, reaches_at }
+import ./figures { Figure, Group, Reach, Tally, groups_of, reaches_at }
 import ./motif { Column, Kind }
 import ./stitch { Stitch }
 
@@ -172,8 +172,8 @@ type Harm = spares | disturbs | ends
 
 type Search {
   sites: [Site],
-  figures: [Figure],
-  // The reach at each site. A state counts the figures that have been passed, from the least.
+  groups: List<Group>,
+  // The reach at each site. A state counts the groups that have been passed, from the least.
   reaches: List<Reach>,
   stitches: [Frozen<Stitch>],
   width: Size,
@@ -233,10 +233,11 @@ fn Search.new(
   }
 
   has_ladders = sites.any(site => (site.ladder_before else site.ladder_after) is not none)
-  reaches = reaches_at(figures, sites.map(site => site.position))
+  groups = groups_of(figures)
+  reaches = reaches_at(groups, sites.map(site => site.position))
   Search {
     sites,
-    figures,
+    groups,
     reaches,
     stitches,
     width,
@@ -465,7 +466,7 @@ fn Search.cheapest_path(edit self, band: Int) -> Path? {
   for harm in Harm.all {
     @harm = harm
     if @work_back(band) is some(path) { return path }
-    if not @has_figures { break }
+    if not @has_figures or (harm is :disturbs and @groups.is_empty()) { break }
   }
 
   none
@@ -761,21 +762,21 @@ fn Search.count_ended(self, edit tally: Tally, at: Size, move: Move) {
   (start, end) = (taken[0].position, taken[taken.size - 1].position + 1)
   match move.first {
     :block(_) | :ladder(_) => {}
-    :single => if taken[0].is_in_open_block { tally.remove_loop(@figures, start) }
+    :single => if taken[0].is_in_open_block { tally.remove_loop(@groups, start) }
     :shaping(index, way) => {
       stitch = @stitches[index]
-      if stitch.change() > 0 and way > 0 { tally.add_loop(@figures, start) }
+      if stitch.change() > 0 and way > 0 { tally.add_loop(@groups, start) }
       for offset, site in taken {
         if site.is_in_open_block or loses_needed(stitch.value, way, taken, offset) {
-          tally.remove_loop(@figures, site.position)
+          tally.remove_loop(@groups, site.position)
         }
       }
 
-      if stitch.change() > 0 and way == 0 { tally.add_loop(@figures, end) }
+      if stitch.change() > 0 and way == 0 { tally.add_loop(@groups, end) }
     }
   }
 
-  if move.then is not none { tally.add_loop(@figures, end) }
+  if move.then is not none { tally.add_loop(@groups, end) }
 }
 
 fn Search.cuts_open_block(self, at: Size, move: Move) -> Bool {
