@@ -22,7 +22,33 @@ pub type Column = Size
 // from bottom to top, and has tall blocks in it. One of each kind may start in the same place.
 pub type Kind = flat | tall | ladder | panel
 
-fn index_of(column: Int, kind: Kind) -> Int { column * Kind.all.size + Int(kind) }
+// The blocks that start in one place.
+data Entry { flat: Block? = none, tall: Block? = none, ladder: Block? = none, panel: Block? = none }
+
+fn Entry.get(self, kind: Kind) -> read Block? {
+  match kind {
+    :flat => try @flat
+    :tall => try @tall
+    :ladder => try @ladder
+    :panel => try @panel
+  }
+}
+
+fn Entry.add(edit self, take block: Block) {
+  match block.kind() {
+    :flat => @flat = block
+    :ladder => @ladder = block
+    else => @tall = block
+  }
+}
+
+// Each of the blocks is of its kind, and is cut from the first of these rows up.
+spec fn Entry.is_cut_from(self, rows: [[Stitch]]) -> Bool {
+  (if @flat is some(block) { block.kind() is :flat and block.is_cut_from(rows) })
+    and (if @tall is some(block) { block.kind() is :tall and block.is_cut_from(rows) })
+    and (if @ladder is some(block) { block.kind() is :ladder and block.is_cut_from(rows) })
+    and if @panel is some(block) { block.is_cut_from(rows) }
+}
 
 // `width` is how many loops the first row takes, and how many the last gives back.
 pub type Block { pub readonly width: Size, pub readonly rows: List<Strip> }
@@ -81,6 +107,10 @@ fn Strip.extend(edit self, stitches: [Frozen<Stitch>]) {
   for stitch in stitches { @push(stitch) }
 }
 
+pub fn Block.kind(self) -> Kind {
+  if @rows.size == 1 { :flat } else if @width > 0 { :tall } else { :ladder }
+}
+
 // Lace or a cable: any block but a lone stitch that works one loop into one.
 pub fn Block.is_figure(self) -> Bool { @width > 1 or @rows.size > 1 or @rows[0].stitches.size > 1 }
 
@@ -88,8 +118,8 @@ pub type Motif {
   pub readonly width: Int where it >= 1,
   // For each row, how many rows there are from it to the end of its band.
   band_heights: List<Size>,
-  // For each row, the block of each kind that starts in each column, by `index_of`.
-  blocks: List<List<Block?>>,
+  // For each row, the blocks that start in each column, and at the end of the repeat.
+  blocks: List<List<Entry>>,
   // For each column, the widths of the figures that start there in any row.
   figure_widths: List<List<Size>>,
   seams: List<Bool>,
@@ -100,11 +130,9 @@ pub type Motif {
 } where blocks.size >= 1
   claim are_cut_from(@blocks, @written)
 
-spec fn are_cut_from(blocks: [[Block?]], rows: [[Stitch]]) -> Bool {
+spec fn are_cut_from(blocks: [[Entry]], rows: [[Stitch]]) -> Bool {
   blocks.size == rows.size and every at, row in blocks {
-    every entry in row {
-      if entry is some(block) { block.is_cut_from(rows[at..]) }
-    }
+    every entry in row { entry.is_cut_from(rows[at..]) }
   }
 }
 
@@ -132,12 +160,12 @@ pub fn Motif.new(stitches: [List<Stitch>]) -> Motif fails BadMotif {
   prove rows.map(row => row.written()) == stitches
   check_rows_fit(rows)
   width = rows[0].consumes
-  var blocks = List.filled(rows.size, List<Block?>.filled(index_of(width + 1, :flat), none))
+  var blocks = List.filled(rows.size, List.filled(width + 1, Entry {}))
   var band_heights = List<Size>(), start = 0
   for at, row in rows {
     invariant 0 <= start <= at and (start == rows.size or rows[start].consumes == width)
     invariant are_cut_from(blocks, stitches)
-    invariant every later in start..blocks.size { blocks[later].all(entry => entry is none) }
+    invariant every later in start..blocks.size { blocks[later].all(entry => entry == Entry {}) }
 
     if row.produces != width { continue }
     place_blocks(edit blocks[start..at + 1], rows[start..at + 1])
@@ -176,7 +204,7 @@ fn check_rows_fit(rows: [Strip]) {
 }
 
 // Cuts a band into blocks, and files each under its first row and column.
-fn place_blocks(edit blocks: [List<Block?>], band: [Strip]) {
+fn place_blocks(edit blocks: [List<Entry>], band: [Strip]) {
   spec written = band.map(row => row.written())
 
   proved require fit_together(band) and are_cut_from(blocks, written)
@@ -187,9 +215,9 @@ fn place_blocks(edit blocks: [List<Block?>], band: [Strip]) {
     width = block.width
     if block.rows.all(row => row.produces == width) {
       // This piece keeps its width, whatever the others do, so its rows are independent.
-      for at in 0..band.size { place_row(edit blocks[at], column, block.rows[at]) }
+      for at in 0..band.size { place_row(edit blocks[at][column..], block.rows[at]) }
     } else {
-      place_patches(edit blocks, column, block)
+      place_patches(edit blocks, column, block, proof_only(written))
     }
 
     column += width
@@ -197,8 +225,16 @@ fn place_blocks(edit blocks: [List<Block?>], band: [Strip]) {
 }
 
 // Files the leaves that are in a piece of a band, and the stitches around them.
-fn place_patches(edit blocks: [List<Block?>], column: Column, piece: Block) {
-  blocks[0][index_of(column, :panel)] = piece
+fn place_patches(
+  edit blocks: [List<Entry>],
+  column: Column,
+  piece: Block,
+  written: ProofOnly<List<List<Stitch>>>,
+) {
+  proved require piece.is_cut_from(written) and are_cut_from(blocks, written)
+  claim are_cut_from(blocks, written)
+
+  blocks[0][column].panel = piece
   found = patches.find(piece.rows)
 
   // A block is tracked by its loops. A stitch that's dropped and then made again has none in
@@ -208,12 +244,14 @@ fn place_patches(edit blocks: [List<Block?>], column: Column, piece: Block) {
     strips_in(piece.rows, patch)[..patch.height() - 1].any(strip => strip.produces == 0)
   })
 
-  if is_carried { blocks[0][index_of(column, :tall)] = piece }
+  if is_carried { blocks[0][column].add(piece) }
   for patch in found {
+    invariant are_cut_from(blocks, written)
+
     if is_carried and patch.height() > 1 { continue }
-    kind: Kind = if patch.height() == 1 { :flat } else if patch.width > 0 { :tall } else { :ladder }
-    blocks[patch.row][index_of(column + patch.column, kind)] =
-      Block.of(strips_in(piece.rows, patch))
+    block = Block.of(strips_in(piece.rows, patch))
+    prove block.is_cut_from(written[patch.row..])
+    blocks[patch.row][column + patch.column].add(block)
   }
 }
 
@@ -232,23 +270,35 @@ fn Block.of(take rows: List<Strip>) -> Block {
 }
 
 fn strips_in(rows: [Strip], patch: Patch) -> List<Strip> {
-  var strips = List.filled(patch.height(), Strip {})
-  for at, edit strip in strips {
-    strip.extend(rows[patch.row + at].stitches[patch.near[at]..patch.far[at]])
+  claim every at, strip in result {
+    rows.get(patch.row + at) is some(row) and is_run_of(strip.written(), row.written())
+  }
+
+  var strips = List<Strip>()
+  for at, start in patch.near {
+    row = rows[patch.row + at]
+    var strip = Strip {}
+    strip.extend(row.stitches[start..patch.far[at]])
+    proof slice_is_run(strip.written(), row.written(), start)
+    strips.push(strip)
   }
 
   strips
 }
 
-fn place_row(edit blocks: [Block?], first: Column, row: Strip) {
+fn place_row(edit blocks: [Entry], row: Strip) {
   proved require fit_together([row])
-  claim every index, entry in blocks {
-    entry == (old blocks)[index] or (entry is some(block) and block.is_cut_from([row.written()]))
+  claim every column, entry in blocks {
+    Entry { ..entry, flat: (old blocks)[column].flat } == (old blocks)[column]
+      and (entry.flat == (old blocks)[column].flat
+        or (entry.flat is some(block)
+          and block.kind() is :flat
+          and block.is_cut_from([row.written()])))
   }
 
-  var column = first
+  var column = 0
   for block in cut_band([row]) {
-    blocks[index_of(column, :flat)] = block
+    blocks[column].flat = block
     column += block.width
   }
 }
@@ -259,6 +309,8 @@ fn cut_band(band: [Strip]) -> List<Block> {
   claim every block in result {
     block.rows.size == band.size and block.is_cut_from(band.map(row => row.written()))
   }
+
+  claim every block in result { fit_together(block.rows) }
 
   var blocks = List<Block>()
   var next = List.filled(band.size, 0)  // For each row, the first stitch that isn't in a block.
@@ -277,6 +329,8 @@ fn cut_band(band: [Strip]) -> List<Block> {
     invariant every block in blocks {
       block.rows.size == band.size and block.is_cut_from(band.map(row => row.written()))
     }
+
+    invariant every block in blocks { fit_together(block.rows) }
 
     spec first = next
     var rows = List.filled(band.size, Strip {})
@@ -336,16 +390,16 @@ fn find_seams(figure_widths: [List<Size>]) -> List<Bool> {
 }
 
 // A ladder needs the loop that it's made beside, so that counts as a figure.
-fn figure_widths_at(blocks: [List<Block?>], column: Column, repeat: Size) -> List<Size> {
+fn figure_widths_at(blocks: [List<Entry>], column: Column, repeat: Size) -> List<Size> {
   var widths = List<Size>()
   for row in blocks {
     for kind in [Kind.flat, :tall, :ladder] {
-      if row[index_of(column, kind)] is some(block) and block.is_figure() {
+      if row[column].get(kind) is some(block) and block.is_figure() {
         widths.push_unique(max(block.width, 1))
       }
     }
 
-    if column + 1 == repeat and row[index_of(repeat, :ladder)] is not none { widths.push_unique(1) }
+    if column + 1 == repeat and row[repeat].ladder is not none { widths.push_unique(1) }
   }
 
   widths
@@ -379,14 +433,16 @@ pub spec fn Motif.block(self, row: Int, column: Int, kind: Kind) -> Block? {
     @written.size > 0 and block.is_cut_from(@written[(@skipped + row) % @written.size..])
   }
 
-  try (try @blocks.get((@skipped + row) % @blocks.size)).get(index_of(column, kind))
+  claim if result is some(block) { kind is :panel or block.kind() == kind }
+
+  try (try (try @blocks.get((@skipped + row) % @blocks.size)).get(column)).get(kind)
 }
 
 // Returns the block that starts in a column, for a row of the fabric that's counted from 0.
 pub fn Motif.block_at(self, row: Size, column: Column, kind: Kind) -> read Block? {
   claim result == @block(row, column, kind)
 
-  try @blocks[@row_due(row)][index_of(column, kind)]
+  try @blocks[@row_due(row)][column].get(kind)
 }
 
 // Returns the widths of the figures, from any row, that start in a column.

@@ -221,6 +221,18 @@ pub spec fn has_blocks(motif: Motif, row: Size, slots: [Slot], site: Site) -> Bo
     and if site.tall is some(counts) { has_block(motif, row, slots, :tall, counts) }
 }
 
+pub spec fn is_ladder(motif: Motif, row: Size, ladder: Ladder) -> Bool {
+  motif.block(row, ladder.column, :ladder) is some(block)
+    and block.rows[0].produces == ladder.produces
+}
+
+pub spec fn have_true_ladders(sites: [Site], motif: Motif, row: Size) -> Bool {
+  every site in sites {
+    (if site.ladder_before is some(ladder) { is_ladder(motif, row, ladder) })
+      and if site.ladder_after is some(ladder) { is_ladder(motif, row, ladder) }
+  }
+}
+
 // Says whether the sites tell the search the truth about loops that lie side by side.
 pub spec fn describe(sites: [Site], motif: Motif, row: Size, slots: [Slot]) -> Bool {
   sites.size == slots.size and every at, site in sites {
@@ -307,7 +319,7 @@ pub fn sites_for(
   needs: [Need],
   barred: Set<Opening>,
 ) -> List<Site> {
-  claim describe(result, motif, row, slots)
+  claim describe(result, motif, row, slots) and have_true_ladders(result, motif, row)
 
   var sites = List.filled_by(slots.size, at => Site {
     position: needs[at].position,
@@ -364,6 +376,9 @@ pub fn sites_for(
 
 // Notes the ladders that may begin beside each loop, or beside a tall block that's open there.
 fn mark_ladders(motif: Motif, row: Size, slots: [Slot], barred: Set<Opening>, edit sites: [Site]) {
+  proved require describe(sites, motif, row, slots) and have_true_ladders(sites, motif, row)
+  claim describe(sites, motif, row, slots) and have_true_ladders(sites, motif, row)
+
   for at, slot in slots {
     origin = (slot.origin else slot.inside?.origin) else continue
     (first, end) = slot.columns(motif) else continue
@@ -385,12 +400,25 @@ fn free_ladder(
   column: Column,
   barred: Set<Opening>,
 ) -> Ladder? {
+  claim if result is some(ladder) { is_ladder(motif, row, ladder) }
+
   opening = try ladder_at(motif, row, origin, column)
   if barred.has(opening) { return none }
   Ladder { origin, column, produces: opening.strip(motif, row).produces }
 }
 
 fn mark_block(edit sites: [Site], kind: Kind, strip: Strip) {
+  claim sites.size > 0
+    and sites[0].block(kind) == Counts { consumes: strip.consumes, produces: strip.produces }
+  claim every at, site in sites {
+    before = (old sites)[at]
+    site.room == before.room
+      and site.ladder_before == before.ladder_before
+      and site.ladder_after == before.ladder_after
+      and ((at == 0 and kind is :flat) or site.flat == before.flat)
+      and ((at == 0 and kind is not :flat) or site.tall == before.tall)
+  }
+
   counts = Counts { consumes: strip.consumes, produces: strip.produces }
   if kind is :flat { sites[0].flat = counts } else { sites[0].tall = counts }
   for edit site in sites[..strip.consumes] { site.is_in_block = true }

@@ -147,6 +147,7 @@ fn Planner.work_choices(
 ) {
   proved require identical(planned.planner, self) and planned.row == row
   proved require can_pass_over(row, fates, slots) and @are_sites_for(sites, row, fates, slots)
+  proved require needle.have_true_ladders(sites, @motif, row)
   proved require spacing.progress(choices, sites, @shaping) is some(all)
     and all.consumed == sites.size
   claim planned.goes_on_from(old planned, fates, slots)
@@ -171,6 +172,7 @@ fn Planner.work_choices(
       if not opening.trails(@motif) { at += planned.pass_over(fates[at..], slots[at..]) }
 
       // A group is numbered by its first loop, and this one has none.
+      prove needle.is_ladder(@motif, row, ladder)
       @begin_ladder(edit planned, opening, group: from + slots.size + done)
       continue
     }
@@ -192,8 +194,37 @@ fn Planner.work_choices(
 }
 
 fn Planner.begin_ladder(self, edit planned: PlannedRow, opening: Opening, group: Size) {
-  add_strip(edit planned.actions, opening.strip(@motif, opening.row), group)
-  planned.slots.append(opening.slots_after(@motif, opening.row))
+  proved require identical(planned.planner, self) and planned.row == opening.row
+  proved require opening.kind is :ladder
+  claim @motif.block(opening.row, opening.column, :ladder) is some(block)
+    and planned.produced() == (old planned).produced() + block.rows[0].produces
+  claim planned.goes_on_from(old planned, [], [])
+  claim rules.have_no_edge(planned.added_to(old planned))
+
+  row = opening.row
+  add_strip(edit planned.actions, opening.strip(@motif, row), group)
+  planned.slots.append(opening.slots_after(@motif, row))
+
+  // The new actions are one piece of the row, which takes no loops and labels those that it makes.
+  spec added = planned.actions[old planned.actions.size..]
+  spec made = planned.slots[old planned.slots.size..]
+  spec piece = if opening.pair(@motif) is some(pair) {
+    Piece.strip(pair, group)
+  } else {
+    Piece.other(:hold)
+  }
+
+  prove piece.is_allowed(@pattern, row) and piece.actions(row) == added
+  prove added.sum(action => action.consumes()) == 0
+  prove every action in added { action is :work(_, _) }
+  prove added.sum(action => action.produces()) == made.size
+  proof sum_same(added, action => action.leaves(), action => action.produces())
+  prove every slot in made { slot.label(@motif) == piece.label_left(row) }
+  prove piece.takes(row).size == 0
+  prove piece.leaves(row) == needle.labels(@motif, made)
+  prove needle.are_begun_before(made, row + 1)
+  planned.cut = proof_only(Cut { pieces: planned.cut.pieces + [piece] })
+  proof rules.stitches_hold_nothing(old planned.actions, added)
 }
 
 // Returns choices that consume every site and produce `width` loops, or none if there aren't any.
@@ -239,7 +270,7 @@ fn Planner.sites_to_work(
   barred: Set<Opening>,
 ) -> List<Site> {
   proved require fates.size == slots.size
-  claim @are_sites_for(result, row, fates, slots)
+  claim @are_sites_for(result, row, fates, slots) and needle.have_true_ladders(result, @motif, row)
 
   needs = needle.needs_of(figures, slots.size)
   var sites = List<Site>(), start = 0
@@ -248,6 +279,7 @@ fn Planner.sites_to_work(
     invariant 0 <= start <= fates.size
       and stretches[index..] == fates[start..].chunks_by(fate => fate)
     invariant sites.size == count_worked(fates[..start])
+    invariant needle.have_true_ladders(sites, @motif, row)
     invariant every at in 0..start {
       if fates[at] is :work {
         sites.get(count_worked(fates[..at])) is some(site)
@@ -326,7 +358,8 @@ fn Planner.work(
     and counts.consumes <= slots.size
     and every slot in slots[..counts.consumes] { not slot.waits(row) }
   proved require if choice is :block(kind) {
-    sites.first() is some(site)
+    kind is :flat | :tall
+      and sites.first() is some(site)
       and site.block(kind) is some(counts)
       and needle.has_block(@motif, row, slots, kind, counts)
   }

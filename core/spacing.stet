@@ -73,8 +73,11 @@ pub fn loses_needed(stitch: Stitch, way: Way, sites: [Site], at: Size) -> Bool {
 pub spec fn Choice.fits(self, sites: [Site], stitches: [Frozen<Stitch>], at: Int) -> Bool {
   match self {
     :single => 0 <= at < sites.size
-    :block(kind) => 0 <= at < sites.size and sites[at].block(kind) is not none
-    :ladder(_) => true
+    :block(kind) =>
+      kind is :flat | :tall and 0 <= at < sites.size and sites[at].block(kind) is not none
+    :ladder(ladder) => any site in sites {
+      site.ladder_before == ladder or site.ladder_after == ladder
+    }
     :shaping(index, _) => index < stitches.size
       and (stitches[index].consumes == 0
         or (0 <= at < sites.size and stitches[index].consumes <= sites[at].room))
@@ -494,7 +497,16 @@ fn Search.work_back(self, band: Int) -> Path? {
       every state, layer in layers[done] { layer.leads_on(done, @moves_at(done, state), layers) }
     }
 
-    layers[at] = List.filled_by(@count_states(at), state => @layer_at(at, state, band, layers))
+    var states = List<Layer>()
+    states.reserve(@count_states(at))
+    for state in 0..@count_states(at) {
+      invariant states.size == state
+      invariant every done, layer in states { layer.leads_on(at, @moves_at(at, done), layers) }
+
+      states.push(@layer_at(at, state, band, layers))
+    }
+
+    layers[at] = states
     if layers[at].any(layer => layer.costs.any(cost => cost is not none)) { nearest = at }
     if nearest >= at + longest { return none }
 
@@ -524,6 +536,14 @@ fn Search.work_back(self, band: Int) -> Path? {
 }
 
 fn Search.add_choices(self, edit choices: List<Choice>, at: Size, move: Move) {
+  proved require @allows(move, at)
+  proved require progress(choices, @sites, @stitches) is some(before) and before.consumed == at
+  claim progress(old choices, @sites, @stitches) is some(before)
+    and progress(choices, @sites, @stitches) == Progress {
+      consumed: at + move.counts.consumes,
+      produced: before.produced + move.counts.produces,
+    }
+
   if move.has_ladder_before and @sites[at].ladder_before is some(ladder) {
     choices.push(:ladder(ladder))
   }
@@ -640,7 +660,23 @@ spec fn Search.allows(self, move: Move, at: Int) -> Bool {
   first =
     Progress { consumed: at, produced: 0 }.after(move.first, @sites, @stitches) else return false
   end = if move.then is some(choice) { first.after(choice, @sites, @stitches) } else { first }
-  end == Progress { consumed: at + move.counts.consumes, produced: move.counts.produces }
+  stop = at + move.counts.consumes
+  end is some(done)
+    and done.consumed == stop
+    and begun(move.has_ladder_before, @sites.get(at)?.ladder_before) is some(before)
+    and begun(move.has_ladder_after, @sites.get(stop - 1)?.ladder_after) is some(after)
+    and before + done.produced + after == move.counts.produces
+}
+
+// Returns how many loops a move gets from a ladder, or none if it begins one that isn't there.
+spec fn begun(is_begun: Bool, ladder: Ladder?) -> Int? {
+  if is_begun { (try ladder).produces } else { 0 }
+}
+
+spec fn Search.allows_without_ladders(self, moves: [Move], at: Int) -> Bool {
+  every move in moves {
+    @allows(move, at) and not move.has_ladder_before and not move.has_ladder_after
+  }
 }
 
 fn Search.moves_at(self, at: Size, state: Size) -> List<Move> {
@@ -700,6 +736,9 @@ fn Search.moves_at(self, at: Size, state: Size) -> List<Move> {
 
 // Notes how many figures each move ends, and the state that it leads to.
 fn Search.count_ended_by(self, edit moves: List<Move>, at: Size, state: Size) {
+  proved require @allows_without_ladders(moves, at)
+  claim @allows_without_ladders(moves, at)
+
   for edit move in moves {
     // A move that disturbs no figure can't end one.
     var tally = Tally { passed: @reaches[at].least + state }
@@ -730,6 +769,9 @@ fn Search.left_out_by(self, at: Size, move: Move) -> Int {
 // Adds the moves that also begin a ladder. Each ladder that a move passes counts as a loop of
 // damage.
 fn Search.add_ladders(self, edit moves: List<Move>, at: Size) {
+  proved require @allows_without_ladders(moves, at)
+  claim every move in moves { @allows(move, at) }
+
   for edit move in moves {
     move.cost.damage += @sites[at..at + move.counts.consumes].sum(site => {
       Int(site.ladder_before is not none) + Int(site.ladder_after is not none)
