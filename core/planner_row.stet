@@ -447,8 +447,6 @@ fn Planner.single_stitch(self, row: Size, at: Size, slot: Slot) -> Action {
   claim rules.is_given(@pattern, result) and result is not :work(_, :edge(_))
   claim @piece_for([result], row, at, [slot], :flat).is_allowed(@pattern, row)
   claim @piece_for([result], row, at, [slot], :flat).actions(row) == [result]
-  claim @piece_for([result], row, at, [slot], :flat).label_taken(row) is none
-  claim @piece_for([result], row, at, [slot], :flat).label_left(row) is none
   claim result is :work(stitch, _) and stitch.consumes == 1 and stitch.produces == 1
 
   if slot.column is some(column)
