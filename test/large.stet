@@ -7,6 +7,8 @@ const p = Stitch("p", '-', consumes: 1, produces: 1)
 const yo = Stitch("yo", 'o', consumes: 0, produces: 1)
 const m1 = Stitch("m1", 'M', consumes: 0, produces: 1)
 const k2tog = Stitch("k2tog", '/', consumes: 2, produces: 1)
+const kfb = Stitch("kfb", 'V', consumes: 1, produces: 2)
+const drop = Stitch("drop", 'v', consumes: 1, produces: 0)
 const cdd = Stitch("cdd", 'A', consumes: 3, produces: 1)
 const c4 = Stitch.cable("c4", 'X', [2, 3, 0, 1])
 
@@ -105,6 +107,47 @@ fn starts_in_leaves() -> Bool {
     and chart(knitted).rows.all(row => row.size == 100_000)
 }
 
+// Says whether a crown of a million loops keeps all of its cables, with just room to spare them.
+fn spares_cables() -> Bool {
+  knitted = expand(Pattern {
+    motif: [[p, p, k, k, k, k], [p, p, c4]],
+    plain: k,
+    shaping: [k2tog],
+    cast_on: 420_000,
+    rows: widths([315_000, 315_000]),
+  })
+
+  knitted.rows[1].steps.count(step => step.takes.size == 4) == 70_000
+}
+
+// Says whether the shaping for one leaf out of 50,000 is in the middle of its rows.
+fn shapes_beside_leaves() -> Bool {
+  knitted = expand(Pattern {
+    motif: [[p, yo, k, yo], [p, k, k, k], [p, cdd]],
+    plain: k,
+    shaping: [k2tog, kfb],
+    cast_on: 100_000,
+    rows: widths([199_999, 199_999, 99_999]),
+  })
+
+  [knitted.rows[0], knitted.rows[2]].all(row => {
+    at = row.steps.find_where(step => step.action is :work(_, :shaping)) else return false
+    (2 * at - row.steps.size).abs() < 16
+  })
+}
+
+// Says whether a million loops of dropped stitches and cables are charted as wide as their rows.
+fn charts_dropped_stitches() -> Bool {
+  knitted = expand(Pattern {
+    motif: [[p, yo, c4, p], [p, k, c4, p], [p, drop, c4, p]],
+    plain: k,
+    cast_on: 900,
+    rows: widths([1050, 1050, 900]).repeat(333),
+  })
+
+  chart(knitted).rows.all(row => row.size == 1050)
+}
+
 fn shaping_in(row: fabric.Row) -> Size {
   row.steps.count(step => step.action is :work(_, :shaping))
 }
@@ -125,8 +168,13 @@ fn main() -> u8 {
     return 1
   }
 
-  if not charts_leaves() {
-    Log.line("a large fabric of leaves got a chart of the wrong size")
+  if not spares_cables() or not shapes_beside_leaves() {
+    Log.line("a very wide fabric lost a cable, or had its shaping off to one side")
+    return 1
+  }
+
+  if not charts_leaves() or not charts_dropped_stitches() {
+    Log.line("a large fabric of leaves or dropped stitches got a chart of the wrong size")
     return 1
   }
 
