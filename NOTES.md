@@ -1,7 +1,9 @@
 # Notes
 
 ## Open questions about the spec
-There are none.
+- **Does rule 14 have to cover a leaf right beside a stitch that's dropped first and made again
+  later?** That stitch has no loop in between, so its neighbor carries it. Ribs, cables and lace
+  there are worked as usual when it's left out, but a leaf is left out with it.
 
 ## Rules that must always hold
 1. No loop is lost or used twice. Each row consumes exactly the loops that the row before left, in
@@ -65,14 +67,16 @@ There are none.
   its last. That takes in any cable or lace that shares a loop with them in those rows.
 - A dropped stitch is a leaf that takes no loops. It's made just before the loop that follows it in
   the motif, or just after the last one if it ends the repeat, so its first row has to work that
-  loop. Shaping spares that loop as it does a leaf's. Dropped stitches that are side by side are one.
+  loop. Shaping spares that loop as it does a leaf's. Dropped stitches that are side by side are
+  one.
 - A stitch that's dropped first and made again in a later row is paid for by the nearest increase.
   It's only worked together with the stitches beside it, in all the rows until the motif is back to
   its first width. So it's left out if they're cut short, and so is a leaf among them.
 - If the widths needed a pair that has to be dropped, the refusal names the row that needed it.
 - A fabric that ends before the motif is back to its first width isn't shaped there just to keep the
-  leaves that close in time. Nor is a row shaped just to keep a dropped stitch or a leaf in a part of
-  a repeat, if the cable or other stitch that's tied to it is cut off. That's the first to be left out.
+  leaves that close in time. Nor is a row shaped just to keep a dropped stitch or a leaf in a part
+  of a repeat, if the cable or other stitch that's tied to it is cut off. That's the first to be
+  left out.
 - A refusal only speaks of a pair that's cut short if the pair was begun and then had to be left
   out. One whose first row holds or finishes its loops, or gives them to an edge, is never begun.
   Nor is one whose first row comes before the start.
