@@ -1,0 +1,108 @@
+// Lace is paired within its rows, whatever leaves are beside, above or below it.
+
+import fabric { Pattern, Span, Stitch, expand }
+import /core/samples { cdd, drop, k, k2tog, kfb, m1, p, ssk, yo }
+import ./helpers { pattern_of, starting_with, written }
+
+const kyk = Stitch("kyk", 'W', consumes: 1, produces: 3)
+const k3tog = Stitch("k3tog", 'A', consumes: 3, produces: 1)
+
+const offers: List<List<Stitch>> = [[], [k2tog, m1]]
+
+const zigzag: List<List<Stitch>> = [
+  [p, yo, k, yo, p, yo, k, ssk],
+  [p, k, k, k, p, k, k, k],
+  [p, k, k, k, p, k2tog, k, yo],
+  [p, cdd, p, k, k, k],
+]
+
+test "a repeat that's cut off doesn't take half of a whole repeat's zigzag" {
+  pattern = Pattern { ..pattern_of(zigzag, 10, [14, 14, 14, 10]), shaping: offers[each(0, 1)] }
+  expect written(expand(pattern)) == [
+    "p yo k yo p yo k ssk p yo k yo p k",
+    "p k k k p k k k p k k k p k",
+    "p k k k p k2tog k yo p k k k p k",
+    "p cdd p k k k p cdd p k",
+  ]
+}
+
+test "a zigzag is worked though the fabric starts or ends partway up the leaf" {
+  expect written(expand(starting_with(2, pattern_of(zigzag, 6, [6, 6, 6]))))
+    == ["p k p k k k", "p k p k2tog k yo", "p k p k k k"]
+  expect written(expand(pattern_of(zigzag, 6, [6, 6]))) == ["p k p yo k ssk", "p k p k k k"]
+}
+
+test "a bind-off in one repeat leaves the zigzag in another whole" {
+  var pattern = pattern_of(zigzag, 12, [16, 15, 15, 11])
+  pattern.rows[1].finish.push(Span { from: 15, count: 1 })
+  expect written(expand(pattern)) == [
+    "p yo k yo p yo k ssk p yo k yo p yo k ssk",
+    "p k k k p k k k p k k k p k k finish",
+    "p k k k p k2tog k yo p k k k p k k",
+    "p cdd p k k k p cdd p k k",
+  ]
+}
+
+test "cat's paw lace that's cut off costs no bobble, and no shaping" {
+  motif: List<List<Stitch>> = [
+    [p, kyk, p, k, k2tog, yo, k, yo, ssk, k],
+    [p, k, k, k, p, k2tog, yo, k, k, k, yo, ssk],
+    [p, k3tog, p, k, k, yo, cdd, yo, k, k],
+  ]
+
+  pattern = Pattern { ..pattern_of(motif, 17, [21, 21, 17]), shaping: offers[each(0, 1)] }
+  expect written(expand(pattern)) == [
+    "p kyk p k k2tog yo k yo ssk k p kyk p k k2tog yo k",
+    "p k k k p k2tog yo k k k yo ssk p k k k p k2tog yo k k",
+    "p k3tog p k k yo cdd yo k k p k3tog p k k k k",
+  ]
+}
+
+test "leaves beside lace that's cut off are accepted" {
+  motif: List<List<Stitch>> = [
+    [p, yo, k, yo, p, k2tog, yo, k, yo, ssk],
+    [p, k, yo, k, yo, k, p, k, k, k, k, k],
+    [p, ssk, k, k2tog, p, k, yo, cdd, yo, k],
+    [p, cdd, p, k, k, k, k, k],
+  ]
+
+  expect written(expand(pattern_of(motif, 14, [18, 22, 18, 14]))) == [
+    "p yo k yo p k2tog yo k yo ssk p yo k yo p k2tog yo k",
+    "p k yo k yo k p k k k k k p k yo k yo k p k k k",
+    "p ssk k k2tog p k yo cdd yo k p ssk k k2tog p k k k",
+    "p cdd p k k k k k p cdd p k k k",
+  ]
+}
+
+test "a zigzag is worked beside a dropped stitch that's left out" {
+  motif: List<List<Stitch>> = [
+    [p, yo, p, yo, k, ssk],
+    [p, k, p, k2tog, k, yo],
+    [p, k, p, yo, k, ssk],
+    [p, k, p, k2tog, k, yo],
+    [p, drop, p, k, k, k],
+  ]
+
+  expect written(expand(starting_with(3, pattern_of(motif, 5, [5, 5, 5, 5]))))
+    == ["p p yo k ssk", "p p k2tog k yo", "p p k k k", "p p yo k ssk"]
+}
+
+test "a zigzag is worked above a leaf that has closed" {
+  motif: List<List<Stitch>> = [
+    [yo, k, yo, p, kfb, k, k],
+    [k, k, k, p, k2tog, k, k],
+    [k, k, k, p, yo, k, ssk],
+    [k, k, k, p, k2tog, k, yo],
+    [cdd, p, k, k, k],
+  ]
+
+  expect written(expand(starting_with(4, pattern_of(motif, 5, [5, 5]))))
+    == ["k p k2tog k yo", "k p k k k"]
+}
+
+test "a half-drop is leaves, though one of its rows keeps its width" {
+  motif: List<List<Stitch>> = [[p, yo, k, yo, p, k], [p, cdd, p, yo, k, yo], [p, k, p, cdd]]
+  expect written(expand(pattern_of(motif, 6, [10, 8, 6])))
+    == ["p yo k yo p k p yo k yo", "p cdd p yo k yo p cdd", "p k p cdd p k"]
+  expect written(expand(starting_with(2, pattern_of(motif, 4, [4, 4])))) == ["p k p k", "p k p k"]
+}
