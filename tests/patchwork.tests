@@ -85,6 +85,59 @@ fn random_patchwork(edit rng: Rng, has_gap: Bool = false) -> Patchwork {
   work
 }
 
+// Has lace in most rows, which may lean either way. Its leaves all widen, and by more than all of a
+// row's lace could narrow, so that none of them can be mistaken for half of some lace.
+fn lacy_patchwork(edit rng: Rng) -> Patchwork {
+  var work = Patchwork { width: 3 + rng.below(10), height: 2 + rng.below(6) }
+  for leaf in 0..=rng.below(4) {
+    row = if leaf == 0 { 0 } else { rng.below(work.height - 1) }
+    (column, width) = (rng.below(work.width + 1), rng.below(3))
+    height = if leaf == 0 { work.height - 1 } else { 1 + rng.below(work.height - 1 - row) }
+    inside = List<Size>.filled_by(height, _ => width + work.width + rng.below(2))
+    work.offer(Patch { row, column, width, rows: leaf_of(width, inside) })
+  }
+
+  for row in 0..work.height {
+    for column in 0..work.width {
+      knits = List.filled(rng.below(3), k)
+      figures: List<List<Stitch>> = [
+        List.filled(1, yo) + knits + [k2tog],
+        List.filled(1, k2tog) + knits + [yo],
+        [yo, cdd, yo],
+        [cdd, yo, k, yo],
+        [Stitch("c2", 'X', 2, 2)],
+      ]
+
+      if figures.get(rng.below(10)) is some(figure) {
+        work.offer(Patch { row, column, width: consumed(figure), rows: [figure] })
+      }
+
+      work.offer(Patch { row, column, width: 1, rows: [[p]] })
+    }
+  }
+
+  work.patches.sort_by(patch => (patch.column, patch.width))
+  work
+}
+
+// Returns the first `loops` of a repeat, with plain stitches for the patches that are cut off. A
+// dropped stitch is cut off with the loop that it's made before.
+fn Patchwork.cut_off(self, loops: Size) -> Patchwork {
+  var part = Patchwork { width: loops, height: @height }
+  for patch in @patches {
+    if patch.column + max(patch.width, 1) <= loops {
+      part.patches.push(patch)
+    } else if patch.column < loops {
+      width = loops - patch.column
+      for row in patch.row..patch.end() {
+        part.patches.push(Patch { row, column: patch.column, width, rows: [List.filled(width, k)] })
+      }
+    }
+  }
+
+  part
+}
+
 // Returns one repeat of a row, with plain stitches for the patches that aren't kept.
 fn Patchwork.row(self, row: Size, is_kept: fn(Patch) -> Bool) -> List<Stitch> {
   @patches.filter(patch => patch.row <= row < patch.end()).flat_map(patch => {
@@ -103,35 +156,49 @@ fn Patchwork.is_between_leaves(self, row: Size) -> Bool {
 
 fn names(row: [Stitch]) -> Text { row.map(stitch => stitch.name).join(" ") }
 
+// Knits some whole repeats and `spare` more loops, from a random row to a later one.
+fn expect_only_cut_patches_plain(edit rng: Rng, work: Patchwork, spare: Size = 0) {
+  start = rng.below(work.height)
+  end = start + 1 + rng.below(work.height - start)
+  var from = start, to = end
+  while not work.is_between_leaves(from) { from += 1 }
+  while not work.is_between_leaves(to) { to -= 1 }
+
+  repeats = List.filled(1 + rng.below(3), work) + [work.cut_off(spare)]
+  wanted = List.filled_by(end - start, at => repeats.flat_map(repeat => {
+    repeat.row(start + at, patch => not patch.is_leaf() or from <= patch.row < to)
+  }))
+
+  widths: List<Size> = wanted.map(row => produced(row))
+  cast_on = repeats.sum(repeat => repeat.width)
+  pattern = starting_with(start + 1, pattern_of(work.motif(), cast_on, widths))
+  expect written(expand(pattern)) == wanted.map(row => names(row))
+  expect written(expand(Pattern { ..pattern, shaping: [k2tog, m1] }))
+    == wanted.map(row => names(row))
+}
+
 test "wherever a fabric starts and ends, only the leaves that it cuts through are plain" (
   seed: u64,
 ) {
   var rng = random.new(seed)
   for round in 0..10 {
     work = random_patchwork(edit rng, has_gap: round < 2)
-    start = rng.below(work.height)
-    end = start + 1 + rng.below(work.height - start)
-    var from = start, to = end
-    while not work.is_between_leaves(from) { from += 1 }
-    while not work.is_between_leaves(to) { to -= 1 }
+    expect_only_cut_patches_plain(edit rng, work)
+  }
+}
 
-    repeats = 1 + rng.below(3)
-    wanted = List.filled_by(end - start, at => {
-      work.row(start + at, patch => not patch.is_leaf() or from <= patch.row < to).repeat(repeats)
-    })
-
-    widths: List<Size> = wanted.map(row => produced(row))
-    pattern = starting_with(start + 1, pattern_of(work.motif(), repeats * work.width, widths))
-    expect written(expand(pattern)) == wanted.map(row => names(row))
-    expect written(expand(Pattern { ..pattern, shaping: [k2tog, m1] }))
-      == wanted.map(row => names(row))
+test "lace in any rows is kept wherever it has its loops, and costs no leaves" (seed: u64) {
+  var rng = random.new(seed)
+  for _ in 0..10 {
+    work = lacy_patchwork(edit rng)
+    expect_only_cut_patches_plain(edit rng, work, spare: rng.below(work.width))
   }
 }
 
 test "binding off a loop that no leaf has turns only its own cable or lace plain" (seed: u64) {
   var rng = random.new(seed)
-  for _ in 0..10 {
-    work = random_patchwork(edit rng)
+  for round in 0..20 {
+    work = if round < 10 { random_patchwork(edit rng) } else { lacy_patchwork(edit rng) }
     (cut, column) = (rng.below(work.height), rng.below(work.width))
     lost = work.patches.filter(
       patch => patch.end() > cut and patch.column <= column < patch.column + patch.width
@@ -170,8 +237,8 @@ test "binding off a loop that no leaf has turns only its own cable or lace plain
 
 test "tiers of a patchwork are charted alike, and add no columns" (seed: u64) {
   var rng = random.new(seed)
-  for _ in 0..5 {
-    work = random_patchwork(edit rng)
+  for round in 0..8 {
+    work = if round < 5 { random_patchwork(edit rng) } else { lacy_patchwork(edit rng) }
     widths: List<Size> = work.motif().map(row => 2 * produced(row))
     tier = chart(expand(pattern_of(work.motif(), 2 * work.width, widths))).rows
     expect chart(expand(pattern_of(work.motif(), 2 * work.width, widths.repeat(3)))).rows
