@@ -10,7 +10,8 @@
 
 part proofs/motif
 
-import ./patches { Patch }
+import ./leaves
+import ./patches { Patch, Wall }
 import ./stitch { Stitch }
 
 // A position across one repeat of the motif.
@@ -210,49 +211,48 @@ fn place_blocks(edit blocks: [List<Entry>], band: [Strip]) {
   proved require fit_together(band) and are_cut_from(blocks, written)
   claim are_cut_from(blocks, written)
 
-  var column = 0
-  for block in take cut_band(band) {
-    width = block.width
-    if block.rows.all(row => row.produces == width) {
-      // This piece keeps its width, whatever the others do, so its rows are independent.
-      for at in 0..band.size { place_row(edit blocks[at][column..], block.rows[at]) }
-    } else {
-      place_patches(edit blocks, column, block, proof_only(written))
-    }
+  if band.size == 1 {
+    place_row(edit blocks[0], band[0])
+    return
+  }
 
-    column += width
+  cuts = leaves.cut(band, walls_of(band))
+  for run in cuts.runs {
+    invariant are_cut_from(blocks, written)
+
+    place_row(edit blocks[run.row][run.column..], block_in(band, run).rows[0])
+  }
+
+  for leaf in cuts.leaves {
+    invariant are_cut_from(blocks, written)
+
+    blocks[leaf.row][leaf.column].add(block_in(band, leaf))
+  }
+
+  for panel in cuts.panels {
+    invariant are_cut_from(blocks, written)
+
+    blocks[panel.row][panel.column].panel = block_in(band, panel)
   }
 }
 
-// Files the leaves that are in a piece of a band, and the stitches around them.
-fn place_patches(
-  edit blocks: [List<Entry>],
-  column: Column,
-  piece: Block,
-  written: ProofOnly<List<List<Stitch>>>,
-) {
-  proved require piece.is_cut_from(written) and are_cut_from(blocks, written)
-  claim are_cut_from(blocks, written)
+// Returns the walls that cut a band from bottom to top, with one at each end.
+fn walls_of(band: [Strip]) -> List<Wall> {
+  proved require fit_together(band)
 
-  blocks[0][column].panel = piece
-  found = patches.find(piece.rows)
-
-  // A block is tracked by its loops. A stitch that's dropped and then made again has none in
-  // between, so the whole piece carries it. The flat blocks are still filed, for wherever that's
-  // left out.
-  is_carried = found.any(patch => {
-    strips_in(piece.rows, patch)[..patch.height() - 1].any(strip => strip.produces == 0)
-  })
-
-  if is_carried { blocks[0][column].add(piece) }
-  for patch in found {
-    invariant are_cut_from(blocks, written)
-
-    if is_carried and patch.height() > 1 { continue }
-    block = Block.of(strips_in(piece.rows, patch))
-    prove block.is_cut_from(written[patch.row..])
-    blocks[patch.row][column + patch.column].add(block)
+  var walls: List<Wall> = [List.filled(band.size, 0)]
+  for at, piece in cut_band(band) {
+    walls.push(Wall.filled_by(band.size, row => walls[at][row] + piece.rows[row].stitches.size))
   }
+
+  walls
+}
+
+fn block_in(band: [Strip], patch: Patch) -> Block {
+  claim result.rows.size == patch.near.size
+  claim result.is_cut_from(band.map(row => row.written())[patch.row..])
+
+  Block.of(strips_in(band, patch))
 }
 
 fn Block.of(take rows: List<Strip>) -> Block {

@@ -1,9 +1,4 @@
-// Finds the leaves in a piece of the motif, and tells them from the stitches above and below them.
-//
-// A piece that can't be cut from bottom to top may still have more in it than one leaf. A cable may
-// cross where a leaf has closed, or tie two leaves together that never share a loop. So each
-// increase or decrease gets the narrowest patch around it that gives back as many loops as it
-// takes, and every other stitch is a patch by itself.
+// Finds patches of a band that give back as many loops as they take.
 
 import ./motif { Column, Strip }
 
@@ -16,10 +11,12 @@ pub data Patch { row: Size, near: Wall, far: Wall, column: Column = 0, width: Si
 
 pub fn Patch.height(self) -> Size { @near.size }
 
-fn Patch.end(self) -> Size { @row + @height() }
+pub fn Patch.end(self) -> Size { @row + @height() }
 
 // Returns where the patch starts and ends among the stitches of a row, if it's in that row.
-fn Patch.span(self, row: Size) -> (Size, Size)? { (try @near.get(row - @row), @far[row - @row]) }
+pub fn Patch.span(self, row: Size) -> (Size, Size)? {
+  (try @near.get(row - @row), @far[row - @row])
+}
 
 fn Patch.overlaps(self, other: Patch) -> Bool {
   for row in max(@row, other.row)..min(@end(), other.end()) {
@@ -39,84 +36,15 @@ fn Patch.contains(self, other: Patch) -> Bool {
   true
 }
 
+// Returns how many loops the patch adds to each of its rows.
+pub fn Patch.changes(self, totals: [Totals]) -> List<Int> {
+  List.filled_by(@height(), at => totals[@row + at].change(@near[at], @far[at]))
+}
+
 // For each place between a row's stitches, how many loops those before it take and make.
-data Totals { taken: List<Size>, made: List<Size> }
+pub data Totals { taken: List<Size>, made: List<Size> }
 
-type Finder { totals: List<Totals>, found: List<Patch> = [] }
-
-// Cuts up rows that give back as many loops as they take. Columns count from their first loop.
-pub fn find(rows: [Strip]) -> List<Patch> {
-  var finder = Finder { totals: rows.map(row => totals_of(row)) }
-  finder.find_pairs()
-  for row in 0..rows.size { finder.found.append(finder.stitches_left(row)) }
-  join_ladders(finder.found.map(patch => Patch { ..patch, column: finder.column_of(patch) }))
-}
-
-fn Finder.find_pairs(edit self) {
-  for row in 0..@totals.size {
-    while @next_pair(row) is some(pair) {
-      @found.retain(earlier => not pair.contains(earlier))
-      @found.append(@parts_of(pair))
-    }
-  }
-}
-
-// A pair that has taken in another may turn out to be back to its width partway up. Then the rows
-// below that and above it are each cut up by themselves.
-fn Finder.parts_of(self, pair: Patch) -> List<Patch> {
-  var parts = List<Patch>(), inner = Finder { totals: [] }
-  for at in 0..pair.height() {
-    (row, start, end) = (@totals[pair.row + at], pair.near[at], pair.far[at])
-    inner.totals.push(Totals { taken: row.taken[start..=end], made: row.made[start..=end] })
-    if row.made[end] - row.made[start] != pair.width { continue }
-    if inner.totals.size == pair.height() { return [pair] }
-
-    first = at + 1 - inner.totals.size
-    inner.find_pairs()  // allow(may-not-terminate): it has fewer rows.
-    for part in inner.found {
-      wall = pair.near[first + part.row..]
-      near = List<Size>.filled_by(part.height(), up => wall[up] + part.near[up])
-      far = List<Size>.filled_by(part.height(), up => wall[up] + part.far[up])
-      parts.push(@patch(pair.row + first + part.row, near, far))
-    }
-
-    inner = Finder { totals: [] }
-  }
-
-  parts
-}
-
-// Dropped stitches that are open side by side are one, since nothing else would keep them in order.
-fn join_ladders(patches: [Patch]) -> List<Patch> {
-  var joined = List<Patch>()
-  for patch in patches.sorted_by(patch => (patch.column, patch.width, patch.row)) {
-    if edit joined.last() is some(last)
-        and (last.column, last.width, patch.width) == (patch.column, 0, 0)
-        and patch.row < last.end() {
-      last.take_in(patch)
-    } else {
-      joined.push(patch)
-    }
-  }
-
-  joined
-}
-
-// Takes in a patch that starts in one of this one's rows.
-fn Patch.take_in(edit self, other: Patch) {
-  for at in 0..other.height() {
-    own = other.row + at - @row
-    if own == @height() {
-      @near.push(other.near[at])
-      @far.push(other.far[at])
-    } else {
-      @near[own] = min(@near[own], other.near[at])
-      @far[own] = max(@far[own], other.far[at])
-    }
-  }
-}
-
-fn totals_of(row: Strip) -> Totals {
+pub fn totals_of(row: Strip) -> Totals {
   var totals = Totals { taken: [0], made: [0] }
   for at, stitch in row.stitches {
     totals.taken.push(totals.taken[at] + stitch.consumes)
@@ -126,61 +54,69 @@ fn totals_of(row: Strip) -> Totals {
   totals
 }
 
-// Returns each of a row's stitches that's in no patch yet, as a patch of its own.
-fn Finder.stitches_left(self, row: Size) -> List<Patch> {
-  spans = @found.filter_map(patch => patch.span(row))
-  var left = List<Patch>()
-  for at in 0..@totals[row].taken.size - 1 {
-    if not spans.any(((start, end)) => start <= at < end) { left.push(@patch(row, [at], [at + 1])) }
-  }
+// Returns how many loops the stitches from `start` up to `end` take.
+pub fn Totals.width(self, start: Size, end: Size) -> Size { @taken[end] - @taken[start] }
 
-  left
+// Returns how many loops they add.
+pub fn Totals.change(self, start: Size, end: Size) -> Int {
+  (@made[end] - @made[start]) - (@taken[end] - @taken[start])
 }
 
-fn Finder.patch(self, row: Size, take near: Wall, take far: Wall) -> Patch {
-  width = @totals[row].taken[far[0]] - @totals[row].taken[near[0]]
+pub fn patch_of(totals: [Totals], row: Size, take near: Wall, take far: Wall) -> Patch {
+  width = totals[row].width(near[0], far[0])
   Patch { row, near, far, width }
 }
 
-// A patch's column leaves out the extra loops of the leaves that are open before it.
-fn Finder.column_of(self, patch: Patch) -> Column {
-  taken = @totals[patch.row].taken
-  extra = @found.sum(other => {
-    (start, end) = other.span(patch.row) else return 0
-    if end <= patch.near[0] { taken[end] - taken[start] - other.width } else { 0 }
-  })
-
-  taken[patch.near[0]] - extra
+// Looks for pairs inside one piece of a band, given the totals of all the band's rows.
+pub type Finder {
+  totals: [Totals],
+  pub readonly piece: read Patch,
+  pub readonly found: List<Patch>,
 }
 
-// Returns how many loops the stitches of a patch add to one of its rows.
-fn Finder.change(self, patch: Patch, row: Size) -> Int {
-  (start, end) = patch.span(row) else return 0
-  Totals { taken, made } = @totals[row]
-  (made[end] - made[start]) - (taken[end] - taken[start])
+pub fn Finder.new(totals: [Totals], piece: Patch) -> Finder { Finder { totals, piece, found: [] } }
+
+// Keeps a pair in place of those that are inside it. Returns false if it cuts into one.
+pub fn Finder.offer(edit self, take pair: Patch) -> Bool {
+  if not @has_room_for(pair) { return false }
+  @found.retain(earlier => not pair.contains(earlier))
+  @found.push(pair)
+  true
 }
 
-// Returns a patch for one of a row's increases or decreases that has none yet.
-fn Finder.next_pair(self, row: Size) -> Patch? {
-  seeds = @stitches_left(row).filter(seed => @change(seed, row) != 0)
-  var foot = try seeds.first()
+fn Finder.has_room_for(self, patch: Patch) -> Bool {
+  @found.all(other => patch.contains(other) or not patch.overlaps(other))
+}
 
-  // Unless they cancel out as lace, a leaf begins, and it should account for the difference.
-  change = seeds.sum(seed => @change(seed, row))
-  if change != 0 {
-    leaves = seeds.filter_map(seed => @narrowest(seed, opens_leaf: true))
-    smallest = leaves.filter(leaf => {
-      not leaves.any(other => other != leaf and leaf.contains(other))
-        and not @found.any(other => leaf.contains(other))
-    })
-
-    best = smallest.min_by(leaf => ((change - @change(leaf, row)).abs(), leaf.width))
-    if best is some(leaf) { return leaf }
-  } else if @widened(foot, opens_leaf: false) is some(lace) {
-    return lace
+// Returns the piece's increases and decreases among some of a row's stitches, if they're in no pair
+// yet. Each is a patch by itself.
+pub fn Finder.seeds(self, row: Size, start: Size, end: Size) -> List<Patch> {
+  at = row - @piece.row
+  spans = @found.filter_map(patch => patch.span(row))
+  var seeds = List<Patch>()
+  for stitch in max(start, @piece.near[at])..min(end, @piece.far[at]) {
+    if @totals[row].change(stitch, stitch + 1) != 0
+        and not spans.any(((from, to)) => from <= stitch < to) {
+      seeds.push(patch_of(@totals, row, [stitch], [stitch + 1]))
+    }
   }
 
-  // A pair that has an earlier leaf inside it has to start as low as that one.
+  seeds
+}
+
+// Returns the leaves that some of a row's seeds could begin, unless they'd have another inside.
+pub fn Finder.leaves_from(self, seeds: [Patch]) -> List<Patch> {
+  var leaves = seeds.filter_map(seed => @narrowest(seed, opens_leaf: true))
+  leaves.dedup()
+  leaves.filter(leaf => {
+    not leaves.any(other => leaf.contains(other) and other != leaf)
+      and not @found.any(other => leaf.contains(other))
+  })
+}
+
+// Returns a pair for a seed. One that has an earlier leaf inside it has to start as low as that
+// one.
+pub fn Finder.pair_around(self, take foot: Patch) -> Patch {
   loop {
     if @narrowest(copy foot, opens_leaf: false) is some(pair) { return pair }
     foot = @lowered(foot)
@@ -191,32 +127,33 @@ fn Finder.next_pair(self, row: Size) -> Patch? {
 // shortest.
 fn Finder.narrowest(self, take core: Patch, opens_leaf: Bool) -> Patch? {
   var best = @widened(core, opens_leaf)
-  while core.end() < @totals.size {
+  while core.end() < @piece.end() {
     core = @raised(core)
-    if not is_narrower(core, best) { break }
-    if @widened(core, opens_leaf) is some(patch) and is_narrower(patch, best) { best = patch }
+    if not is_narrower(core.width, best) { break }
+    if @widened(core, opens_leaf) is some(patch) and is_narrower(patch.width, best) { best = patch }
   }
 
   best
 }
 
-fn is_narrower(patch: Patch, best: Patch?) -> Bool {
-  if best is some(other) { patch.width < other.width } else { true }
+fn is_narrower(width: Size, best: Patch?) -> Bool {
+  if best is some(other) { width < other.width } else { true }
 }
 
 // Moves a patch's walls out as little as will balance it, without cutting into another patch. If it
 // `opens_leaf`, its first row has to change its width.
 fn Finder.widened(self, core: Patch, opens_leaf: Bool) -> Patch? {
   var best: Patch? = none
+  foot = @totals[core.row]
   fars = @walls_from(core.row, core.far, step: 1)
   for near in @walls_from(core.row, core.near, step: -1) {
     drift = @drift(core.row, near)
     for far in fars {
+      if not is_narrower(foot.width(near[0], far[0]), best) { break }
       if @drift(core.row, far) != drift { continue }
-      patch = @patch(core.row, near, far)
-      if not is_narrower(patch, best) { break }
-      if opens_leaf and @change(patch, patch.row) == 0 { continue }
-      if @found.all(other => patch.contains(other) or not patch.overlaps(other)) { best = patch }
+      if opens_leaf and foot.change(near[0], far[0]) == 0 { continue }
+      patch = patch_of(@totals, core.row, near, far)
+      if @has_room_for(patch) { best = patch }
     }
   }
 
@@ -229,20 +166,22 @@ fn Finder.drift(self, row: Size, wall: Wall) -> Int {
   @totals[row + top].made[wall[top]] - @totals[row].taken[wall[0]]
 }
 
-// Returns a wall, and all those beyond it in one direction, nearest first.
+// Returns a wall, and all those of the piece that are beyond it in one direction, nearest first.
 fn Finder.walls_from(self, row: Size, take wall: Wall, step: Int) -> List<Wall> {
+  last = if step < 0 { @piece.near[row - @piece.row..] } else { @piece.far[row - @piece.row..] }
   var walls = List<Wall>()
   loop {
     walls.push(wall)
 
     // A stitch that takes no loop can be passed without moving the wall in the rows below.
-    beyond = List.filled_by(wall.size, at => {
+    var at = wall.size - 1
+    while at > 0 {
       taken = @totals[row + at].taken
-      taken.get(wall[at] + step).map(total => (total - taken[wall[at]]).abs())
-    })
+      if wall[at] != last[at] and taken[wall[at] + step] == taken[wall[at]] { break }
+      at -= 1
+    }
 
-    at = beyond.find_last_where(consumes => consumes == 0) else 0
-    if beyond[at] is none { return walls }
+    if wall[at] == last[at] { return walls }
     wall[at] += step
     @settle(row, edit wall, step)
   }
@@ -266,27 +205,30 @@ fn Finder.settle(self, row: Size, edit wall: Wall, step: Int) {
 
 // Returns a patch with the stitches that take its loops in the row above, and those tied to them.
 fn Finder.raised(self, take patch: Patch) -> Patch {
-  (top, made) = (patch.height() - 1, @totals[patch.end() - 1].made)
-  (start, end) = covering(@totals[patch.end()].taken, made[patch.near[top]], made[patch.far[top]])
+  (top, row) = (patch.height() - 1, patch.end())
+  made = @totals[row - 1].made
+  (start, end) = @covering(row, @totals[row].taken, made[patch.near[top]], made[patch.far[top]])
   @settled(patch.row, patch.near + [start], patch.far + [end])
 }
 
 // Does the same with the row below.
 fn Finder.lowered(self, take patch: Patch) -> Patch {
-  taken = @totals[patch.row].taken
-  (start, end) = covering(@totals[patch.row - 1].made, taken[patch.near[0]], taken[patch.far[0]])
-  @settled(patch.row - 1, List.filled(1, start) + patch.near, List.filled(1, end) + patch.far)
+  (row, taken) = (patch.row - 1, @totals[patch.row].taken)
+  (start, end) = @covering(row, @totals[row].made, taken[patch.near[0]], taken[patch.far[0]])
+  @settled(row, List.filled(1, start) + patch.near, List.filled(1, end) + patch.far)
 }
 
 fn Finder.settled(self, row: Size, take near: Wall, take far: Wall) -> Patch {
   @settle(row, edit near, step: -1)
   @settle(row, edit far, step: 1)
-  @patch(row, near, far)
+  patch_of(@totals, row, near, far)
 }
 
-// Returns the fewest stitches that have the loops from `from` up to `to`, given their running
-// totals.
-fn covering(totals: [Size], from: Size, to: Size) -> (Size, Size) {
-  start = totals.partition_point(total => total <= from) - 1
-  (start, max(totals.partition_point(total => total < to), start))
+// Returns the fewest of the piece's stitches in a row that have the loops from `from` up to `to`,
+// given the row's running totals.
+fn Finder.covering(self, row: Size, totals: [Size], from: Size, to: Size) -> (Size, Size) {
+  first = @piece.near[row - @piece.row]
+  own = totals[first..=@piece.far[row - @piece.row]]
+  start = own.partition_point(total => total <= from) - 1
+  (first + start, first + max(own.partition_point(total => total < to), start))
 }
