@@ -1,9 +1,10 @@
 # Notes
 
 ## Open questions about the spec
-- **Does rule 14 have to cover a leaf right beside a stitch that's dropped first and made again
-  later?** That stitch has no loop in between, so its neighbor carries it. Ribs, cables and lace
-  there are worked as usual when it's left out, but a leaf is left out with it.
+- **Should lace that leans both ways be one with a leaf that it surrounds, or runs partly through?**
+  In `yo kfb ssk / k2tog k2tog yo`, each half of the zigzag also looks like a leaf. With the bobble
+  between them they don't keep their total width, so by rule 17 they stay leaves, and a repeat
+  that's cut off can get one without the other. Joining them would also join real leaves.
 
 ## Rules that must always hold
 1. No loop is lost or used twice. Each row consumes exactly the loops that the row before left, in
@@ -27,7 +28,13 @@
     order I list its stitches.
 13. The motif carries on across new loops as soon as there's room, whether or not it has leaves.
 14. Leaving out a leaf or a dropped stitch turns only its own stitches plain. The ribs, cables and
-    lace beside, above and below it are worked as usual.
+    lace beside, above and below it are worked as usual. The one exception is that a leaf right
+    beside a stitch that's dropped first is left out with it.
+15. Lace keeps each increase with its own decrease, in every repeat, whatever leaves are beside,
+    above or below it, and however many rows it has.
+16. Leaves that need no shaping are never lost or refused because there's lace beside them.
+17. Where it's unclear which stitches are lace, README.md's rule decides: leaves that keep their
+    total width are lace, the narrowest and then the earliest first.
 
 ## Other rules
 - The available stitches are the plain stitch and the pattern's list of shaping stitches. An edge's

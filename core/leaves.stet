@@ -6,38 +6,56 @@
 // Leaves are added until the stitches between them keep their width in each row. Those are lace,
 // cables and ribs.
 
+import ./lace
 import ./motif { Column, Strip }
 import ./patches { Finder, Patch, Totals, Wall, patch_of }
 
-// `runs` are the stitches between the leaves. Each is in one row, and keeps its width. `panels` are
-// the pieces that have leaves in them.
+// `runs` are the stitches between the leaves. Each is in one row, and keeps its width. `panels`
+// have leaves in them, and can't be cut from bottom to top without cutting a stitch or some lace.
 pub data Cuts { leaves: List<Patch>, runs: List<Patch>, panels: List<Patch> }
 
 // Cuts up a band, given the walls that divide it into pieces, with one at each end.
 pub fn cut(band: [Strip], walls: [Wall]) -> Cuts {
   totals = band.map(row => patches.totals_of(row))
-  pieces = List.filled_by(walls.size - 1, at => patch_of(totals, 0, walls[at], walls[at + 1]))
   whole = patch_of(totals, 0, walls[0], walls[walls.size - 1])
-  leaves = placed(totals, whole, pieces.flat_map(piece => search(totals, piece)))
+  found = pieces_between(totals, walls).flat_map(piece => search(totals, piece))
+  leaves = placed(totals, whole, lace.without_lace(totals, placed(totals, whole, found)))
   gaps = gaps_by_row(totals, whole, leaves)
+  panels = pieces_between(totals, walls.filter(wall => is_clear(totals, gaps, wall)))
   var cuts = Cuts { leaves: [], runs: runs_in(totals, gaps), panels: [] }
-  for at, inside in leaves_by_piece(pieces, leaves) {
+  for at, inside in leaves_by_piece(panels, leaves) {
     if inside.is_empty() { continue }
-    panel = Patch { ..pieces[at], column: totals[0].taken[pieces[at].near[0]] }
 
     // A block is tracked by its loops. A stitch that's dropped and then made again has none in
     // between, so the whole panel carries it. Its runs are still there for wherever that's left
     // out.
     if inside.any(leaf => has_a_row_without_loops(totals, leaf)) {
-      cuts.leaves.push(panel)
+      cuts.leaves.push(panels[at])
     } else {
       cuts.leaves.extend(inside)
     }
 
-    cuts.panels.push(panel)
+    cuts.panels.push(panels[at])
   }
 
   cuts
+}
+
+fn pieces_between(totals: [Totals], walls: [Wall]) -> List<Patch> {
+  List.filled_by(walls.size - 1, at => Patch {
+    ..patch_of(totals, 0, walls[at], walls[at + 1]),
+    column: totals[0].width(0, walls[at][0]),
+  })
+}
+
+// Says whether a wall runs through no leaf and no lace.
+fn is_clear(totals: [Totals], gaps: [List<Gap>], wall: Wall) -> Bool {
+  for row, at in wall {
+    gap = gap_at(gaps[row], at)
+    if at > gap.end or totals[row].change(gap.start, at) != 0 { return false }
+  }
+
+  true
 }
 
 fn leaves_by_piece(pieces: [Patch], leaves: [Patch]) -> List<List<Patch>> {
