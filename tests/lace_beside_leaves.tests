@@ -106,3 +106,53 @@ test "a half-drop is leaves, though one of its rows keeps its width" {
     == ["p yo k yo p k p yo k yo", "p cdd p yo k yo p cdd", "p k p cdd p k"]
   expect written(expand(starting_with(2, pattern_of(motif, 4, [4, 4])))) == ["p k p k", "p k p k"]
 }
+
+// Sets a leaf beside some rows, which lasts for all of them.
+fn beside_a_leaf(rows: [List<Stitch>]) -> List<List<Stitch>> {
+  List.filled_by(rows.size, at => {
+    leaf: List<Stitch> = if at == 0 {
+      [kyk]
+    } else if at < rows.size - 1 {
+      [k, k, k]
+    } else {
+      [cdd]
+    }
+
+    leaf + [p] + rows[at]
+  })
+}
+
+test "a zigzag is lace though there's a bobble between its rows, in either half" {
+  (foot, tip): (List<Stitch>, List<Stitch>) =
+    each(([kfb, k, k], [k2tog, k, k]), ([k, k, kfb], [k, k, k2tog]))
+  motif = beside_a_leaf([[yo, k, ssk], foot, tip, [k2tog, k, yo]])
+  expect written(expand(pattern_of(motif, 5, [5, 5]))) == ["k p yo k ssk", "k p k k k"]
+  expect written(expand(starting_with(3, pattern_of(motif, 5, [5, 5]))))
+    == ["k p k k k", "k p k2tog k yo"]
+}
+
+test "a bobble isn't paired with the decrease of a zigzag that a cable ties it to" {
+  c5 = Stitch.cable("c5", 'X', [3, 4, 2, 0, 1])
+  motif = beside_a_leaf([[yo, k, ssk, p, kfb], [k, k, k, p, k2tog], [k2tog, k, yo, p, k], [c5]])
+  expect written(expand(pattern_of(motif, 7, [7]))) == ["k p yo k ssk p k"]
+  expect written(expand(pattern_of(motif, 7, [8, 7, 7])))
+    == ["k p yo k ssk p kfb", "k p k k k p k2tog", "k p k2tog k yo p k"]
+}
+
+test "leaves that only cancel out in their first row are still leaves" {
+  motif = beside_a_leaf([[kfb, p, k2tog], [k, k, p, kfb], [k2tog, p, k, k]])
+  expect written(expand(pattern_of(motif, 6, [6]))) == ["k p k p k k"]
+  expect written(expand(pattern_of(motif, 6, [5, 6]))) == ["k p k p k2tog", "k p k p kfb"]
+}
+
+test "lace that shares a loop with an open leaf is left out with it" {
+  motif: List<List<Stitch>> = [[p, kyk, k], [p, k, k, yo, k2tog], [p, cdd, k]]
+  expect written(expand(starting_with(2, pattern_of(motif, 3, [3])))) == ["p k k"]
+}
+
+test "a stitch that's dropped first is carried by all of the zigzag beside it" {
+  motif: List<List<Stitch>> = [[drop, k, k, k], [kfb, ssk], [k2tog, kfb], [yo, k, k, k]]
+  expect written(expand(pattern_of(motif, 6, [5, 5, 5, 6])))
+    == ["drop k k k k k", "kfb ssk k k", "k2tog kfb k k", "yo k k k k k"]
+  expect written(expand(pattern_of(motif, 4, [4, 4]))) == ["k k k k", "k kfb ssk"]
+}
