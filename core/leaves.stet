@@ -18,8 +18,7 @@ pub data Cuts { leaves: List<Patch>, runs: List<Patch>, panels: List<Patch> }
 pub fn cut(band: [Strip], walls: [Wall]) -> Cuts {
   totals = band.map(row => patches.totals_of(row))
   whole = patch_of(totals, 0, walls[0], walls[walls.size - 1])
-  found = pieces_between(totals, walls).flat_map(piece => search(totals, piece))
-  leaves = placed(totals, whole, lace.without_lace(totals, placed(totals, whole, found)))
+  leaves = find(totals, whole, pieces_between(totals, walls))
   gaps = gaps_by_row(totals, whole, leaves)
   panels = pieces_between(totals, walls.filter(wall => is_clear(totals, gaps, wall)))
   var cuts = Cuts { leaves: [], runs: runs_in(totals, gaps), panels: [] }
@@ -39,6 +38,19 @@ pub fn cut(band: [Strip], walls: [Wall]) -> Cuts {
   }
 
   cuts
+}
+
+// Each piece is searched by itself, and the rule for lace is put to all of their leaves. That
+// misses lace that has a leaf in among it, so the pieces that still have leaves are searched again,
+// together.
+fn find(totals: [Totals], whole: Patch, pieces: [Patch]) -> List<Patch> {
+  apart = real_leaves(totals, whole, pieces.flat_map(piece => search_alone(totals, piece)))
+  hosts = leaves_by_piece(pieces, apart).map(inside => not inside.is_empty())
+  real_leaves(totals, whole, search(totals, whole, pieces, hosts))
+}
+
+fn real_leaves(totals: [Totals], whole: Patch, take found: List<Patch>) -> List<Patch> {
+  placed(totals, whole, lace.without_lace(totals, placed(totals, whole, found)))
 }
 
 fn pieces_between(totals: [Totals], walls: [Wall]) -> List<Patch> {
@@ -79,13 +91,21 @@ fn has_a_row_without_loops(totals: [Totals], leaf: Patch) -> Bool {
 // empty. Its column leaves out the extra loops of the leaves that are open before it.
 data Gap { start: Size, end: Size, column: Column }
 
-// Returns the gaps that some leaves leave in a row of `area`, in order.
-fn gaps_in(totals: [Totals], area: Patch, row: Size, leaves: [Patch]) -> List<Gap> {
-  var open = leaves.filter_map(leaf => {
+// Returns where each leaf starts and ends among a row's stitches, and its width.
+fn open_in(leaves: [Patch], row: Size) -> List<(Size, Size, Size)> {
+  leaves.filter_map(leaf => {
     (start, end) = try leaf.span(row)
     if leaf.height() > 1 { (start, end, leaf.width) } else { none }
   })
+}
 
+// Returns the gaps that some leaves leave in a row of `area`, in order.
+fn gaps_in(
+  totals: [Totals],
+  area: Patch,
+  row: Size,
+  take open: List<(Size, Size, Size)>,
+) -> List<Gap> {
   open.sort()
   var gaps = List<Gap>(), start = area.near[row - area.row], column = 0
   for (from, to, width) in open {
@@ -98,7 +118,7 @@ fn gaps_in(totals: [Totals], area: Patch, row: Size, leaves: [Patch]) -> List<Ga
 }
 
 fn gaps_by_row(totals: [Totals], whole: Patch, leaves: [Patch]) -> List<List<Gap>> {
-  List.filled_by(totals.size, row => gaps_in(totals, whole, row, leaves))
+  List.filled_by(totals.size, row => gaps_in(totals, whole, row, open_in(leaves, row)))
 }
 
 // Returns the last gap that starts at or before a place between a row's stitches.
@@ -153,27 +173,101 @@ fn take_in(edit ladder: Patch, other: Patch) {
   }
 }
 
-// Adds leaves to a piece, from the bottom up, until each of its gaps keeps its width.
-fn search(totals: [Totals], piece: Patch) -> List<Patch> {
-  var finder = Finder(totals, piece), row = piece.row
-  while row < piece.end() {
-    gaps = gaps_in(totals, piece, row, finder.found)
-    gap = gaps.first_where(gap => totals[row].change(gap.start, gap.end) != 0) else {
-      row += 1
+// A search for the leaves in some pieces that lie side by side. Lace may run from one piece into
+// the next, and a leaf may not.
+type Search { totals: [Totals], area: read Patch, finders: List<Finder>, hosts: [Bool] }
+
+// A pair, and the piece that it's in.
+data Pick { piece: Size, pair: Patch }
+
+fn search_alone(totals: [Totals], piece: Patch) -> List<Patch> {
+  search(totals, piece, [piece], [true])
+}
+
+// Adds leaves to an area, from the bottom up, until each of its gaps keeps its width. They're put
+// in the pieces that are `hosts`, if they can be.
+fn search(totals: [Totals], area: Patch, pieces: [Patch], hosts: [Bool]) -> List<Patch> {
+  var state = Search { totals, area, finders: pieces.map(piece => Finder(totals, piece)), hosts }
+  var row = area.row
+  while row < area.end() {
+    // A pair changes the gaps from its first row up. Each takes in a seed, so they run out.
+    var next = row + 1
+    for pick in take state.picks_for(row) {
+      foot = pick.pair.row
+      if state.finders[pick.piece].offer(take pick.pair) { next = min(next, foot) }
+    }
+
+    row = next
+  }
+
+  state.finders.flat_map(finder => finder.found.flat_map(pair => leaves_in(totals, pair)))
+}
+
+fn Search.gaps(self, row: Size) -> List<Gap> {
+  gaps_in(@totals, @area, row, @finders.flat_map(finder => open_in(finder.found, row)))
+}
+
+// Returns one or more pairs for each of a row's gaps that doesn't keep its width.
+fn Search.picks_for(self, row: Size) -> List<Pick> {
+  var picks = List<Pick>(), gaps: List<List<Gap>> = [@gaps(row)]
+  for gap in gaps[0].filter(gap => @totals[row].change(gap.start, gap.end) != 0) {
+    var leaves = List<Pick>()
+    for piece in @pieces_in(row, gap) {
+      if not @hosts[piece] { continue }
+      finder = @finders[piece]
+      for pair in take finder.leaves_from(finder.seeds(row, gap.start, gap.end)) {
+        while gaps.size < pair.height() { gaps.push(@gaps(row + gaps.size)) }
+        leaves.push(Pick { piece, pair })
+      }
+    }
+
+    // Those that tie are all taken, so that it's the rule for lace which decides between them.
+    ranks = leaves.map(leaf => rank(@totals, gaps, leaf.pair))
+    best = ranks.min() else {
+      picks.push(@pair_for(row, gap))
       continue
     }
 
-    // A leaf should account for the difference. Each pair takes in a seed, so they run out.
-    change = totals[row].change(gap.start, gap.end)
-    seeds = finder.seeds(row, gap.start, gap.end)
-    leaves = finder.leaves_from(seeds)
-    best = leaves.min_by(leaf => ((change - leaf.changes(totals)[0]).abs(), leaf.width))
-    pair = if best is some(leaf) { copy leaf } else { finder.pair_around(seeds[0]) }
-    row = pair.row
-    _ = finder.offer(pair)
+    for at, leaf in take leaves {
+      if ranks[at] == best { picks.push(leaf) }
+    }
   }
 
-  finder.found.flat_map(pair => leaves_in(totals, pair))
+  picks
+}
+
+// Ranks a leaf by how much closer it brings the gaps to keeping their width, in its first row and
+// then in the rest. Half of some lace does badly, since it leaves the other half unpaid for. `gaps`
+// start with the leaf's first row, and the least rank is the best.
+fn rank(totals: [Totals], gaps: [List<Gap>], leaf: Patch) -> (Int, Int, Size) {
+  harm = List.filled_by(leaf.height(), at => {
+    (row, gap) = (totals[leaf.row + at], gap_at(gaps[at], leaf.near[at]))
+    (before, after) = (row.change(gap.start, leaf.near[at]), row.change(leaf.far[at], gap.end))
+    before.abs() + after.abs() - row.change(gap.start, gap.end).abs()
+  })
+
+  (harm[0], harm[1..].sum(), leaf.width)
+}
+
+// Returns a pair for a gap in which no leaf can begin. It may start lower down, in which case what
+// was taken for lace there is a leaf after all.
+fn Search.pair_for(self, row: Size, gap: Gap) -> Pick {
+  for piece in @pieces_in(row, gap).sorted_by(piece => not @hosts[piece]) {
+    seeds = @finders[piece].seeds(row, gap.start, gap.end)
+    if seeds.sum(seed => seed.changes(@totals)[0]) != 0 {
+      return Pick { piece, pair: @finders[piece].pair_around(seeds[0]) }
+    }
+  }
+
+  panic("a gap that changes its width has a piece that does")
+}
+
+// Returns the indexes of the pieces that have stitches in a gap.
+fn Search.pieces_in(self, row: Size, gap: Gap) -> List<Size> {
+  at = row - @area.row
+  first = @finders.partition_point(finder => finder.piece.far[at] <= gap.start)
+  end = @finders.partition_point(finder => finder.piece.near[at] < gap.end)
+  List.filled_by(end - first, offset => first + offset)
 }
 
 // A pair that has taken in another may turn out to be back to its width partway up. Then the rows
@@ -187,7 +281,7 @@ fn leaves_in(totals: [Totals], pair: Patch) -> List<Patch> {
       if at + 1 - first == pair.height() { return [pair] }
       (near, far) = (copy pair.near[first..=at], copy pair.far[first..=at])
       part = patch_of(totals, pair.row + first, near, far)
-      leaves.append(search(totals, part))  // allow(may-not-terminate): it has fewer rows.
+      leaves.append(search_alone(totals, part))  // allow(may-not-terminate): it has fewer rows.
     }
 
     first = at + 1
