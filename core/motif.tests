@@ -83,3 +83,9 @@ test "dropped stitches that lie side by side are one block" {
 test "a stitch that's dropped and then made again is carried by the block beside it" {
   expect blocks_in(Motif([[k, drop], [k, yo]]), 0) == ["k", "k drop, k yo"]
 }
+
+test "a pair doesn't change places with a dropped stitch where that has no loops" {
+  drop2 = Stitch("drop2", 'v', 2, 0)
+  motif = Motif([[drop2, k], [k], [drop, yo], [yo, drop], [k, yo, yo]])
+  expect blocks_in(motif, 0) == ["drop2 k, k, drop yo, yo drop, k yo yo"]
+}

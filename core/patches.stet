@@ -18,10 +18,14 @@ pub fn Patch.span(self, row: Size) -> (Size, Size)? {
   (try @near.get(row - @row), @far[row - @row])
 }
 
+// Two patches also overlap if they change places, as they could where one has no stitches.
 fn Patch.overlaps(self, other: Patch) -> Bool {
+  var is_before = true, is_after = true
   for row in max(@row, other.row)..min(@end(), other.end()) {
     (own, its) = (row - @row, row - other.row)
-    if @near[own] < other.far[its] and other.near[its] < @far[own] { return true }
+    if @far[own] > other.near[its] { is_before = false }
+    if @near[own] < other.far[its] { is_after = false }
+    if not is_before and not is_after { return true }
   }
 
   false
