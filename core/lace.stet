@@ -7,67 +7,91 @@
 
 import ./patches { Patch, Totals }
 
-data Leaf { patch: read Patch, changes: List<Int> }
+// `extras` has how many more loops than it took the leaf has after each row but its last.
+data Leaf { patch: Patch, extras: List<Int> }
 
 // Some leaves, by their indexes, and how many columns there are from the first to the last.
 data Stretch { members: List<Size>, width: Size }
 
 // Returns the leaves that aren't lace. They have to be in order of their columns.
-pub fn without_lace(totals: [Totals], patches: [Patch]) -> List<Patch> {
-  var leaves = patches.map(patch => Leaf { patch, changes: patch.changes(totals) })
+pub fn without_lace(totals: [Totals], take patches: List<Patch>) -> List<Patch> {
+  var leaves = List<Leaf>()
+  for patch in take patches {
+    leaves.push(Leaf { extras: extras_of(patch.changes(totals)), patch })
+  }
 
   // Lace is mostly narrow, so a wide row isn't searched from end to end unless it has to be.
-  var limit = 1
-  while leaves.any(leaf => leaf.goes(1)) and leaves.any(leaf => leaf.goes(-1)) {
+  var limit = 8
+  loop {
+    most = most_that_cancels(leaves, totals.size)
+    if most.all(loops => loops == 0) { break }
     var stretches = List<Stretch>()
     for first in 0..leaves.size {
-      if stretch_from(leaves, first, totals.size, limit) is some(found) { stretches.push(found) }
+      if stretch_from(leaves, first, most, limit) is some(found) { stretches.push(found) }
     }
 
     if not stretches.is_empty() {
       leaves = without_narrowest(leaves, stretches)
     } else if limit < totals[0].width(0, totals[0].taken.size - 1) {
-      limit *= 2
+      limit *= 8
     } else {
       break
     }
   }
 
-  leaves.map(leaf => copy leaf.patch)
+  var kept = List<Patch>()
+  for leaf in take leaves { kept.push(take leaf.patch) }
+  kept
 }
 
-// Says whether the leaf is ever wider than at its foot, or with a `sign` of -1, narrower.
-fn Leaf.goes(self, sign: Int) -> Bool {
-  var extra = 0
-  for change in @changes {
-    extra += change
-    if extra.sign() == sign { return true }
+fn extras_of(take changes: List<Int>) -> List<Int> {
+  for at in 1..changes.size { changes[at] += changes[at - 1] }
+  changes.truncate(changes.size - 1)
+  changes
+}
+
+// Returns, for each row, how many extra loops the leaves that narrow could cancel of those that
+// widen.
+fn most_that_cancels(leaves: [Leaf], height: Size) -> List<Int> {
+  var wider = List.filled(height, 0), narrower = List.filled(height, 0)
+  for leaf in leaves {
+    for at, extra in leaf.extras {
+      row = leaf.patch.row + at
+      if extra > 0 { wider[row] += extra } else { narrower[row] -= extra }
+    }
   }
 
-  false
+  List.filled_by(height, row => min(wider[row], narrower[row]))
 }
 
 // Returns the narrowest stretch that starts with a leaf, if it's no wider than `limit`. It leaves
 // out those that are wholly above or below it.
-fn stretch_from(leaves: [Leaf], first: Size, height: Size, limit: Size) -> Stretch? {
+fn stretch_from(leaves: [Leaf], first: Size, most: [Int], limit: Size) -> Stretch? {
   column = leaves[first].patch.column
 
-  // For each row, what the leaves so far add to it, and whether one goes on into the next.
-  var changes = List.filled(height, 0), goes_on = List.filled(height, false)
+  // After each row, the extra loops of the leaves so far, and whether any of them is open.
+  var extras = List.filled(most.size, 0), is_open = List.filled(most.size, false)
   var low = leaves[first].patch.row, high = low
   for last in first..leaves.size {
     patch = leaves[last].patch
     if patch.column > column + limit { break }
-    for at, change in leaves[last].changes { changes[patch.row + at] += change }
-    goes_on[patch.row..patch.end() - 1].fill(true)
-    while low > 0 and goes_on[low - 1] { low -= 1 }
-    while goes_on[high] { high += 1 }
-    if changes[low..=high].any(change => change != 0) { continue }
+    for at, extra in leaves[last].extras {
+      extras[patch.row + at] += extra
+      is_open[patch.row + at] = true
+    }
+
+    while low > 0 and is_open[low - 1] { low -= 1 }
+    while is_open[high] { high += 1 }
+    for row in max(low, patch.row)..min(high, patch.end()) {
+      if extras[row].abs() > most[row] { return none }
+    }
+
+    if extras[low..high].any(extra => extra != 0) { continue }
 
     var stretch = Stretch { members: [], width: 0 }
     for at in first..=last {
       member = leaves[at].patch
-      if not (low <= member.row <= high) { continue }
+      if not (low <= member.row < high) { continue }
       stretch.members.push(at)
       stretch.width = max(stretch.width, member.column + member.width - column)
     }
@@ -79,8 +103,6 @@ fn stretch_from(leaves: [Leaf], first: Size, height: Size, limit: Size) -> Stret
 }
 
 fn without_narrowest(take leaves: List<Leaf>, stretches: [Stretch]) -> List<Leaf> {
-  from leaves
-
   narrowest = stretches.map(stretch => stretch.width).min()
   var is_lace = List.filled(leaves.size, false)
   for stretch in stretches {

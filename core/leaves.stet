@@ -22,7 +22,7 @@ pub fn cut(band: [Strip], walls: [Wall]) -> Cuts {
   gaps = gaps_by_row(totals, whole, leaves)
   panels = pieces_between(totals, walls.filter(wall => is_clear(totals, gaps, wall)))
   var cuts = Cuts { leaves: [], runs: runs_in(totals, gaps), panels: [] }
-  for at, inside in leaves_by_piece(panels, leaves) {
+  for at, inside in take leaves_by_piece(panels, leaves) {
     if inside.is_empty() { continue }
 
     // A block is tracked by its loops. A stitch that's dropped and then made again has none in
@@ -31,7 +31,7 @@ pub fn cut(band: [Strip], walls: [Wall]) -> Cuts {
     if inside.any(leaf => has_a_row_without_loops(totals, leaf)) {
       cuts.leaves.push(panels[at])
     } else {
-      cuts.leaves.extend(inside)
+      cuts.leaves.append(inside)
     }
 
     cuts.panels.push(panels[at])
@@ -42,16 +42,41 @@ pub fn cut(band: [Strip], walls: [Wall]) -> Cuts {
 
 // Each piece is searched by itself, and the rule for lace is put to all of their leaves. That
 // misses lace that has a leaf in among it, so the pieces that still have leaves are searched again,
-// together.
+// together. The second answer is taken if it has fewer stitches in leaves.
 fn find(totals: [Totals], whole: Patch, pieces: [Patch]) -> List<Patch> {
   apart = real_leaves(totals, whole, pieces.flat_map(piece => search_alone(totals, piece)))
+  if apart.all(leaf => increases_first(totals, leaf)) { return apart }
   hosts = leaves_by_piece(pieces, apart).map(inside => not inside.is_empty())
-  real_leaves(totals, whole, search(totals, whole, pieces, hosts))
+  together = real_leaves(totals, whole, search(totals, whole, pieces, hosts))
+  if stitches_in(together) < stitches_in(apart) { together } else { apart }
 }
 
 fn real_leaves(totals: [Totals], whole: Patch, take found: List<Patch>) -> List<Patch> {
-  placed(totals, whole, lace.without_lace(totals, placed(totals, whole, found)))
+  all = placed(totals, whole, found)
+  count = all.size
+  real = lace.without_lace(totals, all)
+  if real.size == count { real } else { placed(totals, whole, real) }
 }
+
+// Says whether a leaf's increases are all in rows below its decreases. If all leaves are like that,
+// none has half of some lace in it, since one of the halves would have to decrease first.
+fn increases_first(totals: [Totals], leaf: Patch) -> Bool {
+  var has_decreased = false
+  for at, start in leaf.near {
+    var has_increased = false
+    for stitch in start..leaf.far[at] {
+      change = totals[leaf.row + at].change(stitch, stitch + 1)
+      if change < 0 { has_decreased = true }
+      if change > 0 { has_increased = true }
+    }
+
+    if has_increased and has_decreased { return false }
+  }
+
+  true
+}
+
+fn stitches_in(leaves: [Patch]) -> Int { leaves.sum(leaf => leaf.far.sum() - leaf.near.sum()) }
 
 fn pieces_between(totals: [Totals], walls: [Wall]) -> List<Patch> {
   List.filled_by(walls.size - 1, at => Patch {
@@ -70,9 +95,9 @@ fn is_clear(totals: [Totals], gaps: [List<Gap>], wall: Wall) -> Bool {
   true
 }
 
-fn leaves_by_piece(pieces: [Patch], leaves: [Patch]) -> List<List<Patch>> {
+fn leaves_by_piece(pieces: [Patch], take leaves: List<Patch>) -> List<List<Patch>> {
   var inside = List.filled(pieces.size, List<Patch>())
-  for leaf in leaves {
+  for leaf in take leaves {
     inside[pieces.partition_point(piece => piece.far[leaf.row] <= leaf.near[0])].push(leaf)
   }
 
@@ -181,6 +206,7 @@ type Search { totals: [Totals], area: read Patch, finders: List<Finder>, hosts: 
 data Pick { piece: Size, pair: Patch }
 
 fn search_alone(totals: [Totals], piece: Patch) -> List<Patch> {
+  if piece.changes(totals).all(change => change == 0) { return [] }
   search(totals, piece, [piece], [true])
 }
 
@@ -224,7 +250,7 @@ fn Search.picks_for(self, row: Size) -> List<Pick> {
     // Those that tie are all taken, so that it's the rule for lace which decides between them.
     ranks = leaves.map(leaf => rank(@totals, gaps, leaf.pair))
     best = ranks.min() else {
-      picks.push(@pair_for(row, gap))
+      picks.append(@pairs_for(row, gap))
       continue
     }
 
@@ -249,17 +275,19 @@ fn rank(totals: [Totals], gaps: [List<Gap>], leaf: Patch) -> (Int, Int, Size) {
   (harm[0], harm[1..].sum(), leaf.width)
 }
 
-// Returns a pair for a gap in which no leaf can begin. It may start lower down, in which case what
+// Returns pairs for a gap in which no leaf can begin. They may start lower down, in which case what
 // was taken for lace there is a leaf after all.
-fn Search.pair_for(self, row: Size, gap: Gap) -> Pick {
+fn Search.pairs_for(self, row: Size, gap: Gap) -> List<Pick> {
+  var picks = List<Pick>()
   for piece in @pieces_in(row, gap).sorted_by(piece => not @hosts[piece]) {
+    if not @hosts[piece] and not picks.is_empty() { break }
     seeds = @finders[piece].seeds(row, gap.start, gap.end)
     if seeds.sum(seed => seed.changes(@totals)[0]) != 0 {
-      return Pick { piece, pair: @finders[piece].pair_around(seeds[0]) }
+      picks.push(Pick { piece, pair: @finders[piece].pair_around(seeds[0]) })
     }
   }
 
-  panic("a gap that changes its width has a piece that does")
+  picks
 }
 
 // Returns the indexes of the pieces that have stitches in a gap.
