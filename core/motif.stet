@@ -20,7 +20,8 @@ pub type Column = Size
 // A flat block is in one row, and a tall one spans several. A ladder is a loop that's made from
 // nothing and later dropped. It's a tall block that takes no column, and stands just before one, or
 // at the very end of the repeat. A panel is never worked. It's a piece of a band that can't be cut
-// from bottom to top, and has tall blocks in it. One of each kind may start in the same place.
+// from bottom to top between blocks, and has tall blocks in it. One of each kind may start in the
+// same place.
 pub type Kind = flat | tall | ladder | panel
 
 // The blocks that start in one place.
@@ -220,7 +221,9 @@ fn place_blocks(edit blocks: [List<Entry>], band: [Strip]) {
   for run in cuts.runs {
     invariant are_cut_from(blocks, written)
 
-    place_row(edit blocks[run.row][run.column..], block_in(band, run).rows[0])
+    block = block_in(band, run)
+    [strip] = block.rows else panic("a run is in one row")
+    place_row(edit blocks[run.row][run.column..], strip)
   }
 
   for leaf in cuts.leaves {
@@ -249,7 +252,6 @@ fn walls_of(band: [Strip]) -> List<Wall> {
 }
 
 fn block_in(band: [Strip], patch: Patch) -> Block {
-  claim result.rows.size == patch.near.size
   claim result.is_cut_from(band.map(row => row.written())[patch.row..])
 
   Block.of(strips_in(band, patch))
