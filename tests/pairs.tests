@@ -40,18 +40,58 @@ pub fn smallest_pieces(piece: Piece) -> List<Piece> {
   if rest.any(row => produced(row) == 0) { [piece] } else { [first] + smallest_pieces(rest) }
 }
 
-// Returns the pairs, cables and single stitches of a motif. Those in one row are in order.
-pub fn pairs_of(motif: Piece) -> List<Piece> {
-  var pairs = List<Piece>(), band = Piece()
+pub fn keeps_width(piece: Piece) -> Bool { piece.all(part => produced(part) == consumed(part)) }
+
+pub fn side_by_side(pieces: [Piece]) -> Piece {
+  List.filled_by(pieces[0].size, row => pieces.flat_map(piece => piece[row]))
+}
+
+// Says whether lace could run from some pieces into others. One of its halves has to be in each,
+// and neither of those keeps its width.
+fn could_share_lace(pieces: [Piece], others: [Piece]) -> Bool {
+  pieces.any(piece => others.any(other => {
+    if keeps_width(piece) or keeps_width(other) { return false }
+    for at, row in piece {
+      if row.any(own => other[at].any(its => own.change() * its.change() < 0)) { return true }
+    }
+
+    false
+  }))
+}
+
+// Returns the smallest pieces of a band, grouped so that no lace runs from one group to another.
+pub fn grouped_by_lace(band: Piece) -> List<List<Piece>> {
+  pieces = smallest_pieces(band)
+  var groups = List<List<Piece>>(), start = 0
+  for end in 1..=pieces.size {
+    if could_share_lace(pieces[..end], pieces[end..]) { continue }
+    groups.push(copy pieces[start..end])
+    start = end
+  }
+
+  groups
+}
+
+// Cuts a motif wherever it's back to its first width.
+fn bands_of(motif: Piece) -> List<Piece> {
+  var bands = List<Piece>(), band = Piece()
   for row in motif {
     band.push(row)
-    if produced(row) != consumed(motif[0]) { continue }
-    for piece in smallest_pieces(replace(edit band, [])) {
-      if piece.all(part => produced(part) == consumed(part)) {
-        for part in piece { pairs.append(smallest_pieces([part])) }
-      } else {
-        pairs.push(piece)
-      }
+    if produced(row) == consumed(motif[0]) { bands.push(replace(edit band, [])) }
+  }
+
+  bands
+}
+
+// Returns the pairs, cables and single stitches of a motif, unless it has lace that leans both ways
+// beside a leaf. Those in one row are in order.
+pub fn pairs_of(motif: Piece) -> List<Piece> {
+  var pairs = List<Piece>()
+  for piece in bands_of(motif).flat_map(band => smallest_pieces(band)) {
+    if keeps_width(piece) {
+      for part in piece { pairs.append(smallest_pieces([part])) }
+    } else {
+      pairs.push(piece)
     }
   }
 
@@ -106,11 +146,20 @@ fn is_in_motif(pair: Begun, motif: Piece) -> Bool {
   true
 }
 
-// Says whether these are some rows of a piece that can't be cut from bottom to top. All of such a
-// piece is worked as one if a pair in it has a row with no loops of its own.
+// Says whether these are some rows of a piece that can't be cut from bottom to top, or of pieces
+// that share lace. All of that is worked as one if a pair in it has a row with no loops of its own.
 fn is_carrier(rows: Piece, motif: Piece) -> Bool {
-  pairs_of(motif)
-    .any(piece => piece.find(rows[0]) is some(at) and piece[at..].first_items(rows.size) == rows)
+  for group in bands_of(motif).flat_map(band => grouped_by_lace(band)) {
+    for from in 0..group.size {
+      for to in from..group.size {
+        piece = side_by_side(group[from..=to])
+        at = piece.find(rows[0]) else continue
+        if not keeps_width(piece) and piece[at..].first_items(rows.size) == rows { return true }
+      }
+    }
+  }
+
+  false
 }
 
 test "each pair that's begun is worked whole, and each of its rows into the one below" (seed: u64) {

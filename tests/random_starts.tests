@@ -4,7 +4,7 @@ import fabric { Pattern, Stitch, expand }
 import random
 import /core/samples { k2tog, m1 }
 import ./helpers { message_for, row_due }
-import ./pairs { consumed, produced, smallest_pieces }
+import ./pairs { consumed, grouped_by_lace, keeps_width, produced, side_by_side }
 import ./random_patterns { accepted_part, add_random_edges, random_pattern }
 
 // Says whether the motif has its first width as a row begins, so that no leaf is open.
@@ -31,7 +31,7 @@ test "a start that's in no leaf gives just what the motif would, rewritten from 
 }
 
 // Returns one repeat of each row from the start until the motif is back to its first width, in the
-// pieces that can't be cut from bottom to top. Those that have a leaf in them are just a width.
+// parts that can't be cut from bottom to top, or that lace may run across.
 fn pieces_to_first_width(pattern: Pattern) -> List<List<Part>> {
   start = pattern.start_row - 1
   var from = start, to = start
@@ -39,16 +39,21 @@ fn pieces_to_first_width(pattern: Pattern) -> List<List<Part>> {
   while not is_between_leaves(pattern.motif, to % pattern.motif.size) { to += 1 }
   if from == to { return [] }
 
-  pieces = smallest_pieces(copy pattern.motif[from..to])
-  List.filled_by(to - start, row => pieces.map(piece => {
-    has_leaf = piece.any(part => produced(part) != consumed(part))
-    Part { stitches: piece[start - from + row], width: consumed(piece[0]), has_leaf }
+  groups = grouped_by_lace(copy pattern.motif[from..to])
+  List.filled_by(to - start, row => groups.map(pieces => {
+    (whole, at) = (side_by_side(pieces), start - from + row)
+    Part {
+      stitches: whole[at],
+      width: consumed(whole[0]),
+      has_leaf: not pieces.all(piece => keeps_width(piece)),
+      in_no_leaf: pieces.filter(piece => keeps_width(piece)).flat_map(piece => piece[at]),
+    }
   }))
 }
 
-data Part { stitches: List<Stitch>, width: Size, has_leaf: Bool }
+data Part { stitches: List<Stitch>, width: Size, has_leaf: Bool, in_no_leaf: List<Stitch> }
 
-// A piece with a leaf in it keeps its width, and may only have the stitches that are written there.
+// A part with a leaf in it keeps its width, and may only have the stitches that are written there.
 // Which of those are the leaf's own is checked in patchwork.tests.
 fn expect_without_leaves(parts: [Part], worked: [Stitch], plain: Stitch) {
   var start = 0
@@ -60,6 +65,7 @@ fn expect_without_leaves(parts: [Part], worked: [Stitch], plain: Stitch) {
 
     if part.has_leaf {
       expect worked[start..end].all(stitch => stitch == plain or part.stitches.has(stitch))
+      expect worked[start..end].filter(stitch => part.in_no_leaf.has(stitch)) == part.in_no_leaf
       expect (consumed(worked[start..end]), produced(worked[start..end]))
         == (part.width, part.width)
       start = end
