@@ -89,3 +89,16 @@ test "a pair doesn't change places with a dropped stitch where that has no loops
   motif = Motif([[drop2, k], [k], [drop, yo], [yo, drop], [k, yo, yo]])
   expect blocks_in(motif, 0) == ["drop2 k, k, drop yo, yo drop, k yo yo"]
 }
+
+test "a pair that takes in another doesn't keep lace that can be cut from its side" {
+  (drop2, drop3, wide) =
+    (Stitch("drop2", 'v', 2, 0), Stitch("drop3", 'v', 3, 0), Stitch("wide", 'W', 2, 3))
+  motif = Motif([
+    [k, k, yo, k, drop2, k, yo, yo],
+    [yo, k2tog, k, drop3, k, yo, yo, yo, yo, yo],
+    [wide, k, sk2p, wide, k],
+    [k, k, k, k, kfb, drop3, drop],
+  ])
+
+  expect blocks_in(motif, 1)[0] == "yo k2tog"
+}

@@ -83,8 +83,35 @@ pub fn Finder.new(totals: [Totals], piece: Patch) -> Finder { Finder { totals, p
 // Keeps a pair in place of those that are inside it. Returns false if it cuts into one.
 pub fn Finder.offer(edit self, take pair: Patch) -> Bool {
   if not @has_room_for(pair) { return false }
+  count = @found.size
   @found.retain(earlier => not pair.contains(earlier))
-  @found.push(pair)
+  if @found.size == count { @found.push(pair) } else { @found.append(@narrowest_parts(pair)) }
+  true
+}
+
+// A pair that has taken in another may have a wall inside it that the other hid. This cuts it at
+// each one that leaves both sides balanced, and with loops in every row.
+fn Finder.narrowest_parts(self, pair: Patch) -> List<Patch> {
+  drift = @drift(pair.row, pair.near)
+  var parts = List<Patch>(), near = copy pair.near, far = copy pair.near
+  while far[0] < pair.far[0] {
+    far[if @drift(pair.row, far) < drift { far.size - 1 } else { 0 }] += 1
+    @settle(pair.row, edit far, step: 1)
+    if @drift(pair.row, far) == drift
+        and @has_loops(pair.row, near, far)
+        and @has_loops(pair.row, far, pair.far) {
+      parts.push(patch_of(@totals, pair.row, replace(edit near, far), far))
+    }
+  }
+
+  parts + [patch_of(@totals, pair.row, near, pair.far)]
+}
+
+fn Finder.has_loops(self, row: Size, near: Wall, far: Wall) -> Bool {
+  for at, start in near {
+    if @totals[row + at].width(start, far[at]) == 0 { return false }
+  }
+
   true
 }
 
