@@ -148,6 +148,28 @@ fn charts_dropped_stitches() -> Bool {
   chart(knitted).rows.all(row => row.size == 1050)
 }
 
+// Says whether a million loops of zigzags beside leaves have every yarn over, with no shaping. The
+// motif is written out `copies` times, and the last zigzag is cut off.
+fn keeps_lace_beside_leaves(copies: Size) -> Bool {
+  motif: List<List<Stitch>> = [
+    [p, yo, k, yo, p, yo, k, k2tog],
+    [p, k, k, k, p, k2tog, k, yo],
+    [p, cdd, p, k, k, k],
+  ]
+
+  knitted = expand(Pattern {
+    motif: motif.map(row => row.repeat(copies)),
+    plain: k,
+    shaping: [k2tog, m1],
+    cast_on: 29_998,
+    rows: widths([39_998, 39_998, 29_998]).repeat(9),
+  })
+
+  knitted.rows.map(row => row.steps.count(step => step.takes.is_empty()))
+      == [14_999, 4999, 0].repeat(9)
+    and knitted.rows.all(row => shaping_in(row) == 0)
+}
+
 fn shaping_in(row: fabric.Row) -> Size {
   row.steps.count(step => step.action is :work(_, :shaping))
 }
@@ -175,6 +197,11 @@ fn main() -> u8 {
 
   if not charts_leaves() or not charts_dropped_stitches() {
     Log.line("a large fabric of leaves or dropped stitches got a chart of the wrong size")
+    return 1
+  }
+
+  if not keeps_lace_beside_leaves(1) or not keeps_lace_beside_leaves(5000) {
+    Log.line("a large fabric of lace beside leaves lost some of either, or got shaping")
     return 1
   }
 
