@@ -2,9 +2,9 @@
 
 ## Open questions about the spec
 - **Should lace that leans both ways be one with a leaf that it surrounds, or runs partly through?**
-  In `yo kfb ssk / k2tog k2tog yo`, each half of the zigzag also looks like a leaf. With the bobble
-  between them they don't keep their total width, so by rule 17 they stay leaves, and a repeat
-  that's cut off can get one without the other. Joining them would also join real leaves.
+  In `yo k kyk ssk / k2tog cdd k yo`, each half of the zigzag also looks like a leaf. With the
+  bobble between them they don't keep their total width, so by rule 17 they stay leaves, and a
+  repeat that's cut off can get one without the other. Joining them would also join real leaves.
 
 ## Rules that must always hold
 1. No loop is lost or used twice. Each row consumes exactly the loops that the row before left, in
@@ -72,13 +72,15 @@
 - The motif moves up one row with each row of the fabric, so held loops miss those rows.
 - A leaf's own stitches are those on the loops that it takes, from its first increase or decrease to
   its last. That takes in any cable or lace that shares a loop with them in those rows.
+- Lace whose halves would keep their total width but for a leaf between its rows, or one that a
+  cable ties to it, is still lace. Leaves that only cancel out in some rows are still leaves.
 - A dropped stitch is a leaf that takes no loops. It's made just before the loop that follows it in
   the motif, or just after the last one if it ends the repeat, so its first row has to work that
   loop. Shaping spares that loop as it does a leaf's. Dropped stitches that are side by side are
   one.
 - A stitch that's dropped first and made again in a later row is paid for by the nearest increase.
-  It's only worked together with the stitches beside it, in all the rows until the motif is back to
-  its first width. So it's left out if they're cut short, and so is a leaf among them.
+  It's only worked together with the stitches or lace beside it, in all the rows until the motif is
+  back to its first width. So it's left out if they're cut short, and so is a leaf among them.
 - If the widths needed a pair that has to be dropped, the refusal names the row that needed it.
 - A fabric that ends before the motif is back to its first width isn't shaped there just to keep the
   leaves that close in time. Nor is a row shaped just to keep a dropped stitch or a leaf in a part

@@ -156,3 +156,8 @@ test "a stitch that's dropped first is carried by all of the zigzag beside it" {
     == ["drop k k k k k", "kfb ssk k k", "k2tog kfb k k", "yo k k k k k"]
   expect written(expand(pattern_of(motif, 4, [4, 4]))) == ["k k k k", "k kfb ssk"]
 }
+
+test "a bobble is lace with the nearer half of a zigzag, if that's the narrower stretch" {
+  motif: List<List<Stitch>> = [[yo, k, k, ssk, kfb], [k2tog, k, k, yo, k2tog]]
+  expect written(expand(pattern_of(motif, 5, [5]))) == ["k k ssk kfb"]
+}
