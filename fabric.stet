@@ -81,6 +81,8 @@ pub fn expand(pattern: Pattern) -> Fabric fails Refusal {
   var fabric = network.cast_on(pattern.cast_on)
   for at, plan in pattern.rows {
     invariant fabric.actions() == rows[..at]
+
+    // So the next row takes just the loops that are on the needle.
     invariant fabric.live_loops().size == rules.loops_after(pattern, rows[..at])
 
     network.add_row(edit fabric, rows[at], plan.width)
