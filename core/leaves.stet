@@ -45,7 +45,11 @@ pub fn cut(band: [Strip], walls: [Wall]) -> Cuts {
 // together. The second answer is taken if it has fewer stitches in leaves.
 fn find(totals: [Totals], whole: Patch, pieces: [Patch]) -> List<Patch> {
   apart = real_leaves(totals, whole, pieces.flat_map(piece => search_alone(totals, piece)))
-  if apart.all(leaf => increases_first(totals, leaf)) { return apart }
+  if apart.all(leaf => increases_first(totals, leaf))
+      or pieces.count(piece => not keeps_width(totals, piece)) < 2 {
+    return apart
+  }
+
   hosts = leaves_by_piece(pieces, apart).map(inside => not inside.is_empty())
   together = real_leaves(totals, whole, search(totals, whole, pieces, hosts))
   if stitches_in(together) < stitches_in(apart) { together } else { apart }
@@ -74,6 +78,10 @@ fn increases_first(totals: [Totals], leaf: Patch) -> Bool {
   }
 
   true
+}
+
+fn keeps_width(totals: [Totals], piece: Patch) -> Bool {
+  piece.changes(totals).all(change => change == 0)
 }
 
 fn stitches_in(leaves: [Patch]) -> Int { leaves.sum(leaf => leaf.far.sum() - leaf.near.sum()) }
@@ -206,7 +214,7 @@ type Search { totals: [Totals], area: read Patch, finders: List<Finder>, hosts: 
 data Pick { piece: Size, pair: Patch }
 
 fn search_alone(totals: [Totals], piece: Patch) -> List<Patch> {
-  if piece.changes(totals).all(change => change == 0) { return [] }
+  if keeps_width(totals, piece) { return [] }
   search(totals, piece, [piece], [true])
 }
 

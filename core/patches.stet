@@ -157,34 +157,36 @@ pub fn Finder.pair_around(self, take foot: Patch) -> Patch {
 // Returns the narrowest balanced patch that's around `core` and starts in its row, and of those the
 // shortest.
 fn Finder.narrowest(self, take core: Patch, opens_leaf: Bool) -> Patch? {
-  var best = @widened(core, opens_leaf)
-  while core.end() < @piece.end() {
+  var best: Patch? = none, limit = Int.max_value()
+  while core.width < limit {
+    if @widened(core, opens_leaf, limit) is some(patch) {
+      limit = patch.width
+      best = patch
+    }
+
+    if core.end() == @piece.end() { break }
     core = @raised(core)
-    if not is_narrower(core.width, best) { break }
-    if @widened(core, opens_leaf) is some(patch) and is_narrower(patch.width, best) { best = patch }
   }
 
   best
 }
 
-fn is_narrower(width: Size, best: Patch?) -> Bool {
-  if best is some(other) { width < other.width } else { true }
-}
-
-// Moves a patch's walls out as little as will balance it, without cutting into another patch. If it
-// `opens_leaf`, its first row has to change its width.
-fn Finder.widened(self, core: Patch, opens_leaf: Bool) -> Patch? {
+// Moves a patch's walls out as little as will balance it, without cutting into another patch. It
+// has to end up narrower than `limit`. If it `opens_leaf`, its first row has to change its width.
+fn Finder.widened(self, core: Patch, opens_leaf: Bool, take limit: Int) -> Patch? {
   var best: Patch? = none
-  foot = @totals[core.row]
-  fars = @walls_from(core.row, core.far, step: 1)
-  for near in @walls_from(core.row, core.near, step: -1) {
+  (foot, reach) = (@totals[core.row], limit - core.width)
+  fars = @walls_from(core.row, core.far, step: 1, reach)
+  drifts = fars.map(far => @drift(core.row, far))
+  for near in @walls_from(core.row, core.near, step: -1, reach) {
     drift = @drift(core.row, near)
-    for far in fars {
-      if not is_narrower(foot.width(near[0], far[0]), best) { break }
-      if @drift(core.row, far) != drift { continue }
-      if opens_leaf and foot.change(near[0], far[0]) == 0 { continue }
+    for at, far in fars {
+      if foot.width(near[0], far[0]) >= limit { break }
+      if drifts[at] != drift or (opens_leaf and foot.change(near[0], far[0]) == 0) { continue }
       patch = patch_of(@totals, core.row, near, far)
-      if @has_room_for(patch) { best = patch }
+      if not @has_room_for(patch) { continue }
+      limit = patch.width
+      best = patch
     }
   }
 
@@ -197,11 +199,13 @@ fn Finder.drift(self, row: Size, wall: Wall) -> Int {
   @totals[row + top].made[wall[top]] - @totals[row].taken[wall[0]]
 }
 
-// Returns a wall, and all those of the piece that are beyond it in one direction, nearest first.
-fn Finder.walls_from(self, row: Size, take wall: Wall, step: Int) -> List<Wall> {
+// Returns a wall, and those of the piece that are beyond it in one direction, nearest first.
+// They're all less than `reach` loops from it.
+fn Finder.walls_from(self, row: Size, take wall: Wall, step: Int, reach: Int) -> List<Wall> {
+  start = wall[0]
   last = if step < 0 { @piece.near[row - @piece.row..] } else { @piece.far[row - @piece.row..] }
   var walls = List<Wall>()
-  loop {
+  while @totals[row].width(min(start, wall[0]), max(start, wall[0])) < reach {
     walls.push(wall)
 
     // A stitch that takes no loop can be passed without moving the wall in the rows below.
@@ -212,10 +216,12 @@ fn Finder.walls_from(self, row: Size, take wall: Wall, step: Int) -> List<Wall> 
       at -= 1
     }
 
-    if wall[at] == last[at] { return walls }
+    if wall[at] == last[at] { break }
     wall[at] += step
     @settle(row, edit wall, step)
   }
+
+  walls
 }
 
 // Moves a line in one direction until no loop crosses it.
