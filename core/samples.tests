@@ -13,3 +13,5 @@ pub const cdd = Stitch("cdd", 'A', consumes: 3, produces: 1)
 pub const m1 = Stitch("m1", 'M', consumes: 0, produces: 1)
 pub const kfb = Stitch("kfb", 'V', consumes: 1, produces: 2)
 pub const drop = Stitch("drop", 'v', consumes: 1, produces: 0)
+pub const kyk = Stitch("kyk", 'W', consumes: 1, produces: 3)
+pub const c2 = Stitch.cable("c2", 'x', [1, 0])

@@ -60,3 +60,20 @@ test "a later leaf that's cut short is reported with the fabric's rows" {
     == "row 2: the stitches can't turn 2 loops into 4 without a pair that's cut short at row 3"
   expect written(expand(Pattern { ..pattern, shaping: [m1] })) == ["p k", "p m1 k m1", "p k k p"]
 }
+
+test "lace, a leaf, edges, centering and a start row work together" {
+  motif: List<List<Stitch>> = [
+    [p, yo, k, yo, p, yo, k, ssk],
+    [p, k, k, k, p, k2tog, k, yo],
+    [p, cdd, p, k, k, k],
+  ]
+
+  pattern = Pattern { ..selvedged(motif, 11, [11, 11, 15, 15, 11]), alignment: :center }
+  expect written(expand(starting_with(2, pattern))) == [
+    "k k p k p k2tog k yo p k k",
+    "k k p k p k k k p k k",
+    "k k p yo k yo p yo k ssk p yo k yo k",
+    "k k p k k k p k2tog k yo p k k k k",
+    "k k p cdd p k k k p cdd k",
+  ]
+}
