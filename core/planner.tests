@@ -60,12 +60,7 @@ fn random_band(edit rng: Rng) -> Pattern {
 }
 
 fn can_knit(pattern: Pattern, slots: [Slot], left_out: Set<Opening>) -> Bool {
-  var rows = List<List<Action>>()
-  _ = Planner(pattern).try_band(pattern, edit rows, slots, :balance, left_out) catch _ {
-    return false
-  }
-
-  true
+  Planner(pattern).attempt(Base { pattern, rows: [], slots }, :balance, left_out) is :planned(_)
 }
 
 test "leaves that need no shaping are found just if some choice of them can be knitted" (

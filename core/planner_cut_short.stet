@@ -2,53 +2,36 @@
 
 part of planner
 
-// The blocks that one pass over a band gave up because a row holds or finishes their loops or
-// gives them to an edge, or the fabric ends in that row. It's counted from 1, as in a refusal.
-data CutShort { row: Size, blocks: Set<Opening> }
+// The leaves that one pass over a band gave up because a row holds or finishes their loops or gives
+// them to an edge, or the fabric ends in that row. It's counted from 1, as in a refusal.
+data CutShort { row: Size, leaves: Set<Opening> }
 
-// Takes a band's rows from `start` to the one that was refused, and its passes' cuts in order.
-// Returns the earliest row of a cut whose blocks would have let those rows reach their widths.
+// Takes the row that a pass refused, and what the passes before it cut short, in order. Returns the
+// earliest row that cut short leaves with which the band would have got past that refusal.
 fn Planner.row_to_blame(
   self,
-  pattern: Pattern,
-  start: Size,
+  base: Base,
   refused: Size,
-  slots: [Slot],
-  approach: Approach,
-  take barred: Set<Opening>,
-  cuts: [CutShort],
+  take approach: Approach,
+  cut_short: [CutShort],
 ) -> Size? {
-  // The cuts are undone one by one. Blocks that were barred for another reason stay out.
+  // The leaves are let back in, a pass at a time. Those barred for another reason stay out.
   var earliest: Size? = none
-  for cut in reverse cuts {
-    barred = barred.difference(cut.blocks)
+  for cut in reverse cut_short {
+    approach.barred = approach.barred.difference(cut.leaves)
     if earliest is some(row) and row <= cut.row { continue }
-    if @reaches_widths(pattern, start, refused, slots, approach, barred) { earliest = cut.row }
+    if @reaches_widths(base, refused, approach) { earliest = cut.row }
   }
 
   earliest
 }
 
-// Says whether some rows could be worked if a block were allowed to be cut short.
-fn Planner.reaches_widths(
-  self,
-  pattern: Pattern,
-  first: Size,
-  last: Size,
-  below: [Slot],
-  approach: Approach,
-  barred: Set<Opening>,
-) -> Bool {
-  var slots = needle.with_origins(@motif, first, below)
-  for row in first..=last {
-    plan = pattern.rows[row]
-    if row > first { needle.extend_motif(@motif, edit slots) }
-    fates = set_aside(row, plan, edit slots) catch _ { return false }
-    edges = place_edges(pattern, row, fates) catch _ { return false }
-    planned = @plan_row(row, plan.width, edges, fates, slots, approach, barred) catch _ {
-      return false
-    }
-
+// Says whether a band's rows up to `last` could be worked if a leaf were allowed to be cut short.
+fn Planner.reaches_widths(self, base: Base, last: Size, approach: Approach) -> Bool {
+  var slots = needle.with_origins(@motif, base.start(), base.slots)
+  for row in base.start()..=last {
+    setup = @set_up_row(base, row, edit slots) catch _ { return false }
+    planned = @plan_row(setup, slots, approach) catch _ { return false }
     slots = take planned.slots
   }
 

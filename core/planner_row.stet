@@ -32,38 +32,33 @@ type PlannedRow {
       and needle.are_begun_before(@slots, @row + 1)
   }
 
-fn Planner.plan_row(
-  self,
-  row: Size,
-  width: Size,
-  edges: Edges,
-  fates: [Fate],
-  slots: [Slot],
-  approach: Approach,
-  barred: Set<Opening>,
-) -> PlannedRow {
-  proved require can_pass_over(row, fates, slots) and edges.fit(fates)
+fn Planner.plan_row(self, setup: RowSetup, slots: [Slot], approach: Approach) -> PlannedRow {
+  proved require can_pass_over(setup.row, setup.fates, slots) and setup.edges.fit(setup.fates)
   claim if succeeds {
     identical(result.planner, self)
-      and result.row == row
+      and result.row == setup.row
       and result.taken == slots
-      and result.produced() == width
-      and rules.fates_in(result.actions) == fates
+      and result.produced() == setup.width
+      and rules.fates_in(result.actions) == setup.fates
   }
 
-  claim if succeeds and edges.are_given(@pattern, row, fates) {
-    rules.has_given_edges(@pattern, row, result.actions)
+  claim if succeeds and setup.edges.are_given(@pattern, setup.row, setup.fates) {
+    rules.has_given_edges(@pattern, setup.row, result.actions)
   }
 
   claim never fails Refusal.no_room_for_edges(_)
   claim never fails Refusal.no_such_motif_row(_)
-  claim if fails Refusal.unreachable(refused) { refused.row == row + 1 and refused.width == width }
+  claim if fails Refusal.unreachable(refused) {
+    refused.row == setup.row + 1 and refused.width == setup.width
+  }
+
+  RowSetup { row, width, fates, edges } = setup
 
   // The loops between the edges are shaped as if they were the whole row.
   Edges { right, left } = edges
   (from, to) = (right.end(), left.start)
   figures = needle.figures_on(@motif, slots[from..to], fates[from..to])
-  sites = @sites_to_work(row, figures, fates[from..to], slots[from..to], barred)
+  sites = @sites_to_work(row, figures, fates[from..to], slots[from..to], approach.barred)
   choices = @choose(sites, figures, width - edges.produces(), approach) else {
     available = sites.size + edges.consumes()
     fail Refusal.unreachable(Unreachable { row: row + 1, available, width })
@@ -242,8 +237,8 @@ fn Planner.choose(
 
   if width < 0 { return none }
   (leeway, is_draft) = (@motif.width, approach.is_draft)
-  counted = if approach.priority is :all_blocks { figures[..0] } else { figures }
-  if approach.priority is not :balance
+  counted: [Figure] = if approach.priority.counts_ended_figures { figures } else { [] }
+  if approach.priority.keeps_open_leaves
       and spacing.space_out(
         sites,
         counted,

@@ -24,6 +24,34 @@ spec fn has_whole_pairs(pattern: Pattern, rows: [[Action]], slots: [Slot]) -> Bo
     and every slot in slots { slot.inside is none }
 }
 
+spec fn Planner.can_build_on(self, base: Base) -> Bool {
+  base.pattern == @pattern
+    and is_on_track(@pattern, base.rows, base.slots)
+    and has_whole_pairs(@pattern, base.rows, base.slots)
+}
+
+spec fn PlannedBand.follows(self, base: Base) -> Bool {
+  is_on_track(base.pattern, base.rows + @rows, @slots)
+    and has_whole_pairs(base.pattern, base.rows + @rows, @slots)
+}
+
+spec fn Outcome.follows(self, base: Base) -> Bool {
+  match self {
+    :planned(band) => band.follows(base)
+    :refused(refusal) => is_fair(refusal, base.pattern)
+  }
+}
+
+// Says whether a band may be refused in this way.
+spec fn is_fair(refusal: Refusal, pattern: Pattern) -> Bool {
+  match refusal {
+    :no_such_motif_row(_) => false
+    :unreachable(refused) => refused.is_about(pattern)
+    :no_room_for_edges(row) => rules.has_an_edge(pattern, row - 1)
+    else => true
+  }
+}
+
 spec fn PlannedRow.produced(self) -> Int { @actions.sum(action => action.produces()) }
 
 // Returns the actions that have been added since `before`.
