@@ -436,7 +436,7 @@ pub fn after_shaping(stitch: Stitch, way: Way, slots: [Slot], sites: [Site]) -> 
   kept.truncate(stitch.produces)
   made = kept.sorted().map(at => slots[at])
   spares = List.filled(stitch.produces - made.size, Slot { column: none })
-  if way == 0 { made + spares } else { spares + made }
+  if way is :adds_before { spares + made } else { made + spares }
 }
 
 // Returns the slots for the loops that an edge makes, given all of those on the needle. From the

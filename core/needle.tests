@@ -41,7 +41,8 @@ fn shaped_into(loops: Str, produces: Size) -> Text {
   slots = slots_of(loops)
   sites =
     slots.map(slot => Site { room: 1, is_needed: slot.column is some(column) and column >= 5 })
-  columns_of(after_shaping(Stitch("shape", '*', slots.size, produces), 0, slots, sites))
+  way: Way = if produces > slots.size { :adds_after } else { :passes_over(0) }
+  columns_of(after_shaping(Stitch("shape", '*', slots.size, produces), way, slots, sites))
 }
 
 // Shaping keeps a figure's columns first, then the motif's others, and keeps them in order.

@@ -50,22 +50,31 @@ pub data Counts { consumes: Size, produces: Size }
 // `single` works one loop into one. `shaping` holds a position in the list of shaping stitches.
 pub type Choice = single | block(Kind) | ladder(Ladder) | shaping(Size, Way)
 
-// Which of a shaping stitch's loops keep their places in the motif. A decrease that can't keep all
-// that are needed passes over this many of them first. An increase puts its new loops after those
-// that it took if this is 0, and otherwise before them.
-pub type Way = Size
+// Which of a shaping stitch's loops keep their places in the motif. An increase keeps all that it
+// takes, and puts its new loops after or before them. A decrease that can't keep all the loops that
+// figures need passes over this many of those first.
+pub type Way = adds_after | adds_before | passes_over(Size)
 
-fn count_ways(stitch: Stitch, sites: [Site]) -> Size {
-  if stitch.change() > 0 { return 1 + Int(sites[stitch.consumes - 1].is_tied_to_next) }
+// Visits the ways that are worth trying for a stitch on the first of these sites.
+fn for_each_way(stitch: Stitch, sites: [Site], visit: fn(Way)) {
+  if stitch.change() > 0 {
+    visit(:adds_after)
+    if sites[stitch.consumes - 1].is_tied_to_next { visit(:adds_before) }
+    return
+  }
+
   needed = sites[..stitch.consumes].count(site => site.is_needed)
-  if needed > stitch.produces { needed } else { 1 }
+  for skipped in 0..(if needed > stitch.produces { needed } else { 1 }) {
+    visit(:passes_over(skipped))
+  }
 }
 
 // Says whether a stitch on the first of these sites gives up a loop that a figure needs.
 pub fn loses_needed(stitch: Stitch, way: Way, sites: [Site], at: Size) -> Bool {
+  :passes_over(skipped) = way else return false
   if not sites[at].is_needed { return false }
   needed = sites[..stitch.consumes].count(site => site.is_needed)
-  rank = sites[..at].count(site => site.is_needed) - way
+  rank = sites[..at].count(site => site.is_needed) - skipped
   (if rank < 0 { rank + needed } else { rank }) >= stitch.produces
 }
 
@@ -708,16 +717,16 @@ fn Search.moves_at(self, at: Size, state: Size) -> List<Move> {
       counts = Counts { consumes: stitch.consumes, produces: stitch.produces }
       cost = @shaping_cost(index, at + stitch.consumes)
       if @harm is :spares and cost.damage > 0 { continue }
-      for way in 0..count_ways(stitch.value, @sites[at..]) {
+      for_each_way(stitch.value, @sites[at..], way => {
         moves.push(Move { first: :shaping(index, way), counts, cost })
-      }
+      })
 
       continue
     }
 
     for host in 0..hosts {
       var move = moves[host]
-      move.then = :shaping(index, 0)
+      move.then = :shaping(index, :adds_after)
       move.counts.produces += stitch.produces
       move.cost = move.cost.plus(@shaping_cost(index, at + move.counts.consumes))
       if @harm is not :spares or move.cost.damage == 0 { moves.push(move) }
@@ -807,14 +816,14 @@ fn Search.count_ended(self, edit tally: Tally, at: Size, move: Move) {
     :single => if taken[0].is_in_open_block { tally.remove_loop(@groups, start) }
     :shaping(index, way) => {
       stitch = @stitches[index]
-      if stitch.change() > 0 and way > 0 { tally.add_loop(@groups, start) }
+      if way is :adds_before { tally.add_loop(@groups, start) }
       for offset, site in taken {
         if site.is_in_open_block or loses_needed(stitch.value, way, taken, offset) {
           tally.remove_loop(@groups, site.position)
         }
       }
 
-      if stitch.change() > 0 and way == 0 { tally.add_loop(@groups, end) }
+      if way is :adds_after { tally.add_loop(@groups, end) }
     }
   }
 
