@@ -4,6 +4,7 @@
 import ./edges { Edge }
 import ./figures { Figure }
 import ./motif { Block, Column, Kind, Motif, Strip }
+import ./network { Side }
 import ./pairs { Pair }
 import ./pattern { Alignment }
 import ./set_aside { Fate }
@@ -228,8 +229,9 @@ pub spec fn is_ladder(motif: Motif, row: Size, ladder: Ladder) -> Bool {
 
 pub spec fn have_true_ladders(sites: [Site], motif: Motif, row: Size) -> Bool {
   every site in sites {
-    (if site.ladder_before is some(ladder) { is_ladder(motif, row, ladder) })
-      and if site.ladder_after is some(ladder) { is_ladder(motif, row, ladder) }
+    every side: Side {
+      if site.ladder(side) is some(ladder) { is_ladder(motif, row, ladder) }
+    }
   }
 }
 
@@ -384,11 +386,11 @@ fn mark_ladders(motif: Motif, row: Size, slots: [Slot], barred: Set<Opening>, ed
     (first, end) = slot.columns(motif) else continue
     if first == end { continue }
     if slot.inside is none or slots.get(at - 1)?.inside != slot.inside {
-      sites[at].ladder_before = free_ladder(motif, row, origin, first, barred)
+      sites[at].ladders[Int(Side.right)] = free_ladder(motif, row, origin, first, barred)
     }
 
     if end == motif.width and (slot.inside is none or slots.get(at + 1)?.inside != slot.inside) {
-      sites[at].ladder_after = free_ladder(motif, row, origin, end, barred)
+      sites[at].ladders[Int(Side.left)] = free_ladder(motif, row, origin, end, barred)
     }
   }
 }
@@ -413,8 +415,7 @@ fn mark_block(edit sites: [Site], kind: Kind, strip: Strip) {
   claim every at, site in sites {
     before = (old sites)[at]
     site.room == before.room
-      and site.ladder_before == before.ladder_before
-      and site.ladder_after == before.ladder_after
+      and site.ladders == before.ladders
       and ((at == 0 and kind is :flat) or site.flat == before.flat)
       and ((at == 0 and kind is not :flat) or site.tall == before.tall)
   }

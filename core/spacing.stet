@@ -15,6 +15,7 @@
 
 import ./figures { Figure, Group, Reach, Tally, groups_of, reaches_at }
 import ./motif { Column, Kind }
+import ./network { Side }
 import ./stitch { Stitch }
 
 // What the search needs to know about one of the loops that the row works.
@@ -26,9 +27,8 @@ pub data Site {
   // The lace or cable that starts here in this row, and the row of a tall block that does.
   flat: Counts? = none,
   tall: Counts? = none,
-  // The ladders that may begin on each side of this loop.
-  ladder_before: Ladder? = none,
-  ladder_after: Ladder? = none,
+  // The ladder that may begin on each side of this loop, in the order of `Side.all`.
+  ladders: [Ladder?; 2] = [none, none],
   is_in_block: Bool = false,
   // Whether that block was begun in an earlier row.
   is_in_open_block: Bool = false,
@@ -41,6 +41,8 @@ pub data Site {
 pub fn Site.block(self, kind: Kind) -> Counts? {
   if kind is :flat { @flat } else { @tall }
 }
+
+pub fn Site.ladder(self, side: Side) -> Ladder? { @ladders[Int(side)] }
 
 // The first row of a dropped stitch, which consumes nothing.
 pub data Ladder { origin: Size, column: Column, produces: Size }
@@ -85,7 +87,7 @@ pub spec fn Choice.fits(self, sites: [Site], stitches: [Frozen<Stitch>], at: Int
     :block(kind) =>
       kind is :flat | :tall and 0 <= at < sites.size and sites[at].block(kind) is not none
     :ladder(ladder) => any site in sites {
-      site.ladder_before == ladder or site.ladder_after == ladder
+      any side: Side { site.ladder(side) == ladder }
     }
     :shaping(index, _) => index < stitches.size
       and (stitches[index].consumes == 0
@@ -136,13 +138,12 @@ pub proof fn start_fits(choices: [Choice], count: Int, sites: [Site], stitches: 
 }
 
 // An increase that consumes no loop needs a stitch to stand beside, so it's the `then` of a move.
-// That also stops a row from growing without limit out of nothing. A move may also begin the ladder
-// that's before its loops, and the one that's after them.
+// That also stops a row from growing without limit out of nothing.
 data Move {
   first: Choice,
   then: Choice? = none,
-  has_ladder_before: Bool = false,
-  has_ladder_after: Bool = false,
+  // Whether it also begins the ladder on each side of its loops, in the order of `Side.all`.
+  begins_ladder: [Bool; 2] = [false, false],
   counts: Counts,
   cost: Cost,
   next_state: Size = 0,
@@ -230,12 +231,8 @@ fn Search.new(
       unshaped[at + block.consumes] += change
     }
 
-    if site.ladder_before is some(ladder) {
-      block_changes.push(ladder.produces)
-      unshaped[at + 1] += ladder.produces
-    }
-
-    if site.ladder_after is some(ladder) {
+    for side in Side.all {
+      ladder = site.ladder(side) else continue
       block_changes.push(ladder.produces)
       unshaped[at + 1] += ladder.produces
     }
@@ -244,7 +241,7 @@ fn Search.new(
     unshaped[at + 1] += unshaped[at] + 1
   }
 
-  has_ladders = sites.any(site => (site.ladder_before else site.ladder_after) is not none)
+  has_ladders = sites.any(site => site.ladders.any(ladder => ladder is not none))
   groups = groups_of(figures)
   reaches = reaches_at(groups, sites.map(site => site.position))
   Search {
@@ -553,15 +550,9 @@ fn Search.add_choices(self, edit choices: List<Choice>, at: Size, move: Move) {
       produced: before.produced + move.counts.produces,
     }
 
-  if move.has_ladder_before and @sites[at].ladder_before is some(ladder) {
-    choices.push(:ladder(ladder))
-  }
-
+  if @ladder_begun(at, move, :right) is some(ladder) { choices.push(:ladder(ladder)) }
   choices.push(move.first)
-  if move.has_ladder_after and @sites[at + move.counts.consumes - 1].ladder_after is some(ladder) {
-    choices.push(:ladder(ladder))
-  }
-
+  if @ladder_begun(at, move, :left) is some(ladder) { choices.push(:ladder(ladder)) }
   if move.then is some(choice) { choices.push(choice) }
 }
 
@@ -669,23 +660,22 @@ spec fn Search.allows(self, move: Move, at: Int) -> Bool {
   first =
     Progress { consumed: at, produced: 0 }.after(move.first, @sites, @stitches) else return false
   end = if move.then is some(choice) { first.after(choice, @sites, @stitches) } else { first }
-  stop = at + move.counts.consumes
   end is some(done)
-    and done.consumed == stop
-    and begun(move.has_ladder_before, @sites.get(at)?.ladder_before) is some(before)
-    and begun(move.has_ladder_after, @sites.get(stop - 1)?.ladder_after) is some(after)
-    and before + done.produced + after == move.counts.produces
+    and done.consumed == at + move.counts.consumes
+    and @loops_from_ladder(at, move, :right) is some(right)
+    and @loops_from_ladder(at, move, :left) is some(left)
+    and right + done.produced + left == move.counts.produces
 }
 
 // Returns how many loops a move gets from a ladder, or none if it begins one that isn't there.
-spec fn begun(is_begun: Bool, ladder: Ladder?) -> Int? {
-  if is_begun { (try ladder).produces } else { 0 }
+spec fn Search.loops_from_ladder(self, at: Int, move: Move, side: Side) -> Int? {
+  if not move.begins_ladder[Int(side)] { return 0 }
+  site = try @sites.get(if side is :right { at } else { at + move.counts.consumes - 1 })
+  (try site.ladder(side)).produces
 }
 
 spec fn Search.allows_without_ladders(self, moves: [Move], at: Int) -> Bool {
-  every move in moves {
-    @allows(move, at) and not move.has_ladder_before and not move.has_ladder_after
-  }
+  every move in moves { @allows(move, at) and move.begins_ladder == [false, false] }
 }
 
 fn Search.moves_at(self, at: Size, state: Size) -> List<Move> {
@@ -761,51 +751,64 @@ fn Search.count_ended_by(self, edit moves: List<Move>, at: Size, state: Size) {
   if @harm is not :ends { moves.retain(move => move.cost.ended == 0) }
 }
 
-// Returns the loops that would be added or removed by the tall blocks which a move doesn't begin.
+// Returns the loops that would be added or removed by the tall blocks which a move doesn't begin,
+// apart from ladders.
 fn Search.left_out_by(self, at: Size, move: Move) -> Int {
   var loops = 0
   for site in @sites[at..at + move.counts.consumes] {
     if site.tall is some(block) and not site.is_in_open_block and move.first is not :block(:tall) {
       loops += (block.produces - block.consumes).abs()
     }
-
-    loops += (site.ladder_before?.produces else 0) + (site.ladder_after?.produces else 0)
   }
 
   loops
 }
 
-// Adds the moves that also begin a ladder. Each ladder that a move passes counts as a loop of
-// damage.
+// Adds a copy of each move that also begins the ladder on its right, its left or both.
 fn Search.add_ladders(self, edit moves: List<Move>, at: Size) {
   proved require @allows_without_ladders(moves, at)
   claim every move in moves { @allows(move, at) }
 
-  for edit move in moves {
-    move.cost.damage += @sites[at..at + move.counts.consumes].sum(site => {
-      Int(site.ladder_before is not none) + Int(site.ladder_after is not none)
-    })
-  }
-
-  if @sites[at].ladder_before is some(ladder) {
+  for side in Side.all {
     for index in 0..moves.size {
-      moves.push(Move { ..moves[index].adding(ladder), has_ladder_before: true })
+      ladder = @sites[moves[index].outer_site(at, side)].ladder(side) else continue
+      var move = moves[index]
+      move.begins_ladder[Int(side)] = true
+      move.counts.produces += ladder.produces
+      moves.push(move)
     }
   }
 
-  for index in 0..moves.size {
-    ladder = @sites[at + moves[index].counts.consumes - 1].ladder_after else continue
-    moves.push(Move { ..moves[index].adding(ladder), has_ladder_after: true })
+  for edit move in moves {
+    move.cost = move.cost.plus(@cost_of_skipped_ladders(at, move))
   }
 
   if @harm is :spares { moves.retain(move => move.cost.damage == 0) }
 }
 
-fn Move.adding(take self, ladder: Ladder) -> Move {
-  @counts.produces += ladder.produces
-  @cost.damage -= 1
-  @cost.left_out -= ladder.produces
-  self
+// Each ladder that a move passes without beginning it is left out, and counts as a loop of damage.
+fn Search.cost_of_skipped_ladders(self, at: Size, move: Move) -> Cost {
+  var cost = Cost {}
+  for site in at..at + move.counts.consumes {
+    for side in Side.all {
+      ladder = @sites[site].ladder(side) else continue
+      if move.begins_ladder[Int(side)] and site == move.outer_site(at, side) { continue }
+      cost.damage += 1
+      cost.left_out += ladder.produces
+    }
+  }
+
+  cost
+}
+
+fn Search.ladder_begun(self, at: Size, move: Move, side: Side) -> Ladder? {
+  if not move.begins_ladder[Int(side)] { return none }
+  @sites[move.outer_site(at, side)].ladder(side)
+}
+
+// Returns the outermost site that a move consumes on one side, if it starts at `at`.
+fn Move.outer_site(self, at: Size, side: Side) -> Int {
+  if side is :right { at } else { at + @counts.consumes - 1 }
 }
 
 fn Search.count_ended(self, edit tally: Tally, at: Size, move: Move) {
