@@ -8,7 +8,8 @@ import ./network { Side }
 import ./pairs { Pair }
 import ./pattern { Alignment }
 import ./set_aside { Fate }
-import ./spacing { Counts, Ladder, Site, Way }
+import ./sites { Counts, Ladder, Site }
+import ./spacing/choices { Way, loses_needed }
 import ./stitch { Stitch }
 
 // A live loop. A spare one, which shaping added, has no column and is worked plain.
@@ -432,7 +433,7 @@ pub fn after_shaping(stitch: Stitch, way: Way, slots: [Slot], sites: [Site]) -> 
   claim every slot in result { slots.has(slot) or slot == Slot { column: none } }
 
   var kept = List.filled_by(slots.size, at => at)
-  kept.retain(at => not spacing.loses_needed(stitch, way, sites, at))
+  kept.retain(at => not loses_needed(stitch, way, sites, at))
   kept.sort_by(at => (not sites[at].is_needed, slots[at].column is none))
   kept.truncate(stitch.produces)
   made = kept.sorted().map(at => slots[at])

@@ -11,7 +11,9 @@ import ./pairs { Cut, Pair, Piece }
 import ./pattern { Pattern, Refusal, RowPlan, Unreachable }
 import ./rules
 import ./set_aside { Fate, set_aside }
-import ./spacing { Choice, Site }
+import ./sites { Site }
+import ./spacing
+import ./spacing/choices { Choice, Progress, progress, start_fits }
 import ./stitch { Stitch }
 import ./unshaped
 

@@ -143,24 +143,23 @@ fn Planner.work_choices(
   proved require identical(planned.planner, self) and planned.row == row
   proved require can_pass_over(row, fates, slots) and @are_sites_for(sites, row, fates, slots)
   proved require needle.have_true_ladders(sites, @motif, row)
-  proved require spacing.progress(choices, sites, @shaping) is some(all)
-    and all.consumed == sites.size
+  proved require progress(choices, sites, @shaping) is some(all) and all.consumed == sites.size
   claim planned.goes_on_from(old planned, fates, slots)
   claim rules.have_no_edge(planned.added_to(old planned))
-  claim spacing.progress(choices, sites, @shaping) is some(all)
+  claim progress(choices, sites, @shaping) is some(all)
     and planned.produced() == (old planned).produced() + all.produced
 
   var at = 0, worked = 0
   for done, choice in choices {
     // `at` counts all the loops so far, and `worked` only those that the search knows of.
     invariant 0 <= at <= slots.size and worked == count_worked(fates[..at])
-    invariant spacing.progress(choices[..done], sites, @shaping) is some(so_far)
+    invariant progress(choices[..done], sites, @shaping) is some(so_far)
       and so_far.consumed == worked
       and (old planned).produced() + so_far.produced == planned.produced()
     invariant planned.goes_on_from(old planned, fates[..at], slots[..at])
     invariant rules.have_no_edge(planned.added_to(old planned))
 
-    proof spacing.start_fits(choices, done + 1, sites, @shaping)
+    proof start_fits(choices, done + 1, sites, @shaping)
 
     if choice is :ladder(ladder) {
       opening = Opening { row, origin: ladder.origin, column: ladder.column, kind: :ladder }
@@ -231,8 +230,7 @@ fn Planner.choose(
   approach: Approach,
 ) -> List<Choice>? {
   claim if result is some(choices) {
-    spacing.progress(choices, sites, @shaping)
-      == spacing.Progress { consumed: sites.size, produced: width }
+    progress(choices, sites, @shaping) == Progress { consumed: sites.size, produced: width }
   }
 
   if width < 0 { return none }

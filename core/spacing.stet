@@ -14,128 +14,11 @@
 // path also has a state, which says how many of the figures that lie across it are already ended.
 
 import ./figures { Figure, Group, Reach, Tally, groups_of, reaches_at }
-import ./motif { Column, Kind }
 import ./network { Side }
+import ./sites { Counts, Ladder, Site }
+import ./spacing/choices { Choice, Progress, for_each_way, loses_needed, progress }
+import ./spacing/costs { Cost }
 import ./stitch { Stitch }
-
-// What the search needs to know about one of the loops that the row works.
-pub data Site {
-  // Where the loop is on the needle, counted as the figures are.
-  position: Size = 0,
-  // The most loops that a stitch which starts here may consume.
-  room: Size,
-  // The lace or cable that starts here in this row, and the row of a tall block that does.
-  flat: Counts? = none,
-  tall: Counts? = none,
-  // The ladder that may begin on each side of this loop, in the order of `Side.all`.
-  ladders: [Ladder?; 2] = [none, none],
-  is_in_block: Bool = false,
-  // Whether that block was begun in an earlier row.
-  is_in_open_block: Bool = false,
-  // Whether lace or a cable needs this loop, in this row or another.
-  is_needed: Bool = false,
-  // Whether it also needs the next loop to stay right beside this one.
-  is_tied_to_next: Bool = false,
-}
-
-pub fn Site.block(self, kind: Kind) -> Counts? {
-  if kind is :flat { @flat } else { @tall }
-}
-
-pub fn Site.ladder(self, side: Side) -> Ladder? { @ladders[Int(side)] }
-
-// The first row of a dropped stitch, which consumes nothing.
-pub data Ladder { origin: Size, column: Column, produces: Size }
-
-pub data Counts { consumes: Size, produces: Size }
-
-// `single` works one loop into one. `shaping` holds a position in the list of shaping stitches.
-pub type Choice = single | block(Kind) | ladder(Ladder) | shaping(Size, Way)
-
-// Which of a shaping stitch's loops keep their places in the motif. An increase keeps all that it
-// takes, and puts its new loops after or before them. A decrease that can't keep all the loops that
-// figures need passes over this many of those first.
-pub type Way = adds_after | adds_before | passes_over(Size)
-
-// Visits the ways that are worth trying for a stitch on the first of these sites.
-fn for_each_way(stitch: Stitch, sites: [Site], visit: fn(Way)) {
-  if stitch.change() > 0 {
-    visit(:adds_after)
-    if sites[stitch.consumes - 1].is_tied_to_next { visit(:adds_before) }
-    return
-  }
-
-  needed = sites[..stitch.consumes].count(site => site.is_needed)
-  for skipped in 0..(if needed > stitch.produces { needed } else { 1 }) {
-    visit(:passes_over(skipped))
-  }
-}
-
-// Says whether a stitch on the first of these sites gives up a loop that a figure needs.
-pub fn loses_needed(stitch: Stitch, way: Way, sites: [Site], at: Size) -> Bool {
-  :passes_over(skipped) = way else return false
-  if not sites[at].is_needed { return false }
-  needed = sites[..stitch.consumes].count(site => site.is_needed)
-  rank = sites[..at].count(site => site.is_needed) - skipped
-  (if rank < 0 { rank + needed } else { rank }) >= stitch.produces
-}
-
-// Says whether a choice can be worked once `at` of the sites have been consumed.
-pub spec fn Choice.fits(self, sites: [Site], stitches: [Frozen<Stitch>], at: Int) -> Bool {
-  match self {
-    :single => 0 <= at < sites.size
-    :block(kind) =>
-      kind is :flat | :tall and 0 <= at < sites.size and sites[at].block(kind) is not none
-    :ladder(ladder) => any site in sites {
-      any side: Side { site.ladder(side) == ladder }
-    }
-    :shaping(index, _) => index < stitches.size
-      and (stitches[index].consumes == 0
-        or (0 <= at < sites.size and stitches[index].consumes <= sites[at].room))
-  }
-}
-
-pub spec fn Choice.counts(self, sites: [Site], stitches: [Frozen<Stitch>], at: Int) -> Counts? {
-  match self {
-    :single => Counts { consumes: 1, produces: 1 }
-    :block(kind) => (try sites.get(at)).block(kind)
-    :ladder(ladder) => Counts { consumes: 0, produces: ladder.produces }
-    :shaping(index, _) => {
-      stitch = try stitches.get(index)
-      Counts { consumes: stitch.consumes, produces: stitch.produces }
-    }
-  }
-}
-
-// How far some choices get along a row.
-pub spec data Progress { consumed: Int, produced: Int }
-
-pub spec fn Progress.after(
-  self,
-  choice: Choice,
-  sites: [Site],
-  stitches: [Frozen<Stitch>],
-) -> Progress? {
-  if not choice.fits(sites, stitches, @consumed) { return none }
-  counts = try choice.counts(sites, stitches, @consumed)
-  Progress { consumed: @consumed + counts.consumes, produced: @produced + counts.produces }
-}
-
-// Returns none if one of the choices doesn't fit where it comes.
-pub spec fn progress(choices: [Choice], sites: [Site], stitches: [Frozen<Stitch>]) -> Progress? {
-  last = choices.last() else return Progress { consumed: 0, produced: 0 }
-  (try progress(choices[..choices.size - 1], sites, stitches)).after(last, sites, stitches)
-}
-
-// If all of the choices fit, then so do the first few.
-pub proof fn start_fits(choices: [Choice], count: Int, sites: [Site], stitches: [Frozen<Stitch>]) {
-  require 0 <= count <= choices.size, progress(choices, sites, stitches) is not none
-  claim progress(choices[..count], sites, stitches) is not none
-
-  if count < choices.size {
-    start_fits(choices[..choices.size - 1], count, sites, stitches)
-  }
-}
 
 // An increase that consumes no loop needs a stitch to stand beside, so it's the `then` of a move.
 // That also stops a row from growing without limit out of nothing.
@@ -149,36 +32,7 @@ data Move {
   next_state: Size = 0,
 }
 
-// Costs are compared a field at a time, so the first matters most.
-data Cost {
-  // Lace and cables that can't be worked again, and tall blocks that can't be completed.
-  ended: Int = 0,
-  // Loops of lace and cables that are disturbed.
-  damage: Int = 0,
-  // Loops that shaping adds or removes, so that increases and decreases aren't mixed for nothing.
-  shaped: Int = 0,
-  // Rises as stitches from later in the list are used.
-  reluctance: Int = 0,
-  // The squares of the distances from where perfectly even shaping would be.
-  unevenness: i128 = 0,
-  // Loops that the tall blocks which aren't begun would have added or removed.
-  left_out: Int = 0,
-}
-
-Cost is Ordered
-
 data Path { choices: List<Choice>, cost: Cost }
-
-fn Cost.plus(self, other: Cost) -> Cost {
-  Cost {
-    ended: @ended + other.ended,
-    damage: @damage + other.damage,
-    shaped: @shaped + other.shaped,
-    reluctance: @reluctance + other.reluctance,
-    unevenness: @unevenness + other.unevenness,
-    left_out: @left_out + other.left_out,
-  }
-}
 
 // The most that a search may do to the figures. Only one that ends them needs more than one state.
 type Harm = spares | disturbs | ends
@@ -705,7 +559,7 @@ fn Search.moves_at(self, at: Size, state: Size) -> List<Move> {
     if stitch.consumes > site.room or not @can_fit(stitch.value) { continue }
     if stitch.consumes > 0 {
       counts = Counts { consumes: stitch.consumes, produces: stitch.produces }
-      cost = @shaping_cost(index, at + stitch.consumes)
+      cost = Cost.of_shaping(stitch.value, index, @sites[..at + stitch.consumes])
       if @harm is :spares and cost.damage > 0 { continue }
       for_each_way(stitch.value, @sites[at..], way => {
         moves.push(Move { first: :shaping(index, way), counts, cost })
@@ -718,7 +572,8 @@ fn Search.moves_at(self, at: Size, state: Size) -> List<Move> {
       var move = moves[host]
       move.then = :shaping(index, :adds_after)
       move.counts.produces += stitch.produces
-      move.cost = move.cost.plus(@shaping_cost(index, at + move.counts.consumes))
+      end = at + move.counts.consumes
+      move.cost = move.cost.plus(Cost.of_shaping(stitch.value, index, @sites[..end]))
       if @harm is not :spares or move.cost.damage == 0 { moves.push(move) }
     }
   }
@@ -836,14 +691,4 @@ fn Search.count_ended(self, edit tally: Tally, at: Size, move: Move) {
 fn Search.cuts_open_block(self, at: Size, move: Move) -> Bool {
   move.first is not :block(_)
     and @sites[at..at + move.counts.consumes].any(site => site.is_in_open_block)
-}
-
-// Returns the cost of a shaping stitch that ends just before the site `end`.
-fn Search.shaping_cost(self, index: Size, end: Size) -> Cost {
-  stitch = @stitches[index]
-  taken = @sites[end - stitch.consumes..end]
-  disturbed = taken.count(site => site.is_in_block) + taken.count(site => site.is_needed)
-  splits = stitch.change() > 0 and @sites[end - 1].is_tied_to_next
-  shaped = stitch.change().abs()
-  Cost { damage: disturbed + Int(splits), shaped, reluctance: index * shaped }
 }
