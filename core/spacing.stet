@@ -9,50 +9,24 @@
 // The line isn't always enough. Increases and decreases cancel out along it, and so does shaping
 // with a tall block that's left out. A band that has room for a large stitch also lets small ones
 // bunch up. Such a row is searched again, for a path that gives each stitch its own share.
-//
-// What a move costs depends on which figures the moves before it have ended. So each point on a
-// path also has a state, which says how many of the figures that lie across it are already ended.
 
-import ./figures { Figure, Group, Reach, Tally, groups_of, reaches_at }
+import ./figures { Figure }
 import ./network { Side }
-import ./sites { Counts, Ladder, Site }
-import ./spacing/choices { Choice, Progress, for_each_way, loses_needed, progress }
+import ./sites { Site }
+import ./spacing/choices { Choice, Progress, progress }
 import ./spacing/costs { Cost }
+import ./spacing/moves { Harm, Move, RowTask }
 import ./stitch { Stitch }
-
-// An increase that consumes no loop needs a stitch to stand beside, so it's the `then` of a move.
-// That also stops a row from growing without limit out of nothing.
-data Move {
-  first: Choice,
-  then: Choice? = none,
-  // Whether it also begins the ladder on each side of its loops, in the order of `Side.all`.
-  begins_ladder: [Bool; 2] = [false, false],
-  counts: Counts,
-  cost: Cost,
-  next_state: Size = 0,
-}
 
 data Path { choices: List<Choice>, cost: Cost }
 
-// The most that a search may do to the figures. Only one that ends them needs more than one state.
-type Harm = spares | disturbs | ends
-
 type Search {
-  sites: [Site],
-  groups: List<Group>,
-  // The reach at each site. A state counts the groups that have been passed, from the least.
-  reaches: List<Reach>,
-  stitches: [Frozen<Stitch>],
-  width: Size,
-  // Whether the loops of an open block may only be worked as that block.
-  keeps_open_blocks: Bool,
+  task: read RowTask,
   // For each count of loops consumed, how many are produced with all the blocks and no shaping.
   unshaped: List<Int>,
   // The change in width from each block that makes one and may be dropped, and from all the others.
   block_changes: List<Int>,
   kept_change: Int,
-  has_ladders: Bool,
-  has_figures: Bool,
   // Set once it's known that the line isn't enough.
   shares: Shares? = none,
   harm: Harm = :spares,
@@ -66,21 +40,16 @@ fn Shares.of(cost: Cost, leeway: Size) -> Shares {
   Shares { total: cost.shaped, left_out: cost.left_out, leeway }
 }
 
-fn Search.new(
-  sites: [Site],
-  figures: [Figure],
-  stitches: [Frozen<Stitch>],
-  width: Size,
-  keeps_open_blocks: Bool,
-) -> Search {
-  claim result.sites == sites and result.stitches == stitches and result.width == width
-  claim if sites.is_empty() { result.block_changes.is_empty() and result.kept_change == 0 }
+fn Search.new(task: RowTask) -> Search {
+  claim identical(result.task, task)
+  claim if task.sites.is_empty() { result.block_changes.is_empty() and result.kept_change == 0 }
 
+  sites = task.sites
   var unshaped = List.filled(sites.size + 1, 0), block_changes = List<Int>(), kept_change = 0
   for at, site in sites {
     if site.tall is some(block) and block.produces != block.consumes {
       change = block.produces - block.consumes
-      is_kept = keeps_open_blocks and site.is_in_open_block
+      is_kept = task.keeps_open_leaves and site.is_in_open_block
       if is_kept { kept_change += change } else { block_changes.push(change) }
       unshaped[at + block.consumes] += change
     }
@@ -95,22 +64,7 @@ fn Search.new(
     unshaped[at + 1] += unshaped[at] + 1
   }
 
-  has_ladders = sites.any(site => site.ladders.any(ladder => ladder is not none))
-  groups = groups_of(figures)
-  reaches = reaches_at(groups, sites.map(site => site.position))
-  Search {
-    sites,
-    groups,
-    reaches,
-    stitches,
-    width,
-    keeps_open_blocks,
-    unshaped,
-    block_changes,
-    kept_change,
-    has_ladders,
-    has_figures: has_ladders or sites.any(site => site.is_in_block or site.is_needed),
-  }
+  Search { task, unshaped, block_changes, kept_change }
 }
 
 // The best way on from each count of loops produced, starting at `low`, for one count consumed
@@ -160,7 +114,8 @@ pub fn space_out(
     progress(choices, sites, stitches) == Progress { consumed: sites.size, produced: width }
   }
 
-  var search = Search(sites, figures, stitches, width, keeps_open_blocks)
+  task = RowTask(sites, figures, stitches, width, keeps_open_blocks)
+  var search = Search(task)
   if not search.is_plausible() { return none }
   if sites.is_empty() { return [] }
 
@@ -199,16 +154,16 @@ fn Search.is_spread(self, path: Path, leeway: Size) -> Bool {
     consumes = match choice {
       :single => 1
       :block(kind) =>
-        @sites[at].block(kind)?.consumes else panic("a path only has its sites' blocks")
+        @task.sites[at].block(kind)?.consumes else panic("a path only has its sites' blocks")
       :ladder(_) => 0
-      :shaping(index, _) => @stitches[index].consumes
+      :shaping(index, _) => @task.stitches[index].consumes
     }
 
     if consumes > 0 { (start, at) = (at, at + consumes) }
     :shaping(index, _) = choice else continue
-    share = @stitches[index].change().abs()
+    share = @task.stitches[index].change().abs()
     later -= share
-    if not shares.is_near(start, at, share, later, @sites.size) { return false }
+    if not shares.is_near(start, at, share, later, @task.sites.size) { return false }
   }
 
   true
@@ -226,37 +181,38 @@ fn Shares.is_near(self, start: Int, end: Int, share: Int, later: Int, count: Siz
 fn Search.changes_in(self, path: Path) -> List<Int> {
   path.choices.filter_map(choice => {
     :shaping(index, _) = choice else return none
-    @stitches[index].change()
+    @task.stitches[index].change()
   })
 }
 
 // Gives each stitch its own share of a row, whose cheapest path in `band` is known to have this
 // cost.
 fn Search.share_out(edit self, cost: Cost, band: Int, leeway: Size) -> List<Choice> {
-  claim progress(result, @sites, @stitches) == Progress { consumed: @sites.size, produced: @width }
+  claim progress(result, @task.sites, @task.stitches)
+    == Progress { consumed: @task.sites.size, produced: @task.width }
 
   if @path_near(Shares.of(cost, leeway), band, cost) is some(path) { return path.choices }
 
   // There's no room for the stitches near their shares, so they go as near as they can.
-  @shares = Shares.of(cost, leeway: @sites.size)
+  @shares = Shares.of(cost, leeway: @task.sites.size)
   (@cheapest_path(band) else panic("this band had a path before")).choices
 }
 
 // Returns the cheapest path that keeps each stitch near its share, and has no more shaping.
 fn Search.path_near(edit self, take shares: Shares, band: Int, cheapest: Cost) -> Path? {
   claim if result is some(path) {
-    progress(path.choices, @sites, @stitches)
-      == Progress { consumed: @sites.size, produced: @width }
+    progress(path.choices, @task.sites, @task.stitches)
+      == Progress { consumed: @task.sites.size, produced: @task.width }
   }
 
   loop {
     // Even shares can take a path further from the line, by less than one more stitch.
     @shares = shares
-    path = try @cheapest_path(band + @largest_change() * @sites.size)
+    path = try @cheapest_path(band + @largest_change() * @task.sites.size)
 
     // The leeway is a limit on sparing figures, so in a row with none it mustn't rule out a
     // favorite.
-    if path.cost.reluctance > cheapest.reluctance and not @sites.any(site => site.is_needed) {
+    if path.cost.reluctance > cheapest.reluctance and not @task.sites.any(site => site.is_needed) {
       return none
     }
 
@@ -267,17 +223,13 @@ fn Search.path_near(edit self, take shares: Shares, band: Int, cheapest: Cost) -
 }
 
 // Returns how many loops the shaping has to add, if every block is kept.
-fn Search.change(self) -> Int { @width - @unshaped[@sites.size] }
-
-fn Search.can_fit(self, stitch: Stitch) -> Bool {
-  stitch.consumes <= @sites.size and stitch.produces <= @width
-}
+fn Search.change(self) -> Int { @task.width - @unshaped[@task.sites.size] }
 
 fn Search.largest_change(self) -> Int {
   var largest = 1
   for change in @block_changes { largest = max(largest, change.abs()) }
-  for stitch in @stitches {
-    if @can_fit(stitch.value) { largest = max(largest, stitch.change().abs()) }
+  for stitch in @task.stitches {
+    if @task.can_fit(stitch.value) { largest = max(largest, stitch.change().abs()) }
   }
 
   largest
@@ -287,9 +239,9 @@ fn Search.largest_change(self) -> Int {
 // mix of stitches that a plain row has room for can be put in an order that stays inside.
 fn Search.largest_swerve(self) -> Int {
   var largest = 0
-  for stitch in @stitches {
-    if not @can_fit(stitch.value) { continue }
-    largest = max(largest, (stitch.change() * @sites.size - @change() * stitch.consumes).abs())
+  for stitch in @task.stitches {
+    if not @task.can_fit(stitch.value) { continue }
+    largest = max(largest, (stitch.change() * @task.sites.size - @change() * stitch.consumes).abs())
   }
 
   largest
@@ -298,9 +250,11 @@ fn Search.largest_swerve(self) -> Int {
 // Rules out most hopeless widths, which are the ones that would take longest to search.
 fn Search.is_plausible(self) -> Bool {
   // A row that works no loops isn't searched, so this has to refuse any other width for it.
-  claim if result and @sites.is_empty() and @block_changes.is_empty() { @width == @kept_change }
+  claim if result and @task.sites.is_empty() and @block_changes.is_empty() {
+    @task.width == @kept_change
+  }
 
-  change = @width - @sites.size - @kept_change
+  change = @task.width - @task.sites.size - @kept_change
   if change == 0 { return true }
   var divisor = 0, shortfall = change.abs()
   for block in @block_changes {
@@ -309,10 +263,10 @@ fn Search.is_plausible(self) -> Bool {
   }
 
   var is_within_reach = shortfall <= 0
-  for stitch in @stitches {
-    if not @can_fit(stitch.value) { continue }
+  for stitch in @task.stitches {
+    if not @task.can_fit(stitch.value) { continue }
     divisor = divisor.gcd(stitch.change())
-    most: i128 = stitch.change() * change.sign() * @sites.size
+    most: i128 = stitch.change() * change.sign() * @task.sites.size
     if most >= i128(shortfall) * max(stitch.consumes, 1) { is_within_reach = true }
   }
 
@@ -322,14 +276,14 @@ fn Search.is_plausible(self) -> Bool {
 // Most rows needn't do much harm, and less is quicker to search for.
 fn Search.cheapest_path(edit self, band: Int) -> Path? {
   claim if result is some(path) {
-    progress(path.choices, @sites, @stitches)
-      == Progress { consumed: @sites.size, produced: @width }
+    progress(path.choices, @task.sites, @task.stitches)
+      == Progress { consumed: @task.sites.size, produced: @task.width }
   }
 
   for harm in Harm.all {
+    if not @task.can_suffer(harm) { break }
     @harm = harm
     if @work_back(band) is some(path) { return path }
-    if not @has_figures or (harm is :disturbs and @groups.is_empty()) { break }
   }
 
   none
@@ -338,30 +292,34 @@ fn Search.cheapest_path(edit self, band: Int) -> Path? {
 // Works back from the end of the row, finding the cheapest way to finish from each point.
 fn Search.work_back(self, band: Int) -> Path? {
   claim if result is some(path) {
-    progress(path.choices, @sites, @stitches)
-      == Progress { consumed: @sites.size, produced: @width }
+    progress(path.choices, @task.sites, @task.stitches)
+      == Progress { consumed: @task.sites.size, produced: @task.width }
   }
 
-  count = @sites.size
+  count = @task.sites.size
   var layers = List.filled(count + 1, List<Layer>())
-  layers[count] = [Layer { low: @width, costs: [Cost {}], found: proof_only([true]) }]
-  longest = @longest_move()
+  layers[count] = [Layer { low: @task.width, costs: [Cost {}], found: proof_only([true]) }]
+  longest = @task.longest_move
   var nearest = count  // The nearest site that has a way on.
   for at in reverse 0..count {
     invariant layers.size == count + 1
       and layers[count].size == 1
-      and layers[count][0].low == @width
+      and layers[count][0].low == @task.width
       and layers[count][0].found == [true]
     invariant every earlier in 0..at { layers[earlier].size == 0 }
     invariant every done in at..count {
-      every state, layer in layers[done] { layer.leads_on(done, @moves_at(done, state), layers) }
+      every state, layer in layers[done] {
+        layer.leads_on(done, @task.moves_at(done, state, @harm), layers)
+      }
     }
 
     var states = List<Layer>()
-    states.reserve(@count_states(at))
-    for state in 0..@count_states(at) {
+    states.reserve(@task.count_states(at, @harm))
+    for state in 0..@task.count_states(at, @harm) {
       invariant states.size == state
-      invariant every done, layer in states { layer.leads_on(at, @moves_at(at, done), layers) }
+      invariant every done, layer in states {
+        layer.leads_on(at, @task.moves_at(at, done, @harm), layers)
+      }
 
       states.push(@layer_at(at, state, band, layers))
     }
@@ -381,12 +339,12 @@ fn Search.work_back(self, band: Int) -> Path? {
   while consumed < count {
     invariant 0 <= consumed <= count and 0 <= state < layers[consumed].size
     invariant layers[consumed][state].has_path(produced)
-    invariant progress(choices, @sites, @stitches) == Progress { consumed, produced }
+    invariant progress(choices, @task.sites, @task.stitches) == Progress { consumed, produced }
 
     layer = layers[consumed][state]
-    moves = @moves_at(consumed, state)
+    moves = @task.moves_at(consumed, state, @harm)
     move = moves[layer.best_moves[produced - layer.low]]
-    @add_choices(edit choices, consumed, move)
+    @task.add_choices(edit choices, consumed, move)
     consumed += move.counts.consumes
     produced += move.counts.produces
     state = move.next_state
@@ -395,43 +353,14 @@ fn Search.work_back(self, band: Int) -> Path? {
   Path { choices, cost }
 }
 
-fn Search.add_choices(self, edit choices: List<Choice>, at: Size, move: Move) {
-  proved require @allows(move, at)
-  proved require progress(choices, @sites, @stitches) is some(before) and before.consumed == at
-  claim progress(old choices, @sites, @stitches) is some(before)
-    and progress(choices, @sites, @stitches) == Progress {
-      consumed: at + move.counts.consumes,
-      produced: before.produced + move.counts.produces,
-    }
-
-  if @ladder_begun(at, move, :right) is some(ladder) { choices.push(:ladder(ladder)) }
-  choices.push(move.first)
-  if @ladder_begun(at, move, :left) is some(ladder) { choices.push(:ladder(ladder)) }
-  if move.then is some(choice) { choices.push(choice) }
-}
-
-fn Search.count_states(self, at: Size) -> Size {
-  if @harm is :ends { @reaches[at].most - @reaches[at].least + 1 } else { 1 }
-}
-
-fn Search.longest_move(self) -> Size {
-  var longest: Size = 1
-  for stitch in @stitches { longest = max(longest, stitch.consumes) }
-  for site in @sites {
-    longest = max(longest, max(site.flat?.consumes else 0, site.tall?.consumes else 0))
-  }
-
-  longest
-}
-
 // `band` is how far a path may be from the line, in loops produced times the number of sites.
 fn Search.layer_at(self, at: Size, state: Size, band: Int, layers: [List<Layer>]) -> Layer {
-  claim if @moves_at(at, state) returns moves { result.leads_on(at, moves, layers) }
+  claim if @task.moves_at(at, state, @harm) returns moves { result.leads_on(at, moves, layers) }
 
   line = @change() * at
-  low = max(@unshaped[at] + (line - band).ceil_div(@sites.size), 0)
-  high = min(@unshaped[at] + (line + band).floor_div(@sites.size), @width)
-  moves = @moves_at(at, state)
+  low = max(@unshaped[at] + (line - band).ceil_div(@task.sites.size), 0)
+  high = min(@unshaped[at] + (line + band).floor_div(@task.sites.size), @task.width)
+  moves = @task.moves_at(at, state, @harm)
   var layer = Layer { low }
   layer.costs.reserve(max(high + 1 - low, 0))
   layer.best_moves.reserve(max(high + 1 - low, 0))
@@ -474,7 +403,7 @@ fn Search.unevenness(self, at: Size, produced: Int, move: Move) -> i128 {
   before = produced - @unshaped[at]
   after = produced + move.counts.produces - @unshaped[end]
   if before == after { return 0 }
-  distance = i128((before + after) * @sites.size - @change() * move.doubled_middle(at))
+  distance = i128((before + after) * @task.sites.size - @change() * move.doubled_middle(at))
   distance * distance * (after - before).abs()
 }
 
@@ -489,7 +418,7 @@ fn Search.shared_unevenness(self, at: Size, move: Move, shares: Shares, later: C
   }
 
   if move.cost.shaped > 0 {
-    if not shares.is_near(at, end, move.cost.shaped, later.shaped, @sites.size) { return none }
+    if not shares.is_near(at, end, move.cost.shaped, later.shaped, @task.sites.size) { return none }
     unevenness += @off_center(move.doubled_middle(at), move.cost.shaped, later.shaped, shares.total)
   }
 
@@ -499,196 +428,6 @@ fn Search.shared_unevenness(self, at: Size, move: Move, shares: Shares, later: C
 // Weighs the distance from the middle of a share. Positions are scaled by the total, so that
 // they're whole.
 fn Search.off_center(self, doubled_middle: Int, share: Int, later: Int, total: Int) -> i128 {
-  distance = i128((2 * (total - later) - share) * @sites.size - doubled_middle * total)
+  distance = i128((2 * (total - later) - share) * @task.sites.size - doubled_middle * total)
   distance * distance * share
-}
-
-// Returns twice the position of the middle of the move's shaping, if the move starts at `at`.
-fn Move.doubled_middle(self, at: Size) -> Int {
-  end = at + @counts.consumes
-  if @then is none { at + end } else { 2 * end }
-}
-
-// Says whether a move's choices fit at a site, and add up to its counts.
-spec fn Search.allows(self, move: Move, at: Int) -> Bool {
-  first =
-    Progress { consumed: at, produced: 0 }.after(move.first, @sites, @stitches) else return false
-  end = if move.then is some(choice) { first.after(choice, @sites, @stitches) } else { first }
-  end is some(done)
-    and done.consumed == at + move.counts.consumes
-    and @loops_from_ladder(at, move, :right) is some(right)
-    and @loops_from_ladder(at, move, :left) is some(left)
-    and right + done.produced + left == move.counts.produces
-}
-
-// Returns how many loops a move gets from a ladder, or none if it begins one that isn't there.
-spec fn Search.loops_from_ladder(self, at: Int, move: Move, side: Side) -> Int? {
-  if not move.begins_ladder[Int(side)] { return 0 }
-  site = try @sites.get(if side is :right { at } else { at + move.counts.consumes - 1 })
-  (try site.ladder(side)).produces
-}
-
-spec fn Search.allows_without_ladders(self, moves: [Move], at: Int) -> Bool {
-  every move in moves { @allows(move, at) and move.begins_ladder == [false, false] }
-}
-
-fn Search.moves_at(self, at: Size, state: Size) -> List<Move> {
-  claim every move in result { @allows(move, at) }
-
-  site = @sites[at]
-  var moves = List<Move>()
-  moves.reserve(2 + 2 * @stitches.size)
-  if site.tall is some(counts) {
-    moves.push(Move { first: :block(:tall), counts, cost: Cost {} })
-  }
-
-  if site.flat is some(counts) {
-    moves.push(Move { first: :block(:flat), counts, cost: Cost {} })
-  }
-
-  if @harm is not :spares or not site.is_in_block {
-    moves.push(Move {
-      first: :single,
-      counts: Counts { consumes: 1, produces: 1 },
-      cost: Cost { damage: Int(site.is_in_block) },
-    })
-  }
-
-  hosts = moves.size
-  for index, stitch in @stitches {
-    if stitch.consumes > site.room or not @can_fit(stitch.value) { continue }
-    if stitch.consumes > 0 {
-      counts = Counts { consumes: stitch.consumes, produces: stitch.produces }
-      cost = Cost.of_shaping(stitch.value, index, @sites[..at + stitch.consumes])
-      if @harm is :spares and cost.damage > 0 { continue }
-      for_each_way(stitch.value, @sites[at..], way => {
-        moves.push(Move { first: :shaping(index, way), counts, cost })
-      })
-
-      continue
-    }
-
-    for host in 0..hosts {
-      var move = moves[host]
-      move.then = :shaping(index, :adds_after)
-      move.counts.produces += stitch.produces
-      end = at + move.counts.consumes
-      move.cost = move.cost.plus(Cost.of_shaping(stitch.value, index, @sites[..end]))
-      if @harm is not :spares or move.cost.damage == 0 { moves.push(move) }
-    }
-  }
-
-  if @keeps_open_blocks { moves.retain(move => not @cuts_open_block(at, move)) }
-  if @harm is not :spares { @count_ended_by(edit moves, at, state) }
-  if not @block_changes.is_empty() {
-    for edit move in moves { move.cost.left_out = @left_out_by(at, move) }
-  }
-
-  if @has_ladders { @add_ladders(edit moves, at) }
-  moves
-}
-
-// Notes how many figures each move ends, and the state that it leads to.
-fn Search.count_ended_by(self, edit moves: List<Move>, at: Size, state: Size) {
-  proved require @allows_without_ladders(moves, at)
-  claim @allows_without_ladders(moves, at)
-
-  for edit move in moves {
-    // A move that disturbs no figure can't end one.
-    var tally = Tally { passed: @reaches[at].least + state }
-    if move.cost.damage > 0 { @count_ended(edit tally, at, move) }
-    move.cost.ended = tally.ended
-    if @reaches.get(at + move.counts.consumes) is some(next) {
-      move.next_state = max(tally.passed - next.least, 0)
-    }
-  }
-
-  if @harm is not :ends { moves.retain(move => move.cost.ended == 0) }
-}
-
-// Returns the loops that would be added or removed by the tall blocks which a move doesn't begin,
-// apart from ladders.
-fn Search.left_out_by(self, at: Size, move: Move) -> Int {
-  var loops = 0
-  for site in @sites[at..at + move.counts.consumes] {
-    if site.tall is some(block) and not site.is_in_open_block and move.first is not :block(:tall) {
-      loops += (block.produces - block.consumes).abs()
-    }
-  }
-
-  loops
-}
-
-// Adds a copy of each move that also begins the ladder on its right, its left or both.
-fn Search.add_ladders(self, edit moves: List<Move>, at: Size) {
-  proved require @allows_without_ladders(moves, at)
-  claim every move in moves { @allows(move, at) }
-
-  for side in Side.all {
-    for index in 0..moves.size {
-      ladder = @sites[moves[index].outer_site(at, side)].ladder(side) else continue
-      var move = moves[index]
-      move.begins_ladder[Int(side)] = true
-      move.counts.produces += ladder.produces
-      moves.push(move)
-    }
-  }
-
-  for edit move in moves {
-    move.cost = move.cost.plus(@cost_of_skipped_ladders(at, move))
-  }
-
-  if @harm is :spares { moves.retain(move => move.cost.damage == 0) }
-}
-
-// Each ladder that a move passes without beginning it is left out, and counts as a loop of damage.
-fn Search.cost_of_skipped_ladders(self, at: Size, move: Move) -> Cost {
-  var cost = Cost {}
-  for site in at..at + move.counts.consumes {
-    for side in Side.all {
-      ladder = @sites[site].ladder(side) else continue
-      if move.begins_ladder[Int(side)] and site == move.outer_site(at, side) { continue }
-      cost.damage += 1
-      cost.left_out += ladder.produces
-    }
-  }
-
-  cost
-}
-
-fn Search.ladder_begun(self, at: Size, move: Move, side: Side) -> Ladder? {
-  if not move.begins_ladder[Int(side)] { return none }
-  @sites[move.outer_site(at, side)].ladder(side)
-}
-
-// Returns the outermost site that a move consumes on one side, if it starts at `at`.
-fn Move.outer_site(self, at: Size, side: Side) -> Int {
-  if side is :right { at } else { at + @counts.consumes - 1 }
-}
-
-fn Search.count_ended(self, edit tally: Tally, at: Size, move: Move) {
-  taken = @sites[at..at + move.counts.consumes]
-  (start, end) = (taken[0].position, taken[taken.size - 1].position + 1)
-  match move.first {
-    :block(_) | :ladder(_) => {}
-    :single => if taken[0].is_in_open_block { tally.remove_loop(@groups, start) }
-    :shaping(index, way) => {
-      stitch = @stitches[index]
-      if way is :adds_before { tally.add_loop(@groups, start) }
-      for offset, site in taken {
-        if site.is_in_open_block or loses_needed(stitch.value, way, taken, offset) {
-          tally.remove_loop(@groups, site.position)
-        }
-      }
-
-      if way is :adds_after { tally.add_loop(@groups, end) }
-    }
-  }
-
-  if move.then is not none { tally.add_loop(@groups, end) }
-}
-
-fn Search.cuts_open_block(self, at: Size, move: Move) -> Bool {
-  move.first is not :block(_)
-    and @sites[at..at + move.counts.consumes].any(site => site.is_in_open_block)
 }
