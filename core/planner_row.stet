@@ -243,13 +243,13 @@ fn Planner.choose(
         @shaping,
         width,
         leeway,
-        keeps_open_blocks: true,
+        keeps_open_leaves: true,
         is_draft,
       ) is some(choices) {
     return choices
   }
 
-  spacing.space_out(sites, counted, @shaping, width, leeway, keeps_open_blocks: false, is_draft)
+  spacing.space_out(sites, counted, @shaping, width, leeway, keeps_open_leaves: false, is_draft)
 }
 
 // Describes the loops that a row works. Each stretch of them is described by itself, so that no

@@ -82,18 +82,18 @@ test "shaping steps aside for a cable, and only cuts it if it has to" {
   expect spaced(sites, [k2tog], 4, leeway: 7) is some(text) and not text.contains("B")
 }
 
-test "the band is widened when all the room is at one end" {
+test "the corridor is widened when all the room is at one end" {
   sites = List.filled(20, Site { room: 1 }) + open_row(10)
   expect spaced(sites, [k2tog], 25) == ".".repeat(20) + "/////"
 }
 
-test "the band is widened for shaping that has to go far the wrong way first" {
+test "the corridor is widened for shaping that has to go far the wrong way first" {
   sites = open_row(5).repeat(4) + open_row(7).repeat(3)
   stitches = [Stitch("5 into 1", 'a', 5, 1), Stitch("7 into 12", 'b', 7, 12)]
   expect spaced(sites, stitches, 40) == "aaaabbb"
 }
 
-test "the band is widened when one stitch displaces many blocks, and others have to make up" {
+test "the corridor is widened when one stitch displaces many blocks, and others have to make up" {
   var widening = open_row(10), narrowing = open_row(3)
   for edit site in widening { site.tall = Counts { consumes: 1, produces: 3 } }
   narrowing[0].tall = Counts { consumes: 3, produces: 1 }
@@ -194,7 +194,7 @@ test "with the open blocks kept, a width is found just when some choices reach i
   reachable = least_shaping(sites, stitches)
   frozen = stitches.map(stitch => Frozen.of(stitch))
   for width in 0..=3 * sites.size {
-    choices = space_out(sites, [], frozen, width, leeway: 1, keeps_open_blocks: true)
+    choices = space_out(sites, [], frozen, width, leeway: 1, keeps_open_leaves: true)
     expect (choices is not none) == reachable.has(width)
   }
 }
