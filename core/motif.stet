@@ -19,28 +19,31 @@ pub type Column = Size
 
 // A flat block is in one row, and a tall one spans several. A ladder is a loop that's made from
 // nothing and later dropped. It's a tall block that takes no column, and stands just before one, or
-// at the very end of the repeat. A panel is never worked. It's a piece of a band that can't be cut
-// from bottom to top between blocks, and has tall blocks in it. One of each kind may start in the
-// same place.
-pub type Kind = flat | tall | ladder | panel
+// at the very end of the repeat.
+pub type Kind = flat | tall | ladder
 
-// The blocks that start in one place.
-data Entry { flat: Block? = none, tall: Block? = none, ladder: Block? = none, panel: Block? = none }
+// A stretch of a band, from bottom to top, that has tall blocks in it and can't be cut any narrower
+// between blocks. It's only used to choose which of those to begin.
+pub data Panel { rows: List<Strip> }
+
+pub fn Panel.width(self) -> Size { @rows[0].consumes }
+
+// What starts in one place. That may be a block of each kind, and a panel.
+data Entry { flat: Block? = none, tall: Block? = none, ladder: Block? = none, panel: Panel? = none }
 
 fn Entry.get(self, kind: Kind) -> read Block? {
   match kind {
     :flat => try @flat
     :tall => try @tall
     :ladder => try @ladder
-    :panel => try @panel
   }
 }
 
 fn Entry.add(edit self, take block: Block) {
   match block.kind() {
     :flat => @flat = block
+    :tall => @tall = block
     :ladder => @ladder = block
-    else => @tall = block
   }
 }
 
@@ -49,7 +52,7 @@ spec fn Entry.is_cut_from(self, rows: [[Stitch]]) -> Bool {
   (if @flat is some(block) { block.kind() is :flat and block.is_cut_from(rows) })
     and (if @tall is some(block) { block.kind() is :tall and block.is_cut_from(rows) })
     and (if @ladder is some(block) { block.kind() is :ladder and block.is_cut_from(rows) })
-    and if @panel is some(block) { block.is_cut_from(rows) }
+    and if @panel is some(panel) { are_runs_of(panel.rows, rows) }
 }
 
 // `width` is how many loops the first row takes, and how many the last gives back.
@@ -76,9 +79,11 @@ spec fn row_below(at: Int, height: Int) -> Int {
   if at == 0 { height - 1 } else { at - 1 }
 }
 
-// From the first of `rows` up, each row of the block is some stitches that lie side by side there.
-pub spec fn Block.is_cut_from(self, rows: [[Stitch]]) -> Bool {
-  @rows.size <= rows.size and every at, strip in @rows { is_run_of(strip.written(), rows[at]) }
+pub spec fn Block.is_cut_from(self, rows: [[Stitch]]) -> Bool { are_runs_of(@rows, rows) }
+
+// From the first of `rows` up, each strip is some stitches that lie side by side there.
+spec fn are_runs_of(strips: [Strip], rows: [[Stitch]]) -> Bool {
+  strips.size <= rows.size and every at, strip in strips { is_run_of(strip.written(), rows[at]) }
 }
 
 spec fn is_run_of(run: [Stitch], row: [Stitch]) -> Bool {
@@ -235,7 +240,7 @@ fn place_blocks(edit blocks: [List<Entry>], band: [Strip]) {
   for panel in cuts.panels {
     invariant are_cut_from(blocks, written)
 
-    blocks[panel.row][panel.column].panel = block_in(band, panel)
+    blocks[panel.row][panel.column].panel = Panel { rows: strips_in(band, panel) }
   }
 }
 
@@ -395,7 +400,7 @@ fn find_seams(figure_widths: [List<Size>]) -> List<Bool> {
 fn figure_widths_at(blocks: [List<Entry>], column: Column, repeat: Size) -> List<Size> {
   var widths = List<Size>()
   for row in blocks {
-    for kind in [Kind.flat, :tall, :ladder] {
+    for kind in Kind.all {
       if row[column].get(kind) is some(block) and block.is_figure() {
         widths.push_unique(max(block.width, 1))
       }
@@ -435,7 +440,7 @@ pub spec fn Motif.block(self, row: Int, column: Int, kind: Kind) -> Block? {
     @written.size > 0 and block.is_cut_from(@written[(@skipped + row) % @written.size..])
   }
 
-  claim if result is some(block) { kind is :panel or block.kind() == kind }
+  claim if result is some(block) { block.kind() == kind }
 
   try (try (try @blocks.get((@skipped + row) % @blocks.size)).get(column)).get(kind)
 }
@@ -445,6 +450,10 @@ pub fn Motif.block_at(self, row: Size, column: Column, kind: Kind) -> read Block
   claim result == @block(row, column, kind)
 
   try @blocks[@row_due(row)][column].get(kind)
+}
+
+pub fn Motif.panel_at(self, row: Size, column: Column) -> read Panel? {
+  try @blocks[@row_due(row)][column].panel
 }
 
 // Returns the widths of the figures, from any row, that start in a column.

@@ -4,7 +4,7 @@ import ./samples { c4, drop, k, k2tog, kfb, p, sk2p, ssk, yo }
 fn blocks_in(motif: Motif, row: Size) -> List<Text> {
   var found = List<Text>()
   for column in 0..=motif.width {
-    for kind in [Kind.flat, :tall, :ladder] {
+    for kind in Kind.all {
       block = motif.block_at(row, column, kind) else continue
       found.push(
         block.rows.map(strip => strip.stitches.map(stitch => stitch.name).join(" ")).join(", ")

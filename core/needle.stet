@@ -171,7 +171,10 @@ pub fn tall_openings(motif: Motif, row: Size, slots: [Slot]) -> List<Opening> {
   for at, slot in slots {
     column = slot.column else continue
     if ladder_at(motif, row, at, column) is some(ladder) { openings.push(ladder) }
-    if opening_at(motif, row, slots, at, :tall) is some(opening) { openings.push(opening) }
+    if motif.block_at(row, column, :tall) is some(block) and has_columns(slots[at..], block.width) {
+      openings.push(Opening { row, origin: at, column })
+    }
+
     if column + 1 == motif.width and ladder_at(motif, row, at, motif.width) is some(ladder) {
       openings.push(ladder)
     }
@@ -180,14 +183,14 @@ pub fn tall_openings(motif: Motif, row: Size, slots: [Slot]) -> List<Opening> {
   openings
 }
 
-// Returns the block of one kind that starts at a slot, if all of its columns are there.
-pub fn opening_at(motif: Motif, row: Size, slots: [Slot], at: Size, kind: Kind) -> Opening? {
-  column = try slots[at].column
-  for offset in 1..(try motif.block_at(row, column, kind)).width {
-    if slots.get(at + offset)?.column != column + offset { return none }
+// Says whether the first `width` loops have columns that follow each other.
+pub fn has_columns(slots: [Slot], width: Size) -> Bool {
+  column = slots[0].column else return false
+  for offset in 1..width {
+    if slots.get(offset)?.column != column + offset { return false }
   }
 
-  Opening { row, origin: at, column, kind }
+  true
 }
 
 fn ladder_at(motif: Motif, row: Size, origin: Size, column: Column) -> Opening? {
@@ -342,14 +345,16 @@ pub fn sites_for(
     if motif.block_at(row, column, :flat) is some(block)
         and block.is_figure()
         and block.width <= run {
-      mark_block(edit sites[at..], :flat, block.rows[0])
+      sites[at].flat = counts_of(block.rows[0])
+      mark_in_block(edit sites[at..at + block.width])
     }
 
     if motif.block_at(row, column, :tall) is some(block)
         and block.width <= run
         and slot.origin is some(origin)
         and not barred.has(Opening { row, origin, column }) {
-      mark_block(edit sites[at..], :tall, block.rows[0])
+      sites[at].tall = counts_of(block.rows[0])
+      mark_in_block(edit sites[at..at + block.width])
     }
   }
 
@@ -366,7 +371,8 @@ pub fn sites_for(
     if group[0].inside is some(opening)
         and opening.block(motif).rows.get(row - opening.row) is some(strip)
         and strip.consumes == group.size {
-      mark_block(edit sites[start..], :tall, strip)
+      sites[start].tall = counts_of(strip)
+      mark_in_block(edit sites[start..start + group.size])
       for edit site in sites[start..start + group.size] { site.is_in_open_block = true }
     }
 
@@ -410,20 +416,14 @@ fn free_ladder(
   Ladder { origin, column, produces: opening.strip(motif, row).produces }
 }
 
-fn mark_block(edit sites: [Site], kind: Kind, strip: Strip) {
-  claim sites.size > 0
-    and sites[0].block(kind) == Counts { consumes: strip.consumes, produces: strip.produces }
-  claim every at, site in sites {
-    before = (old sites)[at]
-    site.room == before.room
-      and site.ladders == before.ladders
-      and ((at == 0 and kind is :flat) or site.flat == before.flat)
-      and ((at == 0 and kind is not :flat) or site.tall == before.tall)
-  }
+fn counts_of(strip: Strip) -> Counts {
+  Counts { consumes: strip.consumes, produces: strip.produces }
+}
 
-  counts = Counts { consumes: strip.consumes, produces: strip.produces }
-  if kind is :flat { sites[0].flat = counts } else { sites[0].tall = counts }
-  for edit site in sites[..strip.consumes] { site.is_in_block = true }
+fn mark_in_block(edit sites: [Site]) {
+  claim every at, site in sites { site == Site { ..(old sites)[at], is_in_block: true } }
+
+  for edit site in sites { site.is_in_block = true }
 }
 
 // Returns the slots for the loops that a shaping stitch makes from `slots`. A decrease gives up the

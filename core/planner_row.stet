@@ -350,11 +350,8 @@ fn Planner.work(
   proved require choice.counts(sites, @shaping, 0) is some(counts)
     and counts.consumes <= slots.size
     and every slot in slots[..counts.consumes] { not slot.waits(row) }
-  proved require if choice is :block(kind) {
-    kind is :flat | :tall
-      and sites.first() is some(site)
-      and site.block(kind) is some(counts)
-      and needle.has_block(@motif, row, slots, kind, counts)
+  proved require if choice is :flat | :tall {
+    sites.first() is some(site) and needle.has_blocks(@motif, row, slots, site)
   }
 
   claim choice.counts(sites, @shaping, 0) is some(counts)
@@ -375,7 +372,7 @@ fn Planner.work(
       planned.slots.push(slots[0])
       1
     }
-    :block(:flat) => {
+    :flat => {
       column = slots[0].column else panic("a block begins in a column")
       block = @motif.block_at(row, column, :flat) else panic("a site only has the motif's blocks")
       add_strip(edit planned.actions, block.rows[0], group: at)
@@ -383,7 +380,7 @@ fn Planner.work(
       block.width
     }
     :ladder(_) => panic("a ladder is begun without a loop")
-    :block(_) => {
+    :tall => {
       opening = slots[0].inside else Opening {
         row,
         origin: slots[0].origin else panic("a tall block begins at a loop with an origin"),
@@ -403,13 +400,13 @@ fn Planner.work(
     }
   }
 
-  if choice is not :block(_) { abandon(edit planned.abandoned, slots[..consumed]) }
+  if choice is :single | :shaping(_, _) { abandon(edit planned.abandoned, slots[..consumed]) }
 
   // The new actions are one piece of the row, which takes and leaves the labels that their slots
   // have.
   spec added = planned.actions[old planned.actions.size..]
   spec made = planned.slots[old planned.slots.size..]
-  spec piece = @piece_for(added, row, at, slots, if choice is :block(kind) { kind } else { :flat })
+  spec piece = @piece_for(added, row, at, slots, if choice is :tall { :tall } else { :flat })
   prove piece.is_allowed(@pattern, row) and piece.actions(row) == added
   prove added.sum(action => action.consumes()) == consumed
   prove every action in added { action is :work(_, _) }

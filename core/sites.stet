@@ -1,6 +1,6 @@
 // Describes the loops that a row works, for the search that shapes it.
 
-import ./motif { Column, Kind }
+import ./motif { Column }
 import ./network { Side }
 
 // What the search needs to know about one of the loops that the row works.
@@ -21,10 +21,6 @@ pub data Site {
   is_needed: Bool = false,
   // Whether it also needs the next loop to stay right beside this one.
   is_tied_to_next: Bool = false,
-}
-
-pub fn Site.block(self, kind: Kind) -> Counts? {
-  if kind is :flat { @flat } else { @tall }
 }
 
 pub fn Site.ladder(self, side: Side) -> Ladder? { @ladders[Int(side)] }

@@ -11,7 +11,7 @@ fn spaced(sites: [Site], stitches: [Stitch], width: Size, leeway: Size = 1) -> T
   for choice in choices {
     text.push_char(match choice {
       :single => '.'
-      :block(_) | :ladder(_) => 'B'
+      :flat | :tall | :ladder(_) => 'B'
       :shaping(index, _) => stitches[index].symbol
     })
   }

@@ -10,21 +10,31 @@
 // chosen.
 
 import ./edges { Edges, edge_stitches, place_edge }
-import ./motif { Block, Motif }
+import ./motif { Motif, Strip }
 import ./needle { Opening, Slot }
 import ./network { Side }
 import ./pattern { Hold, Pattern, RowPlan }
 import ./set_aside { Fate }
 
+// A leaf or a whole panel that could be begun. As in an Opening, its `origin` is its first loop, or
+// the one beside a ladder, which may trail that.
+data Candidate { origin: Size, rows: [Strip], trails: Bool = false }
+
+fn Candidate.width(self) -> Size { @rows[0].consumes }
+
+// Returns how many of the band's first loops come before it.
+fn Candidate.position(self) -> Size { @origin + Int(@trails) }
+
+fn Candidate.changes(self) -> List<Int> { @rows.map(strip => strip.produces - strip.consumes) }
+
 // In here, a row is counted from the first of the band.
 type Band {
-  motif: read Motif,
   pattern: read Pattern,
   // The fabric's row in which the band begins, and the loops that it begins with.
   start: Size,
   slots: [Slot],
-  // Where a tall block could be begun, and how many loops each of them adds in each row.
-  openings: [Opening],
+  // What could be begun, and how many loops each of them adds in each row.
+  candidates: [Candidate],
   changes: [Int],
   // There are fewer of these than changes if the fabric ends partway up the band.
   plans: [RowPlan],
@@ -42,13 +52,22 @@ pub fn blocks_to_leave_out(
   slots: [Slot],
 ) -> Set<Opening>? {
   blocks = blocks_in_band(motif, start, slots)
-  if blocks_to_begin(motif, pattern, start, slots, blocks) is some(begun) {
-    return Set.of(blocks).difference(Set.of(begun))
+  candidates = blocks.map(block => Candidate {
+    origin: block.origin,
+    rows: block.block(motif).rows,
+    trails: block.trails(motif),
+  })
+
+  if indexes_to_begin(pattern, motif.band_height(start), start, slots, candidates) is some(begun) {
+    var left_out = Set.of(blocks)
+    for index in begun { _ = left_out.swap_remove(blocks[index]) }
+    return left_out
   }
 
   // Blocks that aren't alike may still be kept a whole panel at a time.
-  panels = try blocks_to_begin(motif, pattern, start, slots, whole_panels(motif, start, slots))
-  blocks_outside(motif, start, slots, panels)
+  panels = whole_panels(motif, start, slots)
+  begun = try indexes_to_begin(pattern, motif.band_height(start), start, slots, panels)
+  blocks_outside(motif, start, slots, begun.map(index => panels[index]))
 }
 
 // Returns the tall blocks that have their own loops, but not all of those that are tied to them,
@@ -68,53 +87,48 @@ fn blocks_in_band(motif: Motif, start: Size, slots: [Slot]) -> List<Opening> {
   blocks
 }
 
-fn whole_panels(motif: Motif, start: Size, slots: [Slot]) -> List<Opening> {
-  var panels = List<Opening>()
-  for at in 0..slots.size {
-    if needle.opening_at(motif, start, slots, at, :panel) is some(panel) { panels.push(panel) }
+fn whole_panels(motif: Motif, start: Size, slots: [Slot]) -> List<Candidate> {
+  var panels = List<Candidate>()
+  for at, slot in slots {
+    panel = motif.panel_at(start, slot.column else continue) else continue
+    if needle.has_columns(slots[at..], panel.width()) {
+      panels.push(Candidate { origin: at, rows: panel.rows })
+    }
   }
 
   panels
 }
 
-fn blocks_outside(motif: Motif, start: Size, slots: [Slot], panels: [Opening]) -> Set<Opening> {
+fn blocks_outside(motif: Motif, start: Size, slots: [Slot], panels: [Candidate]) -> Set<Opening> {
   var is_inside = List.filled(slots.size, false)
-  for panel in panels {
-    is_inside[panel.origin..][..panel.block(motif).width].fill(true)
-  }
-
+  for panel in panels { is_inside[panel.origin..][..panel.width()].fill(true) }
   Set.of(blocks_in_band(motif, start, slots).filter(block => not is_inside[block.origin]))
 }
 
-// Chooses among some blocks, if they're alike and span the band.
-fn blocks_to_begin(
-  motif: Motif,
+// Chooses among some candidates, if they're alike and span the band's `height`.
+fn indexes_to_begin(
   pattern: Pattern,
+  height: Size,
   start: Size,
   slots: [Slot],
-  openings: [Opening],
-) -> List<Opening>? {
-  changes = changes_from((try openings.first()).block(motif))
-  if changes.size != motif.band_height(start)
-      or openings.any(opening => changes_from(opening.block(motif)) != changes) {
+  candidates: [Candidate],
+) -> List<Size>? {
+  changes = (try candidates.first()).changes()
+  if changes.size != height or candidates.any(candidate => candidate.changes() != changes) {
     return none
   }
 
-  plans = pattern.rows[start..].first_items(changes.size)
-  var band = Band { motif, pattern, start, slots, openings, changes, plans }
+  plans = pattern.rows[start..].first_items(height)
+  var band = Band { pattern, start, slots, candidates, changes, plans }
   count = try band.blocks_needed()
   if not band.place_edges(count) { return none }
   before = try band.choose(count)
-  var begun = List<Opening>()
-  for index, opening in openings {
-    if before[index + 1] > before[index] { begun.push(opening) }
+  var begun = List<Size>()
+  for index in 0..candidates.size {
+    if before[index + 1] > before[index] { begun.push(index) }
   }
 
   begun
-}
-
-fn changes_from(block: Block) -> List<Int> {
-  block.rows.map(strip => strip.produces - strip.consumes)
 }
 
 // Returns how many blocks give every row its width, if any number does.
@@ -133,7 +147,7 @@ fn Band.blocks_needed(self) -> Size? {
     live = plan.width + held
   }
 
-  most = if @plans.size < @changes.size { 0 } else { @openings.size }
+  most = if @plans.size < @changes.size { 0 } else { @candidates.size }
   for count in 0..=most {
     if gains == List.filled_by(gains.size, row => count * @changes[row]) { return count }
   }
@@ -217,19 +231,19 @@ fn Band.due_after(self, row: Size, due: [Int?], blocks_before: Size) -> List<Int
   after
 }
 
-// Finds `count` blocks to begin. Returns how many come before each opening, and then their total.
+// Finds `count` blocks to begin. Returns how many come before each candidate, and then their total.
 fn Band.choose(self, count: Size) -> List<Size>? {
-  latest = try @latest_openings(count)
-  if not @can_pass(0, @position_of(@openings[0]), 0) { return none }
+  latest = try @latest_candidates(count)
+  if not @can_pass(0, @candidates[0].position(), 0) { return none }
 
   // With `latest` to go by, the search only backs up where a loop would be set aside twice.
   var begun: List<Size> = [0], dead_ends = Set<(Size, Size)>()
-  while begun.size <= @openings.size {
+  while begun.size <= @candidates.size {
     before = try begun.last()
     index = begun.size - 1
 
     // Where there's a choice, the blocks are spread along the row.
-    is_due = (2 * before + 1) * @openings.size <= 2 * (index + 1) * count
+    is_due = (2 * before + 1) * @candidates.size <= 2 * (index + 1) * count
     options: List<Size> = if is_due { [before + 1, before] } else { [before, before + 1] }
     next = options.first_where(
       after => after <= count
@@ -248,43 +262,39 @@ fn Band.choose(self, count: Size) -> List<Size>? {
   begun
 }
 
-// For each of `count` blocks, returns the last opening that it could have and leave some for the
+// For each of `count` blocks, returns the last candidate that it could have and leave some for the
 // blocks after it.
-fn Band.latest_openings(self, count: Size) -> List<Size>? {
-  var latest = List<Size>.filled(count, 0), end = @openings.size
+fn Band.latest_candidates(self, count: Size) -> List<Size>? {
+  var latest = List<Size>.filled(count, 0), end = @candidates.size
   for before in reverse 0..count {
-    end = try @openings[..end].find_last_where(opening => @can_begin(opening, before))
+    end = try @candidates[..end].find_last_where(candidate => @can_begin(candidate, before))
     latest[before] = end
   }
 
   latest
 }
 
-// Says whether the loops from one opening to the next can be worked, with this many blocks begun
-// before the opening and after it.
+// Says whether the loops from one candidate to the next can be worked, with this many blocks begun
+// before the candidate and after it.
 fn Band.can_go_on(self, index: Size, before: Size, after: Size) -> Bool {
-  opening = @openings[index]
-  start = @position_of(opening)
-  end = if @openings.get(index + 1) is some(next) { @position_of(next) } else { @slots.size }
+  candidate = @candidates[index]
+  start = candidate.position()
+  end = if @candidates.get(index + 1) is some(next) { next.position() } else { @slots.size }
   if after == before { return @can_pass(start, end, after) }
-  @can_begin(opening, before) and @can_pass(start + opening.block(@motif).width, end, after)
+  @can_begin(candidate, before) and @can_pass(start + candidate.width(), end, after)
 }
-
-// Returns how many of the band's first loops come before a block.
-fn Band.position_of(self, opening: Opening) -> Size { opening.origin + Int(opening.trails(@motif)) }
 
 // Says whether a block would be between the edges in each row, with no loop held or finished. In
 // its first row, that goes for the loop that a ladder is made beside.
-fn Band.can_begin(self, opening: Opening, blocks_before: Size) -> Bool {
-  block = opening.block(@motif)
-  needed = max(block.width, 1)
-  if @slots[opening.origin..][..needed].any(slot => is_held(slot.resumes_at, @start)) {
+fn Band.can_begin(self, candidate: Candidate, blocks_before: Size) -> Bool {
+  needed = max(candidate.width(), 1)
+  if @slots[candidate.origin..][..needed].any(slot => is_held(slot.resumes_at, @start)) {
     return false
   }
 
-  var position: Int = opening.origin
+  var position: Int = candidate.origin
   for row, plan in @plans {
-    end = position + if row == 0 { needed } else { block.rows[row].consumes }
+    end = position + if row == 0 { needed } else { candidate.rows[row].consumes }
     if position < @edges[row].right.end() or end > @edges[row].left.start { return false }
     if plan.hold.any(hold => hold.rows != 0 and overlap(hold.from, hold.count, position, end) > 0)
         or plan.finish.any(span => overlap(span.from, span.count, position, end) > 0) {
@@ -292,7 +302,7 @@ fn Band.can_begin(self, opening: Opening, blocks_before: Size) -> Bool {
     }
 
     position = @position_after(row, position, blocks_before)
-    if row == 0 and opening.trails(@motif) { position += 1 }
+    if row == 0 and candidate.trails { position += 1 }
   }
 
   true

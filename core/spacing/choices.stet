@@ -1,12 +1,12 @@
 // What the search answers with: a choice for each stitch or block of a row, in order.
 
-import ../motif { Kind }
 import ../network { Side }
 import ../sites { Counts, Ladder, Site }
 import ../stitch { Stitch }
 
-// `single` works one loop into one. `shaping` holds a position in the list of shaping stitches.
-pub type Choice = single | block(Kind) | ladder(Ladder) | shaping(Size, Way)
+// `single` works one loop into one, and `flat` and `tall` work the site's block of that kind.
+// `shaping` holds a position in the list of shaping stitches.
+pub type Choice = single | flat | tall | ladder(Ladder) | shaping(Size, Way)
 
 // Which of a shaping stitch's loops keep their places in the motif. An increase keeps all that it
 // takes, and puts its new loops after or before them. A decrease that can't keep all the loops that
@@ -40,8 +40,7 @@ pub fn loses_needed(stitch: Stitch, way: Way, sites: [Site], at: Size) -> Bool {
 pub spec fn Choice.fits(self, sites: [Site], stitches: [Frozen<Stitch>], at: Int) -> Bool {
   match self {
     :single => 0 <= at < sites.size
-    :block(kind) =>
-      kind is :flat | :tall and 0 <= at < sites.size and sites[at].block(kind) is not none
+    :flat | :tall => @counts(sites, stitches, at) is not none
     :ladder(ladder) => any site in sites {
       any side: Side { site.ladder(side) == ladder }
     }
@@ -54,7 +53,8 @@ pub spec fn Choice.fits(self, sites: [Site], stitches: [Frozen<Stitch>], at: Int
 pub spec fn Choice.counts(self, sites: [Site], stitches: [Frozen<Stitch>], at: Int) -> Counts? {
   match self {
     :single => Counts { consumes: 1, produces: 1 }
-    :block(kind) => (try sites.get(at)).block(kind)
+    :flat => (try sites.get(at)).flat
+    :tall => (try sites.get(at)).tall
     :ladder(ladder) => Counts { consumes: 0, produces: ladder.produces }
     :shaping(index, _) => {
       stitch = try stitches.get(index)

@@ -98,13 +98,9 @@ pub fn RowTask.moves_at(self, at: Size, state: Size, harm: Harm) -> List<Move> {
   site = @sites[at]
   var moves = List<Move>()
   moves.reserve(2 + 2 * @stitches.size)
-  if site.tall is some(counts) {
-    moves.push(Move { first: :block(:tall), counts, cost: Cost {} })
-  }
+  if site.tall is some(counts) { moves.push(Move { first: :tall, counts, cost: Cost {} }) }
 
-  if site.flat is some(counts) {
-    moves.push(Move { first: :block(:flat), counts, cost: Cost {} })
-  }
+  if site.flat is some(counts) { moves.push(Move { first: :flat, counts, cost: Cost {} }) }
 
   if harm is not :spares or not site.is_in_block {
     moves.push(Move {
@@ -150,7 +146,7 @@ pub fn RowTask.moves_at(self, at: Size, state: Size, harm: Harm) -> List<Move> {
 }
 
 fn RowTask.cuts_open_block(self, at: Size, move: Move) -> Bool {
-  move.first is not :block(_)
+  move.first is :single | :shaping(_, _)
     and @sites[at..at + move.counts.consumes].any(site => site.is_in_open_block)
 }
 
@@ -174,7 +170,7 @@ fn RowTask.count_ended(self, edit tally: Tally, at: Size, move: Move) {
   taken = @sites[at..at + move.counts.consumes]
   (start, end) = (taken[0].position, taken[taken.size - 1].position + 1)
   match move.first {
-    :block(_) | :ladder(_) => {}
+    :flat | :tall | :ladder(_) => {}
     :single => if taken[0].is_in_open_block { tally.remove_loop(@groups, start) }
     :shaping(index, way) => {
       stitch = @stitches[index]
@@ -197,7 +193,7 @@ fn RowTask.count_ended(self, edit tally: Tally, at: Size, move: Move) {
 fn RowTask.left_out_by(self, at: Size, move: Move) -> Int {
   var loops = 0
   for site in @sites[at..at + move.counts.consumes] {
-    if site.tall is some(block) and not site.is_in_open_block and move.first is not :block(:tall) {
+    if site.tall is some(block) and not site.is_in_open_block and move.first is not :tall {
       loops += (block.produces - block.consumes).abs()
     }
   }

@@ -19,8 +19,8 @@ pub fn Shares.are_met_by(self, task: RowTask, choices: [Choice]) -> Bool {
   for choice in choices {
     consumes = match choice {
       :single => 1
-      :block(kind) =>
-        task.sites[at].block(kind)?.consumes else panic("a path only has its sites' blocks")
+      :flat => task.sites[at].flat?.consumes else panic("a path only has its sites' blocks")
+      :tall => task.sites[at].tall?.consumes else panic("a path only has its sites' blocks")
       :ladder(_) => 0
       :shaping(index, _) => task.stitches[index].consumes
     }
