@@ -1,6 +1,6 @@
 // Works out which edges a row has, and which of its loops they take.
 
-import ./motif { Strip, strip_of }
+import ./blocks { Strip, strip_of }
 import ./network { Side }
 import ./pattern { Pattern, Refusal }
 import ./rules

@@ -6,9 +6,10 @@
 // Leaves are added until the stitches between them keep their width in each row. Those are lace,
 // cables and ribs.
 
+import ./blocks { Column, Strip }
 import ./lace
-import ./motif { Column, Strip }
-import ./patches { Finder, Patch, Totals, Wall, patch_of }
+import ./patches { Finder, Patch, Totals, patch_of }
+import ./walls { Wall }
 
 // `runs` are the stitches between the leaves. Each is in one row, and keeps its width. `panels`
 // have leaves in them, and can't be cut from bottom to top without cutting a stitch or some lace.

@@ -8,25 +8,13 @@
 // until it's back to its first width make a band, and such a block is tall. It spans some of its
 // band's rows, and the stitches beside, above and below it are blocks of their own.
 
-part proofs/motif
-
+import ./blocks {
+  Block, Column, Kind, Panel, Strip, are_runs_of, fit_together, is_run_of, strip_of,
+}
 import ./leaves
-import ./patches { Patch, Wall }
+import ./patches { Patch }
 import ./stitch { Stitch }
-
-// A position across one repeat of the motif.
-pub type Column = Size
-
-// A flat block is in one row, and a tall one spans several. A ladder is a loop that's made from
-// nothing and later dropped. It's a tall block that takes no column, and stands just before one, or
-// at the very end of the repeat.
-pub type Kind = flat | tall | ladder
-
-// A stretch of a band, from bottom to top, that has tall blocks in it and can't be cut any narrower
-// between blocks. It's only used to choose which of those to begin.
-pub data Panel { rows: List<Strip> }
-
-pub fn Panel.width(self) -> Size { @rows[0].consumes }
+import ./walls { walls_of }
 
 // What starts in one place. That may be a block of each kind, and a panel.
 data Entry { flat: Block? = none, tall: Block? = none, ladder: Block? = none, panel: Panel? = none }
@@ -54,72 +42,6 @@ spec fn Entry.is_cut_from(self, rows: [[Stitch]]) -> Bool {
     and (if @ladder is some(block) { block.kind() is :ladder and block.is_cut_from(rows) })
     and if @panel is some(panel) { are_runs_of(panel.rows, rows) }
 }
-
-// `width` is how many loops the first row takes, and how many the last gives back.
-pub type Block { pub readonly width: Size, pub readonly rows: List<Strip> }
-  // Whatever a block adds, it takes away again.
-  claim is_closed(@rows) and @width == @rows[0].consumes
-
-// Each row produces some loops, and the next consumes just those. The first follows the last.
-pub spec fn fit_together(rows: [Strip]) -> Bool {
-  rows.size > 0 and every at, row in rows {
-    row.produces > 0 and row.consumes == rows[row_below(at, rows.size)].produces
-  }
-}
-
-// The same, except that the last of several rows may give back no loops.
-pub spec fn is_closed(rows: [Strip]) -> Bool {
-  rows.size > 0 and every at, row in rows {
-    (row.produces > 0 or 0 < at == rows.size - 1)
-      and row.consumes == rows[row_below(at, rows.size)].produces
-  }
-}
-
-spec fn row_below(at: Int, height: Int) -> Int {
-  if at == 0 { height - 1 } else { at - 1 }
-}
-
-pub spec fn Block.is_cut_from(self, rows: [[Stitch]]) -> Bool { are_runs_of(@rows, rows) }
-
-// From the first of `rows` up, each strip is some stitches that lie side by side there.
-spec fn are_runs_of(strips: [Strip], rows: [[Stitch]]) -> Bool {
-  strips.size <= rows.size and every at, strip in strips { is_run_of(strip.written(), rows[at]) }
-}
-
-spec fn is_run_of(run: [Stitch], row: [Stitch]) -> Bool {
-  opaque
-  any start in 0..=row.size - run.size { row[start..start + run.size] == run }
-}
-
-// Stitches that lie side by side, and their totals.
-pub type Strip {
-  pub readonly stitches: List<Frozen<Stitch>> = [],
-  pub readonly consumes: Size = 0,
-  pub readonly produces: Size = 0,
-}
-  claim @consumes == @stitches.sum(stitch => stitch.consumes)
-  claim @produces == @stitches.sum(stitch => stitch.produces)
-
-pub spec fn Strip.written(self) -> [Stitch] { @stitches.map(stitch => stitch.value) }
-
-fn Strip.push(edit self, take stitch: Frozen<Stitch>) {
-  @consumes += stitch.consumes
-  @produces += stitch.produces
-  @stitches.push(stitch)
-}
-
-fn Strip.extend(edit self, stitches: [Frozen<Stitch>]) {
-  claim @stitches == old @stitches + stitches
-
-  for stitch in stitches { @push(stitch) }
-}
-
-pub fn Block.kind(self) -> Kind {
-  if @rows.size == 1 { :flat } else if @width > 0 { :tall } else { :ladder }
-}
-
-// Lace or a cable: any block but a lone stitch that works one loop into one.
-pub fn Block.is_figure(self) -> Bool { @width > 1 or @rows.size > 1 or @rows[0].stitches.size > 1 }
 
 pub type Motif {
   pub readonly width: Int where it >= 1,
@@ -185,14 +107,6 @@ pub fn Motif.new(stitches: [List<Stitch>]) -> Motif fails BadMotif {
   Motif { width, band_heights, blocks, figure_widths, seams, written: proof_only(stitches) }
 }
 
-pub fn strip_of(stitches: [Stitch]) -> Strip {
-  claim result.written() == stitches
-
-  var strip = Strip {}
-  for stitch in stitches { strip.push(Frozen.of(stitch)) }
-  strip
-}
-
 fn check_rows_fit(rows: [Strip]) {
   claim succeeds == fit_together(rows)
 
@@ -244,36 +158,10 @@ fn place_blocks(edit blocks: [List<Entry>], band: [Strip]) {
   }
 }
 
-// Returns the walls that cut a band from bottom to top, with one at each end.
-fn walls_of(band: [Strip]) -> List<Wall> {
-  proved require fit_together(band)
-
-  var walls: List<Wall> = [List.filled(band.size, 0)]
-  for at, piece in cut_band(band) {
-    walls.push(Wall.filled_by(band.size, row => walls[at][row] + piece.rows[row].stitches.size))
-  }
-
-  walls
-}
-
 fn block_in(band: [Strip], patch: Patch) -> Block {
   claim result.is_cut_from(band.map(row => row.written())[patch.row..])
 
   Block.of(strips_in(band, patch))
-}
-
-fn Block.of(take rows: List<Strip>) -> Block {
-  claim result.rows == rows
-
-  last = rows.size - 1
-  for at, row in rows {
-    below = rows[if at == 0 { last } else { at - 1 }]
-    if row.consumes != below.produces or (row.produces == 0 and (at < last or at == 0)) {
-      panic("each row of a patch takes just the loops of the one below")
-    }
-  }
-
-  Block { width: rows[0].consumes, rows }
 }
 
 fn strips_in(rows: [Strip], patch: Patch) -> List<Strip> {
@@ -281,16 +169,7 @@ fn strips_in(rows: [Strip], patch: Patch) -> List<Strip> {
     rows.get(patch.row + at) is some(row) and is_run_of(strip.written(), row.written())
   }
 
-  var strips = List<Strip>()
-  for at, start in patch.near {
-    row = rows[patch.row + at]
-    var strip = Strip {}
-    strip.extend(row.stitches[start..patch.far[at]])
-    proof slice_is_run(strip.written(), row.written(), start)
-    strips.push(strip)
-  }
-
-  strips
+  List.filled_by(patch.height(), at => rows[patch.row + at].between(patch.near[at], patch.far[at]))
 }
 
 fn place_row(edit blocks: [Entry], row: Strip) {
@@ -303,87 +182,14 @@ fn place_row(edit blocks: [Entry], row: Strip) {
           and block.is_cut_from([row.written()])))
   }
 
+  walls = walls_of([row])
   var column = 0
-  for block in cut_band([row]) {
+  for at in 1..walls.size {
+    block = Block.flat(row.between(walls[at - 1][0], walls[at][0]))
+    width = block.width
     blocks[column].flat = block
-    column += block.width
+    column += width
   }
-}
-
-// Cuts a band from bottom to top, in every place that leaves blocks on both sides.
-fn cut_band(band: [Strip]) -> List<Block> {
-  proved require fit_together(band)
-  claim every block in result {
-    block.rows.size == band.size and block.is_cut_from(band.map(row => row.written()))
-  }
-
-  claim every block in result { fit_together(block.rows) }
-
-  var blocks = List<Block>()
-  var next = List.filled(band.size, 0)  // For each row, the first stitch that isn't in a block.
-  var loops_left = band.map(row => Int(row.produces))
-  loop {
-    invariant every at, row in band { 0 <= next[at] <= row.stitches.size }
-    invariant every at, row in band {
-      loops_left[at] == row.stitches[next[at]..].sum(stitch => stitch.produces)
-    }
-
-    invariant every at, row in band {
-      loops_left[row_below(at, band.size)]
-        == row.stitches[next[at]..].sum(stitch => stitch.consumes)
-    }
-
-    invariant every block in blocks {
-      block.rows.size == band.size and block.is_cut_from(band.map(row => row.written()))
-    }
-
-    invariant every block in blocks { fit_together(block.rows) }
-
-    spec first = next
-    var rows = List.filled(band.size, Strip {})
-    while short_row(rows) is some(at) {
-      invariant every row, strip in rows {
-        first[row] <= next[row] <= band[row].stitches.size
-          and strip.stitches == band[row].stitches[first[row]..next[row]]
-      }
-
-      rows[at].push(band[at].stitches[next[at]])
-      next[at] += 1
-    }
-
-    // A block is tracked by its loops, so what remains can't be one if it has a row without any.
-    spec before = loops_left
-    for at, row in rows { loops_left[at] -= row.produces }
-    is_last = loops_left.has(0)
-    if is_last {
-      for at, edit row in rows { row.extend(band[at].stitches[next[at]..]) }
-
-      prove every at, row in rows { row.produces == before[at] }
-      prove every at, row in rows { row.consumes == before[row_below(at, band.size)] }
-    }
-
-    prove fit_together(rows)
-    prove every at, row in rows { is_run_of(row.written(), band[at].written()) } by {
-      slice_is_run(row.written(), band[at].written(), first[at])
-    }
-
-    blocks.push(Block { width: rows[0].consumes, rows })
-    if is_last { return blocks }
-  }
-}
-
-// Returns a row that needs another stitch before these rows make a block. In a block, each row
-// produces some loops and the next consumes just those, with the first row following the last.
-fn short_row(rows: [Strip]) -> Size? {
-  claim if rows.size > 0 { (result is none) == fit_together(rows) }
-
-  for at, row in rows {
-    above = (at + 1) % rows.size
-    if row.produces == 0 or row.produces < rows[above].consumes { return at }
-    if row.produces > rows[above].consumes { return above }
-  }
-
-  none
 }
 
 fn find_seams(figure_widths: [List<Size>]) -> List<Bool> {

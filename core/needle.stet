@@ -1,14 +1,15 @@
 // Remembers where each live loop stands in the motif. Since that travels with the loop, and isn't
 // worked out from its position, the motif stays stacked on itself whatever happens beside it.
 
+import ./blocks { Block, Column, Counts, Kind, Strip }
 import ./edges { Edge }
 import ./figures { Figure }
-import ./motif { Block, Column, Kind, Motif, Strip }
+import ./motif { Motif }
 import ./network { Side }
 import ./pairs { Pair }
 import ./pattern { Alignment }
 import ./set_aside { Fate }
-import ./sites { Counts, Ladder, Site }
+import ./sites { Ladder, Site }
 import ./spacing/choices { Way, loses_needed }
 import ./stitch { Stitch }
 
@@ -345,7 +346,7 @@ pub fn sites_for(
     if motif.block_at(row, column, :flat) is some(block)
         and block.is_figure()
         and block.width <= run {
-      sites[at].flat = counts_of(block.rows[0])
+      sites[at].flat = block.rows[0].counts()
       mark_in_block(edit sites[at..at + block.width])
     }
 
@@ -353,7 +354,7 @@ pub fn sites_for(
         and block.width <= run
         and slot.origin is some(origin)
         and not barred.has(Opening { row, origin, column }) {
-      sites[at].tall = counts_of(block.rows[0])
+      sites[at].tall = block.rows[0].counts()
       mark_in_block(edit sites[at..at + block.width])
     }
   }
@@ -371,7 +372,7 @@ pub fn sites_for(
     if group[0].inside is some(opening)
         and opening.block(motif).rows.get(row - opening.row) is some(strip)
         and strip.consumes == group.size {
-      sites[start].tall = counts_of(strip)
+      sites[start].tall = strip.counts()
       mark_in_block(edit sites[start..start + group.size])
       for edit site in sites[start..start + group.size] { site.is_in_open_block = true }
     }
@@ -414,10 +415,6 @@ fn free_ladder(
   opening = try ladder_at(motif, row, origin, column)
   if barred.has(opening) { return none }
   Ladder { origin, column, produces: opening.strip(motif, row).produces }
-}
-
-fn counts_of(strip: Strip) -> Counts {
-  Counts { consumes: strip.consumes, produces: strip.produces }
 }
 
 fn mark_in_block(edit sites: [Site]) {

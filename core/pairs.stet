@@ -4,7 +4,7 @@
 // such loops, and it takes no others. So if no label is left at the end, then each pair that was
 // begun has been worked from bottom to top, and no row of one was worked without the rest.
 
-import ./motif { Block, is_closed }
+import ./blocks { Block, is_closed }
 import ./network { Action }
 import ./pattern { Pattern }
 

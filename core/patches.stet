@@ -1,10 +1,7 @@
 // Finds patches of a band that give back as many loops as they take.
 
-import ./motif { Column, Strip }
-
-// A line that runs up between the stitches of some rows, and that no loop crosses. For each row, it
-// has how many stitches come before it.
-pub type Wall = List<Size>
+import ./blocks { Column, Strip }
+import ./walls { Wall }
 
 // The stitches between two walls, from `row` up. They take `width` loops, and give them back.
 pub data Patch { row: Size, near: Wall, far: Wall, column: Column = 0, width: Size = 0 }

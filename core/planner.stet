@@ -2,9 +2,10 @@
 
 part planner_attempt, planner_band, planner_cut_short, planner_row, proofs/planner
 
+import ./blocks { Kind, Strip }
 import ./edges { Edge, Edges, place_edges }
 import ./figures { Figure }
-import ./motif { Kind, Motif, Strip }
+import ./motif { Motif }
 import ./needle { Opening, Slot }
 import ./network { Action }
 import ./pairs { Cut, Pair, Piece }

@@ -1,6 +1,6 @@
 // Describes the loops that a row works, for the search that shapes it.
 
-import ./motif { Column }
+import ./blocks { Column, Counts }
 import ./network { Side }
 
 // What the search needs to know about one of the loops that the row works.
@@ -27,5 +27,3 @@ pub fn Site.ladder(self, side: Side) -> Ladder? { @ladders[Int(side)] }
 
 // The first row of a dropped stitch, which consumes nothing.
 pub data Ladder { origin: Size, column: Column, produces: Size }
-
-pub data Counts { consumes: Size, produces: Size }

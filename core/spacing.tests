@@ -1,5 +1,5 @@
 import random { Rng }
-import ./sites { Counts }
+import ./blocks { Counts }
 import ./samples { k2tog, kfb, m1, sk2p }
 
 fn open_row(count: Size) -> List<Site> { List.filled_by(count, at => Site { room: count - at }) }

@@ -9,8 +9,9 @@
 // come before one that the left edge takes. So the edges can be placed before the blocks are
 // chosen.
 
+import ./blocks { Strip }
 import ./edges { Edges, edge_stitches, place_edge }
-import ./motif { Motif, Strip }
+import ./motif { Motif }
 import ./needle { Opening, Slot }
 import ./network { Side }
 import ./pattern { Hold, Pattern, RowPlan }

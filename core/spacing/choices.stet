@@ -1,7 +1,8 @@
 // What the search answers with: a choice for each stitch or block of a row, in order.
 
+import ../blocks { Counts }
 import ../network { Side }
-import ../sites { Counts, Ladder, Site }
+import ../sites { Ladder, Site }
 import ../stitch { Stitch }
 
 // `single` works one loop into one, and `flat` and `tall` work the site's block of that kind.

@@ -3,9 +3,10 @@
 // What a move costs depends on which figures the moves before it have ended. So each point on a
 // path also has a state, which says how many of the figures that lie across it are already ended.
 
+import ../blocks { Counts }
 import ../figures { Figure, Group, Reach, Tally, groups_of, reaches_at }
 import ../network { Side }
-import ../sites { Counts, Ladder, Site }
+import ../sites { Ladder, Site }
 import ../stitch { Stitch }
 import ./choices { Choice, Progress, for_each_way, loses_needed, progress }
 import ./costs { Cost }

@@ -1,13 +1,13 @@
 // Lemmas about runs of stitches.
 
-part of motif
+part of blocks
 
-proof fn slice_is_run(run: [Stitch], row: [Stitch], start: Int) {
+pub proof fn slice_is_run(run: [Stitch], row: [Stitch], start: Int) {
   require 0 <= start <= row.size - run.size, row[start..start + run.size] == run
   claim is_run_of(run, row)
 }
 
-proof fn run_of_a_run(inner: [Stitch], run: [Stitch], row: [Stitch]) {
+pub proof fn run_of_a_run(inner: [Stitch], run: [Stitch], row: [Stitch]) {
   require is_run_of(inner, run), is_run_of(run, row)
 
   about is_run_of(inner, run), is_run_of(run, row)
