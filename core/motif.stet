@@ -1,20 +1,24 @@
-// Cuts a motif into blocks, which are the pieces that have to be worked whole or not at all.
+// Cuts a motif into blocks, and files each under the row and the column where it starts.
 //
-// A block is the smallest piece that gives back as many loops as it takes. That's one stitch for a
-// purl or a cable. For lace it runs from an increase to the decrease that pays for it, so a block
-// can always be swapped for plain stitches without changing the width.
-//
-// Where the motif's own width varies, as in a leaf, the decrease comes in a later row. The rows
-// until it's back to its first width make a band, and such a block is tall. It spans some of its
-// band's rows, and the stitches beside, above and below it are blocks of their own.
+// The steps are:
+// 1. `Motif.new` checks that the rows fit together, and groups them into bands. A band of one row
+//    has no leaves, and goes straight to step 6.
+// 2. motif/walls.stet cuts a band from bottom to top into pieces.
+// 3. motif/leaves.stet adds leaves to each piece until the gaps between them keep their width. It
+//    gets the leaves to choose from out of motif/patches.stet.
+// 4. motif/lace.stet takes away those that are really halves of lace. If that may have missed some,
+//    steps 3 and 4 are tried again, on all the pieces together.
+// 5. motif/bands.stet, which runs steps 2 to 4, joins pieces that lace runs across into panels, and
+//    lists the runs of stitches between the leaves.
+// 6. `place_row` cuts a row or a run at its walls, and each piece is a flat block.
 
 import ./blocks {
   Block, Column, Kind, Panel, Strip, are_runs_of, fit_together, is_run_of, strip_of,
 }
-import ./leaves
-import ./patches { Patch }
+import ./motif/bands
+import ./motif/patches { Patch }
+import ./motif/walls { walls_of }
 import ./stitch { Stitch }
-import ./walls { walls_of }
 
 // What starts in one place. That may be a block of each kind, and a panel.
 data Entry { flat: Block? = none, tall: Block? = none, ladder: Block? = none, panel: Panel? = none }
@@ -136,8 +140,8 @@ fn place_blocks(edit blocks: [List<Entry>], band: [Strip]) {
     return
   }
 
-  cuts = leaves.cut(band, walls_of(band))
-  for run in cuts.runs {
+  contents = bands.contents_of(band)
+  for run in contents.runs {
     invariant are_cut_from(blocks, written)
 
     block = block_in(band, run)
@@ -145,13 +149,13 @@ fn place_blocks(edit blocks: [List<Entry>], band: [Strip]) {
     place_row(edit blocks[run.row][run.column..], strip)
   }
 
-  for leaf in cuts.leaves {
+  for leaf in contents.leaves {
     invariant are_cut_from(blocks, written)
 
     blocks[leaf.row][leaf.column].add(block_in(band, leaf))
   }
 
-  for panel in cuts.panels {
+  for panel in contents.panels {
     invariant are_cut_from(blocks, written)
 
     blocks[panel.row][panel.column].panel = Panel { rows: strips_in(band, panel) }

@@ -6,52 +6,21 @@
 // Leaves are added until the stitches between them keep their width in each row. Those are lace,
 // cables and ribs.
 
-import ./blocks { Column, Strip }
+import ./gaps { Gap, gap_at, gaps_by_row, gaps_in, open_in }
 import ./lace
 import ./patches { Finder, Patch, Totals, patch_of }
-import ./walls { Wall }
-
-// `runs` are the stitches between the leaves. Each is in one row, and keeps its width. `panels`
-// have leaves in them, and can't be cut from bottom to top without cutting a stitch or some lace.
-pub data Cuts { leaves: List<Patch>, runs: List<Patch>, panels: List<Patch> }
-
-// Cuts up a band, given the walls that divide it into pieces, with one at each end.
-pub fn cut(band: [Strip], walls: [Wall]) -> Cuts {
-  totals = band.map(row => patches.totals_of(row))
-  whole = patch_of(totals, 0, walls[0], walls[walls.size - 1])
-  leaves = find(totals, whole, pieces_between(totals, walls))
-  gaps = gaps_by_row(totals, whole, leaves)
-  panels = pieces_between(totals, walls.filter(wall => is_clear(totals, gaps, wall)))
-  var cuts = Cuts { leaves: [], runs: runs_in(totals, gaps), panels: [] }
-  for at, inside in take leaves_by_piece(panels, leaves) {
-    if inside.is_empty() { continue }
-
-    // A block is tracked by its loops. A stitch that's dropped and then made again has none in
-    // between, so the whole panel carries it. Its runs are still there for wherever that's left
-    // out.
-    if inside.any(leaf => has_a_row_without_loops(totals, leaf)) {
-      cuts.leaves.push(panels[at])
-    } else {
-      cuts.leaves.append(inside)
-    }
-
-    cuts.panels.push(panels[at])
-  }
-
-  cuts
-}
 
 // Each piece is searched by itself, and the rule for lace is put to all of their leaves. That
 // misses lace that has a leaf in among it, so the pieces that still have leaves are searched again,
 // together. The second answer is taken if it has fewer stitches in leaves.
-fn find(totals: [Totals], whole: Patch, pieces: [Patch]) -> List<Patch> {
+pub fn find_leaves(totals: [Totals], whole: Patch, pieces: [Patch]) -> List<Patch> {
   apart = real_leaves(totals, whole, pieces.flat_map(piece => search_alone(totals, piece)))
   if apart.all(leaf => increases_first(totals, leaf))
       or pieces.count(piece => not keeps_width(totals, piece)) < 2 {
     return apart
   }
 
-  hosts = leaves_by_piece(pieces, apart).map(inside => not inside.is_empty())
+  hosts = by_piece(pieces, apart).map(inside => not inside.is_empty())
   together = real_leaves(totals, whole, search(totals, whole, pieces, hosts))
   if stitches_in(together) < stitches_in(apart) { together } else { apart }
 }
@@ -87,86 +56,14 @@ fn keeps_width(totals: [Totals], piece: Patch) -> Bool {
 
 fn stitches_in(leaves: [Patch]) -> Int { leaves.sum(leaf => leaf.far.sum() - leaf.near.sum()) }
 
-fn pieces_between(totals: [Totals], walls: [Wall]) -> List<Patch> {
-  List.filled_by(walls.size - 1, at => Patch {
-    ..patch_of(totals, 0, walls[at], walls[at + 1]),
-    column: totals[0].width(0, walls[at][0]),
-  })
-}
-
-// Says whether a wall runs through no leaf and no lace.
-fn is_clear(totals: [Totals], gaps: [List<Gap>], wall: Wall) -> Bool {
-  for row, at in wall {
-    gap = gap_at(gaps[row], at)
-    if at > gap.end or totals[row].change(gap.start, at) != 0 { return false }
-  }
-
-  true
-}
-
-fn leaves_by_piece(pieces: [Patch], take leaves: List<Patch>) -> List<List<Patch>> {
+// Returns the leaves that are in each piece.
+pub fn by_piece(pieces: [Patch], take leaves: List<Patch>) -> List<List<Patch>> {
   var inside = List.filled(pieces.size, List<Patch>())
   for leaf in take leaves {
     inside[pieces.partition_point(piece => piece.far[leaf.row] <= leaf.near[0])].push(leaf)
   }
 
   inside
-}
-
-fn has_a_row_without_loops(totals: [Totals], leaf: Patch) -> Bool {
-  for at in 1..leaf.height() {
-    if totals[leaf.row + at].width(leaf.near[at], leaf.far[at]) == 0 { return true }
-  }
-
-  false
-}
-
-// A row's stitches from `start` up to `end`, between two leaves or the ends of the row. It may be
-// empty. Its column leaves out the extra loops of the leaves that are open before it.
-data Gap { start: Size, end: Size, column: Column }
-
-// Returns where each leaf starts and ends among a row's stitches, and its width.
-fn open_in(leaves: [Patch], row: Size) -> List<(Size, Size, Size)> {
-  leaves.filter_map(leaf => {
-    (start, end) = try leaf.span(row)
-    if leaf.height() > 1 { (start, end, leaf.width) } else { none }
-  })
-}
-
-// Returns the gaps that some leaves leave in a row of `area`, in order.
-fn gaps_in(
-  totals: [Totals],
-  area: Patch,
-  row: Size,
-  take open: List<(Size, Size, Size)>,
-) -> List<Gap> {
-  open.sort()
-  var gaps = List<Gap>(), start = area.near[row - area.row], column = 0
-  for (from, to, width) in open {
-    gaps.push(Gap { start, end: from, column })
-    column += totals[row].width(start, from) + width
-    start = to
-  }
-
-  gaps + [Gap { start, end: area.far[row - area.row], column }]
-}
-
-fn gaps_by_row(totals: [Totals], whole: Patch, leaves: [Patch]) -> List<List<Gap>> {
-  List.filled_by(totals.size, row => gaps_in(totals, whole, row, open_in(leaves, row)))
-}
-
-// Returns the last gap that starts at or before a place between a row's stitches.
-fn gap_at(gaps: [Gap], at: Size) -> Gap { gaps[gaps.partition_point(gap => gap.start <= at) - 1] }
-
-fn runs_in(totals: [Totals], gaps: [List<Gap>]) -> List<Patch> {
-  var runs = List<Patch>()
-  for row, own in gaps {
-    for gap in own.filter(gap => gap.start < gap.end) {
-      runs.push(Patch { ..patch_of(totals, row, [gap.start], [gap.end]), column: gap.column })
-    }
-  }
-
-  runs
 }
 
 // Gives leaves their columns, and puts them in order along the row. Dropped stitches that are open

@@ -1,6 +1,6 @@
 // Finds the walls that cut a band into pieces.
 
-import ./blocks { Counts, Strip, are_balanced, fit_together, row_below }
+import ../blocks { Counts, Strip, are_balanced, fit_together, row_below }
 
 // A line that runs up between the stitches of some rows, and that no loop crosses. For each row, it
 // has how many stitches come before it.

@@ -1,6 +1,6 @@
 // Finds patches of a band that give back as many loops as they take.
 
-import ./blocks { Column, Strip }
+import ../blocks { Column, Strip }
 import ./walls { Wall }
 
 // The stitches between two walls, from `row` up. They take `width` loops, and give them back.
