@@ -49,10 +49,9 @@ pub fn Strip.counts(self) -> Counts { Counts { consumes: @consumes, produces: @p
 
 pub data Counts { consumes: Size, produces: Size }
 
-// A flat block is in one row, and a tall one spans several. A ladder is a loop that's made from
-// nothing and later dropped. It's a tall block that takes no column, and stands just before one, or
-// at the very end of the repeat.
-pub type Kind = flat | tall | ladder
+// A flat block is in one row, and a leaf spans several. A ladder is a leaf that takes no column, so
+// it stands just before one, or at the very end of the repeat.
+pub type Kind = flat | leaf | ladder
 
 // `width` is how many loops the first row takes, and how many the last gives back.
 pub type Block { pub readonly width: Size, pub readonly rows: List<Strip> }
@@ -93,7 +92,7 @@ pub spec fn is_run_of(run: [Stitch], row: [Stitch]) -> Bool {
 }
 
 pub fn Block.kind(self) -> Kind {
-  if @rows.size == 1 { :flat } else if @width > 0 { :tall } else { :ladder }
+  if @rows.size == 1 { :flat } else if @width > 0 { :leaf } else { :ladder }
 }
 
 // Lace or a cable: any block but a lone stitch that works one loop into one.
@@ -121,7 +120,7 @@ pub fn Block.of(take rows: List<Strip>) -> Block {
   Block { width: rows[0].consumes, rows }
 }
 
-// A stretch of a band, from bottom to top, that has tall blocks in it and can't be cut any narrower
+// A stretch of a band, from bottom to top, that has leaves in it and can't be cut any narrower
 // between blocks. It's only used to choose which of those to begin.
 pub data Panel { rows: List<Strip> }
 

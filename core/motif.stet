@@ -21,12 +21,12 @@ import ./motif/walls { walls_of }
 import ./stitch { Stitch }
 
 // What starts in one place. That may be a block of each kind, and a panel.
-data Entry { flat: Block? = none, tall: Block? = none, ladder: Block? = none, panel: Panel? = none }
+data Entry { flat: Block? = none, leaf: Block? = none, ladder: Block? = none, panel: Panel? = none }
 
 fn Entry.get(self, kind: Kind) -> read Block? {
   match kind {
     :flat => try @flat
-    :tall => try @tall
+    :leaf => try @leaf
     :ladder => try @ladder
   }
 }
@@ -34,7 +34,7 @@ fn Entry.get(self, kind: Kind) -> read Block? {
 fn Entry.add(edit self, take block: Block) {
   match block.kind() {
     :flat => @flat = block
-    :tall => @tall = block
+    :leaf => @leaf = block
     :ladder => @ladder = block
   }
 }
@@ -42,7 +42,7 @@ fn Entry.add(edit self, take block: Block) {
 // Each of the blocks is of its kind, and is cut from the first of these rows up.
 spec fn Entry.is_cut_from(self, rows: [[Stitch]]) -> Bool {
   (if @flat is some(block) { block.kind() is :flat and block.is_cut_from(rows) })
-    and (if @tall is some(block) { block.kind() is :tall and block.is_cut_from(rows) })
+    and (if @leaf is some(block) { block.kind() is :leaf and block.is_cut_from(rows) })
     and (if @ladder is some(block) { block.kind() is :ladder and block.is_cut_from(rows) })
     and if @panel is some(panel) { are_runs_of(panel.rows, rows) }
 }
@@ -223,8 +223,8 @@ fn figure_widths_at(blocks: [List<Entry>], column: Column, repeat: Size) -> List
 }
 
 // Starts the fabric this many rows up the motif. The blocks stay as they were cut, since cutting
-// from there would pair the top of one leaf with the bottom of the next. A tall block is only filed
-// under its first row, so one that the start is partway up is never begun.
+// from there would pair the top of one leaf with the bottom of the next. A leaf is only filed under
+// its first row, so one that the start is partway up is never begun.
 pub fn Motif.skip(edit self, rows: Size) { @skipped = rows }
 
 // Returns which of the motif's rows is due in a row of the fabric. Both are counted from 0.

@@ -41,7 +41,7 @@ test "a motif whose rows don't fit together is refused" {
   expect Motif([[k, yo]]) fails BadMotif.mismatch(Mismatch { row: 1, consumes: 1, available: 2 })
 }
 
-test "an increase that's paid for in a later row makes a tall block" {
+test "an increase that's paid for in a later row makes a leaf" {
   motif = Motif([[p, yo, k, yo, c4], [p, k, k, k, k, k, k, k], [p, sk2p, c4], [p, p, c4]])
   expect blocks_in(motif, 0) == ["p", "yo k yo, k k k, sk2p", "c4"]
   expect blocks_in(motif, 1) == ["p", "k", "k", "k", "k"]

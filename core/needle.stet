@@ -16,10 +16,10 @@ import ./stitch { Stitch }
 // A live loop. A spare one, which shaping added, has no column and is worked plain.
 pub data Slot {
   column: Column?,
-  // Set in place of the column while the loop is partway up a tall block.
+  // Set in place of the column while the loop is partway up a leaf.
   inside: Opening? = none,
-  // Where its column was on the needle as the band began. No tall block starts at a loop that's
-  // newer than that.
+  // Where its column was on the needle as the band began. No leaf starts at a loop that's newer
+  // than that.
   origin: Size? = none,
   // The row in which the loop is next worked, or none if it's held to the end.
   resumes_at: Int? = 0,
@@ -30,12 +30,12 @@ pub spec fn Slot.waits(self, row: Int) -> Bool {
   if @resumes_at is some(due) { row < due }
 }
 
-// Where a tall block was begun. It's known by its first loop's origin, which stays the same however
-// the rows below are worked, and a ladder by that of the loop beside it. Here and in a Slot, rows
-// are the fabric's and are counted from 0.
-pub data Opening { row: Size, origin: Size, column: Column, kind: Kind = :tall }
+// Where a leaf was begun. It's known by its first loop's origin, which stays the same however the
+// rows below are worked, and a ladder by that of the loop beside it. Here and in a Slot, rows are
+// the fabric's and are counted from 0.
+pub data Opening { row: Size, origin: Size, column: Column, kind: Kind = :leaf }
 
-// Returns the tall pair that the loop is partway up.
+// Returns the leaf that the loop is partway up.
 pub spec fn Slot.label(self, motif: Motif) -> Pair? { (try @inside).pair(motif) }
 
 pub spec fn labels(motif: Motif, slots: [Slot]) -> [Pair?] { slots.map(slot => slot.label(motif)) }
@@ -44,7 +44,7 @@ pub spec fn Opening.pair(self, motif: Motif) -> Pair? {
   Pair { block: try motif.block(@row, @column, @kind), begun: @row }
 }
 
-// Says whether each tall block that these loops are inside was begun before a row.
+// Says whether each leaf that these loops are inside was begun before a row.
 pub spec fn are_begun_before(slots: [Slot], row: Int) -> Bool {
   every slot in slots {
     if slot.inside is some(opening) { opening.row < row }
@@ -52,13 +52,13 @@ pub spec fn are_begun_before(slots: [Slot], row: Int) -> Bool {
 }
 
 pub fn Opening.block(self, motif: Motif) -> read Block {
-  motif.block_at(@row, @column, @kind) else panic("a block is only begun where the motif has one")
+  motif.block_at(@row, @column, @kind) else panic("a leaf is only begun where the motif has one")
 }
 
-// Returns the block's stitches for a row.
+// Returns the leaf's stitches for a row.
 pub fn Opening.strip(self, motif: Motif, row: Size) -> read Strip { @block(motif).rows[row - @row] }
 
-// Returns the slots for the loops that the block makes in a row.
+// Returns the slots for the loops that the leaf makes in a row.
 pub fn Opening.slots_after(self, motif: Motif, row: Size) -> List<Slot> {
   claim if @strip(motif, row) returns strip { result.size == strip.produces }
   claim every slot in result { not slot.waits(row) }
@@ -143,7 +143,7 @@ pub fn extend_motif(motif: Motif, edit slots: [Slot]) {
 }
 
 // Returns the first of the columns that a loop stands for, and the one after the last. A loop
-// that's partway up a tall block stands for all of that block's, and a spare one for none.
+// that's partway up a leaf stands for all of that leaf's, and a spare one for none.
 fn Slot.columns(self, motif: Motif) -> (Int, Int)? {
   if @column is some(column) { return (column, column + 1) }
   opening = try @inside
@@ -165,14 +165,14 @@ fn fill_gap(motif: Motif, edit gap: [Slot], first: Int, end: Int) {
   number_from(motif, edit gap[seam + left_over..], first + seam)
 }
 
-// Returns the tall blocks that start in a row and have all of their columns among the slots that
-// its band begins with, in order.
-pub fn tall_openings(motif: Motif, row: Size, slots: [Slot]) -> List<Opening> {
+// Returns the leaves that start in a row and have all of their columns among the slots that its
+// band begins with, in order.
+pub fn leaf_openings(motif: Motif, row: Size, slots: [Slot]) -> List<Opening> {
   var openings = List<Opening>()
   for at, slot in slots {
     column = slot.column else continue
     if ladder_at(motif, row, at, column) is some(ladder) { openings.push(ladder) }
-    if motif.block_at(row, column, :tall) is some(block) and has_columns(slots[at..], block.width) {
+    if motif.block_at(row, column, :leaf) is some(block) and has_columns(slots[at..], block.width) {
       openings.push(Opening { row, origin: at, column })
     }
 
@@ -199,13 +199,13 @@ fn ladder_at(motif: Motif, row: Size, origin: Size, column: Column) -> Opening? 
   Opening { row, origin, column, kind: :ladder }
 }
 
-// Returns whether the block is a ladder that comes after the loop that it's made beside.
+// Returns whether the leaf is a ladder that comes after the loop that it's made beside.
 pub fn Opening.trails(self, motif: Motif) -> Bool { @column == motif.width }
 
 // Returns the block that this loop is inside, or that would start at it in a row.
 pub spec fn Slot.pair(self, motif: Motif, row: Size, kind: Kind) -> Pair? {
   if @inside is some(opening) {
-    return if kind is :tall { opening.pair(motif) } else { none }
+    return if kind is :leaf { opening.pair(motif) } else { none }
   }
 
   Pair { block: try motif.block(row, try @column, kind), begun: row }
@@ -224,7 +224,7 @@ pub spec fn has_block(motif: Motif, row: Size, slots: [Slot], kind: Kind, counts
 // Says whether a site tells the search the truth about the blocks on the first of the slots.
 pub spec fn has_blocks(motif: Motif, row: Size, slots: [Slot], site: Site) -> Bool {
   (if site.flat is some(counts) { has_block(motif, row, slots, :flat, counts) })
-    and if site.tall is some(counts) { has_block(motif, row, slots, :tall, counts) }
+    and if site.leaf is some(counts) { has_block(motif, row, slots, :leaf, counts) }
 }
 
 pub spec fn is_ladder(motif: Motif, row: Size, ladder: Ladder) -> Bool {
@@ -254,7 +254,7 @@ pub data Need { position: Size, is_needed: Bool = false, is_tied_to_next: Bool =
 // The loops from `start` up to `end` will be worked again in this column, if there is one.
 data Outlook { column: Column?, start: Size, end: Size }
 
-// Returns the columns that the needle will have once its holds and tall blocks have ended.
+// Returns the columns that the needle will have once its holds and leaves have ended.
 fn outlooks_of(motif: Motif, slots: [Slot], fates: [Fate]) -> List<Outlook> {
   var outlooks = List<Outlook>(), start = 0
   for group in slots.chunks_by(slot => slot.inside) {
@@ -278,7 +278,7 @@ fn outlooks_of(motif: Motif, slots: [Slot], fates: [Fate]) -> List<Outlook> {
 }
 
 // Returns the figures on the needle. One counts if it will have all of its loops, even though some
-// are held just now, or are partway up a tall block.
+// are held just now, or are partway up a leaf.
 pub fn figures_on(motif: Motif, slots: [Slot], fates: [Fate]) -> List<Figure> {
   outlooks = outlooks_of(motif, slots, fates)
   var figures = List<Figure>()
@@ -350,11 +350,11 @@ pub fn sites_for(
       mark_in_block(edit sites[at..at + block.width])
     }
 
-    if motif.block_at(row, column, :tall) is some(block)
+    if motif.block_at(row, column, :leaf) is some(block)
         and block.width <= run
         and slot.origin is some(origin)
         and not barred.has(Opening { row, origin, column }) {
-      sites[at].tall = block.rows[0].counts()
+      sites[at].leaf = block.rows[0].counts()
       mark_in_block(edit sites[at..at + block.width])
     }
   }
@@ -368,13 +368,13 @@ pub fn sites_for(
     prove start + group.size <= slots.size and group == slots[start..start + group.size]
     prove every slot in group { slot.inside == group[0].inside }
 
-    // A block that's been cut short may have too few loops, or have missed its last row.
+    // A leaf that's been cut short may have too few loops, or have missed its last row.
     if group[0].inside is some(opening)
         and opening.block(motif).rows.get(row - opening.row) is some(strip)
         and strip.consumes == group.size {
-      sites[start].tall = strip.counts()
+      sites[start].leaf = strip.counts()
       mark_in_block(edit sites[start..start + group.size])
-      for edit site in sites[start..start + group.size] { site.is_in_open_block = true }
+      for edit site in sites[start..start + group.size] { site.is_in_open_leaf = true }
     }
 
     start += group.size
@@ -384,7 +384,7 @@ pub fn sites_for(
   sites
 }
 
-// Notes the ladders that may begin beside each loop, or beside a tall block that's open there.
+// Notes the ladders that may begin beside each loop, or beside a leaf that's open there.
 fn mark_ladders(motif: Motif, row: Size, slots: [Slot], barred: Set<Opening>, edit sites: [Site]) {
   proved require describe(sites, motif, row, slots) and have_true_ladders(sites, motif, row)
   claim describe(sites, motif, row, slots) and have_true_ladders(sites, motif, row)

@@ -1,8 +1,8 @@
 // What it means for a motif's pairs to be whole. Only claims use this.
 //
-// A loop that's partway up a tall pair is labeled with that pair. Only the pair's next row may take
-// such loops, and it takes no others. So if no label is left at the end, then each pair that was
-// begun has been worked from bottom to top, and no row of one was worked without the rest.
+// A loop that's partway up a leaf is labeled with that leaf. Only the leaf's next row may take such
+// loops, and it takes no others. So if no label is left at the end, then each pair that was begun
+// has been worked from bottom to top, and no row of one was worked without the rest.
 
 import ./blocks { Block, is_closed }
 import ./network { Action }

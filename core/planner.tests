@@ -71,9 +71,9 @@ test "leaves that need no shaping are found just if some choice of them can be k
     band = random_band(edit rng)
     motif = Motif(band.motif)
     slots = needle.cast_on(motif, band.cast_on, :start, 0, 0)
-    openings = needle.tall_openings(motif, 0, slots)
+    openings = needle.leaf_openings(motif, 0, slots)
     if openings.is_empty() { continue }
-    if unshaped.blocks_to_leave_out(motif, band, 0, slots) is some(left_out) {
+    if unshaped.leaves_to_leave_out(motif, band, 0, slots) is some(left_out) {
       expect can_knit(band, slots, left_out)
       continue
     }

@@ -111,13 +111,13 @@ fn Planner.set_up_row(self, base: Base, row: Size, edit slots: [Slot]) -> RowSet
 
 // Returns the open leaves that have a loop which the row holds, finishes or gives to an edge.
 fn RowSetup.leaves_cut_short(self, slots: [Slot]) -> Set<Opening> {
-  var leaves = blocks_set_aside(@fates, slots)
+  var leaves = leaves_set_aside(@fates, slots)
   abandon(edit leaves, slots[@edges.right.start..@edges.right.end()])
   abandon(edit leaves, slots[@edges.left.start..@edges.left.end()])
   leaves
 }
 
-// Gives up the tall blocks that any of these loops are inside.
+// Gives up the leaves that any of these loops are inside.
 fn abandon(edit abandoned: Set<Opening>, slots: [Slot]) {
   claim abandoned.is_empty()
     == ((old abandoned).is_empty() and every slot in slots { slot.inside is none })
@@ -127,15 +127,15 @@ fn abandon(edit abandoned: Set<Opening>, slots: [Slot]) {
   }
 }
 
-// Returns the tall blocks that have a loop which is held or finished.
-fn blocks_set_aside(fates: [Fate], slots: [Slot]) -> Set<Opening> {
+// Returns the leaves that have a loop which is held or finished.
+fn leaves_set_aside(fates: [Fate], slots: [Slot]) -> Set<Opening> {
   proved require fates.size == slots.size
   claim result.is_empty() == every at, fate in fates { fate is :work or slots[at].inside is none }
 
-  var blocks = Set<Opening>()
+  var leaves = Set<Opening>()
   for at, fate in fates {
-    if fate is not :work and slots[at].inside is some(opening) { blocks.add(opening) }
+    if fate is not :work and slots[at].inside is some(opening) { leaves.add(opening) }
   }
 
-  blocks
+  leaves
 }

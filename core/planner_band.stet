@@ -24,7 +24,7 @@ fn Planner.plan_band(self, base: Base) -> Outcome {
 
   // 1. Try it with no loose leaves and no shaping. Shaping isn't worth adding just to keep a loose
   // leaf, or one that closes before the fabric ends partway up another.
-  loose = unshaped.loose_blocks(@motif, start, base.slots)
+  loose = unshaped.loose_leaves(@motif, start, base.slots)
   if not loose.is_empty() or start + height > pattern.rows.size {
     outcome = @without_shaping().attempt(base, :balance, barred: loose)
     if outcome is :planned(_) { return outcome }
@@ -36,10 +36,13 @@ fn Planner.plan_band(self, base: Base) -> Outcome {
 
   // The rest only applies if some choice of leaves would need no shaping at all.
   left_out =
-    unshaped.blocks_to_leave_out(@motif, pattern, start, base.slots) else return first_choice
+    unshaped.leaves_to_leave_out(@motif, pattern, start, base.slots) else return first_choice
 
   // 3. If the band was refused, try it with that choice.
-  if first_choice is :refused(_) { first_choice = @attempt(base, :balance, barred: left_out) }
+  if first_choice is :refused(_) {
+    first_choice = @attempt(base, :balance, barred: copy left_out)
+  }
+
   :planned(shaped) = first_choice else return first_choice
   if first_choice.needs_no_shaping() { return first_choice }
 
@@ -100,8 +103,8 @@ fn shaping_in(row: [Action]) -> List<Int> {
   row.filter_map(action => if action is :work(stitch, :shaping) { stitch.change() } else { none })
 }
 
-// Says whether one way to work a band has more tall blocks than another, and more of the motif in
-// all. The blocks have to be alike, as they're counted by how much they change the rows' widths.
+// Says whether one way to work a band has more leaves than another, and more of the motif in all.
+// The blocks have to be alike, as they're counted by how much they change the rows' widths.
 fn keeps_more_of_motif(band: [List<Action>], other: [List<Action>]) -> Bool {
   change_from_motif(band) > change_from_motif(other)
     and loops_from_motif(band) > loops_from_motif(other)

@@ -1,4 +1,4 @@
-// Works out whether a row was refused for want of tall blocks that are cut short.
+// Works out whether a row was refused for want of leaves that are cut short.
 
 part of planner
 

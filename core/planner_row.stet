@@ -6,7 +6,7 @@ part of planner
 type PlannedRow {
   actions: List<Action> = [],
   slots: List<Slot> = [],
-  // The tall blocks that earlier rows began, and whose loops this row uses for something else.
+  // The leaves that earlier rows began, and whose loops this row uses for something else.
   abandoned: Set<Opening> = Set(),
   // The rest is only for proofs.
   planner: ProofOnly<Planner>,
@@ -24,7 +24,7 @@ type PlannedRow {
   claim every at, from in rules.held_from(@actions) {
     if from is some(below) { @taken.get(below) == @slots[at] } else { not @slots[at].waits(@row) }
   }
-  // Unless it abandons a pair, the row carries on those that were begun.
+  // Unless it abandons a leaf, the row carries on those that were begun.
   claim @cut.is_of(@planner.pattern, @row, @actions)
   claim if @abandoned.is_empty() and needle.are_begun_before(@taken, @row) {
     @cut.takes(@row) == needle.labels(@planner.motif, @taken)
@@ -109,7 +109,7 @@ fn Planner.work_edge(self, edit planned: PlannedRow, edge: Edge, slots: [Slot]) 
   planned.slots.append(needle.after_edge(@motif, edge, slots))
   abandon(edit planned.abandoned, slots[edge.start..edge.end()])
 
-  // Each stitch is a piece by itself. Unless the edge abandoned a pair, its loops have no labels.
+  // Each stitch is a piece by itself. Unless the edge abandoned a leaf, its loops have no labels.
   spec added = edge.strip.stitches.map(stitch => Action.work(stitch, :edge(edge.side)))
   spec made = planned.slots[old planned.slots.size..]
   spec cut = Cut { pieces: added.map(action => Piece.other(action)) }
@@ -320,7 +320,7 @@ fn PlannedRow.pass_over(edit self, fates: [Fate], slots: [Slot]) -> Size {
 
     abandon(edit @abandoned, slots[at..=at])
 
-    // Unless that abandoned a pair, the loop has no label.
+    // Unless that abandoned a leaf, the loop has no label.
     spec piece = Piece.other(@actions[@actions.size - 1])
     spec kept = if fate is :hold { slots[at..=at] } else { slots[at..at] }
     proof if @abandoned.is_empty() {
@@ -350,7 +350,7 @@ fn Planner.work(
   proved require choice.counts(sites, @shaping, 0) is some(counts)
     and counts.consumes <= slots.size
     and every slot in slots[..counts.consumes] { not slot.waits(row) }
-  proved require if choice is :flat | :tall {
+  proved require if choice is :flat | :leaf {
     sites.first() is some(site) and needle.has_blocks(@motif, row, slots, site)
   }
 
@@ -380,11 +380,11 @@ fn Planner.work(
       block.width
     }
     :ladder(_) => panic("a ladder is begun without a loop")
-    :tall => {
+    :leaf => {
       opening = slots[0].inside else Opening {
         row,
-        origin: slots[0].origin else panic("a tall block begins at a loop with an origin"),
-        column: slots[0].column else panic("a block begins in a column"),
+        origin: slots[0].origin else panic("a leaf begins at a loop with an origin"),
+        column: slots[0].column else panic("a leaf begins in a column"),
       }
 
       strip = opening.strip(@motif, row)
@@ -406,7 +406,7 @@ fn Planner.work(
   // have.
   spec added = planned.actions[old planned.actions.size..]
   spec made = planned.slots[old planned.slots.size..]
-  spec piece = @piece_for(added, row, at, slots, if choice is :tall { :tall } else { :flat })
+  spec piece = @piece_for(added, row, at, slots, if choice is :leaf { :leaf } else { :flat })
   prove piece.is_allowed(@pattern, row) and piece.actions(row) == added
   prove added.sum(action => action.consumes()) == consumed
   prove every action in added { action is :work(_, _) }

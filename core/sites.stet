@@ -9,14 +9,14 @@ pub data Site {
   position: Size = 0,
   // The most loops that a stitch which starts here may consume.
   room: Size,
-  // The lace or cable that starts here in this row, and the row of a tall block that does.
+  // The lace or cable that starts here in this row, and the row of a leaf that does.
   flat: Counts? = none,
-  tall: Counts? = none,
+  leaf: Counts? = none,
   // The ladder that may begin on each side of this loop, in the order of `Side.all`.
   ladders: [Ladder?; 2] = [none, none],
   is_in_block: Bool = false,
   // Whether that block was begun in an earlier row.
-  is_in_open_block: Bool = false,
+  is_in_open_leaf: Bool = false,
   // Whether lace or a cable needs this loop, in this row or another.
   is_needed: Bool = false,
   // Whether it also needs the next loop to stay right beside this one.

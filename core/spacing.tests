@@ -11,7 +11,7 @@ fn spaced(sites: [Site], stitches: [Stitch], width: Size, leeway: Size = 1) -> T
   for choice in choices {
     text.push_char(match choice {
       :single => '.'
-      :flat | :tall | :ladder(_) => 'B'
+      :flat | :leaf | :ladder(_) => 'B'
       :shaping(index, _) => stitches[index].symbol
     })
   }
@@ -20,7 +20,7 @@ fn spaced(sites: [Site], stitches: [Stitch], width: Size, leeway: Size = 1) -> T
 }
 
 fn with_cable(take sites: List<Site>, from: Size, count: Size) -> List<Site> {
-  sites[from].tall = Counts { consumes: count, produces: count }
+  sites[from].leaf = Counts { consumes: count, produces: count }
   for at in from..from + count {
     sites[at].is_in_block = true
     sites[at].is_needed = true
@@ -95,8 +95,8 @@ test "the corridor is widened for shaping that has to go far the wrong way first
 
 test "the corridor is widened when one stitch displaces many blocks, and others have to make up" {
   var widening = open_row(10), narrowing = open_row(3)
-  for edit site in widening { site.tall = Counts { consumes: 1, produces: 3 } }
-  narrowing[0].tall = Counts { consumes: 3, produces: 1 }
+  for edit site in widening { site.leaf = Counts { consumes: 1, produces: 3 } }
+  narrowing[0].leaf = Counts { consumes: 3, produces: 1 }
   expect spaced(widening + narrowing.repeat(10), [Stitch("10 into 9", 'a', 10, 9)], 39)
     == "a" + ".".repeat(30)
 }
@@ -126,7 +126,7 @@ fn random_sites(edit rng: Rng) -> List<Site> {
     while at < stretch.size {
       consumes = 1 + rng.below(min(stretch.size - at, 5))
       stretch = with_cable(stretch, at, consumes)
-      stretch[at].tall = Counts { consumes, produces: 1 + rng.below(6) }
+      stretch[at].leaf = Counts { consumes, produces: 1 + rng.below(6) }
       at += consumes + rng.below(3)
     }
 
@@ -138,21 +138,21 @@ fn random_sites(edit rng: Rng) -> List<Site> {
 
 // For each width that can be reached, returns the fewest loops that shaping has to add and remove,
 // and then the least total of each such loop's stitch's position in the list. It tries everything
-// that keeps the open blocks.
+// that keeps the open leaves.
 fn least_shaping(sites: [Site], stitches: [Stitch]) -> Map<Int, (Int, Int)> {
   var reached = List.filled(sites.size + 1, Map<Int, (Int, Int)>())
   reached[0][0] = (0, 0)
   for at, site in sites {
     var hosts = List<Counts>()
-    if not site.is_in_open_block { hosts.push(Counts { consumes: 1, produces: 1 }) }
-    if site.tall is some(counts) { hosts.push(counts) }
+    if not site.is_in_open_leaf { hosts.push(Counts { consumes: 1, produces: 1 }) }
+    if site.leaf is some(counts) { hosts.push(counts) }
     var ways = hosts.map(host => (host.consumes, host.produces, 0, 0))
     for index, stitch in stitches {
       change = stitch.change().abs()
       if stitch.consumes == 0 {
         ways.append(hosts.map(host => (host.consumes, host.produces + change, change, index)))
       } else if stitch.consumes <= site.room
-          and not sites[at..at + stitch.consumes].any(taken => taken.is_in_open_block) {
+          and not sites[at..at + stitch.consumes].any(taken => taken.is_in_open_leaf) {
         ways.push((stitch.consumes, stitch.produces, change, index))
       }
     }
@@ -181,12 +181,12 @@ test "a width is found just when some choices reach it, even with blocks that ch
   }
 }
 
-test "with the open blocks kept, a width is found just when some choices reach it" (seed: u64) {
+test "with the open leaves kept, a width is found just when some choices reach it" (seed: u64) {
   var rng = random.new(seed)
   var sites = random_sites(edit rng)
   for at in 0..sites.size {
-    if sites[at].tall is some(counts) and rng.below(3) > 0 {
-      for edit site in sites[at..at + counts.consumes] { site.is_in_open_block = true }
+    if sites[at].leaf is some(counts) and rng.below(3) > 0 {
+      for edit site in sites[at..at + counts.consumes] { site.is_in_open_leaf = true }
     }
   }
 

@@ -1,12 +1,12 @@
-// Chooses which tall blocks to begin, so that a whole band can be worked with no shaping.
+// Chooses which leaves to begin, so that a whole band can be worked with no shaping.
 //
-// Blocks are alike if they add or remove as many loops as each other in every row. The widths then
+// Leaves are alike if they add or remove as many loops as each other in every row. The widths then
 // say how many to begin. It still matters which, since holds and finishes name positions, and each
-// block moves all the loops after it. But a loop's positions only depend on how many blocks come
+// leaf moves all the loops after it. But a loop's positions only depend on how many leaves come
 // before it, so the choices needn't be tried one by one.
 //
-// Edges move loops too. But no block comes before a loop that the right edge takes, and they all
-// come before one that the left edge takes. So the edges can be placed before the blocks are
+// Edges move loops too. But no leaf comes before a loop that the right edge takes, and they all
+// come before one that the left edge takes. So the edges can be placed before the leaves are
 // chosen.
 
 import ./blocks { Strip }
@@ -43,49 +43,49 @@ type Band {
   edges: List<Edges> = [],
 }
 
-// Returns the tall blocks to leave out of the band that begins in row `start`, so that each of its
-// rows has its width and none of the others is cut short. Returns none if there's no way to do
-// that, and also if there are no blocks, or neither they nor their panels are alike.
-pub fn blocks_to_leave_out(
+// Returns the leaves to leave out of the band that begins in row `start`, so that each of its rows
+// has its width and none of the others is cut short. Returns none if there's no way to do that, and
+// also if there are no leaves, or neither they nor their panels are alike.
+pub fn leaves_to_leave_out(
   motif: Motif,
   pattern: Pattern,
   start: Size,
   slots: [Slot],
 ) -> Set<Opening>? {
-  blocks = blocks_in_band(motif, start, slots)
-  candidates = blocks.map(block => Candidate {
-    origin: block.origin,
-    rows: block.block(motif).rows,
-    trails: block.trails(motif),
+  leaves = leaves_in_band(motif, start, slots)
+  candidates = leaves.map(leaf => Candidate {
+    origin: leaf.origin,
+    rows: leaf.block(motif).rows,
+    trails: leaf.trails(motif),
   })
 
   if indexes_to_begin(pattern, motif.band_height(start), start, slots, candidates) is some(begun) {
-    var left_out = Set.of(blocks)
-    for index in begun { _ = left_out.swap_remove(blocks[index]) }
+    var left_out = Set.of(leaves)
+    for index in begun { _ = left_out.swap_remove(leaves[index]) }
     return left_out
   }
 
-  // Blocks that aren't alike may still be kept a whole panel at a time.
+  // Leaves that aren't alike may still be kept a whole panel at a time.
   panels = whole_panels(motif, start, slots)
   begun = try indexes_to_begin(pattern, motif.band_height(start), start, slots, panels)
-  blocks_outside(motif, start, slots, begun.map(index => panels[index]))
+  leaves_outside(motif, start, slots, begun.map(index => panels[index]))
 }
 
-// Returns the tall blocks that have their own loops, but not all of those that are tied to them,
-// such as a dropped stitch beside a cable that's cut off. The widths may or may not count them.
-pub fn loose_blocks(motif: Motif, start: Size, slots: [Slot]) -> Set<Opening> {
+// Returns the leaves that have their own loops, but not all of those that are tied to them, such as
+// a dropped stitch beside a cable that's cut off. The widths may or may not count them.
+pub fn loose_leaves(motif: Motif, start: Size, slots: [Slot]) -> Set<Opening> {
   if motif.band_height(start) == 1 { return Set() }
-  blocks_outside(motif, start, slots, whole_panels(motif, start, slots))
+  leaves_outside(motif, start, slots, whole_panels(motif, start, slots))
 }
 
-fn blocks_in_band(motif: Motif, start: Size, slots: [Slot]) -> List<Opening> {
-  var blocks = List<Opening>()
-  if not motif.begins_band(start) { return blocks }
+fn leaves_in_band(motif: Motif, start: Size, slots: [Slot]) -> List<Opening> {
+  var leaves = List<Opening>()
+  if not motif.begins_band(start) { return leaves }
   for row in start..start + motif.band_height(start) {
-    blocks.append(needle.tall_openings(motif, row, slots))
+    leaves.append(needle.leaf_openings(motif, row, slots))
   }
 
-  blocks
+  leaves
 }
 
 fn whole_panels(motif: Motif, start: Size, slots: [Slot]) -> List<Candidate> {
@@ -100,10 +100,10 @@ fn whole_panels(motif: Motif, start: Size, slots: [Slot]) -> List<Candidate> {
   panels
 }
 
-fn blocks_outside(motif: Motif, start: Size, slots: [Slot], panels: [Candidate]) -> Set<Opening> {
+fn leaves_outside(motif: Motif, start: Size, slots: [Slot], panels: [Candidate]) -> Set<Opening> {
   var is_inside = List.filled(slots.size, false)
   for panel in panels { is_inside[panel.origin..][..panel.width()].fill(true) }
-  Set.of(blocks_in_band(motif, start, slots).filter(block => not is_inside[block.origin]))
+  Set.of(leaves_in_band(motif, start, slots).filter(leaf => not is_inside[leaf.origin]))
 }
 
 // Chooses among some candidates, if they're alike and span the band's `height`.
@@ -121,7 +121,7 @@ fn indexes_to_begin(
 
   plans = pattern.rows[start..].first_items(height)
   var band = Band { pattern, start, slots, candidates, changes, plans }
-  count = try band.blocks_needed()
+  count = try band.leaves_needed()
   if not band.place_edges(count) { return none }
   before = try band.choose(count)
   var begun = List<Size>()
@@ -132,8 +132,8 @@ fn indexes_to_begin(
   begun
 }
 
-// Returns how many blocks give every row its width, if any number does.
-fn Band.blocks_needed(self) -> Size? {
+// Returns how many leaves give every row its width, if any number does.
+fn Band.leaves_needed(self) -> Size? {
   var gains = List<Int>(), live = @slots.size
   for row, plan in @plans {
     if plan.hold.any(hold => hold.from + hold.count > live) { return none }
@@ -173,11 +173,11 @@ fn is_held(resumes_at: Int?, row: Size) -> Bool {
   if resumes_at is some(due) { row < due } else { true }
 }
 
-// Places each row's edges for a band with `count` blocks. Returns false if there's no room for
+// Places each row's edges for a band with `count` leaves. Returns false if there's no room for
 // them, or if a loop that they make is set aside twice.
 fn Band.place_edges(edit self, count: Size) -> Bool {
-  // When each loop is due, if no block comes before any of them, and if all do. The first list is
-  // only true as far as the first block, and the second from the last. That's all an edge may take.
+  // When each loop is due, if no leaf comes before any of them, and if all do. The first list is
+  // only true as far as the first leaf, and the second from the last. That's all an edge may take.
   var for_right = @slots.map(slot => slot.resumes_at), for_left = copy for_right
   for row in 0..@plans.size {
     right =
@@ -221,18 +221,18 @@ fn Band.fates_in(self, row: Size, edit due: [Int?]) -> List<Fate> {
 }
 
 // Returns when each loop that a row leaves is due, given the same for those that it finds.
-fn Band.due_after(self, row: Size, due: [Int?], blocks_before: Size) -> List<Int?> {
+fn Band.due_after(self, row: Size, due: [Int?], leaves_before: Size) -> List<Int?> {
   var after = List<Int?>.filled(@plans[row].width + @held_in(row), 0)
   for position, resumes_at in due {
     if not is_held(resumes_at, @start + row) or @is_used_up(row, position) { continue }
-    moved = @position_after(row, position, blocks_before)
+    moved = @position_after(row, position, leaves_before)
     if 0 <= moved < after.size { after[moved] = resumes_at }
   }
 
   after
 }
 
-// Finds `count` blocks to begin. Returns how many come before each candidate, and then their total.
+// Finds `count` leaves to begin. Returns how many come before each candidate, and then their total.
 fn Band.choose(self, count: Size) -> List<Size>? {
   latest = try @latest_candidates(count)
   if not @can_pass(0, @candidates[0].position(), 0) { return none }
@@ -243,7 +243,7 @@ fn Band.choose(self, count: Size) -> List<Size>? {
     before = try begun.last()
     index = begun.size - 1
 
-    // Where there's a choice, the blocks are spread along the row.
+    // Where there's a choice, the leaves are spread along the row.
     is_due = (2 * before + 1) * @candidates.size <= 2 * (index + 1) * count
     options: List<Size> = if is_due { [before + 1, before] } else { [before, before + 1] }
     next = options.first_where(
@@ -263,8 +263,8 @@ fn Band.choose(self, count: Size) -> List<Size>? {
   begun
 }
 
-// For each of `count` blocks, returns the last candidate that it could have and leave some for the
-// blocks after it.
+// For each of `count` leaves, returns the last candidate that it could have and leave some for the
+// leaves after it.
 fn Band.latest_candidates(self, count: Size) -> List<Size>? {
   var latest = List<Size>.filled(count, 0), end = @candidates.size
   for before in reverse 0..count {
@@ -275,7 +275,7 @@ fn Band.latest_candidates(self, count: Size) -> List<Size>? {
   latest
 }
 
-// Says whether the loops from one candidate to the next can be worked, with this many blocks begun
+// Says whether the loops from one candidate to the next can be worked, with this many leaves begun
 // before the candidate and after it.
 fn Band.can_go_on(self, index: Size, before: Size, after: Size) -> Bool {
   candidate = @candidates[index]
@@ -285,9 +285,9 @@ fn Band.can_go_on(self, index: Size, before: Size, after: Size) -> Bool {
   @can_begin(candidate, before) and @can_pass(start + candidate.width(), end, after)
 }
 
-// Says whether a block would be between the edges in each row, with no loop held or finished. In
-// its first row, that goes for the loop that a ladder is made beside.
-fn Band.can_begin(self, candidate: Candidate, blocks_before: Size) -> Bool {
+// Says whether a leaf would be between the edges in each row, with no loop held or finished. In its
+// first row, that goes for the loop that a ladder is made beside.
+fn Band.can_begin(self, candidate: Candidate, leaves_before: Size) -> Bool {
   needed = max(candidate.width(), 1)
   if @slots[candidate.origin..][..needed].any(slot => is_held(slot.resumes_at, @start)) {
     return false
@@ -302,24 +302,24 @@ fn Band.can_begin(self, candidate: Candidate, blocks_before: Size) -> Bool {
       return false
     }
 
-    position = @position_after(row, position, blocks_before)
+    position = @position_after(row, position, leaves_before)
     if row == 0 and candidate.trails { position += 1 }
   }
 
   true
 }
 
-// Says whether these loops, which are in no tall block, are never set aside twice.
-fn Band.can_pass(self, from: Size, to: Size, blocks_before: Size) -> Bool {
+// Says whether these loops, which are in no leaf, are never set aside twice.
+fn Band.can_pass(self, from: Size, to: Size, leaves_before: Size) -> Bool {
   for at in from..to {
-    if not @can_follow(0, at, @slots[at].resumes_at, blocks_before) { return false }
+    if not @can_follow(0, at, @slots[at].resumes_at, leaves_before) { return false }
   }
 
   true
 }
 
 // Says the same of the one loop that row `first` finds at a position.
-fn Band.can_follow(self, first: Size, at: Int, due: Int?, blocks_before: Size) -> Bool {
+fn Band.can_follow(self, first: Size, at: Int, due: Int?, leaves_before: Size) -> Bool {
   var position = at, resumes_at = due
   for row in first..@plans.size {
     plan = @plans[row]
@@ -332,7 +332,7 @@ fn Band.can_follow(self, first: Size, at: Int, due: Int?, blocks_before: Size) -
     finishes = plan.finish.sum(span => overlap(span.from, span.count, position, position + 1))
     if finishes + Int(is_held(resumes_at, @start + row)) > 1 { return false }
     if @is_used_up(row, position) { break }
-    position = @position_after(row, position, blocks_before)
+    position = @position_after(row, position, leaves_before)
   }
 
   true
@@ -346,9 +346,9 @@ fn Band.is_used_up(self, row: Size, position: Int) -> Bool {
 }
 
 // Returns where a row leaves the loop that it finds at a position.
-fn Band.position_after(self, row: Size, position: Int, blocks_before: Size) -> Int {
+fn Band.position_after(self, row: Size, position: Int, leaves_before: Size) -> Int {
   Edges { right, left } = @edges[row]
-  var after = position + blocks_before * @changes[row] - @finished_before(row, position)
+  var after = position + leaves_before * @changes[row] - @finished_before(row, position)
   if position >= right.end() { after += right.change() }
   if position >= left.end() { after += left.change() }
   after

@@ -1,4 +1,4 @@
-// Builds patterns of tall pairs from knitting that works, and checks that they are accepted.
+// Builds patterns of leaves from knitting that works, and checks that they are accepted.
 
 import fabric { Hold, Pattern, Refusal, Span, Stitch, Unreachable, expand }
 import random { Rng }

@@ -196,7 +196,7 @@ test "each pair that's begun is worked whole, and each of its rows into the one 
 test "a repeat that's cut off keeps every pair that it has room for" (seed: u64) {
   var rng = random.new(seed)
   for _ in 0..20 {
-    drawn = random_pattern(edit rng, is_tall: false)
+    drawn = random_pattern(edit rng, has_leaves: false)
     (loops, width) = (drawn.cast_on, consumed(drawn.motif[0]))
     rows = fabric.widths(List.filled(drawn.motif.size, loops))
     margin = if drawn.alignment is :center { loops % width / 2 } else { 0 }

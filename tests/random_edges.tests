@@ -134,7 +134,7 @@ fn knit_by_hand(edit rng: Rng, edit pattern: Pattern, has_gaps: Bool) -> List<Te
 test "edges are worked as given, and the motif stays stacked however they move" (seed: u64) {
   var rng = random.new(seed)
   for _ in 0..10 {
-    var pattern = random_pattern(edit rng, is_tall: false)
+    var pattern = random_pattern(edit rng, has_leaves: false)
     add_random_edges(edit rng, edit pattern)
     rows = knit_by_hand(edit rng, edit pattern, has_gaps: true)
     if rows.size < pattern.rows.size {
@@ -150,7 +150,7 @@ test "edges that shape leave no blanks inside the rows of a chart" (seed: u64) {
   var rng = random.new(seed)
   for _ in 0..10 {
     var pattern = Pattern {
-      ..random_pattern(edit rng, is_tall: false),
+      ..random_pattern(edit rng, has_leaves: false),
       motif: [[p, c4, yo, ssk]],
       start_row: 1,
     }
@@ -166,7 +166,7 @@ test "edges that shape leave no blanks inside the rows of a chart" (seed: u64) {
 test "the loops between the edges are shaped, or refused, just as a whole row is" (seed: u64) {
   var rng = random.new(seed)
   for _ in 0..20 {
-    var whole = random_pattern(edit rng, is_tall: rng.below(2) == 0)
+    var whole = random_pattern(edit rng, has_leaves: rng.below(2) == 0)
     whole.rows.truncate(1)
     var edged = copy whole
     (takes_right, takes_left, makes) = (1 + rng.below(4), 1 + rng.below(4), rng.below(5))

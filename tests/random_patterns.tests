@@ -5,13 +5,14 @@ import random { Rng }
 import /core/samples { k, k2tog, m1 }
 
 // Each stitch of the motif is named "row first-loop-consumed first-loop-produced", so a test can
-// tell where any worked stitch came from. A motif that isn't `is_tall` keeps its width in each row.
-pub fn random_pattern(edit rng: Rng, is_tall: Bool) -> Pattern {
+// tell where any worked stitch came from. A motif that isn't `has_leaves` keeps its width in each
+// row.
+pub fn random_pattern(edit rng: Rng, has_leaves: Bool) -> Pattern {
   width = 1 + rng.below(6)
   height = 1 + rng.below(4)
   var motif = List<List<Stitch>>(), loops = width
   for row in 0..height {
-    next = if is_tall and row < height - 1 { max(loops + rng.below(4) - 1, 1) } else { width }
+    next = if has_leaves and row < height - 1 { max(loops + rng.below(4) - 1, 1) } else { width }
     motif.push(random_motif_row(edit rng, row, loops, next))
     loops = next
   }
@@ -130,7 +131,7 @@ pub fn accepted_part(take pattern: Pattern) -> (Pattern, Fabric) {
 pub fn for_random_fabrics(seed: u64, check: fn(Pattern, Fabric)) {
   var rng = random.new(seed)
   for round in 0..30 {
-    var drawn = random_pattern(edit rng, is_tall: round % 2 == 0)
+    var drawn = random_pattern(edit rng, has_leaves: round % 2 == 0)
     if round >= 20 {
       add_random_edges(edit rng, edit drawn)
       drawn.shaping.extend([k2tog, m1])

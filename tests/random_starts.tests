@@ -15,7 +15,7 @@ fn is_between_leaves(motif: [List<Stitch>], row: Size) -> Bool {
 test "a start that's in no leaf gives just what the motif would, rewritten from there" (seed: u64) {
   var rng = random.new(seed)
   for round in 0..20 {
-    var pattern = random_pattern(edit rng, is_tall: round % 2 == 0)
+    var pattern = random_pattern(edit rng, has_leaves: round % 2 == 0)
     if round >= 10 {
       add_random_edges(edit rng, edit pattern)
       pattern.shaping.extend([k2tog, m1])
@@ -81,7 +81,7 @@ fn expect_without_leaves(parts: [Part], worked: [Stitch], plain: Stitch) {
 test "whole repeats lose only the leaves that the start is partway up" (seed: u64) {
   var rng = random.new(seed)
   for repeats in 1..=10 {
-    var pattern = random_pattern(edit rng, is_tall: true)
+    var pattern = random_pattern(edit rng, has_leaves: true)
     partway = pieces_to_first_width(pattern)
     var whole = List<List<Stitch>>()
     while partway.size + whole.size < pattern.motif.size

@@ -140,7 +140,7 @@ fn is_flat(pattern: Pattern) -> Bool {
 test "whole repeats at the motif's own widths are worked just as they're written" (seed: u64) {
   var rng = random.new(seed)
   for repeats in 1..=10 {
-    var pattern = Pattern { ..random_pattern(edit rng, is_tall: true), start_row: 1 }
+    var pattern = Pattern { ..random_pattern(edit rng, has_leaves: true), start_row: 1 }
     motif_rows = pattern.motif + pattern.motif
     pattern.cast_on = repeats * motif_rows[0].sum(stitch => stitch.consumes)
     pattern.rows =
@@ -176,7 +176,7 @@ fn reachable_widths(fates: [Text], shaping: [Stitch]) -> Set<Int> {
 
 test "a width is refused exactly when the stitches can't reach it" (seed: u64) {
   var rng = random.new(seed)
-  (pattern, knitted) = accepted_part(random_pattern(edit rng, is_tall: false))
+  (pattern, knitted) = accepted_part(random_pattern(edit rng, has_leaves: false))
   row = rng.below(pattern.rows.size + 1)
   var plans = copy pattern.rows.first_items(row + 1)
   plans.grow_to(row + 1, RowPlan { width: 0 })
@@ -199,10 +199,10 @@ test "a width is refused exactly when the stitches can't reach it" (seed: u64) {
   }
 }
 
-test "a tall motif never gets a row refused that shaping alone could reach" (seed: u64) {
+test "a motif with leaves never gets a row refused that shaping alone could reach" (seed: u64) {
   var rng = random.new(seed)
   for _ in 0..20 {
-    var pattern = random_pattern(edit rng, is_tall: true)
+    var pattern = random_pattern(edit rng, has_leaves: true)
     pattern.rows = fabric.widths(pattern.rows.map(plan => plan.width))
     _ = expand(pattern) catch Refusal.unreachable(refused) {
       before = if refused.row == 1 { pattern.cast_on } else { pattern.rows[refused.row - 2].width }
@@ -293,8 +293,8 @@ fn extended(pattern: Pattern, widths: [Size]) -> Pattern {
 }
 
 // Returns a random pattern that ends with the motif's last row, and with no loops held.
-fn random_base(edit rng: Rng, is_tall: Bool) -> Pattern {
-  var drawn = random_pattern(edit rng, is_tall)
+fn random_base(edit rng: Rng, has_leaves: Bool) -> Pattern {
+  var drawn = random_pattern(edit rng, has_leaves)
   drawn.shaping.extend([k2tog, m1])
   drawn.rows.truncate(rng.below(drawn.rows.size + 1))
   (pattern, knitted) = accepted_part(drawn)
@@ -336,7 +336,7 @@ fn add_even_edges(edit rng: Rng, edit pattern: Pattern) {
 test "knitting that repeats upward is drawn the same each time, and adds no columns" (seed: u64) {
   var rng = random.new(seed)
   for round in 0..14 {
-    var base = random_base(edit rng, is_tall: round % 4 != 0)
+    var base = random_base(edit rng, has_leaves: round % 4 != 0)
     if round >= 8 { add_even_edges(edit rng, edit base) }
     var widths = random_tier(edit rng, base) else continue
     if rng.below(3) == 0 and random_tier(edit rng, base) is some(other) { widths += other }

@@ -10,7 +10,7 @@ const gutter = List.filled(4, p)
 
 // Returns a random motif and a knit, with a cable across them in one more row, between purls.
 fn random_panel(edit rng: Rng) -> List<List<Stitch>> {
-  var rows = random_pattern(edit rng, is_tall: rng.below(2) == 0).motif.map(row => row + [k])
+  var rows = random_pattern(edit rng, has_leaves: rng.below(2) == 0).motif.map(row => row + [k])
   width = rows[0].sum(stitch => stitch.consumes)
   rows.push([Stitch.cable("cable", 'X', List<Size>.filled_by(width, at => width - 1 - at))])
   rows.map(row => gutter + row + gutter)

@@ -5,9 +5,9 @@ import ../network { Side }
 import ../sites { Ladder, Site }
 import ../stitch { Stitch }
 
-// `single` works one loop into one, and `flat` and `tall` work the site's block of that kind.
+// `single` works one loop into one, and `flat` and `leaf` work the site's block of that kind.
 // `shaping` holds a position in the list of shaping stitches.
-pub type Choice = single | flat | tall | ladder(Ladder) | shaping(Size, Way)
+pub type Choice = single | flat | leaf | ladder(Ladder) | shaping(Size, Way)
 
 // Which of a shaping stitch's loops keep their places in the motif. An increase keeps all that it
 // takes, and puts its new loops after or before them. A decrease that can't keep all the loops that
@@ -41,7 +41,7 @@ pub fn loses_needed(stitch: Stitch, way: Way, sites: [Site], at: Size) -> Bool {
 pub spec fn Choice.fits(self, sites: [Site], stitches: [Frozen<Stitch>], at: Int) -> Bool {
   match self {
     :single => 0 <= at < sites.size
-    :flat | :tall => @counts(sites, stitches, at) is not none
+    :flat | :leaf => @counts(sites, stitches, at) is not none
     :ladder(ladder) => any site in sites {
       any side: Side { site.ladder(side) == ladder }
     }
@@ -55,7 +55,7 @@ pub spec fn Choice.counts(self, sites: [Site], stitches: [Frozen<Stitch>], at: I
   match self {
     :single => Counts { consumes: 1, produces: 1 }
     :flat => (try sites.get(at)).flat
-    :tall => (try sites.get(at)).tall
+    :leaf => (try sites.get(at)).leaf
     :ladder(ladder) => Counts { consumes: 0, produces: ladder.produces }
     :shaping(index, _) => {
       stitch = try stitches.get(index)

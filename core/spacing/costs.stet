@@ -5,7 +5,7 @@ import ../stitch { Stitch }
 
 // Costs are compared a field at a time, so the first matters most.
 pub data Cost {
-  // Lace and cables that can't be worked again, and tall blocks that can't be completed.
+  // Lace and cables that can't be worked again, and leaves that can't be completed.
   ended: Int = 0,
   // Loops of lace and cables that are disturbed.
   damage: Int = 0,
@@ -15,7 +15,7 @@ pub data Cost {
   reluctance: Int = 0,
   // The squares of the distances from where perfectly even shaping would be.
   unevenness: i128 = 0,
-  // Loops that the tall blocks which aren't begun would have added or removed.
+  // Loops that the leaves which aren't begun would have added or removed.
   left_out: Int = 0,
 }
 

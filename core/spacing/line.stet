@@ -29,9 +29,9 @@ fn Line.new(task: RowTask) -> Line {
 
   var unshaped = List.filled(task.sites.size + 1, 0), leaf_changes = List<Int>(), kept_change = 0
   for at, site in task.sites {
-    if site.tall is some(leaf) and leaf.produces != leaf.consumes {
+    if site.leaf is some(leaf) and leaf.produces != leaf.consumes {
       change = leaf.produces - leaf.consumes
-      is_kept = task.keeps_open_leaves and site.is_in_open_block
+      is_kept = task.keeps_open_leaves and site.is_in_open_leaf
       if is_kept { kept_change += change } else { leaf_changes.push(change) }
       unshaped[at + leaf.consumes] += change
     }

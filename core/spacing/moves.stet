@@ -55,8 +55,8 @@ pub fn RowTask.new(
   var longest_move: Size = 1, has_new_leaves = false, has_ladders = false
   for stitch in stitches { longest_move = max(longest_move, stitch.consumes) }
   for site in sites {
-    longest_move = max(longest_move, max(site.flat?.consumes else 0, site.tall?.consumes else 0))
-    if site.tall is not none and not site.is_in_open_block { has_new_leaves = true }
+    longest_move = max(longest_move, max(site.flat?.consumes else 0, site.leaf?.consumes else 0))
+    if site.leaf is not none and not site.is_in_open_leaf { has_new_leaves = true }
     if site.ladders.any(ladder => ladder is not none) { has_ladders = true }
   }
 
@@ -99,7 +99,7 @@ pub fn RowTask.moves_at(self, at: Size, state: Size, harm: Harm) -> List<Move> {
   site = @sites[at]
   var moves = List<Move>()
   moves.reserve(2 + 2 * @stitches.size)
-  if site.tall is some(counts) { moves.push(Move { first: :tall, counts, cost: Cost {} }) }
+  if site.leaf is some(counts) { moves.push(Move { first: :leaf, counts, cost: Cost {} }) }
 
   if site.flat is some(counts) { moves.push(Move { first: :flat, counts, cost: Cost {} }) }
 
@@ -135,7 +135,7 @@ pub fn RowTask.moves_at(self, at: Size, state: Size, harm: Harm) -> List<Move> {
     }
   }
 
-  if @keeps_open_leaves { moves.retain(move => not @cuts_open_block(at, move)) }
+  if @keeps_open_leaves { moves.retain(move => not @cuts_open_leaf(at, move)) }
   if harm is not :spares { @count_ended_by(edit moves, at, state) }
   if harm is :disturbs { moves.retain(move => move.cost.ended == 0) }
   if @has_new_leaves {
@@ -146,9 +146,9 @@ pub fn RowTask.moves_at(self, at: Size, state: Size, harm: Harm) -> List<Move> {
   moves
 }
 
-fn RowTask.cuts_open_block(self, at: Size, move: Move) -> Bool {
+fn RowTask.cuts_open_leaf(self, at: Size, move: Move) -> Bool {
   move.first is :single | :shaping(_, _)
-    and @sites[at..at + move.counts.consumes].any(site => site.is_in_open_block)
+    and @sites[at..at + move.counts.consumes].any(site => site.is_in_open_leaf)
 }
 
 // Notes how many figures each move ends, and the state that it leads to.
@@ -171,13 +171,13 @@ fn RowTask.count_ended(self, edit tally: Tally, at: Size, move: Move) {
   taken = @sites[at..at + move.counts.consumes]
   (start, end) = (taken[0].position, taken[taken.size - 1].position + 1)
   match move.first {
-    :flat | :tall | :ladder(_) => {}
-    :single => if taken[0].is_in_open_block { tally.remove_loop(@groups, start) }
+    :flat | :leaf | :ladder(_) => {}
+    :single => if taken[0].is_in_open_leaf { tally.remove_loop(@groups, start) }
     :shaping(index, way) => {
       stitch = @stitches[index]
       if way is :adds_before { tally.add_loop(@groups, start) }
       for offset, site in taken {
-        if site.is_in_open_block or loses_needed(stitch.value, way, taken, offset) {
+        if site.is_in_open_leaf or loses_needed(stitch.value, way, taken, offset) {
           tally.remove_loop(@groups, site.position)
         }
       }
@@ -189,12 +189,12 @@ fn RowTask.count_ended(self, edit tally: Tally, at: Size, move: Move) {
   if move.then is not none { tally.add_loop(@groups, end) }
 }
 
-// Returns the loops that would be added or removed by the tall blocks which a move doesn't begin,
-// apart from ladders.
+// Returns the loops that would be added or removed by the leaves which a move doesn't begin, apart
+// from ladders.
 fn RowTask.left_out_by(self, at: Size, move: Move) -> Int {
   var loops = 0
   for site in @sites[at..at + move.counts.consumes] {
-    if site.tall is some(block) and not site.is_in_open_block and move.first is not :tall {
+    if site.leaf is some(block) and not site.is_in_open_leaf and move.first is not :leaf {
       loops += (block.produces - block.consumes).abs()
     }
   }

@@ -20,7 +20,7 @@ pub fn Shares.are_met_by(self, task: RowTask, choices: [Choice]) -> Bool {
     consumes = match choice {
       :single => 1
       :flat => task.sites[at].flat?.consumes else panic("a path only has its sites' blocks")
-      :tall => task.sites[at].tall?.consumes else panic("a path only has its sites' blocks")
+      :leaf => task.sites[at].leaf?.consumes else panic("a path only has its sites' blocks")
       :ladder(_) => 0
       :shaping(index, _) => task.stitches[index].consumes
     }
