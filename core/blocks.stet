@@ -120,8 +120,7 @@ pub fn Block.of(take rows: List<Strip>) -> Block {
   Block { width: rows[0].consumes, rows }
 }
 
-// A stretch of a band, from bottom to top, that has leaves in it and can't be cut any narrower
-// between blocks. It's only used to choose which of those to begin.
+// A panel is never worked as such. It's used to choose leaves that aren't alike, a panel at a time.
 pub data Panel { rows: List<Strip> }
 
 pub fn Panel.width(self) -> Size { @rows[0].consumes }

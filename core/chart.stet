@@ -1,11 +1,11 @@
 // Lays a fabric out as a knitting chart. A loop is drawn above the one that it was worked from, so
-// cables and ribs run straight up, and empty cells make room for the shaping and the insets. An
+// cables and ribs run straight up, and empty cells make room for the shaping and the leaves. An
 // edge lines up with its inner end instead, so it steps in or out as it shapes.
 
 part proofs/chart
 
 import unicode
-import ./inset { Insets, Place, cell_count, first_group }
+import ./leaf_layout { LeafRows, Place, cell_count, first_group }
 import ./network { Fabric, Row, Step }
 import ./stitch { Stitch }
 
@@ -47,7 +47,7 @@ type Layout {
   next_lane: List<Lane?> = [none],
   // The last lane that the current row has used.
   cursor: Lane = margin,
-  // The lanes of the loops on the needle. An open inset keeps the ones that it began with.
+  // The lanes of the loops on the needle. An open leaf keeps the ones that it began with.
   needle: List<Lane> = [],
   // The lanes that dropped stitches have had, and the lane of the loop that came next.
   ladders: Map<Lane, Lane?> = Map(),
@@ -69,7 +69,7 @@ type Layout {
 pub fn draw(fabric: Fabric) -> Chart {
   claim result.shows(fabric)
 
-  insets = inset.lay_out(fabric.rows)
+  leaf_rows = leaf_layout.lay_out(fabric.rows)
   var layout = Layout {}
   for _ in fabric.cast_on {
     invariant layout.follow(margin, layout.needle)
@@ -79,7 +79,7 @@ pub fn draw(fabric: Fabric) -> Chart {
   }
 
   var places = List<List<Place>>()
-  for at, row in fabric.rows { places.push(layout.place_row(row, insets[at])) }
+  for at, row in fabric.rows { places.push(layout.place_row(row, leaf_rows[at])) }
 
   (column_of, columns) = layout.columns(places)
 
@@ -125,7 +125,7 @@ fn draw_row(steps: [Step], places: [Place], column_of: [Int], columns: Size) -> 
 }
 
 // Returns a place for each of a row's cells.
-fn Layout.place_row(edit self, row: Row, insets: Insets) -> List<Place> {
+fn Layout.place_row(edit self, row: Row, leaf_rows: LeafRows) -> List<Place> {
   proved require @follow(margin, @needle)
   claim @extends(old self) and @follow(margin, @needle) and @go_along(result)
 
@@ -141,7 +141,7 @@ fn Layout.place_row(edit self, row: Row, insets: Insets) -> List<Place> {
 
     spec placed = places
     group = first_group(row.steps[start..])
-    if insets.get(start) is some(part) {
+    if leaf_rows.get(start) is some(part) {
       is_new = group.all(step => step.takes.is_empty())
       lanes: List<Lane> = if is_new {
         [@ladder_lane(limit: below.get(used))]

@@ -5,7 +5,7 @@
 //    has no leaves, and goes straight to step 6.
 // 2. motif/walls.stet cuts a band from bottom to top into pieces.
 // 3. motif/leaves.stet adds leaves to each piece until the gaps between them keep their width. It
-//    gets the leaves to choose from out of motif/patches.stet.
+//    gets the leaves to choose from out of motif/regions.stet.
 // 4. motif/lace.stet takes away those that are really halves of lace. If that may have missed some,
 //    steps 3 and 4 are tried again, on all the pieces together.
 // 5. motif/bands.stet, which runs steps 2 to 4, joins pieces that lace runs across into panels, and
@@ -16,7 +16,7 @@ import ./blocks {
   Block, Column, Kind, Panel, Strip, are_runs_of, fit_together, is_run_of, strip_of,
 }
 import ./motif/bands
-import ./motif/patches { Patch }
+import ./motif/regions { Region }
 import ./motif/walls { walls_of }
 import ./stitch { Stitch }
 
@@ -162,18 +162,21 @@ fn place_blocks(edit blocks: [List<Entry>], band: [Strip]) {
   }
 }
 
-fn block_in(band: [Strip], patch: Patch) -> Block {
-  claim result.is_cut_from(band.map(row => row.written())[patch.row..])
+fn block_in(band: [Strip], region: Region) -> Block {
+  claim result.is_cut_from(band.map(row => row.written())[region.row..])
 
-  Block.of(strips_in(band, patch))
+  Block.of(strips_in(band, region))
 }
 
-fn strips_in(rows: [Strip], patch: Patch) -> List<Strip> {
+fn strips_in(rows: [Strip], region: Region) -> List<Strip> {
   claim every at, strip in result {
-    rows.get(patch.row + at) is some(row) and is_run_of(strip.written(), row.written())
+    rows.get(region.row + at) is some(row) and is_run_of(strip.written(), row.written())
   }
 
-  List.filled_by(patch.height(), at => rows[patch.row + at].between(patch.near[at], patch.far[at]))
+  List.filled_by(
+    region.height(),
+    at => rows[region.row + at].between(region.near[at], region.far[at]),
+  )
 }
 
 fn place_row(edit blocks: [Entry], row: Strip) {

@@ -13,7 +13,7 @@ pub spec fn are_whole(pattern: Pattern, rows: [[Action]]) -> Bool {
   any count: Size { leave(pattern, rows, labels(count, none)) }
 }
 
-// Says whether the rows can be cut into pieces so that they leave loops with these labels.
+// Says whether the rows can be cut into segments so that they leave loops with these labels.
 pub spec fn leave(pattern: Pattern, rows: [[Action]], left: [Pair?]) -> Bool {
   opaque
   any cuts: Cuts { cuts.are_of(pattern, rows) and cuts.leave(rows.size, left) }
@@ -40,22 +40,27 @@ spec fn Cuts.leave(self, height: Int, left: [Pair?]) -> Bool {
 pub spec data Pair { block: Block, begun: Int }
 
 // One row of a pair with the number of its group, or else an action that isn't the motif's.
-pub spec type Piece = strip(Pair, Size) | other(Action)
+pub spec type Segment = strip(Pair, Size) | other(Action)
 
-// The pieces of one row, in order.
-pub spec data Cut { pieces: List<Piece> }
+// The segments of one row, in order.
+pub spec data Cut { segments: List<Segment> }
 
 pub spec fn Cut.is_of(self, pattern: Pattern, row: Int, actions: [Action]) -> Bool {
-  (every piece in @pieces { piece.is_allowed(pattern, row) })
-    and @pieces.flat_map(piece => piece.actions(row)) == actions
+  (every segment in @segments { segment.is_allowed(pattern, row) })
+    and @segments.flat_map(segment => segment.actions(row)) == actions
 }
 
-pub spec fn Cut.takes(self, row: Int) -> [Pair?] { @pieces.flat_map(piece => piece.takes(row)) }
-pub spec fn Cut.leaves(self, row: Int) -> [Pair?] { @pieces.flat_map(piece => piece.leaves(row)) }
+pub spec fn Cut.takes(self, row: Int) -> [Pair?] {
+  @segments.flat_map(segment => segment.takes(row))
+}
+
+pub spec fn Cut.leaves(self, row: Int) -> [Pair?] {
+  @segments.flat_map(segment => segment.leaves(row))
+}
 
 // A pair gives back what it takes, and comes from the rows of the motif that are due, counting on
 // from the start row. It never runs on from the motif's last row into its first.
-pub spec fn Piece.is_allowed(self, pattern: Pattern, row: Int) -> Bool {
+pub spec fn Segment.is_allowed(self, pattern: Pattern, row: Int) -> Bool {
   match self {
     :strip(pair, _) => 0 <= pair.begun <= row < pair.begun + pair.block.rows.size
       and is_closed(pair.block.rows)
@@ -67,7 +72,7 @@ pub spec fn Piece.is_allowed(self, pattern: Pattern, row: Int) -> Bool {
   }
 }
 
-pub spec fn Piece.actions(self, row: Int) -> [Action] {
+pub spec fn Segment.actions(self, row: Int) -> [Action] {
   match self {
     :strip(pair, group) => {
       strip = pair.block.rows.get(row - pair.begun) else return []
@@ -77,20 +82,20 @@ pub spec fn Piece.actions(self, row: Int) -> [Action] {
   }
 }
 
-pub spec fn Piece.takes(self, row: Int) -> [Pair?] {
+pub spec fn Segment.takes(self, row: Int) -> [Pair?] {
   labels(@actions(row).sum(action => action.consumes()), @label_taken(row))
 }
 
-pub spec fn Piece.leaves(self, row: Int) -> [Pair?] {
+pub spec fn Segment.leaves(self, row: Int) -> [Pair?] {
   labels(@actions(row).sum(action => action.leaves()), @label_left(row))
 }
 
 // A pair labels the loops between its rows, and not those that it starts from or gives back.
-pub spec fn Piece.label_taken(self, row: Int) -> Pair? {
+pub spec fn Segment.label_taken(self, row: Int) -> Pair? {
   if self is :strip(pair, _) and row > pair.begun { pair } else { none }
 }
 
-pub spec fn Piece.label_left(self, row: Int) -> Pair? {
+pub spec fn Segment.label_left(self, row: Int) -> Pair? {
   if self is :strip(pair, _) and row + 1 < pair.begun + pair.block.rows.size { pair } else { none }
 }
 
@@ -109,9 +114,9 @@ pub proof fn add_row(pattern: Pattern, rows: [[Action]], actions: [Action], cut:
   }
 }
 
-// Actions that aren't the motif's are each a piece, whose loops have no labels.
+// Actions that aren't the motif's are each a segment, whose loops have no labels.
 pub proof fn have_no_labels(pattern: Pattern, row: Int, actions: [Action]) {
-  spec cut = Cut { pieces: actions.map(action => Piece.other(action)) }
+  spec cut = Cut { segments: actions.map(action => Segment.other(action)) }
 
   require every action in actions { action is not :work(_, :motif(_)) }
 

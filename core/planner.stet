@@ -8,7 +8,7 @@ import ./figures { Figure }
 import ./motif { Motif }
 import ./needle { Opening, Slot }
 import ./network { Action }
-import ./pairs { Cut, Pair, Piece }
+import ./pairs { Cut, Pair, Segment }
 import ./pattern { Pattern, Refusal, RowPlan, Unreachable }
 import ./rules
 import ./set_aside { Fate, set_aside }

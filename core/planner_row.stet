@@ -14,7 +14,7 @@ type PlannedRow {
   // The slots of the loops that the actions take.
   taken: ProofOnly<List<Slot>> = proof_only([]),
   // The actions, grouped by the pairs that they're in.
-  cut: ProofOnly<Cut> = proof_only(Cut { pieces: [] }),
+  cut: ProofOnly<Cut> = proof_only(Cut { segments: [] }),
 }
   claim @actions.sum(action => action.consumes()) == @taken.size
   claim @actions.sum(action => action.leaves()) == @slots.size
@@ -109,10 +109,10 @@ fn Planner.work_edge(self, edit planned: PlannedRow, edge: Edge, slots: [Slot]) 
   planned.slots.append(needle.after_edge(@motif, edge, slots))
   abandon(edit planned.abandoned, slots[edge.start..edge.end()])
 
-  // Each stitch is a piece by itself. Unless the edge abandoned a leaf, its loops have no labels.
+  // Each stitch is a segment by itself. Unless the edge abandoned a leaf, its loops have no labels.
   spec added = edge.strip.stitches.map(stitch => Action.work(stitch, :edge(edge.side)))
   spec made = planned.slots[old planned.slots.size..]
-  spec cut = Cut { pieces: added.map(action => Piece.other(action)) }
+  spec cut = Cut { segments: added.map(action => Segment.other(action)) }
   prove planned.actions == old planned.actions + added
   prove added.sum(action => action.consumes()) == edge.strip.consumes
   prove added.sum(action => action.produces()) == made.size
@@ -124,7 +124,7 @@ fn Planner.work_edge(self, edit planned: PlannedRow, edge: Edge, slots: [Slot]) 
     prove needle.are_begun_before(made, planned.row + 1)
   }
 
-  planned.cut = proof_only(Cut { pieces: planned.cut.pieces + cut.pieces })
+  planned.cut = proof_only(Cut { segments: planned.cut.segments + cut.segments })
   planned.taken = proof_only(planned.taken + slots[edge.start..end])
   proof rules.stitches_hold_nothing(old planned.actions, added)
 }
@@ -199,25 +199,26 @@ fn Planner.begin_ladder(self, edit planned: PlannedRow, opening: Opening, group:
   add_strip(edit planned.actions, opening.strip(@motif, row), group)
   planned.slots.append(opening.slots_after(@motif, row))
 
-  // The new actions are one piece of the row, which takes no loops and labels those that it makes.
+  // The new actions are one segment of the row, which takes no loops and labels those that it
+  // makes.
   spec added = planned.actions[old planned.actions.size..]
   spec made = planned.slots[old planned.slots.size..]
-  spec piece = if opening.pair(@motif) is some(pair) {
-    Piece.strip(pair, group)
+  spec segment = if opening.pair(@motif) is some(pair) {
+    Segment.strip(pair, group)
   } else {
-    Piece.other(:hold)
+    Segment.other(:hold)
   }
 
-  prove piece.is_allowed(@pattern, row) and piece.actions(row) == added
+  prove segment.is_allowed(@pattern, row) and segment.actions(row) == added
   prove added.sum(action => action.consumes()) == 0
   prove every action in added { action is :work(_, _) }
   prove added.sum(action => action.produces()) == made.size
   proof sum_same(added, action => action.leaves(), action => action.produces())
-  prove every slot in made { slot.label(@motif) == piece.label_left(row) }
-  prove piece.takes(row).size == 0
-  prove piece.leaves(row) == needle.labels(@motif, made)
+  prove every slot in made { slot.label(@motif) == segment.label_left(row) }
+  prove segment.takes(row).size == 0
+  prove segment.leaves(row) == needle.labels(@motif, made)
   prove needle.are_begun_before(made, row + 1)
-  planned.cut = proof_only(Cut { pieces: planned.cut.pieces + [piece] })
+  planned.cut = proof_only(Cut { segments: planned.cut.segments + [segment] })
   proof rules.stitches_hold_nothing(old planned.actions, added)
 }
 
@@ -321,15 +322,15 @@ fn PlannedRow.pass_over(edit self, fates: [Fate], slots: [Slot]) -> Size {
     abandon(edit @abandoned, slots[at..=at])
 
     // Unless that abandoned a leaf, the loop has no label.
-    spec piece = Piece.other(@actions[@actions.size - 1])
+    spec segment = Segment.other(@actions[@actions.size - 1])
     spec kept = if fate is :hold { slots[at..=at] } else { slots[at..at] }
     proof if @abandoned.is_empty() {
-      prove piece.takes(@row) == needle.labels(@planner.motif, slots[at..=at])
-      prove piece.leaves(@row) == needle.labels(@planner.motif, kept)
+      prove segment.takes(@row) == needle.labels(@planner.motif, slots[at..=at])
+      prove segment.leaves(@row) == needle.labels(@planner.motif, kept)
     }
 
     @taken = proof_only(@taken + [slots[at]])
-    @cut = proof_only(Cut { pieces: @cut.pieces + [piece] })
+    @cut = proof_only(Cut { segments: @cut.segments + [segment] })
   }
 
   fates.size
@@ -402,25 +403,25 @@ fn Planner.work(
 
   if choice is :single | :shaping(_, _) { abandon(edit planned.abandoned, slots[..consumed]) }
 
-  // The new actions are one piece of the row, which takes and leaves the labels that their slots
+  // The new actions are one segment of the row, which takes and leaves the labels that their slots
   // have.
   spec added = planned.actions[old planned.actions.size..]
   spec made = planned.slots[old planned.slots.size..]
-  spec piece = @piece_for(added, row, at, slots, if choice is :leaf { :leaf } else { :flat })
-  prove piece.is_allowed(@pattern, row) and piece.actions(row) == added
+  spec segment = @segment_for(added, row, at, slots, if choice is :leaf { :leaf } else { :flat })
+  prove segment.is_allowed(@pattern, row) and segment.actions(row) == added
   prove added.sum(action => action.consumes()) == consumed
   prove every action in added { action is :work(_, _) }
   prove added.sum(action => action.produces()) == made.size
   proof sum_same(added, action => action.leaves(), action => action.produces())
   proof if planned.abandoned.is_empty() and needle.are_begun_before(slots[..consumed], row) {
-    prove every slot in slots[..consumed] { slot.label(@motif) == piece.label_taken(row) }
-    prove every slot in made { slot.label(@motif) == piece.label_left(row) }
-    prove piece.takes(row) == needle.labels(@motif, slots[..consumed])
-    prove piece.leaves(row) == needle.labels(@motif, made)
+    prove every slot in slots[..consumed] { slot.label(@motif) == segment.label_taken(row) }
+    prove every slot in made { slot.label(@motif) == segment.label_left(row) }
+    prove segment.takes(row) == needle.labels(@motif, slots[..consumed])
+    prove segment.leaves(row) == needle.labels(@motif, made)
     prove needle.are_begun_before(made, row + 1)
   }
 
-  planned.cut = proof_only(Cut { pieces: planned.cut.pieces + [piece] })
+  planned.cut = proof_only(Cut { segments: planned.cut.segments + [segment] })
   planned.taken = proof_only(planned.taken + slots[..consumed])
   proof rules.stitches_hold_nothing(old planned.actions, added)
   consumed
@@ -435,8 +436,8 @@ fn add_strip(edit actions: List<Action>, strip: Strip, group: Size) {
 // Returns the motif's stitch for a loop if it stands alone, and otherwise the plain stitch.
 fn Planner.single_stitch(self, row: Size, at: Size, slot: Slot) -> Action {
   claim rules.is_given(@pattern, result) and result is not :work(_, :edge(_))
-  claim @piece_for([result], row, at, [slot], :flat).is_allowed(@pattern, row)
-  claim @piece_for([result], row, at, [slot], :flat).actions(row) == [result]
+  claim @segment_for([result], row, at, [slot], :flat).is_allowed(@pattern, row)
+  claim @segment_for([result], row, at, [slot], :flat).actions(row) == [result]
   claim result is :work(stitch, _) and stitch.consumes == 1 and stitch.produces == 1
 
   if slot.column is some(column)

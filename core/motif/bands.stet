@@ -3,18 +3,18 @@
 import ../blocks { Strip, fit_together }
 import ./gaps { Gap, gap_at, gaps_by_row }
 import ./leaves { by_piece, find_leaves }
-import ./patches { Patch, Totals, patch_of, totals_of }
+import ./regions { Region, Totals, region_of, totals_of }
 import ./walls { Wall, walls_of }
 
 // `runs` are the stitches between the leaves. Each is in one row, and keeps its width.
-pub data Contents { leaves: List<Patch>, runs: List<Patch>, panels: List<Patch> }
+pub data Contents { leaves: List<Region>, runs: List<Region>, panels: List<Region> }
 
 pub fn contents_of(band: [Strip]) -> Contents {
   proved require fit_together(band)
 
   totals = band.map(row => totals_of(row))
   walls = walls_of(band)
-  whole = patch_of(totals, 0, walls[0], walls[walls.size - 1])
+  whole = region_of(totals, 0, walls[0], walls[walls.size - 1])
   leaves = find_leaves(totals, whole, pieces_between(totals, walls))
   gaps = gaps_by_row(totals, whole, leaves)
   var contents = Contents { leaves: [], runs: runs_in(totals, gaps), panels: [] }
@@ -38,18 +38,18 @@ pub fn contents_of(band: [Strip]) -> Contents {
   contents
 }
 
-fn pieces_between(totals: [Totals], walls: [Wall]) -> List<Patch> {
-  List.filled_by(walls.size - 1, at => Patch {
-    ..patch_of(totals, 0, walls[at], walls[at + 1]),
+fn pieces_between(totals: [Totals], walls: [Wall]) -> List<Region> {
+  List.filled_by(walls.size - 1, at => Region {
+    ..region_of(totals, 0, walls[at], walls[at + 1]),
     column: totals[0].width(0, walls[at][0]),
   })
 }
 
-fn runs_in(totals: [Totals], gaps: [List<Gap>]) -> List<Patch> {
-  var runs = List<Patch>()
+fn runs_in(totals: [Totals], gaps: [List<Gap>]) -> List<Region> {
+  var runs = List<Region>()
   for row, own in gaps {
     for gap in own.filter(gap => gap.start < gap.end) {
-      runs.push(Patch { ..patch_of(totals, row, [gap.start], [gap.end]), column: gap.column })
+      runs.push(Region { ..region_of(totals, row, [gap.start], [gap.end]), column: gap.column })
     }
   }
 
@@ -66,7 +66,7 @@ fn is_clear(totals: [Totals], gaps: [List<Gap>], wall: Wall) -> Bool {
   true
 }
 
-fn has_a_row_without_loops(totals: [Totals], leaf: Patch) -> Bool {
+fn has_a_row_without_loops(totals: [Totals], leaf: Region) -> Bool {
   for at in 1..leaf.height() {
     if totals[leaf.row + at].width(leaf.near[at], leaf.far[at]) == 0 { return true }
   }

@@ -5,19 +5,19 @@
 // total width in every row, they're lace. Of two such stretches that overlap, the narrower is, and
 // then the earlier.
 
-import ./patches { Patch, Totals }
+import ./regions { Region, Totals }
 
 // `extras` has how many more loops than it took the leaf has after each row but its last.
-data Leaf { patch: Patch, extras: List<Int> }
+data Leaf { region: Region, extras: List<Int> }
 
 // Some leaves, by their indexes, and how many columns there are from the first to the last.
 data Stretch { members: List<Size>, width: Size }
 
 // Returns the leaves that aren't lace. They have to be in order of their columns.
-pub fn without_lace(totals: [Totals], take patches: List<Patch>) -> List<Patch> {
+pub fn without_lace(totals: [Totals], take regions: List<Region>) -> List<Region> {
   var leaves = List<Leaf>()
-  for patch in take patches {
-    leaves.push(Leaf { extras: extras_of(patch.changes(totals)), patch })
+  for region in take regions {
+    leaves.push(Leaf { extras: extras_of(region.changes(totals)), region })
   }
 
   // Lace is mostly narrow, so a wide row isn't searched from end to end unless it has to be.
@@ -39,8 +39,8 @@ pub fn without_lace(totals: [Totals], take patches: List<Patch>) -> List<Patch> 
     }
   }
 
-  var kept = List<Patch>()
-  for leaf in take leaves { kept.push(take leaf.patch) }
+  var kept = List<Region>()
+  for leaf in take leaves { kept.push(take leaf.region) }
   kept
 }
 
@@ -56,7 +56,7 @@ fn most_that_cancels(leaves: [Leaf], height: Size) -> List<Int> {
   var wider = List.filled(height, 0), narrower = List.filled(height, 0)
   for leaf in leaves {
     for at, extra in leaf.extras {
-      row = leaf.patch.row + at
+      row = leaf.region.row + at
       if extra > 0 { wider[row] += extra } else { narrower[row] -= extra }
     }
   }
@@ -67,22 +67,22 @@ fn most_that_cancels(leaves: [Leaf], height: Size) -> List<Int> {
 // Returns the narrowest stretch that starts with a leaf, if it's no wider than `limit`. It leaves
 // out those that are wholly above or below it.
 fn stretch_from(leaves: [Leaf], first: Size, most: [Int], limit: Size) -> Stretch? {
-  column = leaves[first].patch.column
+  column = leaves[first].region.column
 
   // After each row, the extra loops of the leaves so far, and whether any of them is open.
   var extras = List.filled(most.size, 0), is_open = List.filled(most.size, false)
-  var low = leaves[first].patch.row, high = low
+  var low = leaves[first].region.row, high = low
   for last in first..leaves.size {
-    patch = leaves[last].patch
-    if patch.column > column + limit { break }
+    region = leaves[last].region
+    if region.column > column + limit { break }
     for at, extra in leaves[last].extras {
-      extras[patch.row + at] += extra
-      is_open[patch.row + at] = true
+      extras[region.row + at] += extra
+      is_open[region.row + at] = true
     }
 
     while low > 0 and is_open[low - 1] { low -= 1 }
     while is_open[high] { high += 1 }
-    for row in max(low, patch.row)..min(high, patch.end()) {
+    for row in max(low, region.row)..min(high, region.end()) {
       if extras[row].abs() > most[row] { return none }
     }
 
@@ -90,7 +90,7 @@ fn stretch_from(leaves: [Leaf], first: Size, most: [Int], limit: Size) -> Stretc
 
     var stretch = Stretch { members: [], width: 0 }
     for at in first..=last {
-      member = leaves[at].patch
+      member = leaves[at].region
       if not (low <= member.row < high) { continue }
       stretch.members.push(at)
       stretch.width = max(stretch.width, member.column + member.width - column)

@@ -2,18 +2,18 @@
 //
 // A piece that can't be cut from bottom to top may still have more in it than one leaf. A cable may
 // cross where a leaf has closed, or tie two leaves together that never share a loop. So a leaf is
-// the narrowest patch around an increase or a decrease that gives back as many loops as it takes.
+// the narrowest region around an increase or a decrease that gives back as many loops as it takes.
 // Leaves are added until the stitches between them keep their width in each row. Those are lace,
 // cables and ribs.
 
 import ./gaps { Gap, gap_at, gaps_by_row, gaps_in, open_in }
 import ./lace
-import ./patches { Finder, Patch, Totals, patch_of }
+import ./regions { Finder, Region, Totals, region_of }
 
 // Each piece is searched by itself, and the rule for lace is put to all of their leaves. That
 // misses lace that has a leaf in among it, so the pieces that still have leaves are searched again,
 // together. The second answer is taken if it has fewer stitches in leaves.
-pub fn find_leaves(totals: [Totals], whole: Patch, pieces: [Patch]) -> List<Patch> {
+pub fn find_leaves(totals: [Totals], whole: Region, pieces: [Region]) -> List<Region> {
   apart = real_leaves(totals, whole, pieces.flat_map(piece => search_alone(totals, piece)))
   if apart.all(leaf => increases_first(totals, leaf))
       or pieces.count(piece => not keeps_width(totals, piece)) < 2 {
@@ -25,7 +25,7 @@ pub fn find_leaves(totals: [Totals], whole: Patch, pieces: [Patch]) -> List<Patc
   if stitches_in(together) < stitches_in(apart) { together } else { apart }
 }
 
-fn real_leaves(totals: [Totals], whole: Patch, take found: List<Patch>) -> List<Patch> {
+fn real_leaves(totals: [Totals], whole: Region, take found: List<Region>) -> List<Region> {
   all = placed(totals, whole, found)
   count = all.size
   real = lace.without_lace(totals, all)
@@ -34,7 +34,7 @@ fn real_leaves(totals: [Totals], whole: Patch, take found: List<Patch>) -> List<
 
 // Says whether a leaf's increases are all in rows below its decreases. If all leaves are like that,
 // none has half of some lace in it, since one of the halves would have to decrease first.
-fn increases_first(totals: [Totals], leaf: Patch) -> Bool {
+fn increases_first(totals: [Totals], leaf: Region) -> Bool {
   var has_decreased = false
   for at, start in leaf.near {
     var has_increased = false
@@ -50,15 +50,15 @@ fn increases_first(totals: [Totals], leaf: Patch) -> Bool {
   true
 }
 
-fn keeps_width(totals: [Totals], piece: Patch) -> Bool {
+fn keeps_width(totals: [Totals], piece: Region) -> Bool {
   piece.changes(totals).all(change => change == 0)
 }
 
-fn stitches_in(leaves: [Patch]) -> Int { leaves.sum(leaf => leaf.far.sum() - leaf.near.sum()) }
+fn stitches_in(leaves: [Region]) -> Int { leaves.sum(leaf => leaf.far.sum() - leaf.near.sum()) }
 
 // Returns the leaves that are in each piece.
-pub fn by_piece(pieces: [Patch], take leaves: List<Patch>) -> List<List<Patch>> {
-  var inside = List.filled(pieces.size, List<Patch>())
+pub fn by_piece(pieces: [Region], take leaves: List<Region>) -> List<List<Region>> {
+  var inside = List.filled(pieces.size, List<Region>())
   for leaf in take leaves {
     inside[pieces.partition_point(piece => piece.far[leaf.row] <= leaf.near[0])].push(leaf)
   }
@@ -68,7 +68,7 @@ pub fn by_piece(pieces: [Patch], take leaves: List<Patch>) -> List<List<Patch>> 
 
 // Gives leaves their columns, and puts them in order along the row. Dropped stitches that are open
 // side by side become one, since nothing else would keep them in order.
-fn placed(totals: [Totals], whole: Patch, take leaves: List<Patch>) -> List<Patch> {
+fn placed(totals: [Totals], whole: Region, take leaves: List<Region>) -> List<Region> {
   gaps = gaps_by_row(totals, whole, leaves)
   for edit leaf in leaves {
     gap = gap_at(gaps[leaf.row], leaf.near[0])
@@ -76,7 +76,7 @@ fn placed(totals: [Totals], whole: Patch, take leaves: List<Patch>) -> List<Patc
   }
 
   leaves.sort_by(leaf => (leaf.column, leaf.width, leaf.row))
-  var joined = List<Patch>()
+  var joined = List<Region>()
   for leaf in take leaves {
     if edit joined.last() is some(last)
         and (last.column, last.width, leaf.width) == (leaf.column, 0, 0)
@@ -90,8 +90,8 @@ fn placed(totals: [Totals], whole: Patch, take leaves: List<Patch>) -> List<Patc
   joined
 }
 
-// Adds a patch that starts in one of a ladder's rows to it.
-fn take_in(edit ladder: Patch, other: Patch) {
+// Adds a region that starts in one of a ladder's rows to it.
+fn take_in(edit ladder: Region, other: Region) {
   for at in 0..other.height() {
     own = other.row + at - ladder.row
     if own == ladder.height() {
@@ -106,22 +106,28 @@ fn take_in(edit ladder: Patch, other: Patch) {
 
 // A search for the leaves in some pieces that lie side by side. Lace may run from one piece into
 // the next, and a leaf may not.
-type Search { totals: [Totals], area: read Patch, finders: List<Finder>, hosts: [Bool] }
+type LeafSearch { totals: [Totals], region: read Region, finders: List<Finder>, hosts: [Bool] }
 
 // A pair, and the piece that it's in.
-data Pick { piece: Size, pair: Patch }
+data Pick { piece: Size, pair: Region }
 
-fn search_alone(totals: [Totals], piece: Patch) -> List<Patch> {
+fn search_alone(totals: [Totals], piece: Region) -> List<Region> {
   if keeps_width(totals, piece) { return [] }
   search(totals, piece, [piece], [true])
 }
 
-// Adds leaves to an area, from the bottom up, until each of its gaps keeps its width. They're put
+// Adds leaves to a region, from the bottom up, until each of its gaps keeps its width. They're put
 // in the pieces that are `hosts`, if they can be.
-fn search(totals: [Totals], area: Patch, pieces: [Patch], hosts: [Bool]) -> List<Patch> {
-  var state = Search { totals, area, finders: pieces.map(piece => Finder(totals, piece)), hosts }
-  var row = area.row
-  while row < area.end() {
+fn search(totals: [Totals], region: Region, pieces: [Region], hosts: [Bool]) -> List<Region> {
+  var state = LeafSearch {
+    totals,
+    region,
+    finders: pieces.map(piece => Finder(totals, piece)),
+    hosts,
+  }
+
+  var row = region.row
+  while row < region.end() {
     // A pair changes the gaps from its first row up. Each takes in a seed, so they run out.
     var next = row + 1
     for pick in take state.picks_for(row) {
@@ -135,12 +141,12 @@ fn search(totals: [Totals], area: Patch, pieces: [Patch], hosts: [Bool]) -> List
   state.finders.flat_map(finder => finder.found.flat_map(pair => leaves_in(totals, pair)))
 }
 
-fn Search.gaps(self, row: Size) -> List<Gap> {
-  gaps_in(@totals, @area, row, @finders.flat_map(finder => open_in(finder.found, row)))
+fn LeafSearch.gaps(self, row: Size) -> List<Gap> {
+  gaps_in(@totals, @region, row, @finders.flat_map(finder => open_in(finder.found, row)))
 }
 
 // Returns one or more pairs for each of a row's gaps that doesn't keep its width.
-fn Search.picks_for(self, row: Size) -> List<Pick> {
+fn LeafSearch.picks_for(self, row: Size) -> List<Pick> {
   var picks = List<Pick>(), gaps: List<List<Gap>> = [@gaps(row)]
   for gap in gaps[0].filter(gap => @totals[row].change(gap.start, gap.end) != 0) {
     var leaves = List<Pick>()
@@ -171,7 +177,7 @@ fn Search.picks_for(self, row: Size) -> List<Pick> {
 // Ranks a leaf by how much closer it brings the gaps to keeping their width, in its first row and
 // then in the rest. Half of some lace does badly, since it leaves the other half unpaid for. `gaps`
 // start with the leaf's first row, and the least rank is the best.
-fn rank(totals: [Totals], gaps: [List<Gap>], leaf: Patch) -> (Int, Int, Size) {
+fn rank(totals: [Totals], gaps: [List<Gap>], leaf: Region) -> (Int, Int, Size) {
   harm = List.filled_by(leaf.height(), at => {
     (row, gap) = (totals[leaf.row + at], gap_at(gaps[at], leaf.near[at]))
     (before, after) = (row.change(gap.start, leaf.near[at]), row.change(leaf.far[at], gap.end))
@@ -183,7 +189,7 @@ fn rank(totals: [Totals], gaps: [List<Gap>], leaf: Patch) -> (Int, Int, Size) {
 
 // Returns pairs for a gap in which no leaf can begin. They may start lower down, in which case what
 // was taken for lace there is a leaf after all.
-fn Search.pairs_for(self, row: Size, gap: Gap) -> List<Pick> {
+fn LeafSearch.pairs_for(self, row: Size, gap: Gap) -> List<Pick> {
   var picks = List<Pick>()
   for piece in @pieces_in(row, gap).sorted_by(piece => not @hosts[piece]) {
     if not @hosts[piece] and not picks.is_empty() { break }
@@ -197,8 +203,8 @@ fn Search.pairs_for(self, row: Size, gap: Gap) -> List<Pick> {
 }
 
 // Returns the indexes of the pieces that have stitches in a gap.
-fn Search.pieces_in(self, row: Size, gap: Gap) -> List<Size> {
-  at = row - @area.row
+fn LeafSearch.pieces_in(self, row: Size, gap: Gap) -> List<Size> {
+  at = row - @region.row
   first = @finders.partition_point(finder => finder.piece.far[at] <= gap.start)
   end = @finders.partition_point(finder => finder.piece.near[at] < gap.end)
   List.filled_by(end - first, offset => first + offset)
@@ -206,15 +212,15 @@ fn Search.pieces_in(self, row: Size, gap: Gap) -> List<Size> {
 
 // A pair that has taken in another may turn out to be back to its width partway up. Then the rows
 // below that and above it are each searched by themselves.
-fn leaves_in(totals: [Totals], pair: Patch) -> List<Patch> {
-  var leaves = List<Patch>(), first = 0, extra = 0
+fn leaves_in(totals: [Totals], pair: Region) -> List<Region> {
+  var leaves = List<Region>(), first = 0, extra = 0
   for at, change in pair.changes(totals) {
     extra += change
     if extra != 0 { continue }
     if first < at {
       if at + 1 - first == pair.height() { return [pair] }
       (near, far) = (copy pair.near[first..=at], copy pair.far[first..=at])
-      part = patch_of(totals, pair.row + first, near, far)
+      part = region_of(totals, pair.row + first, near, far)
       leaves.append(search_alone(totals, part))  // allow(may-not-terminate): it has fewer rows.
     }
 

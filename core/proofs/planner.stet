@@ -98,15 +98,15 @@ spec fn Planner.is_site_for(self, site: Site, row: Size, fates: [Fate], slots: [
     and needle.has_blocks(@motif, row, slots[..site.room], site)
 }
 
-// Returns the piece that some actions make, if they're worked on the first of these loops.
-spec fn Planner.piece_for(
+// Returns the segment that some actions make, if they're worked on the first of these loops.
+spec fn Planner.segment_for(
   self,
   actions: [Action],
   row: Size,
   at: Size,
   slots: [Slot],
   kind: Kind,
-) -> Piece {
+) -> Segment {
   first = actions.first() else return :other(:hold)
   if first is :work(_, :motif(_))
       and slots.first() is some(slot)

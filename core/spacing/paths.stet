@@ -21,14 +21,14 @@ pub fn cheapest_path(task: RowTask, line: Line, corridor: Int, shares: Shares? =
   // Most rows needn't do much harm, and less is quicker to search for.
   for harm in Harm.all {
     if not task.can_suffer(harm) { break }
-    search = Search { task, line, corridor, shares, harm }
+    search = PathSearch { task, line, corridor, shares, harm }
     if search.work_back() is some(path) { return path }
   }
 
   none
 }
 
-data Search { task: read RowTask, line: read Line, corridor: Int, shares: Shares?, harm: Harm }
+data PathSearch { task: read RowTask, line: read Line, corridor: Int, shares: Shares?, harm: Harm }
 
 // The best way on from each count of loops produced, starting at `low`, for one count consumed
 // and one state.
@@ -62,7 +62,7 @@ spec fn layer_after(layers: [[Layer]], at: Int, move: Move) -> Layer? {
 }
 
 // Works back from the end of the row, finding the cheapest way to finish from each point.
-fn Search.work_back(self) -> Path? {
+fn PathSearch.work_back(self) -> Path? {
   claim if result is some(path) { path.completes(@task) }
 
   count = @task.sites.size
@@ -122,7 +122,7 @@ fn Search.work_back(self) -> Path? {
   Path { choices, cost }
 }
 
-fn Search.layer_at(self, at: Size, state: Size, layers: [List<Layer>]) -> Layer {
+fn PathSearch.layer_at(self, at: Size, state: Size, layers: [List<Layer>]) -> Layer {
   claim if @task.moves_at(at, state, @harm) returns moves { result.leads_on(at, moves, layers) }
 
   (low, high) = @line.range_at(at, @corridor)

@@ -1,22 +1,23 @@
-// Finds patches of a band that give back as many loops as they take.
+// Finds pairs in a piece of a band, as regions that give back as many loops as they take.
 
 import ../blocks { Column, Strip }
 import ./walls { Wall }
 
-// The stitches between two walls, from `row` up. They take `width` loops, and give them back.
-pub data Patch { row: Size, near: Wall, far: Wall, column: Column = 0, width: Size = 0 }
+// The stitches between two walls, from `row` up, whose first row takes `width` loops. It says where
+// a piece, a panel, a leaf or any other part of a band is.
+pub data Region { row: Size, near: Wall, far: Wall, column: Column = 0, width: Size = 0 }
 
-pub fn Patch.height(self) -> Size { @near.size }
+pub fn Region.height(self) -> Size { @near.size }
 
-pub fn Patch.end(self) -> Size { @row + @height() }
+pub fn Region.end(self) -> Size { @row + @height() }
 
-// Returns where the patch starts and ends among the stitches of a row, if it's in that row.
-pub fn Patch.span(self, row: Size) -> (Size, Size)? {
+// Returns where the region starts and ends among the stitches of a row, if it's in that row.
+pub fn Region.span(self, row: Size) -> (Size, Size)? {
   (try @near.get(row - @row), @far[row - @row])
 }
 
-// Two patches also overlap if they change places, as they could where one has no stitches.
-fn Patch.overlaps(self, other: Patch) -> Bool {
+// Two regions also overlap if they change places, as they could where one has no stitches.
+fn Region.overlaps(self, other: Region) -> Bool {
   var is_before = true, is_after = true
   for row in max(@row, other.row)..min(@end(), other.end()) {
     (own, its) = (row - @row, row - other.row)
@@ -28,7 +29,7 @@ fn Patch.overlaps(self, other: Patch) -> Bool {
   false
 }
 
-fn Patch.contains(self, other: Patch) -> Bool {
+fn Region.contains(self, other: Region) -> Bool {
   for at in 0..other.height() {
     (start, end) = @span(other.row + at) else return false
     if other.near[at] < start or other.far[at] > end { return false }
@@ -37,8 +38,8 @@ fn Patch.contains(self, other: Patch) -> Bool {
   true
 }
 
-// Returns how many loops the patch adds to each of its rows.
-pub fn Patch.changes(self, totals: [Totals]) -> List<Int> {
+// Returns how many loops the region adds to each of its rows.
+pub fn Region.changes(self, totals: [Totals]) -> List<Int> {
   List.filled_by(@height(), at => totals[@row + at].change(@near[at], @far[at]))
 }
 
@@ -63,22 +64,22 @@ pub fn Totals.change(self, start: Size, end: Size) -> Int {
   (@made[end] - @made[start]) - (@taken[end] - @taken[start])
 }
 
-pub fn patch_of(totals: [Totals], row: Size, take near: Wall, take far: Wall) -> Patch {
+pub fn region_of(totals: [Totals], row: Size, take near: Wall, take far: Wall) -> Region {
   width = totals[row].width(near[0], far[0])
-  Patch { row, near, far, width }
+  Region { row, near, far, width }
 }
 
 // Looks for pairs inside one piece of a band, given the totals of all the band's rows.
 pub type Finder {
   totals: [Totals],
-  pub readonly piece: read Patch,
-  pub readonly found: List<Patch>,
+  pub readonly piece: read Region,
+  pub readonly found: List<Region>,
 }
 
-pub fn Finder.new(totals: [Totals], piece: Patch) -> Finder { Finder { totals, piece, found: [] } }
+pub fn Finder.new(totals: [Totals], piece: Region) -> Finder { Finder { totals, piece, found: [] } }
 
 // Keeps a pair in place of those that are inside it. Returns false if it cuts into one.
-pub fn Finder.offer(edit self, take pair: Patch) -> Bool {
+pub fn Finder.offer(edit self, take pair: Region) -> Bool {
   if not @has_room_for(pair) { return false }
   count = @found.size
   @found.retain(earlier => not pair.contains(earlier))
@@ -88,20 +89,20 @@ pub fn Finder.offer(edit self, take pair: Patch) -> Bool {
 
 // A pair that has taken in another may have a wall inside it that the other hid. This cuts it at
 // each one that leaves both sides balanced, and with loops in every row.
-fn Finder.narrowest_parts(self, pair: Patch) -> List<Patch> {
+fn Finder.narrowest_parts(self, pair: Region) -> List<Region> {
   drift = @drift(pair.row, pair.near)
-  var parts = List<Patch>(), near = copy pair.near, far = copy pair.near
+  var parts = List<Region>(), near = copy pair.near, far = copy pair.near
   while far[0] < pair.far[0] {
     far[if @drift(pair.row, far) < drift { far.size - 1 } else { 0 }] += 1
     @settle(pair.row, edit far, step: 1)
     if @drift(pair.row, far) == drift
         and @has_loops(pair.row, near, far)
         and @has_loops(pair.row, far, pair.far) {
-      parts.push(patch_of(@totals, pair.row, replace(edit near, far), far))
+      parts.push(region_of(@totals, pair.row, replace(edit near, far), far))
     }
   }
 
-  parts + [patch_of(@totals, pair.row, near, pair.far)]
+  parts + [region_of(@totals, pair.row, near, pair.far)]
 }
 
 fn Finder.has_loops(self, row: Size, near: Wall, far: Wall) -> Bool {
@@ -112,20 +113,20 @@ fn Finder.has_loops(self, row: Size, near: Wall, far: Wall) -> Bool {
   true
 }
 
-fn Finder.has_room_for(self, patch: Patch) -> Bool {
-  @found.all(other => patch.contains(other) or not patch.overlaps(other))
+fn Finder.has_room_for(self, region: Region) -> Bool {
+  @found.all(other => region.contains(other) or not region.overlaps(other))
 }
 
 // Returns the piece's increases and decreases among some of a row's stitches, if they're in no pair
-// yet. Each is a patch by itself.
-pub fn Finder.seeds(self, row: Size, start: Size, end: Size) -> List<Patch> {
+// yet. Each is a region by itself.
+pub fn Finder.seeds(self, row: Size, start: Size, end: Size) -> List<Region> {
   at = row - @piece.row
-  spans = @found.filter_map(patch => patch.span(row))
-  var seeds = List<Patch>()
+  spans = @found.filter_map(region => region.span(row))
+  var seeds = List<Region>()
   for stitch in max(start, @piece.near[at])..min(end, @piece.far[at]) {
     if @totals[row].change(stitch, stitch + 1) != 0
         and not spans.any(((from, to)) => from <= stitch < to) {
-      seeds.push(patch_of(@totals, row, [stitch], [stitch + 1]))
+      seeds.push(region_of(@totals, row, [stitch], [stitch + 1]))
     }
   }
 
@@ -133,7 +134,7 @@ pub fn Finder.seeds(self, row: Size, start: Size, end: Size) -> List<Patch> {
 }
 
 // Returns the leaves that some of a row's seeds could begin, unless they'd have another inside.
-pub fn Finder.leaves_from(self, seeds: [Patch]) -> List<Patch> {
+pub fn Finder.leaves_from(self, seeds: [Region]) -> List<Region> {
   var leaves = seeds.filter_map(seed => @narrowest(seed, opens_leaf: true))
   leaves.dedup()
   leaves.filter(leaf => {
@@ -144,21 +145,21 @@ pub fn Finder.leaves_from(self, seeds: [Patch]) -> List<Patch> {
 
 // Returns a pair for a seed. One that has an earlier leaf inside it has to start as low as that
 // one.
-pub fn Finder.pair_around(self, take foot: Patch) -> Patch {
+pub fn Finder.pair_around(self, take foot: Region) -> Region {
   loop {
     if @narrowest(copy foot, opens_leaf: false) is some(pair) { return pair }
     foot = @lowered(foot)
   }
 }
 
-// Returns the narrowest balanced patch that's around `core` and starts in its row, and of those the
-// shortest.
-fn Finder.narrowest(self, take core: Patch, opens_leaf: Bool) -> Patch? {
-  var best: Patch? = none, limit = Int.max_value()
+// Returns the narrowest balanced region that's around `core` and starts in its row, and of those
+// the shortest.
+fn Finder.narrowest(self, take core: Region, opens_leaf: Bool) -> Region? {
+  var best: Region? = none, limit = Int.max_value()
   while core.width < limit {
-    if @widened(core, opens_leaf, limit) is some(patch) {
-      limit = patch.width
-      best = patch
+    if @widened(core, opens_leaf, limit) is some(region) {
+      limit = region.width
+      best = region
     }
 
     if core.end() == @piece.end() { break }
@@ -168,10 +169,10 @@ fn Finder.narrowest(self, take core: Patch, opens_leaf: Bool) -> Patch? {
   best
 }
 
-// Moves a patch's walls out as little as will balance it, without cutting into another patch. It
+// Moves a region's walls out as little as will balance it, without cutting into another region. It
 // has to end up narrower than `limit`. If it `opens_leaf`, its first row has to change its width.
-fn Finder.widened(self, core: Patch, opens_leaf: Bool, take limit: Int) -> Patch? {
-  var best: Patch? = none
+fn Finder.widened(self, core: Region, opens_leaf: Bool, take limit: Int) -> Region? {
+  var best: Region? = none
   (foot, reach) = (@totals[core.row], limit - core.width)
   fars = @walls_from(core.row, core.far, step: 1, reach)
   drifts = fars.map(far => @drift(core.row, far))
@@ -180,10 +181,10 @@ fn Finder.widened(self, core: Patch, opens_leaf: Bool, take limit: Int) -> Patch
     for at, far in fars {
       if foot.width(near[0], far[0]) >= limit { break }
       if drifts[at] != drift or (opens_leaf and foot.change(near[0], far[0]) == 0) { continue }
-      patch = patch_of(@totals, core.row, near, far)
-      if not @has_room_for(patch) { continue }
-      limit = patch.width
-      best = patch
+      region = region_of(@totals, core.row, near, far)
+      if not @has_room_for(region) { continue }
+      limit = region.width
+      best = region
     }
   }
 
@@ -237,25 +238,25 @@ fn Finder.settle(self, row: Size, edit wall: Wall, step: Int) {
   }
 }
 
-// Returns a patch with the stitches that take its loops in the row above, and those tied to them.
-fn Finder.raised(self, take patch: Patch) -> Patch {
-  (top, row) = (patch.height() - 1, patch.end())
+// Returns a region with the stitches that take its loops in the row above, and those tied to them.
+fn Finder.raised(self, take region: Region) -> Region {
+  (top, row) = (region.height() - 1, region.end())
   made = @totals[row - 1].made
-  (start, end) = @covering(row, @totals[row].taken, made[patch.near[top]], made[patch.far[top]])
-  @settled(patch.row, patch.near + [start], patch.far + [end])
+  (start, end) = @covering(row, @totals[row].taken, made[region.near[top]], made[region.far[top]])
+  @settled(region.row, region.near + [start], region.far + [end])
 }
 
 // Does the same with the row below.
-fn Finder.lowered(self, take patch: Patch) -> Patch {
-  (row, taken) = (patch.row - 1, @totals[patch.row].taken)
-  (start, end) = @covering(row, @totals[row].made, taken[patch.near[0]], taken[patch.far[0]])
-  @settled(row, List.filled(1, start) + patch.near, List.filled(1, end) + patch.far)
+fn Finder.lowered(self, take region: Region) -> Region {
+  (row, taken) = (region.row - 1, @totals[region.row].taken)
+  (start, end) = @covering(row, @totals[row].made, taken[region.near[0]], taken[region.far[0]])
+  @settled(row, List.filled(1, start) + region.near, List.filled(1, end) + region.far)
 }
 
-fn Finder.settled(self, row: Size, take near: Wall, take far: Wall) -> Patch {
+fn Finder.settled(self, row: Size, take near: Wall, take far: Wall) -> Region {
   @settle(row, edit near, step: -1)
   @settle(row, edit far, step: 1)
-  patch_of(@totals, row, near, far)
+  region_of(@totals, row, near, far)
 }
 
 // Returns the fewest of the piece's stitches in a row that have the loops from `from` up to `to`,

@@ -1,18 +1,17 @@
-// Lays out the pieces of a motif that don't fit above the loops that they take, such as a leaf or a
-// dropped stitch. Such an inset runs from the row that opens it to the one that gives back as many
-// loops as it took.
+// Lays out a chart's leaves, which don't fit above the loops that they take. Nor does lace that
+// drops a stitch, as in `drop yo`, so that's laid out as a leaf of one row.
 //
-// An inset gives its loops back in the lanes that it took them from, and its cells are placed
-// beside those lanes by its stitches alone. So it's drawn the same each time that it's worked. One
-// that takes no loops has a lane of its own while it's open.
+// A leaf gives its loops back in the lanes that it took them from, and its cells are placed beside
+// those lanes by its stitches alone. So it's drawn the same each time that it's worked. A ladder
+// takes no loops, so it has a lane of its own while it's open.
 
 import ./network { LoopId, Row, Step }
 
 // A cell that's `offset` columns further along the row than a lane.
 pub data Place { lane: Size, offset: Int = 0 }
 
-// One row of an inset. Its places count the inset's own `lanes`, from 0.
-pub type InsetRow { pub readonly lanes: Size, pub readonly places: List<Place> }
+// One row of a leaf. Its places count the leaf's own `lanes`, from 0.
+pub type LeafRow { pub readonly lanes: Size, pub readonly places: List<Place> }
   // Its places go along the row.
   claim every at in 1..@places.size { @places[at - 1].is_before(@places[at]) }
 
@@ -20,12 +19,12 @@ pub spec fn Place.is_before(self, other: Place) -> Bool {
   @lane < other.lane or (@lane == other.lane and @offset < other.offset)
 }
 
-// The insets in one row of the fabric, by the position of each one's first step.
-pub type Insets = Map<Size, InsetRow>
+// The leaves in one row of the fabric, by the position of each one's first step.
+pub type LeafRows = Map<Size, LeafRow>
 
-// The steps in one row of an inset, and the positions of their cells and of the loops that they
-// take. Positions are columns of the inset by itself, whose first loops were at 0, 1, 2 and so on.
-type Strip { row: Size, start: Size, steps: [Step], below: List<Int>, cells: List<Int> }
+// The steps in one row of a leaf, and the positions of their cells and of the loops that they take.
+// Positions are columns of the leaf by itself, whose first loops were at 0, 1, 2 and so on.
+type Sketch { row: Size, start: Size, steps: [Step], below: List<Int>, cells: List<Int> }
   claim is_rising(@below) and is_rising(@cells)
 
 pub spec fn is_rising(numbers: [Int]) -> Bool {
@@ -34,12 +33,12 @@ pub spec fn is_rising(numbers: [Int]) -> Bool {
   }
 }
 
-// Returns the insets in each of a fabric's rows.
-pub fn lay_out(rows: [Row]) -> List<Insets> {
-  var laid = List.filled(rows.size, Map<Size, InsetRow>())
+// Returns the leaves in each of a fabric's rows.
+pub fn lay_out(rows: [Row]) -> List<LeafRows> {
+  var laid = List.filled(rows.size, Map<Size, LeafRow>())
 
-  // The insets so far, by the first loop that each has left.
-  var open = Map<LoopId?, List<Strip>>()
+  // The leaves so far, by the first loop that each has left.
+  var open = Map<LoopId?, List<Sketch>>()
   for at, row in rows {
     var next = 0
     while next < row.steps.size {
@@ -47,16 +46,16 @@ pub fn lay_out(rows: [Row]) -> List<Insets> {
       steps = first_group(row.steps[start..])
       next += steps.size
       if steps[0].action is not :work(_, :motif(_)) { continue }
-      var strips = open.swap_remove(first_loop(steps, step => step.takes)) else []
-      if strips.is_empty() and is_even(steps) { continue }
+      var sketches = open.swap_remove(first_loop(steps, step => step.takes)) else []
+      if sketches.is_empty() and is_even(steps) { continue }
 
-      below = if strips.last() is some(last) { last.loops() } else { first_positions(steps) }
+      below = if sketches.last() is some(last) { last.loops() } else { first_positions(steps) }
       cells = centered(below, steps.sum(step => cell_count(step)))
-      strips.push(Strip { row: at, start, steps, below, cells })
-      if steps.sum(step => step.leaves.size) == strips[0].steps.sum(step => step.takes.size) {
-        place(strips, edit laid)
+      sketches.push(Sketch { row: at, start, steps, below, cells })
+      if steps.sum(step => step.leaves.size) == sketches[0].steps.sum(step => step.takes.size) {
+        place(sketches, edit laid)
       } else {
-        open[first_loop(steps, step => step.leaves)] = strips
+        open[first_loop(steps, step => step.leaves)] = sketches
       }
     }
   }
@@ -105,8 +104,8 @@ fn centered(below: [Int], count: Size) -> List<Int> {
   })
 }
 
-// Returns the positions of the loops that a strip leaves.
-fn Strip.loops(self) -> List<Int> {
+// Returns the positions of the loops that a sketch leaves.
+fn Sketch.loops(self) -> List<Int> {
   claim is_rising(result)
 
   var loops = List<Int>(), at = 0
@@ -122,28 +121,28 @@ fn Strip.loops(self) -> List<Int> {
   loops
 }
 
-// Centering each row on the one below can leave a lopsided inset's last loops to one side of its
+// Centering each row on the one below can leave a lopsided leaf's last loops to one side of its
 // first. Both belong in the same lanes, so the lower rows are placed from the first loops and the
 // upper rows from the last. They meet in the row where that bends the least.
-fn place(strips: [Strip], edit laid: [Insets]) {
-  first = strips[0].below
-  given_back = strips[strips.size - 1].loops()
+fn place(sketches: [Sketch], edit laid: [LeafRows]) {
+  first = sketches[0].below
+  given_back = sketches[sketches.size - 1].loops()
   last = if given_back.is_empty() { first } else { given_back }
-  join = strips.find_min_by(strip => (is_even(strip.steps), strip.bends(first, last)))
-    else panic("an inset has a row")
+  join = sketches.find_min_by(sketch => (is_even(sketch.steps), sketch.bends(first, last)))
+    else panic("a leaf has a row")
 
-  for at, strip in strips {
+  for at, sketch in sketches {
     lanes = if at < join { first } else { last }
-    laid[strip.row][strip.start] = InsetRow {
+    laid[sketch.row][sketch.start] = LeafRow {
       lanes: lanes.size,
-      places: strip.cells.map(cell => place_of(cell, lanes)),
+      places: sketch.cells.map(cell => place_of(cell, lanes)),
     }
   }
 }
 
-// Returns how many more of a strip's cable loops, and then of its other loops, would be out of line
-// if it were placed from `last` and the row below from `first`.
-fn Strip.bends(self, first: [Int], last: [Int]) -> (Int, Int) {
+// Returns how many more of a sketch's cable loops, and then of its other loops, would be out of
+// line if it were placed from `last` and the row below from `first`.
+fn Sketch.bends(self, first: [Int], last: [Int]) -> (Int, Int) {
   var cables = 0, others = 0, taken = 0, drawn = 0
   for step in @steps {
     if step.leaves.size == step.takes.size {
