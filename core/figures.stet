@@ -1,45 +1,80 @@
-// Counts the lace and cables that shaping ends for good.
-//
-// A figure is ended if it loses one of its loops, or gets a new one between two of them. It can
-// only be ended once, so two decreases in one cable do less harm than one in each of two.
+// Finds the loops on the needle that lace, cables and leaves need, in any row of the motif.
+
+import ./blocks { Column }
+import ./motif { Motif }
+import ./needle { Slot }
+import ./set_aside { Fate }
 
 // The loops from position `start` on the needle up to `end`, which lace or a cable needs in some
 // row. Figures from different rows may overlap, and a list of them is in order of their starts.
 pub data Figure { start: Size, end: Size }
 
-// The figures that start at one loop. Shaping passes all of them at once.
-pub type Group = [Figure]
+// A loop may be needed by lace or a cable, in any row of the motif, which may also need the next
+// loop to stay right beside it.
+pub data Need { position: Size, is_needed: Bool = false, is_tied_to_next: Bool = false }
 
-pub fn groups_of(figures: [Figure]) -> List<Group> { figures.chunks_by(figure => figure.start) }
+// The loops from `start` up to `end` will be worked again in this column, if there is one.
+data Outlook { column: Column?, start: Size, end: Size }
 
-// The harm that shaping has done so far along a row. The figures in the groups before `passed` have
-// been ended or are behind it, so they can't be counted again.
-pub data Tally { passed: Size, ended: Size = 0 }
+// Returns the columns that the needle will have once its holds and leaves have ended.
+fn outlooks_of(motif: Motif, slots: [Slot], fates: [Fate]) -> List<Outlook> {
+  var outlooks = List<Outlook>(), start = 0
+  for group in slots.chunks_by(slot => slot.inside) {
+    end = start + group.size
+    if group[0].inside is some(opening) {
+      for at in 0..opening.block(motif).width {
+        outlooks.push(Outlook { column: opening.column + at, start, end })
+      }
+    } else {
+      for at in start..end {
+        is_gone = fates[at] is :finish or slots[at].resumes_at is none
+        column = if is_gone { none } else { slots[at].column }
+        outlooks.push(Outlook { column, start: at, end: at + 1 })
+      }
+    }
 
-pub fn Tally.remove_loop(edit self, groups: [Group], at: Size) { @cut(groups, at + 1, at) }
-
-// Counts a new loop that comes just before the one at a position.
-pub fn Tally.add_loop(edit self, groups: [Group], at: Size) { @cut(groups, at, at) }
-
-fn Tally.cut(edit self, groups: [Group], starts_before: Size, ends_after: Size) {
-  while groups.get(@passed) is some(group) and group[0].start < starts_before {
-    @ended += group.count(figure => figure.end > ends_after)
-    @passed += 1
+    start = end
   }
+
+  outlooks
 }
 
-// The values of `passed` that can be told apart as a row reaches one of its loops. Up to `least`,
-// the groups are all behind that loop, and from `most` on, they haven't begun.
-pub data Reach { least: Size, most: Size }
-
-// Returns the reach at each of some positions, which are in order.
-pub fn reaches_at(groups: [Group], positions: [Size]) -> List<Reach> {
-  var all = List<Reach>(), least = 0, most = 0
-  for at in positions {
-    while groups.get(least) is some(group) and group.all(figure => figure.end <= at) { least += 1 }
-    while groups.get(most) is some(group) and group[0].start < at { most += 1 }
-    all.push(Reach { least, most })
+// Returns the figures on the needle. One counts if it will have all of its loops, even though some
+// are held just now, or are partway up a leaf.
+pub fn figures_on(motif: Motif, slots: [Slot], fates: [Fate]) -> List<Figure> {
+  outlooks = outlooks_of(motif, slots, fates)
+  var figures = List<Figure>()
+  var run = 0  // How many columns, from this one on, follow each other.
+  for at, outlook in reverse outlooks {
+    column = outlook.column else continue
+    run = if at + 1 < outlooks.size and outlooks[at + 1].column == column + 1 { run + 1 } else { 1 }
+    for width in motif.figures_from(column) {
+      if width <= run {
+        figures.push(Figure { start: outlook.start, end: outlooks[at + width - 1].end })
+      }
+    }
   }
 
-  all
+  figures.reverse()
+
+  // An open ladder has no columns, but its loops are needed just as a leaf's are.
+  var start = 0
+  for group in slots.chunks_by(slot => slot.inside) {
+    if group[0].inside?.kind == :ladder { figures.push(Figure { start, end: start + group.size }) }
+    start += group.size
+  }
+
+  figures.sort_by(figure => figure.start)
+  figures
+}
+
+// Returns what some figures need of each of `count` loops.
+pub fn needs_of(figures: [Figure], count: Size) -> List<Need> {
+  var needs = List.filled_by(count, at => Need { position: at })
+  for figure in figures {
+    for edit need in needs[figure.start..figure.end] { need.is_needed = true }
+    for edit need in needs[figure.start..figure.end - 1] { need.is_tied_to_next = true }
+  }
+
+  needs
 }

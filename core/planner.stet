@@ -4,15 +4,16 @@ part planner_attempt, planner_band, planner_cut_short, planner_row, proofs/plann
 
 import ./blocks { Kind, Strip }
 import ./edges { Edge, Edges, place_edges }
-import ./figures { Figure }
+import ./figures { Figure, figures_on, needs_of }
 import ./motif { Motif }
-import ./needle { Opening, Slot }
+import ./needle { Slot }
 import ./network { Action }
+import ./openings { Opening }
 import ./pairs { Cut, Pair, Segment }
 import ./pattern { Pattern, Refusal, RowPlan, Unreachable }
 import ./rules
 import ./set_aside { Fate, set_aside }
-import ./sites { Site }
+import ./sites { Site, has_blocks, have_true_ladders, is_ladder, sites_for }
 import ./spacing
 import ./spacing/choices { Choice, Progress, progress, start_fits }
 import ./stitch { Stitch }

@@ -1,6 +1,7 @@
 // Checks the choice of leaves that need no shaping against trying every choice.
 
 import random { Rng }
+import ./openings { leaf_openings }
 import ./pattern { Hold, Span }
 import ./samples { k, p }
 
@@ -71,7 +72,7 @@ test "leaves that need no shaping are found just if some choice of them can be k
     band = random_band(edit rng)
     motif = Motif(band.motif)
     slots = needle.cast_on(motif, band.cast_on, :start, 0, 0)
-    openings = needle.leaf_openings(motif, 0, slots)
+    openings = leaf_openings(motif, 0, slots)
     if openings.is_empty() { continue }
     if unshaped.leaves_to_leave_out(motif, band, 0, slots) is some(left_out) {
       expect can_knit(band, slots, left_out)

@@ -57,7 +57,7 @@ fn Planner.plan_row(self, setup: RowSetup, slots: [Slot], approach: Approach) ->
   // The loops between the edges are shaped as if they were the whole row.
   Edges { right, left } = edges
   (from, to) = (right.end(), left.start)
-  figures = needle.figures_on(@motif, slots[from..to], fates[from..to])
+  figures = figures_on(@motif, slots[from..to], fates[from..to])
   sites = @sites_to_work(row, figures, fates[from..to], slots[from..to], approach.barred)
   choices = @choose(sites, figures, width - edges.produces(), approach) else {
     available = sites.size + edges.consumes()
@@ -142,7 +142,7 @@ fn Planner.work_choices(
 ) {
   proved require identical(planned.planner, self) and planned.row == row
   proved require can_pass_over(row, fates, slots) and @are_sites_for(sites, row, fates, slots)
-  proved require needle.have_true_ladders(sites, @motif, row)
+  proved require have_true_ladders(sites, @motif, row)
   proved require progress(choices, sites, @shaping) is some(all) and all.consumed == sites.size
   claim planned.goes_on_from(old planned, fates, slots)
   claim rules.have_no_edge(planned.added_to(old planned))
@@ -166,7 +166,7 @@ fn Planner.work_choices(
       if not opening.trails(@motif) { at += planned.pass_over(fates[at..], slots[at..]) }
 
       // A group is numbered by its first loop, and this one has none.
-      prove needle.is_ladder(@motif, row, ladder)
+      prove is_ladder(@motif, row, ladder)
       @begin_ladder(edit planned, opening, group: from + slots.size + done)
       continue
     }
@@ -264,16 +264,16 @@ fn Planner.sites_to_work(
   barred: Set<Opening>,
 ) -> List<Site> {
   proved require fates.size == slots.size
-  claim @are_sites_for(result, row, fates, slots) and needle.have_true_ladders(result, @motif, row)
+  claim @are_sites_for(result, row, fates, slots) and have_true_ladders(result, @motif, row)
 
-  needs = needle.needs_of(figures, slots.size)
+  needs = needs_of(figures, slots.size)
   var sites = List<Site>(), start = 0
   stretches = fates.chunks_by(fate => fate)
   for index, stretch in stretches {
     invariant 0 <= start <= fates.size
       and stretches[index..] == fates[start..].chunks_by(fate => fate)
     invariant sites.size == count_worked(fates[..start])
-    invariant needle.have_true_ladders(sites, @motif, row)
+    invariant have_true_ladders(sites, @motif, row)
     invariant every at in 0..start {
       if fates[at] is :work {
         sites.get(count_worked(fates[..at])) is some(site)
@@ -286,7 +286,7 @@ fn Planner.sites_to_work(
     prove every at in start..end { fates[at] == stretch[0] }
     if stretch[0] is :work {
       prove every at in start..=end { count_worked(fates[..at]) == sites.size + at - start }
-      sites.append(needle.sites_for(@motif, row, slots[start..end], needs[start..end], barred))
+      sites.append(sites_for(@motif, row, slots[start..end], needs[start..end], barred))
     }
 
     start = end
@@ -352,7 +352,7 @@ fn Planner.work(
     and counts.consumes <= slots.size
     and every slot in slots[..counts.consumes] { not slot.waits(row) }
   proved require if choice is :flat | :leaf {
-    sites.first() is some(site) and needle.has_blocks(@motif, row, slots, site)
+    sites.first() is some(site) and has_blocks(@motif, row, slots, site)
   }
 
   claim choice.counts(sites, @shaping, 0) is some(counts)

@@ -12,8 +12,9 @@
 import ./blocks { Strip }
 import ./edges { Edges, edge_stitches, place_edge }
 import ./motif { Motif }
-import ./needle { Opening, Slot }
+import ./needle { Slot }
 import ./network { Side }
+import ./openings { Opening, leaf_openings }
 import ./pattern { Hold, Pattern, RowPlan }
 import ./set_aside { Fate }
 
@@ -82,7 +83,7 @@ fn leaves_in_band(motif: Motif, start: Size, slots: [Slot]) -> List<Opening> {
   var leaves = List<Opening>()
   if not motif.begins_band(start) { return leaves }
   for row in start..start + motif.band_height(start) {
-    leaves.append(needle.leaf_openings(motif, row, slots))
+    leaves.append(leaf_openings(motif, row, slots))
   }
 
   leaves

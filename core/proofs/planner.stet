@@ -95,7 +95,7 @@ spec fn Planner.are_sites_for(
 spec fn Planner.is_site_for(self, site: Site, row: Size, fates: [Fate], slots: [Slot]) -> Bool {
   0 < site.room <= min(fates.size, slots.size)
     and (every fate in fates[..site.room] { fate is :work })
-    and needle.has_blocks(@motif, row, slots[..site.room], site)
+    and has_blocks(@motif, row, slots[..site.room], site)
 }
 
 // Returns the segment that some actions make, if they're worked on the first of these loops.

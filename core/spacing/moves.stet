@@ -4,12 +4,13 @@
 // path also has a state, which says how many of the figures that lie across it are already ended.
 
 import ../blocks { Counts }
-import ../figures { Figure, Group, Reach, Tally, groups_of, reaches_at }
+import ../figures { Figure }
 import ../network { Side }
 import ../sites { Ladder, Site }
 import ../stitch { Stitch }
 import ./choices { Choice, Progress, for_each_way, loses_needed, progress }
 import ./costs { Cost }
+import ./tally { Group, Reach, Tally, groups_of, reaches_at }
 
 // An increase that consumes no loop needs a stitch to stand beside, so it's the `then` of a move.
 // That also stops a row from growing without limit out of nothing.
