@@ -2,7 +2,7 @@
 
 import ./blocks { Column }
 import ./motif { Motif }
-import ./needle { Slot }
+import ./needle { Slot, streaks_of }
 import ./set_aside { Fate }
 
 // The loops from position `start` on the needle up to `end`, which lace or a cable needs in some
@@ -43,19 +43,16 @@ fn outlooks_of(motif: Motif, slots: [Slot], fates: [Fate]) -> List<Outlook> {
 // are held just now, or are partway up a leaf.
 pub fn figures_on(motif: Motif, slots: [Slot], fates: [Fate]) -> List<Figure> {
   outlooks = outlooks_of(motif, slots, fates)
+  streaks = streaks_of(outlooks, outlook => outlook.column)
   var figures = List<Figure>()
-  var run = 0  // How many columns, from this one on, follow each other.
-  for at, outlook in reverse outlooks {
+  for at, outlook in outlooks {
     column = outlook.column else continue
-    run = if at + 1 < outlooks.size and outlooks[at + 1].column == column + 1 { run + 1 } else { 1 }
     for width in motif.figures_from(column) {
-      if width <= run {
+      if width <= streaks[at] {
         figures.push(Figure { start: outlook.start, end: outlooks[at + width - 1].end })
       }
     }
   }
-
-  figures.reverse()
 
   // An open ladder has no columns, but its loops are needed just as a leaf's are.
   var start = 0

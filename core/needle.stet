@@ -125,16 +125,6 @@ pub fn Slot.columns(self, motif: Motif) -> (Int, Int)? {
   (opening.column, opening.column + opening.block(motif).width)
 }
 
-// Says whether the first `width` loops have columns that follow each other.
-pub fn has_columns(slots: [Slot], width: Size) -> Bool {
-  column = slots[0].column else return false
-  for offset in 1..width {
-    if slots.get(offset)?.column != column + offset { return false }
-  }
-
-  true
-}
-
 // Fills a gap, if there's room for the columns from `first` up to `end`, and adds as many more
 // repeats as fit. What's left over stays spare, in a place where it splits no figure.
 fn fill_gap(motif: Motif, edit gap: [Slot], first: Int, end: Int) {
@@ -148,6 +138,24 @@ fn fill_gap(motif: Motif, edit gap: [Slot], first: Int, end: Int) {
   while seam < filled and not motif.is_seam((first + seam) % motif.width) { seam += 1 }
   number_from(motif, edit gap[..seam], first)
   number_from(motif, edit gap[seam + left_over..], first + seam)
+}
+
+// Returns, for each loop, how many from it on have columns that follow each other in one repeat. A
+// block that starts at a loop has all of its columns if it's no wider than that.
+pub fn streaks_of<T>(loops: [T], column_of: pure fn(T) -> Column?) -> List<Size> {
+  claim result.size == loops.size and every at, streak in result {
+    at + streak <= loops.size
+      and every next in at..at + streak { column_of(loops[next]) is not none }
+  }
+
+  var streaks = List<Size>.filled(loops.size, 0)
+  for at in reverse 0..loops.size {
+    column = column_of(loops[at]) else continue
+    goes_on = at + 1 < loops.size and column_of(loops[at + 1]) == column + 1
+    streaks[at] = if goes_on { streaks[at + 1] + 1 } else { 1 }
+  }
+
+  streaks
 }
 
 // Returns the slots for the loops that a shaping stitch makes from `slots`. A decrease gives up the

@@ -53,3 +53,12 @@ test shaped_into {
   "345", 2 => "35"
   "5", 3   => "5.."
 }
+
+fn streaks_in(loops: Str) -> List<Size> { streaks_of(slots_of(loops), slot => slot.column) }
+
+// A streak ends at a spare loop, a missing column or the end of a repeat.
+test streaks_in {
+  "012.34" => [3, 2, 1, 0, 2, 1]
+  "0134"   => [2, 1, 2, 1]
+  "4501"   => [2, 1, 2, 1]
+}

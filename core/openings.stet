@@ -2,7 +2,7 @@
 
 import ./blocks { Block, Column, Kind, Strip }
 import ./motif { Motif }
-import ./needle { Slot, has_columns }
+import ./needle { Slot, streaks_of }
 import ./pairs { Pair }
 
 // Where a leaf was begun. It's known by its first loop's origin, which stays the same however the
@@ -40,19 +40,23 @@ pub fn Opening.slots_after(self, motif: Motif, row: Size) -> List<Slot> {
 // Returns whether the leaf is a ladder that comes after the loop that it's made beside.
 pub fn Opening.trails(self, motif: Motif) -> Bool { @column == motif.width }
 
-// Returns the leaves that start in a row and have all of their columns among the slots that its
-// band begins with, in order.
-pub fn leaf_openings(motif: Motif, row: Size, slots: [Slot]) -> List<Opening> {
+// Returns the leaves of the band that begins in row `start`, and that have all of their columns
+// among the slots that it begins with. They're in order of their rows, and then along the needle.
+pub fn leaf_openings(motif: Motif, start: Size, slots: [Slot]) -> List<Opening> {
   var openings = List<Opening>()
-  for at, slot in slots {
-    column = slot.column else continue
-    if ladder_at(motif, row, at, column) is some(ladder) { openings.push(ladder) }
-    if motif.block_at(row, column, :leaf) is some(block) and has_columns(slots[at..], block.width) {
-      openings.push(Opening { row, origin: at, column })
-    }
+  if not motif.begins_band(start) { return openings }
+  streaks = streaks_of(slots, slot => slot.column)
+  for row in start..start + motif.band_height(start) {
+    for at, slot in slots {
+      column = slot.column else continue
+      if ladder_at(motif, row, at, column) is some(ladder) { openings.push(ladder) }
+      if motif.block_at(row, column, :leaf) is some(leaf) and leaf.width <= streaks[at] {
+        openings.push(Opening { row, origin: at, column })
+      }
 
-    if column + 1 == motif.width and ladder_at(motif, row, at, motif.width) is some(ladder) {
-      openings.push(ladder)
+      if column + 1 == motif.width and ladder_at(motif, row, at, motif.width) is some(ladder) {
+        openings.push(ladder)
+      }
     }
   }
 

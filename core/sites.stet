@@ -3,7 +3,7 @@
 import ./blocks { Column, Counts, Kind }
 import ./figures { Need }
 import ./motif { Motif }
-import ./needle { Slot }
+import ./needle { Slot, streaks_of }
 import ./network { Side }
 import ./openings { Opening, ladder_at }
 
@@ -50,23 +50,18 @@ pub fn sites_for(
     is_tied_to_next: needs[at].is_tied_to_next,
   })
 
-  var run = 0  // How many loops, from this one on, have columns that follow each other.
-  for at, slot in reverse slots {
-    invariant if at < slots.size and slots[at].column is not none {
-      0 <= run <= slots.size - at and every next in at..at + run { slots[next].inside is none }
-    }
-
+  streaks = streaks_of(slots, slot => slot.column)
+  for at, slot in slots {
     column = slot.column else continue
-    run = if at + 1 < slots.size and slots[at + 1].column == column + 1 { run + 1 } else { 1 }
     if motif.block_at(row, column, :flat) is some(block)
         and block.is_figure()
-        and block.width <= run {
+        and block.width <= streaks[at] {
       sites[at].flat = block.rows[0].counts()
       mark_in_block(edit sites[at..at + block.width])
     }
 
     if motif.block_at(row, column, :leaf) is some(block)
-        and block.width <= run
+        and block.width <= streaks[at]
         and slot.origin is some(origin)
         and not barred.has(Opening { row, origin, column }) {
       sites[at].leaf = block.rows[0].counts()

@@ -53,7 +53,7 @@ pub fn leaves_to_leave_out(
   start: Size,
   slots: [Slot],
 ) -> Set<Opening>? {
-  leaves = leaves_in_band(motif, start, slots)
+  leaves = leaf_openings(motif, start, slots)
   candidates = leaves.map(leaf => Candidate {
     origin: leaf.origin,
     rows: leaf.block(motif).rows,
@@ -79,23 +79,12 @@ pub fn loose_leaves(motif: Motif, start: Size, slots: [Slot]) -> Set<Opening> {
   leaves_outside(motif, start, slots, whole_panels(motif, start, slots))
 }
 
-fn leaves_in_band(motif: Motif, start: Size, slots: [Slot]) -> List<Opening> {
-  var leaves = List<Opening>()
-  if not motif.begins_band(start) { return leaves }
-  for row in start..start + motif.band_height(start) {
-    leaves.append(leaf_openings(motif, row, slots))
-  }
-
-  leaves
-}
-
 fn whole_panels(motif: Motif, start: Size, slots: [Slot]) -> List<Candidate> {
+  streaks = needle.streaks_of(slots, slot => slot.column)
   var panels = List<Candidate>()
   for at, slot in slots {
     panel = motif.panel_at(start, slot.column else continue) else continue
-    if needle.has_columns(slots[at..], panel.width()) {
-      panels.push(Candidate { origin: at, rows: panel.rows })
-    }
+    if panel.width() <= streaks[at] { panels.push(Candidate { origin: at, rows: panel.rows }) }
   }
 
   panels
@@ -104,7 +93,7 @@ fn whole_panels(motif: Motif, start: Size, slots: [Slot]) -> List<Candidate> {
 fn leaves_outside(motif: Motif, start: Size, slots: [Slot], panels: [Candidate]) -> Set<Opening> {
   var is_inside = List.filled(slots.size, false)
   for panel in panels { is_inside[panel.origin..][..panel.width()].fill(true) }
-  Set.of(leaves_in_band(motif, start, slots).filter(leaf => not is_inside[leaf.origin]))
+  Set.of(leaf_openings(motif, start, slots).filter(leaf => not is_inside[leaf.origin]))
 }
 
 // Chooses among some candidates, if they're alike and span the band's `height`.
