@@ -1,7 +1,7 @@
 // Works out which loops a row holds or finishes, and which are left for it to work.
 
 import ./needle { Slot }
-import ./pattern { Position, Refusal, RowPlan, Span }
+import ./pattern { Hold, Position, Refusal, RowPlan, Span }
 
 pub type Fate = work | hold | finish
 
@@ -28,7 +28,7 @@ pub fn set_aside(row: Size, plan: RowPlan, edit slots: [Slot]) -> List<Fate> {
     }
   }
 
-  var fates = slots.map(slot => fate_in(row, slot))
+  var fates = slots.map(slot => fate_in(row, slot.resumes_at))
   for done, hold in plan.hold {
     invariant fates.size == slots.size and every at, fate in fates {
       fate == if slots[at].waits(row) { Fate.hold } else { Fate.work }
@@ -46,8 +46,8 @@ pub fn set_aside(row: Size, plan: RowPlan, edit slots: [Slot]) -> List<Fate> {
 
     check_available(row, Span { from: hold.from, count: hold.count }, fates)
     for at in hold.from..hold.from + hold.count {
-      slots[at].resumes_at = hold.rows.map(rows => row + rows)
-      fates[at] = fate_in(row, slots[at])
+      slots[at].resumes_at = end_of(hold, row)
+      fates[at] = fate_in(row, slots[at].resumes_at)
     }
   }
 
@@ -64,9 +64,18 @@ pub fn set_aside(row: Size, plan: RowPlan, edit slots: [Slot]) -> List<Fate> {
   fates
 }
 
-fn fate_in(row: Size, slot: Slot) -> Fate {
-  if slot.resumes_at is some(due) and due <= row { :work } else { :hold }
+// Says whether a loop is held in a row, given the row in which it's next worked, if there is one.
+pub fn is_held(resumes_at: Int?, row: Size) -> Bool {
+  if resumes_at is some(due) { row < due } else { true }
 }
+
+// Returns the fate of a loop that the row doesn't finish.
+pub fn fate_in(row: Size, resumes_at: Int?) -> Fate {
+  if is_held(resumes_at, row) { :hold } else { :work }
+}
+
+// Returns the row in which the loops of a hold that begins in `row` are next worked, if they are.
+pub fn end_of(hold: Hold, row: Size) -> Int? { hold.rows.map(rows => row + rows) }
 
 // A loop that's already held is refused, since that usually means that the caller has left the held
 // loops out of their count, and would get the wrong ones.

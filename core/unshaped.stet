@@ -15,8 +15,8 @@ import ./motif { Motif }
 import ./needle { Slot }
 import ./network { Side }
 import ./openings { Opening, leaf_openings }
-import ./pattern { Hold, Pattern, RowPlan }
-import ./set_aside { Fate }
+import ./pattern { Pattern, RowPlan }
+import ./set_aside { Fate, end_of, fate_in, is_held }
 
 // A leaf or a whole panel that could be begun. As in an Opening, its `origin` is its first loop, or
 // the one beside a ladder, which may trail that.
@@ -157,12 +157,6 @@ fn Band.held_in(self, row: Size) -> Int {
   held
 }
 
-fn end_of(hold: Hold, row: Size) -> Int? { hold.rows.map(rows => row + rows) }
-
-fn is_held(resumes_at: Int?, row: Size) -> Bool {
-  if resumes_at is some(due) { row < due } else { true }
-}
-
 // Places each row's edges for a band with `count` leaves. Returns false if there's no room for
 // them, or if a loop that they make is set aside twice.
 fn Band.place_edges(edit self, count: Size) -> Bool {
@@ -204,8 +198,7 @@ fn Band.fates_in(self, row: Size, edit due: [Int?]) -> List<Fate> {
     due[hold.from..hold.from + hold.count].fill(end_of(hold, @start + row))
   }
 
-  var fates =
-    due.map(resumes_at => if is_held(resumes_at, @start + row) { Fate.hold } else { Fate.work })
+  var fates = due.map(resumes_at => fate_in(@start + row, resumes_at))
   for span in plan.finish { fates[span.from..span.from + span.count].fill(:finish) }
   fates
 }
