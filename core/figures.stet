@@ -19,6 +19,7 @@ data Outlook { column: Column?, start: Size, end: Size }
 // Returns the columns that the needle will have once its holds and leaves have ended.
 fn outlooks_of(motif: Motif, slots: [Slot], fates: [Fate]) -> List<Outlook> {
   var outlooks = List<Outlook>(), start = 0
+  outlooks.reserve(slots.size)
   for group in slots.chunks_by(slot => slot.inside) {
     end = start + group.size
     if group[0].inside is some(opening) {

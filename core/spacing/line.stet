@@ -7,6 +7,9 @@ import ./moves { Move, RowTask }
 
 pub type Line {
   task: read RowTask,
+  // How many sites there are, and how many loops the shaping has to add if every leaf is kept.
+  count: Size,
+  change: Int,
   // For each count of loops consumed, how many are produced with all the leaves and no shaping.
   unshaped: List<Int>,
   // The change in width from each leaf that makes one and may be left out, and from all the others.
@@ -24,7 +27,7 @@ pub fn Line.of(task: RowTask) -> Line? {
 }
 
 fn Line.new(task: RowTask) -> Line {
-  claim identical(result.task, task)
+  claim identical(result.task, task) and result.count == task.sites.size
   claim if task.sites.is_empty() { result.leaf_changes.is_empty() and result.kept_change == 0 }
 
   var unshaped = List.filled(task.sites.size + 1, 0), leaf_changes = List<Int>(), kept_change = 0
@@ -46,20 +49,14 @@ fn Line.new(task: RowTask) -> Line {
     unshaped[at + 1] += unshaped[at] + 1
   }
 
-  Line { task, unshaped, leaf_changes, kept_change }
+  count = task.sites.size
+  Line { task, count, change: task.width - unshaped[count], unshaped, leaf_changes, kept_change }
 }
 
-fn Line.count(self) -> Size { @task.sites.size }
-
-// Returns how many loops the shaping has to add, if every leaf is kept.
-fn Line.change(self) -> Int { @task.width - @unshaped[@count()] }
-
 fn Line.is_plausible(self) -> Bool {
-  claim if result and @task.sites.is_empty() and @leaf_changes.is_empty() {
-    @task.width == @kept_change
-  }
+  claim if result and @count == 0 and @leaf_changes.is_empty() { @task.width == @kept_change }
 
-  change = @task.width - @count() - @kept_change
+  change = @task.width - @count - @kept_change
   if change == 0 { return true }
   var divisor = 0, shortfall = change.abs()
   for leaf in @leaf_changes {
@@ -71,7 +68,7 @@ fn Line.is_plausible(self) -> Bool {
   for stitch in @task.stitches {
     if not @task.can_fit(stitch.value) { continue }
     divisor = divisor.gcd(stitch.change())
-    most: i128 = stitch.change() * change.sign() * @count()
+    most: i128 = stitch.change() * change.sign() * @count
     if most >= i128(shortfall) * max(stitch.consumes, 1) { is_within_reach = true }
   }
 
@@ -80,18 +77,18 @@ fn Line.is_plausible(self) -> Bool {
 
 // Returns the corridor to search first, in which a stitch may stray about `leeway` loops.
 pub fn Line.narrowest_corridor(self, leeway: Size) -> Int {
-  max(@one_stitch() + @change().abs() * leeway, @largest_swerve())
+  max(@one_stitch() + @change.abs() * leeway, @largest_swerve())
 }
 
 // Returns a corridor that has a path if there's any at all. A solution with no shaping that cancels
 // out goes the wrong way by less than the largest change squared.
 pub fn Line.widest_corridor(self) -> Int {
   (largest, left_out) = (@largest_change(), @leaf_changes.sum(change => change.abs()))
-  (2 * (@change().abs() + left_out) + largest * largest) * @count()
+  (2 * (@change.abs() + left_out) + largest * largest) * @count
 }
 
 // Returns the distance that the largest stitch or leaf makes.
-pub fn Line.one_stitch(self) -> Int { @largest_change() * @count() }
+pub fn Line.one_stitch(self) -> Int { @largest_change() * @count }
 
 fn Line.largest_change(self) -> Int {
   var largest = 1
@@ -109,7 +106,7 @@ fn Line.largest_swerve(self) -> Int {
   var largest = 0
   for stitch in @task.stitches {
     if not @task.can_fit(stitch.value) { continue }
-    largest = max(largest, (stitch.change() * @count() - @change() * stitch.consumes).abs())
+    largest = max(largest, (stitch.change() * @count - @change * stitch.consumes).abs())
   }
 
   largest
@@ -118,9 +115,9 @@ fn Line.largest_swerve(self) -> Int {
 // Returns the fewest and the most loops that a path in a corridor has produced as it reaches a
 // site.
 pub fn Line.range_at(self, at: Size, corridor: Int) -> (Int, Int) {
-  shaped = @change() * at
-  low = max(@unshaped[at] + (shaped - corridor).ceil_div(@count()), 0)
-  high = min(@unshaped[at] + (shaped + corridor).floor_div(@count()), @task.width)
+  shaped = @change * at
+  low = max(@unshaped[at] + (shaped - corridor).ceil_div(@count), 0)
+  high = min(@unshaped[at] + (shaped + corridor).floor_div(@count), @task.width)
   (low, high)
 }
 
@@ -131,6 +128,6 @@ pub fn Line.unevenness(self, at: Size, produced: Int, move: Move) -> i128 {
   before = produced - @unshaped[at]
   after = produced + move.counts.produces - @unshaped[end]
   if before == after { return 0 }
-  distance = i128((before + after) * @count() - @change() * move.doubled_middle(at))
+  distance = i128((before + after) * @count - @change * move.doubled_middle(at))
   distance * distance * (after - before).abs()
 }
