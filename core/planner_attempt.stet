@@ -111,6 +111,8 @@ fn Planner.set_up_row(self, base: Base, row: Size, edit slots: [Slot]) -> RowSet
 
 // Returns the open leaves that have a loop which the row holds, finishes or gives to an edge.
 fn RowSetup.leaves_cut_short(self, slots: [Slot]) -> Set<Opening> {
+  proved require @fates.size == slots.size
+
   var leaves = leaves_set_aside(@fates, slots)
   abandon(edit leaves, slots[@edges.right.start..@edges.right.end()])
   abandon(edit leaves, slots[@edges.left.start..@edges.left.end()])

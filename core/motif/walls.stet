@@ -29,6 +29,7 @@ pub fn walls_of(band: [Strip]) -> List<Wall> {
     }
 
     spec near = wall
+    spec before = loops_left
     counts.fill(Counts { consumes: 0, produces: 0 })
     while short_row(counts) is some(at) {
       invariant are_counts_between(counts, band, near, wall)
@@ -42,7 +43,20 @@ pub fn walls_of(band: [Strip]) -> List<Wall> {
     // A block is tracked by its loops, so what remains can't be a piece if it has a row without
     // any.
     for at, row in counts { loops_left[at] -= row.produces }
-    if loops_left.has(0) { return walls + [band.map(row => row.stitches.size)] }
+    if loops_left.has(0) {
+      last: Wall = band.map(row => row.stitches.size)
+      prove every at in 0..band.size { made_between(band, at, near, last) == before[at] }
+      prove every at in 0..band.size {
+        taken_between(band, at, near, last) == before[row_below(at, band.size)]
+      }
+
+      prove every at in 0..band.size { before[at] > 0 }
+      prove is_piece(band, near, last)
+      walls.push(last)
+      return walls
+    }
+
+    prove is_piece(band, near, wall)
     walls.push(wall)
   }
 }

@@ -120,6 +120,8 @@ pub fn RowTask.moves_at(self, at: Size, state: Size, harm: Harm) -> List<Move> {
       cost = Cost.of_shaping(stitch.value, index, @sites[..at + stitch.consumes])
       if harm is :spares and cost.damage > 0 { continue }
       for_each_way(stitch.value, @sites[at..], way => {
+        invariant @allows_without_ladders(moves, at)
+
         moves.push(Move { first: :shaping(index, way), counts, cost })
       })
 
@@ -208,21 +210,31 @@ fn RowTask.add_ladders(self, edit moves: List<Move>, at: Size, harm: Harm) {
   proved require @allows_without_ladders(moves, at)
   claim every move in moves { @allows(move, at) }
 
-  for side in Side.all {
-    for index in 0..moves.size {
-      ladder = @sites[moves[index].outer_site(at, side)].ladder(side) else continue
-      var move = moves[index]
-      move.begins_ladder[Int(side)] = true
-      move.counts.produces += ladder.produces
-      moves.push(move)
-    }
-  }
-
+  @add_ladder_on(edit moves, at, :right)
+  @add_ladder_on(edit moves, at, :left)
   for edit move in moves {
     move.cost = move.cost.plus(@cost_of_skipped_ladders(at, move))
   }
 
   if harm is :spares { moves.retain(move => move.cost.damage == 0) }
+}
+
+fn RowTask.add_ladder_on(self, edit moves: List<Move>, at: Size, side: Side) {
+  proved require every move in moves { @allows(move, at) and not move.begins(side) }
+  claim every move in moves { @allows(move, at) }
+  claim every other: Side {
+    if other != side and (old moves).all(move => not move.begins(other)) {
+      moves.all(move => not move.begins(other))
+    }
+  }
+
+  for index in 0..moves.size {
+    ladder = @sites[moves[index].outer_site(at, side)].ladder(side) else continue
+    var move = moves[index]
+    move.begins_ladder[Int(side)] = true
+    move.counts.produces += ladder.produces
+    moves.push(move)
+  }
 }
 
 // Each ladder that a move passes without beginning it is left out, and counts as a loop of damage.
@@ -231,7 +243,7 @@ fn RowTask.cost_of_skipped_ladders(self, at: Size, move: Move) -> Cost {
   for site in at..at + move.counts.consumes {
     for side in Side.all {
       ladder = @sites[site].ladder(side) else continue
-      if move.begins_ladder[Int(side)] and site == move.outer_site(at, side) { continue }
+      if move.begins(side) and site == move.outer_site(at, side) { continue }
       cost.damage += 1
       cost.left_out += ladder.produces
     }
@@ -241,9 +253,11 @@ fn RowTask.cost_of_skipped_ladders(self, at: Size, move: Move) -> Cost {
 }
 
 fn RowTask.ladder_begun(self, at: Size, move: Move, side: Side) -> Ladder? {
-  if not move.begins_ladder[Int(side)] { return none }
+  if not move.begins(side) { return none }
   @sites[move.outer_site(at, side)].ladder(side)
 }
+
+fn Move.begins(self, side: Side) -> Bool { @begins_ladder[Int(side)] }
 
 // Returns the outermost site that a move consumes on one side, if it starts at `at`.
 fn Move.outer_site(self, at: Size, side: Side) -> Int {
@@ -285,11 +299,13 @@ pub spec fn RowTask.allows(self, move: Move, at: Int) -> Bool {
 
 // Returns how many loops a move gets from a ladder, or none if it begins one that isn't there.
 spec fn RowTask.loops_from_ladder(self, at: Int, move: Move, side: Side) -> Int? {
-  if not move.begins_ladder[Int(side)] { return 0 }
+  if not move.begins(side) { return 0 }
   site = try @sites.get(if side is :right { at } else { at + move.counts.consumes - 1 })
   (try site.ladder(side)).produces
 }
 
 spec fn RowTask.allows_without_ladders(self, moves: [Move], at: Int) -> Bool {
-  every move in moves { @allows(move, at) and move.begins_ladder == [false, false] }
+  every move in moves {
+    @allows(move, at) and not move.begins(:right) and not move.begins(:left)
+  }
 }
