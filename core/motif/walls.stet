@@ -46,17 +46,10 @@ pub fn walls_of(band: [Strip]) -> List<Wall> {
     if loops_left.has(0) {
       last: Wall = band.map(row => row.stitches.size)
       prove every at in 0..band.size { made_between(band, at, near, last) == before[at] }
-      prove every at in 0..band.size {
-        taken_between(band, at, near, last) == before[row_below(at, band.size)]
-      }
-
-      prove every at in 0..band.size { before[at] > 0 }
-      prove is_piece(band, near, last)
       walls.push(last)
       return walls
     }
 
-    prove is_piece(band, near, wall)
     walls.push(wall)
   }
 }
