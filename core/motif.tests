@@ -1,4 +1,4 @@
-import ./samples { c4, drop, k, k2tog, kfb, p, sk2p, ssk, yo }
+import ./samples { c4, cdd, drop, k, k2tog, kfb, kyk, p, ssk, yo }
 
 // Lists the blocks that start in a row, by their stitches' names.
 fn blocks_in(motif: Motif, row: Size) -> List<Text> {
@@ -21,7 +21,7 @@ test "a cable is one block, and so is each stitch beside it" {
 
 test "a block runs from an increase to its decrease" {
   expect blocks_in(Motif([[k, yo, k, ssk, k2tog, yo]]), 0) == ["k", "yo k ssk", "k2tog yo"]
-  expect blocks_in(Motif([[yo, sk2p, yo, k]]), 0) == ["yo sk2p yo", "k"]
+  expect blocks_in(Motif([[yo, cdd, yo, k]]), 0) == ["yo cdd yo", "k"]
 }
 
 test "the motif repeats upward" {
@@ -42,15 +42,15 @@ test "a motif whose rows don't fit together is refused" {
 }
 
 test "an increase that's paid for in a later row makes a leaf" {
-  motif = Motif([[p, yo, k, yo, c4], [p, k, k, k, k, k, k, k], [p, sk2p, c4], [p, p, c4]])
-  expect blocks_in(motif, 0) == ["p", "yo k yo, k k k, sk2p", "c4"]
+  motif = Motif([[p, yo, k, yo, c4], [p, k, k, k, k, k, k, k], [p, cdd, c4], [p, p, c4]])
+  expect blocks_in(motif, 0) == ["p", "yo k yo, k k k, cdd", "c4"]
   expect blocks_in(motif, 1) == ["p", "k", "k", "k", "k"]
   expect motif.band_height(0) == 3 and motif.band_height(3) == 1
 }
 
 test "a leaf spans only its own rows, and the stitches above and below it are blocks too" {
-  motif = Motif([[yo, k, yo, c4], [k, k, k, kfb, p, p, p], [k, k, k, k2tog, p, p, p], [sk2p, c4]])
-  expect blocks_in(motif, 0) == ["yo k yo, k k k, k k k, sk2p", "c4"]
+  motif = Motif([[yo, k, yo, c4], [k, k, k, kfb, p, p, p], [k, k, k, k2tog, p, p, p], [cdd, c4]])
+  expect blocks_in(motif, 0) == ["yo k yo, k k k, k k k, cdd", "c4"]
   expect blocks_in(motif, 1) == ["kfb, k2tog", "p", "p", "p"]
   expect blocks_in(motif, 3) == ["c4"]
 }
@@ -62,9 +62,8 @@ test "a leaf that has an earlier one inside it starts as low as that one" {
 }
 
 test "a pair that takes in a dropped stitch is cut up again if it then keeps its width" {
-  (drop3, yo2, kyok) =
-    (Stitch("drop3", 'v', 3, 0), Stitch("yo2", 'O', 0, 2), Stitch("kyok", 'W', 1, 3))
-  motif = Motif([[p, drop3, k, yo, yo2, yo], [kyok, k, drop, k, drop, drop]])
+  (drop3, yo2) = (Stitch("drop3", 'v', 3, 0), Stitch("yo2", 'O', 0, 2))
+  motif = Motif([[p, drop3, k, yo, yo2, yo], [kyk, k, drop, k, drop, drop]])
   expect blocks_in(motif, 0) == ["p", "drop3 k yo yo2", "yo, drop"]
 }
 
@@ -96,7 +95,7 @@ test "a pair that takes in another doesn't keep lace that can be cut from its si
   motif = Motif([
     [k, k, yo, k, drop2, k, yo, yo],
     [yo, k2tog, k, drop3, k, yo, yo, yo, yo, yo],
-    [wide, k, sk2p, wide, k],
+    [wide, k, cdd, wide, k],
     [k, k, k, k, kfb, drop3, drop],
   ])
 

@@ -8,7 +8,6 @@ pub const yo = Stitch("yo", 'o', consumes: 0, produces: 1)
 pub const k2tog = Stitch("k2tog", '/', consumes: 2, produces: 1)
 pub const c4 = Stitch.cable("c4", 'X', [2, 3, 0, 1])
 pub const ssk = Stitch("ssk", '\\', consumes: 2, produces: 1)
-pub const sk2p = Stitch("sk2p", 'A', consumes: 3, produces: 1)
 pub const cdd = Stitch("cdd", 'A', consumes: 3, produces: 1)
 pub const m1 = Stitch("m1", 'M', consumes: 0, produces: 1)
 pub const kfb = Stitch("kfb", 'V', consumes: 1, produces: 2)

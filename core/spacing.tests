@@ -1,6 +1,6 @@
 import random { Rng }
 import ./blocks { Counts }
-import ./samples { k2tog, kfb, m1, sk2p }
+import ./samples { cdd, k2tog, kfb, m1 }
 
 fn open_row(count: Size) -> List<Site> { List.filled_by(count, at => Site { room: count - at }) }
 
@@ -38,14 +38,14 @@ test "each shaping stitch is in the middle of its share of the row" {
 }
 
 test "a later stitch in the list is only used where an earlier one won't do" {
-  expect spaced(open_row(12), [k2tog, sk2p], 10) == "../..../.."
-  expect spaced(open_row(14), [sk2p, k2tog], 10) == "..A....A.."
-  expect spaced(open_row(7), [k2tog, sk2p], 3) == "/A/"
+  expect spaced(open_row(12), [k2tog, cdd], 10) == "../..../.."
+  expect spaced(open_row(14), [cdd, k2tog], 10) == "..A....A.."
+  expect spaced(open_row(7), [k2tog, cdd], 3) == "/A/"
 }
 
 test "increases and decreases are mixed when nothing else reaches the width" {
-  expect spaced(open_row(3), [sk2p, m1], 2) is none
-  text = spaced(open_row(6), [sk2p, m1], 5) else ""
+  expect spaced(open_row(3), [cdd, m1], 2) is none
+  text = spaced(open_row(6), [cdd, m1], 5) else ""
   expect text.count("A") == 1 and text.count("M") == 1
 }
 
@@ -105,7 +105,7 @@ test "a hopeless width is refused without a long search" {
   sites = open_row(100_000)
   expect spaced(sites, [m1], 1 << 56) is none
   expect spaced(sites, [k2tog], 49_999) is none
-  expect spaced(sites, [sk2p], 50_001) is none
+  expect spaced(sites, [cdd], 50_001) is none
 }
 
 fn random_stitches(edit rng: Rng) -> List<Stitch> {

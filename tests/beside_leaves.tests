@@ -1,7 +1,7 @@
 // Leaving out a leaf or a dropped stitch turns only its own stitches plain.
 
 import fabric { Pattern, Span, Stitch, expand }
-import /core/samples { c4, cdd, drop, k, k2tog, kfb, m1, p, yo }
+import /core/samples { c2, c4, cdd, drop, k, k2tog, kfb, m1, p, yo }
 import ./helpers { pattern_of, starting_with, written }
 
 const dropped: List<List<Stitch>> = [
@@ -41,7 +41,7 @@ test "part of a cable may be bound off while the dropped stitch beside it is ope
 const two_leaves: List<List<Stitch>> = [
   [yo, k, yo, p, kfb, k],
   [k, k, k, p, k2tog, k],
-  [k, k, k, p, Stitch.cable("c2", 'x', [1, 0])],
+  [k, k, k, p, c2],
   [cdd, p, p, p],
 ]
 
@@ -61,7 +61,6 @@ test "a leaf that closes before the fabric ends is kept just if the widths count
 }
 
 test "cables that tie one leaf's foot to another's tip are worked without either" {
-  c2 = Stitch.cable("c2", 'x', [1, 0])
   motif: List<List<Stitch>> = [[yo, k, yo, c2], [k, k, k, p, kfb], [cdd, p, k, k], [c2, k2tog]]
   expect written(expand(pattern_of(motif, 3, [3, 3]))) == ["k c2", "k p k"]
   expect written(expand(starting_with(3, pattern_of(motif, 3, [3, 3])))) == ["k p k", "c2 k"]

@@ -1,5 +1,5 @@
 import fabric { Hold, Pattern, RowPlan, Span, Stitch, chart, expand }
-import /core/samples { c4, drop, k, k2tog, p, sk2p, ssk, yo }
+import /core/samples { c4, cdd, drop, k, k2tog, p, ssk, yo }
 import ./helpers { pattern_of, shaped, symbols }
 
 test "a chart is printed from the bottom right, with a key" {
@@ -24,7 +24,7 @@ test "the example in README.md is charted as it shows" {
 }
 
 test "a leaf opens and closes around its middle" {
-  expect symbols(pattern_of([[p, yo, k, yo], [p, k, k, k], [p, sk2p]], 3, [5, 5, 3, 5, 5, 3]))
+  expect symbols(pattern_of([[p, yo, k, yo], [p, k, k, k], [p, cdd]], 3, [5, 5, 3, 5, 5, 3]))
     == ["-o|o-", "-|||-", "- A -", "-o|o-", "-|||-", "- A -"]
 }
 

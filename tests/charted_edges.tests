@@ -1,6 +1,6 @@
 // In a chart, an edge steps in or out as it shapes.
 
-import fabric { Hold, Pattern, Stitch, chart, expand }
+import fabric { Hold, Pattern, chart, expand }
 import /core/samples { c4, drop, k, k2tog, m1, p, ssk, yo }
 import ./helpers { give_edges, pattern_of, selvedged, symbols }
 import ./under_edges { armhole, lace_edging, shawl, sleeve }

@@ -3,20 +3,13 @@
 
 import fabric { Pattern, Row, Stitch, expand }
 import random { Rng }
-import /core/samples { c4, cdd, k, k2tog, kfb, m1, p, ssk, yo }
+import /core/samples { c2, c4, cdd, k, k2tog, kfb, m1, p, ssk, yo }
 import ./helpers { pattern_of }
 import ./pairs { consumed, pairs_of }
 
 // Returns a motif with few purls. Its figures may overlap those in its other rows.
 fn crowded_motif(edit rng: Rng) -> List<List<Stitch>> {
-  pieces: List<List<Stitch>> = [
-    [p],
-    [p],
-    [c4],
-    [Stitch.cable("c2", 'x', [1, 0])],
-    [yo, k2tog],
-    [ssk, k, yo],
-  ]
+  pieces: List<List<Stitch>> = [[p], [p], [c4], [c2], [yo, k2tog], [ssk, k, yo]]
   width = 2 + rng.below(6)
   var motif = List<List<Stitch>>()
   for _ in 0..=rng.below(2) {

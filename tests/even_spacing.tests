@@ -3,7 +3,7 @@
 
 import fabric { Alignment, Hold, Pattern, Refusal, Row, RowPlan, Span, Stitch, expand }
 import random { Rng }
-import /core/samples { c4, k, k2tog, kfb, m1, p, sk2p, ssk, yo }
+import /core/samples { c4, cdd, k, k2tog, kfb, m1, p, ssk, yo }
 import ./pairs { pairs_of }
 
 // One of the loops that a row works.
@@ -106,13 +106,7 @@ fn expect_evenly_shaped(task: Task, row: Row) {
 
 // Returns a motif of purls, lace and cables, which may be in different places in each row.
 fn random_motif(edit rng: Rng) -> List<List<Stitch>> {
-  figures: List<List<Stitch>> = [
-    [c4],
-    [yo, k2tog],
-    [ssk, k, yo],
-    [yo, sk2p, yo],
-    [yo, p, p, p, ssk],
-  ]
+  figures: List<List<Stitch>> = [[c4], [yo, k2tog], [ssk, k, yo], [yo, cdd, yo], [yo, p, p, p, ssk]]
   width = 2 + rng.below(11)
   var motif = List<List<Stitch>>()
   for _ in 0..=rng.below(3) {
@@ -186,7 +180,7 @@ test "shaping is as even as it can be beside lace, cables, and held and finished
   seed: u64,
 ) {
   var rng = random.new(seed)
-  for stitch in [k2tog, sk2p, m1, kfb] {
+  for stitch in [k2tog, cdd, m1, kfb] {
     motif = random_motif(edit rng)
     cast_on = 1 + rng.below(90)
     alignment: Alignment = if rng.below(2) == 0 { :start } else { :center }

@@ -1,6 +1,6 @@
 // Which leaves are begun, when the widths don't count all that there's room for.
 
-import fabric { Hold, Pattern, RowPlan, Span, Stitch, expand }
+import fabric { Hold, Pattern, Span, Stitch, expand }
 import /core/samples { c4, cdd, drop, k, k2tog, kfb, m1, p, ssk, yo }
 import ./helpers { pattern_of, shaped, written }
 

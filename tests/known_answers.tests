@@ -2,7 +2,7 @@
 
 import fabric { Hold, Pattern, Refusal, Span, Stitch, Unreachable, expand }
 import random { Rng }
-import /core/samples { k, k2tog, kfb, p, sk2p }
+import /core/samples { cdd, k, k2tog, kfb, p }
 import ./helpers { written }
 
 // Returns a leaf of any shape, with one stitch in each row.
@@ -50,7 +50,7 @@ fn shaped_beside_leaves(edit rng: Rng) -> Pattern {
   motif = leaf.map(stitch => (if rng.below(3) == 0 { purls } else { cable }) + [stitch])
   (repeats, margin) = (1 + rng.below(12), rng.below(between + leaf[0].consumes))
 
-  shaping = [k2tog, sk2p, kfb][rng.below(3)]
+  shaping = [k2tog, cdd, kfb][rng.below(3)]
   room = repeats * (between / shaping.consumes) + margin / shaping.consumes
   change = rng.below(room + 1) * shaping.change()
   var rows = fabric.widths(leaf.map(stitch => repeats * (between + stitch.produces) + margin))

@@ -1,11 +1,8 @@
 // Lace is paired within its rows, whatever leaves are beside, above or below it.
 
 import fabric { Pattern, Span, Stitch, expand }
-import /core/samples { cdd, drop, k, k2tog, kfb, m1, p, ssk, yo }
+import /core/samples { cdd, drop, k, k2tog, kfb, kyk, m1, p, ssk, yo }
 import ./helpers { pattern_of, starting_with, written }
-
-const kyk = Stitch("kyk", 'W', consumes: 1, produces: 3)
-const k3tog = Stitch("k3tog", 'A', consumes: 3, produces: 1)
 
 const offers: List<List<Stitch>> = [[], [k2tog, m1]]
 
@@ -47,14 +44,14 @@ test "cat's paw lace that's cut off costs no bobble, and no shaping" {
   motif: List<List<Stitch>> = [
     [p, kyk, p, k, k2tog, yo, k, yo, ssk, k],
     [p, k, k, k, p, k2tog, yo, k, k, k, yo, ssk],
-    [p, k3tog, p, k, k, yo, cdd, yo, k, k],
+    [p, cdd, p, k, k, yo, cdd, yo, k, k],
   ]
 
   pattern = Pattern { ..pattern_of(motif, 17, [21, 21, 17]), shaping: offers[each(0, 1)] }
   expect written(expand(pattern)) == [
     "p kyk p k k2tog yo k yo ssk k p kyk p k k2tog yo k",
     "p k k k p k2tog yo k k k yo ssk p k k k p k2tog yo k k",
-    "p k3tog p k k yo cdd yo k k p k3tog p k k k k",
+    "p cdd p k k yo cdd yo k k p cdd p k k k k",
   ]
 }
 

@@ -5,6 +5,7 @@ import /core/samples { cdd, k, k2tog, m1, p, yo }
 import ./helpers { message_for, selvedged, written }
 
 const leaf: List<List<Stitch>> = [[p, yo, k, yo], [p, k, k, k], [p, cdd]]
+
 const offers: List<List<Stitch>> = [[], [k2tog], [m1], [k2tog, m1]]
 
 fn decreased_in_row_2(widths: [Size]) -> Pattern {

@@ -2,7 +2,7 @@
 
 import fabric { Pattern, Row, Stitch, expand }
 import random
-import /core/samples { cdd, k, k2tog, m1, p, yo }
+import /core/samples { cdd, k, m1, p, yo }
 import ./helpers { pattern_of, shaped, starting_with, written }
 
 test "a purl comes back between two leaves that are open" {

@@ -3,7 +3,7 @@
 
 import fabric { LoopId, Pattern, Row, Step, Stitch, expand }
 import random
-import /core/samples { drop, k, k2tog, p, sk2p, yo }
+import /core/samples { cdd, drop, k, k2tog, p, yo }
 import ./helpers { row_due, written }
 import ./random_patterns { for_random_fabrics, random_pattern }
 
@@ -11,6 +11,7 @@ import ./random_patterns { for_random_fabrics, random_pattern }
 pub type Piece = List<List<Stitch>>
 
 pub fn consumed(stitches: [Stitch]) -> Int { stitches.sum(stitch => stitch.consumes) }
+
 pub fn produced(stitches: [Stitch]) -> Int { stitches.sum(stitch => stitch.produces) }
 
 // Returns each start of a piece that gives back as many loops as it takes, and in which each row is
@@ -100,7 +101,7 @@ pub fn pairs_of(motif: Piece) -> List<Piece> {
 
 test "the model finds the pairs that a knitter would" {
   expect pairs_of([[p, yo, k, k2tog]]) == [[[p]], [[yo, k, k2tog]]]
-  expect pairs_of([[p, yo, k, yo], [k, sk2p]]) == [[[p]], [[k]], [[yo, k, yo], [sk2p]]]
+  expect pairs_of([[p, yo, k, yo], [k, cdd]]) == [[[p]], [[k]], [[yo, k, yo], [cdd]]]
   expect pairs_of([[k, yo], [k, drop]]) == [[[k, yo], [k, drop]]]
 }
 

@@ -9,7 +9,9 @@ import ./pairs { pairs_of }
 import ./random_patterns { add_random_edges, random_edge, random_pattern }
 
 fn consumed(stitches: [Stitch]) -> Int { stitches.sum(stitch => stitch.consumes) }
+
 fn produced(stitches: [Stitch]) -> Int { stitches.sum(stitch => stitch.produces) }
+
 fn names_of(stitches: [Stitch]) -> List<Text> { stitches.map(stitch => stitch.name) }
 
 // A loop's place counts from the start of any repeat. It's held until row `due`.

@@ -1,5 +1,5 @@
 import fabric { Pattern, Refusal, Unreachable, expand }
-import /core/samples { c4, k, k2tog, p, sk2p, yo }
+import /core/samples { c4, cdd, k, k2tog, p, yo }
 import ./helpers { pattern_of, written }
 
 test "the motif repeats across and upward" {
@@ -18,8 +18,8 @@ test "an increase is dropped with its decrease, and a whole pair beside them is 
 }
 
 test "a centered motif is cut off on both sides" {
-  pattern = Pattern { ..pattern_of([[yo, sk2p, yo, p]], 11, [11]), alignment: :center }
-  expect written(expand(pattern)) == ["p yo sk2p yo p yo sk2p yo p k k"]
+  pattern = Pattern { ..pattern_of([[yo, cdd, yo, p]], 11, [11]), alignment: :center }
+  expect written(expand(pattern)) == ["p yo cdd yo p yo cdd yo p k k"]
 }
 
 test "a row that's narrower than the motif is plain" {

@@ -3,7 +3,7 @@
 
 import fabric { Hold, Pattern, Row, Stitch, expand }
 import random { Rng }
-import /core/samples { k, k2tog, kfb, m1, p, sk2p }
+import /core/samples { cdd, k, k2tog, kfb, m1, p }
 import ./random_patterns { random_pattern }
 
 const gutter = List.filled(4, p)
@@ -26,7 +26,7 @@ fn figures_in(rows: [Row]) -> List<List<Text>> {
 
 test "the tier after a shaped row has all the figures of the tier before it" (seed: u64) {
   var rng = random.new(seed)
-  for stitch in [k2tog, sk2p, m1, kfb] {
+  for stitch in [k2tog, cdd, m1, kfb] {
     motif = random_panel(edit rng)
     (height, repeats) = (motif.size, 1 + rng.below(3))
     repeat = motif[0].sum(each_stitch => each_stitch.consumes)

@@ -1,10 +1,8 @@
 // A pattern may start with any row of its motif.
 
 import fabric { Hold, Pattern, Refusal, Stitch, chart, expand }
-import /core/samples { c4, k, k2tog, m1, p, ssk, yo }
+import /core/samples { c2, c4, k, k2tog, m1, p, ssk, yo }
 import ./helpers { give_edges, message_for, pattern_of, selvedged, starting_with, written }
-
-const c2 = Stitch.cable("c2", 'X', [1, 0])
 
 test "a cable first crosses where the start row puts it" {
   rest = [p, k, k, k, k, p]

@@ -1,19 +1,19 @@
 // Motifs whose increases are paid for in a later row.
 
 import fabric { Hold, Pattern, Refusal, RowPlan, Span, Stitch, Unreachable, expand }
-import /core/samples { c4, k, k2tog, p, sk2p, ssk, yo }
+import /core/samples { c4, cdd, k, k2tog, kyk, p, ssk, yo }
 import ./helpers { pattern_of, shaped, written }
 
-const leaf: List<List<Stitch>> = [[p, yo, k, yo], [p, k, k, k], [p, sk2p]]
+const leaf: List<List<Stitch>> = [[p, yo, k, yo], [p, k, k, k], [p, cdd]]
 
 test "a motif that widens and narrows by itself needs no shaping" {
   expect written(expand(pattern_of(leaf, 5, [9, 9, 5])))
-    == ["p yo k yo p yo k yo p", "p k k k p k k k p", "p sk2p p sk2p p"]
+    == ["p yo k yo p yo k yo p", "p k k k p k k k p", "p cdd p cdd p"]
 }
 
 test "a leaf that the width has no room for is left out from bottom to top" {
   expect written(expand(pattern_of(leaf, 6, [10, 10, 6])))
-    == ["p yo k yo p k p yo k yo", "p k k k p k p k k k", "p sk2p p k p sk2p"]
+    == ["p yo k yo p k p yo k yo", "p k k k p k p k k k", "p cdd p k p cdd"]
 }
 
 test "a leaf isn't begun if a later row would hold or finish part of it" {
@@ -25,13 +25,13 @@ test "a leaf isn't begun if a later row would hold or finish part of it" {
   rows = [RowPlan { width: 8 }, second, RowPlan { width: 5 }]
   knitted = written(expand(Pattern { ..shaped(leaf, 4, []), rows }))
   expect knitted.map(row => row.count("yo")) == [2, 0, 0]
-  expect knitted[0].ends_with("yo k yo") and knitted[2].ends_with("sk2p")
-  expect knitted[2].count("sk2p") == 1
+  expect knitted[0].ends_with("yo k yo") and knitted[2].ends_with("cdd")
+  expect knitted[2].count("cdd") == 1
 }
 
 test "a leaf isn't begun if a later row needs its loops for shaping" {
   knitted = written(expand(shaped(leaf, 4, [8, 7, 5])))
-  expect knitted[0].count("yo") == 2 and knitted[2].count("sk2p") == 1
+  expect knitted[0].count("yo") == 2 and knitted[2].count("cdd") == 1
 }
 
 test "a leaf isn't begun if the fabric ends first" {
@@ -58,16 +58,16 @@ test "shaping in the middle of a leaf goes beside it, and every leaf is kept" {
   for repeats in 1..=6 {
     for width in 5 * repeats..=9 * repeats {
       rows = written(expand(shaped(wide, 4 * repeats, [6 * repeats, width, width - 2 * repeats])))
-      expect rows[0].count("yo k yo") == repeats and rows[2].count("sk2p") == repeats
+      expect rows[0].count("yo k yo") == repeats and rows[2].count("cdd") == repeats
     }
   }
 }
 
 test "shaping spares a cable while a bobble is open in one of its loops" {
   motif: List<List<Stitch>> = [
-    [p, p, Stitch("kyok", 'W', consumes: 1, produces: 3), k, k, k, p, p],
+    [p, p, kyk, k, k, k, p, p],
     [p, p, k, k, k, k, k, k, p, p],
-    [p, p, sk2p, k, k, k, p, p],
+    [p, p, cdd, k, k, k, p, p],
     [p, p, c4, p, p],
   ]
 
@@ -75,12 +75,7 @@ test "shaping spares a cable while a bobble is open in one of its loops" {
 }
 
 test "the widths may leave out a leaf that a later row finishes or holds" {
-  growing: List<List<Stitch>> = [
-    [p, yo, k, yo],
-    [p, k, yo, k, yo, k],
-    [p, ssk, k, k2tog],
-    [p, sk2p],
-  ]
+  growing: List<List<Stitch>> = [[p, yo, k, yo], [p, k, yo, k, yo, k], [p, ssk, k, k2tog], [p, cdd]]
   second = each(
     RowPlan { width: 18, finish: [Span { from: 0, count: 2 }] },
     RowPlan { width: 18, hold: [Hold { from: 0, count: 2 }] },
@@ -89,13 +84,13 @@ test "the widths may leave out a leaf that a later row finishes or holds" {
   rows = [RowPlan { width: 14 }, second] + fabric.widths([12, 6])
   knitted = written(expand(Pattern { ..pattern_of(growing, 8, []), rows }))
   expect knitted[0] == "p k p yo k yo p yo k yo p yo k yo"
-  expect knitted[3].count("sk2p") == 3
+  expect knitted[3].count("cdd") == 3
 }
 
 test "a decrease cuts a cable and not a leaf, if the widths can't do without the leaf" {
-  motif: List<List<Stitch>> = [[yo, k, yo, c4], [k, k, k, c4], [sk2p, c4]]
+  motif: List<List<Stitch>> = [[yo, k, yo, c4], [k, k, k, c4], [cdd, c4]]
   knitted = written(expand(Pattern { ..pattern_of(motif, 10, [14, 13, 9]), shaping: [k2tog] }))
-  expect knitted[0].count("yo k yo") == 2 and knitted[2].count("sk2p") == 2
+  expect knitted[0].count("yo k yo") == 2 and knitted[2].count("cdd") == 2
 
   expect expand(Pattern {
     ..pattern_of(motif, 10, [14, 13, 30]),

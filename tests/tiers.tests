@@ -1,14 +1,14 @@
 // A tier is one pass through the motif's rows. The chart should repeat wherever the knitting does.
 
 import fabric { Pattern, Stitch }
-import /core/samples { c4, drop, k, k2tog, m1, p, sk2p, ssk, yo }
+import /core/samples { c4, cdd, drop, k, k2tog, m1, p, ssk, yo }
 import ./helpers { pattern_of, symbols }
 
 const leaf: List<List<Stitch>> = [
   [p, yo, k, yo],
   [p, k, yo, k, yo, k],
   [p, ssk, k, k2tog],
-  [p, sk2p],
+  [p, cdd],
 ]
 
 fn tiers(widths: [Size], count: Size) -> List<Size> { widths.repeat(count) }
@@ -26,7 +26,7 @@ test "a leaf is drawn the same in each tier" {
 }
 
 test "a leaf that closes in its middle is drawn the same in each tier" {
-  motif: List<List<Stitch>> = [leaf[0], leaf[1], [p, k, sk2p, k], leaf[3]]
+  motif: List<List<Stitch>> = [leaf[0], leaf[1], [p, k, cdd, k], leaf[3]]
   expect symbols(pattern_of(motif, 6, tiers([12, 18, 12, 6], 10)))
     == tiled(["- o|o ", "-|o|o|", "- |A| ", "-  A  "], 3, 10)
 }
@@ -52,7 +52,7 @@ test "the tiers above some shaping are drawn alike, and add no columns" {
 }
 
 test "a lopsided leaf ends above its stem" {
-  motif: List<List<Stitch>> = [[p, k], [p, k, yo], [p, k, k, yo], [p, sk2p]]
+  motif: List<List<Stitch>> = [[p, k], [p, k, yo], [p, k, k, yo], [p, cdd]]
   expect symbols(pattern_of(motif, 4, tiers([4, 6, 8, 4], 3)))
     == tiled(["-|  ", "-|o ", "-||o", "-A  "], 2, 3)
 }
