@@ -1,8 +1,9 @@
 // Leaving out a leaf or a dropped stitch turns only its own stitches plain.
 
 import fabric { Pattern, Span, Stitch, expand }
-import /core/samples { c2, c4, cdd, drop, k, k2tog, kfb, m1, p, yo }
-import ./helpers { pattern_of, starting_with, written }
+import /core/samples { c2, c4, cdd, drop, k, k2tog, kfb, p, yo }
+import /tests/support/examples { each_offer }
+import /tests/support/helpers { pattern_of, starting_with, written }
 
 const dropped: List<List<Stitch>> = [
   [p, yo, c4, p],
@@ -52,8 +53,7 @@ test "the stitches above a leaf that has closed are worked, though its neighbor 
 }
 
 test "a leaf that closes before the fabric ends is kept just if the widths count it" {
-  offers: List<List<Stitch>> = [[], [k2tog, m1]]
-  shaping = offers[each(0, 1)]
+  shaping = each_offer()
   expect written(expand(Pattern { ..pattern_of(two_leaves, 4, [5, 4, 4]), shaping }))
     == ["k p kfb k", "k p k2tog k", "k p c2"]
   expect written(expand(Pattern { ..pattern_of(two_leaves, 4, [4, 4, 4]), shaping }))

@@ -1,6 +1,6 @@
 import fabric { Hold, Pattern, RowPlan, Span, Stitch, chart, expand }
 import /core/samples { c4, cdd, drop, k, k2tog, p, ssk, yo }
-import ./helpers { pattern_of, shaped, symbols }
+import /tests/support/helpers { pattern_of, shaped, symbols }
 
 test "a chart is printed from the bottom right, with a key" {
   knitted = expand(pattern_of([[p, yo, ssk], [p, k, k]], 4, [4, 4]))

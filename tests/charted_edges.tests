@@ -2,8 +2,8 @@
 
 import fabric { Hold, Pattern, chart, expand }
 import /core/samples { c4, drop, k, k2tog, m1, p, ssk, yo }
-import ./helpers { give_edges, pattern_of, selvedged, symbols }
-import ./under_edges { armhole, lace_edging, shawl, sleeve }
+import /tests/support/examples { armhole, lace_edging, shawl, sleeve }
+import /tests/support/helpers { give_edges, pattern_of, selvedged, symbols }
 
 test "a sleeve shows its outline" {
   expect symbols(sleeve()) == [

@@ -2,7 +2,7 @@
 
 import fabric { Hold, Pattern, Refusal, RowPlan, Span, Stitch, expand }
 import /core/samples { c4, k, k2tog, m1, p, ssk, yo }
-import ./helpers { give_edges, message_for, pattern_of, selvedged, written }
+import /tests/support/helpers { give_edges, message_for, pattern_of, selvedged, written }
 
 fn bordered(width: Size) -> Pattern {
   Pattern { ..pattern_of([[k]], 20, [width]), right_edge: [p, p, p, p], left_edge: [p, p, p, p] }

@@ -4,8 +4,8 @@
 import fabric { Pattern, Row, Stitch, expand }
 import random { Rng }
 import /core/samples { c2, c4, cdd, k, k2tog, kfb, m1, p, ssk, yo }
-import ./helpers { pattern_of }
-import ./pairs { consumed, pairs_of }
+import ./pairs { pairs_of }
+import /tests/support/helpers { consumed, pattern_of }
 
 // Returns a motif with few purls. Its figures may overlap those in its other rows.
 fn crowded_motif(edit rng: Rng) -> List<List<Stitch>> {
@@ -100,8 +100,8 @@ fn figures_worked(rows: [Row]) -> Size {
 
 test "shaping ends no more figures than it has to, in either order of its stitches" (seed: u64) {
   var rng = random.new(seed)
-  offers: List<List<Stitch>> = [[k2tog], [cdd], [k2tog, cdd], [kfb], [kfb, m1]]
-  for stitches in offers {
+  one_way: List<List<Stitch>> = [[k2tog], [cdd], [k2tog, cdd], [kfb], [kfb, m1]]
+  for stitches in one_way {
     motif = crowded_motif(edit rng)
     (loops, total) = (6 + rng.below(11), 1 + rng.below(4))
     width = loops + total * stitches[0].change().sign()

@@ -2,14 +2,13 @@
 
 import fabric { Fabric, Pattern, Row, Stitch, expand }
 import random
-import /core/samples { cdd, k, k2tog, kfb, m1, p, yo }
-import ./helpers { pattern_of, written }
-import ./pairs { consumed, produced }
+import /core/samples { k2tog, kfb, m1, p }
+import /tests/support/examples { small_leaf }
+import /tests/support/helpers { consumed, pattern_of, produced, shaping_in, written }
 
 test "the shaping that stands in for one leaf is in the middle of the row" {
   repeats = each(20, 200)
-  leaf: List<List<Stitch>> = [[p, yo, k, yo], [p, k, k, k], [p, cdd]]
-  pattern = pattern_of(leaf, 2 * repeats, [4 * repeats - 1, 4 * repeats - 1, 2 * repeats - 1])
+  pattern = pattern_of(small_leaf, 2 * repeats, [4 * repeats - 1, 4 * repeats - 1, 2 * repeats - 1])
   rows = written(expand(Pattern { ..pattern, shaping: [k2tog, kfb] }))
 
   // All but the middle two repeats are just the motif.
@@ -36,19 +35,6 @@ fn expect_near_shares(marks: [Mark], loops: Int, leeway: Int) {
   }
 }
 
-fn shaping_in(row: Row) -> List<Mark> {
-  var marks = List<Mark>(), at = 0
-  for step in row.steps {
-    if step.action is :work(stitch, :shaping) {
-      marks.push(Mark { start: at, end: at + stitch.consumes, share: stitch.value.change().abs() })
-    }
-
-    at += step.takes.size
-  }
-
-  marks
-}
-
 // Returns the repeats in which a row begins no leaf.
 fn left_out_of(row: Row, repeat: Size, repeats: Size) -> List<Mark> {
   begun = row.steps.filter(
@@ -70,7 +56,13 @@ fn expect_even(pattern: Pattern) -> Fabric {
   knitted = expand(pattern)
   for row in knitted.rows {
     loops = row.steps.sum(step => step.takes.size)
-    expect_near_shares(shaping_in(row), loops, leeway: produced(pattern.motif[0]))
+    marks = shaping_in(row).map(placed => Mark {
+      start: placed.at,
+      end: placed.end(),
+      share: placed.stitch.change().abs(),
+    })
+
+    expect_near_shares(marks, loops, leeway: produced(pattern.motif[0]))
   }
 
   knitted
@@ -90,9 +82,9 @@ test "each shaping stitch beside leaves is within a repeat of its share" (seed: 
     repeats * produced(motif[row]) + margin + (if row >= first { change } else { 0 })
   })
 
-  offers: List<List<Stitch>> = [[k2tog, kfb], [k2tog, m1], [kfb, k2tog]]
+  both_ways: List<List<Stitch>> = [[k2tog, kfb], [k2tog, m1], [kfb, k2tog]]
   pattern = pattern_of(motif, repeats * repeat + margin, widths)
-  _ = expect_even(Pattern { ..pattern, shaping: offers[rng.below(offers.size)] })
+  _ = expect_even(Pattern { ..pattern, shaping: both_ways[rng.below(both_ways.size)] })
 }
 
 test "leaves that are left out are spread evenly, and so are the increases that make up" (

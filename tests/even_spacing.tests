@@ -5,6 +5,7 @@ import fabric { Alignment, Hold, Pattern, Refusal, Row, RowPlan, Span, Stitch, e
 import random { Rng }
 import /core/samples { c4, cdd, k, k2tog, kfb, m1, p, ssk, yo }
 import ./pairs { pairs_of }
+import /tests/support/helpers { consumed, shaping_in }
 
 // One of the loops that a row works.
 data Worked {
@@ -64,38 +65,14 @@ fn Task.best(self, may_harm: fn(Size) -> Bool) -> (Int, Int)? {
   latest.map(((_, cost)) => cost).min()
 }
 
-// Returns each shaping stitch's position, and the span of worked loops that it's judged by. For one
-// that consumes nothing, that's the stitch or the pair that it follows.
-fn shaping_in(row: Row) -> List<(Size, Span)> {
-  var found = List<(Size, Span)>(), at = 0, start = 0
-  for index, step in row.steps {
-    :work(_, role) = step.action else continue
-    is_same_pair = role is :motif(_)
-      and index > 0
-      and row.steps[index - 1].action is :work(_, last)
-      and last == role
-    is_lifted = role is :shaping and step.takes.is_empty()
-    if not is_same_pair and not is_lifted { start = at }
-    if role is :shaping {
-      found.push((at, Span { from: start, count: at + step.takes.size - start }))
-    }
-
-    at += step.takes.size
-  }
-
-  found
-}
-
 fn expect_evenly_shaped(task: Task, row: Row) {
   found = shaping_in(row)
-  positions = found.map(((at, _)) => at)
+  positions = found.map(placed => placed.at)
   expect found.size == task.count
 
   // Only gaps in the row, and never the motif, can push a stitch far from its share.
   if task.best(_ => true) is none { return }
-  for index, (_, span) in found {
-    expect task.is_near_share(index, span.from, span.from + span.count)
-  }
+  for index, placed in found { expect task.is_near_share(index, placed.start, placed.end()) }
 
   // No stitch cuts a figure that it could have spared, and none could be nearer to its middle.
   best = task.best(at => positions.has(at)) else return
@@ -113,7 +90,7 @@ fn random_motif(edit rng: Rng) -> List<List<Stitch>> {
     var row = List<Stitch>(), room = width
     while room > 0 {
       figure = figures[rng.below(figures.size)]
-      size = figure.sum(stitch => stitch.consumes)
+      size = consumed(figure)
       is_figure = size <= room and rng.below(4) == 0
       row.extend(if is_figure { figure } else { [p] })
       room -= if is_figure { size } else { 1 }
@@ -157,13 +134,13 @@ fn worked_loops(pattern: Pattern, plan: RowPlan) -> List<Worked> {
   lasts = is_left_by(plan, plan.hold.filter(hold => hold.rows is none), pattern.cast_on)
   var loops =
     List.filled_by(pattern.cast_on, at => Worked { touches_next: is_worked.get(at + 1) == true })
-  repeat = pattern.motif[0].sum(stitch => stitch.consumes)
+  repeat = consumed(pattern.motif[0])
   margin = if pattern.alignment is :center { pattern.cast_on % repeat / 2 } else { 0 }
   for row in pattern.motif {
     var to = margin - repeat
     for pair in pairs_of([row]).repeat(loops.size / repeat + 2) {
       from = to
-      to += pair[0].sum(stitch => stitch.consumes)
+      to += consumed(pair[0])
       if to - from == 1 or from < 0 or to > loops.size or lasts[from..to].has(false) { continue }
 
       for at in from..to {
@@ -193,7 +170,7 @@ test "shaping is as even as it can be beside lace, cables, and held and finished
 
     // Most rows have a few shaping stitches, and some are crowded with them.
     count = 1 + rng.below(if rng.below(3) == 0 { most } else { min(most, 8) })
-    task = Task { loops, stitch, count, repeat: motif[0].sum(each_stitch => each_stitch.consumes) }
+    task = Task { loops, stitch, count, repeat: consumed(motif[0]) }
     plan.width = loops.size + count * stitch.change()
     pattern.rows.push(plan)
     knitted = expand(pattern) catch Refusal.unreachable(_) {

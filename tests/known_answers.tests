@@ -3,21 +3,14 @@
 import fabric { Hold, Pattern, Refusal, Span, Stitch, Unreachable, expand }
 import random { Rng }
 import /core/samples { cdd, k, k2tog, kfb, p }
-import ./helpers { written }
-
-// Returns a leaf of any shape, with one stitch in each row.
-fn random_leaf(edit rng: Rng) -> List<Stitch> {
-  width = 1 + rng.below(3)
-  var sizes: List<Size> = [width]
-  for _ in 0..=rng.below(4) { sizes.push(width + 1 + rng.below(5)) }
-  List.filled_by(sizes.size, at => Stitch("leaf", '#', sizes[at], sizes[(at + 1) % sizes.size]))
-}
+import /tests/support/helpers { written }
+import /tests/support/random_patterns { random_leaf }
 
 test "leaves at an edge that's set aside partway up are left out, and the rest are kept" (
   seed: u64,
 ) {
   var rng = random.new(seed)
-  leaf = random_leaf(edit rng)
+  leaf = random_leaf(edit rng, only_widens: true)
   (before, after) = (List.filled(rng.below(3), p), List.filled(rng.below(3), p))
   purls = before.size + after.size
   (kept, left_out) = (1 + rng.below(6), 1 + rng.below(4))
@@ -43,7 +36,7 @@ test "leaves at an edge that's set aside partway up are left out, and the rest a
 // Returns a pattern of leaves at their own widths, apart from shaping in one row after the first.
 // The loops between the leaves have room for it, though they may be cables or all at one end.
 fn shaped_beside_leaves(edit rng: Rng) -> Pattern {
-  leaf = random_leaf(edit rng)
+  leaf = random_leaf(edit rng, only_widens: true)
   between = rng.below(7)
   cable: List<Stitch> = if between == 0 { [] } else { [Stitch("cable", 'X', between, between)] }
   purls = List.filled(between, p)

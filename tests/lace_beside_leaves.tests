@@ -1,10 +1,9 @@
 // Lace is paired within its rows, whatever leaves are beside, above or below it.
 
 import fabric { Pattern, Span, Stitch, expand }
-import /core/samples { cdd, drop, k, k2tog, kfb, kyk, m1, p, ssk, yo }
-import ./helpers { pattern_of, starting_with, written }
-
-const offers: List<List<Stitch>> = [[], [k2tog, m1]]
+import /core/samples { cdd, drop, k, k2tog, kfb, kyk, p, ssk, yo }
+import /tests/support/examples { each_offer }
+import /tests/support/helpers { pattern_of, starting_with, written }
 
 const zigzag: List<List<Stitch>> = [
   [p, yo, k, yo, p, yo, k, ssk],
@@ -14,7 +13,7 @@ const zigzag: List<List<Stitch>> = [
 ]
 
 test "a repeat that's cut off doesn't take half of a whole repeat's zigzag" {
-  pattern = Pattern { ..pattern_of(zigzag, 10, [14, 14, 14, 10]), shaping: offers[each(0, 1)] }
+  pattern = Pattern { ..pattern_of(zigzag, 10, [14, 14, 14, 10]), shaping: each_offer() }
   expect written(expand(pattern)) == [
     "p yo k yo p yo k ssk p yo k yo p k",
     "p k k k p k k k p k k k p k",
@@ -47,7 +46,7 @@ test "cat's paw lace that's cut off costs no bobble, and no shaping" {
     [p, cdd, p, k, k, yo, cdd, yo, k, k],
   ]
 
-  pattern = Pattern { ..pattern_of(motif, 17, [21, 21, 17]), shaping: offers[each(0, 1)] }
+  pattern = Pattern { ..pattern_of(motif, 17, [21, 21, 17]), shaping: each_offer() }
   expect written(expand(pattern)) == [
     "p kyk p k k2tog yo k yo ssk k p kyk p k k2tog yo k",
     "p k k k p k2tog yo k k k yo ssk p k k k p k2tog yo k k",

@@ -4,7 +4,7 @@
 import fabric { Stitch, expand }
 import random { Rng }
 import /core/samples { k, p }
-import ./helpers { pattern_of, written }
+import /tests/support/helpers { consumed, pattern_of, written }
 
 // Takes `width` loops from `column` on, and adds to them in the first row. It gives that back in
 // row `last`, counting from 0.
@@ -73,7 +73,7 @@ test "leaves that keep their total width are lace, the narrowest and then the ea
   for _ in 0..10 {
     leaves = random_leaves(edit rng)
     motif = List.filled_by(height, row => row_of(leaves, row, []))
-    width = motif[0].sum(stitch => stitch.consumes)
+    width = consumed(motif[0])
 
     // A fabric of one row has room for lace, and not for leaves.
     wanted = row_of(leaves, 0, real_leaves(leaves))

@@ -2,7 +2,8 @@
 
 import fabric { Hold, Pattern, Span, Stitch, expand }
 import /core/samples { c2, c4, cdd, drop, k, k2tog, kyk, p, ssk, yo }
-import ./helpers { message_for, pattern_of, starting_with, written }
+import /tests/support/examples { small_leaf }
+import /tests/support/helpers { message_for, pattern_of, starting_with, written }
 
 test "after a bind-off in the middle of a row, the two sides are neighbors" {
   var pattern = Pattern { ..pattern_of([[k]], 6, [4, 3]), shaping: [k2tog] }
@@ -46,10 +47,9 @@ test "lace that leans both ways around an open leaf is taken for leaves" {
 }
 
 test "a start at a leaf's foot doesn't begin it if the motif's row 1 is partway up that leaf" {
-  (foot, middle, tip): (List<Stitch>, List<Stitch>, List<Stitch>) =
-    ([p, yo, k, yo], [p, k, k, k], [p, cdd])
-  expect message_for(starting_with(3, pattern_of([middle, tip, foot], 6, [12, 12, 6])))
+  rotated = small_leaf[1..] + small_leaf[..1]
+  expect message_for(starting_with(3, pattern_of(rotated, 6, [12, 12, 6])))
     == "row 1: the stitches can't turn 6 loops into 12"
-  expect written(expand(pattern_of([foot, middle, tip], 6, [12, 12, 6])))
+  expect written(expand(pattern_of(small_leaf, 6, [12, 12, 6])))
     == ["p yo k yo p yo k yo p yo k yo", "p k k k p k k k p k k k", "p cdd p cdd p cdd"]
 }

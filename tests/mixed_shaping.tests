@@ -1,24 +1,10 @@
 // Where the shaping goes in a row that has both increases and decreases.
 
-import fabric { Hold, Pattern, Row, Stitch, expand }
+import fabric { Hold, Pattern, Stitch, expand }
 import random { Rng }
 import /core/samples { c4, cdd, k, k2tog, kfb, m1, p }
-import ./helpers { pattern_of, written }
-import ./kept_leaves { leaf }
-
-// A shaping stitch, and how many worked loops come before it.
-data Placed { stitch: Stitch, at: Size }
-
-fn shaping_in(row: Row) -> List<Placed> {
-  var found = List<Placed>(), at = 0
-  for step in row.steps {
-    :work(stitch, role) = step.action else continue
-    if role is :shaping { found.push(Placed { stitch: stitch.value, at }) }
-    at += stitch.consumes
-  }
-
-  found
-}
+import /tests/support/examples { long_leaf }
+import /tests/support/helpers { Placed, pattern_of, shaping_in, written }
 
 fn plain_row(loops: Size, width: Size, take shaping: List<Stitch>) -> List<Placed> {
   shaping_in(expand(Pattern { ..pattern_of([[k]], loops, [width]), shaping }).rows[0])
@@ -34,8 +20,8 @@ test "a double decrease and an increase each go in the middle of their own share
 }
 
 test "a row of two kinds of decrease gives the double one a double share" {
-  expect plain_row(60, 57, [cdd, k2tog])
-    == [Placed { stitch: cdd, at: 19 }, Placed { stitch: k2tog, at: 49 }]
+  expect plain_row(60, 57, [cdd, k2tog]).map(one => (one.stitch, one.at))
+    == [(cdd, 19), (k2tog, 49)]
 }
 
 // Returns how far the worst of the stitches is from the middle of its share, rounded up. They get
@@ -110,6 +96,6 @@ test "mixed stitches go as near their shares as gaps in the row allow" {
 
 test "leaves whose rows end up unmixed aren't moved by a mixed row that was tried" {
   shaping: List<Stitch> = [Stitch("5 into 1", 'a', 5, 1), m1]
-  rows = written(expand(Pattern { ..pattern_of(leaf, 20, [28, 38, 38, 28, 18]), shaping }))
+  rows = written(expand(Pattern { ..pattern_of(long_leaf, 20, [28, 38, 38, 28, 18]), shaping }))
   expect rows[0] == "p p k p p m1 p yo k yo p p p yo k yo p p p k m1 p p p yo k yo p"
 }

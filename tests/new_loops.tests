@@ -3,7 +3,7 @@
 import fabric { Pattern, Row, Stitch, expand }
 import random
 import /core/samples { cdd, k, m1, p, yo }
-import ./helpers { pattern_of, shaped, starting_with, written }
+import /tests/support/helpers { pattern_of, shaped, starting_with, written }
 
 test "a purl comes back between two leaves that are open" {
   rest = [p, k, k, k, p]

@@ -4,15 +4,11 @@
 import fabric { LoopId, Pattern, Row, Step, Stitch, expand }
 import random
 import /core/samples { cdd, drop, k, k2tog, p, yo }
-import ./helpers { row_due, written }
-import ./random_patterns { for_random_fabrics, random_pattern }
+import /tests/support/helpers { consumed, produced, row_due, written }
+import /tests/support/random_patterns { for_random_fabrics, random_pattern }
 
 // Some of the motif's stitches in each of some rows, from the bottom up.
 pub type Piece = List<List<Stitch>>
-
-pub fn consumed(stitches: [Stitch]) -> Int { stitches.sum(stitch => stitch.consumes) }
-
-pub fn produced(stitches: [Stitch]) -> Int { stitches.sum(stitch => stitch.produces) }
 
 // Returns each start of a piece that gives back as many loops as it takes, and in which each row is
 // worked into just the loops of the one below.

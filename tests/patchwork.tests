@@ -1,11 +1,10 @@
 // Sews random motifs together from leaves, dropped stitches, cables, lace and ribs. So it's known
 // which stitches are a leaf's own, without cutting the motif up as the package has to.
 
-import fabric { Pattern, Span, Stitch, chart, expand }
+import fabric { Pattern, RowPlan, Span, Stitch, chart, expand }
 import random { Rng }
 import /core/samples { cdd, k, k2tog, m1, p, yo }
-import ./helpers { pattern_of, starting_with, written }
-import ./pairs { consumed, produced }
+import /tests/support/helpers { consumed, pattern_of, produced, starting_with, written }
 
 // Stitches that take `width` loops from `column` on in one row, and give them back in another.
 data Patch { row: Size, column: Size, width: Size, rows: List<List<Stitch>> }
@@ -225,7 +224,7 @@ test "binding off a loop that no leaf has turns only its own cable or lace plain
       }
 
       finish: List<Span> = if row == cut { [Span { from: consumed(before), count: 1 }] } else { [] }
-      pattern.rows.push(fabric.RowPlan { width: produced(before + after), finish })
+      pattern.rows.push(RowPlan { width: produced(before + after), finish })
       wanted.push(names(before + after))
     }
 

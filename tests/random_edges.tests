@@ -4,15 +4,9 @@
 import fabric { Hold, Pattern, Refusal, RowPlan, Span, Stitch, Unreachable, chart, expand }
 import random { Rng }
 import /core/samples { c4, k, p, ssk, yo }
-import ./helpers { give_edges, row_due, written }
 import ./pairs { pairs_of }
-import ./random_patterns { add_random_edges, random_edge, random_pattern }
-
-fn consumed(stitches: [Stitch]) -> Int { stitches.sum(stitch => stitch.consumes) }
-
-fn produced(stitches: [Stitch]) -> Int { stitches.sum(stitch => stitch.produces) }
-
-fn names_of(stitches: [Stitch]) -> List<Text> { stitches.map(stitch => stitch.name) }
+import /tests/support/helpers { consumed, give_edges, names_of, produced, row_due, written }
+import /tests/support/random_patterns { add_random_edges, random_edge, random_pattern }
 
 // A loop's place counts from the start of any repeat. It's held until row `due`.
 data Live { place: Int, due: Size = 0, is_finished: Bool = false }

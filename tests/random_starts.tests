@@ -3,9 +3,9 @@
 import fabric { Pattern, Stitch, expand }
 import random
 import /core/samples { k2tog, m1 }
-import ./helpers { message_for, row_due }
-import ./pairs { consumed, grouped_by_lace, keeps_width, produced, side_by_side }
-import ./random_patterns { accepted_part, add_random_edges, random_pattern }
+import ./pairs { grouped_by_lace, keeps_width, side_by_side }
+import /tests/support/helpers { consumed, message_for, produced, row_due }
+import /tests/support/random_patterns { accepted_part, add_random_edges, random_pattern }
 
 // Says whether the motif has its first width as a row begins, so that no leaf is open.
 fn is_between_leaves(motif: [List<Stitch>], row: Size) -> Bool {

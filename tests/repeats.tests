@@ -1,6 +1,6 @@
 import fabric { Pattern, Refusal, Unreachable, expand }
 import /core/samples { c4, cdd, k, k2tog, p, yo }
-import ./helpers { pattern_of, written }
+import /tests/support/helpers { pattern_of, written }
 
 test "the motif repeats across and upward" {
   knitted = expand(pattern_of([[k, p], [p, k]], 5, [5, 5, 5]))

@@ -1,11 +1,15 @@
 // Checks the rules in NOTES.md on random patterns. The checks are written from those rules, and use
 // only what a caller can see.
 
-import fabric { Cell, Fabric, LoopId, Pattern, Refusal, Row, RowPlan, Step, Stitch, chart, expand }
+import fabric {
+  Cell, Fabric, LoopId, Pattern, Refusal, Row, RowPlan, Step, Stitch, Unreachable, chart, expand,
+}
 import random { Rng }
 import /core/samples { k2tog, m1 }
-import ./helpers { give_edges, row_due, side_of, written }
-import ./random_patterns { accepted_part, for_random_fabrics, random_edge, random_pattern }
+import /tests/support/helpers { consumed, give_edges, produced, row_due, side_of, written }
+import /tests/support/random_patterns {
+  accepted_part, for_random_fabrics, random_edge, random_pattern,
+}
 
 fn needle_before(knitted: Fabric, row: Size) -> [LoopId] {
   if row == 0 { knitted.cast_on } else { knitted.rows[row - 1].loops }
@@ -72,11 +76,11 @@ data Origin { row: Int, consumed: Int, produced: Int }
 
 fn origin_of(step: Step) -> Origin? {
   :work(stitch, :motif(_)) = step.action else return none
-  [row, consumed, produced] = stitch.name.words().filter_map(word => word.to_int()) else {
+  [row, taken, made] = stitch.name.words().filter_map(word => word.to_int()) else {
     panic("{stitch.name} isn't from the motif")
   }
 
-  Origin { row, consumed, produced }
+  Origin { row, consumed: taken, produced: made }
 }
 
 test "the motif's rows come in order, and each stitch is worked into the ones drawn below it" (
@@ -104,11 +108,11 @@ test "the motif's rows come in order, and each stitch is worked into the ones dr
 // If half of a pair were dropped, the motif would leave the fabric wider or narrower for good.
 test "the motif's increases and decreases cancel out wherever it's back to its width" (seed: u64) {
   for_random_fabrics(seed, (pattern, knitted) => {
-    width = pattern.motif[0].sum(stitch => stitch.consumes)
+    width = consumed(pattern.motif[0])
     var band = List<Step>()
     for at, row in knitted.rows {
       band.extend(row.steps.filter(step => origin_of(step) is not none))
-      produces = pattern.motif[row_due(pattern, at)].sum(stitch => stitch.produces)
+      produces = produced(pattern.motif[row_due(pattern, at)])
       if produces != width and at < knitted.rows.size - 1 { continue }
 
       // The loops that the motif took in and gave back are in the same columns.
@@ -142,9 +146,8 @@ test "whole repeats at the motif's own widths are worked just as they're written
   for repeats in 1..=10 {
     var pattern = Pattern { ..random_pattern(edit rng, has_leaves: true), start_row: 1 }
     motif_rows = pattern.motif + pattern.motif
-    pattern.cast_on = repeats * motif_rows[0].sum(stitch => stitch.consumes)
-    pattern.rows =
-      fabric.widths(motif_rows.map(row => repeats * row.sum(stitch => stitch.produces)))
+    pattern.cast_on = repeats * consumed(motif_rows[0])
+    pattern.rows = fabric.widths(motif_rows.map(row => repeats * produced(row)))
     for at, row in expand(pattern).rows {
       expect row.steps.size == repeats * motif_rows[at].size
       for index, step in row.steps {
@@ -189,7 +192,7 @@ test "a width is refused exactly when the stitches can't reach it" (seed: u64) {
       expect expand(attempt).rows[row].width == width
     } else {
       available = fates.count(fate => fate == "work")
-      expect expand(attempt) fails Refusal.unreachable(fabric.Unreachable {
+      expect expand(attempt) fails Refusal.unreachable(Unreachable {
         row: row + 1,
         available,
         width,
@@ -313,10 +316,9 @@ fn random_base(edit rng: Rng, has_leaves: Bool) -> Pattern {
 // there's room for all the repeats, and otherwise some of their pairs are left out.
 fn random_tier(edit rng: Rng, pattern: Pattern) -> List<Size>? {
   live = expand(pattern).live_loops().size
-  width = pattern.motif[0].sum(stitch => stitch.consumes)
+  width = consumed(pattern.motif[0])
   for repeats in reverse 0..=min(live / width, rng.below(2 * live / width + 2)) {
-    widths: List<Size> =
-      pattern.motif.map(row => live + repeats * (row.sum(stitch => stitch.produces) - width))
+    widths: List<Size> = pattern.motif.map(row => live + repeats * (produced(row) - width))
     knitted = expand(extended(pattern, widths)) catch _ { continue }
     steps = knitted.rows[pattern.rows.size..].flat_map(row => row.steps)
     if not steps.any(step => step.action is :work(_, :shaping)) { return widths }

@@ -2,7 +2,7 @@ import fabric {
   Fabric, Hold, Pattern, Position, Refusal, RowPlan, Span, Stitch, Unreachable, expand,
 }
 import /core/samples { c4, k, p, ssk, yo }
-import ./helpers { shaped, written }
+import /tests/support/helpers { shaped, written }
 
 fn knit(take motif: List<List<Stitch>>, cast_on: Size, take rows: List<RowPlan>) -> Fabric {
   expand(Pattern { ..shaped(motif, cast_on, []), rows })

@@ -1,6 +1,6 @@
-import fabric { Pattern, Refusal, Unreachable, expand, widths }
+import fabric { Pattern, Refusal, Stitch, Unreachable, expand, widths }
 import /core/samples { c4, cdd, k, k2tog, kfb, m1, p, ssk, yo }
-import ./helpers { shaped, written }
+import /tests/support/helpers { shaped, written }
 
 test "increases and decreases are spread across the row" {
   expect written(expand(shaped([[k]], 8, [10, 8])))
@@ -30,7 +30,7 @@ test "ribs stay stacked while the row narrows" {
 }
 
 test "decreases go between the cables, even on a row where they don't cross" {
-  motif: List<List<fabric.Stitch>> = [[p, p, k, k, k, k, p], [p, p, c4, p]]
+  motif: List<List<Stitch>> = [[p, p, k, k, k, k, p], [p, p, c4, p]]
   expect written(expand(shaped(motif, 21, [19, 19])))
     == ["p p k k k k k2tog p k k k k p k2tog k k k k p", "p p c4 p p c4 p p c4 p"]
 }
@@ -86,7 +86,7 @@ test "a cable that lost a loop comes back when the loop does" {
 }
 
 test "no cable is lost while the gutters have room for the shaping" {
-  motif: List<List<fabric.Stitch>> = [[p, p, k, k, k, k, p, p], [p, p, c4, p, p]]
+  motif: List<List<Stitch>> = [[p, p, k, k, k, k, p, p], [p, p, c4, p, p]]
   for repeats in 1..=8 {
     for width in 6 * repeats..=13 * repeats {
       on_resting_row = written(expand(shaped(motif, 8 * repeats, [width, width])))
@@ -99,7 +99,7 @@ test "no cable is lost while the gutters have room for the shaping" {
 
 test "shaping doesn't bunch up at the one place where it would spare every cable" {
   // The last five loops are plain, and have room for both decreases.
-  c6 = fabric.Stitch.cable("c6", 'X', [3, 4, 5, 0, 1, 2])
+  c6 = Stitch.cable("c6", 'X', [3, 4, 5, 0, 1, 2])
   expect written(expand(shaped([[c6]], 65, [63])))
     == ["c6 c6 k k k k2tog k c6 c6 c6 c6 c6 c6 c6 k2tog k k k"]
 }
@@ -107,7 +107,7 @@ test "shaping doesn't bunch up at the one place where it would spare every cable
 fn row_after_shaping(pattern: Pattern) -> Text { written(expand(pattern))[pattern.rows.size - 1] }
 
 test "a crown's decreases merge purls into the cables, and end none of them" {
-  motif: List<List<fabric.Stitch>> = [[p, p, k, k, k, k], [p, p, c4]]
+  motif: List<List<Stitch>> = [[p, p, k, k, k, k], [p, p, c4]]
   crown = Pattern { ..shaped(motif, 12, [9, 9]), shaping: [k2tog] }
   expect row_after_shaping(crown) == "p c4 c4"
   expect row_after_shaping(Pattern { ..crown, cast_on: 120, rows: widths([90, 90]) }).count("c4")
@@ -118,7 +118,7 @@ test "a crown's decreases merge purls into the cables, and end none of them" {
 }
 
 test "a favorite decrease is passed over if it would end a cable or lace" {
-  orders: List<List<fabric.Stitch>> = [[cdd, k2tog], [k2tog, cdd]]
+  orders: List<List<Stitch>> = [[cdd, k2tog], [k2tog, cdd]]
   shaping = orders[each(0, 1)]
   cables = shaped([[p, k, k, k, k], [p, c4]], 20, [18, 18])
   expect row_after_shaping(Pattern { ..cables, shaping }) == "p c4 c4 p c4 c4"

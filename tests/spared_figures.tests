@@ -4,14 +4,15 @@
 import fabric { Hold, Pattern, Row, Stitch, expand }
 import random { Rng }
 import /core/samples { cdd, k, k2tog, kfb, m1, p }
-import ./random_patterns { random_pattern }
+import /tests/support/helpers { consumed, produced }
+import /tests/support/random_patterns { random_pattern }
 
 const gutter = List.filled(4, p)
 
 // Returns a random motif and a knit, with a cable across them in one more row, between purls.
 fn random_panel(edit rng: Rng) -> List<List<Stitch>> {
   var rows = random_pattern(edit rng, has_leaves: rng.below(2) == 0).motif.map(row => row + [k])
-  width = rows[0].sum(stitch => stitch.consumes)
+  width = consumed(rows[0])
   rows.push([Stitch.cable("cable", 'X', List<Size>.filled_by(width, at => width - 1 - at))])
   rows.map(row => gutter + row + gutter)
 }
@@ -29,8 +30,8 @@ test "the tier after a shaped row has all the figures of the tier before it" (se
   for stitch in [k2tog, cdd, m1, kfb] {
     motif = random_panel(edit rng)
     (height, repeats) = (motif.size, 1 + rng.below(3))
-    repeat = motif[0].sum(each_stitch => each_stitch.consumes)
-    tier: List<Size> = motif.map(row => repeats * row.sum(each_stitch => each_stitch.produces))
+    repeat = consumed(motif[0])
+    tier: List<Size> = motif.map(row => repeats * produced(row))
     var rows = fabric.widths(tier.repeat(3))
     shaped = height + rng.below(height)
     for edit plan in rows[shaped..] { plan.width += stitch.change() }

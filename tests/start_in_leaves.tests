@@ -2,15 +2,16 @@
 
 import fabric { Pattern, Stitch, expand }
 import /core/samples { c4, cdd, drop, k, k2tog, m1, p, ssk, yo }
-import ./helpers { message_for, pattern_of, selvedged, starting_with, symbols, written }
-
-const leaf: List<List<Stitch>> = [[p, yo, k, yo], [p, k, p, k], [p, cdd]]
+import /tests/support/examples { veined_leaf }
+import /tests/support/helpers {
+  message_for, pattern_of, selvedged, starting_with, symbols, written,
+}
 
 test "a leaf that the start is partway up is plain, and the next is whole" {
   whole: List<Text> = ["p yo k yo p yo k yo", "p k p k p k p k", "p cdd p cdd"]
-  expect written(expand(starting_with(2, pattern_of(leaf, 4, [4, 4, 8, 8, 4]))))
+  expect written(expand(starting_with(2, pattern_of(veined_leaf, 4, [4, 4, 8, 8, 4]))))
     == List<Text>.filled(2, "p k p k") + whole
-  expect written(expand(starting_with(3, pattern_of(leaf, 4, [4, 8, 8, 4]))))
+  expect written(expand(starting_with(3, pattern_of(veined_leaf, 4, [4, 8, 8, 4]))))
     == List<Text>.filled(1, "p k p k") + whole
 }
 
@@ -24,24 +25,28 @@ test "the same goes for a leaf that narrows first, and for a dropped stitch" {
 
 test "a cable beside that leaf is worked from the row that's due, and runs straight up" {
   rest = List.filled(4, k)
-  motif: List<List<Stitch>> = [leaf[0] + rest, leaf[1] + [c4], leaf[2] + rest]
+  motif: List<List<Stitch>> = [veined_leaf[0] + rest, veined_leaf[1] + [c4], veined_leaf[2] + rest]
   expect symbols(starting_with(2, pattern_of(motif, 6, [6, 6, 8, 8, 6])))
     == ["- | XXXX", "- | ||||", "-o|o||||", "-|-|XXXX", "- A ||||"]
 }
 
 test "alignment goes by the width of the motif's row 1" {
-  pattern = Pattern { ..selvedged(leaf.map(row => [p, p] + row), 8, [8, 8]), alignment: :center }
+  pattern = Pattern {
+    ..selvedged(veined_leaf.map(row => [p, p] + row), 8, [8, 8]),
+    alignment: :center,
+  }
+
   expect written(expand(starting_with(2, pattern))) == ["k k p p p k p k", "k k p p p k p k"]
 }
 
 test "widths that count the leaf that's left out are shaped, or refused with the fabric's row" {
-  pattern = starting_with(2, pattern_of(leaf, 4, [4, 2]))
+  pattern = starting_with(2, pattern_of(veined_leaf, 4, [4, 2]))
   expect message_for(pattern) == "row 2: the stitches can't turn 4 loops into 2"
   expect written(expand(Pattern { ..pattern, shaping: [k2tog] })) == ["p k p k", "k2tog k2tog"]
 }
 
 test "a start may be at the foot of a leaf, or above its tip" {
-  motif: List<List<Stitch>> = [[p, p], leaf[0], leaf[1], leaf[2], [k, p]]
+  motif: List<List<Stitch>> = [[p, p], veined_leaf[0], veined_leaf[1], veined_leaf[2], [k, p]]
   expect written(expand(starting_with(2, pattern_of(motif, 2, [4, 4, 2, 2, 2]))))
     == ["p yo k yo", "p k p k", "p cdd", "k p", "p p"]
   expect written(expand(starting_with(5, pattern_of(motif, 2, [2, 2, 4, 4, 2]))))
@@ -55,7 +60,7 @@ test "leaves that overlap are left out until the motif is back to its first widt
 }
 
 test "a later leaf that's cut short is reported with the fabric's rows" {
-  pattern = starting_with(3, pattern_of(leaf, 2, [2, 4, 4]))
+  pattern = starting_with(3, pattern_of(veined_leaf, 2, [2, 4, 4]))
   expect message_for(pattern)
     == "row 2: the stitches can't turn 2 loops into 4 without a pair that's cut short at row 3"
   expect written(expand(Pattern { ..pattern, shaping: [m1] })) == ["p k", "p m1 k m1", "p k k p"]

@@ -2,7 +2,9 @@
 
 import fabric { Hold, Pattern, Refusal, Stitch, chart, expand }
 import /core/samples { c2, c4, k, k2tog, m1, p, ssk, yo }
-import ./helpers { give_edges, message_for, pattern_of, selvedged, starting_with, written }
+import /tests/support/helpers {
+  give_edges, message_for, pattern_of, selvedged, starting_with, written,
+}
 
 test "a cable first crosses where the start row puts it" {
   rest = [p, k, k, k, k, p]

@@ -1,18 +1,17 @@
 // Motifs whose increases are paid for in a later row.
 
 import fabric { Hold, Pattern, Refusal, RowPlan, Span, Stitch, Unreachable, expand }
-import /core/samples { c4, cdd, k, k2tog, kyk, p, ssk, yo }
-import ./helpers { pattern_of, shaped, written }
-
-const leaf: List<List<Stitch>> = [[p, yo, k, yo], [p, k, k, k], [p, cdd]]
+import /core/samples { c4, cdd, k, k2tog, kyk, p, yo }
+import /tests/support/examples { large_leaf, small_leaf }
+import /tests/support/helpers { pattern_of, shaped, written }
 
 test "a motif that widens and narrows by itself needs no shaping" {
-  expect written(expand(pattern_of(leaf, 5, [9, 9, 5])))
+  expect written(expand(pattern_of(small_leaf, 5, [9, 9, 5])))
     == ["p yo k yo p yo k yo p", "p k k k p k k k p", "p cdd p cdd p"]
 }
 
 test "a leaf that the width has no room for is left out from bottom to top" {
-  expect written(expand(pattern_of(leaf, 6, [10, 10, 6])))
+  expect written(expand(pattern_of(small_leaf, 6, [10, 10, 6])))
     == ["p yo k yo p k p yo k yo", "p k k k p k p k k k", "p cdd p k p cdd"]
 }
 
@@ -23,20 +22,20 @@ test "a leaf isn't begun if a later row would hold or finish part of it" {
   )
 
   rows = [RowPlan { width: 8 }, second, RowPlan { width: 5 }]
-  knitted = written(expand(Pattern { ..shaped(leaf, 4, []), rows }))
+  knitted = written(expand(Pattern { ..shaped(small_leaf, 4, []), rows }))
   expect knitted.map(row => row.count("yo")) == [2, 0, 0]
   expect knitted[0].ends_with("yo k yo") and knitted[2].ends_with("cdd")
   expect knitted[2].count("cdd") == 1
 }
 
 test "a leaf isn't begun if a later row needs its loops for shaping" {
-  knitted = written(expand(shaped(leaf, 4, [8, 7, 5])))
+  knitted = written(expand(shaped(small_leaf, 4, [8, 7, 5])))
   expect knitted[0].count("yo") == 2 and knitted[2].count("cdd") == 1
 }
 
 test "a leaf isn't begun if the fabric ends first" {
-  expect written(expand(shaped(leaf, 2, [4, 4, 2, 4])))[3] == "p m1 k m1"
-  expect expand(pattern_of(leaf, 2, [4, 4, 2, 4])) fails Refusal.unreachable(Unreachable {
+  expect written(expand(shaped(small_leaf, 2, [4, 4, 2, 4])))[3] == "p m1 k m1"
+  expect expand(pattern_of(small_leaf, 2, [4, 4, 2, 4])) fails Refusal.unreachable(Unreachable {
     row: 4,
     available: 2,
     width: 4,
@@ -45,7 +44,7 @@ test "a leaf isn't begun if the fabric ends first" {
 }
 
 test "a width that's out of reach partway up a leaf is refused with its own row" {
-  expect expand(pattern_of(leaf, 4, [8, 9, 4])) fails Refusal.unreachable(Unreachable {
+  expect expand(pattern_of(small_leaf, 4, [8, 9, 4])) fails Refusal.unreachable(Unreachable {
     row: 2,
     available: 8,
     width: 9,
@@ -54,7 +53,7 @@ test "a width that's out of reach partway up a leaf is refused with its own row"
 }
 
 test "shaping in the middle of a leaf goes beside it, and every leaf is kept" {
-  wide: List<List<Stitch>> = leaf.map(row => [p, p] + row)
+  wide: List<List<Stitch>> = small_leaf.map(row => [p, p] + row)
   for repeats in 1..=6 {
     for width in 5 * repeats..=9 * repeats {
       rows = written(expand(shaped(wide, 4 * repeats, [6 * repeats, width, width - 2 * repeats])))
@@ -75,14 +74,13 @@ test "shaping spares a cable while a bobble is open in one of its loops" {
 }
 
 test "the widths may leave out a leaf that a later row finishes or holds" {
-  growing: List<List<Stitch>> = [[p, yo, k, yo], [p, k, yo, k, yo, k], [p, ssk, k, k2tog], [p, cdd]]
   second = each(
     RowPlan { width: 18, finish: [Span { from: 0, count: 2 }] },
     RowPlan { width: 18, hold: [Hold { from: 0, count: 2 }] },
   )
 
   rows = [RowPlan { width: 14 }, second] + fabric.widths([12, 6])
-  knitted = written(expand(Pattern { ..pattern_of(growing, 8, []), rows }))
+  knitted = written(expand(Pattern { ..pattern_of(large_leaf, 8, []), rows }))
   expect knitted[0] == "p k p yo k yo p yo k yo p yo k yo"
   expect knitted[3].count("cdd") == 3
 }

@@ -2,14 +2,8 @@
 
 import fabric { Pattern, Stitch }
 import /core/samples { c4, cdd, drop, k, k2tog, m1, p, ssk, yo }
-import ./helpers { pattern_of, symbols }
-
-const leaf: List<List<Stitch>> = [
-  [p, yo, k, yo],
-  [p, k, yo, k, yo, k],
-  [p, ssk, k, k2tog],
-  [p, cdd],
-]
+import /tests/support/examples { large_leaf }
+import /tests/support/helpers { pattern_of, symbols }
 
 fn tiers(widths: [Size], count: Size) -> List<Size> { widths.repeat(count) }
 
@@ -21,12 +15,12 @@ fn tiled(tier: [Str], across: Size, upward: Size) -> List<Text> {
 test "a leaf is drawn the same in each tier" {
   (across, upward) = each((1, 3), (20, 50))
   widths = tiers([4 * across, 6 * across, 4 * across, 2 * across], upward)
-  expect symbols(pattern_of(leaf, 2 * across, widths))
+  expect symbols(pattern_of(large_leaf, 2 * across, widths))
     == tiled(["- o|o ", "-|o|o|", "- \\|/ ", "-  A  "], across, upward)
 }
 
 test "a leaf that closes in its middle is drawn the same in each tier" {
-  motif: List<List<Stitch>> = [leaf[0], leaf[1], [p, k, cdd, k], leaf[3]]
+  motif: List<List<Stitch>> = [large_leaf[0], large_leaf[1], [p, k, cdd, k], large_leaf[3]]
   expect symbols(pattern_of(motif, 6, tiers([12, 18, 12, 6], 10)))
     == tiled(["- o|o ", "-|o|o|", "- |A| ", "-  A  "], 3, 10)
 }
@@ -38,17 +32,22 @@ test "a dropped stitch is drawn the same in each tier" {
 
 test "a cable beside a leaf runs straight up" {
   rest = List.filled(4, k)
-  motif: List<List<Stitch>> = [leaf[0] + [c4], leaf[1] + rest, leaf[2] + [c4], leaf[3] + rest]
+  motif: List<List<Stitch>> = [
+    large_leaf[0] + [c4],
+    large_leaf[1] + rest,
+    large_leaf[2] + [c4],
+    large_leaf[3] + rest,
+  ]
   expect symbols(pattern_of(motif, 6, tiers([8, 10, 8, 6], 3)))
     == tiled(["- o|o XXXX", "-|o|o|||||", "- \\|/ XXXX", "-  A  ||||"], 1, 3)
 }
 
 test "the tiers above some shaping are drawn alike, and add no columns" {
   widths = tiers([8, 12, 8, 4], 2) + tiers([9, 13, 9, 5], 4)
-  rows = symbols(Pattern { ..pattern_of(leaf, 4, widths), shaping: [m1] })
+  rows = symbols(Pattern { ..pattern_of(large_leaf, 4, widths), shaping: [m1] })
   expect rows[8].count("M") == 1 and rows.sum(row => row.count("M")) == 1
   expect rows[12..] == rows[12..16].repeat(3)
-  expect rows[..16] == symbols(Pattern { ..pattern_of(leaf, 4, widths[..16]), shaping: [m1] })
+  expect rows[..16] == symbols(Pattern { ..pattern_of(large_leaf, 4, widths[..16]), shaping: [m1] })
 }
 
 test "a lopsided leaf ends above its stem" {

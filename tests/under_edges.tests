@@ -1,14 +1,9 @@
 // The motif carries on under a row's edges, and is worked once they leave its loops free.
 
 import fabric { Hold, Pattern, Stitch, expand }
-import /core/samples { c4, cdd, k, k2tog, m1, p, ssk, yo }
-import ./helpers { give_edges, pattern_of, selvedged, written }
-
-pub fn sleeve() -> Pattern {
-  var pattern = selvedged([[k, k, p, p]], 10, [10, 12, 12, 14, 14])
-  for row in [1, 3] { give_edges(edit pattern.rows[row], [k, m1], [m1, k]) }
-  pattern
-}
+import /core/samples { c4, cdd, k, k2tog, m1, p, yo }
+import /tests/support/examples { armhole, lace_edging, shawl, sleeve }
+import /tests/support/helpers { give_edges, pattern_of, selvedged, written }
 
 test "a rib grows out with its sleeve" {
   expect written(expand(sleeve())) == [
@@ -20,22 +15,12 @@ test "a rib grows out with its sleeve" {
   ]
 }
 
-pub fn armhole() -> Pattern {
-  var pattern = selvedged([[k, yo, ssk, k]], 14, [14, 12, 12])
-  give_edges(edit pattern.rows[1], [k, ssk], [k2tog, k])
-  pattern
-}
-
 test "where an edge takes part of a pair the rest is plain, until it has all its loops again" {
   expect written(expand(armhole())) == [
     "k k yo ssk k k yo ssk k k yo ssk k k",
     "k ssk k k k yo ssk k k k k2tog k",
     "k yo ssk k k yo ssk k k yo ssk k",
   ]
-}
-
-pub fn shawl() -> Pattern {
-  Pattern { ..pattern_of([[c4]], 6, [8, 10, 12, 14, 16]), right_edge: [k, yo], left_edge: [yo, k] }
 }
 
 test "a shawl's new cables begin when they have all their loops" {
@@ -46,10 +31,6 @@ test "a shawl's new cables begin when they have all their loops" {
     "k yo k k k c4 k k k yo k",
     "k yo c4 c4 c4 yo k",
   ]
-}
-
-pub fn lace_edging() -> Pattern {
-  Pattern { ..selvedged([[p, c4]], 16, List.filled(40, 16)), right_edge: [k, yo, k2tog] }
 }
 
 test "alignment leaves out the loops of the first row's edges" {

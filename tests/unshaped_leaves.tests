@@ -3,20 +3,10 @@
 
 import fabric { Fabric, Hold, Pattern, Role, RowPlan, Span, Stitch, expand }
 import random { Rng }
-import /core/samples { cdd, k, k2tog, kfb, m1, p }
-import ./helpers { give_edges, written }
-
-// Returns a leaf that may widen or narrow in any row, with one stitch in each.
-pub fn random_leaf(edit rng: Rng) -> List<Stitch> {
-  width = 1 + rng.below(5)
-  var sizes: List<Size> = [width]
-  for _ in 0..=rng.below(4) {
-    size = 1 + rng.below(6)
-    sizes.push(if size < width { size } else { size + 1 })
-  }
-
-  List.filled_by(sizes.size, at => Stitch("leaf", '#', sizes[at], sizes[(at + 1) % sizes.size]))
-}
+import /core/samples { k, p }
+import /tests/support/examples { offers }
+import /tests/support/helpers { give_edges, written }
+import /tests/support/random_patterns { random_leaf }
 
 // A leaf's loops, or one other loop, which may be held until some row.
 data Strand { is_leaf: Bool, loops: Size = 1, resumes_at: Size = 0 }
@@ -121,8 +111,7 @@ fn expect_leaves_kept(edit rng: Rng, repeats: Size, has_edges: Bool = false) {
   unshaped = expand(pattern)
   expect leaves_in(unshaped) == leaves
 
-  offers: List<List<Stitch>> = [[k2tog], [m1], [k2tog, m1], [kfb, cdd]]
-  for shaping in offers {
+  for shaping in offers.filter(offer => not offer.is_empty()) {
     knitted = expand(Pattern { ..pattern, shaping })
     if loops_made(knitted, role => role is :shaping) == 0 {
       expect leaves_in(knitted) == leaves

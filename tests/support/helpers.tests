@@ -1,4 +1,6 @@
-import fabric { Fabric, Pattern, RowPlan, Side, Step, Stitch, chart, expand }
+// Short ways to write a pattern, and to read what it knits.
+
+import fabric { Fabric, Pattern, Row, RowPlan, Side, Step, Stitch, chart, expand }
 import /core/samples { k, k2tog, m1 }
 
 // A pattern whose plain stitch is knit.
@@ -55,4 +57,34 @@ pub fn written(knitted: Fabric) -> List<Text> {
 // Returns a symbol for each cell of the chart, in the order that they're worked.
 pub fn symbols(pattern: Pattern) -> List<Text> {
   chart(expand(pattern)).rows.map(row => row.map(cell => "{cell.symbol()}").join(""))
+}
+
+pub fn consumed(stitches: [Stitch]) -> Int { stitches.sum(stitch => stitch.consumes) }
+
+pub fn produced(stitches: [Stitch]) -> Int { stitches.sum(stitch => stitch.produces) }
+
+pub fn names_of(stitches: [Stitch]) -> List<Text> { stitches.map(stitch => stitch.name) }
+
+// A shaping stitch, and how many worked loops come before it. It's judged by the loops from `start`
+// to its end. If it consumes nothing, those are the loops of the stitch or the pair that it
+// follows.
+pub data Placed { stitch: Stitch, at: Size, start: Size }
+
+pub fn Placed.end(self) -> Size { @at + @stitch.consumes }
+
+pub fn shaping_in(row: Row) -> List<Placed> {
+  var found = List<Placed>(), at = 0, start = 0
+  for index, step in row.steps {
+    :work(stitch, role) = step.action else continue
+    is_same_pair = role is :motif(_)
+      and index > 0
+      and row.steps[index - 1].action is :work(_, last)
+      and last == role
+    is_lifted = role is :shaping and stitch.consumes == 0
+    if not is_same_pair and not is_lifted { start = at }
+    if role is :shaping { found.push(Placed { stitch: stitch.value, at, start }) }
+    at += stitch.consumes
+  }
+
+  found
 }

@@ -30,20 +30,20 @@ pub fn random_pattern(edit rng: Rng, has_leaves: Bool) -> Pattern {
 }
 
 fn random_motif_row(edit rng: Rng, row: Size, consumes: Size, produces: Size) -> List<Stitch> {
-  var stitches = List<Stitch>(), consumed = 0, produced = 0
-  while consumed < consumes or produced < produces {
+  var stitches = List<Stitch>(), taken = 0, made = 0
+  while taken < consumes or made < produces {
     is_simple = rng.below(2) == 0
-    takes = min(if is_simple { 1 } else { rng.below(4) }, consumes - consumed)
-    makes = min(if is_simple { 1 } else { rng.below(4) }, produces - produced)
+    takes = min(if is_simple { 1 } else { rng.below(4) }, consumes - taken)
+    makes = min(if is_simple { 1 } else { rng.below(4) }, produces - made)
     if takes + makes == 0 { continue }
-    name = "{row} {consumed} {produced}"
+    name = "{row} {taken} {made}"
     var order: List<Size> = List.filled_by(takes, at => at)
     rng.shuffle(edit order)
     stitches.push(
       if takes == makes { Stitch.cable(name, 'X', order) } else { Stitch(name, '#', takes, makes) }
     )
-    consumed += takes
-    produced += makes
+    taken += takes
+    made += makes
   }
 
   stitches
@@ -140,4 +140,17 @@ pub fn for_random_fabrics(seed: u64, check: fn(Pattern, Fabric)) {
     (pattern, knitted) = accepted_part(drawn)
     check(pattern, knitted)
   }
+}
+
+// Returns a leaf with one stitch in each row. It may widen or narrow in any of them, but one that
+// `only_widens` is always wider than its stem.
+pub fn random_leaf(edit rng: Rng, only_widens: Bool = false) -> List<Stitch> {
+  stem = 1 + rng.below(if only_widens { 3 } else { 5 })
+  var sizes: List<Size> = [stem]
+  for _ in 0..=rng.below(4) {
+    size = if only_widens { stem + rng.below(5) } else { 1 + rng.below(6) }
+    sizes.push(if size < stem { size } else { size + 1 })
+  }
+
+  List.filled_by(sizes.size, at => Stitch("leaf", '#', sizes[at], sizes[(at + 1) % sizes.size]))
 }
