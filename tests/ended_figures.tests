@@ -4,19 +4,19 @@
 import fabric { Pattern, Row, Stitch, expand }
 import random { Rng }
 import /core/samples { c2, c4, cdd, k, k2tog, kfb, m1, p, ssk, yo }
-import ./pairs { pairs_of }
 import /tests/support/helpers { consumed, pattern_of }
+import /tests/support/pairs_model { pairs_of }
 
 // Returns a motif with few purls. Its figures may overlap those in its other rows.
 fn crowded_motif(edit rng: Rng) -> List<List<Stitch>> {
-  pieces: List<List<Stitch>> = [[p], [p], [c4], [c2], [yo, k2tog], [ssk, k, yo]]
+  blocks: List<List<Stitch>> = [[p], [p], [c4], [c2], [yo, k2tog], [ssk, k, yo]]
   width = 2 + rng.below(6)
   var motif = List<List<Stitch>>()
   for _ in 0..=rng.below(2) {
     var row = List<Stitch>()
     while consumed(row) < width {
-      piece = pieces[rng.below(pieces.size)]
-      if consumed(row + piece) <= width { row.extend(piece) }
+      block = blocks[rng.below(blocks.size)]
+      if consumed(row + block) <= width { row.extend(block) }
     }
 
     motif.push(row)

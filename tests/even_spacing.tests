@@ -4,8 +4,8 @@
 import fabric { Alignment, Hold, Pattern, Refusal, Row, RowPlan, Span, Stitch, expand }
 import random { Rng }
 import /core/samples { c4, cdd, k, k2tog, kfb, m1, p, ssk, yo }
-import ./pairs { pairs_of }
 import /tests/support/helpers { consumed, shaping_in }
+import /tests/support/pairs_model { pairs_of }
 
 // One of the loops that a row works.
 data Worked {

@@ -5,95 +5,10 @@ import fabric { LoopId, Pattern, Row, Step, Stitch, expand }
 import random
 import /core/samples { cdd, drop, k, k2tog, p, yo }
 import /tests/support/helpers { consumed, produced, row_due, written }
+import /tests/support/pairs_model {
+  Rows, bands_of, grouped_by_lace, keeps_width, pairs_of, side_by_side, smallest_pieces,
+}
 import /tests/support/random_patterns { for_random_fabrics, random_pattern }
-
-// Some of the motif's stitches in each of some rows, from the bottom up.
-pub type Piece = List<List<Stitch>>
-
-// Returns each start of a piece that gives back as many loops as it takes, and in which each row is
-// worked into just the loops of the one below.
-fn balanced_starts(piece: Piece) -> List<Piece> {
-  var starts: List<Piece> = [[]]
-  for row in piece {
-    var taller = List<Piece>()
-    for start in starts {
-      for size in 1..=row.size {
-        fits = start.is_empty() or consumed(row[..size]) == produced(start[start.size - 1])
-        if fits and produced(row[..size]) > 0 { taller.push(start + [copy row[..size]]) }
-      }
-    }
-
-    starts = taller
-  }
-
-  starts.filter(start => produced(start[start.size - 1]) == consumed(start[0]))
-}
-
-// Cuts a piece into the smallest ones that balance. Each has loops in all of its rows.
-pub fn smallest_pieces(piece: Piece) -> List<Piece> {
-  first = balanced_starts(piece).min_by(start => start.sum(row => row.size))
-    else panic("the whole piece balances")
-  rest: Piece = List.filled_by(piece.size, at => copy piece[at][first[at].size..])
-  if rest.any(row => produced(row) == 0) { [piece] } else { [first] + smallest_pieces(rest) }
-}
-
-pub fn keeps_width(piece: Piece) -> Bool { piece.all(part => produced(part) == consumed(part)) }
-
-pub fn side_by_side(pieces: [Piece]) -> Piece {
-  List.filled_by(pieces[0].size, row => pieces.flat_map(piece => piece[row]))
-}
-
-// Says whether lace could run from some pieces into others. One of its halves has to be in each,
-// and neither of those keeps its width.
-fn could_share_lace(pieces: [Piece], others: [Piece]) -> Bool {
-  pieces.any(piece => others.any(other => {
-    if keeps_width(piece) or keeps_width(other) { return false }
-    for at, row in piece {
-      if row.any(own => other[at].any(its => own.change() * its.change() < 0)) { return true }
-    }
-
-    false
-  }))
-}
-
-// Returns the smallest pieces of a band, grouped so that no lace runs from one group to another.
-pub fn grouped_by_lace(band: Piece) -> List<List<Piece>> {
-  pieces = smallest_pieces(band)
-  var groups = List<List<Piece>>(), start = 0
-  for end in 1..=pieces.size {
-    if could_share_lace(pieces[..end], pieces[end..]) { continue }
-    groups.push(copy pieces[start..end])
-    start = end
-  }
-
-  groups
-}
-
-// Cuts a motif wherever it's back to its first width.
-fn bands_of(motif: Piece) -> List<Piece> {
-  var bands = List<Piece>(), band = Piece()
-  for row in motif {
-    band.push(row)
-    if produced(row) == consumed(motif[0]) { bands.push(replace(edit band, [])) }
-  }
-
-  bands
-}
-
-// Returns the pairs, cables and single stitches of a motif, unless it has lace that leans both ways
-// beside a leaf. Those in one row are in order.
-pub fn pairs_of(motif: Piece) -> List<Piece> {
-  var pairs = List<Piece>()
-  for piece in bands_of(motif).flat_map(band => smallest_pieces(band)) {
-    if keeps_width(piece) {
-      for part in piece { pairs.append(smallest_pieces([part])) }
-    } else {
-      pairs.push(piece)
-    }
-  }
-
-  pairs
-}
 
 test "the model finds the pairs that a knitter would" {
   expect pairs_of([[p, yo, k, k2tog]]) == [[[p]], [[yo, k, k2tog]]]
@@ -126,11 +41,11 @@ fn groups_in(row: Row) -> List<Group> {
 
 // A pair that has been begun: the motif's row that it began in, its rows so far, and the loops that
 // the next takes.
-data Begun { row: Int, rows: Piece, loops: List<LoopId> }
+data Begun { row: Int, rows: Rows, loops: List<LoopId> }
 
 // Says whether a pair's rows lie on top of each other in the motif. A random motif's stitches are
 // named for their row, and the loops that those before them consume and produce.
-fn is_in_motif(pair: Begun, motif: Piece) -> Bool {
+fn is_in_motif(pair: Begun, motif: Rows) -> Bool {
   var made_before: Int? = none
   for at, stitches in pair.rows {
     row = motif[pair.row + at]
@@ -145,7 +60,7 @@ fn is_in_motif(pair: Begun, motif: Piece) -> Bool {
 
 // Says whether these are some rows of a piece that can't be cut from bottom to top, or of pieces
 // that share lace. All of that is worked as one if a pair in it has a row with no loops of its own.
-fn is_carrier(rows: Piece, motif: Piece) -> Bool {
+fn is_carrier(rows: Rows, motif: Rows) -> Bool {
   for group in bands_of(motif).flat_map(band => grouped_by_lace(band)) {
     for from in 0..group.size {
       for to in from..group.size {

@@ -3,8 +3,8 @@
 import fabric { Pattern, Stitch, expand }
 import random
 import /core/samples { k2tog, m1 }
-import ./pairs { grouped_by_lace, keeps_width, side_by_side }
 import /tests/support/helpers { consumed, message_for, produced, row_due }
+import /tests/support/pairs_model { grouped_by_lace, keeps_width, side_by_side }
 import /tests/support/random_patterns { accepted_part, add_random_edges, random_pattern }
 
 // Says whether the motif has its first width as a row begins, so that no leaf is open.

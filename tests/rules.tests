@@ -1,35 +1,14 @@
 // Checks the rules in NOTES.md on random patterns. The checks are written from those rules, and use
 // only what a caller can see.
 
-import fabric {
-  Cell, Fabric, LoopId, Pattern, Refusal, Row, RowPlan, Step, Stitch, Unreachable, chart, expand,
-}
+import fabric { LoopId, Pattern, Refusal, RowPlan, Step, Stitch, Unreachable, chart, expand }
 import random { Rng }
 import /core/samples { k2tog, m1 }
-import /tests/support/helpers { consumed, give_edges, produced, row_due, side_of, written }
+import /tests/support/chart_model { expect_charted_in_line }
+import /tests/support/fates_model { fate_of, needle_before }
+import /tests/support/helpers { consumed, give_edges, produced, row_due, written }
 import /tests/support/random_patterns {
   accepted_part, for_random_fabrics, random_edge, random_pattern,
-}
-
-fn needle_before(knitted: Fabric, row: Size) -> [LoopId] {
-  if row == 0 { knitted.cast_on } else { knitted.rows[row - 1].loops }
-}
-
-// Returns what the plans say to do with a loop in a row: "work", "hold" or "finish".
-fn fate_of(id: LoopId, row: Size, plans: [RowPlan], knitted: Fabric) -> Text {
-  for earlier in 0..=row {
-    at = needle_before(knitted, earlier).find(id) else continue
-    for hold in plans[earlier].hold {
-      is_over = hold.rows is some(rows) and earlier + rows <= row
-      if hold.from <= at < hold.from + hold.count and not is_over { return "hold" }
-    }
-
-    if plans[earlier].finish.any(span => span.from <= at < span.from + span.count) {
-      return "finish"
-    }
-  }
-
-  "work"
 }
 
 test "every loop is worked once, unless it's held or finished, and rows have their widths" (
@@ -213,62 +192,6 @@ test "a motif with leaves never gets a row refused that shaping alone could reac
       expect not reachable.has(pattern.rows[refused.row - 1].width)
       continue
     }
-  }
-}
-
-// Says whether a step is one that's always drawn above the loops that it takes: a plain, held or
-// finished loop, or part of a rib, a cable or lace that leaves as many loops as it takes.
-fn runs_straight(step: Step, row: Row) -> Bool {
-  :work(_, role) = step.action else return true
-  if role is not :motif(_) { return role is :plain }
-  group = row.steps.filter(other => other.action is :work(_, its_role) and its_role == role)
-  group.all(other => not other.leaves.is_empty())
-    and group.sum(other => other.leaves.size - other.takes.size) == 0
-}
-
-// Returns the columns of the loops that a row's edges make, given those of its cells. An edge's
-// loops line up with its inner end, even if it has more cells than loops.
-fn columns_of_edge_loops(row: Row, filled: [Int]) -> Map<LoopId, Int> {
-  var column_of = Map<LoopId, Int>(), used = 0
-  for steps in row.steps.chunks_by(step => side_of(step)) {
-    columns = filled[used..used + steps.sum(step => max(step.leaves.size, 1))]
-    used += columns.size
-    side = side_of(steps[0]) else continue
-    loops = steps.flat_map(step => step.leaves)
-    inner = if side is :right { columns.last_items(loops.size) } else { columns[..loops.size] }
-    for at, id in loops { column_of[id] = inner[at] }
-  }
-
-  column_of
-}
-
-fn expect_charted_in_line(knitted: Fabric) {
-  var column_of = Map<LoopId, Int>()
-  for at, cells in chart(knitted).rows {
-    filled =
-      List.filled_by(cells.size, column => column).filter(column => cells[column] is not :no_stitch)
-    var used = 0, straight = List<Int>(), below = List<Int>()
-    for step in knitted.rows[at].steps {
-      columns = filled[used..used + max(step.leaves.size, 1)]
-      used += columns.size
-      wanted: Cell = match step.action {
-        :work(stitch, _) => :stitch(stitch)
-        :hold => :held
-        :finish => :finished
-      }
-
-      expect columns.all(column => cells[column] == wanted)
-      if at > 0 and runs_straight(step, knitted.rows[at]) {
-        straight.extend(columns)
-        below.extend(step.takes.map(id => column_of[id]))
-      }
-
-      for offset, id in step.leaves { column_of[id] = columns[offset] }
-    }
-
-    for id, column in columns_of_edge_loops(knitted.rows[at], filled) { column_of[id] = column }
-    expect used == filled.size
-    expect straight == below
   }
 }
 

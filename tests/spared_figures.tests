@@ -10,7 +10,7 @@ import /tests/support/random_patterns { random_pattern }
 const gutter = List.filled(4, p)
 
 // Returns a random motif and a knit, with a cable across them in one more row, between purls.
-fn random_panel(edit rng: Rng) -> List<List<Stitch>> {
+fn motif_between_purls(edit rng: Rng) -> List<List<Stitch>> {
   var rows = random_pattern(edit rng, has_leaves: rng.below(2) == 0).motif.map(row => row + [k])
   width = consumed(rows[0])
   rows.push([Stitch.cable("cable", 'X', List<Size>.filled_by(width, at => width - 1 - at))])
@@ -28,7 +28,7 @@ fn figures_in(rows: [Row]) -> List<List<Text>> {
 test "the tier after a shaped row has all the figures of the tier before it" (seed: u64) {
   var rng = random.new(seed)
   for stitch in [k2tog, cdd, m1, kfb] {
-    motif = random_panel(edit rng)
+    motif = motif_between_purls(edit rng)
     (height, repeats) = (motif.size, 1 + rng.below(3))
     repeat = consumed(motif[0])
     tier: List<Size> = motif.map(row => repeats * produced(row))
