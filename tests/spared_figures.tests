@@ -3,8 +3,8 @@
 
 import fabric { Hold, Pattern, Row, Stitch, expand }
 import random { Rng }
-import /core/samples { cdd, k, k2tog, kfb, m1, p }
-import /tests/support/helpers { consumed, produced }
+import /core/samples { c4, cdd, k, k2tog, kfb, kyk, m1, p }
+import /tests/support/helpers { consumed, produced, shaped, written }
 import /tests/support/random_patterns { random_pattern }
 
 const gutter = List.filled(4, p)
@@ -48,4 +48,15 @@ test "the tier after a shaped row has all the figures of the tier before it" (se
     knitted = expand(Pattern { motif, plain: k, shaping: [stitch], cast_on, rows })
     expect figures_in(knitted.rows[2 * height..]) == figures_in(knitted.rows[..height])
   }
+}
+
+test "shaping spares a cable while a bobble is open in one of its loops" {
+  motif: List<List<Stitch>> = [
+    [p, p, kyk, k, k, k, p, p],
+    [p, p, k, k, k, k, k, k, p, p],
+    [p, p, cdd, k, k, k, p, p],
+    [p, p, c4, p, p],
+  ]
+
+  expect written(expand(shaped(motif, 16, [20, 18, 14, 14])))[3].count("c4") == 2
 }

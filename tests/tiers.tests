@@ -1,9 +1,11 @@
 // A tier is one pass through the motif's rows. The chart should repeat wherever the knitting does.
 
-import fabric { Pattern, Stitch }
+import fabric { Pattern, Stitch, chart, expand }
+import random
 import /core/samples { c4, cdd, drop, k, k2tog, m1, p, ssk, yo }
 import /tests/support/examples { large_leaf }
-import /tests/support/helpers { pattern_of, symbols }
+import /tests/support/helpers { pattern_of, produced, symbols }
+import /tests/support/patchwork { lacy_patchwork, random_patchwork }
 
 fn tiers(widths: [Size], count: Size) -> List<Size> { widths.repeat(count) }
 
@@ -80,4 +82,15 @@ test "dropped stitches that meet between two repeats keep their columns" {
   motif: List<List<Stitch>> = [[yo, p], [k, p, yo], [drop, p, k], [p, drop]]
   expect symbols(pattern_of(motif, 2, tiers([4, 6, 4, 2], 3)))
     == tiled(["o- ", "|-o", "v-|", " -v"], 2, 3)
+}
+
+test "tiers of a patchwork are charted alike, and add no columns" (seed: u64) {
+  var rng = random.new(seed)
+  for round in 0..8 {
+    work = if round < 5 { random_patchwork(edit rng) } else { lacy_patchwork(edit rng) }
+    widths: List<Size> = work.motif().map(row => 2 * produced(row))
+    tier = chart(expand(pattern_of(work.motif(), 2 * work.width, widths))).rows
+    expect chart(expand(pattern_of(work.motif(), 2 * work.width, widths.repeat(3)))).rows
+      == tier.repeat(3)
+  }
 }

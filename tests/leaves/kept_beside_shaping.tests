@@ -1,36 +1,47 @@
-// Builds patterns of leaves from knitting that works, and checks that they are accepted.
+// Shaping goes beside the leaves that the widths need, and a row that's out of reach is the one
+// that's refused.
 
-import fabric { Hold, Pattern, Refusal, Span, Stitch, Unreachable, expand }
+import fabric { Pattern, Refusal, Stitch, Unreachable, expand }
 import random { Rng }
-import /core/samples { cdd, k, k2tog, kfb, p }
-import /tests/support/helpers { written }
+import /core/samples { c4, cdd, k, k2tog, kfb, p, yo }
+import /tests/support/examples { narrowing_leaf, small_leaf }
+import /tests/support/helpers { pattern_of, shaped, written }
 import /tests/support/random_patterns { random_leaf }
 
-test "leaves at an edge that's set aside partway up are left out, and the rest are kept" (
-  seed: u64,
-) {
-  var rng = random.new(seed)
-  leaf = random_leaf(edit rng, only_widens: true)
-  (before, after) = (List.filled(rng.below(3), p), List.filled(rng.below(3), p))
-  purls = before.size + after.size
-  (kept, left_out) = (1 + rng.below(6), 1 + rng.below(4))
-  count = left_out * (purls + leaf[0].consumes)
-  cut = 1 + rng.below(leaf.size - 1)
+test "cables give way if sparing them would cost leaves that the widths need" {
+  motif = narrowing_leaf.map(row => [p, c4] + row[1..])
+  pattern = Pattern { ..pattern_of(motif, 150, [118, 118, 148]), shaping: [k2tog] }
+  expect written(expand(pattern))[2].count("yo") == 30
+}
 
-  var rows = fabric.widths(leaf.map(stitch => kept * (purls + stitch.produces)))
-  for edit plan in rows[..cut] { plan.width += count }
-  from = if rng.below(2) == 0 { 0 } else { rows[cut - 1].width - count }
-  if rng.below(2) == 0 {
-    rows[cut].finish.push(Span { from, count })
-  } else {
-    rows[cut].hold.push(Hold { from, count })
+test "shaping in the middle of a leaf goes beside it, and every leaf is kept" {
+  wide: List<List<Stitch>> = small_leaf.map(row => [p, p] + row)
+  for repeats in 1..=6 {
+    for width in 5 * repeats..=9 * repeats {
+      rows = written(expand(shaped(wide, 4 * repeats, [6 * repeats, width, width - 2 * repeats])))
+      expect rows[0].count("yo k yo") == repeats and rows[2].count("cdd") == repeats
+    }
   }
+}
 
-  motif = leaf.map(stitch => before + [stitch] + after)
-  cast_on = (kept + left_out) * (purls + leaf[0].consumes)
-  for row in written(expand(Pattern { motif, plain: k, cast_on, rows })) {
-    expect row.count("leaf") == kept
-  }
+test "a decrease cuts a cable and not a leaf, if the widths can't do without the leaf" {
+  motif: List<List<Stitch>> = [[yo, k, yo, c4], [k, k, k, c4], [cdd, c4]]
+  knitted = written(expand(Pattern { ..pattern_of(motif, 10, [14, 13, 9]), shaping: [k2tog] }))
+  expect knitted[0].count("yo k yo") == 2 and knitted[2].count("cdd") == 2
+
+  expect expand(Pattern {
+    ..pattern_of(motif, 10, [14, 13, 30]),
+    shaping: [k2tog],
+  }) fails Refusal.unreachable(Unreachable { row: 3, available: 13, width: 30, cut_short_at: none })
+}
+
+test "a width that's out of reach partway up a leaf is refused with its own row" {
+  expect expand(pattern_of(small_leaf, 4, [8, 9, 4])) fails Refusal.unreachable(Unreachable {
+    row: 2,
+    available: 8,
+    width: 9,
+    cut_short_at: none,
+  })
 }
 
 // Returns a pattern of leaves at their own widths, apart from shaping in one row after the first.

@@ -1,9 +1,11 @@
 // Leaving out a leaf or a dropped stitch turns only its own stitches plain.
 
-import fabric { Pattern, Span, Stitch, expand }
+import fabric { Pattern, RowPlan, Span, Stitch, expand }
+import random
 import /core/samples { c2, c4, cdd, drop, k, k2tog, kfb, p, yo }
 import /tests/support/examples { each_offer }
-import /tests/support/helpers { pattern_of, starting_with, written }
+import /tests/support/helpers { consumed, names_of, pattern_of, produced, starting_with, written }
+import /tests/support/patchwork { expect_only_cut_blocks_plain, lacy_patchwork, random_patchwork }
 
 const dropped: List<List<Stitch>> = [
   [p, yo, c4, p],
@@ -78,4 +80,54 @@ test "a cable beside a stitch that's dropped and made again crosses without it" 
   motif: List<List<Stitch>> = [[p, drop, c4], [p, c4], [p, yo, c4]]
   expect written(expand(pattern_of(motif, 6, [6, 6, 6]))) == List<Text>.filled(3, "p k c4")
   expect written(expand(pattern_of(motif, 6, [5, 5, 6]))) == ["p drop c4", "p c4", "p yo c4"]
+}
+
+test "wherever a fabric starts and ends, only the leaves that it cuts through are plain" (
+  seed: u64,
+) {
+  var rng = random.new(seed)
+  for round in 0..10 {
+    work = random_patchwork(edit rng, has_gap: round < 2)
+    expect_only_cut_blocks_plain(edit rng, work)
+  }
+}
+
+test "binding off a loop that no leaf has turns only its own cable or lace plain" (seed: u64) {
+  var rng = random.new(seed)
+  for round in 0..20 {
+    work = if round < 10 { random_patchwork(edit rng) } else { lacy_patchwork(edit rng) }
+    (cut, column) = (rng.below(work.height), rng.below(work.width))
+    lost = work.blocks.filter(
+      block => block.end() > cut and block.column <= column < block.column + block.width
+    )
+
+    // A dropped stitch is made beside a loop, and can't be begun if that has been bound off.
+    is_too_late = work.blocks.any(
+      block => block.width == 0 and block.row >= cut and min(block.column, work.width - 1) == column
+    )
+    if is_too_late or lost.any(block => block.is_leaf()) { continue }
+
+    var wanted = List<Text>(), pattern = pattern_of(work.motif(), work.width, [])
+    for row in 0..work.height {
+      var before = List<Stitch>(), after = List<Stitch>()
+      for block in work.blocks.filter(block => block.row <= row < block.end()) {
+        if lost.has(block) {
+          before.grow_by(column - block.column, k)
+          after.grow_by(block.column + block.width - column - 1, k)
+        } else if block.column <= column {
+          before.extend(block.rows[row - block.row])
+        } else {
+          after.extend(block.rows[row - block.row])
+        }
+      }
+
+      finish: List<Span> = if row == cut { [Span { from: consumed(before), count: 1 }] } else { [] }
+      pattern.rows.push(RowPlan { width: produced(before + after), finish })
+      wanted.push(names_of(before + after).join(" "))
+    }
+
+    expect written(expand(pattern))
+        .map(row => row.words().filter(name => name != "finish").join(" "))
+      == wanted
+  }
 }

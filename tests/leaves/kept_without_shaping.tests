@@ -1,12 +1,133 @@
-// Knits a tier of leaves by hand, with no shaping, and writes down the pattern that it followed.
-// The package has to accept that pattern and keep as many leaves, whatever shaping it's offered.
+// Leaves that can be knitted without shaping are never refused, or lost to shaping.
 
 import fabric { Fabric, Hold, Pattern, Role, RowPlan, Span, Stitch, expand }
 import random { Rng }
-import /core/samples { k, p }
-import /tests/support/examples { offers }
-import /tests/support/helpers { give_edges, written }
+import /core/samples { c4, drop, k, k2tog, kfb, p, yo }
+import /tests/support/examples {
+  each_offer, large_leaf, long_leaf, narrowing_leaf, offers, small_leaf,
+}
+import /tests/support/helpers { give_edges, pattern_of, selvedged, shaped, written }
 import /tests/support/random_patterns { random_leaf }
+
+test "an armhole in the leaves' last row is accepted, though a decrease is offered" {
+  var pattern = Pattern { ..pattern_of(long_leaf, 12, [16, 20, 20, 16, 8]), shaping: [k2tog] }
+  pattern.rows[4].finish.push(Span { from: 0, count: 4 })
+  expect written(expand(pattern)) == [
+    "p p k p p p yo k yo p p p yo k yo p",
+    "p p k p p p k yo k yo k p p p k yo k yo k p",
+    "p p k p p p k k k k k p p p k k k k k p",
+    "p p k p p p ssk k k2tog p p p ssk k k2tog p",
+    "finish finish finish finish p p cdd p p p cdd p",
+  ]
+}
+
+test "a leaf beside a neck isn't lost to shaping" {
+  var pattern = pattern_of(long_leaf, 8, [10, 12, 12, 10, 4])
+  pattern.shaping = each_offer()
+  pattern.rows[4].hold.push(Hold { from: 6, count: 4 })
+  expect written(expand(pattern)) == [
+    "p p yo k yo p p p k p",
+    "p p k yo k yo k p p p k p",
+    "p p k k k k k p p p k p",
+    "p p ssk k k2tog p p p k p",
+    "p p cdd p hold hold hold hold",
+  ]
+}
+
+test "the right leaf is kept of those that narrow first" {
+  var pattern = pattern_of(narrowing_leaf, 12, [10, 10, 6])
+  pattern.shaping = each_offer()
+  pattern.rows[2].hold.push(Hold { from: 4, count: 6 })
+  expect written(expand(pattern)) == [
+    "p ssk k k2tog p k k k k k",
+    "p k k k p k k k k k",
+    "p k yo k yo k hold hold hold hold hold hold",
+  ]
+}
+
+test "a bind-off that would land on held loops decides which leaf is begun" {
+  var pattern = pattern_of(long_leaf, 12, [12, 14, 14, 10, 8])
+  pattern.shaping = each_offer()
+  pattern.rows[0].hold.push(Hold { from: 7, count: 2 })
+  pattern.rows[3].finish.push(Span { from: 7, count: 2 })
+  expect written(expand(pattern))[3] == "p p ssk k k2tog finish finish p k hold hold p k p"
+}
+
+test "shaping that isn't needed is used if it keeps more leaves, and more of the motif in all" {
+  rows = written(expand(shaped(narrowing_leaf, 12, [10, 10, 12])))
+  expect rows[0] == "p ssk m1 k k2tog p ssk m1 k k2tog"
+
+  // Here it could keep a third leaf, but would lose more loops of purls than it gained.
+  rows_of_two = written(expand(shaped(long_leaf, 12, [16, 20, 20, 16, 12])))
+  expect rows_of_two[0] == "p p yo k yo p p p k p p p yo k yo p"
+}
+
+test "a dropped stitch and the leaf right beside it are kept in the same repeats" {
+  motif: List<List<Stitch>> = [[yo, kfb], [k, k2tog], [drop, p]]
+  pattern = Pattern { ..pattern_of(motif, 3, [7, 5, 3]), shaping: each_offer() }
+  expect written(expand(pattern)) == ["yo kfb k yo kfb", "k k2tog k k k2tog", "drop p p drop p"]
+}
+
+test "a dropped stitch beside a cable that's cut off is worked just if the widths count it" {
+  motif: List<List<Stitch>> = [[p, yo, c4], [p, drop, c4]]
+  pattern = Pattern { ..pattern_of(motif, 17, [20, 17]), shaping: each_offer() }
+  expect written(expand(pattern))[0] == "p yo c4 p yo c4 p yo c4 p k"
+  expect written(expand(Pattern { ..pattern, rows: fabric.widths([21, 17]) }))[0]
+    == "p yo c4 p yo c4 p yo c4 p yo k"
+}
+
+test "the widths may leave out a leaf that a later row finishes or holds" {
+  second = each(
+    RowPlan { width: 18, finish: [Span { from: 0, count: 2 }] },
+    RowPlan { width: 18, hold: [Hold { from: 0, count: 2 }] },
+  )
+
+  rows = [RowPlan { width: 14 }, second] + fabric.widths([12, 6])
+  knitted = written(expand(Pattern { ..pattern_of(large_leaf, 8, []), rows }))
+  expect knitted[0] == "p k p yo k yo p yo k yo p yo k yo"
+  expect knitted[3].count("cdd") == 3
+}
+
+test "the right leaves are kept beside edges that move the loops which a later row holds" {
+  var pattern = Pattern { ..selvedged(small_leaf, 8, [13, 14, 8]), shaping: each_offer() }
+  for row in 0..2 { pattern.rows[row].right_edge = [k, yo] }
+  pattern.rows[2].hold.push(Hold { from: 3, count: 2 })
+  expect written(expand(pattern)) == [
+    "k yo p k p yo k yo p yo k yo k",
+    "k yo k p k p k k k p k k k k",
+    "k p k hold hold p cdd p cdd k",
+  ]
+}
+
+test "leaves at an edge that's set aside partway up are left out, and the rest are kept" (
+  seed: u64,
+) {
+  var rng = random.new(seed)
+  leaf = random_leaf(edit rng, only_widens: true)
+  (before, after) = (List.filled(rng.below(3), p), List.filled(rng.below(3), p))
+  purls = before.size + after.size
+  (kept, left_out) = (1 + rng.below(6), 1 + rng.below(4))
+  count = left_out * (purls + leaf[0].consumes)
+  cut = 1 + rng.below(leaf.size - 1)
+
+  var rows = fabric.widths(leaf.map(stitch => kept * (purls + stitch.produces)))
+  for edit plan in rows[..cut] { plan.width += count }
+  from = if rng.below(2) == 0 { 0 } else { rows[cut - 1].width - count }
+  if rng.below(2) == 0 {
+    rows[cut].finish.push(Span { from, count })
+  } else {
+    rows[cut].hold.push(Hold { from, count })
+  }
+
+  motif = leaf.map(stitch => before + [stitch] + after)
+  cast_on = (kept + left_out) * (purls + leaf[0].consumes)
+  for row in written(expand(Pattern { motif, plain: k, cast_on, rows })) {
+    expect row.count("leaf") == kept
+  }
+}
+
+// The rest knits a tier of leaves by hand, and writes down the pattern that it followed. The
+// package has to accept that pattern and keep as many leaves, whatever shaping it's offered.
 
 // A leaf's loops, or one other loop, which may be held until some row.
 data Strand { is_leaf: Bool, loops: Size = 1, resumes_at: Size = 0 }

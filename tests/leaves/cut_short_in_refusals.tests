@@ -1,10 +1,10 @@
 // A refusal says so if the row needed a leaf that couldn't be completed.
 
-import fabric { Hold, Pattern, Span, Stitch, expand }
+import fabric { Hold, Pattern, Refusal, Span, Stitch, Unreachable, expand }
 import random { Rng }
 import /core/samples { k, k2tog, kfb, m1, p }
-import /tests/support/examples { long_leaf }
-import /tests/support/helpers { message_for, pattern_of }
+import /tests/support/examples { long_leaf, small_leaf }
+import /tests/support/helpers { message_for, pattern_of, selvedged }
 import /tests/support/random_patterns { random_leaf }
 
 test "a refusal names the last row, if the fabric ends partway up the leaves that it needed" {
@@ -51,6 +51,36 @@ test "a later row that needed the leaves to close says so too" {
 test "a leaf that's dropped for another reason isn't called cut short" {
   expect message_for(pattern_of(long_leaf, 12, [18, 22, 22, 18, 14]))
     == "row 1: the stitches can't turn 12 loops into 18"
+}
+
+test "an edge cuts a leaf short in the row where it would close, too" {
+  var pattern = selvedged(small_leaf, 8, [14, 14, 8])
+  pattern.rows[2].right_edge = [k, k, k]
+  expect expand(pattern) fails Refusal.unreachable(Unreachable {
+    row: 1,
+    available: 8,
+    width: 14,
+    cut_short_at: 3,
+  })
+}
+
+test "a later row that needed the leaf to close names the edge's row" {
+  var pattern = Pattern { ..selvedged(small_leaf, 8, [14, 14, 8]), shaping: [m1] }
+  pattern.rows[1].left_edge = [k, k]
+  expect message_for(pattern)
+    == "row 3: the stitches can't turn 14 loops into 8 without a pair that's cut short at row 2"
+}
+
+test "a leaf that's under an edge in its first row is never begun, so no refusal names it" {
+  var pattern = selvedged(small_leaf, 8, [14, 14, 8])
+  pattern.rows[0].left_edge = [k, k]
+  expect message_for(pattern) == "row 1: the stitches can't turn 8 loops into 14"
+}
+
+test "edges with no room are refused for that, though they would cut leaves short" {
+  var pattern = selvedged(small_leaf, 8, [14, 14, 8])
+  pattern.rows[1].right_edge = List.filled(14, k)
+  expect message_for(pattern) == "row 2: there's no room for the edges"
 }
 
 // Returns a pattern of random leaves at their own widths, whose second tier is cut short by its
