@@ -1,4 +1,6 @@
-import fabric { Cell, Mismatch, Position, Refusal }
+import fabric { Cell, Mismatch, Pattern, Position, Refusal, expand }
+import /core/samples { c4, k }
+import /tests/support/helpers { shaped }
 
 fn message(refusal: Refusal) -> Text { "{refusal}" }
 
@@ -15,3 +17,7 @@ test message {
 
 expect [Cell.no_stitch, :held, :finished].map(cell => cell.name())
   == ["no stitch", "held", "finished"]
+
+test "a shaping stitch has to change the width" {
+  expect expand(Pattern { ..shaped([[k]], 4, [4]), shaping: [c4] }) fails Refusal.not_shaping("c4")
+}

@@ -83,10 +83,3 @@ test "a loop that isn't there, or is already set aside, is refused with its row"
     RowPlan { ..holding(1, 0, 2), finish: [Span { from: 1, count: 1 }] },
   ]) fails Refusal.set_aside_twice(Position { row: 1, at: 1 })
 }
-
-test "shaping spares a cable that a short row has split, since its other loops come back" {
-  motif: List<List<Stitch>> = [[p, p, k, k, k, k, p, p], [p, p, c4, p, p]]
-  change = each(-1, 1)
-  rows = fabric.widths([8, 8]) + [holding(5 + change, 5, 3, rows: 1), RowPlan { width: 8 + change }]
-  expect written(knit(motif, 8, rows))[3].count("c4") == 1
-}

@@ -1,9 +1,30 @@
-// The motif carries on across new loops as soon as there's room, even partway up its leaves.
+// The motif stays stacked, and carries on across new loops as soon as there's room, even partway up
+// its leaves.
 
 import fabric { Pattern, Row, Stitch, expand }
 import random
-import /core/samples { cdd, k, m1, p, yo }
+import /core/samples { c4, cdd, k, m1, p, ssk, yo }
 import /tests/support/helpers { pattern_of, shaped, starting_with, written }
+
+test "ribs stay stacked while the row narrows" {
+  knitted = expand(shaped([[k, k, p, p]], 16, [14, 14]))
+  expect written(knitted)[1] == "k k p p k p p k k p p k p p"
+}
+
+test "new loops are plain until there's room for another repeat" {
+  rows = written(expand(shaped([[yo, ssk, p]], 6, [7, 8, 9, 9])))
+  expect rows[1] == "yo ssk p k m1 yo ssk p"
+  expect rows[3] == "yo ssk p yo ssk p yo ssk p"
+}
+
+test "a motif that's one loop wide takes in each new loop at once" {
+  expect written(expand(shaped([[p]], 2, [4, 4]))) == ["p m1 p m1", "p p p p"]
+}
+
+test "a cable that lost a loop comes back when the loop does" {
+  rows = written(expand(shaped([[c4]], 12, [11, 11, 12, 12])))
+  expect rows[1] == "c4 k k k c4" and rows[3] == "c4 c4 c4"
+}
 
 test "a purl comes back between two leaves that are open" {
   rest = [p, k, k, k, p]

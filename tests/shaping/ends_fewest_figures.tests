@@ -1,11 +1,36 @@
-// Checks that shaping ends no more cables or lace than it has to. The model tries every way to
-// shape a small row, and the package is judged by what it goes on to work above that row.
+// Shaping ends no more cables or lace than it has to.
 
-import fabric { Pattern, Row, Stitch, expand }
+import fabric { Pattern, Row, Stitch, expand, widths }
 import random { Rng }
 import /core/samples { c2, c4, cdd, k, k2tog, kfb, m1, p, ssk, yo }
-import /tests/support/helpers { consumed, pattern_of }
+import /tests/support/helpers { consumed, pattern_of, shaped, written }
 import /tests/support/pairs_model { pairs_of }
+
+fn row_after_shaping(pattern: Pattern) -> Text { written(expand(pattern))[pattern.rows.size - 1] }
+
+test "a crown's decreases merge purls into the cables, and end none of them" {
+  motif: List<List<Stitch>> = [[p, p, k, k, k, k], [p, p, c4]]
+  crown = Pattern { ..shaped(motif, 12, [9, 9]), shaping: [k2tog] }
+  expect row_after_shaping(crown) == "p c4 c4"
+  expect row_after_shaping(Pattern { ..crown, cast_on: 120, rows: widths([90, 90]) }).count("c4")
+    == 20
+
+  hat = Pattern { ..shaped(motif.map(row => row + [p, p]), 32, [21, 21]), shaping: [k2tog] }
+  expect row_after_shaping(hat) == "p c4 p c4 p c4 p c4 p"
+}
+
+test "a favorite decrease is passed over if it would end a cable or lace" {
+  orders: List<List<Stitch>> = [[cdd, k2tog], [k2tog, cdd]]
+  shaping = orders[each(0, 1)]
+  cables = shaped([[p, k, k, k, k], [p, c4]], 20, [18, 18])
+  expect row_after_shaping(Pattern { ..cables, shaping }) == "p c4 c4 p c4 c4"
+
+  lace = shaped([[p, yo, k, ssk], [p, k, k, k]], 16, [16, 14, 14])
+  expect row_after_shaping(Pattern { ..lace, shaping }) == "p yo k ssk yo k ssk p yo k ssk yo k ssk"
+}
+
+// The model below tries every way to shape a small row, and the package is judged by what it goes
+// on to work above that row.
 
 // Returns a motif with few purls. Its figures may overlap those in its other rows.
 fn crowded_motif(edit rng: Rng) -> List<List<Stitch>> {

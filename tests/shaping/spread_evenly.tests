@@ -1,11 +1,42 @@
-// Checks where shaping goes in wide, random rows of lace, cables, and held and finished loops. The
-// model works from README.md's words, and places one kind of stitch at a time.
+// Shaping is spread evenly, and only moves so far to spare the motif.
 
 import fabric { Alignment, Hold, Pattern, Refusal, Row, RowPlan, Span, Stitch, expand }
 import random { Rng }
 import /core/samples { c4, cdd, k, k2tog, kfb, m1, p, ssk, yo }
-import /tests/support/helpers { consumed, shaping_in }
+import /tests/support/helpers { consumed, shaped, shaping_in, written }
 import /tests/support/pairs_model { pairs_of }
+
+test "increases and decreases are spread across the row" {
+  expect written(expand(shaped([[k]], 8, [10, 8])))
+    == ["k k m1 k k k k m1 k k", "k k k2tog k k k k2tog k"]
+}
+
+// Covers every change that one kind of stitch can make to a row of up to 40 loops.
+test "the gaps between shaping stitches differ by at most one, and each edge has half a gap" {
+  stitch = each(k2tog, m1, kfb)
+  for loops in 1..=40 {
+    for count in 1..=loops / max(stitch.consumes, 1) {
+      width = loops + count * stitch.change()
+      knitted = expand(Pattern { ..shaped([[k]], loops, [width]), shaping: [stitch] })
+      gaps = written(knitted)[0].split_text(stitch.name).map(gap => gap.count("k"))
+      inner = gaps[1..gaps.size - 1]
+      expect gaps.size == count + 1
+      expect inner.all(a => inner.all(b => a - b <= 1))
+      expect (gaps[0] - gaps[count]).abs() <= 1
+      expect inner.all(gap => (gaps[0] + gaps[count] - gap).abs() <= 1)
+    }
+  }
+}
+
+test "shaping doesn't bunch up at the one place where it would spare every cable" {
+  // The last five loops are plain, and have room for both decreases.
+  c6 = Stitch.cable("c6", 'X', [3, 4, 5, 0, 1, 2])
+  expect written(expand(shaped([[c6]], 65, [63])))
+    == ["c6 c6 k k k k2tog k c6 c6 c6 c6 c6 c6 c6 k2tog k k k"]
+}
+
+// The rest checks wide, random rows of lace, cables, and held and finished loops. The model works
+// from README.md's words, and places one kind of stitch at a time.
 
 // One of the loops that a row works.
 data Worked {
