@@ -1,4 +1,4 @@
-import fabric { Cell, Mismatch, Pattern, Position, Refusal, expand }
+import fabric { Mismatch, Pattern, Position, Refusal, expand }
 import /core/samples { c4, k }
 import /tests/support/helpers { shaped }
 
@@ -14,9 +14,6 @@ test message {
   :no_such_loop(Position { row: 4, at: 9 })    => "row 4: there's no loop at position 9"
   :set_aside_twice(Position { row: 4, at: 9 }) => "row 4: the loop at position 9 is already held or finished"
 }
-
-expect [Cell.no_stitch, :held, :finished].map(cell => cell.name())
-  == ["no stitch", "held", "finished"]
 
 test "a shaping stitch has to change the width" {
   expect expand(Pattern { ..shaped([[k]], 4, [4]), shaping: [c4] }) fails Refusal.not_shaping("c4")

@@ -1,15 +1,11 @@
 // Checks the rules in NOTES.md on random patterns. The checks are written from those rules, and use
 // only what a caller can see.
 
-import fabric { LoopId, Pattern, Refusal, RowPlan, Step, Stitch, Unreachable, chart, expand }
-import random { Rng }
-import /core/samples { k2tog, m1 }
-import /tests/support/chart_model { expect_charted_in_line }
+import fabric { LoopId, Pattern, Refusal, RowPlan, Step, Stitch, Unreachable, expand }
+import random
 import /tests/support/fates_model { fate_of, needle_before }
-import /tests/support/helpers { consumed, give_edges, produced, row_due, written }
-import /tests/support/random_patterns {
-  accepted_part, for_random_fabrics, random_edge, random_pattern,
-}
+import /tests/support/helpers { consumed, produced, row_due }
+import /tests/support/random_patterns { accepted_part, for_random_fabrics, random_pattern }
 
 test "every loop is worked once, unless it's held or finished, and rows have their widths" (
   seed: u64,
@@ -192,87 +188,5 @@ test "a motif with leaves never gets a row refused that shaping alone could reac
       expect not reachable.has(pattern.rows[refused.row - 1].width)
       continue
     }
-  }
-}
-
-test "a chart shows each row's stitches in order, and ribs and cables run straight up" (seed: u64) {
-  for_random_fabrics(seed, (_, knitted) => expect_charted_in_line(knitted))
-}
-
-test "a printed chart has each cell's symbol in its place, and each stitch in its key" (seed: u64) {
-  for_random_fabrics(seed, (_, knitted) => {
-    drawn = chart(knitted)
-    lines = "{drawn}".lines().map(line => Text(line))
-    for at, cells in drawn.rows {
-      symbols = cells.reversed().map(cell => "{cell.symbol()} ").join("")
-      expect lines[drawn.rows.size - 1 - at] == "{symbols} {at + 1}"
-    }
-
-    used = drawn.rows.flat_map(cells => cells.filter(cell => cell is not :no_stitch))
-    key = lines[drawn.rows.size..].filter(line => not line.is_empty())
-    expect key.sorted() == Set.of(used.map(cell => "{cell.symbol()} {cell.name()}")).keys().sorted()
-  })
-}
-
-fn extended(pattern: Pattern, widths: [Size]) -> Pattern {
-  Pattern { ..pattern, rows: pattern.rows + fabric.widths(widths) }
-}
-
-// Returns a random pattern that ends with the motif's last row, and with no loops held.
-fn random_base(edit rng: Rng, has_leaves: Bool) -> Pattern {
-  var drawn = random_pattern(edit rng, has_leaves)
-  drawn.shaping.extend([k2tog, m1])
-  drawn.rows.truncate(rng.below(drawn.rows.size + 1))
-  (pattern, knitted) = accepted_part(drawn)
-  var plans = copy pattern.rows
-  for at, edit plan in plans {
-    for edit hold in plan.hold {
-      hold.rows = hold.rows.map(rows => min(rows, pattern.rows.size - at))
-    }
-  }
-
-  rest = (-row_due(pattern, plans.size)).floor_mod(pattern.motif.size)
-  extended(Pattern { ..pattern, rows: plans }, List.filled(rest, knitted.live_loops().size))
-}
-
-// Returns the widths of a tier that can follow a pattern without shaping, if it finds one. Often
-// there's room for all the repeats, and otherwise some of their pairs are left out.
-fn random_tier(edit rng: Rng, pattern: Pattern) -> List<Size>? {
-  live = expand(pattern).live_loops().size
-  width = consumed(pattern.motif[0])
-  for repeats in reverse 0..=min(live / width, rng.below(2 * live / width + 2)) {
-    widths: List<Size> = pattern.motif.map(row => live + repeats * (produced(row) - width))
-    knitted = expand(extended(pattern, widths)) catch _ { continue }
-    steps = knitted.rows[pattern.rows.size..].flat_map(row => row.steps)
-    if not steps.any(step => step.action is :work(_, :shaping)) { return widths }
-  }
-
-  none
-}
-
-// Gives edges that keep their width to the rows that will be added to a pattern.
-fn add_even_edges(edit rng: Rng, edit pattern: Pattern) {
-  for edit plan in pattern.rows { give_edges(edit plan, [], []) }
-  (right, left) = (rng.below(4), rng.below(4))
-  pattern.right_edge = random_edge(edit rng, right, right)
-  pattern.left_edge = random_edge(edit rng, left, left)
-}
-
-test "knitting that repeats upward is drawn the same each time, and adds no columns" (seed: u64) {
-  var rng = random.new(seed)
-  for round in 0..14 {
-    var base = random_base(edit rng, has_leaves: round % 4 != 0)
-    if round >= 8 { add_even_edges(edit rng, edit base) }
-    var widths = random_tier(edit rng, base) else continue
-    if rng.below(3) == 0 and random_tier(edit rng, base) is some(other) { widths += other }
-    knitted = expand(extended(base, widths.repeat(3)))
-    start = base.rows.size
-    stitches = written(knitted)[start..]
-    expect stitches == stitches[..widths.size].repeat(3)
-
-    drawn = chart(knitted).rows
-    expect drawn[start..] == drawn[start..start + widths.size].repeat(3)
-    expect drawn[..start + widths.size] == chart(expand(extended(base, widths))).rows
-    expect_charted_in_line(knitted)
   }
 }

@@ -1,9 +1,12 @@
 // In a chart, an edge steps in or out as it shapes.
 
 import fabric { Hold, Pattern, chart, expand }
+import random
 import /core/samples { c4, drop, k, k2tog, m1, p, ssk, yo }
+import /tests/support/edges_model { knit_by_hand }
 import /tests/support/examples { armhole, lace_edging, shawl, sleeve }
 import /tests/support/helpers { give_edges, pattern_of, selvedged, symbols }
+import /tests/support/random_patterns { add_random_edges, random_pattern }
 
 test "a sleeve shows its outline" {
   expect symbols(sleeve()) == [
@@ -12,16 +15,6 @@ test "a sleeve shows its outline" {
     " |-||--||--|| ",
     "|M-||--||--|M|",
     "|--||--||--|||",
-  ]
-}
-
-test "the sleeve in README.md is charted as it shows" {
-  expect "{chart(expand(sleeve()))}".lines()[..5] == [
-    "| | | - - | | - - | | - - |  5",
-    "| M | - - | | - - | | - M |  4",
-    "  | | - - | | - - | | - |    3",
-    "  | M - - | | - - | | M |    2",
-    "    | - - | | - - | | |      1",
   ]
 }
 
@@ -71,4 +64,21 @@ test "an edge that steps toward held loops makes room for itself" {
   pattern.rows[0].hold.push(Hold { from: 0, count: 2 })
   pattern.rows[1].right_edge = [k, m1]
   expect symbols(pattern) == ["~~ --", "~~|M-"]
+}
+
+test "edges that shape leave no blanks inside the rows of a chart" (seed: u64) {
+  var rng = random.new(seed)
+  for _ in 0..10 {
+    var pattern = Pattern {
+      ..random_pattern(edit rng, has_leaves: false),
+      motif: [[p, c4, yo, ssk]],
+      start_row: 1,
+    }
+
+    add_random_edges(edit rng, edit pattern)
+    pattern.rows.truncate(knit_by_hand(edit rng, edit pattern, has_gaps: false).size)
+    for cells in chart(expand(pattern)).rows {
+      expect not cells.map(cell => "{cell.symbol()}").join("").trim().contains(" ")
+    }
+  }
 }

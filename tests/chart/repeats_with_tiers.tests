@@ -1,11 +1,15 @@
 // A tier is one pass through the motif's rows. The chart should repeat wherever the knitting does.
 
 import fabric { Pattern, Stitch, chart, expand }
-import random
+import random { Rng }
 import /core/samples { c4, cdd, drop, k, k2tog, m1, p, ssk, yo }
+import /tests/support/chart_model { expect_charted_in_line }
 import /tests/support/examples { large_leaf }
-import /tests/support/helpers { pattern_of, produced, symbols }
+import /tests/support/helpers {
+  consumed, give_edges, pattern_of, produced, row_due, symbols, written,
+}
 import /tests/support/patchwork { lacy_patchwork, random_patchwork }
+import /tests/support/random_patterns { accepted_part, random_edge, random_pattern }
 
 fn tiers(widths: [Size], count: Size) -> List<Size> { widths.repeat(count) }
 
@@ -92,5 +96,68 @@ test "tiers of a patchwork are charted alike, and add no columns" (seed: u64) {
     tier = chart(expand(pattern_of(work.motif(), 2 * work.width, widths))).rows
     expect chart(expand(pattern_of(work.motif(), 2 * work.width, widths.repeat(3)))).rows
       == tier.repeat(3)
+  }
+}
+
+fn extended(pattern: Pattern, widths: [Size]) -> Pattern {
+  Pattern { ..pattern, rows: pattern.rows + fabric.widths(widths) }
+}
+
+// Returns a random pattern that ends with the motif's last row, and with no loops held.
+fn random_base(edit rng: Rng, has_leaves: Bool) -> Pattern {
+  var drawn = random_pattern(edit rng, has_leaves)
+  drawn.shaping.extend([k2tog, m1])
+  drawn.rows.truncate(rng.below(drawn.rows.size + 1))
+  (pattern, knitted) = accepted_part(drawn)
+  var plans = copy pattern.rows
+  for at, edit plan in plans {
+    for edit hold in plan.hold {
+      hold.rows = hold.rows.map(rows => min(rows, pattern.rows.size - at))
+    }
+  }
+
+  rest = (-row_due(pattern, plans.size)).floor_mod(pattern.motif.size)
+  extended(Pattern { ..pattern, rows: plans }, List.filled(rest, knitted.live_loops().size))
+}
+
+// Returns the widths of a tier that can follow a pattern without shaping, if it finds one. Often
+// there's room for all the repeats, and otherwise some of their pairs are left out.
+fn random_tier(edit rng: Rng, pattern: Pattern) -> List<Size>? {
+  live = expand(pattern).live_loops().size
+  width = consumed(pattern.motif[0])
+  for repeats in reverse 0..=min(live / width, rng.below(2 * live / width + 2)) {
+    widths: List<Size> = pattern.motif.map(row => live + repeats * (produced(row) - width))
+    knitted = expand(extended(pattern, widths)) catch _ { continue }
+    steps = knitted.rows[pattern.rows.size..].flat_map(row => row.steps)
+    if not steps.any(step => step.action is :work(_, :shaping)) { return widths }
+  }
+
+  none
+}
+
+// Gives edges that keep their width to the rows that will be added to a pattern.
+fn add_even_edges(edit rng: Rng, edit pattern: Pattern) {
+  for edit plan in pattern.rows { give_edges(edit plan, [], []) }
+  (right, left) = (rng.below(4), rng.below(4))
+  pattern.right_edge = random_edge(edit rng, right, right)
+  pattern.left_edge = random_edge(edit rng, left, left)
+}
+
+test "knitting that repeats upward is drawn the same each time, and adds no columns" (seed: u64) {
+  var rng = random.new(seed)
+  for round in 0..14 {
+    var base = random_base(edit rng, has_leaves: round % 4 != 0)
+    if round >= 8 { add_even_edges(edit rng, edit base) }
+    var widths = random_tier(edit rng, base) else continue
+    if rng.below(3) == 0 and random_tier(edit rng, base) is some(other) { widths += other }
+    knitted = expand(extended(base, widths.repeat(3)))
+    start = base.rows.size
+    stitches = written(knitted)[start..]
+    expect stitches == stitches[..widths.size].repeat(3)
+
+    drawn = chart(knitted).rows
+    expect drawn[start..] == drawn[start..start + widths.size].repeat(3)
+    expect drawn[..start + widths.size] == chart(expand(extended(base, widths))).rows
+    expect_charted_in_line(knitted)
   }
 }

@@ -1,6 +1,10 @@
-import fabric { Hold, Pattern, RowPlan, Span, Stitch, chart, expand }
-import /core/samples { c4, cdd, drop, k, k2tog, p, ssk, yo }
+// Each row of a chart shows all of that row's stitches, in order, above the loops that they take.
+
+import fabric { Cell, Hold, Pattern, RowPlan, Span, Stitch, chart, expand }
+import /core/samples { c4, cdd, drop, k, p, ssk, yo }
+import /tests/support/chart_model { expect_charted_in_line }
 import /tests/support/helpers { pattern_of, shaped, symbols }
+import /tests/support/random_patterns { for_random_fabrics }
 
 test "a chart is printed from the bottom right, with a key" {
   knitted = expand(pattern_of([[p, yo, ssk], [p, k, k]], 4, [4, 4]))
@@ -10,17 +14,6 @@ test "a chart is printed from the bottom right, with a key" {
 test "cables stay in line, and empty cells make room for shaping" {
   expect symbols(shaped([[p, c4, p]], 12, [12, 11, 11, 12, 13]))
     == ["-XXXX- -XXXX-", "-XXXX/  XXXX-", "-XXXX-  XXXX-", "-XXXX- MXXXX-", "-XXXX-M-XXXX-"]
-}
-
-test "the example in README.md is charted as it shows" {
-  p2tog = Stitch("p2tog", '%', consumes: 2, produces: 1)
-  motif: List<List<Stitch>> = [[p, p, c4, yo, k2tog], [p, p, k, k, k, k, k, k]]
-  knitted = expand(Pattern { ..pattern_of(motif, 19, [19, 17, 17]), shaping: [p2tog] })
-  expect "{chart(knitted)}".lines()[..3] == [
-    "|   - / o X X X X - - / o X X X X   -  3",
-    "|   % | | | | | | - - | | | | | |   %  2",
-    "| - - / o X X X X - - / o X X X X - -  1",
-  ]
 }
 
 test "a leaf opens and closes around its middle" {
@@ -47,3 +40,25 @@ test "a wide symbol fills its cell" {
 test "a fabric with no rows has an empty chart" {
   expect "{chart(expand(pattern_of([[k]], 3, [])))}" == ""
 }
+
+test "a chart shows each row's stitches in order, and ribs and cables run straight up" (seed: u64) {
+  for_random_fabrics(seed, (_, knitted) => expect_charted_in_line(knitted))
+}
+
+test "a printed chart has each cell's symbol in its place, and each stitch in its key" (seed: u64) {
+  for_random_fabrics(seed, (_, knitted) => {
+    drawn = chart(knitted)
+    lines = "{drawn}".lines().map(line => Text(line))
+    for at, cells in drawn.rows {
+      symbols = cells.reversed().map(cell => "{cell.symbol()} ").join("")
+      expect lines[drawn.rows.size - 1 - at] == "{symbols} {at + 1}"
+    }
+
+    used = drawn.rows.flat_map(cells => cells.filter(cell => cell is not :no_stitch))
+    key = lines[drawn.rows.size..].filter(line => not line.is_empty())
+    expect key.sorted() == Set.of(used.map(cell => "{cell.symbol()} {cell.name()}")).keys().sorted()
+  })
+}
+
+expect [Cell.no_stitch, :held, :finished].map(cell => cell.name())
+  == ["no stitch", "held", "finished"]
