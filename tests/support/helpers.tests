@@ -88,3 +88,8 @@ pub fn shaping_in(row: Row) -> List<Placed> {
 
   found
 }
+
+// Says whether the motif has its first width as a row begins, so that no leaf is open.
+pub fn is_between_leaves(motif: [List<Stitch>], row: Size) -> Bool {
+  consumed(motif[row]) == consumed(motif[0])
+}

@@ -1,6 +1,6 @@
 // Makes small, awkward patterns from a seed.
 
-import fabric { Fabric, Hold, Pattern, RowPlan, Span, Stitch, expand }
+import fabric { Fabric, Hold, Pattern, RowPlan, Span, Step, Stitch, expand }
 import random { Rng }
 import /core/samples { k, k2tog, m1 }
 
@@ -153,4 +153,16 @@ pub fn random_leaf(edit rng: Rng, only_widens: Bool = false) -> List<Stitch> {
   }
 
   List.filled_by(sizes.size, at => Stitch("leaf", '#', sizes[at], sizes[(at + 1) % sizes.size]))
+}
+
+// Where a worked stitch is in the motif, from the name that `random_pattern` gave it.
+pub data Origin { row: Int, consumed: Int, produced: Int }
+
+pub fn origin_of(step: Step) -> Origin? {
+  :work(stitch, :motif(_)) = step.action else return none
+  [row, taken, made] = stitch.name.words().filter_map(word => word.to_int()) else {
+    panic("{stitch.name} isn't from the motif")
+  }
+
+  Origin { row, consumed: taken, produced: made }
 }

@@ -1,14 +1,60 @@
-// Follows each pair through random fabrics, stitch by stitch. The pairs are found here by trying
-// every cut of the motif, with none of the package's code.
+// A pair or a cable is worked whole, or becomes plain. The random tests follow each pair through a
+// fabric, stitch by stitch.
 
 import fabric { LoopId, Pattern, Row, Step, Stitch, expand }
 import random
-import /core/samples { cdd, drop, k, k2tog, p, yo }
-import /tests/support/helpers { consumed, produced, row_due, written }
+import /core/samples { c4, cdd, drop, k, k2tog, p, yo }
+import /tests/support/helpers { consumed, pattern_of, produced, row_due, written }
 import /tests/support/pairs_model {
   Rows, bands_of, grouped_by_lace, keeps_width, pairs_of, side_by_side, smallest_pieces,
 }
-import /tests/support/random_patterns { for_random_fabrics, random_pattern }
+import /tests/support/random_patterns { for_random_fabrics, origin_of, random_pattern }
+
+test "a cable that's cut off becomes plain stitches" {
+  expect written(expand(pattern_of([[p, c4]], 9, [9]))) == ["p c4 p k k k"]
+}
+
+test "an increase is dropped with its decrease, and a whole pair beside them is kept" {
+  knitted = expand(pattern_of([[k2tog, yo, yo, p, k2tog]], 9, [9]))
+  expect written(knitted) == ["k2tog yo yo p k2tog k2tog yo k k"]
+  expect knitted.rows[0].steps[7].action is :work(_, :plain)
+}
+
+// If half of a pair were dropped, the motif would leave the fabric wider or narrower for good.
+test "the motif's increases and decreases cancel out wherever it's back to its width" (seed: u64) {
+  for_random_fabrics(seed, (pattern, knitted) => {
+    width = consumed(pattern.motif[0])
+    var band = List<Step>()
+    for at, row in knitted.rows {
+      band.extend(row.steps.filter(step => origin_of(step) is not none))
+      produces = produced(pattern.motif[row_due(pattern, at)])
+      if produces != width and at < knitted.rows.size - 1 { continue }
+
+      // The loops that the motif took in and gave back are in the same columns.
+      made = band.flat_map(step => step.leaves)
+      taken = band.flat_map(step => step.takes)
+      var columns_in = List<Int>(), columns_out = List<Int>()
+      for step in band {
+        origin = origin_of(step) else continue
+        for offset, id in step.takes {
+          if not made.has(id) { columns_in.push(origin.consumed + offset) }
+        }
+
+        for offset, id in step.leaves {
+          if not taken.has(id) { columns_out.push(origin.produced + offset) }
+        }
+      }
+
+      expect columns_in.size == columns_out.size
+      if produces == width and is_flat(pattern) { expect columns_in == columns_out }
+      band.clear()
+    }
+  })
+}
+
+fn is_flat(pattern: Pattern) -> Bool {
+  pattern.motif.all(row => row.sum(stitch => stitch.change()) == 0)
+}
 
 test "the model finds the pairs that a knitter would" {
   expect pairs_of([[p, yo, k, k2tog]]) == [[[p]], [[yo, k, k2tog]]]

@@ -1,10 +1,12 @@
 // A pattern may start with any row of its motif.
 
 import fabric { Hold, Pattern, Refusal, Stitch, chart, expand }
+import random
 import /core/samples { c2, c4, k, k2tog, m1, p, ssk, yo }
 import /tests/support/helpers {
-  give_edges, message_for, pattern_of, selvedged, starting_with, written,
+  give_edges, is_between_leaves, message_for, pattern_of, selvedged, starting_with, written,
 }
+import /tests/support/random_patterns { accepted_part, add_random_edges, random_pattern }
 
 test "a cable first crosses where the start row puts it" {
   rest = [p, k, k, k, k, p]
@@ -85,4 +87,22 @@ test "the start row is refused before a bad stitch, hold or edge" {
 
   expect message_for(starting_with(2, pattern)) != "accepted"
   expect message_for(pattern) == "the motif has no row 3"
+}
+
+test "a start that's in no leaf gives just what the motif would, rewritten from there" (seed: u64) {
+  var rng = random.new(seed)
+  for round in 0..20 {
+    var pattern = random_pattern(edit rng, has_leaves: round % 2 == 0)
+    if round >= 10 {
+      add_random_edges(edit rng, edit pattern)
+      pattern.shaping.extend([k2tog, m1])
+    }
+
+    at = pattern.start_row - 1
+    if not is_between_leaves(pattern.motif, at) { continue }
+    motif = pattern.motif[at..] + pattern.motif[..at]
+    rewritten = Pattern { ..pattern, motif, start_row: 1 }
+    expect message_for(pattern) == message_for(rewritten)
+    expect accepted_part(pattern).1 == accepted_part(rewritten).1
+  }
 }

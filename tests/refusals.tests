@@ -1,6 +1,8 @@
+// A pattern that makes no sense is refused, and each refusal has a message.
+
 import fabric { Mismatch, Pattern, Position, Refusal, expand }
-import /core/samples { c4, k }
-import /tests/support/helpers { shaped }
+import /core/samples { c4, k, yo }
+import /tests/support/helpers { pattern_of, shaped }
 
 fn message(refusal: Refusal) -> Text { "{refusal}" }
 
@@ -17,4 +19,9 @@ test message {
 
 test "a shaping stitch has to change the width" {
   expect expand(Pattern { ..shaped([[k]], 4, [4]), shaping: [c4] }) fails Refusal.not_shaping("c4")
+}
+
+test "a bad motif or plain stitch is refused" {
+  expect expand(pattern_of([], 1, [1])) fails Refusal.bad_motif(:no_rows)
+  expect expand(Pattern { ..pattern_of([[k]], 1, [1]), plain: yo }) fails Refusal.not_plain("yo")
 }

@@ -1,11 +1,15 @@
 // A start row may be partway up a leaf. That leaf is left out, since half of one is never worked.
 
 import fabric { Pattern, Stitch, expand }
+import random
 import /core/samples { c4, cdd, drop, k, k2tog, m1, p, ssk, yo }
 import /tests/support/examples { veined_leaf }
 import /tests/support/helpers {
-  message_for, pattern_of, selvedged, starting_with, symbols, written,
+  consumed, is_between_leaves, message_for, pattern_of, produced, row_due, selvedged, starting_with,
+  symbols, written,
 }
+import /tests/support/pairs_model { grouped_by_lace, keeps_width, side_by_side }
+import /tests/support/random_patterns { random_pattern }
 
 test "a leaf that the start is partway up is plain, and the next is whole" {
   whole: List<Text> = ["p yo k yo p yo k yo", "p k p k p k p k", "p cdd p cdd"]
@@ -81,4 +85,79 @@ test "lace, a leaf, edges, centering and a start row work together" {
     "k k p k k k p k2tog k yo p k k k k",
     "k k p cdd p k k k p cdd k",
   ]
+}
+
+// Returns one repeat of each row from the start until the motif is back to its first width, in the
+// parts that can't be cut from bottom to top, or that lace may run across.
+fn pieces_to_first_width(pattern: Pattern) -> List<List<Part>> {
+  start = pattern.start_row - 1
+  var from = start, to = start
+  while not is_between_leaves(pattern.motif, from) { from -= 1 }
+  while not is_between_leaves(pattern.motif, to % pattern.motif.size) { to += 1 }
+  if from == to { return [] }
+
+  groups = grouped_by_lace(copy pattern.motif[from..to])
+  List.filled_by(to - start, row => groups.map(pieces => {
+    (whole, at) = (side_by_side(pieces), start - from + row)
+    Part {
+      stitches: whole[at],
+      width: consumed(whole[0]),
+      has_leaf: not pieces.all(piece => keeps_width(piece)),
+      in_no_leaf: pieces.filter(piece => keeps_width(piece)).flat_map(piece => piece[at]),
+    }
+  }))
+}
+
+data Part { stitches: List<Stitch>, width: Size, has_leaf: Bool, in_no_leaf: List<Stitch> }
+
+// A part with a leaf in it keeps its width, and may only have the stitches that are written there.
+// Which of those are the leaf's own is checked in left_out_alone.tests.
+fn expect_without_leaves(parts: [Part], worked: [Stitch], plain: Stitch) {
+  var start = 0
+  for part in parts {
+    var end = start
+    while consumed(worked[start..end]) < part.width or produced(worked[start..end]) < part.width {
+      end += 1
+    }
+
+    if part.has_leaf {
+      expect worked[start..end].all(stitch => stitch == plain or part.stitches.has(stitch))
+      expect worked[start..end].filter(stitch => part.in_no_leaf.has(stitch)) == part.in_no_leaf
+      expect (consumed(worked[start..end]), produced(worked[start..end]))
+        == (part.width, part.width)
+      start = end
+    } else {
+      expect worked[start..].first_items(part.stitches.size) == part.stitches
+      start += part.stitches.size
+    }
+  }
+
+  expect start == worked.size
+}
+
+test "whole repeats lose only the leaves that the start is partway up" (seed: u64) {
+  var rng = random.new(seed)
+  for repeats in 1..=10 {
+    var pattern = random_pattern(edit rng, has_leaves: true)
+    partway = pieces_to_first_width(pattern)
+    var whole = List<List<Stitch>>()
+    while partway.size + whole.size < pattern.motif.size
+        or row_due(pattern, partway.size + whole.size) != 0 {
+      whole.push(pattern.motif[row_due(pattern, partway.size + whole.size)].repeat(repeats))
+    }
+
+    pattern.cast_on = repeats * consumed(pattern.motif[0])
+    pattern.rows = fabric.widths(
+      List.filled(partway.size, pattern.cast_on) + whole.map(row => Size(produced(row)))
+    )
+    worked = expand(pattern).rows.map(row => row.steps.filter_map(step => {
+      if step.action is :work(stitch, _) { stitch.value } else { none }
+    }))
+
+    for at, parts in partway {
+      expect_without_leaves(parts.repeat(repeats), worked[at], pattern.plain)
+    }
+
+    expect worked[partway.size..] == whole
+  }
 }

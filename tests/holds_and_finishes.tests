@@ -1,3 +1,5 @@
+// Just the loops that a row names are held or finished, and the rest are worked around them.
+
 import fabric {
   Fabric, Hold, Pattern, Position, Refusal, RowPlan, Span, Stitch, Unreachable, expand,
 }
