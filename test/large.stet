@@ -12,6 +12,9 @@ const drop = Stitch("drop", 'v', consumes: 1, produces: 0)
 const cdd = Stitch("cdd", 'A', consumes: 3, produces: 1)
 const c4 = Stitch.cable("c4", 'X', [2, 3, 0, 1])
 
+const small_leaf: List<List<Stitch>> = [[p, yo, k, yo], [p, k, k, k], [p, cdd]]
+
+// Says whether lace and cables are shaped to some widths, with every loop made and row charted.
 fn knits(cast_on: Size, row_widths: [Size]) -> Bool {
   knitted = expand(Pattern {
     motif: [[p, c4, p, yo, k2tog, k], List.filled(9, k)],
@@ -41,22 +44,16 @@ fn charts_leaves() -> Bool {
 fn keeps_leaves() -> Bool {
   var rows = widths([98_000, 98_000, 48_000])
   rows[2].finish.push(Span { from: 96_000, count: 2000 })
-  knitted = expand(Pattern {
-    motif: [[p, yo, k, yo], [p, k, k, k], [p, cdd]],
-    plain: k,
-    shaping: [k2tog],
-    cast_on: 50_000,
-    rows,
-  })
+  knitted = expand(Pattern { motif: small_leaf, plain: k, shaping: [k2tog], cast_on: 50_000, rows })
 
-  knitted.rows.all(row => shaping_in(row) == 0)
+  knitted.rows.all(row => count_shaping(row) == 0)
 }
 
 // Says whether a row of 100,000 loops loses an odd number with double decreases and one increase.
 fn mixes_shaping() -> Bool {
   rows = widths([90_001])
   knitted = expand(Pattern { motif: [[k]], plain: k, shaping: [cdd, m1], cast_on: 100_000, rows })
-  shaping_in(knitted.rows[0]) == 5001
+  count_shaping(knitted.rows[0]) == 5001
 }
 
 // Says whether a shawl of a million loops that grows at its edges is charted with its outline.
@@ -80,7 +77,7 @@ fn keeps_leaves_between_edges() -> Bool {
   rows[1].right_edge = [k, k2tog]
   rows[1].left_edge = [k2tog, k]
   knitted = expand(Pattern {
-    motif: [[p, yo, k, yo], [p, k, k, k], [p, cdd]],
+    motif: small_leaf,
     plain: k,
     shaping: [k2tog, m1],
     cast_on: 50_002,
@@ -89,13 +86,13 @@ fn keeps_leaves_between_edges() -> Bool {
     left_edge: [k],
   })
 
-  knitted.rows.all(row => shaping_in(row) == 0)
+  knitted.rows.all(row => count_shaping(row) == 0)
 }
 
 // Says whether 25,000 leaves across are left out at a start that's partway up them, and then whole.
 fn starts_in_leaves() -> Bool {
   knitted = expand(Pattern {
-    motif: [[p, yo, k, yo], [p, k, k, k], [p, cdd]],
+    motif: small_leaf,
     start_row: 2,
     plain: k,
     shaping: [k2tog, m1],
@@ -103,7 +100,7 @@ fn starts_in_leaves() -> Bool {
     rows: widths([50_000, 50_000, 100_000, 100_000, 50_000]),
   })
 
-  knitted.rows.all(row => shaping_in(row) == 0)
+  knitted.rows.all(row => count_shaping(row) == 0)
     and chart(knitted).rows.all(row => row.size == 100_000)
 }
 
@@ -123,7 +120,7 @@ fn spares_cables() -> Bool {
 // Says whether the shaping for one leaf out of 50,000 is in the middle of its rows.
 fn shapes_beside_leaves() -> Bool {
   knitted = expand(Pattern {
-    motif: [[p, yo, k, yo], [p, k, k, k], [p, cdd]],
+    motif: small_leaf,
     plain: k,
     shaping: [k2tog, kfb],
     cast_on: 100_000,
@@ -167,50 +164,51 @@ fn keeps_lace_beside_leaves(copies: Size) -> Bool {
 
   knitted.rows.map(row => row.steps.count(step => step.takes.is_empty()))
       == [14_999, 4999, 0].repeat(9)
-    and knitted.rows.all(row => shaping_in(row) == 0)
+    and knitted.rows.all(row => count_shaping(row) == 0)
 }
 
-fn shaping_in(row: fabric.Row) -> Size {
+// Says whether a million loops are plain, with no shaping, if their widths leave out every leaf.
+fn leaves_out_leaves() -> Bool {
+  knitted = expand(Pattern {
+    motif: small_leaf,
+    plain: k,
+    shaping: [k2tog, m1],
+    cast_on: 1000,
+    rows: widths(List.filled(999, 1000)),
+  })
+
+  knitted.rows.all(row => row.steps.size == 1000 and count_shaping(row) == 0)
+}
+
+fn count_shaping(row: fabric.Row) -> Size {
   row.steps.count(step => step.action is :work(_, :shaping))
 }
 
 fn main() -> u8 {
-  if not keeps_leaves() or not mixes_shaping() {
-    Log.line("a very wide fabric got the wrong amount of shaping")
-    return 1
+  shawl = List<Size>.filled_by(1000, row => 4 + 2 * row)
+  checks: List<(Str, Bool)> = [
+    ("a large shawl has all its loops and rows", knits(3, shawl)),
+    ("wide rows double and halve", knits(100_000, [200_000, 100_001])),
+    ("a wide mixed row has the least shaping", mixes_shaping()),
+    ("a wide crown keeps its cables", spares_cables()),
+    ("a shawl that grows at its edges is charted with its outline", shapes_edges()),
+    ("leaves beside an armhole need no shaping", keeps_leaves()),
+    ("leaves between edges need no shaping", keeps_leaves_between_edges()),
+    ("leaves are left out at a start that's partway up them", starts_in_leaves()),
+    ("widths that leave out every leaf need no shaping", leaves_out_leaves()),
+    ("shaping beside leaves is in the middle of its rows", shapes_beside_leaves()),
+    ("lace beside leaves is kept", keeps_lace_beside_leaves(1)),
+    ("lace beside leaves is kept in a very wide motif", keeps_lace_beside_leaves(5000)),
+    ("leaves are charted as wide as their rows", charts_leaves()),
+    ("dropped stitches are charted as wide as their rows", charts_dropped_stitches()),
+  ]
+
+  var status: u8 = 0
+  for (check, holds) in checks {
+    if holds { continue }
+    Log.line("failed: {check}")
+    status = 1
   }
 
-  if not shapes_edges() or not keeps_leaves_between_edges() {
-    Log.line("a large fabric with edges got the wrong chart or the wrong amount of shaping")
-    return 1
-  }
-
-  if not starts_in_leaves() {
-    Log.line("a very wide fabric that starts partway up its leaves got shaping or the wrong chart")
-    return 1
-  }
-
-  if not spares_cables() or not shapes_beside_leaves() {
-    Log.line("a very wide fabric lost a cable, or had its shaping off to one side")
-    return 1
-  }
-
-  if not charts_leaves() or not charts_dropped_stitches() {
-    Log.line("a large fabric of leaves or dropped stitches got a chart of the wrong size")
-    return 1
-  }
-
-  if not keeps_lace_beside_leaves(1) or not keeps_lace_beside_leaves(5000) {
-    Log.line("a large fabric of lace beside leaves lost some of either, or got shaping")
-    return 1
-  }
-
-  // A shawl of a million loops, and then rows of 100,000 that double and halve.
-  if knits(3, List<Size>.filled_by(1000, row => 4 + 2 * row))
-      and knits(100_000, [200_000, 100_001]) {
-    return 0
-  }
-
-  Log.line("a large fabric came out with the wrong number of loops or rows")
-  1
+  status
 }
