@@ -38,7 +38,9 @@
   cable ties to it, is still lace. Leaves that only cancel out in some rows are still leaves.
 - A dropped stitch is made just before the loop that follows it in the motif, or just after the last
   one if it ends the repeat, so its first row has to work that loop. Shaping spares that loop as it
-  does a leaf's. Dropped stitches that are side by side are one.
+  does a leaf's. It has no loops to turn plain, and the stitches beside it may be shaped or bound
+  off while it's open. Dropped stitches that are side by side are one.
+- A new repeat's own leaves wait until the motif is back to its first width.
 - A stitch that's dropped first and made again in a later row is paid for by the nearest increase.
   It's tied to the stitches beside it in all the rows until the motif is back to its first width.
 - A row has two ends, so a motif doesn't wrap around for knitting in the round. Rows aren't
@@ -54,7 +56,11 @@
   the stitches that are listed first, and then is as even as it can be. So increases and decreases
   are mixed in one row only if that reaches the width or spares the motif.
 - A cable or lace is ended if it loses a loop, or gets a new one between two of its own. Those that
-  take just the same loops in different rows count as one, and so does an open leaf that's cut.
+  take just the same loops in different rows count as one, and so does an open leaf that's cut. A
+  decrease that merges a purl into a cable leaves the cable its loops, and two decreases may go in
+  one cable to spare another.
+- The shares of a row's shaping stitches may come in any order. Leaves that the widths leave out
+  share the row among themselves in the same way.
 - A cable or lace is spared even while some of its loops are held, or are inside a leaf. It isn't if
   one of them is finished or held to the end.
 - If the only loops near a stitch's share are in open leaves, and cutting one would take still more
@@ -70,26 +76,37 @@
 ### Holds, finishes and edges
 - No stitch or pair reaches across loops that the row holds or finishes.
 - A loop that's held can't be held again or finished until its hold ends.
-- The motif moves up one row with each row of the fabric, so held loops miss those rows.
-- An edge that consumes nothing goes right beside the outermost worked loop.
-- Alignment counts from the ends of the cast-on, even if the first row holds or finishes loops
-  there. If that row works no loops, it has no edges, so none are left out.
-- An edge's loop that takes the place of a spare one, which shaping added, is spare too. Its extra
-  loops count on from the nearest loop further in that has a place in the motif.
+- A row that works no loops skips the usual edges. An edge that consumes nothing goes right beside
+  the outermost worked loop. Where an edge takes part of a pair or a cable, the rest is plain.
+- Alignment counts from the ends of the cast-on, less the loops that the first row's edges consume,
+  even if that row holds or finishes loops there.
+- From an edge's inner end, its new loops take the places in the motif of those that it took, and
+  one that takes the place of a loop which shaping added has none. Any more count on from the
+  nearest loop further in that has a place. They're worked in the motif once an edge leaves them
+  free.
 
 ### Refusals
+- A bad motif is refused first, with its rows numbered as they were written. Then comes a start row
+  that it doesn't have, even if no rows are planned. In each row, a bad hold or finish comes first,
+  then a lack of room for the edges, and then the width, whose numbers count the edges.
+- There's no room for the edges if they'd share a loop, need more than the row works, or reach
+  across a held or finished loop, or if a row that works no loops has a stitch of its own.
 - If the widths needed a leaf that has to be left out, the refusal names the row that needed it.
 - A refusal only speaks of a pair that's cut short if the pair was begun and then had to be left
   out. One whose first row holds or finishes its loops, or gives them to an edge, is never begun.
-  Nor is one whose first row comes before the start.
+  Nor is one whose first row comes before the start. The row that it gives holds, finishes or takes
+  the leaf's loops, or else is the fabric's last, and is the earliest if there are several.
 - A row that has no room for its edges is refused for that, as it is for a bad hold, even if those
   edges would also cut short a leaf that an earlier row needed.
 
 ### The chart
+- Ribs and cables run straight up, though one that's inside a pair may be shifted by the pair's
+  increases and decreases. Two of my own stitches may share a symbol.
 - A leaf, or a pair with a dropped stitch, gives its loops back in the columns that it took them
   from. Each of its rows is centered on the one below. If that would leave it off to one side, one
   row steps sideways: the one where that bends cables the least, then other stitches, and then the
   lowest. So a cable that a pair carries across the row, as in `drop c4 yo`, is drawn a step to the
   side of its loops, as it is in `k2tog c4 yo`.
-- An edge's cells and its new loops both line up with its inner end. So if it drops a stitch, the
-  next row closes up over that cell. An edge that steps toward held or finished loops adds columns.
+- An edge's cells and its new loops both line up with its inner end, so it steps in or out as it
+  shapes, and leaves no blanks inside the row. If it drops a stitch, the next row closes up over
+  that cell. An edge that steps toward held or finished loops adds columns.

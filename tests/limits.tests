@@ -1,9 +1,9 @@
 // The limits that README.md gives, where a user might expect another answer.
 
 import fabric { Hold, Pattern, Span, Stitch, expand }
-import /core/samples { c2, c4, cdd, drop, k, k2tog, kyk, p, ssk, yo }
+import /core/samples { c2, c4, cdd, drop, k, k2tog, kfb, kyk, m1, p, ssk, yo }
 import /tests/support/examples { small_leaf }
-import /tests/support/helpers { message_for, pattern_of, starting_with, written }
+import /tests/support/helpers { message_for, pattern_of, shaped, starting_with, written }
 
 test "after a bind-off in the middle of a row, the two sides are neighbors" {
   var pattern = Pattern { ..pattern_of([[k]], 6, [4, 3]), shaping: [k2tog] }
@@ -52,4 +52,20 @@ test "a start at a leaf's foot doesn't begin it if the motif's row 1 is partway 
     == "row 1: the stitches can't turn 6 loops into 12"
   expect written(expand(pattern_of(small_leaf, 6, [12, 12, 6])))
     == ["p yo k yo p yo k yo p yo k yo", "p k k k p k k k p k k k", "p cdd p cdd p cdd"]
+}
+
+test "with no shaping offered, a wrong width late in some leaves may be blamed on their first row" {
+  expect message_for(pattern_of(small_leaf, 6, [12, 12, 8]))
+    == "row 1: the stitches can't turn 6 loops into 12"
+}
+
+test "with shaping offered, leaves that the fabric ends partway up get shaping in their place" {
+  expect written(expand(shaped(small_leaf, 6, [12, 12, 6, 12, 12])))[3]
+    == "p m1 k m1 p m1 k m1 p m1 k m1"
+}
+
+test "shaping inside leaves with no purls between them can cost more leaves than it needs to" {
+  // There's a way to keep eight.
+  pattern = pattern_of([[kfb], [k, k], [k2tog]], 10, [20, 19, 9])
+  expect written(expand(Pattern { ..pattern, shaping: [k2tog, cdd, m1] }))[0].count("kfb") == 4
 }

@@ -2,8 +2,8 @@
 
 import fabric { Pattern, Stitch, chart, expand }
 import /core/samples { c4, k, k2tog, p, yo }
-import /tests/support/examples { sleeve }
-import /tests/support/helpers { pattern_of }
+import /tests/support/examples { sleeve, small_leaf }
+import /tests/support/helpers { pattern_of, written }
 
 test "the example in README.md is charted as it shows" {
   p2tog = Stitch("p2tog", '%', consumes: 2, produces: 1)
@@ -24,4 +24,9 @@ test "the sleeve in README.md is charted as it shows" {
     "  | M - - | | - - | | M |    2",
     "    | - - | | - - | | |      1",
   ]
+}
+
+test "the widths in README.md count three leaves, or two" {
+  (width, leaves) = each((12, 3), (10, 2))
+  expect written(expand(pattern_of(small_leaf, 6, [width, width, 6])))[2].count("cdd") == leaves
 }
