@@ -3,7 +3,7 @@
 `expand` cuts the motif into blocks (motif.stet), and then plans the fabric a band at a time
 (planner.stet). Each row's stitches are chosen by a search (spacing.stet), and turned into loops by
 network.stet. chart.stet draws the result. rules.stet, pairs.stet and proofs/ have the terms that
-the claims use.
+the claims use. The fixtures and slow models that tests share are in tests/support/.
 
 ## Words
 The examples use this motif, whose rows are written from the bottom up:

@@ -1,4 +1,7 @@
-// Chooses the stitches for each row.
+// Chooses the stitches for each row, a band at a time.
+//
+// planner_band.stet lists the attempts that a band gets, planner_attempt.stet makes one of them,
+// and planner_row.stet plans one of its rows.
 
 part planner_attempt, planner_band, planner_cut_short, planner_row, proofs/planner
 

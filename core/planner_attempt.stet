@@ -50,7 +50,7 @@ fn Planner.attempt(
 }
 
 fn PlannedBand.has_a_mixed_row(self) -> Bool {
-  @rows.any(row => spacing.are_mixed(shaping_in(row)))
+  @rows.any(row => spacing.are_mixed(shaping_changes(row)))
 }
 
 // Plans a band's rows from the bottom up.

@@ -22,8 +22,9 @@ fn Planner.plan_band(self, base: Base) -> Outcome {
   (pattern, start) = (base.pattern, base.start())
   height = @motif.band_height(start)
 
-  // 1. Try it with no loose leaves and no shaping. Shaping isn't worth adding just to keep a loose
-  // leaf, or one that closes before the fabric ends partway up another.
+  // 1. A leaf is loose if what it's tied to is cut off. That isn't worth any shaping, and nor is a
+  // leaf that closes before the fabric ends partway up another. So if the band may have either, try
+  // it with no loose leaves and no shaping.
   loose = unshaped.loose_leaves(@motif, start, base.slots)
   if not loose.is_empty() or start + height > pattern.rows.size {
     outcome = @without_shaping().attempt(base, :balance, barred: loose)
@@ -95,16 +96,16 @@ table Priority | keeps_open_leaves: Bool | counts_ended_figures: Bool {
 fn Planner.without_shaping(self) -> Planner { Planner { ..self, shaping: [] } }
 
 fn Outcome.needs_no_shaping(self) -> Bool {
-  self is :planned(band) and band.rows.all(row => shaping_in(row).is_empty())
+  self is :planned(band) and band.rows.all(row => shaping_changes(row).is_empty())
 }
 
 // Returns the change in width from each of a row's shaping stitches.
-fn shaping_in(row: [Action]) -> List<Int> {
+fn shaping_changes(row: [Action]) -> List<Int> {
   row.filter_map(action => if action is :work(stitch, :shaping) { stitch.change() } else { none })
 }
 
 // Says whether one way to work a band has more leaves than another, and more of the motif in all.
-// The blocks have to be alike, as they're counted by how much they change the rows' widths.
+// The leaves have to be alike, as they're counted by how much they change the rows' widths.
 fn keeps_more_of_motif(band: [List<Action>], other: [List<Action>]) -> Bool {
   change_from_motif(band) > change_from_motif(other)
     and loops_from_motif(band) > loops_from_motif(other)

@@ -19,7 +19,7 @@ pub data Site {
   // The ladder that may begin on each side of this loop, in the order of `Side.all`.
   ladders: [Ladder?; 2] = [none, none],
   is_in_block: Bool = false,
-  // Whether that block was begun in an earlier row.
+  // Whether that block is a leaf which was begun in an earlier row.
   is_in_open_leaf: Bool = false,
   // Whether lace or a cable needs this loop, in this row or another.
   is_needed: Bool = false,

@@ -197,8 +197,8 @@ fn RowTask.count_ended(self, edit tally: Tally, at: Size, move: Move) {
 fn RowTask.left_out_by(self, at: Size, move: Move) -> Int {
   var loops = 0
   for site in @sites[at..at + move.counts.consumes] {
-    if site.leaf is some(block) and not site.is_in_open_leaf and move.first is not :leaf {
-      loops += (block.produces - block.consumes).abs()
+    if site.leaf is some(leaf) and not site.is_in_open_leaf and move.first is not :leaf {
+      loops += (leaf.produces - leaf.consumes).abs()
     }
   }
 
